@@ -1,0 +1,26 @@
+# Notes
+
+## Open questions about the spec
+- **May a next hop fall back on a shorter prefix, even the default route?** Here it may, since a next
+  hop is looked up like any other address. So when a gateway's own subnet goes down, its routes move
+  to the default route, if there is one. Some routers forbid that.
+- **Which route wins when either of two is usable, but together they loop?** Say that A's next hop is
+  in B, B's is in A, and a default route covers both. Here the one that's found usable first wins,
+  and the other counts as looping. The search goes outward from the interfaces, and takes lower
+  prefixes first, so the order in which the routes arrived plays no part.
+- **Is a low preference or a high one better?** Here the lowest wins, as with administrative distance.
+
+## Rules that must always hold
+1. A lookup uses the longest prefix that has a usable route.
+2. A route whose hops loop, or end at a dead interface, never wins.
+3. No usable route loses to a worse one, and no prefix that has a usable route goes without an entry.
+4. Applying the reported changes to the old forwarding table gives exactly the new one.
+5. Only entries that really changed are reported, each of them once.
+6. The same routes and interfaces give the same forwarding table, however they arrived.
+7. A batch that's refused changes nothing.
+
+## Other rules
+- A route is judged as if it were installed. So 10.0.0.0/8 via 10.0.0.1 loops, even beside a default
+  route, unless a longer usable prefix holds 10.0.0.1.
+- An IPv4-mapped IPv6 address is an IPv6 address, and matches no IPv4 prefix.
+- No address, interface, source or preference has a special meaning, not even 0.
