@@ -1,0 +1,127 @@
+// The forwarding table, and the changes that keep a copy of it up to date.
+
+import ./prefixes { Address, Prefix }
+
+// The daemon's number for an interface, such as its ifindex.
+pub type Interface = u32
+
+// How a packet leaves. With no gateway, its destination is on the interface's own link.
+pub data Exit { interface: Interface, gateway: Address? }
+
+pub data Entry { prefix: Prefix, exit: Exit }
+
+pub type Change = add(Entry) | replace(Entry) | remove(Prefix)
+
+pub spec fn Change.prefix(self) -> Prefix {
+  match self {
+    :add(entry) | :replace(entry) => entry.prefix
+    :remove(prefix) => prefix
+  }
+}
+
+// What a prefix's exit becomes when a caller applies the changes, in order, to its copy of `exits`.
+pub spec fn replayed(exits: Map<Prefix, Exit>, changes: [Change], prefix: Prefix) -> Exit? {
+  last = changes.last() else return exits.get(prefix)
+  if last.prefix() != prefix { return replayed(exits, changes[..changes.size - 1], prefix) }
+
+  match last {
+    :add(entry) | :replace(entry) => entry.exit
+    :remove(_) => none
+  }
+}
+
+// Each change makes a difference to `exits`, of the kind that it says, and no prefix has two.
+pub spec fn are_all_real(exits: Map<Prefix, Exit>, changes: [Change]) -> Bool {
+  (every change in changes { is_real(exits, change) }) and every j in 0..changes.size {
+    every i in 0..j { changes[i].prefix() != changes[j].prefix() }
+  }
+}
+
+pub spec fn is_real(exits: Map<Prefix, Exit>, change: Change) -> Bool {
+  match change {
+    :add(entry) => not exits.has(entry.prefix)
+    :replace(entry) => exits.has(entry.prefix) and exits.get(entry.prefix) != entry.exit
+    :remove(prefix) => exits.has(prefix)
+  }
+}
+
+// `found` is the entry with the longest prefix that holds the address, or none if no prefix does.
+pub spec fn is_longest_match(exits: Map<Prefix, Exit>, address: Address, found: Entry?) -> Bool {
+  (if found is some(entry) {
+    entry.prefix.holds(address) and exits.get(entry.prefix) == entry.exit
+  })
+    and every length: u8 {
+      if length <= address.width() and exits.has(address.prefix(length)) {
+        found is some(longest) and length <= longest.prefix.length
+      }
+    }
+}
+
+pub type Forwarding { pub readonly exits: Map<Prefix, Exit> }
+
+pub fn Forwarding.new() -> Forwarding {
+  claim result.exits.is_empty()
+
+  Forwarding { exits: Map() }
+}
+
+// Gives each prefix in `wanted` its exit, or no entry if that's none, and returns what changed.
+// Removals come last, so that traffic that moves to another prefix is never without an entry.
+pub fn Forwarding.update(edit self, wanted: Map<Prefix, Exit?>) -> List<Change> {
+  claim every prefix: Prefix {
+    @exits.get(prefix) == if wanted.has(prefix) { wanted[prefix] } else { (old @exits).get(prefix) }
+  }
+
+  claim every prefix: Prefix { replayed(old @exits, result, prefix) == @exits.get(prefix) }
+  claim are_all_real(old @exits, result)
+
+  var changes = List<Change>()
+  for prefix, wanted_exit in wanted {
+    invariant every other: Prefix {
+      is_done = wanted.has(other) and wanted[other] is not none and not _rest.has(other)
+      @exits.get(other) == if is_done { wanted[other] } else { (old @exits).get(other) }
+    }
+
+    invariant every change in changes {
+      not _rest.has(change.prefix()) and wanted.get(change.prefix()) is some(some(_))
+    }
+
+    invariant are_all_real(old @exits, changes)
+
+    exit = wanted_exit else continue
+    match @exits.put(prefix, exit) {
+      none => changes.push(:add(Entry { prefix, exit }))
+      some(previous) => if previous != exit { changes.push(:replace(Entry { prefix, exit })) }
+    }
+  }
+
+  for prefix, wanted_exit in wanted {
+    invariant every other: Prefix {
+      is_done = wanted.has(other) and (wanted[other] is not none or not _rest.has(other))
+      @exits.get(other) == if is_done { wanted[other] } else { (old @exits).get(other) }
+    }
+
+    invariant every change in changes {
+      not _rest.has(change.prefix()) or wanted.get(change.prefix()) is some(some(_))
+    }
+
+    invariant are_all_real(old @exits, changes)
+
+    if wanted_exit is none and @exits.swap_remove(prefix) is not none {
+      changes.push(:remove(prefix))
+    }
+  }
+
+  changes
+}
+
+pub fn Forwarding.lookup(self, address: Address) -> Entry? {
+  claim is_longest_match(@exits, address, result)
+
+  for length in reverse 0..address.width() + 1 {
+    prefix = address.prefix(length)
+    if @exits.get(prefix) is some(exit) { return Entry { prefix, exit } }
+  }
+
+  none
+}

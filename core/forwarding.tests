@@ -1,0 +1,36 @@
+import ./notation { ip, net }
+
+fn entry(prefix: Str, interface: Interface) -> Entry {
+  Entry { prefix: net(prefix), exit: Exit { interface, gateway: none } }
+}
+
+fn Forwarding.set(edit self, wanted: [(Str, Interface?)]) -> List<Change> {
+  @update(Map.of(wanted, ((prefix, number)) => {
+    (net(prefix), number.map(interface => Exit { interface, gateway: none }))
+  }))
+}
+
+test "only differences are reported, and removals come last" {
+  var table = Forwarding.new()
+  _ = table.set([("1.0.0.0/8", 1), ("2.0.0.0/8", 2), ("3.0.0.0/8", 3)])
+  changes = table.set([
+    ("1.0.0.0/8", none),
+    ("2.0.0.0/8", 2),
+    ("3.0.0.0/8", 9),
+    ("4.0.0.0/8", 4),
+    ("5.0.0.0/8", none),
+  ])
+
+  expect changes
+    == [:replace(entry("3.0.0.0/8", 9)), :add(entry("4.0.0.0/8", 4)), :remove(net("1.0.0.0/8"))]
+}
+
+test "a lookup finds the longest prefix of the address's family" {
+  var table = Forwarding.new()
+  _ = table.set([("0.0.0.0/0", 1), ("10.0.0.0/8", 2), ("10.0.0.1/32", 3), ("::1/128", 4)])
+  expect table.lookup(ip("11.0.0.0")) == entry("0.0.0.0/0", 1)
+  expect table.lookup(ip("10.0.0.0")) == entry("10.0.0.0/8", 2)
+  expect table.lookup(ip("10.0.0.1")) == entry("10.0.0.1/32", 3)
+  expect table.lookup(ip("::1")) == entry("::1/128", 4)
+  expect table.lookup(ip("::2")) is none
+}
