@@ -1,0 +1,55 @@
+// Routes, and how those for one prefix are ranked.
+
+import ./forwarding { Exit }
+import ./prefixes { Prefix }
+
+// The daemon's number for whatever announced a route, such as a protocol or a peer.
+pub type Source = u32
+
+// A `direct` hop names the interface to leave by.
+pub type Hop = direct(Exit)
+
+// Of a prefix's usable routes, the lowest preference wins, and then the lowest source.
+pub data Route { prefix: Prefix, source: Source, preference: u32, hop: Hop }
+
+// A source has at most one route for each prefix, so this tells a route from all the others.
+pub data RouteKey { prefix: Prefix, source: Source }
+
+pub fn Route.key(self) -> RouteKey { RouteKey { prefix: @prefix, source: @source } }
+
+pub fn Route.beats(self, other: Route) -> Bool {
+  claim if @preference != other.preference { result == (@preference < other.preference) }
+  claim if @preference == other.preference { result == (@source < other.source) }
+
+  (@preference, @source) < (other.preference, other.source)
+}
+
+// The routes that compete for one prefix.
+pub type Candidates { pub readonly ranked: List<Route> }
+  // The best comes first, and no source has two.
+  claim every j in 0..@ranked.size {
+    every i in 0..j {
+      @ranked[i].beats(@ranked[j]) and @ranked[i].source != @ranked[j].source
+    }
+  }
+
+pub fn Candidates.new() -> Candidates { Candidates { ranked: [] } }
+
+// Adds a route, and returns the one from the same source that it replaces.
+pub fn Candidates.put(edit self, route: Route) -> Route? {
+  claim @ranked.has(route)
+  claim every other in old @ranked { other.source == route.source or @ranked.has(other) }
+  claim every other in @ranked { other == route or (old @ranked).has(other) }
+
+  replaced = @remove(route.source)
+  @ranked.insert(@ranked.find_where(other => route.beats(other)) else @ranked.size, route)
+  replaced
+}
+
+// Removes and returns the source's route, if it has one.
+pub fn Candidates.remove(edit self, source: Source) -> Route? {
+  claim every other in old @ranked { other.source == source or @ranked.has(other) }
+  claim every other in @ranked { other.source != source and (old @ranked).has(other) }
+
+  @ranked.remove(try @ranked.find_where(route => route.source == source))
+}

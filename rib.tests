@@ -1,0 +1,90 @@
+import ./core/notation { ip, net }
+
+fn link(interface: Interface) -> Exit { Exit { interface, gateway: none } }
+fn neighbor(interface: Interface, gateway: Str) -> Exit { Exit { interface, gateway: ip(gateway) } }
+fn entry(prefix: Str, exit: Exit) -> Entry { Entry { prefix: net(prefix), exit } }
+
+fn direct(prefix: Str, exit: Exit, source: Source = 1, preference: u32 = 10) -> Update {
+  :add(Route { prefix: net(prefix), source, preference, hop: :direct(exit) })
+}
+
+fn withdraw(prefix: Str, source: Source = 1) -> Update {
+  :withdraw(RouteKey { prefix: net(prefix), source })
+}
+
+// Interfaces 1 to 3 start out up.
+fn table_of(updates: [Update]) -> Table {
+  var table = Table.new()
+  _ = table.apply([:interface_up(1), :interface_up(2), :interface_up(3)])
+  _ = table.apply(updates)
+  table
+}
+
+fn Table.exit_for(self, address: Str) -> Exit? { @lookup(ip(address))?.exit }
+
+test "the lowest preference wins, and then the lowest source" {
+  var table = table_of([
+    direct("10.0.0.0/8", link(1), source: 1, preference: 4_294_967_295),
+    direct("10.0.0.0/8", link(3), source: 3, preference: 0),
+    direct("10.0.0.0/8", link(2), source: 2, preference: 0),
+  ])
+
+  expect table.entries() == [entry("10.0.0.0/8", link(2))]
+  expect table.apply([withdraw("10.0.0.0/8", 2)]) == [:replace(entry("10.0.0.0/8", link(3)))]
+  expect table.apply([withdraw("10.0.0.0/8", 3)]) == [:replace(entry("10.0.0.0/8", link(1)))]
+  expect table.apply([withdraw("10.0.0.0/8", 1)]) == [:remove(net("10.0.0.0/8"))]
+}
+
+test "a source's new route replaces its old one, even if it's worse" {
+  var table = table_of([direct("::/0", link(1), preference: 1)])
+  worse = neighbor(2, "fe80::1")
+  expect table.apply([direct("::/0", worse, preference: 2)]) == [:replace(entry("::/0", worse))]
+  expect table.apply([withdraw("::/0")]) == [:remove(net("::/0"))]
+}
+
+test "a route waits for its interface to come up" {
+  var table = Table.new()
+  expect table.apply([direct("10.0.0.0/8", link(1))]) == []
+  expect table.apply([:interface_up(1)]) == [:add(entry("10.0.0.0/8", link(1)))]
+}
+
+test "a dead interface gives way to a worse route, and then to a shorter prefix" {
+  var table = table_of([
+    direct("10.1.0.0/16", link(1)),
+    direct("10.1.0.0/16", link(2), source: 2, preference: 20),
+    direct("10.0.0.0/8", link(3), preference: 0),
+  ])
+
+  for interface in [u32(1), 2, 3] {
+    expect table.exit_for("10.1.2.3") == link(interface)
+    _ = table.apply([:interface_down(interface)])
+  }
+
+  expect table.exit_for("10.1.2.3") is none
+}
+
+test "a batch that leaves forwarding as it was reports nothing" {
+  route = direct("10.0.0.0/8", link(1))
+  batches: List<List<Update>> = [
+    [],
+    [route],
+    [withdraw("10.0.0.0/8"), route],
+    [:interface_down(1), :interface_up(1)],
+    [withdraw("10.0.0.0/8", 2), withdraw("11.0.0.0/8")],
+    [direct("11.0.0.0/8", link(1)), withdraw("11.0.0.0/8")],
+    [direct("10.0.0.0/8", link(2), source: 2, preference: 20)],
+    [direct("10.0.0.0/8", link(1), source: 2, preference: 0)],
+  ]
+
+  for batch in batches {
+    var table = table_of([route])
+    expect table.apply(batch) == []
+  }
+}
+
+test "a batch with a bad prefix is refused whole" {
+  var table = table_of([])
+  bad = each(direct("10.0.0.1/8", link(1)), direct("::/129", link(1)), withdraw("10.0.0.0/33"))
+  expect table.apply([direct("11.0.0.0/8", link(1)), bad, bad]) fails BadPrefix { index: 1 }
+  expect table.apply([]) == [] and table.entries() == []
+}
