@@ -1,0 +1,28 @@
+# up INTERFACE, down INTERFACE
+# add PREFIX SOURCE PREFERENCE dev INTERFACE [GATEWAY]
+# withdraw PREFIX SOURCE
+# commit, which ends a batch
+# lookup ADDRESS
+
+# Two links, and two ways to reach a distant router.
+up 1
+up 2
+add 192.0.2.0/24 0 0 dev 1
+add 10.0.0.1/32 1 110 dev 1 192.0.2.7
+add 10.0.0.1/32 2 120 dev 2 fe80::2
+commit
+lookup 10.0.0.1
+
+# A route that comes straight back changes nothing.
+withdraw 10.0.0.1/32 1
+add 10.0.0.1/32 1 110 dev 1 192.0.2.7
+commit
+
+# The first link dies.
+down 1
+commit
+lookup 192.0.2.9
+
+# This prefix has a bit set past its length.
+add 10.0.0.1/8 1 110 dev 2
+commit
