@@ -1,0 +1,192 @@
+// Chooses the winners among prefixes whose next hops are looked up in one another.
+//
+// The rule is circular. A hop goes through the longest prefix that has a winner, and whether a
+// prefix has one depends on its hops. So every prefix starts with no winner, and moves to a better
+// hop whenever that hop, once it was chosen, would lead to an interface.
+// - No move breaks another winner. That one's path either stays as it was or now reaches the prefix
+//   that moved, and from there it leads out. So there's never a loop.
+// - Every move is to a better hop, so the moves run out, and then no usable hop has been passed
+//   over.
+
+import ./forwarding { Exit }
+import ./prefixes { Address, Prefix }
+
+// A `direct` hop names the interface to leave by. An `indirect` one is an address to look up.
+pub type Hop = direct(Exit) | indirect(Address)
+
+// A part of the table that depends on nothing outside it. A *target* is an indirect hop's address.
+pub data Region {
+  // Each prefix's hops, best first, without those on a dead interface.
+  hops: Map<Prefix, List<Hop>> = Map(),
+
+  // The prefixes that a lookup of each target could find, longest first.
+  matches: Map<Address, List<Prefix>> = Map(),
+}
+
+// Returns the exit of each prefix in the region. A prefix gets the same one in any region that has
+// it, which is what lets a batch resolve only a part of the table.
+pub fn Region.resolve(self) -> Map<Prefix, Exit?> {
+  var graph = Graph.new(self)
+  while graph.improve_all() {}
+  graph.exits()
+}
+
+// Returns the exit of a hop to `target`, whose lookup found `exit`. A target that's on the
+// interface's own link becomes the gateway.
+pub fn toward(target: Address, exit: Exit) -> Exit {
+  Exit { ..exit, gateway: exit.gateway else target }
+}
+
+// A Region with positions in place of its prefixes and targets, and the choices made so far.
+type Graph { nodes: List<Node>, targets: List<Target> }
+type Link = out(Exit) | target(Size)
+
+type Node {
+  prefix: Prefix,
+  links: List<Link>,
+  choice: Size? = none,
+
+  // The nodes that have a target in this prefix.
+  dependents: List<Size> = [],
+}
+
+type Target {
+  address: Address,
+  matches: List<Size>,
+
+  // A later target on this one's path, if no move can change the path up to there.
+  shortcut: Size? = none,
+}
+
+fn Graph.new(region: Region) -> Graph {
+  // Where two moves exclude each other, the first one stands. So the nodes are sorted, or the order
+  // in which the routes arrived would decide.
+  prefixes = region.hops.keys().sorted_by(prefix => (prefix.first.sort_key(), prefix.length))
+  var nodes = List<Node>(), positions = Map<Prefix, Size>()
+  for position, prefix in prefixes {
+    positions[prefix] = position
+    nodes.push(Node { prefix, links: region.hops[prefix].map(hop => region.link_for(hop)) })
+  }
+
+  targets = region.matches.map((address, matches) => {
+    Target { address, matches: matches.map(prefix => positions[prefix]) }
+  })
+
+  for node in 0..nodes.size {
+    for link in copy nodes[node].links {
+      :target(target) = link else continue
+      for found in targets[target].matches { nodes[found].dependents.push(node) }
+    }
+  }
+
+  Graph { nodes, targets }
+}
+
+fn Region.link_for(self, hop: Hop) -> Link {
+  match hop {
+    :direct(exit) => :out(exit)
+    :indirect(target) => :target(@matches.position(target) else panic("a region has its targets"))
+  }
+}
+
+// Offers a move to every node, and then to the dependents of those that move, until none does.
+// Returns whether any moved. One call may not be enough, since a move can also undo a loop that
+// held back a node many hops away.
+fn Graph.improve_all(edit self) -> Bool {
+  var round = List.filled_by(@nodes.size, node => Size(node)), has_moved = false
+  while not round.is_empty() {
+    var next = List<Size>()
+    for node in round {
+      if not @improve(node) { continue }
+      has_moved = true
+      next.extend(@nodes[node].dependents)
+    }
+
+    next.sort()
+    next.dedup()
+    round = next
+  }
+
+  has_moved
+}
+
+// Moves a node to its best link that leads out, and returns false if it was there already.
+fn Graph.improve(edit self, node: Size) -> Bool {
+  for choice in 0..(@nodes[node].choice else @nodes[node].links.size) {
+    if @would_lead_out(node, @nodes[node].links[choice]) {
+      @nodes[node].choice = choice
+      return true
+    }
+  }
+
+  false
+}
+
+// Follows `first` as lookups would if `node` had chosen it.
+fn Graph.would_lead_out(edit self, node: Size, first: Link) -> Bool {
+  var link = first
+  while link is :target(start) {
+    target = @skip_ahead(start)
+    found = @lookup(target, assumed: node) else return false
+    if found == node { return false }
+    link = @chosen_link(found)
+
+    is_final = found == @targets[target].matches[0] and @nodes[found].choice == 0
+    if is_final and link is :target(next) { @targets[target].shortcut = next }
+  }
+
+  true
+}
+
+// Follows the shortcuts from a target, and halves their path as a union-find does. Without them, a
+// chain of n routes would take n * n steps.
+fn Graph.skip_ahead(edit self, start: Size) -> Size {
+  var target = start
+  while @targets[target].shortcut is some(next) {
+    further = @targets[next].shortcut else return next
+    @targets[target].shortcut = further
+    target = further
+  }
+
+  target
+}
+
+// Returns the target's longest match that has a winner, or is assumed to.
+fn Graph.lookup(self, target: Size, assumed: Size? = none) -> Size? {
+  @targets[target].matches.first_where(node => node == assumed or @nodes[node].choice is not none)
+}
+
+fn Graph.chosen_link(self, node: Size) -> Link {
+  @nodes[node].links[@nodes[node].choice else panic("a lookup only finds a node with a winner")]
+}
+
+fn Graph.exits(self) -> Map<Prefix, Exit?> {
+  var exits = Map<Prefix, Exit?>(), known = List<Exit?>.filled(@targets.size, none)
+  for node in @nodes {
+    exits[node.prefix] = node.choice.map(choice => match node.links[choice] {
+      :out(exit) => exit
+      :target(target) => @follow(target, edit known)
+    })
+  }
+
+  exits
+}
+
+// Returns the exit of a target that a winner uses, and records it for every target on the way.
+fn Graph.follow(self, start: Size, edit known: [Exit?]) -> Exit {
+  var path = List<Size>(), target = start
+  loop {
+    if known[target] is some(exit) {
+      for passed in path { known[passed] = exit }
+      return exit
+    }
+
+    match @chosen_link(@lookup(target) else panic("a winner's hops lead out")) {
+      :out(exit) => known[target] = toward(@targets[target].address, exit)
+      :target(next) => {
+        path.push(target)
+        target = next
+      }
+    }
+  }
+}

@@ -1,0 +1,78 @@
+import ./notation { ip, net }
+
+fn out(interface: u32) -> Hop { :direct(Exit { interface, gateway: none }) }
+fn via(target: Str) -> Hop { :indirect(ip(target)) }
+
+// Returns the interface that each prefix leaves by.
+fn interfaces(prefixes: [(Str, List<Hop>)]) -> List<u32?> {
+  var region = Region { hops: Map.of(prefixes, ((prefix, hops)) => (net(prefix), hops)) }
+  longest_first = region.hops.keys().sorted_by(prefix => -Int(prefix.length))
+  for (_, hops) in prefixes {
+    for hop in hops {
+      :indirect(target) = hop else continue
+      region.matches[target] = longest_first.filter(prefix => prefix.holds(target))
+    }
+  }
+
+  exits = region.resolve()
+  prefixes.map(((prefix, _)) => exits[net(prefix)]?.interface)
+}
+
+test "a chain's gateway is its last target" {
+  region = Region {
+    hops: Map.of_pairs([
+      (net("1.0.0.0/8"), [via("2.0.0.1")]),
+      (net("2.0.0.0/8"), [via("3.0.0.1")]),
+      (net("3.0.0.0/8"), [out(1)]),
+    ]),
+    matches: Map.of_pairs([
+      (ip("2.0.0.1"), [net("2.0.0.0/8")]),
+      (ip("3.0.0.1"), [net("3.0.0.0/8")]),
+    ]),
+  }
+
+  exits = region.resolve()
+  expect exits[net(each("1.0.0.0/8", "2.0.0.0/8"))] == Exit { interface: 1, gateway: ip("3.0.0.1") }
+}
+
+test "a loop with no way out has no winners" {
+  expect interfaces([("1.0.0.0/8", [via("2.0.0.1")]), ("2.0.0.0/8", [via("1.0.0.1")])])
+    == [none, none]
+}
+
+test "a worse hop wins where the better one would close a loop" {
+  expect interfaces([("1.0.0.0/8", [via("2.0.0.1"), out(1)]), ("2.0.0.0/8", [via("1.0.0.1")])])
+    == [1, 1]
+}
+
+test "a hop into its own prefix needs a longer prefix, and a shorter one won't do" {
+  expect interfaces([("1.0.0.0/8", [via("1.0.0.1")]), ("1.0.0.0/24", [out(1)])]) == [1, 1]
+  expect interfaces([("1.0.0.0/8", [via("1.0.0.1")]), ("0.0.0.0/0", [out(1)])]) == [none, 1]
+}
+
+test "a hop passes over a longer prefix that has no winner" {
+  expect interfaces([
+    ("1.0.0.0/8", [via("2.0.0.1")]),
+    ("2.0.0.0/24", [via("9.9.9.9")]),
+    ("2.0.0.0/8", [out(1)]),
+  ]) == [1, none, 1]
+}
+
+test "of two hops that only loop together, the lower prefix's wins, in either order" {
+  low: (Str, List<Hop>) = ("1.0.0.0/8", [via("2.0.0.1")])
+  high: (Str, List<Hop>) = ("2.0.0.0/8", [via("1.0.0.1")])
+  expect interfaces([low, high, ("0.0.0.0/0", [out(1)])]) == [1, none, 1]
+  expect interfaces([high, low, ("0.0.0.0/0", [out(1)])]) == [none, 1, 1]
+}
+
+test "a hop that looped is tried again after a distant move" {
+  // 1/8's first hop comes back to it by way of 2/8, until 1.0.0.1/32 gets its winner.
+  expect interfaces([
+    ("1.0.0.0/8", [via("2.0.0.1"), out(1)]),
+    ("2.0.0.0/8", [via("1.0.0.1")]),
+    ("1.0.0.1/32", [via("3.0.0.1")]),
+    ("3.0.0.0/8", [via("4.0.0.1")]),
+    ("4.0.0.0/8", [via("5.0.0.1")]),
+    ("5.0.0.0/8", [out(2)]),
+  ]) == [2, 2, 2, 2, 2, 2]
+}
