@@ -8,6 +8,10 @@ fn direct(prefix: Str, exit: Exit, source: Source = 1, preference: u32 = 10) -> 
   :add(Route { prefix: net(prefix), source, preference, hop: :direct(exit) })
 }
 
+fn indirect(prefix: Str, target: Str, source: Source = 1, preference: u32 = 10) -> Update {
+  :add(Route { prefix: net(prefix), source, preference, hop: :indirect(ip(target)) })
+}
+
 fn withdraw(prefix: Str, source: Source = 1) -> Update {
   :withdraw(RouteKey { prefix: net(prefix), source })
 }
@@ -87,4 +91,62 @@ test "a batch with a bad prefix is refused whole" {
   bad = each(direct("10.0.0.1/8", link(1)), direct("::/129", link(1)), withdraw("10.0.0.0/33"))
   expect table.apply([direct("11.0.0.0/8", link(1)), bad, bad]) fails BadPrefix { index: 1 }
   expect table.apply([]) == [] and table.entries() == []
+}
+
+test "an indirect route waits for its next hop, and follows it" {
+  var table = table_of([indirect("1.0.0.0/8", "2.0.0.1"), indirect("2.0.0.0/8", "3.0.0.1")])
+  expect table.entries() == []
+
+  _ = table.apply([direct("3.0.0.0/8", link(1))])
+  expect table.exit_for("1.1.1.1") == neighbor(1, "3.0.0.1")
+
+  _ = table.apply([direct("3.0.0.0/24", neighbor(2, "fe80::1"))])
+  expect table.exit_for("1.1.1.1") == neighbor(2, "fe80::1")
+
+  _ = table.apply([:interface_down(2)])
+  expect table.exit_for("1.1.1.1") == neighbor(1, "3.0.0.1")
+
+  expect table.apply([:interface_down(1)]).size == 3 and table.entries() == []
+}
+
+test "a next hop that moves to another prefix with the same exit changes no other entry" {
+  var table = table_of([indirect("1.0.0.0/8", "2.0.0.1"), direct("2.0.0.0/8", link(1))])
+  expect table.apply([direct("2.0.0.0/24", link(1))]) == [:add(entry("2.0.0.0/24", link(1)))]
+}
+
+test "routes don't keep each other alive once their way out is gone" {
+  var table = table_of([
+    indirect("1.0.0.0/8", "2.0.0.1"),
+    indirect("2.0.0.0/8", "1.0.0.1"),
+    direct("1.0.0.1/32", link(1)),
+  ])
+
+  expect table.entries().size == 3
+  _ = table.apply([each(withdraw("1.0.0.1/32"), :interface_down(1))])
+  expect table.entries() == []
+}
+
+test "a peer that announces its own address doesn't displace the route to it" {
+  var table = table_of([direct("1.0.0.0/24", link(1)), indirect("9.0.0.0/8", "1.0.0.1")])
+  expect table.apply([indirect("1.0.0.1/32", "1.0.0.1")]) == []
+  expect table.apply([indirect("1.0.0.0/24", "1.0.0.1", source: 2, preference: 0)]) == []
+}
+
+test "a default route can be indirect, but can't lead through itself" {
+  var table = table_of([indirect("::/0", "2001:db8::1"), direct("2001:db8::/64", link(1))])
+  expect table.exit_for("ffff::1") == neighbor(1, "2001:db8::1")
+  _ = table.apply([:interface_down(1)])
+  expect table.entries() == []
+}
+
+test "a route wins once the route that it looped with is withdrawn" {
+  uplink = neighbor(1, "9.9.9.9")
+  var table = table_of([
+    direct("0.0.0.0/0", uplink),
+    indirect("1.0.0.0/8", "2.0.0.1"),
+    indirect("2.0.0.0/8", "1.0.0.1"),
+  ])
+
+  expect table.apply([withdraw("1.0.0.0/8")])
+    == [:add(entry("2.0.0.0/8", uplink)), :remove(net("1.0.0.0/8"))]
 }

@@ -10,9 +10,7 @@
 
 import ./forwarding { Exit }
 import ./prefixes { Address, Prefix }
-
-// A `direct` hop names the interface to leave by. An `indirect` one is an address to look up.
-pub type Hop = direct(Exit) | indirect(Address)
+import ./routes { Hop }
 
 // A part of the table that depends on nothing outside it. A *target* is an indirect hop's address.
 pub data Region {

@@ -1,7 +1,14 @@
 // Holds the routes and the interfaces' states, and works out which exits an edit may have changed.
+//
+// A *target* is an indirect hop's address. In a real table, a million routes share a few thousand
+// targets, and few prefixes hold one. Only those prefixes can be in a loop, so only they go through
+// resolution. Any other takes its best route whose hop has an exit, and is left alone until it's
+// edited or one of those exits changes.
 
+import sorted { SortedMap }
 import ./forwarding { Exit, Interface }
-import ./prefixes { Prefix }
+import ./prefixes { Address, Prefix, SortKey }
+import ./resolution { Region, toward }
 import ./routes { Candidates, Hop, Route, RouteKey }
 
 pub type Selector {
@@ -14,6 +21,27 @@ pub type Selector {
 
   // The prefixes whose routes, or whose direct routes' interfaces, changed since `settle` last ran.
   edited: Set<Prefix> = Set(),
+
+  // The targets in use. They're sorted, so those in a prefix are next to each other.
+  targets: SortedMap<SortKey, Target> = SortedMap.new(),
+
+  // The targets that have come into use since `settle` last ran.
+  new_targets: Set<Address> = Set(),
+}
+
+type Target {
+  address: Address,
+  exit: Exit? = none,
+
+  // The routes that have this target, whether or not they win.
+  users: Set<RouteKey> = Set(),
+
+  // The users that have been in a region. They include all that a target's path could go through.
+  relays: Set<RouteKey> = Set(),
+
+  // A prefix that's shorter than this can't affect the target, since the one of this length has a
+  // direct route on a live interface, and so is sure to have a winner.
+  min_length: u8 = 0,
 }
 
 pub fn Selector.new() -> Selector { Selector {} }
@@ -43,11 +71,93 @@ pub fn Selector.set_interface(edit self, interface: Interface, is_live: Bool) {
 
 // Returns the exit of every prefix that the edits since the last call may have affected.
 pub fn Selector.settle(edit self) -> Map<Prefix, Exit?> {
-  var exits = Map<Prefix, Exit?>()
-  for prefix in replace(edit @edited, Set()) { exits[prefix] = @best_exit(prefix) }
+  var affected = replace(edit @edited, Set()), stale = replace(edit @new_targets, Set())
+  @spread(edit affected, edit stale)
+
+  region = @gather_region(stale.keys())
+  var exits = region.resolve()
+  for address, matches in region.matches {
+    exit = matches.filter_map(prefix => exits[prefix]).first().map(found => toward(address, found))
+    edit target = @target(address)
+    if target.exit == exit { continue }
+    target.exit = exit
+    for user in target.users { affected.add(user.prefix) }
+  }
+
+  for prefix in affected {
+    if not region.hops.has(prefix) { exits[prefix] = @best_exit(prefix) }
+  }
+
   exits
 }
 
+// Adds each target whose path could go through an affected prefix, and its relays' prefixes.
+fn Selector.spread(self, edit affected: Set<Prefix>, edit stale: Set<Address>) {
+  var pending = affected.keys()
+  while pending.pop() is some(prefix) {
+    for (_, target) in @targets.iter().at_least(prefix.first.sort_key()).pairs() {
+      if not prefix.holds(target.address) { break }
+      if prefix.length < target.min_length or not stale.add(target.address) { continue }
+      for relay in target.relays {
+        if affected.add(relay.prefix) { pending.push(relay.prefix) }
+      }
+    }
+  }
+}
+
+// Returns the region of these targets and all that they depend on, and records those dependencies
+// for `spread`.
+fn Selector.gather_region(edit self, take pending: List<Address>) -> Region {
+  var region = Region {}
+  while pending.pop() is some(address) {
+    if region.matches.has(address) { continue }
+    (matches, min_length) = @possible_matches(address)
+    @target(address).min_length = min_length
+
+    for prefix in matches {
+      if region.hops.has(prefix) { continue }
+      var hops = List<Hop>()
+      for route in copy @candidates[prefix].ranked {
+        if route.hop is :indirect(next) {
+          @target(next).relays.add(route.key())
+          pending.push(next)
+        }
+
+        if route.hop is :indirect(_) or @is_direct_and_live(route.hop) { hops.push(route.hop) }
+      }
+
+      region.hops[prefix] = hops
+    }
+
+    region.matches[address] = matches
+  }
+
+  region
+}
+
+// Returns the prefixes that a lookup of the address could find, longest first, and the least length
+// that it could get down to.
+fn Selector.possible_matches(self, address: Address) -> (List<Prefix>, u8) {
+  var matches = List<Prefix>()
+  for length in reverse 0..address.width() + 1 {
+    prefix = address.prefix(length)
+    candidates = @candidates.get(prefix) else continue
+    matches.push(prefix)
+    if candidates.ranked.any(route => @is_direct_and_live(route.hop)) { return (matches, length) }
+  }
+
+  (matches, 0)
+}
+
+fn Selector.is_direct_and_live(self, hop: Hop) -> Bool {
+  hop is :direct(exit) and @live_interfaces.has(exit.interface)
+}
+
+fn Selector.target(self, address: Address) -> edit Target {
+  @targets.get(address.sort_key()) else panic("a target is kept while a route has it")
+}
+
+// This doesn't look for loops, so it's only for a prefix that no target's lookup could find.
 fn Selector.best_exit(self, prefix: Prefix) -> Exit? {
   for route in (try @candidates.get(prefix)).ranked {
     if @exit_of(route.hop) is some(exit) { return exit }
@@ -59,6 +169,7 @@ fn Selector.best_exit(self, prefix: Prefix) -> Exit? {
 fn Selector.exit_of(self, hop: Hop) -> Exit? {
   match hop {
     :direct(exit) => if @live_interfaces.has(exit.interface) { exit } else { none }
+    :indirect(address) => @target(address).exit
   }
 }
 
@@ -66,6 +177,11 @@ fn Selector.exit_of(self, hop: Hop) -> Exit? {
 fn Selector.link(edit self, route: Route) {
   match route.hop {
     :direct(exit) => @interface_users.get_or_insert(exit.interface, Set()).add(route.key())
+    :indirect(address) => {
+      edit target = @targets.get_or_insert(address.sort_key(), Target { address })
+      if target.users.is_empty() { @new_targets.add(address) }
+      target.users.add(route.key())
+    }
   }
 }
 
@@ -76,6 +192,15 @@ fn Selector.unlink(edit self, route: Route) {
       edit users = @interface_users[exit.interface]
       users.swap_remove(route.key())
       if users.is_empty() { @interface_users.swap_remove(exit.interface) }
+    }
+    :indirect(address) => {
+      edit target = @target(address)
+      target.users.swap_remove(route.key())
+      target.relays.swap_remove(route.key())
+      if target.users.is_empty() {
+        _ = @targets.remove(address.sort_key())
+        @new_targets.swap_remove(address)
+      }
     }
   }
 }

@@ -1,5 +1,6 @@
 # up INTERFACE, down INTERFACE
 # add PREFIX SOURCE PREFERENCE dev INTERFACE [GATEWAY]
+# add PREFIX SOURCE PREFERENCE via ADDRESS
 # withdraw PREFIX SOURCE
 # commit, which ends a batch
 # lookup ADDRESS
@@ -12,6 +13,14 @@ add 10.0.0.1/32 1 110 dev 1 192.0.2.7
 add 10.0.0.1/32 2 120 dev 2 fe80::2
 commit
 lookup 10.0.0.1
+
+# Two prefixes behind that router, and two that end in a loop.
+add 203.0.113.0/24 3 200 via 10.0.0.1
+add 2001:db8::/32 3 200 via 10.0.0.1
+add 203.0.113.0/25 4 1 via 198.51.100.1
+add 198.51.100.0/24 4 1 via 198.51.100.2
+commit
+lookup 203.0.113.9
 
 # A route that comes straight back changes nothing.
 withdraw 10.0.0.1/32 1
