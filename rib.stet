@@ -78,6 +78,9 @@ export fn Table.lookup(self, address: Address) -> Entry? {
   @forwarding.lookup(address)
 }
 
+// Returns the route that won exactly this prefix, or none if it has no usable route.
+export fn Table.winner(self, prefix: Prefix) -> Route? { @selector.winner(prefix) }
+
 // Returns the whole forwarding table, in no particular order.
 export fn Table.entries(self) -> List<Entry> {
   @forwarding.exits.map((prefix, exit) => Entry { prefix, exit })

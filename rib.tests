@@ -150,3 +150,16 @@ test "a route wins once the route that it looped with is withdrawn" {
   expect table.apply([withdraw("1.0.0.0/8")])
     == [:add(entry("2.0.0.0/8", uplink)), :remove(net("1.0.0.0/8"))]
 }
+
+test "the winner can change while its forwarding entry stays" {
+  prefix = net("1.0.0.0/8")
+  var table = table_of([direct("2.0.0.0/8", link(1)), direct("1.0.0.0/8", neighbor(1, "2.0.0.1"))])
+  expect table.winner(prefix)?.source == 1 and table.winner(net("1.0.0.0/9")) is none
+
+  expect table.apply([indirect("1.0.0.0/8", "2.0.0.1", source: 2, preference: 5)]) == []
+  expect table.winner(prefix)
+    == Route { prefix, source: 2, preference: 5, hop: :indirect(ip("2.0.0.1")) }
+
+  _ = table.apply([:interface_down(1)])
+  expect table.winner(prefix) is none
+}

@@ -10,23 +10,25 @@
 
 import ./forwarding { Exit }
 import ./prefixes { Address, Prefix }
-import ./routes { Hop }
+import ./routes { Hop, Route, Source }
 
 // A part of the table that depends on nothing outside it. A *target* is an indirect hop's address.
 pub data Region {
-  // Each prefix's hops, best first, without those on a dead interface.
-  hops: Map<Prefix, List<Hop>> = Map(),
+  // Each prefix's routes, best first, without the direct ones whose interface is down.
+  routes: Map<Prefix, List<Route>> = Map(),
 
   // The prefixes that a lookup of each target could find, longest first.
   matches: Map<Address, List<Prefix>> = Map(),
 }
 
-// Returns the exit of each prefix in the region. A prefix gets the same one in any region that has
-// it, which is what lets a batch resolve only a part of the table.
-pub fn Region.resolve(self) -> Map<Prefix, Exit?> {
+pub data Winner { source: Source, exit: Exit }
+
+// Returns the winner of each prefix in the region. A prefix gets the same one in any region that
+// has it, which is what lets a batch resolve only a part of the table.
+pub fn Region.resolve(self) -> Map<Prefix, Winner?> {
   var graph = Graph.new(self)
   while graph.improve_all() {}
-  graph.exits()
+  graph.winners(self)
 }
 
 // Returns the exit of a hop to `target`, whose lookup found `exit`. A target that's on the
@@ -59,11 +61,12 @@ type Target {
 fn Graph.new(region: Region) -> Graph {
   // Where two moves exclude each other, the first one stands. So the nodes are sorted, or the order
   // in which the routes arrived would decide.
-  prefixes = region.hops.keys().sorted_by(prefix => (prefix.first.sort_key(), prefix.length))
+  prefixes = region.routes.keys().sorted_by(prefix => (prefix.first.sort_key(), prefix.length))
   var nodes = List<Node>(), positions = Map<Prefix, Size>()
   for position, prefix in prefixes {
     positions[prefix] = position
-    nodes.push(Node { prefix, links: region.hops[prefix].map(hop => region.link_for(hop)) })
+    links = region.routes[prefix].map(route => region.link_for(route.hop))
+    nodes.push(Node { prefix, links })
   }
 
   targets = region.matches.map((address, matches) => {
@@ -158,16 +161,20 @@ fn Graph.chosen_link(self, node: Size) -> Link {
   @nodes[node].links[@nodes[node].choice else panic("a lookup only finds a node with a winner")]
 }
 
-fn Graph.exits(self) -> Map<Prefix, Exit?> {
-  var exits = Map<Prefix, Exit?>(), known = List<Exit?>.filled(@targets.size, none)
+fn Graph.winners(self, region: Region) -> Map<Prefix, Winner?> {
+  var winners = Map<Prefix, Winner?>(), known = List<Exit?>.filled(@targets.size, none)
   for node in @nodes {
-    exits[node.prefix] = node.choice.map(choice => match node.links[choice] {
-      :out(exit) => exit
-      :target(target) => @follow(target, edit known)
+    winners[node.prefix] = node.choice.map(choice => {
+      exit = match node.links[choice] {
+        :out(direct) => direct
+        :target(target) => @follow(target, edit known)
+      }
+
+      Winner { source: region.routes[node.prefix][choice].source, exit }
     })
   }
 
-  exits
+  winners
 }
 
 // Returns the exit of a target that a winner uses, and records it for every target on the way.

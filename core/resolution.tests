@@ -3,36 +3,36 @@ import ./notation { ip, net }
 fn out(interface: u32) -> Hop { :direct(Exit { interface, gateway: none }) }
 fn via(target: Str) -> Hop { :indirect(ip(target)) }
 
-// Returns the interface that each prefix leaves by.
-fn interfaces(prefixes: [(Str, List<Hop>)]) -> List<u32?> {
-  var region = Region { hops: Map.of(prefixes, ((prefix, hops)) => (net(prefix), hops)) }
-  longest_first = region.hops.keys().sorted_by(prefix => -Int(prefix.length))
-  for (_, hops) in prefixes {
-    for hop in hops {
+// Each prefix has its hops, best first.
+fn winners(prefixes: [(Str, List<Hop>)]) -> List<Winner?> {
+  var region = Region {}
+  longest_first = prefixes.map(((text, _)) => net(text)).sorted_by(prefix => -Int(prefix.length))
+  for (text, hops) in prefixes {
+    for rank, hop in hops {
+      route = Route { prefix: net(text), source: u32(rank), preference: 0, hop }
+      region.routes.get_or_insert(route.prefix, []).push(route)
       :indirect(target) = hop else continue
       region.matches[target] = longest_first.filter(prefix => prefix.holds(target))
     }
   }
 
-  exits = region.resolve()
-  prefixes.map(((prefix, _)) => exits[net(prefix)]?.interface)
+  resolved = region.resolve()
+  prefixes.map(((text, _)) => resolved[net(text)])
+}
+
+fn interfaces(prefixes: [(Str, List<Hop>)]) -> List<u32?> {
+  winners(prefixes).map(winner => winner?.exit.interface)
 }
 
 test "a chain's gateway is its last target" {
-  region = Region {
-    hops: Map.of_pairs([
-      (net("1.0.0.0/8"), [via("2.0.0.1")]),
-      (net("2.0.0.0/8"), [via("3.0.0.1")]),
-      (net("3.0.0.0/8"), [out(1)]),
-    ]),
-    matches: Map.of_pairs([
-      (ip("2.0.0.1"), [net("2.0.0.0/8")]),
-      (ip("3.0.0.1"), [net("3.0.0.0/8")]),
-    ]),
-  }
+  found = winners([
+    ("1.0.0.0/8", [via("9.9.9.9"), via("2.0.0.1")]),
+    ("2.0.0.0/8", [via("3.0.0.1")]),
+    ("3.0.0.0/8", [out(1)]),
+  ])
 
-  exits = region.resolve()
-  expect exits[net(each("1.0.0.0/8", "2.0.0.0/8"))] == Exit { interface: 1, gateway: ip("3.0.0.1") }
+  exit = Exit { interface: 1, gateway: ip("3.0.0.1") }
+  expect found[0] == Winner { source: 1, exit } and found[1] == Winner { source: 0, exit }
 }
 
 test "a loop with no way out has no winners" {

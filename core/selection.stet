@@ -8,12 +8,12 @@
 import sorted { SortedMap }
 import ./forwarding { Exit, Interface }
 import ./prefixes { Address, Prefix, SortKey }
-import ./resolution { Region, toward }
-import ./routes { Candidates, Hop, Route, RouteKey }
+import ./resolution { Region, Winner, toward }
+import ./routes { Candidates, Hop, Route, RouteKey, Source }
 
 pub type Selector {
   // A prefix with no routes is left out.
-  candidates: Map<Prefix, Candidates> = Map(),
+  destinations: Map<Prefix, Destination> = Map(),
   live_interfaces: Set<Interface> = Set(),
 
   // The direct routes that name each interface, whether or not they win.
@@ -28,6 +28,8 @@ pub type Selector {
   // The targets that have come into use since `settle` last ran.
   new_targets: Set<Address> = Set(),
 }
+
+type Destination { candidates: Candidates = Candidates.new(), winner: Source? = none }
 
 type Target {
   address: Address,
@@ -47,7 +49,7 @@ type Target {
 pub fn Selector.new() -> Selector { Selector {} }
 
 pub fn Selector.add(edit self, route: Route) {
-  replaced = @candidates.get_or_insert(route.prefix, Candidates.new()).put(route)
+  replaced = @destinations.get_or_insert(route.prefix, Destination {}).candidates.put(route)
   if replaced == route { return }
   if replaced is some(previous) { @unlink(previous) }
   @link(route)
@@ -55,9 +57,9 @@ pub fn Selector.add(edit self, route: Route) {
 }
 
 pub fn Selector.withdraw(edit self, key: RouteKey) {
-  edit candidates = @candidates.get(key.prefix) else return
-  route = candidates.remove(key.source) else return
-  if candidates.ranked.is_empty() { @candidates.swap_remove(key.prefix) }
+  edit destination = @destinations.get(key.prefix) else return
+  route = destination.candidates.remove(key.source) else return
+  if destination.candidates.ranked.is_empty() { @destinations.swap_remove(key.prefix) }
   @unlink(route)
   @edited.add(key.prefix)
 }
@@ -75,20 +77,30 @@ pub fn Selector.settle(edit self) -> Map<Prefix, Exit?> {
   @spread(edit affected, edit stale)
 
   region = @gather_region(stale.keys())
-  var exits = region.resolve()
+  winners = region.resolve()
   for address, matches in region.matches {
-    exit = matches.filter_map(prefix => exits[prefix]).first().map(found => toward(address, found))
+    usable = matches.filter_map(prefix => winners[prefix])
+    exit = usable.first().map(longest => toward(address, longest.exit))
     edit target = @target(address)
     if target.exit == exit { continue }
     target.exit = exit
     for user in target.users { affected.add(user.prefix) }
   }
 
+  var exits = Map<Prefix, Exit?>()
   for prefix in affected {
-    if not region.hops.has(prefix) { exits[prefix] = @best_exit(prefix) }
+    winner = if winners.has(prefix) { winners[prefix] } else { @first_with_exit(prefix) }
+    if edit @destinations.get(prefix) is some(destination) { destination.winner = winner?.source }
+    exits[prefix] = winner?.exit
   }
 
   exits
+}
+
+// This is only up to date after `settle`.
+pub fn Selector.winner(self, prefix: Prefix) -> Route? {
+  destination = try @destinations.get(prefix)
+  destination.candidates.ranked.first_where(route => route.source == destination.winner)
 }
 
 // Adds each target whose path could go through an affected prefix, and its relays' prefixes.
@@ -115,18 +127,18 @@ fn Selector.gather_region(edit self, take pending: List<Address>) -> Region {
     @target(address).min_length = min_length
 
     for prefix in matches {
-      if region.hops.has(prefix) { continue }
-      var hops = List<Hop>()
-      for route in copy @candidates[prefix].ranked {
-        if route.hop is :indirect(next) {
-          @target(next).relays.add(route.key())
-          pending.push(next)
-        }
+      if region.routes.has(prefix) { continue }
+      contenders = @destinations[prefix].candidates.ranked.filter(route => {
+        route.hop is :indirect(_) or @is_direct_and_live(route.hop)
+      })
 
-        if route.hop is :indirect(_) or @is_direct_and_live(route.hop) { hops.push(route.hop) }
+      for route in contenders {
+        :indirect(next) = route.hop else continue
+        @target(next).relays.add(route.key())
+        pending.push(next)
       }
 
-      region.hops[prefix] = hops
+      region.routes[prefix] = contenders
     }
 
     region.matches[address] = matches
@@ -141,7 +153,7 @@ fn Selector.possible_matches(self, address: Address) -> (List<Prefix>, u8) {
   var matches = List<Prefix>()
   for length in reverse 0..address.width() + 1 {
     prefix = address.prefix(length)
-    candidates = @candidates.get(prefix) else continue
+    candidates = (@destinations.get(prefix) else continue).candidates
     matches.push(prefix)
     if candidates.ranked.any(route => @is_direct_and_live(route.hop)) { return (matches, length) }
   }
@@ -158,9 +170,9 @@ fn Selector.target(self, address: Address) -> edit Target {
 }
 
 // This doesn't look for loops, so it's only for a prefix that no target's lookup could find.
-fn Selector.best_exit(self, prefix: Prefix) -> Exit? {
-  for route in (try @candidates.get(prefix)).ranked {
-    if @exit_of(route.hop) is some(exit) { return exit }
+fn Selector.first_with_exit(self, prefix: Prefix) -> Winner? {
+  for route in (try @destinations.get(prefix)).candidates.ranked {
+    if @exit_of(route.hop) is some(exit) { return Winner { source: route.source, exit } }
   }
 
   none
