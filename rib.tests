@@ -139,6 +139,13 @@ test "a default route can be indirect, but can't lead through itself" {
   expect table.entries() == []
 }
 
+test "a new route that loops with an installed one can take its place" {
+  uplink = neighbor(1, "9.9.9.9")
+  var table = table_of([direct("0.0.0.0/0", uplink), indirect("2.0.0.0/8", "1.0.0.1")])
+  expect table.apply([indirect("1.0.0.0/8", "2.0.0.1")])
+    == [:add(entry("1.0.0.0/8", uplink)), :remove(net("2.0.0.0/8"))]
+}
+
 test "a route wins once the route that it looped with is withdrawn" {
   uplink = neighbor(1, "9.9.9.9")
   var table = table_of([

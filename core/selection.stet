@@ -87,6 +87,9 @@ pub fn Selector.settle(edit self) -> Map<Prefix, Exit?> {
     for user in target.users { affected.add(user.prefix) }
   }
 
+  // `spread` doesn't find a prefix that has just got its first target, which may put it in a loop.
+  for prefix, _ in winners { affected.add(prefix) }
+
   var exits = Map<Prefix, Exit?>()
   for prefix in affected {
     winner = if winners.has(prefix) { winners[prefix] } else { @first_with_exit(prefix) }

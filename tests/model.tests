@@ -1,0 +1,176 @@
+// Holds the table to the spec's words after every batch. The model is slow and plain, and calls
+// none of the library's logic.
+
+import random
+import rib { Address, Change, Entry, Exit, Hop, Interface, Prefix, Route, RouteKey, Table, Update }
+
+// What the daemon has said, and its own copy of the forwarding table.
+type Daemon {
+  table: Table = Table.new(),
+  routes: List<Route> = [],
+  live: Set<Interface> = Set(),
+  kernel: Map<Prefix, Exit> = Map(),
+}
+
+fn holds(prefix: Prefix, address: Address) -> Bool {
+  match (prefix.first, address) {
+    (:v4(a), :v4(b)) => start_alike(a, b, prefix.length)
+    (:v6(a), :v6(b)) => start_alike(a, b, prefix.length)
+    else => false
+  }
+}
+
+fn start_alike(a: [u8], b: [u8], bits: Int) -> Bool {
+  (whole, rest) = (bits / 8, bits % 8)
+  a[..whole] == b[..whole] and (rest == 0 or (a[whole] >> (8 - rest)) == (b[whole] >> (8 - rest)))
+}
+
+fn longest(winners: [Route], address: Address) -> Route? {
+  winners.filter(route => holds(route.prefix, address)).max_by(route => route.prefix.length)
+}
+
+// Follows a route's hops through the winners. More hops than there are winners means a loop.
+fn Daemon.follow(self, winners: [Route], route: Route) -> Exit? {
+  var hop = route.hop, last_address: Address? = none
+  for _ in 0..=winners.size {
+    match hop {
+      :direct(exit) => {
+        if not @live.has(exit.interface) { return none }
+        return Exit { interface: exit.interface, gateway: exit.gateway else last_address }
+      }
+      :indirect(address) => {
+        last_address = address
+        hop = (try longest(winners, address)).hop
+      }
+    }
+  }
+
+  none
+}
+
+fn Daemon.send(edit self, batch: [Update]) {
+  for update in batch {
+    match update {
+      :add(added) => {
+        @routes.retain(route => route.prefix != added.prefix or route.source != added.source)
+        @routes.push(added)
+      }
+      :withdraw(key) =>
+        @routes.retain(route => route.prefix != key.prefix or route.source != key.source)
+      :interface_up(interface) => _ = @live.add(interface)
+      :interface_down(interface) => _ = @live.swap_remove(interface)
+    }
+  }
+
+  changes = @table.apply(batch)
+  expect changes.map(change => change is :remove(_)).is_sorted()
+  for change in changes { @install(change) }
+}
+
+fn Daemon.install(edit self, change: Change) {
+  match change {
+    :add(entry) | :replace(entry) => {
+      before = @kernel.put(entry.prefix, entry.exit)
+      expect (before is none) == (change is :add(_)) and before != entry.exit
+    }
+    :remove(prefix) => expect @kernel.swap_remove(prefix) is not none
+  }
+}
+
+fn Daemon.check_rules(self, probes: [Address]) {
+  expect Map.of(@table.entries(), entry => (entry.prefix, entry.exit)) == @kernel
+
+  // Each entry is where its winner's hops lead.
+  winners = @kernel.keys().map(prefix => @table.winner(prefix) else panic("an entry has no winner"))
+  for winner in winners {
+    expect @routes.has(winner) and @follow(winners, winner) == @kernel[winner.prefix]
+  }
+
+  // Any other route is worse than its prefix's winner, or wouldn't work in the winner's place.
+  for route in @routes {
+    winner = winners.first_where(other => other.prefix == route.prefix)
+    expect @table.winner(route.prefix) == winner
+    if winner is some(best) and (best.preference, best.source) <= (route.preference, route.source) {
+      continue
+    }
+
+    expect @follow(winners.filter(other => other.prefix != route.prefix) + [route], route) is none
+  }
+
+  for address in probes {
+    expected = longest(winners, address)
+      .map(route => Entry { prefix: route.prefix, exit: @kernel[route.prefix] })
+    expect @table.lookup(address) == expected
+  }
+}
+
+// A daemon that starts afresh, and learns the same routes in another order, gets the same table.
+fn Daemon.check_restart(self, edit rng: random.Rng) {
+  var batch = List<Update>(), restarted = Daemon {}
+  for route in @routes { batch.push(:add(route)) }
+  for interface in @live { batch.push(:interface_up(interface)) }
+  rng.shuffle(edit batch)
+  restarted.send(batch)
+
+  expect restarted.kernel == @kernel
+  for route in @routes {
+    expect restarted.table.winner(route.prefix) == @table.winner(route.prefix)
+  }
+}
+
+// A few addresses and prefixes around them, so that routes often nest, compete and loop.
+data World { addresses: List<Address>, prefixes: List<Prefix> }
+
+fn World.new(edit rng: random.Rng) -> World {
+  var world = World { addresses: [], prefixes: [] }
+  for _ in 0..2 + rng.below(9) {
+    // Only the last four bits vary.
+    number = u8(rng.below(16))
+    is_v6 = rng.below(4) == 0
+    world.addresses.push(address_ending(number, is_v6))
+
+    host_bits = rng.below(4)
+    first = address_ending((number >> host_bits) << host_bits, is_v6)
+    world.prefixes.push(Prefix { first, length: u8((if is_v6 { 128 } else { 32 }) - host_bits) })
+    if rng.below(6) == 0 {
+      world.prefixes.push(Prefix { first: address_ending(0, is_v6), length: 0 })
+    }
+  }
+
+  world
+}
+
+fn address_ending(last: u8, is_v6: Bool) -> Address {
+  if not is_v6 { return :v4([0, 0, 0, last]) }
+  var bytes = [u8(0); 16]
+  bytes[15] = last
+  :v6(bytes)
+}
+
+fn World.draw_update(self, edit rng: random.Rng) -> Update {
+  prefix = @prefixes[rng.below(@prefixes.size)]
+  address = @addresses[rng.below(@addresses.size)]
+  (source, preference, interface) = (u32(rng.below(3)), u32(rng.below(3)), u32(rng.below(3)))
+  hop: Hop = match rng.below(16) {
+    0 | 1 => return :interface_up(interface)
+    2 => return :interface_down(interface)
+    3..=5 => return :withdraw(RouteKey { prefix, source })
+    6 | 7 => :direct(Exit { interface, gateway: none })
+    8 => :direct(Exit { interface, gateway: address })
+    else => :indirect(address)
+  }
+
+  :add(Route { prefix, source, preference, hop })
+}
+
+test "the rules hold after every batch" (seed: u64) {
+  var rng = random.new(seed), daemon = Daemon {}
+  world = World.new(edit rng)
+  for _ in 0..40 {
+    var batch = List<Update>()
+    for _ in 0..=rng.below(4) { batch.push(world.draw_update(edit rng)) }
+    daemon.send(batch)
+    daemon.check_rules(world.addresses)
+    daemon.check_restart(edit rng)
+  }
+}
