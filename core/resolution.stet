@@ -8,6 +8,7 @@
 // - Every move is to a better hop, so the moves run out, and then no usable hop has been passed
 //   over.
 
+import ./forest { Forest }
 import ./forwarding { Exit }
 import ./prefixes { Address, Prefix }
 import ./routes { Hop, Route, Source }
@@ -38,7 +39,16 @@ pub fn toward(target: Address, exit: Exit) -> Exit {
 }
 
 // A Region with positions in place of its prefixes and targets, and the choices made so far.
-type Graph { nodes: List<Node>, targets: List<Target> }
+type Graph {
+  nodes: List<Node>,
+  targets: List<Target>,
+
+  // This has a vertex for each node, and then one for each target. A node's parent is the target
+  // that it chose, and a target's is the node that its lookup finds. Walking those paths a hop at a
+  // time would take n * n steps for a chain of n routes.
+  paths: Forest,
+}
+
 type Link = out(Exit) | target(Size)
 
 type Node {
@@ -46,17 +56,12 @@ type Node {
   links: List<Link>,
   choice: Size? = none,
 
-  // The nodes that have a target in this prefix.
+  // The targets that this prefix matches, and the nodes that have a link to one of those.
+  held: List<Size> = [],
   dependents: List<Size> = [],
 }
 
-type Target {
-  address: Address,
-  matches: List<Size>,
-
-  // A later target on this one's path, if no move can change the path up to there.
-  shortcut: Size? = none,
-}
+type Target { address: Address, matches: List<Size> }
 
 fn Graph.new(region: Region) -> Graph {
   // Where two moves exclude each other, the first one stands. So the nodes are sorted, or the order
@@ -73,6 +78,10 @@ fn Graph.new(region: Region) -> Graph {
     Target { address, matches: matches.map(prefix => positions[prefix]) }
   })
 
+  for position, target in targets {
+    for found in target.matches { nodes[found].held.push(position) }
+  }
+
   for node in 0..nodes.size {
     for link in copy nodes[node].links {
       :target(target) = link else continue
@@ -80,7 +89,7 @@ fn Graph.new(region: Region) -> Graph {
     }
   }
 
-  Graph { nodes, targets }
+  Graph { nodes, targets, paths: Forest.new(prefixes.size + region.matches.size) }
 }
 
 fn Region.link_for(self, hop: Hop) -> Link {
@@ -113,44 +122,48 @@ fn Graph.improve_all(edit self) -> Bool {
 
 // Moves a node to its best link that leads out, and returns false if it was there already.
 fn Graph.improve(edit self, node: Size) -> Bool {
-  for choice in 0..(@nodes[node].choice else @nodes[node].links.size) {
-    if @would_lead_out(node, @nodes[node].links[choice]) {
-      @nodes[node].choice = choice
-      return true
+  previous = @nodes[node].choice
+  better_count = previous else @nodes[node].links.size
+  if better_count == 0 { return false }
+
+  // Links are tried as if the node had a winner, and every path that reached it ended there.
+  @paths.set_parent(node, none)
+  if previous is none { @look_up_held(node, assumed: node) }
+
+  var choice = previous
+  for better in 0..better_count {
+    if @leads_out(node, @nodes[node].links[better]) {
+      choice = better
+      break
     }
   }
 
-  false
-}
-
-// Follows `first` as lookups would if `node` had chosen it.
-fn Graph.would_lead_out(edit self, node: Size, first: Link) -> Bool {
-  var link = first
-  while link is :target(start) {
-    target = @skip_ahead(start)
-    found = @lookup(target, assumed: node) else return false
-    if found == node { return false }
-    link = @chosen_link(found)
-
-    is_final = found == @targets[target].matches[0] and @nodes[found].choice == 0
-    if is_final and link is :target(next) { @targets[target].shortcut = next }
+  @nodes[node].choice = choice
+  if choice is none {
+    @look_up_held(node)
+  } else if @chosen_link(node) is :target(target) {
+    @paths.set_parent(node, @vertex_of(target))
   }
 
-  true
+  choice != previous
 }
 
-// Follows the shortcuts from a target, and halves their path as a union-find does. Without them, a
-// chain of n routes would take n * n steps.
-fn Graph.skip_ahead(edit self, start: Size) -> Size {
-  var target = start
-  while @targets[target].shortcut is some(next) {
-    further = @targets[next].shortcut else return next
-    @targets[target].shortcut = further
-    target = further
+// A path that ends at `node` is a loop, and one that ends at a target is a lookup that found
+// nothing.
+fn Graph.leads_out(edit self, node: Size, link: Link) -> Bool {
+  :target(target) = link else return true
+  end = @paths.root(@vertex_of(target))
+  end != node and end < @nodes.size
+}
+
+// Brings the paths of the targets in a node's prefix up to date.
+fn Graph.look_up_held(edit self, node: Size, assumed: Size? = none) {
+  for target in @nodes[node].held {
+    @paths.set_parent(@vertex_of(target), @lookup(target, assumed))
   }
-
-  target
 }
+
+fn Graph.vertex_of(self, target: Size) -> Size { @nodes.size + target }
 
 // Returns the target's longest match that has a winner, or is assumed to.
 fn Graph.lookup(self, target: Size, assumed: Size? = none) -> Size? {

@@ -11,3 +11,6 @@ compile() {
 compile demo
 dist/demo < hosts/c/demo.txt > dist/demo.out
 diff -u hosts/c/demo.expected dist/demo.out
+
+compile scale
+dist/scale

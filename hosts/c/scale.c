@@ -1,0 +1,150 @@
+// Runs tables of real size, and of awkward shapes, through the built library. It checks each batch's
+// changes, and prints how long the batch took. An argument divides the sizes, for slow tools.
+#include <stdio.h>
+#include <stdlib.h>
+#include <time.h>
+
+#include "rib.h"
+
+#define CHECK(condition) \
+  do { if (!(condition)) { fprintf(stderr, "line %d failed: %s\n", __LINE__, #condition); exit(1); } } while (0)
+
+enum { PEERS = 1000, LOOPBACKS = 10 << 24, INTERNET = 16 << 24 };
+
+static rib_Table table;
+static rib_Update *batch;
+static size_t batch_size, batch_capacity;
+
+static double seconds(void) { return (double)clock() / CLOCKS_PER_SEC; }
+
+static rib_Address v4(uint32_t n) {
+  return (rib_Address){.kind = rib_Address_v4, .v4 = {{n >> 24, n >> 16, n >> 8, n}}};
+}
+
+static rib_Prefix host(uint32_t n) { return (rib_Prefix){.first = v4(LOOPBACKS + n), .length = 32}; }
+
+// One prefix in five is IPv6, much as on the internet.
+static rib_Prefix internet(uint32_t n) {
+  if (n % 5 != 0) return (rib_Prefix){.first = v4(INTERNET + (n << 8)), .length = 24};
+  rib_Address first = {.kind = rib_Address_v6, .v6 = {{0x20, 0x01, n >> 24, n >> 16, n >> 8, n}}};
+  return (rib_Prefix){.first = first, .length = 48};
+}
+
+static rib_Hop dev(uint32_t interface) { return (rib_Hop){.kind = rib_Hop_direct, .direct = {.interface = interface}}; }
+static rib_Hop via(uint32_t n) { return (rib_Hop){.kind = rib_Hop_indirect, .indirect = host(n).first}; }
+
+static void queue(rib_Update update) {
+  if (batch_size == batch_capacity) {
+    batch_capacity = 2 * batch_capacity + 16;
+    CHECK(batch = realloc(batch, batch_capacity * sizeof *batch));
+  }
+  batch[batch_size++] = update;
+}
+
+static void up(uint32_t interface) { queue((rib_Update){.kind = rib_Update_interface_up, .interface_up = interface}); }
+static void down(uint32_t interface) { queue((rib_Update){.kind = rib_Update_interface_down, .interface_down = interface}); }
+
+// The source is also the preference.
+static void add(rib_Prefix prefix, uint32_t source, rib_Hop hop) {
+  queue((rib_Update){.kind = rib_Update_add, .add = {.prefix = prefix, .source = source, .preference = source, .hop = hop}});
+}
+
+static void withdraw(rib_Prefix prefix, uint32_t source) {
+  queue((rib_Update){.kind = rib_Update_withdraw, .withdraw = {.prefix = prefix, .source = source}});
+}
+
+// Expects `count` changes, all of one kind, and any entries among them to be on `interface`.
+static void commit(const char *title, size_t count, int kind, uint32_t interface) {
+  double start = title ? seconds() : 0;
+  rib_ChangeListOrBadPrefix result = rib_Table_apply(&table, (rib_UpdateSlice){.data = batch, .size = batch_size});
+  if (title) printf("%9.1f ms  %s\n", (seconds() - start) * 1e3, title);
+  batch_size = 0;
+
+  CHECK(result.kind == rib_ChangeListOrBadPrefix_ok && result.ok.size == count);
+  for (size_t i = 0; i < count; i++) {
+    const rib_Change *change = &result.ok.data[i];
+    CHECK(change->kind == kind);
+    if (kind == rib_Change_add) CHECK(change->add.exit.interface == interface);
+    if (kind == rib_Change_replace) CHECK(change->replace.exit.interface == interface);
+  }
+  rib_drop_ChangeList(&result.ok);
+}
+
+// Each prefix has routes from two of the peers, and each peer has a host route.
+static void full_table(uint32_t size) {
+  rib_Table_new(&table);
+  for (uint32_t interface = 1; interface <= 3; interface++) up(interface);
+  for (uint32_t peer = 0; peer < PEERS; peer++) {
+    add(host(peer), 1, dev(1));
+    add(host(peer), 2, dev(2));
+  }
+  for (uint32_t n = 0; n < size; n++) {
+    add(internet(n), 1, via(n % PEERS));
+    add(internet(n), 2, via((n + 1) % PEERS));
+  }
+  commit("load the full table", size + PEERS, rib_Change_add, 1);
+
+  double start = seconds();
+  for (uint32_t n = 0; n < size; n++) {
+    rib_Prefix prefix = internet((uint64_t)n * 7919 % size);
+    rib_EntryOrNone found = rib_Table_lookup(&table, &prefix.first);
+    CHECK(found.is_some && found.value.prefix.length == prefix.length);
+  }
+  printf("%9.1f us  a lookup\n", (seconds() - start) * 1e6 / size);
+
+  start = seconds();
+  for (uint32_t n = 0; n < size / 10; n++) {
+    add(internet(n), 0, dev(3));
+    commit(NULL, 1, rib_Change_replace, 3);
+    withdraw(internet(n), 0);
+    commit(NULL, 1, rib_Change_replace, 1);
+  }
+  printf("%9.1f us  a batch of one route\n", (seconds() - start) * 1e6 / (size / 5));
+
+  for (uint32_t peer = 0; peer < PEERS; peer++) add(host(peer), 0, dev(1));
+  commit("every peer gets a new winner with the same exit", 0, rib_Change_replace, 1);
+  add((rib_Prefix){.first = v4(0), .length = 0}, 1, via(1));
+  commit("add a default route", 1, rib_Change_add, 1);
+  add(host(0), 0, dev(2));
+  commit("one peer moves", size / PEERS + 1, rib_Change_replace, 2);
+  down(1);
+  commit("the other peers move", size - size / PEERS + PEERS, rib_Change_replace, 2);
+
+  for (uint32_t n = 0; n < size; n++) {
+    withdraw(internet(n), 1);
+    withdraw(internet(n), 2);
+  }
+  commit("withdraw the full table", size, rib_Change_remove, 0);
+
+  rib_EntryList entries = rib_Table_entries(&table);
+  CHECK(entries.size == PEERS + 1);
+  rib_drop_EntryList(&entries);
+  rib_drop_Table(&table);
+}
+
+// Each host is reached through the one that's `step` further round a ring.
+static void ring(uint32_t size, uint32_t step) {
+  rib_Table_new(&table);
+  for (uint32_t n = 0; n < size; n++) add(host(n), 1, via((n + step) % size));
+  add(host(0), 2, dev(1));
+  commit("a ring with no way out", 0, rib_Change_add, 0);
+  up(1);
+  commit("the ring gets a way out", size, rib_Change_add, 1);
+  for (uint32_t n = 0; n < size; n++) add(host(n), 0, via(size));
+  commit("each hop gets a better route that leads nowhere", 0, rib_Change_add, 0);
+  down(1);
+  commit("the ring loses its way out", size, rib_Change_remove, 0);
+  up(2);
+  add((rib_Prefix){.first = v4(0), .length = 0}, 1, dev(2));
+  for (uint32_t n = 0; n < size; n++) withdraw(host(n), 0);
+  commit("the ring gets a default route", size, rib_Change_add, 2);
+  rib_drop_Table(&table);
+}
+
+int main(int count, char **arguments) {
+  int divisor = count > 1 ? atoi(arguments[1]) : 1;
+  CHECK(divisor > 0 && 1000 % divisor == 0);
+  full_table(1000000 / divisor);
+  ring(100000 / divisor, 1);
+  ring(100000 / divisor, 100000 / divisor - 1);
+}
