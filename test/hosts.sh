@@ -12,5 +12,8 @@ compile demo
 dist/demo < hosts/c/demo.txt > dist/demo.out
 diff -u hosts/c/demo.expected dist/demo.out
 
+compile boundary
+dist/boundary
+
 compile scale
 dist/scale

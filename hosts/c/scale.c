@@ -4,10 +4,8 @@
 #include <stdlib.h>
 #include <time.h>
 
+#include "check.h"
 #include "rib.h"
-
-#define CHECK(condition) \
-  do { if (!(condition)) { fprintf(stderr, "line %d failed: %s\n", __LINE__, #condition); exit(1); } } while (0)
 
 enum { PEERS = 1000, LOOPBACKS = 10 << 24, INTERNET = 16 << 24 };
 
