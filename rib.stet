@@ -83,6 +83,10 @@ export fn Table.winner(self, prefix: Prefix) -> Route? { @selector.winner(prefix
 
 // Returns the whole forwarding table, in no particular order.
 export fn Table.entries(self) -> List<Entry> {
+  claim result.size == @forwarding.exits.size
+  claim every entry in result { @forwarding.exits.get(entry.prefix) == entry.exit }
+  claim every prefix, exit in @forwarding.exits { result.has(Entry { prefix, exit }) }
+
   @forwarding.exits.map((prefix, exit) => Entry { prefix, exit })
 }
 
