@@ -71,7 +71,8 @@ int main(void) {
   replacement differs from the old entry, and a removal is for an entry that was there.
 - A lookup finds the longest prefix in the forwarding table that holds the address, and `entries`
   lists exactly that table.
-- A batch is refused exactly when it has a bad prefix, and then nothing changes.
+- A batch is refused exactly when it has a bad prefix, and then nothing changes. Telling which
+  prefixes are bad is only tested.
 
 These hold for calls that return. Indexes and the table's inner links are checked at run time.
 
