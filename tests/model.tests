@@ -121,7 +121,8 @@ fn Daemon.check_restart(self, edit rng: random.Rng) {
 // A few addresses and prefixes around them, so that routes often nest, compete and loop.
 data World { addresses: List<Address>, prefixes: List<Prefix> }
 
-fn World.new(edit rng: random.Rng) -> World {
+// Host routes and those just short of them, packed so tightly that most hops are in several.
+fn World.crowded(edit rng: random.Rng) -> World {
   var world = World { addresses: [], prefixes: [] }
   for _ in 0..2 + rng.below(9) {
     // Only the last four bits vary.
@@ -147,6 +148,51 @@ fn address_ending(last: u8, is_v6: Bool) -> Address {
   :v6(bytes)
 }
 
+// Addresses that may differ in any bit, under prefixes of any length. Each branches off an earlier
+// one, since addresses that were drawn separately would only share the shortest prefixes.
+fn World.branching(edit rng: random.Rng) -> World {
+  var world = World { addresses: [], prefixes: [] }
+  families: List<Address> = [:v4([0; 4]), :v6([0; 16])]
+  var stems = families.map(zero => with_tail(zero, 0, :random, edit rng))
+  for _ in 0..2 + rng.below(9) {
+    stem = stems[rng.below(stems.size)]
+    width = if stem is :v4(_) { 32 } else { 128 }
+    fork = rng.below(width + 1)
+    address = with_tail(stem, fork, Tail.all[rng.below(3)], edit rng)
+    stems.push(address)
+    world.addresses.push(address)
+
+    // One prefix has the address at its edge, or just outside it. The other has any length.
+    for length in [(fork + rng.below(3) - 1).clamp(0, width), rng.below(width + 1)] {
+      first = with_tail(address, length, :zeros, edit rng)
+      world.prefixes.push(Prefix { first, length: u8(length) })
+    }
+  }
+
+  world
+}
+
+type Tail = zeros | ones | random
+
+// Keeps an address's first `kept` bits, and replaces the rest.
+fn with_tail(address: Address, kept: Int, tail: Tail, edit rng: random.Rng) -> Address {
+  var changed = address
+  match edit changed {
+    :v4(bytes) => fill_tail(edit bytes, kept, tail, edit rng)
+    :v6(bytes) => fill_tail(edit bytes, kept, tail, edit rng)
+  }
+
+  changed
+}
+
+fn fill_tail(edit bytes: [u8], kept: Int, tail: Tail, edit rng: random.Rng) {
+  for bit in kept..8 * bytes.size {
+    mask = u8(0x80) >> (bit % 8)
+    is_set = tail == :ones or (tail == :random and rng.below(2) == 0)
+    bytes[bit / 8] = if is_set { bytes[bit / 8] | mask } else { bytes[bit / 8] & ~mask }
+  }
+}
+
 fn World.draw_update(self, edit rng: random.Rng) -> Update {
   prefix = @prefixes[rng.below(@prefixes.size)]
   address = @addresses[rng.below(@addresses.size)]
@@ -163,14 +209,45 @@ fn World.draw_update(self, edit rng: random.Rng) -> Update {
   :add(Route { prefix, source, preference, hop })
 }
 
-test "the rules hold after every batch" (seed: u64) {
-  var rng = random.new(seed), daemon = Daemon {}
-  world = World.new(edit rng)
+// Returns the daemon as it is after the last batch.
+fn World.run(self, edit rng: random.Rng) -> Daemon {
+  var daemon = Daemon {}
+  probes = @addresses + @prefixes.map(prefix => prefix.first)
   for _ in 0..40 {
     var batch = List<Update>()
-    for _ in 0..=rng.below(4) { batch.push(world.draw_update(edit rng)) }
+    for _ in 0..=rng.below(4) { batch.push(@draw_update(edit rng)) }
     daemon.send(batch)
-    daemon.check_rules(world.addresses)
+    daemon.check_rules(probes)
     daemon.check_restart(edit rng)
   }
+
+  daemon
+}
+
+test "the rules hold after every batch, among crowded host routes" (seed: u64) {
+  var rng = random.new(seed)
+  _ = World.crowded(edit rng).run(edit rng)
+}
+
+test "the rules hold after every batch, with any address and any length" (seed: u64) {
+  var rng = random.new(seed)
+  _ = World.branching(edit rng).run(edit rng)
+}
+
+// The test above would pass, and show little, if its hops seldom found a prefix.
+test "branching worlds have winners whose hops go through prefixes of every size" {
+  var rng = random.new(1), seen = Set<(Bool, Int)>()
+  for _ in 0..40 {
+    daemon = World.branching(edit rng).run(edit rng)
+    winners = daemon.kernel.keys().filter_map(prefix => daemon.table.winner(prefix))
+    for winner in winners {
+      :indirect(address) = winner.hop else continue
+      found = longest(winners, address) else panic("a winner's hop leads somewhere")
+      is_v6 = address is :v6(_)
+      seen.add((is_v6, Int(found.prefix.length) / if is_v6 { 16 } else { 8 }))
+    }
+  }
+
+  for bytes in 0..4 { expect seen.has((false, bytes)) }
+  for groups in 0..8 { expect seen.has((true, groups)) }
 }
