@@ -3,7 +3,7 @@
 
 pub module
 
-import ./core/forwarding { Forwarding, are_all_real, is_longest_match, replayed }
+import ./core/forwarding { Forwarding, are_all_real, are_removals_last, is_longest_match, replayed }
 import ./core/prefixes
 import ./core/routes
 import ./core/selection { Selector }
@@ -53,8 +53,16 @@ export fn Table.apply(edit self, batch: [Update]) -> List<Change> fails BadPrefi
   // Only entries that really changed are reported, each of them once.
   claim if succeeds { are_all_real(old @forwarding.exits, result) }
 
-  // A batch is only refused for a bad prefix, and then it changes nothing.
-  claim fails == batch.any(has_bad_prefix)
+  claim if succeeds { are_removals_last(result) }
+
+  // A batch is only refused for a bad prefix. It's told of the first, and changes nothing.
+  claim fails == any update in batch { not is_well_formed(update) }
+  claim if fails BadPrefix { index } {
+    index < batch.size
+      and not is_well_formed(batch[index])
+      and every earlier in 0..index { is_well_formed(batch[earlier]) }
+  }
+
   claim if fails { identical(self, old self) }
 
   if batch.find_where(has_bad_prefix) is some(index) { fail BadPrefix { index } }
@@ -90,7 +98,17 @@ export fn Table.entries(self) -> List<Entry> {
   @forwarding.exits.map((prefix, exit) => Entry { prefix, exit })
 }
 
+spec fn is_well_formed(update: Update) -> Bool {
+  match update {
+    :add(route) => route.prefix.is_well_formed()
+    :withdraw(key) => key.prefix.is_well_formed()
+    :interface_up(_) | :interface_down(_) => true
+  }
+}
+
 fn has_bad_prefix(update: Update) -> Bool {
+  claim result == not is_well_formed(update)
+
   match update {
     :add(route) => not route.prefix.is_valid()
     :withdraw(key) => not key.prefix.is_valid()

@@ -45,6 +45,12 @@ pub spec fn is_real(exits: Map<Prefix, Exit>, change: Change) -> Bool {
   }
 }
 
+pub spec fn are_removals_last(changes: [Change]) -> Bool {
+  every j in 0..changes.size {
+    every i in 0..j { changes[i] is not :remove(_) or changes[j] is :remove(_) }
+  }
+}
+
 // `found` is the entry with the longest prefix that holds the address, or none if no prefix does.
 pub spec fn is_longest_match(exits: Map<Prefix, Exit>, address: Address, found: Entry?) -> Bool {
   (if found is some(entry) {
@@ -74,6 +80,7 @@ pub fn Forwarding.update(edit self, wanted: Map<Prefix, Exit?>) -> List<Change> 
 
   claim every prefix: Prefix { replayed(old @exits, result, prefix) == @exits.get(prefix) }
   claim are_all_real(old @exits, result)
+  claim are_removals_last(result)
 
   var changes = List<Change>()
   for prefix, wanted_exit in wanted {
@@ -87,6 +94,7 @@ pub fn Forwarding.update(edit self, wanted: Map<Prefix, Exit?>) -> List<Change> 
     }
 
     invariant are_all_real(old @exits, changes)
+    invariant every change in changes { change is not :remove(_) }
 
     exit = wanted_exit else continue
     match @exits.put(prefix, exit) {
@@ -105,7 +113,7 @@ pub fn Forwarding.update(edit self, wanted: Map<Prefix, Exit?>) -> List<Change> 
       not _rest.has(change.prefix()) or wanted.get(change.prefix()) is some(some(_))
     }
 
-    invariant are_all_real(old @exits, changes)
+    invariant are_all_real(old @exits, changes) and are_removals_last(changes)
 
     if wanted_exit is none and @exits.swap_remove(prefix) is not none {
       changes.push(:remove(prefix))

@@ -12,6 +12,8 @@ pub type SortKey = (u8, u64, u64)
 
 // Returns the number of bits in an address of this family.
 pub fn Address.width(self) -> u8 {
+  claim result == if self is :v4(_) { 32 } else { 128 }
+
   match self {
     :v4(_) => 32
     :v6(_) => 128
@@ -27,12 +29,18 @@ pub fn Address.sort_key(self) -> SortKey {
 
 // Bit 0 is the highest bit of the first byte.
 pub spec fn Address.has_bit(self, bit: Int) -> Bool {
-  byte = match self {
-    :v4(bytes) => bytes.get(bit / 8) else 0
-    :v6(bytes) => bytes.get(bit / 8) else 0
-  }
+  bit >= 0 and byte_has_bit(@byte(bit / 8), bit % 8)
+}
 
-  bit >= 0 and (byte & (u8(0x80) >> (bit % 8))) != 0
+spec fn byte_has_bit(byte: u8, bit: Int) -> Bool {
+  0 <= bit < 8 and (byte & (u8(0x80) >> bit)) != 0
+}
+
+spec fn Address.byte(self, at: Int) -> u8 {
+  match self {
+    :v4(bytes) => bytes.get(at) else 0
+    :v6(bytes) => bytes.get(at) else 0
+  }
 }
 
 // Returns the one prefix of this length that holds the address.
@@ -56,7 +64,46 @@ fn keep_bits<n>(bytes: [u8; n], length: Int) -> [u8; n] {
   kept
 }
 
-// A prefix is valid if it's no longer than its address, which has no bit set past that length.
-pub fn Prefix.is_valid(self) -> Bool { @length <= @first.width() and @holds(@first) }
+pub fn Prefix.is_valid(self) -> Bool {
+  claim result == @is_well_formed()
 
-pub fn Prefix.holds(self, address: Address) -> Bool { address.prefix(@length) == self }
+  @length <= @first.width() and @holds(@first)
+}
+
+// It's no longer than its address, which has no bit set past that length.
+pub spec fn Prefix.is_well_formed(self) -> Bool {
+  @length <= @first.width() and every bit in 0..128 { bit < @length or not @first.has_bit(bit) }
+}
+
+pub fn Prefix.holds(self, address: Address) -> Bool {
+  claim result
+    == (@first.width() == address.width() and every bit in 0..128 {
+      @first.has_bit(bit) == (bit < @length and address.has_bit(bit))
+    })
+
+  proof bits_tell_addresses_apart(@first, address.prefix(@length).first)
+  address.prefix(@length) == self
+}
+
+proof fn bits_tell_addresses_apart(a: Address, b: Address) {
+  claim if a.width() == b.width() and every bit in 0..128 { a.has_bit(bit) == b.has_bit(bit) } {
+    a == b
+  } by {
+    prove every at in 0..16 { a.byte(at) == b.byte(at) } by {
+      prove every bit in 0..8 { a.has_bit(8 * at + bit) == b.has_bit(8 * at + bit) }
+      bits_tell_bytes_apart(a.byte(at), b.byte(at))
+    }
+
+    if a is :v4(x) and b is :v4(y) {
+      prove every at in 0..4 { x[at] == a.byte(at) and y[at] == b.byte(at) }
+    }
+
+    if a is :v6(x) and b is :v6(y) {
+      prove every at in 0..16 { x[at] == a.byte(at) and y[at] == b.byte(at) }
+    }
+  }
+}
+
+proof fn bits_tell_bytes_apart(a: u8, b: u8) {
+  claim if every bit in 0..8 { byte_has_bit(a, bit) == byte_has_bit(b, bit) } { a == b } by bits
+}
