@@ -45,6 +45,8 @@ spec fn Address.byte(self, at: Int) -> u8 {
 
 // Returns the one prefix of this length that holds the address.
 pub fn Address.prefix(self, length: u8) -> Prefix {
+  claim never panics
+  claim terminates
   claim result.length == length and result.first.width() == @width()
   claim every bit in 0..128 {
     result.first.has_bit(bit) == (bit < length and @has_bit(bit))
@@ -58,9 +60,12 @@ pub fn Address.prefix(self, length: u8) -> Prefix {
   Prefix { first, length }
 }
 
-fn keep_bits<n>(bytes: [u8; n], length: Int) -> [u8; n] {
+fn keep_bits<n>(bytes: [u8; n], length: u8) -> [u8; n] {
   var kept = bytes
-  for at in 0..n { kept[at] &= u8.wrap(0xff00 >> (length - 8 * at).clamp(0, 8)) }
+  for at in 0..n {
+    kept[at] &= u8.wrap(0xff00 >> (Int(length) - 8 * at).clamp(0, 8))
+  }
+
   kept
 }
 
@@ -83,6 +88,25 @@ pub fn Prefix.holds(self, address: Address) -> Bool {
 
   proof bits_tell_addresses_apart(@first, address.prefix(@length).first)
   address.prefix(@length) == self
+}
+
+// A lookup of the address could find this prefix. It's `holds` for proofs, which seldom need bits.
+pub spec fn Prefix.covers(self, address: Address) -> Bool {
+  opaque
+  @length <= address.width() and address.prefix(@length) == self
+}
+
+pub spec fn Address.cover(self, length: u8) -> Prefix {
+  opaque
+
+  claim result.length == length and result.covers(self) == (length <= @width())
+
+  @prefix(length)
+}
+
+pub proof fn one_cover_of_each_length(a: Prefix, b: Prefix, address: Address) {
+  about a.covers(address), b.covers(address)
+  claim if a.covers(address) and b.covers(address) and a.length == b.length { a == b }
 }
 
 proof fn bits_tell_addresses_apart(a: Address, b: Address) {

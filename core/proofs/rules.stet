@@ -1,0 +1,207 @@
+// Lemmas about following hops.
+
+part of rules
+
+// The limit in `outcome` is never what stops a path that would end.
+pub proof fn limit_is_enough(winners: Winners, own: Prefix?, hop: Hop, lookups: Int) {
+  require follow(winners, own, hop, lookups) is not none
+  decreases max(lookups, 0)
+  claim outcome(winners, own, hop) == follow(winners, own, hop, lookups)
+
+  unfold outcome(winners, own, hop)
+  if lookups <= winners.size() {
+    more_lookups_agree(winners, own, hop, lookups, winners.size())
+  } else if follow(winners, own, hop, lookups - 1) is none {
+    needs_as_many_winners(winners, own, hop, lookups, winners)
+  } else {
+    limit_is_enough(winners, own, hop, lookups - 1)
+    more_lookups_agree(winners, own, hop, lookups - 1, lookups)
+  }
+}
+
+proof fn more_lookups_agree(winners: Winners, own: Prefix?, hop: Hop, few: Int, many: Int) {
+  require few <= many
+  decreases max(few, 0)
+  claim if follow(winners, own, hop, few) is some(exit) { follow(winners, own, hop, many) == exit }
+
+  if few > 0
+      and hop is :indirect(target)
+      and found(winners, own, target) is some(next)
+      and own != next {
+    more_lookups_agree(winners, own, winners[next].hop, few - 1, many - 1)
+  }
+}
+
+// Each lookup on a path finds a winner that's nearer the end, so none is found twice.
+proof fn needs_as_many_winners(
+  winners: Winners,
+  own: Prefix?,
+  hop: Hop,
+  lookups: Int,
+  nearer: Winners,
+) {
+  require follow(winners, own, hop, lookups) is not none
+  require lookups <= 0 or follow(winners, own, hop, lookups - 1) is none
+  require every prefix, route in winners {
+    if lookups > 0 and follow(winners, own, route.hop, lookups - 1) is not none {
+      nearer.has(prefix)
+    }
+  }
+
+  decreases max(lookups, 0)
+  claim lookups <= nearer.size()
+
+  if lookups > 0 and hop is :indirect(target) and found(winners, own, target) is some(next) {
+    prove nearer.has(next)
+    prove every prefix, route in winners {
+      if lookups > 1 and follow(winners, own, route.hop, lookups - 2) is not none {
+        nearer.without(next).has(prefix)
+      }
+    } by {
+      more_lookups_agree(winners, own, route.hop, lookups - 2, lookups - 1)
+    }
+
+    needs_as_many_winners(winners, own, winners[next].hop, lookups - 1, nearer.without(next))
+  }
+}
+
+// A hop leads where the winner that it finds does.
+pub proof fn one_hop(winners: Winners, own: Prefix?, hop: Hop) {
+  claim if hop is :direct(exit) { outcome(winners, own, hop) == exit }
+  claim if hop is :indirect(target) {
+    outcome(winners, own, hop)
+      == if found(winners, own, target) is some(next)
+          and own != next
+          and outcome(winners, own, winners[next].hop) is some(exit) {
+            some(onward(target, exit))
+          } else {
+            none
+          }
+  }
+
+  unfold outcome(winners, own, hop)
+  if hop is :indirect(target) and found(winners, own, target) is some(next) and own != next {
+    unfold outcome(winners, own, winners[next].hop)
+    more_lookups_agree(winners, own, winners[next].hop, winners.size() - 1, winners.size())
+    if outcome(winners, own, winners[next].hop) is not none {
+      limit_is_enough(winners, own, hop, winners.size() + 1)
+    }
+  }
+}
+
+// A winner's path that ends can't come back to its own prefix on the way.
+pub proof fn never_comes_back(winners: Winners, own: Prefix) {
+  require winners.has(own), outcome(winners, none, winners[own].hop) is not none
+  claim outcome(winners, own, winners[own].hop) == outcome(winners, none, winners[own].hop)
+
+  unfold outcome(winners, none, winners[own].hop)
+  unfold outcome(winners, own, winners[own].hop)
+  own_path_agrees(winners, own, winners.size())
+}
+
+proof fn own_path_agrees(winners: Winners, own: Prefix, lookups: Int) {
+  require winners.has(own), follow(winners, none, winners[own].hop, lookups) is not none
+  decreases max(lookups, 0)
+  claim follow(winners, own, winners[own].hop, lookups)
+    == follow(winners, none, winners[own].hop, lookups)
+
+  hop = winners[own].hop
+  if lookups > 0 and follow(winners, none, hop, lookups - 1) is not none {
+    own_path_agrees(winners, own, lookups - 1)
+    more_lookups_agree(winners, own, hop, lookups - 1, lookups)
+    more_lookups_agree(winners, none, hop, lookups - 1, lookups)
+  } else {
+    shorter_path_agrees(winners, own, hop, lookups)
+  }
+}
+
+// A path that's no longer than the winner's own is too short to go through it.
+proof fn shorter_path_agrees(winners: Winners, own: Prefix, hop: Hop, lookups: Int) {
+  require winners.has(own), follow(winners, none, hop, lookups) is not none
+  require lookups <= 0 or follow(winners, none, winners[own].hop, lookups - 1) is none
+  decreases max(lookups, 0)
+  claim follow(winners, own, hop, lookups) == follow(winners, none, hop, lookups)
+
+  if hop is :indirect(target) and found(winners, none, target) is some(next) {
+    prove found(winners, own, target) == next
+    more_lookups_agree(winners, none, winners[own].hop, lookups - 2, lookups - 1)
+    shorter_path_agrees(winners, own, winners[next].hop, lookups - 1)
+  }
+}
+
+// Each of these targets finds the same route on both sides, and its hop stays among them.
+pub spec fn look_alike(
+  a: Winners,
+  own_a: Prefix?,
+  b: Winners,
+  own_b: Prefix?,
+  targets: SpecSet<Address>,
+) -> Bool {
+  every target: Address {
+    if targets.has(target) { finds_alike(a, own_a, b, own_b, targets, target) }
+  }
+}
+
+pub spec fn finds_alike(
+  a: Winners,
+  own_a: Prefix?,
+  b: Winners,
+  own_b: Prefix?,
+  targets: SpecSet<Address>,
+  target: Address,
+) -> Bool {
+  found(a, own_a, target) == found(b, own_b, target)
+    and if found(a, own_a, target) is some(next) {
+      (own_a == next) == (own_b == next)
+        and if own_a != next { a[next] == b[next] and stays_in(targets, a[next].hop) }
+    }
+}
+
+pub spec fn stays_in(targets: SpecSet<Address>, hop: Hop) -> Bool {
+  if hop is :indirect(target) { targets.has(target) }
+}
+
+// A path depends on nothing but what its own lookups find.
+pub proof fn paths_agree(
+  a: Winners,
+  own_a: Prefix?,
+  b: Winners,
+  own_b: Prefix?,
+  targets: SpecSet<Address>,
+  hop: Hop,
+) {
+  require look_alike(a, own_a, b, own_b, targets), stays_in(targets, hop)
+  claim outcome(a, own_a, hop) == outcome(b, own_b, hop)
+
+  lookups = a.size() + b.size()
+  limited_paths_agree(a, own_a, b, own_b, targets, hop, lookups)
+  unfold outcome(a, own_a, hop)
+  unfold outcome(b, own_b, hop)
+  more_lookups_agree(a, own_a, hop, a.size(), lookups)
+  more_lookups_agree(b, own_b, hop, b.size(), lookups)
+  if follow(a, own_a, hop, lookups) is not none {
+    limit_is_enough(a, own_a, hop, lookups)
+    limit_is_enough(b, own_b, hop, lookups)
+  }
+}
+
+proof fn limited_paths_agree(
+  a: Winners,
+  own_a: Prefix?,
+  b: Winners,
+  own_b: Prefix?,
+  targets: SpecSet<Address>,
+  hop: Hop,
+  lookups: Int,
+) {
+  require look_alike(a, own_a, b, own_b, targets), stays_in(targets, hop)
+  decreases max(lookups, 0)
+  claim follow(a, own_a, hop, lookups) == follow(b, own_b, hop, lookups)
+
+  if lookups > 0
+      and hop is :indirect(target)
+      and found(a, own_a, target) is some(next)
+      and own_a != next {
+    limited_paths_agree(a, own_a, b, own_b, targets, a[next].hop, lookups - 1)
+  }
+}

@@ -1,0 +1,98 @@
+// What it means for a route to be usable, and to win. None of this is built into the library: it's
+// what the claims of the other modules are about, so it's meant to be read beside SPEC.md.
+
+part proofs/rules
+
+import ./forwarding { Exit, Interface }
+import ./prefixes { Address, Prefix }
+import ./routes { Hop, Route }
+
+// The route that won each prefix that has a winner.
+pub type Winners = SpecMap<Prefix, Route>
+
+// The longest prefix that holds the address and has a winner. A route is judged as if it were
+// installed, so its `own` prefix counts as having one.
+pub spec fn found(winners: Winners, own: Prefix?, address: Address) -> Prefix? {
+  opaque
+
+  claim if result is some(prefix) {
+    prefix.covers(address) and (own == prefix or winners.has(prefix))
+  }
+
+  claim every other: Prefix {
+    if other.covers(address) and (own == other or winners.has(other)) {
+      result is some(prefix) and other.length <= prefix.length
+    }
+  }
+
+  found_within(winners, own, address, address.width())
+}
+
+spec fn found_within(winners: Winners, own: Prefix?, address: Address, length: u8) -> Prefix? {
+  require length <= address.width()
+  decreases length
+  claim if result is some(prefix) {
+    prefix.covers(address) and (own == prefix or winners.has(prefix))
+  }
+
+  claim every other: Prefix {
+    if other.covers(address) and other.length <= length and (own == other or winners.has(other)) {
+      result is some(prefix) and other.length <= prefix.length
+    }
+  }
+
+  prefix = address.cover(length)
+  if own == prefix or winners.has(prefix) { return prefix }
+  if length == 0 { none } else { found_within(winners, own, address, length - 1) }
+}
+
+// A target that's on the interface's own link becomes the gateway.
+pub spec fn onward(target: Address, exit: Exit) -> Exit {
+  Exit { interface: exit.interface, gateway: exit.gateway else target }
+}
+
+// Follows a hop through the winners to a direct one. That's none if a lookup finds nothing, comes
+// back to the `own` prefix, or would be one more than `lookups`.
+pub spec fn follow(winners: Winners, own: Prefix?, hop: Hop, lookups: Int) -> Exit? {
+  decreases max(lookups, 0)
+
+  match hop {
+    :direct(exit) => exit
+    :indirect(target) => {
+      next = try found(winners, own, target)
+      if own == next or lookups <= 0 { return none }
+      onward(target, try follow(winners, own, winners[next].hop, lookups - 1))
+    }
+  }
+}
+
+// Where a hop leads, or none if it loops or leads nowhere. A path with more lookups than there are
+// winners has passed one of them twice.
+pub spec fn outcome(winners: Winners, own: Prefix?, hop: Hop) -> Exit? {
+  opaque
+  follow(winners, own, hop, winners.size())
+}
+
+// The exit that a route would give its prefix, or none if it isn't usable. The winners that its
+// hops go through have to be usable too, so it's their own rule that keeps dead interfaces out.
+pub spec fn exit_by(winners: Winners, live: Set<Interface>, route: Route) -> Exit? {
+  if route.hop is :direct(exit) and not live.has(exit.interface) { return none }
+  outcome(winners, route.prefix, route.hop)
+}
+
+// `winner` is the best of these routes that's usable, or none if none of them is.
+pub spec fn is_best(
+  winners: Winners,
+  live: Set<Interface>,
+  routes: [Route],
+  winner: Route?,
+) -> Bool {
+  (if winner is some(best) {
+    routes.has(best) and exit_by(winners, live, best) is not none
+  })
+    and every route in routes {
+      if exit_by(winners, live, route) is not none {
+        winner is some(best) and not route.beats(best)
+      }
+    }
+}
