@@ -30,6 +30,20 @@ pub spec fn Shape.cut(self, vertex: Int) -> Shape {
   Shape { parents: @parents.with_item_at(vertex, none), depths: @depths }
 }
 
+// If ranks fall along every edge, no vertex is below one of higher rank.
+pub proof fn stays_above(shape: Shape, ranks: [Int], upper: Int, lower: Int) {
+  require ranks.size == shape.parents.size, 0 <= upper < ranks.size, 0 <= lower < ranks.size
+  require every vertex in 0..ranks.size {
+    if shape.parents[vertex] is some(parent) { ranks[parent] < ranks[vertex] }
+  }
+
+  require ranks[upper] < ranks[lower]
+  decreases shape.depths[upper]
+  claim shape.cut(lower).root(upper) != lower
+
+  if shape.parents[upper] is some(parent) { stays_above(shape, ranks, parent, lower) }
+}
+
 pub type Forest { splays: Splays }
   claim @splays.is_valid()
 

@@ -8,88 +8,203 @@
 // - Every move is to a better hop, so the moves run out, and then no usable hop has been passed
 //   over.
 
-import ./forest { Forest }
+part proofs/resolution
+
+import ./forest { Forest, Shape }
 import ./forwarding { Exit }
 import ./prefixes { Address, Prefix }
-import ./routes { Hop, Route, Source }
+import ./routes { Hop, Route, Source, is_ranked }
+import ./rules {
+  Winners, found, never_comes_back, one_hop, onward, outcome, own_prefix_can_be_left_out,
+}
 
 // A part of the table that depends on nothing outside it. A *target* is an indirect hop's address.
 pub data Region {
   // Each prefix's routes, best first, without the direct ones whose interface is down.
   routes: Map<Prefix, List<Route>> = Map(),
-
-  // The prefixes that a lookup of each target could find, longest first.
-  matches: Map<Address, List<Prefix>> = Map(),
+  matches: Map<Address, Matches> = Map(),
 }
+
+// The prefixes that a lookup of a target could find, longest first. It can't get below
+// `min_length`, since the prefix of that length has a direct route, and so is sure to have a
+// winner.
+pub data Matches { prefixes: List<Prefix>, min_length: u8 }
 
 pub data Winner { source: Source, exit: Exit }
 
+pub data Solution { winners: Map<Prefix, Winner?>, routes: ProofOnly<Winners> }
+
+pub spec fn Region.is_closed(self) -> Bool {
+  (every prefix, routes in @routes {
+    is_ranked(routes) and every route in routes {
+      route.prefix == prefix and if route.hop is :indirect(target) { @matches.has(target) }
+    }
+  }) and every target, matches in @matches { @are_all_matches(target, matches) }
+}
+
+pub spec fn Region.are_all_matches(self, target: Address, matches: Matches) -> Bool {
+  is_longest_first(matches.prefixes)
+    and (every prefix: Prefix {
+      matches.prefixes.has(prefix)
+        == (prefix.covers(target) and prefix.length >= matches.min_length and @routes.has(prefix))
+    })
+    and matches.min_length <= target.width()
+    and (matches.min_length == 0 or @has_direct_route(target.cover(matches.min_length)))
+}
+
+pub spec fn is_longest_first(prefixes: [Prefix]) -> Bool {
+  every j in 0..prefixes.size {
+    every i in 0..j { prefixes[i].length > prefixes[j].length }
+  }
+}
+
+pub spec fn Region.has_direct_route(self, prefix: Prefix) -> Bool {
+  @routes.get(prefix) is some(routes) and any route in routes { route.hop is :direct(_) }
+}
+
+// Each prefix's winner leads out, by the exit that's given for it, and no better route would.
+pub spec fn Region.is_solved_by(self, solution: Solution) -> Bool {
+  winners = solution.routes
+  @is_anchored(winners)
+    and (every prefix: Prefix { solution.winners.has(prefix) == @routes.has(prefix) })
+    and (every prefix, _ in @routes { @has_no_better_route(winners, prefix) })
+    and every prefix, winner in solution.winners { describes(winner, winners, prefix) }
+}
+
+// The winners are the region's own routes, and each prefix that has a direct route has one.
+pub spec fn Region.is_anchored(self, winners: Winners) -> Bool {
+  (every prefix, route in winners { @routes.get(prefix) is some(routes) and routes.has(route) })
+    and every prefix: Prefix {
+      if @has_direct_route(prefix) { winners.has(prefix) }
+    }
+}
+
+pub spec fn Region.has_no_better_route(self, winners: Winners, prefix: Prefix) -> Bool {
+  @routes.get(prefix) is some(routes) and every route in routes {
+    if outcome(winners, prefix, route.hop) is not none {
+      winners.get(prefix) is some(best) and not route.beats(best)
+    }
+  }
+}
+
+pub spec fn describes(winner: Winner?, winners: Winners, prefix: Prefix) -> Bool {
+  given = winner else return not winners.has(prefix)
+  winners.get(prefix) is some(route)
+    and route.source == given.source
+    and outcome(winners, prefix, route.hop) == given.exit
+}
+
 // Returns the winner of each prefix in the region. A prefix gets the same one in any region that
-// has it, which is what lets a batch resolve only a part of the table.
-pub fn Region.resolve(self) -> Map<Prefix, Winner?> {
-  var graph = Graph.new(self)
-  while graph.improve_all() {}
-  graph.winners(self)
+// has it, which is what lets a batch resolve only a part of the table. That much is only tested.
+pub fn Region.resolve(self) -> Solution {
+  proved require @is_closed()
+  claim never panics
+  claim terminates
+  claim @is_solved_by(result)
+
+  graph = Graph.new(self)
+  var search = Search.new(graph)
+  loop {
+    invariant search.is_valid(graph)
+    decreases room_to_improve(search.choices)
+
+    if not search.improve_all(graph) { return search.solution(graph, self) }
+  }
+}
+
+// Returns where a hop to one of the region's targets leads.
+pub fn Region.exit_of(self, target: Address, solution: Solution) -> Exit? {
+  proved require @is_closed() and @is_solved_by(solution) and @matches.has(target)
+  claim never panics
+  claim terminates
+  claim result == outcome(solution.routes, none, :indirect(target))
+
+  proof one_hop(solution.routes, none, :indirect(target))
+  for at, prefix in @matches[target].prefixes {
+    invariant every i in 0..at { not solution.routes.has(@matches[target].prefixes[i]) }
+
+    winner = solution.winners[prefix] else continue
+    proof finds_first_match(self, solution.routes, none, target, at)
+    proof own_prefix_can_be_left_out(solution.routes, prefix)
+    return toward(target, winner.exit)
+  }
+
+  proof finds_first_match(self, solution.routes, none, target, @matches[target].prefixes.size)
+  none
 }
 
 // Returns the exit of a hop to `target`, whose lookup found `exit`. A target that's on the
 // interface's own link becomes the gateway.
-pub fn toward(target: Address, exit: Exit) -> Exit {
+fn toward(target: Address, exit: Exit) -> Exit {
   Exit { ..exit, gateway: exit.gateway else target }
 }
 
-// A Region with positions in place of its prefixes and targets, and the choices made so far.
+// A Region with positions in place of its prefixes and targets.
 type Graph {
   nodes: List<Node>,
   targets: List<Target>,
 
-  // This has a vertex for each node, and then one for each target. A node's parent is the target
-  // that it chose, and a target's is the node that its lookup finds. Walking those paths a hop at a
-  // time would take n * n steps for a chain of n routes.
-  paths: Forest,
+  // For each node, the targets that it matches, and the nodes that have a link to one of those.
+  held: List<List<Size>>,
+  dependents: List<List<Size>>,
+  region: ProofOnly<Region>,
 }
+  claim @region.is_closed()
+  claim are_nodes_of(@region, @nodes) and are_targets_of(@region, @nodes, @targets)
+  claim are_in_range(@nodes, @targets)
+  claim are_lists_of(@held, @nodes.size, @targets.size) and are_all_held(@held, @targets)
+  claim are_lists_of(@dependents, @nodes.size, @nodes.size)
 
 type Link = out(Exit) | target(Size)
-
-type Node {
-  prefix: Prefix,
-  links: List<Link>,
-  choice: Size? = none,
-
-  // The targets that this prefix matches, and the nodes that have a link to one of those.
-  held: List<Size> = [],
-  dependents: List<Size> = [],
-}
-
+type Node { prefix: Prefix, links: List<Link> }
 type Target { address: Address, matches: List<Size> }
 
 fn Graph.new(region: Region) -> Graph {
+  proved require region.is_closed()
+  claim never panics
+  claim terminates
+  claim identical(result.region, region)
+
+  (nodes, positions) = region.nodes()
+  targets = region.targets(proof_only(nodes), positions)
+  Graph {
+    held: held_by(nodes.size, targets),
+    dependents: dependents_of(nodes, targets),
+    nodes,
+    targets,
+    region: proof_only(region),
+  }
+}
+
+// Also returns each prefix's position among them.
+fn Region.nodes(self) -> (List<Node>, Map<Prefix, Size>) {
+  proved require @is_closed()
+  claim never panics
+  claim terminates
+  claim are_nodes_of(self, result.0) and are_positions_of(self, result.0, result.1)
+
   // Where two moves exclude each other, the first one stands. So the nodes are sorted, or the order
   // in which the routes arrived would decide.
-  prefixes = region.routes.keys().sorted_by(prefix => (prefix.first.sort_key(), prefix.length))
+  prefixes = @routes.keys().sorted_by(prefix => (prefix.first.sort_key(), prefix.length))
+  prove every prefix: Prefix { prefixes.has(prefix) == @routes.has(prefix) }
+  prove every j in 0..prefixes.size {
+    every i in 0..j { prefixes[i] != prefixes[j] }
+  }
+
   var nodes = List<Node>(), positions = Map<Prefix, Size>()
   for position, prefix in prefixes {
-    positions[prefix] = position
-    links = region.routes[prefix].map(route => region.link_for(route.hop))
-    nodes.push(Node { prefix, links })
-  }
-
-  targets = region.matches.map((address, matches) => {
-    Target { address, matches: matches.map(prefix => positions[prefix]) }
-  })
-
-  for position, target in targets {
-    for found in target.matches { nodes[found].held.push(position) }
-  }
-
-  for node in 0..nodes.size {
-    for link in copy nodes[node].links {
-      :target(target) = link else continue
-      for found in targets[target].matches { nodes[found].dependents.push(node) }
+    invariant nodes.size == position and positions.size <= position
+    invariant every i in 0..position {
+      nodes[i].prefix == prefixes[i]
+        and is_node_of(self, nodes[i])
+        and positions.get(prefixes[i]) == i
     }
+
+    positions[prefix] = position
+    nodes.push(Node { prefix, links: @routes[prefix].map(route => @link_for(route.hop)) })
   }
 
-  Graph { nodes, targets, paths: Forest.new(prefixes.size + region.matches.size) }
+  (nodes, positions)
 }
 
 fn Region.link_for(self, hop: Hop) -> Link {
@@ -99,17 +214,151 @@ fn Region.link_for(self, hop: Hop) -> Link {
   }
 }
 
+fn Region.targets(
+  self,
+  _nodes: ProofOnly<List<Node>>,
+  positions: Map<Prefix, Size>,
+) -> List<Target> {
+  proved require @is_closed() and are_positions_of(self, _nodes, positions)
+  claim never panics
+  claim terminates
+  claim are_targets_of(self, _nodes, result)
+
+  @matches.map((address, matches) => {
+    Target { address, matches: matches.prefixes.map(prefix => positions[prefix]) }
+  })
+}
+
+fn held_by(node_count: Size, targets: [Target]) -> List<List<Size>> {
+  proved require node_count <= Size.max_items()
+  proved require every target in targets {
+    every node in target.matches { node < node_count }
+  }
+
+  claim never panics
+  claim terminates
+  claim are_lists_of(result, node_count, targets.size) and are_all_held(result, targets)
+
+  var held = List<List<Size>>.filled(node_count, [])
+  for position, target in targets {
+    invariant are_lists_of(held, node_count, targets.size)
+      and are_all_held(held, targets[..position])
+
+    for at, node in target.matches {
+      invariant are_lists_of(held, node_count, targets.size)
+        and are_all_held(held, targets[..position])
+      invariant every i in 0..at { held[target.matches[i]].has(position) }
+
+      held[node].push(position)
+    }
+  }
+
+  held
+}
+
+fn dependents_of(nodes: [Node], targets: [Target]) -> List<List<Size>> {
+  proved require are_in_range(nodes, targets)
+  claim never panics
+  claim terminates
+  claim are_lists_of(result, nodes.size, nodes.size)
+
+  var dependents = List<List<Size>>.filled(nodes.size, [])
+  for position, node in nodes {
+    invariant are_lists_of(dependents, nodes.size, nodes.size)
+
+    for link in node.links {
+      invariant are_lists_of(dependents, nodes.size, nodes.size)
+
+      :target(target) = link else continue
+      for matched in targets[target].matches {
+        invariant are_lists_of(dependents, nodes.size, nodes.size)
+
+        dependents[matched].push(position)
+      }
+    }
+  }
+
+  dependents
+}
+
+fn Graph.vertex_of(self, target: Size) -> Size { @nodes.size + target }
+
+// Returns the target's longest match that has a winner, or is assumed to.
+fn Graph.lookup(self, choices: [Size?], target: Size, assumed: Size? = none) -> Size? {
+  proved require choices.size == @nodes.size and target < @targets.size
+  claim never panics
+  claim result == first_chosen(@targets[target].matches, choices, assumed)
+
+  @targets[target].matches.first_where(node => node == assumed or choices[node] is not none)
+}
+
+// The choices made so far.
+type Search {
+  // The position of each node's chosen link.
+  choices: List<Size?>,
+
+  // This has a vertex for each node, and then one for each target. A node's parent is the target
+  // that it chose, and a target's is the node that its lookup finds. Walking those paths a hop at a
+  // time would take n * n steps for a chain of n routes.
+  paths: Forest,
+  winners: ProofOnly<Winners>,
+}
+
+fn Search.new(graph: Graph) -> Search {
+  claim never panics
+  claim terminates
+  claim result.is_valid(graph)
+
+  Search {
+    choices: List.filled(graph.nodes.size, none),
+    paths: Forest.new(graph.nodes.size + graph.targets.size),
+    winners: proof_only(SpecMap<Prefix, Route>()),
+  }
+}
+
 // Offers a move to every node, and then to the dependents of those that move, until none does.
 // Returns whether any moved. One call may not be enough, since a move can also undo a loop that
 // held back a node many hops away.
-fn Graph.improve_all(edit self) -> Bool {
-  var round = List.filled_by(@nodes.size, node => Size(node)), has_moved = false
+fn Search.improve_all(edit self, graph: Graph) -> Bool {
+  proved require @is_valid(graph)
+  claim never panics
+  claim terminates
+  claim @is_valid(graph)
+  claim if result { room_to_improve(@choices) < room_to_improve(old @choices) }
+  claim if not result {
+    every node in 0..graph.nodes.size { graph.is_stuck(@winners, node) }
+  }
+
+  var round = List.filled_by(graph.nodes.size, node => Size(node)), has_moved = false
   while not round.is_empty() {
+    invariant @is_valid(graph) and every node in round { node < graph.nodes.size }
+    invariant if has_moved { room_to_improve(@choices) < room_to_improve(old @choices) }
+    invariant if not has_moved {
+      room_to_improve(@choices) == room_to_improve(old @choices)
+        and every node in 0..graph.nodes.size {
+          round.get(node) == node or graph.is_stuck(@winners, node)
+        }
+    }
+
+    decreases (room_to_improve(@choices), round.size)
+
+    spec room = room_to_improve(@choices)
     var next = List<Size>()
-    for node in round {
-      if not @improve(node) { continue }
+    for at, node in round {
+      invariant @is_valid(graph) and every other in next { other < graph.nodes.size }
+      invariant room_to_improve(@choices) < room
+        or (room_to_improve(@choices) == room and next.is_empty())
+      invariant if has_moved { room_to_improve(@choices) < room_to_improve(old @choices) }
+      invariant if not has_moved {
+        room_to_improve(@choices) == room_to_improve(old @choices)
+          and every other in 0..graph.nodes.size {
+            (other >= at and round.get(other) == other) or graph.is_stuck(@winners, other)
+          }
+      }
+
+      if not @improve(graph, node) { continue }
       has_moved = true
-      next.extend(@nodes[node].dependents)
+      next.extend(graph.dependents[node])
     }
 
     next.sort()
@@ -121,86 +370,225 @@ fn Graph.improve_all(edit self) -> Bool {
 }
 
 // Moves a node to its best link that leads out, and returns false if it was there already.
-fn Graph.improve(edit self, node: Size) -> Bool {
-  previous = @nodes[node].choice
-  better_count = previous else @nodes[node].links.size
-  if better_count == 0 { return false }
+fn Search.improve(edit self, graph: Graph, node: Size) -> Bool {
+  proved require @is_valid(graph) and node < graph.nodes.size
+  claim never panics
+  claim terminates
+  claim @is_valid(graph)
+  claim if result { room_to_improve(@choices) < room_to_improve(old @choices) }
+  claim if not result {
+    @choices == old @choices
+      and identical(@winners, old @winners)
+      and graph.is_stuck(@winners, node)
+  }
+
+  previous = @choices[node]
+  if previous == 0 { return false }
 
   // Links are tried as if the node had a winner, and every path that reached it ended there.
-  @paths.set_parent(node, none)
-  if previous is none { @look_up_held(node, assumed: node) }
+  spec before = @paths.shape()
+  @detach(graph, node)
+  better = @first_way_out(graph, node)
+  if better is some(choice) {
+    proof choosing_keeps_paths(graph, self, node, choice)
+    @choices[node] = choice
+    @winners = proof_only(@winners.with_entry(graph.nodes[node].prefix, graph.route(node, choice)))
+  } else if previous is none {
+    @look_up_held(graph, node, none, proof_only(before))
+    return false
+  }
 
-  var choice = previous
-  for better in 0..better_count {
-    if @leads_out(node, @nodes[node].links[better]) {
-      choice = better
-      break
+  if @chosen_link(graph, node) is :target(target) {
+    proof if better is none {
+      forest.stays_above(@paths.shape(), before.depths, graph.vertex_of(target), node)
     }
+
+    @paths.set_parent(node, graph.vertex_of(target))
   }
 
-  @nodes[node].choice = choice
-  if choice is none {
-    @look_up_held(node)
-  } else if @chosen_link(node) is :target(target) {
-    @paths.set_parent(node, @vertex_of(target))
+  better is not none
+}
+
+// Makes the node a root, which the lookups of its targets can find.
+fn Search.detach(edit self, graph: Graph, node: Size) {
+  proved require @is_valid(graph) and node < graph.nodes.size
+  claim never panics
+  claim terminates
+  claim @choices == old @choices and identical(@winners, old @winners)
+  claim graph.has_paths(@choices, @paths.shape(), node)
+  claim only_adds_edges_to(node, (old @paths).shape(), @paths.shape())
+
+  spec before = @paths.shape()
+  proof assuming_adds_one_match(graph, @choices, node)
+  @paths.set_parent(node, none)
+  if @choices[node] is none { @look_up_held(graph, node, node, proof_only(before)) }
+}
+
+// Returns the first link that leads out, of those that are better than a detached node's choice.
+fn Search.first_way_out(edit self, graph: Graph, node: Size) -> Size? {
+  spec links = graph.nodes[node].links
+
+  proved require node < graph.nodes.size and graph.has_winners(@choices, @winners)
+  proved require graph.has_paths(@choices, @paths.shape(), node)
+  claim never panics
+  claim terminates
+  claim @choices == old @choices
+    and identical(@winners, old @winners)
+    and @paths.shape() == (old @paths).shape()
+  claim if result is none { graph.is_stuck(@winners, node) }
+  claim if result is some(choice) {
+    choice < (@choices[node] else links.size)
+      and graph.leads_out(@paths.shape(), node, links[choice])
   }
 
-  choice != previous
+  for better in 0..(@choices[node] else graph.nodes[node].links.size) {
+    invariant @paths.shape() == (old @paths).shape()
+    invariant every i in 0..better { graph.is_dead_end(@winners, graph.route(node, i)) }
+
+    :target(target) = graph.nodes[node].links[better] else return better
+
+    // A path that ends at `node` is a loop, and one that ends at a target is a lookup that found
+    // nothing.
+    end = @paths.root(graph.vertex_of(target))
+    if end != node and end < graph.nodes.size { return better }
+    proof if graph.region.is_anchored(@winners) { root_tells_outcome(graph, self, node, target) }
+  }
+
+  none
 }
 
-// A path that ends at `node` is a loop, and one that ends at a target is a lookup that found
-// nothing.
-fn Graph.leads_out(edit self, node: Size, link: Link) -> Bool {
-  :target(target) = link else return true
-  end = @paths.root(@vertex_of(target))
-  end != node and end < @nodes.size
-}
+// Brings the paths of the targets in a node's prefix up to date. Each gets the node as its parent,
+// or the one that it had `_before`, so there's no cycle.
+fn Search.look_up_held(
+  edit self,
+  graph: Graph,
+  node: Size,
+  assumed: Size?,
+  _before: ProofOnly<Shape>,
+) {
+  proved require node < graph.nodes.size and (assumed is none or assumed == node)
+  proved require graph.are_choices(@choices) and @choices[node] is none
+  proved require graph.has_paths(@choices, _before, none)
+  proved require graph.has_paths(
+    @choices,
+    @paths.shape(),
+    if assumed is none { node } else { none },
+  )
+  claim never panics
+  claim terminates
+  claim @choices == old @choices and identical(@winners, old @winners)
+  claim graph.has_paths(@choices, @paths.shape(), assumed)
 
-// Brings the paths of the targets in a node's prefix up to date.
-fn Graph.look_up_held(edit self, node: Size, assumed: Size? = none) {
-  for target in @nodes[node].held {
-    @paths.set_parent(@vertex_of(target), @lookup(target, assumed))
+  proof assuming_adds_one_match(graph, @choices, node)
+  for at, target in graph.held[node] {
+    invariant @paths.shape().parents.size == _before.parents.size
+    invariant every vertex in 0.._before.parents.size {
+      parent = @paths.shape().parents[vertex]
+      parent == graph.parent(@choices, vertex, assumed)
+        or parent == (old @paths).shape().parents[vertex]
+    }
+
+    invariant every i in 0..at {
+      vertex = graph.nodes.size + graph.held[node][i]
+      @paths.shape().parents[vertex] == graph.parent(@choices, vertex, assumed)
+    }
+
+    parent = graph.lookup(@choices, target, assumed)
+    proof if parent is some(above) {
+      forest.stays_above(
+        @paths.shape(),
+        _before.depths.with_item_at(node, -1),
+        above,
+        graph.vertex_of(target),
+      )
+    }
+
+    @paths.set_parent(graph.vertex_of(target), parent)
   }
 }
 
-fn Graph.vertex_of(self, target: Size) -> Size { @nodes.size + target }
-
-// Returns the target's longest match that has a winner, or is assumed to.
-fn Graph.lookup(self, target: Size, assumed: Size? = none) -> Size? {
-  @targets[target].matches.first_where(node => node == assumed or @nodes[node].choice is not none)
+fn Search.chosen_link(self, graph: Graph, node: Size) -> Link {
+  graph.nodes[node].links[@choices[node] else panic("a lookup only finds a node with a winner")]
 }
 
-fn Graph.chosen_link(self, node: Size) -> Link {
-  @nodes[node].links[@nodes[node].choice else panic("a lookup only finds a node with a winner")]
-}
+fn Search.solution(self, graph: Graph, region: Region) -> Solution {
+  proved require @is_valid(graph) and identical(graph.region, region)
+  proved require every node in 0..graph.nodes.size { graph.is_stuck(@winners, node) }
+  claim never panics
+  claim terminates
+  claim region.is_solved_by(result)
 
-fn Graph.winners(self, region: Region) -> Map<Prefix, Winner?> {
-  var winners = Map<Prefix, Winner?>(), known = List<Exit?>.filled(@targets.size, none)
-  for node in @nodes {
-    winners[node.prefix] = node.choice.map(choice => {
-      exit = match node.links[choice] {
-        :out(direct) => direct
-        :target(target) => @follow(target, edit known)
-      }
+  proof stuck_is_best(graph, self)
+  var winners = Map<Prefix, Winner?>(), known = List<Exit?>.filled(graph.targets.size, none)
+  for position, node in graph.nodes {
+    invariant graph.are_exits(@winners, known) and winners.size <= position
+    invariant every i in 0..position { winners.has(graph.nodes[i].prefix) }
+    invariant every prefix, winner in winners {
+      region.routes.has(prefix) and describes(winner, @winners, prefix)
+    }
 
-      Winner { source: region.routes[node.prefix][choice].source, exit }
-    })
+    winners[node.prefix] = @winner(graph, region, position, edit known)
   }
 
-  winners
+  Solution { winners, routes: @winners }
+}
+
+fn Search.winner(self, graph: Graph, region: Region, node: Size, edit known: [Exit?]) -> Winner? {
+  proved require @is_valid(graph)
+    and identical(graph.region, region)
+    and region.is_anchored(@winners)
+  proved require node < graph.nodes.size and graph.are_exits(@winners, known)
+  claim never panics
+  claim terminates
+  claim graph.are_exits(@winners, known) and describes(result, @winners, graph.nodes[node].prefix)
+
+  prefix = graph.nodes[node].prefix
+  choice = try @choices[node]
+  exit = match graph.nodes[node].links[choice] {
+    :out(direct) => direct
+    :target(target) => @follow(graph, target, edit known)
+  }
+
+  proof one_hop(@winners, none, graph.route(node, choice).hop)
+  proof never_comes_back(@winners, prefix)
+  Winner { source: region.routes[prefix][choice].source, exit }
 }
 
 // Returns the exit of a target that a winner uses, and records it for every target on the way.
-fn Graph.follow(self, start: Size, edit known: [Exit?]) -> Exit {
+fn Search.follow(self, graph: Graph, start: Size, edit known: [Exit?]) -> Exit {
+  proved require @is_valid(graph) and graph.region.is_anchored(@winners)
+  proved require graph.are_exits(@winners, known) and graph.finds_a_winner(@choices, start)
+  claim never panics
+  claim terminates
+  claim graph.are_exits(@winners, known) and graph.exit(@winners, start) == result
+
   var path = List<Size>(), target = start
   loop {
+    invariant graph.are_exits(@winners, known) and graph.finds_a_winner(@choices, target)
+    invariant graph.exit(@winners, start) == graph.exit(@winners, target)
+    invariant every passed in path {
+      passed < graph.targets.size and graph.exit(@winners, passed) == graph.exit(@winners, target)
+    }
+
+    decreases (
+      @paths.shape().depths[graph.nodes.size + target],
+      if known[target] is none { 1 } else { 0 },
+    )
+
     if known[target] is some(exit) {
-      for passed in path { known[passed] = exit }
+      for passed in path {
+        invariant graph.are_exits(@winners, known)
+
+        known[passed] = exit
+      }
+
       return exit
     }
 
-    match @chosen_link(@lookup(target) else panic("a winner's hops lead out")) {
-      :out(exit) => known[target] = toward(@targets[target].address, exit)
+    node = graph.lookup(@choices, target) else panic("a winner's hops lead out")
+    proof one_link(graph, self, none, target)
+    match @chosen_link(graph, node) {
+      :out(exit) => known[target] = toward(graph.targets[target].address, exit)
       :target(next) => {
         path.push(target)
         target = next

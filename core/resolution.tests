@@ -12,11 +12,12 @@ fn winners(prefixes: [(Str, List<Hop>)]) -> List<Winner?> {
       route = Route { prefix: net(text), source: u32(rank), preference: 0, hop }
       region.routes.get_or_insert(route.prefix, []).push(route)
       :indirect(target) = hop else continue
-      region.matches[target] = longest_first.filter(prefix => prefix.holds(target))
+      matches = longest_first.filter(prefix => prefix.holds(target))
+      region.matches[target] = Matches { prefixes: matches, min_length: 0 }
     }
   }
 
-  resolved = region.resolve()
+  resolved = region.resolve().winners
   prefixes.map(((text, _)) => resolved[net(text)])
 }
 

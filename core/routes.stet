@@ -24,14 +24,18 @@ pub fn Route.beats(self, other: Route) -> Bool {
   (@preference, @source) < (other.preference, other.source)
 }
 
-// The routes that compete for one prefix.
-pub type Candidates { pub readonly ranked: List<Route> }
-  // The best comes first, and no source has two.
-  claim every j in 0..@ranked.size {
+// The best comes first, and no source has two.
+pub spec fn is_ranked(routes: [Route]) -> Bool {
+  every j in 0..routes.size {
     every i in 0..j {
-      @ranked[i].beats(@ranked[j]) and @ranked[i].source != @ranked[j].source
+      routes[i].beats(routes[j]) and routes[i].source != routes[j].source
     }
   }
+}
+
+// The routes that compete for one prefix.
+pub type Candidates { pub readonly ranked: List<Route> }
+  claim is_ranked(@ranked)
 
 pub fn Candidates.new() -> Candidates { Candidates { ranked: [] } }
 

@@ -8,7 +8,7 @@
 import sorted { SortedMap }
 import ./forwarding { Exit, Interface }
 import ./prefixes { Address, Prefix, SortKey }
-import ./resolution { Region, Winner, toward }
+import ./resolution { Matches, Region, Winner }
 import ./routes { Candidates, Hop, Route, RouteKey, Source }
 
 pub type Selector {
@@ -77,10 +77,10 @@ pub fn Selector.settle(edit self) -> Map<Prefix, Exit?> {
   @spread(edit affected, edit stale)
 
   region = @gather_region(stale.keys())
-  winners = region.resolve()
-  for address, matches in region.matches {
-    usable = matches.filter_map(prefix => winners[prefix])
-    exit = usable.first().map(longest => toward(address, longest.exit))
+  solution = region.resolve()
+  winners = solution.winners
+  for address, _ in region.matches {
+    exit = region.exit_of(address, solution)
     edit target = @target(address)
     if target.exit == exit { continue }
     target.exit = exit
@@ -144,7 +144,7 @@ fn Selector.gather_region(edit self, take pending: List<Address>) -> Region {
       region.routes[prefix] = contenders
     }
 
-    region.matches[address] = matches
+    region.matches[address] = Matches { prefixes: matches, min_length }
   }
 
   region

@@ -99,6 +99,27 @@ pub proof fn never_comes_back(winners: Winners, own: Prefix) {
   own_path_agrees(winners, own, winners.size())
 }
 
+// Nor does a winner's path that ends depend on which prefix is its own.
+pub proof fn own_prefix_can_be_left_out(winners: Winners, own: Prefix) {
+  require winners.has(own), outcome(winners, own, winners[own].hop) is not none
+  claim outcome(winners, none, winners[own].hop) == outcome(winners, own, winners[own].hop)
+
+  unfold outcome(winners, none, winners[own].hop)
+  unfold outcome(winners, own, winners[own].hop)
+  ending_path_agrees(winners, own, winners[own].hop, winners.size())
+}
+
+proof fn ending_path_agrees(winners: Winners, own: Prefix, hop: Hop, lookups: Int) {
+  require winners.has(own), follow(winners, own, hop, lookups) is not none
+  decreases max(lookups, 0)
+  claim follow(winners, none, hop, lookups) == follow(winners, own, hop, lookups)
+
+  if hop is :indirect(target) and found(winners, own, target) is some(next) {
+    prove found(winners, none, target) == next
+    ending_path_agrees(winners, own, winners[next].hop, lookups - 1)
+  }
+}
+
 proof fn own_path_agrees(winners: Winners, own: Prefix, lookups: Int) {
   require winners.has(own), follow(winners, none, winners[own].hop, lookups) is not none
   decreases max(lookups, 0)
