@@ -39,11 +39,24 @@ pub type Candidates { pub readonly ranked: List<Route> }
 
 pub fn Candidates.new() -> Candidates { Candidates { ranked: [] } }
 
+pub spec fn Candidates.get(self, source: Source) -> Route? {
+  opaque
+
+  claim if result is some(route) { route.source == source and @ranked.has(route) }
+  claim every route in @ranked { route.source != source or result == route }
+
+  @ranked[try @ranked.find_where(route => route.source == source)]
+}
+
 // Adds a route, and returns the one from the same source that it replaces.
 pub fn Candidates.put(edit self, route: Route) -> Route? {
   claim @ranked.has(route)
   claim every other in old @ranked { other.source == route.source or @ranked.has(other) }
   claim every other in @ranked { other == route or (old @ranked).has(other) }
+  claim result == (old self).get(route.source)
+  claim every source: Source {
+    @get(source) == if source == route.source { route } else { (old self).get(source) }
+  }
 
   replaced = @remove(route.source)
   @ranked.insert(@ranked.find_where(other => route.beats(other)) else @ranked.size, route)
@@ -54,6 +67,10 @@ pub fn Candidates.put(edit self, route: Route) -> Route? {
 pub fn Candidates.remove(edit self, source: Source) -> Route? {
   claim every other in old @ranked { other.source == source or @ranked.has(other) }
   claim every other in @ranked { other.source != source and (old @ranked).has(other) }
+  claim result == (old self).get(source)
+  claim every other: Source {
+    @get(other) == if other == source { none } else { (old self).get(other) }
+  }
 
   @ranked.remove(try @ranked.find_where(route => route.source == source))
 }

@@ -5,7 +5,12 @@ part proofs/rules
 
 import ./forwarding { Exit, Interface }
 import ./prefixes { Address, Prefix }
-import ./routes { Hop, Route }
+import ./routes { Hop, Route, RouteKey }
+
+// The routes that the daemon has added, and hasn't since replaced or withdrawn.
+pub type Routes = SpecMap<RouteKey, Route>
+
+pub spec fn holds(routes: Routes, route: Route) -> Bool { routes.get(route.key()) == route }
 
 // The route that won each prefix that has a winner.
 pub type Winners = SpecMap<Prefix, Route>
@@ -73,26 +78,34 @@ pub spec fn outcome(winners: Winners, own: Prefix?, hop: Hop) -> Exit? {
   follow(winners, own, hop, winners.size())
 }
 
-// The exit that a route would give its prefix, or none if it isn't usable. The winners that its
-// hops go through have to be usable too, so it's their own rule that keeps dead interfaces out.
-pub spec fn exit_by(winners: Winners, live: Set<Interface>, route: Route) -> Exit? {
-  if route.hop is :direct(exit) and not live.has(exit.interface) { return none }
-  outcome(winners, route.prefix, route.hop)
+pub spec fn is_dead(live: Set<Interface>, hop: Hop) -> Bool {
+  hop is :direct(exit) and not live.has(exit.interface)
 }
 
-// `winner` is the best of these routes that's usable, or none if none of them is.
-pub spec fn is_best(
-  winners: Winners,
+// The exit that a route would give its prefix, or none if it isn't usable. The winners that its
+// hops go through have to be usable too, so it's their own rule that keeps dead interfaces out.
+pub spec fn exit_by(live: Set<Interface>, winners: Winners, route: Route) -> Exit? {
+  if is_dead(live, route.hop) { none } else { outcome(winners, route.prefix, route.hop) }
+}
+
+// The prefix's winner is the best of its usable routes, and it has none only if none is usable.
+pub spec fn has_best(
+  routes: Routes,
   live: Set<Interface>,
-  routes: [Route],
-  winner: Route?,
+  winners: Winners,
+  prefix: Prefix,
 ) -> Bool {
-  (if winner is some(best) {
-    routes.has(best) and exit_by(winners, live, best) is not none
+  (if winners.get(prefix) is some(best) {
+    best.prefix == prefix and holds(routes, best) and exit_by(live, winners, best) is not none
   })
-    and every route in routes {
-      if exit_by(winners, live, route) is not none {
-        winner is some(best) and not route.beats(best)
+    and every _, route in routes {
+      if route.prefix == prefix and exit_by(live, winners, route) is not none {
+        winners.get(prefix) is some(best) and not route.beats(best)
       }
     }
+}
+
+// What the forwarding table should have for a prefix.
+pub spec fn exit_for(winners: Winners, prefix: Prefix) -> Exit? {
+  outcome(winners, prefix, (try winners.get(prefix)).hop)
 }

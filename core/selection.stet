@@ -6,14 +6,14 @@
 // edited or one of those exits changes.
 
 import sorted { SortedMap }
+import ./destinations { Destinations }
 import ./forwarding { Exit, Interface }
 import ./prefixes { Address, Prefix, SortKey }
 import ./resolution { Matches, Region, Winner }
-import ./routes { Candidates, Hop, Route, RouteKey, Source }
+import ./routes { Hop, Route, RouteKey }
 
 pub type Selector {
-  // A prefix with no routes is left out.
-  destinations: Map<Prefix, Destination> = Map(),
+  destinations: Destinations = Destinations.new(),
   live_interfaces: Set<Interface> = Set(),
 
   // The direct routes that name each interface, whether or not they win.
@@ -28,8 +28,6 @@ pub type Selector {
   // The targets that have come into use since `settle` last ran.
   new_targets: Set<Address> = Set(),
 }
-
-type Destination { candidates: Candidates = Candidates.new(), winner: Source? = none }
 
 type Target {
   address: Address,
@@ -49,7 +47,7 @@ type Target {
 pub fn Selector.new() -> Selector { Selector {} }
 
 pub fn Selector.add(edit self, route: Route) {
-  replaced = @destinations.get_or_insert(route.prefix, Destination {}).candidates.put(route)
+  replaced = @destinations.put(route)
   if replaced == route { return }
   if replaced is some(previous) { @unlink(previous) }
   @link(route)
@@ -57,9 +55,7 @@ pub fn Selector.add(edit self, route: Route) {
 }
 
 pub fn Selector.withdraw(edit self, key: RouteKey) {
-  edit destination = @destinations.get(key.prefix) else return
-  route = destination.candidates.remove(key.source) else return
-  if destination.candidates.ranked.is_empty() { @destinations.swap_remove(key.prefix) }
+  route = @destinations.remove(key) else return
   @unlink(route)
   @edited.add(key.prefix)
 }
@@ -93,7 +89,7 @@ pub fn Selector.settle(edit self) -> Map<Prefix, Exit?> {
   var exits = Map<Prefix, Exit?>()
   for prefix in affected {
     winner = if winners.has(prefix) { winners[prefix] } else { @first_with_exit(prefix) }
-    if edit @destinations.get(prefix) is some(destination) { destination.winner = winner?.source }
+    @destinations.set_winner(prefix, winner?.source)
     exits[prefix] = winner?.exit
   }
 
@@ -102,8 +98,8 @@ pub fn Selector.settle(edit self) -> Map<Prefix, Exit?> {
 
 // This is only up to date after `settle`.
 pub fn Selector.winner(self, prefix: Prefix) -> Route? {
-  destination = try @destinations.get(prefix)
-  destination.candidates.ranked.first_where(route => route.source == destination.winner)
+  source = try @destinations.winner(prefix)
+  @destinations.ranked(prefix).first_where(route => route.source == source)
 }
 
 // Adds each target whose path could go through an affected prefix, and its relays' prefixes.
@@ -131,9 +127,8 @@ fn Selector.gather_region(edit self, take pending: List<Address>) -> Region {
 
     for prefix in matches {
       if region.routes.has(prefix) { continue }
-      contenders = @destinations[prefix].candidates.ranked.filter(route => {
-        route.hop is :indirect(_) or @is_direct_and_live(route.hop)
-      })
+      contenders = @destinations.ranked(prefix)
+        .filter(route => { route.hop is :indirect(_) or @is_direct_and_live(route.hop) })
 
       for route in contenders {
         :indirect(next) = route.hop else continue
@@ -156,9 +151,10 @@ fn Selector.possible_matches(self, address: Address) -> (List<Prefix>, u8) {
   var matches = List<Prefix>()
   for length in reverse 0..address.width() + 1 {
     prefix = address.prefix(length)
-    candidates = (@destinations.get(prefix) else continue).candidates
+    routes = @destinations.ranked(prefix)
+    if routes.is_empty() { continue }
     matches.push(prefix)
-    if candidates.ranked.any(route => @is_direct_and_live(route.hop)) { return (matches, length) }
+    if routes.any(route => @is_direct_and_live(route.hop)) { return (matches, length) }
   }
 
   (matches, 0)
@@ -174,7 +170,7 @@ fn Selector.target(self, address: Address) -> edit Target {
 
 // This doesn't look for loops, so it's only for a prefix that no target's lookup could find.
 fn Selector.first_with_exit(self, prefix: Prefix) -> Winner? {
-  for route in (try @destinations.get(prefix)).candidates.ranked {
+  for route in @destinations.ranked(prefix) {
     if @exit_of(route.hop) is some(exit) { return Winner { source: route.source, exit } }
   }
 
