@@ -5,43 +5,20 @@
 // resolution. Any other takes its best route whose hop has an exit, and is left alone until it's
 // edited or one of those exits changes.
 
-import sorted { SortedMap }
 import ./destinations { Destinations }
 import ./forwarding { Exit, Interface }
-import ./prefixes { Address, Prefix, SortKey }
+import ./hops { Hops }
+import ./prefixes { Address, Prefix }
 import ./resolution { Matches, Region, Winner }
 import ./routes { Hop, Route, RouteKey }
 
 pub type Selector {
   destinations: Destinations = Destinations.new(),
   live_interfaces: Set<Interface> = Set(),
-
-  // The direct routes that name each interface, whether or not they win.
-  interface_users: Map<Interface, Set<RouteKey>> = Map(),
+  hops: Hops = Hops.new(),
 
   // The prefixes whose routes, or whose direct routes' interfaces, changed since `settle` last ran.
   edited: Set<Prefix> = Set(),
-
-  // The targets in use. They're sorted, so those in a prefix are next to each other.
-  targets: SortedMap<SortKey, Target> = SortedMap.new(),
-
-  // The targets that have come into use since `settle` last ran.
-  new_targets: Set<Address> = Set(),
-}
-
-type Target {
-  address: Address,
-  exit: Exit? = none,
-
-  // The routes that have this target, whether or not they win.
-  users: Set<RouteKey> = Set(),
-
-  // The users that have been in a region. They include all that a target's path could go through.
-  relays: Set<RouteKey> = Set(),
-
-  // A prefix that's shorter than this can't affect the target, since the one of this length has a
-  // direct route on a live interface, and so is sure to have a winner.
-  min_length: u8 = 0,
 }
 
 pub fn Selector.new() -> Selector { Selector {} }
@@ -49,38 +26,35 @@ pub fn Selector.new() -> Selector { Selector {} }
 pub fn Selector.add(edit self, route: Route) {
   replaced = @destinations.put(route)
   if replaced == route { return }
-  if replaced is some(previous) { @unlink(previous) }
-  @link(route)
+  if replaced is some(previous) { @hops.unlink(previous) }
+  @hops.link(route)
   @edited.add(route.prefix)
 }
 
 pub fn Selector.withdraw(edit self, key: RouteKey) {
   route = @destinations.remove(key) else return
-  @unlink(route)
+  @hops.unlink(route)
   @edited.add(key.prefix)
 }
 
 pub fn Selector.set_interface(edit self, interface: Interface, is_live: Bool) {
   if @live_interfaces.has(interface) == is_live { return }
   if is_live { @live_interfaces.add(interface) } else { @live_interfaces.swap_remove(interface) }
-  users = @interface_users.get(interface) else return
+  users = @hops.interface_users.get(interface) else return
   for user in users { @edited.add(user.prefix) }
 }
 
 // Returns the exit of every prefix that the edits since the last call may have affected.
 pub fn Selector.settle(edit self) -> Map<Prefix, Exit?> {
-  var affected = replace(edit @edited, Set()), stale = replace(edit @new_targets, Set())
+  var affected = replace(edit @edited, Set()), stale = copy @hops.new_targets
   @spread(edit affected, edit stale)
 
   region = @gather_region(stale.keys())
   solution = region.resolve()
   winners = solution.winners
-  for address, _ in region.matches {
-    exit = region.exit_of(address, solution)
-    edit target = @target(address)
-    if target.exit == exit { continue }
-    target.exit = exit
-    for user in target.users { affected.add(user.prefix) }
+  for address, matches in region.matches {
+    if not @hops.record(address, region.exit_of(address, solution), matches.min_length) { continue }
+    for user in @hops.targets[address].users { affected.add(user.prefix) }
   }
 
   // `spread` doesn't find a prefix that has just got its first target, which may put it in a loop.
@@ -106,9 +80,9 @@ pub fn Selector.winner(self, prefix: Prefix) -> Route? {
 fn Selector.spread(self, edit affected: Set<Prefix>, edit stale: Set<Address>) {
   var pending = affected.keys()
   while pending.pop() is some(prefix) {
-    for (_, target) in @targets.iter().at_least(prefix.first.sort_key()).pairs() {
-      if not prefix.holds(target.address) { break }
-      if prefix.length < target.min_length or not stale.add(target.address) { continue }
+    for address in @hops.targets_within(prefix) {
+      target = @hops.targets[address]
+      if prefix.length < target.min_length or not stale.add(address) { continue }
       for relay in target.relays {
         if affected.add(relay.prefix) { pending.push(relay.prefix) }
       }
@@ -123,7 +97,6 @@ fn Selector.gather_region(edit self, take pending: List<Address>) -> Region {
   while pending.pop() is some(address) {
     if region.matches.has(address) { continue }
     (matches, min_length) = @possible_matches(address)
-    @target(address).min_length = min_length
 
     for prefix in matches {
       if region.routes.has(prefix) { continue }
@@ -132,7 +105,7 @@ fn Selector.gather_region(edit self, take pending: List<Address>) -> Region {
 
       for route in contenders {
         :indirect(next) = route.hop else continue
-        @target(next).relays.add(route.key())
+        @hops.add_relay(next, route.key())
         pending.push(next)
       }
 
@@ -164,10 +137,6 @@ fn Selector.is_direct_and_live(self, hop: Hop) -> Bool {
   hop is :direct(exit) and @live_interfaces.has(exit.interface)
 }
 
-fn Selector.target(self, address: Address) -> edit Target {
-  @targets.get(address.sort_key()) else panic("a target is kept while a route has it")
-}
-
 // This doesn't look for loops, so it's only for a prefix that no target's lookup could find.
 fn Selector.first_with_exit(self, prefix: Prefix) -> Winner? {
   for route in @destinations.ranked(prefix) {
@@ -180,38 +149,6 @@ fn Selector.first_with_exit(self, prefix: Prefix) -> Winner? {
 fn Selector.exit_of(self, hop: Hop) -> Exit? {
   match hop {
     :direct(exit) => if @live_interfaces.has(exit.interface) { exit } else { none }
-    :indirect(address) => @target(address).exit
-  }
-}
-
-// Lists a route among the users of its hop.
-fn Selector.link(edit self, route: Route) {
-  match route.hop {
-    :direct(exit) => @interface_users.get_or_insert(exit.interface, Set()).add(route.key())
-    :indirect(address) => {
-      edit target = @targets.get_or_insert(address.sort_key(), Target { address })
-      if target.users.is_empty() { @new_targets.add(address) }
-      target.users.add(route.key())
-    }
-  }
-}
-
-// Undoes `link`, and forgets a hop that has no users left.
-fn Selector.unlink(edit self, route: Route) {
-  match route.hop {
-    :direct(exit) => {
-      edit users = @interface_users[exit.interface]
-      users.swap_remove(route.key())
-      if users.is_empty() { @interface_users.swap_remove(exit.interface) }
-    }
-    :indirect(address) => {
-      edit target = @target(address)
-      target.users.swap_remove(route.key())
-      target.relays.swap_remove(route.key())
-      if target.users.is_empty() {
-        _ = @targets.remove(address.sort_key())
-        @new_targets.swap_remove(address)
-      }
-    }
+    :indirect(address) => @hops.targets[address].exit
   }
 }

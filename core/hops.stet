@@ -1,0 +1,218 @@
+// Which routes use each next hop, and what's known about the indirect ones.
+
+import sorted
+import ./address_set { AddressSet }
+import ./forwarding { Exit, Interface }
+import ./prefixes { Address, Prefix }
+import ./routes { Hop, Route, RouteKey }
+
+pub type Hops {
+  // The direct routes that name each interface, whether or not they win.
+  pub readonly interface_users: Map<Interface, Set<RouteKey>>,
+
+  // The targets in use. A *target* is an indirect hop's address.
+  pub readonly targets: Map<Address, Target>,
+  addresses: AddressSet,
+
+  // The targets that have come into use, and haven't been resolved since.
+  pub readonly new_targets: Set<Address>,
+}
+  claim every address: Address { @addresses.has(address) == @targets.has(address) }
+  claim every address in @new_targets { @targets.has(address) }
+
+pub data Target {
+  exit: Exit? = none,
+
+  // The routes that have this target, whether or not they win.
+  users: Set<RouteKey> = Set(),
+
+  // The users that have been in a region. They include all that a target's path could go through.
+  relays: Set<RouteKey> = Set(),
+
+  // A prefix that's shorter than this can't affect the target, since the one of this length has a
+  // direct route on a live interface, and so is sure to have a winner.
+  min_length: u8 = 0,
+}
+
+pub spec fn Hops.has_user(self, hop: Hop, key: RouteKey) -> Bool {
+  match hop {
+    :direct(exit) => @has_interface_user(exit.interface, key)
+    :indirect(address) => @has_target_user(address, key)
+  }
+}
+
+pub spec fn Hops.has_interface_user(self, interface: Interface, key: RouteKey) -> Bool {
+  opaque
+  @interface_users.get(interface) is some(users) and users.has(key)
+}
+
+pub spec fn Hops.has_target_user(self, address: Address, key: RouteKey) -> Bool {
+  @targets.get(address) is some(target) and target.users.has(key)
+}
+
+pub spec fn Hops.has_relay(self, address: Address, key: RouteKey) -> Bool {
+  @targets.get(address) is some(target) and target.relays.has(key)
+}
+
+pub spec fn Hops.is_resolved(self, address: Address) -> Bool {
+  @targets.has(address) and not @new_targets.has(address)
+}
+
+// A change to this prefix could change what a lookup of the target finds.
+pub spec fn Hops.sees(self, address: Address, prefix: Prefix) -> Bool {
+  prefix.covers(address)
+    and @targets.get(address) is some(target)
+    and prefix.length >= target.min_length
+}
+
+pub spec fn Hops.knows_the_same(self, before: Hops, address: Address) -> Bool {
+  @targets.get(address) is some(now)
+    and before.targets.get(address) is some(was)
+    and now.exit == was.exit
+    and now.min_length == was.min_length
+}
+
+// Nothing has changed that matters to any route but this one.
+pub spec fn Hops.only_edits(self, before: Hops, edited: RouteKey) -> Bool {
+  (every interface: Interface {
+    every key: RouteKey {
+      if key != edited and before.has_interface_user(interface, key) {
+        @has_interface_user(interface, key)
+      }
+    }
+  })
+    and (every address: Address {
+      if @is_resolved(address) {
+        before.is_resolved(address) and @knows_the_same(before, address)
+      }
+    })
+    and every address: Address {
+      every key: RouteKey {
+        if key != edited {
+          @has_target_user(address, key) == before.has_target_user(address, key)
+            and if before.has_target_user(address, key) and before.is_resolved(address) {
+              @is_resolved(address) and @has_relay(address, key) == before.has_relay(address, key)
+            }
+        }
+      }
+    }
+}
+
+pub fn Hops.new() -> Hops {
+  claim result.targets.is_empty()
+
+  Hops { interface_users: Map(), targets: Map(), addresses: AddressSet.new(), new_targets: Set() }
+}
+
+// Lists a route among the users of its hop.
+pub fn Hops.link(edit self, route: Route) {
+  claim never panics except [sorted.SortedMap.count_one_more]
+  claim terminates
+  claim @only_edits(old self, route.key()) and @has_user(route.hop, route.key())
+  claim every address: Address {
+    route.hop == :indirect(address)
+      or @has_target_user(address, route.key()) == (old self).has_target_user(address, route.key())
+  }
+
+  match route.hop {
+    :direct(exit) => @interface_users.get_or_insert(exit.interface, Set()).add(route.key())
+    :indirect(address) => {
+      edit target = @targets.get_or_insert(address, Target {})
+      if target.users.is_empty() {
+        @addresses.add(address)
+        @new_targets.add(address)
+      }
+
+      target.users.add(route.key())
+    }
+  }
+}
+
+// Undoes `link`, and forgets a hop that has no users left.
+pub fn Hops.unlink(edit self, route: Route) {
+  proved require @has_user(route.hop, route.key())
+  claim never panics
+  claim terminates
+  claim @only_edits(old self, route.key())
+  claim every address: Address {
+    @has_target_user(address, route.key())
+      == (route.hop != :indirect(address) and (old self).has_target_user(address, route.key()))
+  }
+
+  match route.hop {
+    :direct(exit) => {
+      edit users = @interface_users[exit.interface]
+      users.swap_remove(route.key())
+      if users.is_empty() { @interface_users.swap_remove(exit.interface) }
+    }
+    :indirect(address) => {
+      edit target = @targets[address]
+      target.users.swap_remove(route.key())
+      target.relays.swap_remove(route.key())
+      if target.users.is_empty() {
+        @targets.swap_remove(address)
+        @addresses.remove(address)
+        @new_targets.swap_remove(address)
+      }
+    }
+  }
+}
+
+pub fn Hops.targets_within(self, prefix: Prefix) -> List<Address> {
+  claim never panics
+  claim terminates
+  claim every address in result { @targets.has(address) }
+  claim every address, _ in @targets {
+    if prefix.covers(address) { result.has(address) }
+  }
+
+  @addresses.within(prefix)
+}
+
+pub spec fn Hops.has_same_users(self, before: Hops) -> Bool {
+  identical(@interface_users, before.interface_users)
+    and (every address: Address { @targets.has(address) == before.targets.has(address) })
+    and every address: Address {
+      every key: RouteKey {
+        @has_target_user(address, key) == before.has_target_user(address, key)
+      }
+    }
+}
+
+pub fn Hops.add_relay(edit self, address: Address, relay: RouteKey) {
+  proved require @targets.has(address)
+  claim never panics
+  claim terminates
+  claim @has_same_users(old self) and identical(@new_targets, old @new_targets)
+  claim every other, _ in @targets { @knows_the_same(old self, other) }
+  claim @has_relay(address, relay)
+  claim every other: Address {
+    every key: RouteKey {
+      if (old self).has_relay(other, key) { @has_relay(other, key) }
+    }
+  }
+
+  @targets[address].relays.add(relay)
+}
+
+// Records what resolving a target found, and returns whether its exit changed.
+pub fn Hops.record(edit self, address: Address, exit: Exit?, min_length: u8) -> Bool {
+  proved require @targets.has(address)
+  claim never panics
+  claim terminates
+  claim @has_same_users(old self) and result == ((old @targets)[address].exit != exit)
+  claim @targets[address].exit == exit and @targets[address].min_length == min_length
+  claim every other, _ in @targets { other == address or @knows_the_same(old self, other) }
+  claim every other: Address {
+    @new_targets.has(other) == (other != address and (old @new_targets).has(other))
+  }
+
+  claim every other: Address {
+    every key: RouteKey { @has_relay(other, key) == (old self).has_relay(other, key) }
+  }
+
+  @new_targets.swap_remove(address)
+  edit target = @targets[address]
+  target.min_length = min_length
+  replace(edit target.exit, exit) != exit
+}
