@@ -32,6 +32,7 @@ pub type Update =
 pub data BadPrefix { index: Size }
 
 pub type Table { selector: Selector, forwarding: Forwarding }
+  claim @selector.is_settled()
 
 // Returns a table with no routes, and with every interface down.
 export fn Table.new() -> Table {
@@ -68,6 +69,8 @@ export fn Table.apply(edit self, batch: [Update]) -> List<Change> fails BadPrefi
   if batch.find_where(has_bad_prefix) is some(index) { fail BadPrefix { index } }
 
   for update in batch {
+    invariant @selector.is_valid()
+
     match update {
       :add(route) => @selector.add(route)
       :withdraw(key) => @selector.withdraw(key)

@@ -5,142 +5,487 @@
 // resolution. Any other takes its best route whose hop has an exit, and is left alone until it's
 // edited or one of those exits changes.
 
+part proofs/selection, proofs/settling
+
+import sorted
 import ./destinations { Destinations }
 import ./forwarding { Exit, Interface }
 import ./hops { Hops }
 import ./prefixes { Address, Prefix }
-import ./resolution { Matches, Region, Winner }
-import ./routes { Hop, Route, RouteKey }
+import ./resolution { Matches, Region, Solution, Winner, describes, is_longest_first }
+import ./routes { Hop, Route, RouteKey, is_ranked }
+import ./rules { Routes, Winners, exit_by, exit_for, has_best, holds, is_dead, is_floor, outcome }
 
 pub type Selector {
-  destinations: Destinations = Destinations.new(),
-  live_interfaces: Set<Interface> = Set(),
-  hops: Hops = Hops.new(),
+  destinations: Destinations,
+  pub readonly live_interfaces: Set<Interface>,
+  hops: Hops,
 
   // The prefixes whose routes, or whose direct routes' interfaces, changed since `settle` last ran.
-  edited: Set<Prefix> = Set(),
+  edited: Set<Prefix>,
+
+  // The winners as they were when `settle` last ran.
+  pub readonly winners: ProofOnly<Winners>,
 }
 
-pub fn Selector.new() -> Selector { Selector {} }
+pub spec fn Selector.routes(self) -> Routes { @destinations.routes }
+
+// Every prefix that hasn't been edited has the right winner.
+pub spec fn Selector.is_valid(self) -> Bool { @is_valid_but_for(@edited) }
+
+pub spec fn Selector.is_settled(self) -> Bool { @is_valid() and @edited.is_empty() }
+
+pub fn Selector.new() -> Selector {
+  claim never panics
+  claim result.is_settled() and result.routes().is_empty() and result.live_interfaces.is_empty()
+  claim result.winners.is_empty()
+
+  Selector {
+    destinations: Destinations.new(),
+    live_interfaces: Set(),
+    hops: Hops.new(),
+    edited: Set(),
+    winners: proof_only(SpecMap<Prefix, Route>()),
+  }
+}
 
 pub fn Selector.add(edit self, route: Route) {
+  proved require @is_valid()
+  claim never panics except [sorted.SortedMap.count_one_more]
+  claim terminates
+  claim @is_valid() and identical(@routes(), (old self).routes().with_entry(route.key(), route))
+  claim identical(@live_interfaces, old @live_interfaces) and identical(@winners, old @winners)
+
   replaced = @destinations.put(route)
-  if replaced == route { return }
+  if replaced == route {
+    proof same_routes_stay_valid(old self, self)
+    return
+  }
+
   if replaced is some(previous) { @hops.unlink(previous) }
   @hops.link(route)
   @edited.add(route.prefix)
+  proof edit_stays_valid(old self, self, route.key())
 }
 
 pub fn Selector.withdraw(edit self, key: RouteKey) {
-  route = @destinations.remove(key) else return
+  proved require @is_valid()
+  claim never panics
+  claim terminates
+  claim @is_valid() and identical(@routes(), (old self).routes().without(key))
+  claim identical(@live_interfaces, old @live_interfaces) and identical(@winners, old @winners)
+
+  route = @destinations.remove(key) else {
+    proof same_routes_stay_valid(old self, self)
+    return
+  }
+
   @hops.unlink(route)
   @edited.add(key.prefix)
+  proof edit_stays_valid(old self, self, key)
 }
 
 pub fn Selector.set_interface(edit self, interface: Interface, is_live: Bool) {
-  if @live_interfaces.has(interface) == is_live { return }
-  if is_live { @live_interfaces.add(interface) } else { @live_interfaces.swap_remove(interface) }
-  users = @hops.interface_users.get(interface) else return
-  for user in users { @edited.add(user.prefix) }
-}
-
-// Returns the exit of every prefix that the edits since the last call may have affected.
-pub fn Selector.settle(edit self) -> Map<Prefix, Exit?> {
-  var affected = replace(edit @edited, Set()), stale = copy @hops.new_targets
-  @spread(edit affected, edit stale)
-
-  region = @gather_region(stale.keys())
-  solution = region.resolve()
-  winners = solution.winners
-  for address, matches in region.matches {
-    if not @hops.record(address, region.exit_of(address, solution), matches.min_length) { continue }
-    for user in @hops.targets[address].users { affected.add(user.prefix) }
+  proved require @is_valid()
+  claim never panics
+  claim terminates
+  claim @is_valid()
+    and identical(@routes(), (old self).routes())
+    and identical(@winners, old @winners)
+  claim every other: Interface {
+    @live_interfaces.has(other)
+      == if other == interface { is_live } else { (old @live_interfaces).has(other) }
   }
 
-  // `spread` doesn't find a prefix that has just got its first target, which may put it in a loop.
-  for prefix, _ in winners { affected.add(prefix) }
+  if @live_interfaces.has(interface) == is_live { return }
+  if is_live { @live_interfaces.add(interface) } else { @live_interfaces.swap_remove(interface) }
+  if @hops.interface_users.get(interface) is some(users) { add_prefixes(edit @edited, users) }
+  proof interface_change_stays_valid(old self, self, interface)
+}
+
+// Gives every prefix its best usable route, and returns the exit of each one that may have changed.
+pub fn Selector.settle(edit self) -> Map<Prefix, Exit?> {
+  proved require @is_valid()
+  claim never panics
+  claim terminates
+  claim @is_settled()
+  claim identical(@routes(), (old self).routes())
+    and identical(@live_interfaces, old @live_interfaces)
+  claim every prefix: Prefix {
+    exit_for(@winners, prefix)
+      == if result.has(prefix) { result[prefix] } else { exit_for(old @winners, prefix) }
+  }
+
+  var affected = replace(edit @edited, Set())
+  spec before = self
+  plan = @plan(edit affected)
+  spec planned = affected
+  prove every prefix, route in plan.solution.routes {
+    route.prefix == prefix and holds(@routes(), route)
+  }
+
+  record_targets(edit @hops, plan, edit affected)
+  record_relays(edit @hops, plan.region)
+  spec recorded = affected
+  for prefix, _ in plan.solution.winners {
+    invariant every other: Prefix {
+      affected.has(other)
+        == (recorded.has(other) or (plan.region.routes.has(other) and not _rest.has(other)))
+    }
+
+    affected.add(prefix)
+  }
+
+  exits = @choose_winners(affected, plan)
+  proof settles(Settling { before, planned, plan, affected, after: self, exits })
+  exits
+}
+
+pub fn Selector.winner(self, prefix: Prefix) -> Route? {
+  proved require @is_settled()
+  claim never panics
+  claim terminates
+  claim result == @winners.get(prefix)
+
+  prove @has_right_winner(prefix)
+  source = try @destinations.winner(prefix)
+  @destinations.ranked(prefix).first_where(route => route.source == source)
+}
+
+// The targets whose paths may have changed, and the winners of the region that they depend on.
+type Plan { stale: Set<Address>, region: Region, solution: Solution }
+
+// Also adds the prefixes that those paths could go through.
+fn Selector.plan(self, edit affected: Set<Prefix>) -> Plan {
+  proved require @is_valid_but_for(affected)
+  claim never panics
+  claim terminates
+  claim @is_plan(result, affected) and is_subset(old affected, affected)
+
+  var stale = copy @hops.new_targets
+  loop {
+    invariant @has_relays_of(stale, affected) and is_subset(old affected, affected)
+    decreases @unaffected_count(affected)
+
+    spec start = affected
+    @spread(edit affected, edit stale)
+    region = @gather_region(stale.keys())
+    solution = region.resolve()
+
+    // `spread` doesn't find a prefix that has just got its first target, which may put it in a
+    // loop. Other targets rely on the winners that it didn't find, so if one changes, it spreads
+    // too.
+    displaced = @displaced(solution, affected)
+    if displaced.is_empty() { return Plan { stale, region, solution } }
+
+    prove region.routes.has(displaced[0]) and not start.has(displaced[0])
+    affected.extend(displaced)
+    proof fewer_are_unaffected(self, start, affected, displaced[0])
+  }
+}
+
+// Adds each target whose path could go through an affected prefix, and its relays' prefixes.
+fn Selector.spread(self, edit affected: Set<Prefix>, edit stale: Set<Address>) {
+  proved require @has_relays_of(stale, affected)
+  claim never panics
+  claim terminates
+  claim @has_relays_of(stale, affected) and is_subset(old affected, affected)
+  claim every prefix in affected { @has_targets_of(prefix, stale) }
+
+  var pending = affected.keys()
+  while pending.pop() is some(prefix) {
+    invariant @has_relays_of(stale, affected) and is_subset(old affected, affected)
+    invariant every other in affected { pending.has(other) or @has_targets_of(other, stale) }
+    decreases (@hops.targets.size - stale.size, pending.size)
+
+    spec stale_before = stale
+    spec pending_before = pending
+    addresses = @hops.targets_within(prefix)
+    for at, address in addresses {
+      invariant @has_relays_of(stale, affected) and is_subset(old affected, affected)
+      invariant every other in affected {
+        other == prefix or pending.has(other) or @has_targets_of(other, stale)
+      }
+
+      invariant every i in 0..at {
+        stale.has(addresses[i]) or not @hops.sees(addresses[i], prefix)
+      }
+
+      invariant stale.size > stale_before.size
+        or (stale.size == stale_before.size and pending.size == pending_before.size)
+
+      target = @hops.targets[address]
+      if prefix.length < target.min_length or not stale.add(address) { continue }
+      queue_prefixes(edit affected, edit pending, target.relays)
+    }
+
+    proof fits_among_targets(@hops, stale.keys())
+  }
+}
+
+fn add_prefixes(edit prefixes: Set<Prefix>, keys: Set<RouteKey>) {
+  claim never panics
+  claim terminates
+  claim is_subset(old prefixes, prefixes) and every key in keys { prefixes.has(key.prefix) }
+  claim every prefix in prefixes {
+    (old prefixes).has(prefix) or any key in keys { key.prefix == prefix }
+  }
+
+  for key in keys { prefixes.add(key.prefix) }
+}
+
+// The prefixes that are new to the set become `pending` too.
+fn queue_prefixes(edit prefixes: Set<Prefix>, edit pending: List<Prefix>, keys: Set<RouteKey>) {
+  claim never panics
+  claim terminates
+  claim is_subset(old prefixes, prefixes) and every key in keys { prefixes.has(key.prefix) }
+  claim every prefix in old pending { pending.has(prefix) }
+  claim every prefix in prefixes { (old prefixes).has(prefix) or pending.has(prefix) }
+
+  for key in keys {
+    if prefixes.add(key.prefix) { pending.push(key.prefix) }
+  }
+}
+
+// Returns the region of these targets and all that they depend on.
+fn Selector.gather_region(self, take pending: List<Address>) -> Region {
+  proved require @is_indexed() and every address in pending { @hops.targets.has(address) }
+  claim never panics
+  claim terminates
+  claim result.is_closed()
+    and @is_part(result, [])
+    and every address in pending { result.matches.has(address) }
+
+  var region = Region {}
+  while pending.pop() is some(address) {
+    invariant @is_part(region, pending)
+    invariant every start in old pending { region.matches.has(start) or pending.has(start) }
+    decreases (@hops.targets.size - region.matches.size, pending.size)
+
+    if region.matches.has(address) { continue }
+    matches = @possible_matches(address)
+    @gather_routes(edit region.routes, edit pending, matches.prefixes)
+    region.matches[address] = matches
+    proof fits_among_targets(@hops, region.matches.keys())
+  }
+
+  proof whole_part_is_closed(self, region)
+  region
+}
+
+// Adds the routes of the prefixes that are new to a region, and makes their targets `pending`.
+fn Selector.gather_routes(
+  self,
+  edit routes: Map<Prefix, List<Route>>,
+  edit pending: List<Address>,
+  prefixes: [Prefix],
+) {
+  spec routes_before = old routes
+  spec pending_before = old pending
+
+  proved require @is_indexed()
+  claim never panics
+  claim terminates
+  claim @has_gathered(routes_before, pending_before, routes, pending, prefixes)
+
+  for at, prefix in prefixes {
+    invariant @has_gathered(routes_before, pending_before, routes, pending, prefixes[..at])
+
+    if routes.has(prefix) { continue }
+    contenders = @destinations.ranked(prefix).filter(route => not @is_dead(route.hop))
+    prove contenders == @contenders(prefix)
+    queue_targets(edit pending, contenders)
+    routes[prefix] = contenders
+  }
+}
+
+fn queue_targets(edit pending: List<Address>, routes: [Route]) {
+  claim never panics
+  claim terminates
+  claim every address in old pending { pending.has(address) }
+  claim every route in routes {
+    if route.hop is :indirect(address) { pending.has(address) }
+  }
+
+  claim every address in pending {
+    (old pending).has(address) or any route in routes { route.hop == :indirect(address) }
+  }
+
+  for route in routes {
+    if route.hop is :indirect(address) { pending.push(address) }
+  }
+}
+
+fn Selector.possible_matches(self, address: Address) -> Matches {
+  claim never panics
+  claim terminates
+  claim @are_matches(address, result)
+
+  var prefixes = List<Prefix>()
+  for length in reverse 0..address.width() + 1 {
+    invariant is_longest_first(prefixes) and @are_matches_from(address, prefixes, length)
+
+    prefix = address.prefix(length)
+    prove prefix == address.cover(length) by { unfold address.cover(length) }
+    routes = @destinations.ranked(prefix)
+    if routes.is_empty() { continue }
+    prefixes.push(prefix)
+    if routes.any(route => route.hop is :direct(_) and not @is_dead(route.hop)) {
+      return Matches { prefixes, min_length: length }
+    }
+  }
+
+  Matches { prefixes, min_length: 0 }
+}
+
+fn Selector.is_dead(self, hop: Hop) -> Bool {
+  hop is :direct(exit) and not @live_interfaces.has(exit.interface)
+}
+
+// Returns the prefixes that the solution gives a new winner, though they seemed unaffected.
+fn Selector.displaced(self, solution: Solution, affected: Set<Prefix>) -> List<Prefix> {
+  claim never panics
+  claim terminates
+  claim every prefix in result { solution.winners.has(prefix) and not affected.has(prefix) }
+  claim if result.is_empty() { @keeps_other_winners(solution, affected) }
+
+  var displaced = List<Prefix>()
+  for prefix, winner in solution.winners {
+    if not affected.has(prefix) and winner?.source != @destinations.winner(prefix) {
+      displaced.push(prefix)
+    }
+  }
+
+  displaced
+}
+
+// Records each stale target's exit, and adds the prefixes of its users if that changed.
+fn record_targets(edit hops: Hops, plan: Plan, edit affected: Set<Prefix>) {
+  spec hops_before = old hops
+  spec affected_before = old affected
+
+  proved require plan.region.is_closed() and plan.region.is_solved_by(plan.solution)
+  proved require every address in plan.stale {
+    hops_before.targets.has(address) and plan.region.matches.has(address)
+  }
+
+  claim never panics
+  claim terminates
+  claim hops.has_same_users(hops_before) and keeps_relays(hops_before, hops)
+  claim every address, _ in hops.targets {
+    if plan.stale.has(address) {
+      is_recorded(hops_before, hops, plan, affected, address)
+    } else {
+      is_left_alone(hops_before, hops, address)
+    }
+  }
+
+  claim only_adds_users(hops_before, plan, affected_before, affected)
+
+  for address in plan.stale {
+    invariant hops.has_same_users(hops_before) and keeps_relays(hops_before, hops)
+    invariant every other, _ in hops.targets {
+      if plan.stale.has(other) and not _rest.has(other) {
+        is_recorded(hops_before, hops, plan, affected, other)
+      } else {
+        is_left_alone(hops_before, hops, other)
+      }
+    }
+
+    invariant only_adds_users(hops_before, plan, affected_before, affected)
+
+    exit = plan.region.exit_of(address, plan.solution)
+    if hops.record(address, exit, plan.region.matches[address].min_length) {
+      add_prefixes(edit affected, hops.targets[address].users)
+    }
+  }
+}
+
+// Records what a region's targets depend on, for `spread`.
+fn record_relays(edit hops: Hops, region: Region) {
+  proved require region.is_closed()
+    and every address, _ in region.matches { hops.targets.has(address) }
+  claim never panics
+  claim terminates
+  claim only_adds_relays(old hops, hops)
+  claim every _, routes in region.routes { are_relays(hops, routes) }
+
+  for _, routes in region.routes {
+    invariant only_adds_relays(old hops, hops)
+    invariant every prefix, others in region.routes {
+      _rest.has(prefix) or are_relays(hops, others)
+    }
+
+    spec start = hops
+    for at, route in routes {
+      invariant only_adds_relays(old hops, hops)
+        and keeps_relays(start, hops)
+        and are_relays(hops, routes[..at])
+
+      if route.hop is :indirect(address) { hops.add_relay(address, route.key()) }
+    }
+  }
+}
+
+// Returns the exit of each of those prefixes.
+fn Selector.choose_winners(edit self, affected: Set<Prefix>, plan: Plan) -> Map<Prefix, Exit?> {
+  proved require @is_indexed() and plan.region.is_solved_by(plan.solution)
+  proved require every prefix, route in plan.solution.routes {
+    route.prefix == prefix and holds(@routes(), route)
+  }
+
+  claim never panics
+  claim terminates
+  claim identical(@routes(), (old self).routes()) and identical(@hops, old @hops)
+  claim identical(@live_interfaces, old @live_interfaces) and identical(@edited, old @edited)
+  claim every prefix: Prefix { result.has(prefix) == affected.has(prefix) }
+  claim every prefix: Prefix { @has_chosen(old self, plan, result, prefix) }
 
   var exits = Map<Prefix, Exit?>()
   for prefix in affected {
-    winner = if winners.has(prefix) { winners[prefix] } else { @first_with_exit(prefix) }
+    invariant identical(@routes(), (old self).routes())
+    invariant every other: Prefix {
+      exits.has(other) == (affected.has(other) and not _rest.has(other))
+    }
+
+    invariant every other: Prefix { @has_chosen(old self, plan, exits, other) }
+
+    solved = plan.solution.winners
+    winner = if solved.has(prefix) { solved[prefix] } else { @first_with_exit(prefix) }
+    spec route = if winner is some(best) {
+      @routes().get(RouteKey { prefix, source: best.source })
+    } else {
+      none
+    }
+
+    prove (route is none) == (winner is none)
+      and is_choice(@routes(), @live_interfaces, @hops, plan, prefix, route, winner?.exit)
     @destinations.set_winner(prefix, winner?.source)
+    @winners = proof_only(
+      if route is some(best) { @winners.with_entry(prefix, best) } else { @winners.without(prefix) }
+    )
     exits[prefix] = winner?.exit
   }
 
   exits
 }
 
-// This is only up to date after `settle`.
-pub fn Selector.winner(self, prefix: Prefix) -> Route? {
-  source = try @destinations.winner(prefix)
-  @destinations.ranked(prefix).first_where(route => route.source == source)
-}
-
-// Adds each target whose path could go through an affected prefix, and its relays' prefixes.
-fn Selector.spread(self, edit affected: Set<Prefix>, edit stale: Set<Address>) {
-  var pending = affected.keys()
-  while pending.pop() is some(prefix) {
-    for address in @hops.targets_within(prefix) {
-      target = @hops.targets[address]
-      if prefix.length < target.min_length or not stale.add(address) { continue }
-      for relay in target.relays {
-        if affected.add(relay.prefix) { pending.push(relay.prefix) }
-      }
-    }
-  }
-}
-
-// Returns the region of these targets and all that they depend on, and records those dependencies
-// for `spread`.
-fn Selector.gather_region(edit self, take pending: List<Address>) -> Region {
-  var region = Region {}
-  while pending.pop() is some(address) {
-    if region.matches.has(address) { continue }
-    (matches, min_length) = @possible_matches(address)
-
-    for prefix in matches {
-      if region.routes.has(prefix) { continue }
-      contenders = @destinations.ranked(prefix)
-        .filter(route => { route.hop is :indirect(_) or @is_direct_and_live(route.hop) })
-
-      for route in contenders {
-        :indirect(next) = route.hop else continue
-        @hops.add_relay(next, route.key())
-        pending.push(next)
-      }
-
-      region.routes[prefix] = contenders
-    }
-
-    region.matches[address] = Matches { prefixes: matches, min_length }
-  }
-
-  region
-}
-
-// Returns the prefixes that a lookup of the address could find, longest first, and the least length
-// that it could get down to.
-fn Selector.possible_matches(self, address: Address) -> (List<Prefix>, u8) {
-  var matches = List<Prefix>()
-  for length in reverse 0..address.width() + 1 {
-    prefix = address.prefix(length)
-    routes = @destinations.ranked(prefix)
-    if routes.is_empty() { continue }
-    matches.push(prefix)
-    if routes.any(route => @is_direct_and_live(route.hop)) { return (matches, length) }
-  }
-
-  (matches, 0)
-}
-
-fn Selector.is_direct_and_live(self, hop: Hop) -> Bool {
-  hop is :direct(exit) and @live_interfaces.has(exit.interface)
-}
-
 // This doesn't look for loops, so it's only for a prefix that no target's lookup could find.
 fn Selector.first_with_exit(self, prefix: Prefix) -> Winner? {
-  for route in @destinations.ranked(prefix) {
-    if @exit_of(route.hop) is some(exit) { return Winner { source: route.source, exit } }
+  spec route = if result is some(best) {
+    @routes().get(RouteKey { prefix, source: best.source })
+  } else {
+    none
+  }
+
+  proved require @is_indexed()
+  claim never panics
+  claim terminates
+  claim (route is none) == (result is none)
+  claim is_first_with_exit(@routes(), @live_interfaces, @hops, prefix, route, result?.exit)
+
+  for candidate in @destinations.ranked(prefix) {
+    if @exit_of(candidate.hop) is some(exit) { return Winner { source: candidate.source, exit } }
   }
 
   none

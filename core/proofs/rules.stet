@@ -226,3 +226,27 @@ proof fn limited_paths_agree(
     limited_paths_agree(a, own_a, b, own_b, targets, a[next].hop, lookups - 1)
   }
 }
+
+// No lookup of the address gets below this length.
+pub spec fn is_floor(winners: Winners, address: Address, length: u8) -> Bool {
+  length <= address.width() and (length == 0 or winners.has(address.cover(length)))
+}
+
+pub proof fn lookups_agree(
+  a: Winners,
+  own_a: Prefix?,
+  b: Winners,
+  own_b: Prefix?,
+  address: Address,
+  floor: u8,
+) {
+  require is_floor(a, address, floor)
+  require every prefix: Prefix {
+    if prefix.covers(address) and prefix.length >= floor {
+      a.get(prefix) == b.get(prefix) and (own_a == prefix) == (own_b == prefix)
+    }
+  }
+
+  claim found(a, own_a, address) == found(b, own_b, address)
+  claim if found(a, own_a, address) is some(prefix) { prefix.length >= floor }
+}

@@ -1,0 +1,427 @@
+// What a Selector knows between batches, and why resolving only a part of the table is enough.
+
+part of selection
+
+spec fn Selector.is_valid_but_for(self, edited: Set<Prefix>) -> Bool {
+  @is_indexed()
+    and (every prefix: Prefix { edited.has(prefix) or @has_right_winner(prefix) })
+    and (every address: Address {
+      if @hops.is_resolved(address) { @knows(address) }
+    })
+    and every _, route in @routes() { edited.has(route.prefix) or @tracks(route) }
+}
+
+// Each route is among its hop's users, and a target has no other users.
+spec fn Selector.is_indexed(self) -> Bool {
+  (every key, route in @routes() { @hops.has_user(route.hop, key) }) and every address: Address {
+    every key: RouteKey {
+      if @hops.has_target_user(address, key) { @routes().get(key)?.hop == :indirect(address) }
+    }
+  }
+}
+
+spec fn Selector.has_right_winner(self, prefix: Prefix) -> Bool {
+  has_best(@routes(), @live_interfaces, @winners, prefix)
+    and @destinations.winner(prefix) == @winners.get(prefix)?.source
+}
+
+spec fn Selector.knows(self, address: Address) -> Bool {
+  @hops.targets.get(address) is some(target)
+    and target.exit == outcome(@winners, none, :indirect(address))
+    and is_floor(@winners, address, target.min_length)
+}
+
+// An indirect route is a relay, unless no path can reach its prefix, and so it leads where its
+// target does.
+spec fn Selector.tracks(self, route: Route) -> Bool {
+  :indirect(address) = route.hop else return true
+  @hops.is_resolved(address)
+    and (@hops.has_relay(address, route.key())
+      or (@is_unseen(route.prefix)
+        and outcome(@winners, route.prefix, route.hop) == @hops.targets[address].exit))
+}
+
+spec fn Selector.is_unseen(self, prefix: Prefix) -> Bool {
+  every address: Address {
+    if @hops.is_resolved(address) { not @hops.sees(address, prefix) }
+  }
+}
+
+spec fn is_subset(some_of: Set<Prefix>, all: Set<Prefix>) -> Bool {
+  every prefix in some_of { all.has(prefix) }
+}
+
+// Edits.
+
+proof fn same_routes_stay_valid(before: Selector, after: Selector) {
+  require before.is_valid(),
+    identical(after, Selector { ..before, destinations: after.destinations })
+  require every key: RouteKey { after.routes().get(key) == before.routes().get(key) }
+  require every prefix: Prefix {
+    after.destinations.winner(prefix) == before.destinations.winner(prefix)
+  }
+
+  claim after.is_valid()
+
+  prove every prefix: Prefix { after.edited.has(prefix) or after.has_right_winner(prefix) } by {
+    if not after.edited.has(prefix) { prove before.has_right_winner(prefix) }
+  }
+}
+
+proof fn edit_stays_valid(before: Selector, after: Selector, key: RouteKey) {
+  require before.is_valid(), after.hops.only_edits(before.hops, key)
+  require identical(after.live_interfaces, before.live_interfaces),
+    identical(after.winners, before.winners)
+  require is_subset(before.edited, after.edited), after.edited.has(key.prefix)
+  require every other: RouteKey {
+    other == key or after.routes().get(other) == before.routes().get(other)
+  }
+
+  require every prefix: Prefix {
+    prefix == key.prefix or after.destinations.winner(prefix) == before.destinations.winner(prefix)
+  }
+
+  require if after.routes().get(key) is some(route) { after.hops.has_user(route.hop, key) }
+  require every address: Address {
+    if after.hops.has_target_user(address, key) {
+      after.routes().get(key)?.hop == :indirect(address)
+    }
+  }
+
+  claim after.is_valid()
+
+  prove after.is_indexed()
+  prove every prefix: Prefix { after.edited.has(prefix) or after.has_right_winner(prefix) } by {
+    if not after.edited.has(prefix) { prove before.has_right_winner(prefix) }
+  }
+
+  prove every other, route in after.routes() {
+    after.edited.has(route.prefix) or after.tracks(route)
+  } by {
+    if not after.edited.has(route.prefix) {
+      prove before.routes().get(other) == route
+      prove before.tracks(route) and before.hops.has_user(route.hop, other)
+    }
+  }
+}
+
+proof fn interface_change_stays_valid(before: Selector, after: Selector, interface: Interface) {
+  require before.is_valid()
+  require identical(after, Selector {
+    ..before,
+    live_interfaces: after.live_interfaces,
+    edited: after.edited,
+  })
+
+  require every other: Interface {
+    other == interface or after.live_interfaces.has(other) == before.live_interfaces.has(other)
+  }
+
+  require is_subset(before.edited, after.edited)
+  require every key: RouteKey {
+    if before.hops.has_interface_user(interface, key) { after.edited.has(key.prefix) }
+  }
+
+  claim after.is_valid()
+
+  prove every prefix: Prefix { after.edited.has(prefix) or after.has_right_winner(prefix) } by {
+    if not after.edited.has(prefix) { prove before.has_right_winner(prefix) }
+  }
+}
+
+// Planning.
+
+spec fn Selector.is_plan(self, plan: Plan, affected: Set<Prefix>) -> Bool {
+  @has_relays_of(plan.stale, affected)
+    and (every prefix in affected { @has_targets_of(prefix, plan.stale) })
+    and (every address in plan.stale { plan.region.matches.has(address) })
+    and @is_part(plan.region, [])
+    and plan.region.is_closed()
+    and plan.region.is_solved_by(plan.solution)
+    and @keeps_other_winners(plan.solution, affected)
+}
+
+// The stale targets include the new ones, and the relays of the rest are affected.
+spec fn Selector.has_relays_of(self, stale: Set<Address>, affected: Set<Prefix>) -> Bool {
+  (every address in @hops.new_targets { stale.has(address) }) and every address in stale {
+    @hops.targets.get(address) is some(target)
+      and (@hops.new_targets.has(address)
+        or every key in target.relays { affected.has(key.prefix) })
+  }
+}
+
+spec fn Selector.has_targets_of(self, prefix: Prefix, stale: Set<Address>) -> Bool {
+  every address: Address {
+    if @hops.sees(address, prefix) { stale.has(address) }
+  }
+}
+
+spec fn Selector.keeps_other_winners(self, solution: Solution, affected: Set<Prefix>) -> Bool {
+  every prefix, winner in solution.winners {
+    affected.has(prefix) or winner?.source == @destinations.winner(prefix)
+  }
+}
+
+spec fn Selector.has_routes(self, prefix: Prefix) -> Bool {
+  opaque
+
+  claim result == any _, route in @routes() { route.prefix == prefix }
+  claim result == not @destinations.ranked(prefix).is_empty()
+
+  @destinations.ranked(prefix).first() is not none
+}
+
+spec fn Selector.contenders(self, prefix: Prefix) -> [Route] {
+  opaque
+
+  claim is_ranked(result)
+  claim every route in result {
+    route.prefix == prefix and holds(@routes(), route) and not is_dead(@live_interfaces, route.hop)
+  }
+
+  claim every _, route in @routes() {
+    route.prefix != prefix or is_dead(@live_interfaces, route.hop) or result.has(route)
+  }
+
+  @destinations.ranked(prefix).filter(route => not @is_dead(route.hop))
+}
+
+spec fn Selector.are_matches(self, address: Address, matches: Matches) -> Bool {
+  is_longest_first(matches.prefixes)
+    and @are_matches_from(address, matches.prefixes, matches.min_length)
+    and matches.min_length <= address.width()
+    and (matches.min_length == 0 or any _, route in @routes() {
+      route.prefix == address.cover(matches.min_length)
+        and route.hop is :direct(_)
+        and not is_dead(@live_interfaces, route.hop)
+    })
+}
+
+spec fn Selector.are_matches_from(self, address: Address, prefixes: [Prefix], length: Int) -> Bool {
+  every prefix: Prefix {
+    prefixes.has(prefix)
+      == (prefix.covers(address) and prefix.length >= length and @has_routes(prefix))
+  }
+}
+
+// The region is a copy of a part of the table, which lacks only the `pending` targets.
+spec fn Selector.is_part(self, region: Region, pending: [Address]) -> Bool {
+  (every address in pending { @hops.targets.has(address) })
+    and (every address, matches in region.matches {
+      @hops.targets.has(address)
+        and @are_matches(address, matches)
+        and every prefix in matches.prefixes { region.routes.has(prefix) }
+    })
+    and every prefix, routes in region.routes {
+      routes == @contenders(prefix) and @has_routes(prefix) and every route in routes {
+        if route.hop is :indirect(address) { region.matches.has(address) or pending.has(address) }
+      }
+    }
+}
+
+spec fn Selector.has_gathered(
+  self,
+  routes_before: Map<Prefix, List<Route>>,
+  pending_before: [Address],
+  routes: Map<Prefix, List<Route>>,
+  pending: [Address],
+  prefixes: [Prefix],
+) -> Bool {
+  (every prefix in prefixes { routes.has(prefix) })
+    and (every prefix, contenders in routes_before { routes.get(prefix) == contenders })
+    and (every address in pending_before { pending.has(address) })
+    and (every address in pending { pending_before.has(address) or @hops.targets.has(address) })
+    and every prefix, contenders in routes {
+      routes_before.has(prefix)
+        or (prefixes.has(prefix)
+          and contenders == @contenders(prefix)
+          and every route in contenders {
+            if route.hop is :indirect(address) { pending.has(address) }
+          })
+    }
+}
+
+proof fn whole_part_is_closed(selector: Selector, region: Region) {
+  require selector.is_part(region, [])
+  claim region.is_closed()
+
+  prove every address, matches in region.matches { region.are_all_matches(address, matches) } by {
+    prove selector.are_matches(address, matches)
+    if matches.min_length != 0 {
+      prove matches.prefixes.has(address.cover(matches.min_length))
+      prove region.has_direct_route(address.cover(matches.min_length))
+    }
+  }
+}
+
+proof fn fits_among_targets(hops: Hops, addresses: [Address]) {
+  require every address in addresses { hops.targets.has(address) }
+  require every j in 0..addresses.size {
+    every i in 0..j { addresses[i] != addresses[j] }
+  }
+
+  claim addresses.size <= hops.targets.size
+
+  pigeonhole_in_range(
+    addresses,
+    address => hops.targets.position(address) else 0,
+    0,
+    hops.targets.size,
+  )
+}
+
+spec fn Selector.unaffected_count(self, affected: Set<Prefix>) -> Int {
+  @routes().keys().count(key => not affected.has(key.prefix))
+}
+
+proof fn fewer_are_unaffected(
+  selector: Selector,
+  before: Set<Prefix>,
+  after: Set<Prefix>,
+  added: Prefix,
+) {
+  require is_subset(before, after),
+    after.has(added),
+    not before.has(added),
+    selector.has_routes(added)
+  claim selector.unaffected_count(after) < selector.unaffected_count(before)
+
+  prove any key in selector.routes().keys() { key.prefix == added }
+
+  fewer_keys_are_outside(selector.routes().keys(), before, after, added)
+}
+
+proof fn fewer_keys_are_outside(
+  keys: [RouteKey],
+  before: Set<Prefix>,
+  after: Set<Prefix>,
+  added: Prefix,
+) {
+  require is_subset(before, after), after.has(added), not before.has(added)
+  claim keys.count(key => not after.has(key.prefix))
+      + (if any key in keys { key.prefix == added } { 1 } else { 0 })
+    <= keys.count(key => not before.has(key.prefix))
+
+  if keys.size > 0 {
+    fewer_keys_are_outside(keys[..keys.size - 1], before, after, added)
+  }
+}
+
+// Carrying out a plan.
+
+spec fn is_recorded(
+  before: Hops,
+  after: Hops,
+  plan: Plan,
+  affected: Set<Prefix>,
+  address: Address,
+) -> Bool {
+  after.is_resolved(address)
+    and before.targets.has(address)
+    and plan.region.matches.has(address)
+    and after.targets[address].exit == outcome(plan.solution.routes, none, :indirect(address))
+    and after.targets[address].min_length == plan.region.matches[address].min_length
+    and (after.targets[address].exit == before.targets[address].exit or every key: RouteKey {
+      if before.has_target_user(address, key) { affected.has(key.prefix) }
+    })
+}
+
+spec fn is_left_alone(before: Hops, after: Hops, address: Address) -> Bool {
+  after.knows_the_same(before, address)
+    and after.new_targets.has(address) == before.new_targets.has(address)
+}
+
+spec fn only_adds_users(hops: Hops, plan: Plan, before: Set<Prefix>, after: Set<Prefix>) -> Bool {
+  is_subset(before, after)
+    and every prefix in after { before.has(prefix) or uses_stale(hops, plan, prefix) }
+}
+
+spec fn uses_stale(hops: Hops, plan: Plan, prefix: Prefix) -> Bool {
+  any address in plan.stale {
+    any key: RouteKey { hops.has_target_user(address, key) and key.prefix == prefix }
+  }
+}
+
+spec fn keeps_relays(before: Hops, after: Hops) -> Bool {
+  every address: Address {
+    every key: RouteKey {
+      if before.has_relay(address, key) { after.has_relay(address, key) }
+    }
+  }
+}
+
+spec fn only_adds_relays(before: Hops, after: Hops) -> Bool {
+  after.has_same_users(before)
+    and keeps_relays(before, after)
+    and every address, _ in after.targets { is_left_alone(before, after, address) }
+}
+
+spec fn are_relays(hops: Hops, routes: [Route]) -> Bool {
+  every route in routes {
+    if route.hop is :indirect(address) { hops.has_relay(address, route.key()) }
+  }
+}
+
+spec fn known_exit(live: Set<Interface>, hops: Hops, hop: Hop) -> Exit? {
+  match hop {
+    :direct(exit) => if live.has(exit.interface) { exit } else { none }
+    :indirect(address) => (try hops.targets.get(address)).exit
+  }
+}
+
+spec fn is_first_with_exit(
+  routes: Routes,
+  live: Set<Interface>,
+  hops: Hops,
+  prefix: Prefix,
+  winner: Route?,
+  exit: Exit?,
+) -> Bool {
+  (if winner is some(best) {
+    best.prefix == prefix
+      and holds(routes, best)
+      and exit is not none
+      and exit == known_exit(live, hops, best.hop)
+  } else {
+    exit is none
+  })
+    and every _, route in routes {
+      if route.prefix == prefix and known_exit(live, hops, route.hop) is not none {
+        winner is some(best) and not route.beats(best)
+      }
+    }
+}
+
+spec fn is_choice(
+  routes: Routes,
+  live: Set<Interface>,
+  hops: Hops,
+  plan: Plan,
+  prefix: Prefix,
+  winner: Route?,
+  exit: Exit?,
+) -> Bool {
+  opaque
+  if not plan.region.routes.has(prefix) {
+    return is_first_with_exit(routes, live, hops, prefix, winner, exit)
+  }
+
+  winner == plan.solution.routes.get(prefix) and exit == exit_for(plan.solution.routes, prefix)
+}
+
+// A prefix that's given an exit gets the plan's winner, and any other keeps its own.
+spec fn Selector.has_chosen(
+  self,
+  before: Selector,
+  plan: Plan,
+  exits: Map<Prefix, Exit?>,
+  prefix: Prefix,
+) -> Bool {
+  if exits.get(prefix) is some(exit) {
+    @destinations.winner(prefix) == @winners.get(prefix)?.source
+      and is_choice(@routes(), @live_interfaces, @hops, plan, prefix, @winners.get(prefix), exit)
+  } else {
+    @destinations.winner(prefix) == before.destinations.winner(prefix)
+      and @winners.get(prefix) == before.winners.get(prefix)
+  }
+}
