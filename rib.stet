@@ -3,9 +3,11 @@
 
 pub module
 
+import sorted
 import ./core/forwarding { Forwarding, are_all_real, are_removals_last, is_longest_match, replayed }
 import ./core/prefixes
 import ./core/routes
+import ./core/rules { Routes, Winners, exit_by, exit_for, has_best }
 import ./core/selection { Selector }
 
 pub type Address = prefixes.Address
@@ -34,8 +36,23 @@ pub data BadPrefix { index: Size }
 pub type Table { selector: Selector, forwarding: Forwarding }
   claim @selector.is_settled()
 
+  // Each prefix's winner is the best of its usable routes. core/rules.stet says what's usable.
+  claim every prefix: Prefix { has_best(@routes(), @live_interfaces(), @winners(), prefix) }
+
+  // The forwarding table has an entry for each winner, which is where its hops lead, and no other.
+  claim every prefix: Prefix { @exits().get(prefix) == exit_for(@winners(), prefix) }
+  claim every _, route in @routes() { route.prefix.is_well_formed() }
+
+pub spec fn Table.routes(self) -> Routes { @selector.routes() }
+pub spec fn Table.live_interfaces(self) -> Set<Interface> { @selector.live_interfaces }
+pub spec fn Table.winners(self) -> Winners { @selector.winners }
+pub spec fn Table.exits(self) -> Map<Prefix, Exit> { @forwarding.exits }
+
 // Returns a table with no routes, and with every interface down.
 export fn Table.new() -> Table {
+  claim never panics
+  claim terminates
+  claim result.routes().is_empty() and result.live_interfaces().is_empty()
   claim result.forwarding.exits.is_empty()
 
   Table { selector: Selector.new(), forwarding: Forwarding.new() }
@@ -44,6 +61,24 @@ export fn Table.new() -> Table {
 // Makes the updates in order, and returns the difference between the forwarding tables before and
 // after the whole batch. Removals come last.
 export fn Table.apply(edit self, batch: [Update]) -> List<Change> fails BadPrefix {
+  // The exception is std's count of the next hops, which would overflow at 2^48 of them.
+  claim never panics except [sorted.SortedMap.count_one_more]
+  claim terminates
+
+  // Each route and each interface is as the batch last left it.
+  claim if succeeds {
+    every key: RouteKey {
+      @routes().get(key) == route_after(batch, key, (old self).routes().get(key))
+    }
+  }
+
+  claim if succeeds {
+    every interface: Interface {
+      @live_interfaces().has(interface)
+        == is_live_after(batch, interface, (old self).live_interfaces().has(interface))
+    }
+  }
+
   // Applying the changes to the old forwarding table gives exactly the new one.
   claim if succeeds {
     every prefix: Prefix {
@@ -68,8 +103,17 @@ export fn Table.apply(edit self, batch: [Update]) -> List<Change> fails BadPrefi
 
   if batch.find_where(has_bad_prefix) is some(index) { fail BadPrefix { index } }
 
-  for update in batch {
-    invariant @selector.is_valid()
+  for at, update in batch {
+    invariant @selector.is_valid() and identical(@selector.winners, (old self).winners())
+    invariant every _, route in @selector.routes() { route.prefix.is_well_formed() }
+    invariant every key: RouteKey {
+      @selector.routes().get(key) == route_after(batch[..at], key, (old self).routes().get(key))
+    }
+
+    invariant every interface: Interface {
+      @selector.live_interfaces.has(interface)
+        == is_live_after(batch[..at], interface, (old self).live_interfaces().has(interface))
+    }
 
     match update {
       :add(route) => @selector.add(route)
@@ -84,21 +128,68 @@ export fn Table.apply(edit self, batch: [Update]) -> List<Change> fails BadPrefi
 
 // Returns the forwarding entry with the longest prefix that holds the address.
 export fn Table.lookup(self, address: Address) -> Entry? {
+  claim never panics
+  claim terminates
   claim is_longest_match(@forwarding.exits, address, result)
+
+  // That prefix has a usable route, and no longer one that holds the address does.
+  claim if result is some(entry) {
+    any _, route in @routes() {
+      route.prefix == entry.prefix and exit_by(@live_interfaces(), @winners(), route) == entry.exit
+    }
+  }
+
+  claim every _, route in @routes() {
+    if route.prefix.holds(address) and exit_by(@live_interfaces(), @winners(), route) is not none {
+      result is some(entry) and route.prefix.length <= entry.prefix.length
+    }
+  } by {
+    prove has_best(@routes(), @live_interfaces(), @winners(), route.prefix)
+    prove @forwarding.exits.has(route.prefix)
+    prove address.prefix(route.prefix.length) == route.prefix
+  }
 
   @forwarding.lookup(address)
 }
 
 // Returns the route that won exactly this prefix, or none if it has no usable route.
-export fn Table.winner(self, prefix: Prefix) -> Route? { @selector.winner(prefix) }
+export fn Table.winner(self, prefix: Prefix) -> Route? {
+  claim never panics
+  claim terminates
+  claim result == @winners().get(prefix)
+
+  // A prefix has a winner exactly when it has an entry.
+  claim (result is not none) == @forwarding.exits.has(prefix)
+
+  @selector.winner(prefix)
+}
 
 // Returns the whole forwarding table, in no particular order.
 export fn Table.entries(self) -> List<Entry> {
+  claim never panics
+  claim terminates
   claim result.size == @forwarding.exits.size
   claim every entry in result { @forwarding.exits.get(entry.prefix) == entry.exit }
   claim every prefix, exit in @forwarding.exits { result.has(Entry { prefix, exit }) }
 
   @forwarding.exits.map((prefix, exit) => Entry { prefix, exit })
+}
+
+// The route that a prefix and source have after a batch, if they had `before`.
+spec fn route_after(batch: [Update], key: RouteKey, before: Route?) -> Route? {
+  last = batch.last() else return before
+  match last {
+    :add(route) if route.prefix == key.prefix and route.source == key.source => route
+    :withdraw(withdrawn) if withdrawn == key => none
+    else => route_after(batch[..batch.size - 1], key, before)
+  }
+}
+
+spec fn is_live_after(batch: [Update], interface: Interface, was_live: Bool) -> Bool {
+  last = batch.last() else return was_live
+  if last == :interface_up(interface) { return true }
+  if last == :interface_down(interface) { return false }
+  is_live_after(batch[..batch.size - 1], interface, was_live)
 }
 
 spec fn is_well_formed(update: Update) -> Bool {
