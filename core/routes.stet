@@ -15,7 +15,11 @@ pub data Route { prefix: Prefix, source: Source, preference: u32, hop: Hop }
 // A source has at most one route for each prefix, so this tells a route from all the others.
 pub data RouteKey { prefix: Prefix, source: Source }
 
-pub fn Route.key(self) -> RouteKey { RouteKey { prefix: @prefix, source: @source } }
+pub fn Route.key(self) -> RouteKey {
+  claim result.prefix == @prefix and result.source == @source
+
+  RouteKey { prefix: @prefix, source: @source }
+}
 
 pub fn Route.beats(self, other: Route) -> Bool {
   claim if @preference != other.preference { result == (@preference < other.preference) }

@@ -250,3 +250,59 @@ pub proof fn lookups_agree(
   claim found(a, own_a, address) == found(b, own_b, address)
   claim if found(a, own_a, address) is some(prefix) { prefix.length >= floor }
 }
+
+// If no winner's own interface is down, nor is the one at the end of any path.
+pub proof fn stays_live(live: Set<Interface>, winners: Winners, own: Prefix?, hop: Hop) {
+  require not is_dead(live, hop), every _, route in winners { not is_dead(live, route.hop) }
+  claim if outcome(winners, own, hop) is some(exit) { live.has(exit.interface) }
+
+  unfold outcome(winners, own, hop)
+  limited_path_stays_live(live, winners, own, hop, winners.size())
+}
+
+proof fn limited_path_stays_live(
+  live: Set<Interface>,
+  winners: Winners,
+  own: Prefix?,
+  hop: Hop,
+  lookups: Int,
+) {
+  require not is_dead(live, hop), every _, route in winners { not is_dead(live, route.hop) }
+  decreases max(lookups, 0)
+  claim if follow(winners, own, hop, lookups) is some(exit) { live.has(exit.interface) }
+
+  if lookups > 0
+      and hop is :indirect(target)
+      and found(winners, own, target) is some(next)
+      and own != next {
+    limited_path_stays_live(live, winners, own, winners[next].hop, lookups - 1)
+  }
+}
+
+pub spec fn is_trap(winners: Winners, group: [Prefix]) -> Bool {
+  every prefix in group {
+    winners.get(prefix)?.hop is some(:indirect(target))
+      and found(winners, none, target) is some(next)
+      and group.has(next)
+  }
+}
+
+pub proof fn never_ends(winners: Winners, group: [Prefix], start: Prefix) {
+  require is_trap(winners, group), group.has(start)
+  claim outcome(winners, none, winners[start].hop) is none
+
+  unfold outcome(winners, none, winners[start].hop)
+  limited_path_never_ends(winners, group, start, winners.size())
+}
+
+proof fn limited_path_never_ends(winners: Winners, group: [Prefix], start: Prefix, lookups: Int) {
+  require is_trap(winners, group), group.has(start)
+  decreases max(lookups, 0)
+  claim follow(winners, none, winners[start].hop, lookups) is none
+
+  if lookups > 0
+      and winners[start].hop is :indirect(target)
+      and found(winners, none, target) is some(next) {
+    limited_path_never_ends(winners, group, next, lookups - 1)
+  }
+}

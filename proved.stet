@@ -1,0 +1,107 @@
+// What must never happen to a packet. These are said in terms of `winner` and `lookup`, and not of
+// the definitions in core/rules.stet, so that a mistake in those would show up here.
+
+import ./core/rules { found, never_ends, one_hop, own_prefix_can_be_left_out, stays_live }
+import ./rib { Address, Prefix, Route, Table }
+
+// No packet is sent to an interface that's down.
+pub proof fn never_forwards_to_a_dead_interface(table: Table, address: Address) {
+  claim if table.lookup(address) is some(entry) {
+    table.live_interfaces().has(entry.exit.interface)
+  }
+
+  if table.lookup(address) is some(entry) {
+    stays_live(
+      table.live_interfaces(),
+      table.winners(),
+      entry.prefix,
+      table.winners()[entry.prefix].hop,
+    )
+  }
+}
+
+// No group of winners has only next hops that are looked up within the group, as a loop would.
+pub proof fn winners_never_loop(table: Table, group: [Prefix]) {
+  require every prefix in group {
+    table.winner(prefix)?.hop is some(:indirect(target))
+      and table.lookup(target) is some(entry)
+      and group.has(entry.prefix)
+  }
+
+  claim group.is_empty()
+
+  if group.first() is some(first) {
+    prove every prefix in group {
+      table.winners().get(prefix)?.hop is some(:indirect(target))
+        and found(table.winners(), none, target) is some(next)
+        and group.has(next)
+    } by {
+      if table.winner(prefix)?.hop is some(:indirect(target)) { lookup_is_found(table, target) }
+    }
+
+    prove table.winner(first) is not none
+    never_ends(table.winners(), group, first)
+    own_prefix_can_be_left_out(table.winners(), first)
+  }
+}
+
+// An entry is never out of date. It leaves the way that a packet for its winner's next hop would.
+pub proof fn entries_follow_their_hops(table: Table, prefix: Prefix) {
+  claim if table.winner(prefix) is some(winner) {
+    table.exits().get(prefix) is some(exit) and match winner.hop {
+      :direct(direct) => exit == direct
+      :indirect(target) => table.lookup(target) is some(next)
+        and exit.interface == next.exit.interface
+        and exit.gateway == (next.exit.gateway else target)
+    }
+  }
+
+  if table.winner(prefix) is some(winner) {
+    own_prefix_can_be_left_out(table.winners(), prefix)
+    one_hop(table.winners(), none, winner.hop)
+    if winner.hop is :indirect(target) and found(table.winners(), none, target) is some(next) {
+      lookup_is_found(table, target)
+      own_prefix_can_be_left_out(table.winners(), next)
+    }
+  }
+}
+
+// A packet is never dropped, nor given to a shorter prefix, while a route for it has a plain way
+// out: a live interface, or a next hop on a longer prefix whose own winner is direct.
+pub proof fn a_way_out_is_never_missed(table: Table, route: Route, address: Address) {
+  require table.routes().get(route.key()) == route, route.prefix.holds(address)
+  require match route.hop {
+    :direct(exit) => table.live_interfaces().has(exit.interface)
+    :indirect(target) => table.lookup(target) is some(next)
+      and table.winner(next.prefix)?.hop is some(:direct(_))
+      and (next.prefix.length > route.prefix.length or not route.prefix.holds(target))
+  }
+
+  claim table.lookup(address) is some(entry) and entry.prefix.length >= route.prefix.length
+  claim table.winner(route.prefix) is some(winner) and winner.preference <= route.preference
+
+  one_hop(table.winners(), route.prefix, route.hop)
+  if route.hop is :indirect(target) and table.lookup(target) is some(next) {
+    lookup_is_found(table, target)
+    unfold route.prefix.covers(target)
+    prove found(table.winners(), route.prefix, target) == next.prefix
+    one_hop(table.winners(), route.prefix, table.winners()[next.prefix].hop)
+  }
+
+  prove rules.exit_by(table.live_interfaces(), table.winners(), route) is not none
+}
+
+proof fn lookup_is_found(table: Table, address: Address) {
+  claim table.lookup(address)?.prefix == found(table.winners(), none, address)
+  claim if table.lookup(address) is some(entry) { table.exits().get(entry.prefix) == entry.exit }
+
+  if table.lookup(address) is some(entry) {
+    prove table.winners().has(entry.prefix) and entry.prefix.is_well_formed()
+    prove entry.prefix.covers(address) by { unfold entry.prefix.covers(address) }
+  }
+
+  if found(table.winners(), none, address) is some(prefix) {
+    unfold prefix.covers(address)
+    prove table.exits().has(prefix)
+  }
+}
