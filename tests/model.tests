@@ -118,6 +118,84 @@ fn Daemon.check_restart(self, edit rng: random.Rng) {
   }
 }
 
+// The rules allow more than one table where routes loop only together. This is the search that
+// NOTES.md says picks one, run on the whole table at once, with no memory of any batch.
+fn Daemon.search(self) -> List<Route> {
+  prefixes = Set.of(@routes.map(route => route.prefix)).keys().sorted_by(sort_order)
+  reach = @reach(prefixes)
+  var winners = List<Route>(), has_moved = true
+  while has_moved {
+    has_moved = false
+    var round = copy prefixes
+    while not round.is_empty() {
+      var moved = List<Prefix>()
+      for prefix in round {
+        if @improve(edit winners, reach, prefix) { moved.push(prefix) }
+      }
+
+      has_moved = has_moved or not moved.is_empty()
+      waiting = @routes.filter(route => {
+        route.hop is :indirect(target) and reach[target].any(prefix => moved.has(prefix))
+      })
+
+      round = prefixes.filter(prefix => waiting.any(route => route.prefix == prefix))
+    }
+  }
+
+  winners
+}
+
+fn sort_order(prefix: Prefix) -> (Int, List<u8>, u8) {
+  match prefix.first {
+    :v4(bytes) => (4, copy bytes[..], prefix.length)
+    :v6(bytes) => (6, copy bytes[..], prefix.length)
+  }
+}
+
+// For each next hop, the prefixes that hold it, down to the longest with a live direct route.
+type Reach = Map<Address, List<Prefix>>
+
+fn Daemon.reach(self, prefixes: [Prefix]) -> Reach {
+  attached = @routes.filter(route => route.hop is :direct(exit) and @live.has(exit.interface))
+  var reach = Reach()
+  for route in @routes {
+    :indirect(target) = route.hop else continue
+    floor = longest(attached, target)?.prefix.length else 0
+    reach[target] = prefixes.filter(prefix => holds(prefix, target) and prefix.length >= floor)
+  }
+
+  reach
+}
+
+// Gives a prefix its best route that leads out, and returns whether that's a change.
+fn Daemon.improve(self, edit winners: List<Route>, reach: Reach, prefix: Prefix) -> Bool {
+  others = winners.filter(route => route.prefix != prefix)
+  usable =
+    @routes.filter(route => route.prefix == prefix and @leads_out(others + [route], reach, route))
+  best = usable.min_by(route => (route.preference, route.source)) else return false
+  if winners.has(best) { return false }
+  winners = others + [best]
+  true
+}
+
+fn Daemon.leads_out(self, winners: [Route], reach: Reach, route: Route) -> Bool {
+  var hop = route.hop
+  while hop is :indirect(target) {
+    found = winners.filter(winner => reach[target].has(winner.prefix))
+    next = found.max_by(winner => winner.prefix.length) else return false
+    if next == route { return false }
+    hop = next.hop
+  }
+
+  hop is :direct(exit) and @live.has(exit.interface)
+}
+
+fn Daemon.check_search(self) {
+  winners = @search()
+  expect winners.size == @kernel.size
+  for winner in winners { expect @table.winner(winner.prefix) == winner }
+}
+
 // A few addresses and prefixes around them, so that routes often nest, compete and loop.
 data World { addresses: List<Address>, prefixes: List<Prefix> }
 
@@ -219,6 +297,7 @@ fn World.run(self, edit rng: random.Rng) -> Daemon {
     daemon.send(batch)
     daemon.check_rules(probes)
     daemon.check_restart(edit rng)
+    daemon.check_search()
   }
 
   daemon
@@ -250,4 +329,35 @@ test "branching worlds have winners whose hops go through prefixes of every size
 
   for bytes in 0..4 { expect seen.has((false, bytes)) }
   for groups in 0..8 { expect seen.has((true, groups)) }
+}
+
+// One of 32 subnets gets a route by way of its own group of four, or now and then of another group.
+fn draw_tangle(edit rng: random.Rng) -> Update {
+  subnet = u8(rng.below(32))
+  next = if rng.below(4) == 0 { u8(rng.below(32)) } else { subnet ^ u8(1 + rng.below(3)) }
+  prefix = Prefix { first: :v4([10, subnet, 0, 0]), length: 16 }
+  source = u32(rng.below(2))
+  if rng.below(4) == 0 { return :withdraw(RouteKey { prefix, source }) }
+  :add(Route { prefix, source, preference: 1, hop: :indirect(:v4([10, next, 0, 1])) })
+}
+
+// The small worlds seldom have routes that loop only together, and so don't try the search's order.
+// Here most do. 10/8 is their way out, and it only becomes usable after the first round.
+test "a large tangle of loops is broken in the same places, whatever its history" (seed: u64) {
+  var rng = random.new(seed), daemon = Daemon {}
+  covering = Prefix { first: :v4([10, 0, 0, 0]), length: 8 }
+  uplink = Prefix { first: :v4([11, 0, 0, 0]), length: 8 }
+  exit = Exit { interface: 1, gateway: none }
+  daemon.send([
+    :interface_up(1),
+    :add(Route { prefix: covering, source: 0, preference: 1, hop: :indirect(:v4([11, 0, 0, 1])) }),
+    :add(Route { prefix: uplink, source: 0, preference: 1, hop: :direct(exit) }),
+  ])
+
+  for size in [50, 1, 1, 1, 1, 2, 2, 10] {
+    daemon.send(List.filled_by(size, _ => draw_tangle(edit rng)))
+    daemon.check_rules([])
+    daemon.check_restart(edit rng)
+    daemon.check_search()
+  }
 }
