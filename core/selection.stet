@@ -162,7 +162,8 @@ fn Selector.plan(self, edit affected: Set<Prefix>) -> Plan {
   claim terminates
   claim @is_plan(result, affected) and is_subset(old affected, affected)
 
-  var stale = copy @hops.new_targets
+  // A plain copy would take as long as the most new targets that any batch has had.
+  var stale = Set.of(@hops.new_targets.keys())
   loop {
     invariant @has_relays_of(stale, affected) and is_subset(old affected, affected)
     decreases @unaffected_count(affected)

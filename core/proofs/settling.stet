@@ -289,6 +289,9 @@ proof fn unseen_has_no_loop(step: Settling, own: Prefix, start: Address) {
     if rules.found(now, none, address) is some(next) {
       new_winner(step, next)
       prove step.before.hops.has_user(now[next].hop, now[next].key())
+
+      // Without this, the proof needs the longer search.
+      prove own != next and rules.stays_in(targets, now[next].hop)
     }
   }
 

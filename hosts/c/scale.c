@@ -139,10 +139,39 @@ static void ring(uint32_t size, uint32_t step) {
   rib_drop_Table(&table);
 }
 
+// Returns the time that it takes to add and withdraw a route with a new next hop, 20,000 times.
+static double flap(uint32_t target) {
+  double start = seconds();
+  for (int n = 0; n < 20000; n++) {
+    add(internet(1), 1, via(target));
+    commit(NULL, 1, rib_Change_add, 1);
+    withdraw(internet(1), 1);
+    commit(NULL, 1, rib_Change_remove, 0);
+  }
+  return seconds() - start;
+}
+
+// A small batch mustn't pay for the size of the table, or of an earlier batch.
+static void small_batches(uint32_t size) {
+  rib_Table_new(&table);
+  up(1);
+  add((rib_Prefix){.first = v4(LOOPBACKS), .length = 8}, 1, dev(1));
+  commit(NULL, 1, rib_Change_add, 1);
+  double alone = flap(size);
+
+  for (uint32_t n = 0; n < size; n++) add(internet(n + 2), 1, via(n));
+  commit("many routes, each with its own next hop", size, rib_Change_add, 1);
+  double among_many = flap(size);
+  printf("%9.1f us  a batch of one more, against %.1f us before\n", among_many * 25, alone * 25);
+  CHECK(among_many < 8 * alone);
+  rib_drop_Table(&table);
+}
+
 int main(int count, char **arguments) {
   int divisor = count > 1 ? atoi(arguments[1]) : 1;
   CHECK(divisor > 0 && 1000 % divisor == 0);
   full_table(1000000 / divisor);
   ring(100000 / divisor, 1);
   ring(100000 / divisor, 100000 / divisor - 1);
+  small_batches(300000 / divisor);
 }
