@@ -35,11 +35,8 @@ pub proof fn winners_never_loop(table: Table, group: [Prefix]) {
       table.winners().get(prefix)?.hop is some(:indirect(target))
         and found(table.winners(), none, target) is some(next)
         and group.has(next)
-    } by {
-      if table.winner(prefix)?.hop is some(:indirect(target)) { lookup_is_found(table, target) }
     }
 
-    prove table.winner(first) is not none
     never_ends(table.winners(), group, first)
     own_prefix_can_be_left_out(table.winners(), first)
   }
@@ -59,10 +56,6 @@ pub proof fn entries_follow_their_hops(table: Table, prefix: Prefix) {
   if table.winner(prefix) is some(winner) {
     own_prefix_can_be_left_out(table.winners(), prefix)
     one_hop(table.winners(), none, winner.hop)
-    if winner.hop is :indirect(target) and found(table.winners(), none, target) is some(next) {
-      lookup_is_found(table, target)
-      own_prefix_can_be_left_out(table.winners(), next)
-    }
   }
 }
 
@@ -81,27 +74,6 @@ pub proof fn a_way_out_is_never_missed(table: Table, route: Route, address: Addr
   claim table.winner(route.prefix) is some(winner) and winner.preference <= route.preference
 
   one_hop(table.winners(), route.prefix, route.hop)
-  if route.hop is :indirect(target) and table.lookup(target) is some(next) {
-    lookup_is_found(table, target)
-    unfold route.prefix.covers(target)
-    prove found(table.winners(), route.prefix, target) == next.prefix
-    one_hop(table.winners(), route.prefix, table.winners()[next.prefix].hop)
-  }
 
   prove rules.exit_by(table.live_interfaces(), table.winners(), route) is not none
-}
-
-proof fn lookup_is_found(table: Table, address: Address) {
-  claim table.lookup(address)?.prefix == found(table.winners(), none, address)
-  claim if table.lookup(address) is some(entry) { table.exits().get(entry.prefix) == entry.exit }
-
-  if table.lookup(address) is some(entry) {
-    prove table.winners().has(entry.prefix) and entry.prefix.is_well_formed()
-    prove entry.prefix.covers(address) by { unfold entry.prefix.covers(address) }
-  }
-
-  if found(table.winners(), none, address) is some(prefix) {
-    unfold prefix.covers(address)
-    prove table.exits().has(prefix)
-  }
 }

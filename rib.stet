@@ -143,10 +143,6 @@ export fn Table.lookup(self, address: Address) -> Entry? {
     if route.prefix.holds(address) and exit_by(@live_interfaces(), @winners(), route) is not none {
       result is some(entry) and route.prefix.length <= entry.prefix.length
     }
-  } by {
-    prove has_best(@routes(), @live_interfaces(), @winners(), route.prefix)
-    prove @forwarding.exits.has(route.prefix)
-    prove address.prefix(route.prefix.length) == route.prefix
   }
 
   @forwarding.lookup(address)

@@ -23,9 +23,7 @@ pub fn AddressSet.add(edit self, address: Address) {
   // std's count of the entries could overflow, but only at 2^48 of them.
   claim never panics except [sorted.SortedMap.count_one_more]
   claim terminates
-  claim every other: Address { @has(other) == (other == address or (old self).has(other)) } by {
-    keys_tell_addresses_apart(other, address)
-  }
+  claim every other: Address { @has(other) == (other == address or (old self).has(other)) }
 
   _ = @by_key.put(address.sort_key(), address)
 }
@@ -33,9 +31,7 @@ pub fn AddressSet.add(edit self, address: Address) {
 pub fn AddressSet.remove(edit self, address: Address) {
   claim never panics
   claim terminates
-  claim every other: Address { @has(other) == (other != address and (old self).has(other)) } by {
-    keys_tell_addresses_apart(other, address)
-  }
+  claim every other: Address { @has(other) == (other != address and (old self).has(other)) }
 
   _ = @by_key.remove(address.sort_key())
 }
@@ -46,13 +42,10 @@ pub fn AddressSet.within(self, prefix: Prefix) -> List<Address> {
   claim every address in result { @has(address) }
   claim every address: Address {
     if @has(address) and prefix.covers(address) { result.has(address) }
-  } by {
-    are_adjacent(prefix, prefix.first, address)
   }
 
   onward = @by_key.iter().at_least(prefix.first.sort_key())
   spec entries = onward.entries()
-  proof onward.is_ascending_when_valid()
   prove every address: Address {
     if @has(address) and prefix.covers(address) {
       any entry in entries { entry.value == address }

@@ -136,7 +136,6 @@ fn Splays.link(edit self, vertex: Size, parent: Size) {
   claim @is_valid() and @shape.parents == (old @shape).parents.with_item_at(vertex, parent)
 
   @expose(parent)
-  prove @vertices[vertex].up is none
   proof no_subtree_starts_at(self, vertex)
   @vertices[vertex].up = parent
   @shape = proof_only(@shape.linked(vertex, parent))
@@ -154,7 +153,6 @@ fn Splays.expose(edit self, vertex: Size) {
   @splay(vertex)
   @set_leafward(vertex, none)
   while @vertices[vertex].up is some(joint) {
-    invariant @rearranges(old self, vertex) and @is_top(vertex)
     decreases @layout.levels[vertex]
 
     proof up_is_related(self, vertex)
@@ -188,7 +186,6 @@ fn Splays.splay(edit self, vertex: Size) {
   claim @layout.levels[vertex] <= (old @layout).levels[vertex]
 
   while @splay_parent(vertex) is some((parent, side)) {
-    invariant @rearranges(old self, vertex) and @keeps_paths_on(old self, vertex)
     invariant @layout.levels[vertex] <= (old @layout).levels[vertex]
     decreases @layout.levels[vertex]
 

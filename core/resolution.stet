@@ -105,7 +105,6 @@ pub fn Region.resolve(self) -> Solution {
   graph = Graph.new(self)
   var search = Search.new(graph)
   loop {
-    invariant search.is_valid(graph)
     decreases room_to_improve(search.choices)
 
     if not search.improve_all(graph) { return search.solution(graph, self) }
@@ -241,16 +240,7 @@ fn held_by(node_count: Size, targets: [Target]) -> List<List<Size>> {
 
   var held = List<List<Size>>.filled(node_count, [])
   for position, target in targets {
-    invariant are_lists_of(held, node_count, targets.size)
-      and are_all_held(held, targets[..position])
-
-    for at, node in target.matches {
-      invariant are_lists_of(held, node_count, targets.size)
-        and are_all_held(held, targets[..position])
-      invariant every i in 0..at { held[target.matches[i]].has(position) }
-
-      held[node].push(position)
-    }
+    for node in target.matches { held[node].push(position) }
   }
 
   held
@@ -264,17 +254,9 @@ fn dependents_of(nodes: [Node], targets: [Target]) -> List<List<Size>> {
 
   var dependents = List<List<Size>>.filled(nodes.size, [])
   for position, node in nodes {
-    invariant are_lists_of(dependents, nodes.size, nodes.size)
-
     for link in node.links {
-      invariant are_lists_of(dependents, nodes.size, nodes.size)
-
       :target(target) = link else continue
-      for matched in targets[target].matches {
-        invariant are_lists_of(dependents, nodes.size, nodes.size)
-
-        dependents[matched].push(position)
-      }
+      for matched in targets[target].matches { dependents[matched].push(position) }
     }
   }
 
@@ -332,7 +314,6 @@ fn Search.improve_all(edit self, graph: Graph) -> Bool {
   var round = List.filled_by(graph.nodes.size, node => Size(node)), has_moved = false
   while not round.is_empty() {
     invariant @is_valid(graph) and every node in round { node < graph.nodes.size }
-    invariant if has_moved { room_to_improve(@choices) < room_to_improve(old @choices) }
     invariant if not has_moved {
       room_to_improve(@choices) == room_to_improve(old @choices)
         and every node in 0..graph.nodes.size {
@@ -521,7 +502,6 @@ fn Search.solution(self, graph: Graph, region: Region) -> Solution {
   proof stuck_is_best(graph, self)
   var winners = Map<Prefix, Winner?>(), known = List<Exit?>.filled(graph.targets.size, none)
   for position, node in graph.nodes {
-    invariant graph.are_exits(@winners, known) and winners.size <= position
     invariant every i in 0..position { winners.has(graph.nodes[i].prefix) }
     invariant every prefix, winner in winners {
       region.routes.has(prefix) and describes(winner, @winners, prefix)
@@ -549,7 +529,6 @@ fn Search.winner(self, graph: Graph, region: Region, node: Size, edit known: [Ex
     :target(target) => @follow(graph, target, edit known)
   }
 
-  proof one_hop(@winners, none, graph.route(node, choice).hop)
   proof never_comes_back(@winners, prefix)
   Winner { source: region.routes[prefix][choice].source, exit }
 }
@@ -576,11 +555,7 @@ fn Search.follow(self, graph: Graph, start: Size, edit known: [Exit?]) -> Exit {
     )
 
     if known[target] is some(exit) {
-      for passed in path {
-        invariant graph.are_exits(@winners, known)
-
-        known[passed] = exit
-      }
+      for passed in path { known[passed] = exit }
 
       return exit
     }

@@ -147,7 +147,6 @@ pub fn Selector.winner(self, prefix: Prefix) -> Route? {
   claim terminates
   claim result == @winners.get(prefix)
 
-  prove @has_right_winner(prefix)
   source = try @destinations.winner(prefix)
   @destinations.ranked(prefix).first_where(route => route.source == source)
 }
@@ -413,9 +412,6 @@ fn record_relays(edit hops: Hops, region: Region) {
 
   for _, routes in region.routes {
     invariant only_adds_relays(old hops, hops)
-    invariant every prefix, others in region.routes {
-      _rest.has(prefix) or are_relays(hops, others)
-    }
 
     spec start = hops
     for at, route in routes {

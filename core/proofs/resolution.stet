@@ -193,10 +193,6 @@ proof fn finds_first_match(
   require at == prefixes.size or own == prefixes[at] or winners.has(prefixes[at])
 
   claim found(winners, own, target) == prefixes.get(at)
-
-  prove region.are_all_matches(target, region.matches[target])
-  if at < prefixes.size { prove prefixes.has(prefixes[at]) }
-  if found(winners, own, target) is some(prefix) { prove prefixes.has(prefix) }
 }
 
 proof fn assuming_adds_one_match(graph: Graph, choices: [Size?], node: Size) {
@@ -224,13 +220,6 @@ proof fn choosing_keeps_paths(graph: Graph, search: Search, node: Size, choice: 
   claim every vertex in 0..search.paths.shape().parents.size {
     vertex == node or search.paths.shape().parents[vertex] == graph.parent(choices, vertex, none)
   }
-
-  prove every target in graph.targets {
-    first_chosen(target.matches, choices, none)
-      == first_chosen(target.matches, search.choices, node)
-  }
-
-  prove graph.are_choices(choices)
 }
 
 // A target leads where the link of the node that it finds does.
@@ -284,11 +273,9 @@ proof fn root_tells_outcome(graph: Graph, search: Search, node: Size, target: Si
   one_link(graph, search, node, target)
   if first_chosen(graph.targets[target].matches, search.choices, node) is some(next)
       and next != node {
-    prove shape.parents[graph.nodes.size + target] == next
     prove shape.root(graph.nodes.size + target) == shape.root(next)
     if search.choices[next] is some(choice)
         and graph.nodes[next].links[choice] is :target(further) {
-      prove shape.parents[next] == graph.nodes.size + further
       root_tells_outcome(graph, search, node, further)
     }
   }
@@ -301,6 +288,4 @@ proof fn stuck_is_best(graph: Graph, search: Search) {
   claim every prefix, _ in graph.region.routes {
     graph.region.has_no_better_route(search.winners, prefix)
   }
-
-  prove graph.region.is_anchored(search.winners)
 }

@@ -8,7 +8,6 @@ pub proof fn limit_is_enough(winners: Winners, own: Prefix?, hop: Hop, lookups: 
   decreases max(lookups, 0)
   claim outcome(winners, own, hop) == follow(winners, own, hop, lookups)
 
-  unfold outcome(winners, own, hop)
   if lookups <= winners.size() {
     more_lookups_agree(winners, own, hop, lookups, winners.size())
   } else if follow(winners, own, hop, lookups - 1) is none {
@@ -52,7 +51,6 @@ proof fn needs_as_many_winners(
   claim lookups <= nearer.size()
 
   if lookups > 0 and hop is :indirect(target) and found(winners, own, target) is some(next) {
-    prove nearer.has(next)
     prove every prefix, route in winners {
       if lookups > 1 and follow(winners, own, route.hop, lookups - 2) is not none {
         nearer.without(next).has(prefix)
@@ -79,10 +77,7 @@ pub proof fn one_hop(winners: Winners, own: Prefix?, hop: Hop) {
           }
   }
 
-  unfold outcome(winners, own, hop)
   if hop is :indirect(target) and found(winners, own, target) is some(next) and own != next {
-    unfold outcome(winners, own, winners[next].hop)
-    more_lookups_agree(winners, own, winners[next].hop, winners.size() - 1, winners.size())
     if outcome(winners, own, winners[next].hop) is not none {
       limit_is_enough(winners, own, hop, winners.size() + 1)
     }
@@ -94,8 +89,6 @@ pub proof fn never_comes_back(winners: Winners, own: Prefix) {
   require winners.has(own), outcome(winners, none, winners[own].hop) is not none
   claim outcome(winners, own, winners[own].hop) == outcome(winners, none, winners[own].hop)
 
-  unfold outcome(winners, none, winners[own].hop)
-  unfold outcome(winners, own, winners[own].hop)
   own_path_agrees(winners, own, winners.size())
 }
 
@@ -104,8 +97,6 @@ pub proof fn own_prefix_can_be_left_out(winners: Winners, own: Prefix) {
   require winners.has(own), outcome(winners, own, winners[own].hop) is not none
   claim outcome(winners, none, winners[own].hop) == outcome(winners, own, winners[own].hop)
 
-  unfold outcome(winners, none, winners[own].hop)
-  unfold outcome(winners, own, winners[own].hop)
   ending_path_agrees(winners, own, winners[own].hop, winners.size())
 }
 
@@ -115,7 +106,6 @@ proof fn ending_path_agrees(winners: Winners, own: Prefix, hop: Hop, lookups: In
   claim follow(winners, none, hop, lookups) == follow(winners, own, hop, lookups)
 
   if hop is :indirect(target) and found(winners, own, target) is some(next) {
-    prove found(winners, none, target) == next
     ending_path_agrees(winners, own, winners[next].hop, lookups - 1)
   }
 }
@@ -144,7 +134,6 @@ proof fn shorter_path_agrees(winners: Winners, own: Prefix, hop: Hop, lookups: I
   claim follow(winners, own, hop, lookups) == follow(winners, none, hop, lookups)
 
   if hop is :indirect(target) and found(winners, none, target) is some(next) {
-    prove found(winners, own, target) == next
     more_lookups_agree(winners, none, winners[own].hop, lookups - 2, lookups - 1)
     shorter_path_agrees(winners, own, winners[next].hop, lookups - 1)
   }
@@ -197,13 +186,9 @@ pub proof fn paths_agree(
   lookups = a.size() + b.size()
   limited_paths_agree(a, own_a, b, own_b, targets, hop, lookups)
   unfold outcome(a, own_a, hop)
-  unfold outcome(b, own_b, hop)
   more_lookups_agree(a, own_a, hop, a.size(), lookups)
   more_lookups_agree(b, own_b, hop, b.size(), lookups)
-  if follow(a, own_a, hop, lookups) is not none {
-    limit_is_enough(a, own_a, hop, lookups)
-    limit_is_enough(b, own_b, hop, lookups)
-  }
+  if follow(a, own_a, hop, lookups) is not none { limit_is_enough(b, own_b, hop, lookups) }
 }
 
 proof fn limited_paths_agree(
@@ -251,12 +236,26 @@ pub proof fn lookups_agree(
   claim if found(a, own_a, address) is some(prefix) { prefix.length >= floor }
 }
 
+// A lookup that can't reach a prefix is the same whether or not that prefix is installed.
+pub proof fn own_is_not_found(
+  winners: Winners,
+  own: Prefix,
+  targets: SpecSet<Address>,
+  address: Address,
+  floor: u8,
+) {
+  require is_floor(winners, address, floor), not (own.covers(address) and own.length >= floor)
+  require every _, route in winners { stays_in(targets, route.hop) }
+  claim finds_alike(winners, none, winners, own, targets, address)
+
+  lookups_agree(winners, none, winners, own, address, floor)
+}
+
 // If no winner's own interface is down, nor is the one at the end of any path.
 pub proof fn stays_live(live: Set<Interface>, winners: Winners, own: Prefix?, hop: Hop) {
   require not is_dead(live, hop), every _, route in winners { not is_dead(live, route.hop) }
   claim if outcome(winners, own, hop) is some(exit) { live.has(exit.interface) }
 
-  unfold outcome(winners, own, hop)
   limited_path_stays_live(live, winners, own, hop, winners.size())
 }
 
@@ -291,7 +290,6 @@ pub proof fn never_ends(winners: Winners, group: [Prefix], start: Prefix) {
   require is_trap(winners, group), group.has(start)
   claim outcome(winners, none, winners[start].hop) is none
 
-  unfold outcome(winners, none, winners[start].hop)
   limited_path_never_ends(winners, group, start, winners.size())
 }
 

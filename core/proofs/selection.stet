@@ -246,7 +246,6 @@ proof fn whole_part_is_closed(selector: Selector, region: Region) {
   claim region.is_closed()
 
   prove every address, matches in region.matches { region.are_all_matches(address, matches) } by {
-    prove selector.are_matches(address, matches)
     if matches.min_length != 0 {
       prove matches.prefixes.has(address.cover(matches.min_length))
       prove region.has_direct_route(address.cover(matches.min_length))
@@ -285,26 +284,6 @@ proof fn fewer_are_unaffected(
     not before.has(added),
     selector.has_routes(added)
   claim selector.unaffected_count(after) < selector.unaffected_count(before)
-
-  prove any key in selector.routes().keys() { key.prefix == added }
-
-  fewer_keys_are_outside(selector.routes().keys(), before, after, added)
-}
-
-proof fn fewer_keys_are_outside(
-  keys: [RouteKey],
-  before: Set<Prefix>,
-  after: Set<Prefix>,
-  added: Prefix,
-) {
-  require is_subset(before, after), after.has(added), not before.has(added)
-  claim keys.count(key => not after.has(key.prefix))
-      + (if any key in keys { key.prefix == added } { 1 } else { 0 })
-    <= keys.count(key => not before.has(key.prefix))
-
-  if keys.size > 0 {
-    fewer_keys_are_outside(keys[..keys.size - 1], before, after, added)
-  }
 }
 
 // Carrying out a plan.

@@ -175,7 +175,6 @@ proof fn clean_paths_stay(step: Settling, own: Prefix?, start: Address) {
     if clean.has(address) { rules.finds_alike(was, own, now, own, clean, address) }
   } by {
     floor = step.before.hops.targets[address].min_length
-    prove step.before.hops.is_resolved(address) and step.before.knows(address)
     prove every prefix: Prefix {
       if prefix.covers(address) and prefix.length >= floor { was.get(prefix) == now.get(prefix) }
     } by {
@@ -206,7 +205,6 @@ proof fn region_paths_hold(step: Settling, own: Prefix?, hop: Hop) {
     if targets.has(address) { rules.finds_alike(solved, own, now, own, targets, address) }
   } by {
     floor = region.matches[address].min_length
-    prove region.are_all_matches(address, region.matches[address])
     prove every prefix: Prefix {
       if prefix.covers(address) and prefix.length >= floor { solved.get(prefix) == now.get(prefix) }
     } by {
@@ -235,7 +233,6 @@ proof fn target_is_known(step: Settling, address: Address) {
     seen_by_region(step, address, address.cover(floor))
   } else {
     prove is_left_alone(step.before.hops, step.after.hops, address)
-    prove step.before.hops.is_resolved(address) and step.before.knows(address)
     clean_paths_stay(step, none, address)
     seen_by_clean(step, address, address.cover(floor))
   }
@@ -264,7 +261,6 @@ proof fn only_clean_see(step: Settling, route: Route) {
       prove is_recorded(step.before.hops, step.after.hops, step.plan, step.affected, address)
       seen_by_region(step, address, route.prefix)
     } else {
-      prove is_left_alone(step.before.hops, step.after.hops, address)
       seen_by_clean(step, address, route.prefix)
     }
   }
@@ -280,19 +276,17 @@ proof fn unseen_has_no_loop(step: Settling, own: Prefix, start: Address) {
   claim outcome(now, own, :indirect(start)) == hops.targets[start].exit
 
   targets = SpecSet.of(hops.targets.keys())
+  prove every prefix, route in now { rules.stays_in(targets, route.hop) } by {
+    new_winner(step, prefix)
+    prove step.before.hops.has_user(route.hop, route.key())
+  }
+
   prove every address: Address {
     if targets.has(address) { rules.finds_alike(now, none, now, own, targets, address) }
   } by {
     target_is_known(step, address)
     prove not hops.sees(address, own)
-    rules.lookups_agree(now, none, now, own, address, hops.targets[address].min_length)
-    if rules.found(now, none, address) is some(next) {
-      new_winner(step, next)
-      prove step.before.hops.has_user(now[next].hop, now[next].key())
-
-      // Without this, the proof needs the longer search.
-      prove own != next and rules.stays_in(targets, now[next].hop)
-    }
+    rules.own_is_not_found(now, own, targets, address, hops.targets[address].min_length)
   }
 
   rules.paths_agree(now, none, now, own, targets, :indirect(start))
@@ -369,7 +363,6 @@ proof fn winner_is_right(step: Settling, prefix: Prefix) {
 
   new_winner(step, prefix)
   if step.plan.region.routes.has(prefix) {
-    prove step.plan.region.has_no_better_route(step.plan.solution.routes, prefix)
     prove describes(step.plan.solution.winners[prefix], step.plan.solution.routes, prefix)
   }
 
