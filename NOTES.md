@@ -19,6 +19,9 @@
 5. Only entries that really changed are reported, each of them once.
 6. The same routes and interfaces give the same forwarding table, however they arrived.
 7. A batch that's refused changes nothing.
+8. A prefix has a winner exactly when it has an entry.
+9. A batch's removals come after its other changes.
+10. Every call ends, and no routes can make one crash the daemon.
 
 ## Other rules
 - A route is judged as if it were installed. So 10.0.0.0/8 via 10.0.0.1 loops, even beside a default

@@ -66,25 +66,45 @@ int main(void) {
   `rib_TRY` you lose the table instead, as [boundary.c](hosts/c/boundary.c) shows.
 
 ## What's proved
-- Applying the reported changes to the old forwarding table gives exactly the new one.
-- Each change is real, and no prefix gets two. An add is for a prefix that had no entry, a
-  replacement differs from the old entry, and a removal is for an entry that was there.
-- A lookup finds the longest prefix in the forwarding table that holds the address, and `entries`
-  lists exactly that table.
-- A batch is refused exactly when it has a bad prefix, and then nothing changes. Telling which
-  prefixes are bad is only tested.
+These hold for every table that any series of batches can make. [rib.stet](rib.stet) has the claims,
+and [rules.stet](core/rules.stet) says exactly when a route is *usable*: if it were installed, its
+hops would lead through the other winners to a live interface, with no loop.
 
-These hold for calls that return. Indexes and the table's inner links are checked at run time.
+- **Batches count.** The routes and the interfaces' states are just what the accepted batches said,
+  in order.
+- **The best usable route wins.** So a route that loops or ends at a dead interface never does, and a
+  prefix only lacks a winner if none of its routes is usable.
+- **Entries match winners.** A prefix has an entry exactly when `winner` returns a route, and that
+  entry is where the route's hops lead. `entries` lists exactly those.
+- **A lookup** finds the longest prefix that holds the address and has a usable route.
+- **Changes.** Applying them to the old forwarding table gives exactly the new one. Each is real, no
+  prefix gets two, and removals come last.
+- **Refusals.** A batch is refused exactly when it has a prefix that's longer than its address, or
+  has a bit set past its length. The index is that of the first one, and nothing changes.
+- **Every call ends, and none panics,** unless memory runs out or a table has 2^48 next hops.
+
+In case "usable" is itself defined wrongly, [proved.stet](proved.stet) also proves these without it:
+- No lookup gives an interface that's down.
+- No group of winners has next hops that all lead back into the group.
+- An indirect winner's entry leaves the way that a lookup of its next hop does.
+- A direct route on a live interface always gets its prefix an entry. So does a route whose next hop
+  is on a directly routed prefix that its own doesn't hide.
+
+The proofs stop at the Stet code, and take std's claims as given. They don't say how long a call
+takes. Many indexes are still checked at run time, though those checks are proved never to fail.
 
 ## What's only tested
-**Which entries belong in the forwarding table is tested, and not proved.** After each of many random
-batches, [a plain model](tests/model.tests) checks that:
-- every winner's hops end at a live interface, with no loop, and give its entry;
-- every better route, and every route of a prefix that has no entry, would loop or lead nowhere;
+**Which route gives way, when several are usable alone but loop together.** The table is proved to
+be one that the rules allow, but not to be the same one however its routes arrived. After each of
+many random batches, [a plain model](tests/model.tests) checks that:
 - a new table that's given the same routes in another order has the same winners and entries;
-- removals come last.
+- those are the winners that a plain search of the whole table finds.
 
-The C programs test the calls themselves, readers on several threads, leaks and speed.
+Its worlds have crowded host routes, addresses and lengths of every kind, and a tangle of loops among
+32 subnets. It checks the proved rules about winners, lookups and changes too, in its own words.
+
+The C programs test the calls themselves, readers on several threads, leaks and full-size tables, and
+that a small batch stays fast in a large table.
 
 ## Speed
 [scale.c](hosts/c/scale.c) has a million prefixes, two routes for each, and 1,000 next hops. On one
@@ -99,8 +119,11 @@ core it took about this long, and 700 MB at its peak, counting its own batch.
 | An interface dies, and a million entries change | 1 s |
 
 A batch that touches a chain of hops resolves the whole chain again, which takes 0.4 s if it's
-100,000 hops long. Adding a route takes time in proportion to the routes that its prefix has.
+100,000 hops long. It does that twice if it changes the winner of a prefix that has just come to
+hold a next hop. Adding a route takes time in proportion to the routes that its prefix has.
 
 ## The code
-rib.stet has the exports. In core/, selection.stet holds the routes and finds what a batch affects,
-resolution.stet follows hops and breaks loops, and forwarding.stet works out the changes.
+rib.stet has the exports. In core/, destinations.stet holds the routes, hops.stet tracks who uses each
+next hop, selection.stet finds what a batch affects, resolution.stet follows hops and breaks loops,
+and forwarding.stet works out the changes. The lemmas are in core/proofs/, where settling.stet shows
+why a batch can leave the rest of the table alone.
