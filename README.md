@@ -83,12 +83,12 @@ hops would lead through the other winners to a live interface, with no loop.
   has a bit set past its length. The index is that of the first one, and nothing changes.
 - **Every call ends, and none panics,** unless memory runs out or a table has 2^48 next hops.
 
-In case "usable" is itself defined wrongly, [proved.stet](proved.stet) also proves these without it:
+In case "usable" is itself defined wrongly, [proved.stet](proved.stet) has laws that don't mention it:
 - No lookup gives an interface that's down.
 - No group of winners has next hops that all lead back into the group.
 - An indirect winner's entry leaves the way that a lookup of its next hop does.
-- A direct route on a live interface always gets its prefix an entry. So does a route whose next hop
-  is on a directly routed prefix that its own doesn't hide.
+- A direct route on a live interface always gets its prefix an entry. So does a route whose next
+  hop's lookup finds a direct winner, unless the route's own prefix would take over that lookup.
 
 The proofs stop at the Stet code, and take std's claims as given. They don't say how long a call
 takes. Many indexes are still checked at run time, though those checks are proved never to fail.
