@@ -51,11 +51,13 @@ static void withdraw(rib_Prefix prefix, uint32_t source) {
   queue((rib_Update){.kind = rib_Update_withdraw, .withdraw = {.prefix = prefix, .source = source}});
 }
 
-// Expects `count` changes, all of one kind, and any entries among them to be on `interface`.
-static void commit(const char *title, size_t count, int kind, uint32_t interface) {
+// Expects `count` changes, all of one kind, and any entries among them to be on `interface`. A batch
+// that has a title is timed, and the time is returned.
+static double commit(const char *title, size_t count, int kind, uint32_t interface) {
   double start = title ? seconds() : 0;
   rib_ChangeListOrBadPrefix result = rib_Table_apply(&table, (rib_UpdateSlice){.data = batch, .size = batch_size});
-  if (title) printf("%9.1f ms  %s\n", (seconds() - start) * 1e3, title);
+  double time = title ? seconds() - start : 0;
+  if (title) printf("%9.1f ms  %s\n", time * 1e3, title);
   batch_size = 0;
 
   CHECK(result.kind == rib_ChangeListOrBadPrefix_ok && result.ok.size == count);
@@ -66,6 +68,7 @@ static void commit(const char *title, size_t count, int kind, uint32_t interface
     if (kind == rib_Change_replace) CHECK(change->replace.exit.interface == interface);
   }
   rib_drop_ChangeList(&result.ok);
+  return time;
 }
 
 // Each prefix has routes from two of the peers, and each peer has a host route.
@@ -139,6 +142,27 @@ static void ring(uint32_t size, uint32_t step) {
   rib_drop_Table(&table);
 }
 
+static rib_Prefix subnet(uint32_t n, uint8_t length) { return (rib_Prefix){.first = host(n).first, .length = length}; }
+
+// Each /30's best route comes back to it, until the /31 inside it has a winner. And that /31's route
+// comes back to it, until the /30 before has moved to its best route. So one route undoes every loop.
+static void cascade(uint32_t size) {
+  rib_Table_new(&table);
+  uint32_t end = 8 * size;
+  up(1);
+  add(subnet(end, 30), 1, dev(1));
+  for (uint32_t n = 0; n < end; n += 8) {
+    add(subnet(n, 30), 1, via(n + 4));
+    add(host(n + 4), 1, via(n + 2));
+    add(subnet(n, 30), 2, via(n + 8 + 3));
+    if (n > 0) add(subnet(n + 2, 31), 1, via(n - 8));
+  }
+  double load = commit("a row of loops, each held shut by the one before", 2 * size + 1, rib_Change_add, 1);
+  add(subnet(2, 31), 1, via(end + 3));
+  CHECK(commit("one route undoes them all", size, rib_Change_add, 1) < 8 * load);
+  rib_drop_Table(&table);
+}
+
 // Returns the time that it takes to add and withdraw a route with a new next hop, 20,000 times.
 static double flap(uint32_t target) {
   double start = seconds();
@@ -173,5 +197,6 @@ int main(int count, char **arguments) {
   full_table(1000000 / divisor);
   ring(100000 / divisor, 1);
   ring(100000 / divisor, 100000 / divisor - 1);
+  cascade(10000 / divisor);
   small_batches(300000 / divisor);
 }
