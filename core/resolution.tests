@@ -1,23 +1,28 @@
+import random
 import ./notation { ip, net }
 
 fn out(interface: u32) -> Hop { :direct(Exit { interface, gateway: none }) }
 fn via(target: Str) -> Hop { :indirect(ip(target)) }
 
 // Each prefix has its hops, best first.
-fn winners(prefixes: [(Str, List<Hop>)]) -> List<Winner?> {
+fn region_of(prefixes: [(Prefix, List<Hop>)]) -> Region {
   var region = Region {}
-  longest_first = prefixes.map(((text, _)) => net(text)).sorted_by(prefix => -Int(prefix.length))
-  for (text, hops) in prefixes {
+  longest_first = prefixes.map(((prefix, _)) => prefix).sorted_by(prefix => -Int(prefix.length))
+  for (prefix, hops) in prefixes {
     for rank, hop in hops {
-      route = Route { prefix: net(text), source: u32(rank), preference: 0, hop }
-      region.routes.get_or_insert(route.prefix, []).push(route)
+      route = Route { prefix, source: u32(rank), preference: 0, hop }
+      region.routes.get_or_insert(prefix, []).push(route)
       :indirect(target) = hop else continue
-      matches = longest_first.filter(prefix => prefix.holds(target))
+      matches = longest_first.filter(other => other.holds(target))
       region.matches[target] = Matches { prefixes: matches, min_length: 0 }
     }
   }
 
-  resolved = region.resolve().winners
+  region
+}
+
+fn winners(prefixes: [(Str, List<Hop>)]) -> List<Winner?> {
+  resolved = region_of(prefixes.map(((text, hops)) => (net(text), hops))).resolve().winners
   prefixes.map(((text, _)) => resolved[net(text)])
 }
 
@@ -76,4 +81,30 @@ test "a hop that looped is tried again after a distant move" {
     ("4.0.0.0/8", [via("5.0.0.1")]),
     ("5.0.0.0/8", [out(2)]),
   ]) == [2, 2, 2, 2, 2, 2]
+}
+
+fn draw_address(edit rng: random.Rng) -> Address { :v4([10, 0, 0, u8(rng.below(64))]) }
+
+// Prefixes that nest among 64 addresses, with so few ways out that most hops are in some loop.
+fn draw_region(edit rng: random.Rng) -> Region {
+  var prefixes = Map<Prefix, List<Hop>>()
+  for _ in 0..2 + rng.below(200) {
+    prefix = draw_address(edit rng).prefix(u8(26 + rng.below(7)))
+    prefixes.get_or_insert(prefix, []).push(:indirect(draw_address(edit rng)))
+  }
+
+  for _ in 0..=rng.below(3) { prefixes.value_at(rng.below(prefixes.size)).push(out(1)) }
+  region_of(prefixes.map((prefix, hops) => (prefix, hops)))
+}
+
+// A sweep visits every prefix, so if their number could grow with a region, its time would be
+// quadratic.
+test "two sweeps settle any region" (seed: u64) {
+  var rng = random.new(seed)
+  for _ in 0..10 {
+    graph = Graph.new(draw_region(edit rng))
+    var search = Search.new(graph)
+    for _ in 0..2 { _ = search.improve_all(graph) }
+    expect not search.improve_all(graph)
+  }
 }
