@@ -7,8 +7,9 @@
 - **Which route wins when either of two is usable, but together they loop?** Say that A's next hop is
   in B, B's is in A, and a default route covers both. Here the one that's found usable first wins,
   and the other counts as looping. The search goes outward from the interfaces, and takes lower
-  prefixes first, so the order in which the routes arrived plays no part. The price is that a new
-  route can displace an installed one that it loops with.
+  prefixes first. It then tries the routes that looped again, farthest from an interface first. So
+  the order in which the routes arrived plays no part. The price is that a new route can displace an
+  installed one that it loops with.
 - **Is a low preference or a high one better?** Here the lowest wins, as with administrative distance.
 
 ## Rules that must always hold

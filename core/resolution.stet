@@ -7,6 +7,9 @@
 //   that moved, and from there it leads out. So there's never a loop.
 // - Every move is to a better hop, so the moves run out, and then no usable hop has been passed
 //   over.
+// - That takes two sweeps. The first gets every prefix some way out, if it has one. The second
+//   starts farthest from the interfaces, so a hop that loops in its turn will loop for good: the
+//   prefixes on that loop have all had theirs.
 
 part proofs/resolution
 
@@ -104,6 +107,8 @@ pub fn Region.resolve(self) -> Solution {
 
   graph = Graph.new(self)
   var search = Search.new(graph)
+
+  // The proof relies on a last sweep that finds no move. That the third is one is only tested.
   loop {
     decreases room_to_improve(search.choices)
 
@@ -298,9 +303,9 @@ fn Search.new(graph: Graph) -> Search {
   }
 }
 
-// Offers a move to every node, and then to the dependents of those that move, until none does.
-// Returns whether any moved. One call may not be enough, since a move can also undo a loop that
-// held back a node many hops away.
+// One sweep. Offers a move to every node, and then to the dependents of those that move, until none
+// does. Returns whether any moved. The first sweep may not be enough, since a move can also undo a
+// loop that held back a node many hops away.
 fn Search.improve_all(edit self, graph: Graph) -> Bool {
   proved require @is_valid(graph)
   claim never panics
@@ -311,14 +316,12 @@ fn Search.improve_all(edit self, graph: Graph) -> Bool {
     every node in 0..graph.nodes.size { graph.is_stuck(@winners, node) }
   }
 
-  var round = List.filled_by(graph.nodes.size, node => Size(node)), has_moved = false
+  var round = @farthest_first(graph), has_moved = false
   while not round.is_empty() {
     invariant @is_valid(graph) and every node in round { node < graph.nodes.size }
     invariant if not has_moved {
       room_to_improve(@choices) == room_to_improve(old @choices)
-        and every node in 0..graph.nodes.size {
-          round.get(node) == node or graph.is_stuck(@winners, node)
-        }
+        and every node in 0..graph.nodes.size { round.has(node) or graph.is_stuck(@winners, node) }
     }
 
     decreases (room_to_improve(@choices), round.size)
@@ -333,7 +336,7 @@ fn Search.improve_all(edit self, graph: Graph) -> Bool {
       invariant if not has_moved {
         room_to_improve(@choices) == room_to_improve(old @choices)
           and every other in 0..graph.nodes.size {
-            (other >= at and round.get(other) == other) or graph.is_stuck(@winners, other)
+            round[at..].has(other) or graph.is_stuck(@winners, other)
           }
       }
 
@@ -348,6 +351,53 @@ fn Search.improve_all(edit self, graph: Graph) -> Bool {
   }
 
   has_moved
+}
+
+// Returns every node, each before all those that its path comes to. Those with no way out are last,
+// and ties go to the lower prefix.
+fn Search.farthest_first(self, graph: Graph) -> List<Size> {
+  proved require graph.are_choices(@choices)
+  claim never panics
+  claim terminates
+  claim every node in result { node < graph.nodes.size }
+  claim every node in 0..graph.nodes.size { result.has(node) }
+
+  var layer = List<Size>(), behind = List<List<Size>>.filled(graph.nodes.size, [])
+  for node in 0..graph.nodes.size {
+    invariant are_lists_of(behind, graph.nodes.size, graph.nodes.size)
+    invariant every other in layer { other < graph.nodes.size }
+
+    if @choices[node] is not none and @chosen_link(graph, node) is :out(_) { layer.push(node) }
+    if @node_ahead(graph, node) is some(ahead) { behind[ahead].push(node) }
+  }
+
+  var distances = List<Size>.filled(graph.nodes.size, 0)
+  for distance in 1..graph.nodes.size + 1 {
+    invariant distances.size == graph.nodes.size and every node in layer { node < graph.nodes.size }
+
+    for node in layer { distances[node] = distance }
+    layer = layer.flat_map(node => behind[node])
+  }
+
+  ranked = List.filled_by(graph.nodes.size, node => (-distances[node], Size(node)))
+  ranked.sorted().map(((_, node)) => node)
+}
+
+// Returns the next node on a node's path. That may have no winner, and then a lookup goes on from
+// it to the next shorter prefix.
+fn Search.node_ahead(self, graph: Graph, node: Size) -> Size? {
+  proved require graph.are_choices(@choices) and node < graph.nodes.size
+  claim never panics
+  claim terminates
+  claim if result is some(ahead) { ahead < graph.nodes.size }
+
+  if @choices[node] is none {
+    matches = graph.targets[try graph.held[node].first()].matches
+    return matches.get((try matches.find(node)) + 1)
+  }
+
+  :target(target) = @chosen_link(graph, node) else return none
+  graph.targets[target].matches.first()
 }
 
 // Moves a node to its best link that leads out, and returns false if it was there already.

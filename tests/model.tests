@@ -126,7 +126,7 @@ fn Daemon.search(self) -> List<Route> {
   var winners = List<Route>(), has_moved = true
   while has_moved {
     has_moved = false
-    var round = copy prefixes
+    var round = prefixes.sorted_by(prefix => -distance(prefixes, winners, prefix))
     while not round.is_empty() {
       var moved = List<Prefix>()
       for prefix in round {
@@ -143,6 +143,23 @@ fn Daemon.search(self) -> List<Route> {
   }
 
   winners
+}
+
+// Counts the prefixes on the way to an interface, with those that a lookup passes over for lack of
+// a winner. It's 0 if there's no way out.
+fn distance(prefixes: [Prefix], winners: [Route], start: Prefix) -> Int {
+  var prefix = start
+  for count in 1..=prefixes.size {
+    next = match winners.first_where(winner => winner.prefix == prefix)?.hop {
+      some(:direct(_)) => return count
+      some(:indirect(target)) => prefixes.filter(other => holds(other, target))
+      none => prefixes.filter(other => other.length < prefix.length and holds(other, prefix.first))
+    }
+
+    prefix = next.max_by(other => other.length) else break
+  }
+
+  0
 }
 
 fn sort_order(prefix: Prefix) -> (Int, List<u8>, u8) {
@@ -356,6 +373,48 @@ test "a large tangle of loops is broken in the same places, whatever its history
 
   for size in [50, 1, 1, 1, 1, 2, 2, 10] {
     daemon.send(List.filled_by(size, _ => draw_tangle(edit rng)))
+    daemon.check_rules([])
+    daemon.check_restart(edit rng)
+    daemon.check_search()
+  }
+}
+
+// Two subnets each have a backup route, and a best route that comes back to them, until a host
+// route turns it toward the other. Then only one of the two can have its best route.
+fn draw_rivals(edit rng: random.Rng) -> List<Update> {
+  var subnets = List.filled_by(9, subnet => u8(subnet)), batch: List<Update> = [:interface_up(1)]
+  rng.shuffle(edit subnets)
+  link: Hop = :direct(Exit { interface: 1, gateway: none })
+  batch.push(route_to(subnets[8], link))
+  for side in [0, 4] {
+    (own, relay, near, far) =
+      (subnets[side], subnets[side + 1], subnets[side + 2], subnets[side + 3])
+    batch.extend([
+      route_to(own, if rng.below(2) == 0 { link } else { by_way_of(subnets[8], 1) }, source: 1),
+      route_to(own, by_way_of(relay, 1)),
+      route_to(relay, by_way_of(own, 0)),
+      route_to(own, by_way_of(near, 1), length: 32),
+      route_to(near, by_way_of(far, 1)),
+      route_to(far, by_way_of(subnets[4 - side], 1)),
+    ])
+  }
+
+  rng.shuffle(edit batch)
+  batch
+}
+
+fn route_to(subnet: u8, hop: Hop, source: u32 = 0, length: u8 = 16) -> Update {
+  prefix = Prefix { first: :v4([10, subnet, 0, 0]), length }
+  :add(Route { prefix, source, preference: 1, hop })
+}
+
+fn by_way_of(subnet: u8, host: u8) -> Hop { :indirect(:v4([10, subnet, 0, host])) }
+
+// No other world is likely to have two moves that exclude each other in the second sweep.
+test "the same rival wins once both are free of their loops, whatever its history" (seed: u64) {
+  var rng = random.new(seed), daemon = Daemon {}
+  for update in draw_rivals(edit rng) {
+    daemon.send([update])
     daemon.check_rules([])
     daemon.check_restart(edit rng)
     daemon.check_search()
