@@ -191,6 +191,18 @@ static void small_batches(uint32_t size) {
   rib_drop_Table(&table);
 }
 
+// A batch may hold many updates of one thing, and mustn't pay for all that depends on it each time.
+static void storms(uint32_t size) {
+  rib_Table_new(&table);
+  up(1);
+  for (uint32_t n = 0; n < size; n++) add(internet(n), 1, dev(1));
+  double load = commit("many routes on one interface", size, rib_Change_add, 1);
+
+  for (int n = 0; n < 1000; n++) down(1), up(1);
+  CHECK(commit("the interface flaps 1,000 times", 0, rib_Change_add, 0) < 4 * load);
+  rib_drop_Table(&table);
+}
+
 int main(int count, char **arguments) {
   int divisor = count > 1 ? atoi(arguments[1]) : 1;
   CHECK(divisor > 0 && 1000 % divisor == 0);
@@ -199,4 +211,5 @@ int main(int count, char **arguments) {
   ring(100000 / divisor, 100000 / divisor - 1);
   cascade(10000 / divisor);
   small_batches(300000 / divisor);
+  storms(100000 / divisor);
 }
