@@ -191,15 +191,39 @@ static void small_batches(uint32_t size) {
   rib_drop_Table(&table);
 }
 
+// Sends the queued updates 1,000 times over, in one batch that should change nothing.
+static double storm(const char *title) {
+  for (size_t n = 0, count = 999 * batch_size; n < count; n++) queue(batch[n]);
+  return commit(title, 0, rib_Change_add, 0);
+}
+
 // A batch may hold many updates of one thing, and mustn't pay for all that depends on it each time.
+// So this repeats each kind of update, on each kind of thing that many routes can depend on.
 static void storms(uint32_t size) {
   rib_Table_new(&table);
   up(1);
-  for (uint32_t n = 0; n < size; n++) add(internet(n), 1, dev(1));
-  double load = commit("many routes on one interface", size, rib_Change_add, 1);
+  add(subnet(0, 8), 1, dev(1));
+  add(host(0), 1, dev(1));
+  for (uint32_t n = 0; n < size; n++) {
+    add(internet(n), 1, dev(1));
+    add(internet(n), 2, via(0));
+    add(internet(n), 3, via(n + 1));
+    add(internet(n), 4, dev(2));
+  }
+  double limit = 2 * commit("many routes that share hops", size + 2, rib_Change_add, 1);
 
-  for (int n = 0; n < 1000; n++) down(1), up(1);
-  CHECK(commit("the interface flaps 1,000 times", 0, rib_Change_add, 0) < 4 * load);
+  withdraw(internet(0), 2), add(internet(0), 2, via(0));
+  CHECK(storm("one of a next hop's routes flaps 1,000 times") < limit);
+  withdraw(host(0), 1), add(host(0), 1, dev(1));
+  CHECK(storm("the route to that hop flaps") < limit);
+  add(subnet(0, 8), 1, dev(2)), add(subnet(0, 8), 1, dev(1));
+  CHECK(storm("the route to many hops moves to and fro") < limit);
+  up(1), down(2);
+  CHECK(storm("the interfaces are reported as they were") < limit);
+  up(2), down(2);
+  CHECK(storm("a dead interface flaps") < limit);
+  down(1), up(1);
+  CHECK(storm("a live interface flaps") < limit);
   rib_drop_Table(&table);
 }
 
