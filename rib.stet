@@ -103,6 +103,7 @@ export fn Table.apply(edit self, batch: [Update]) -> List<Change> fails BadPrefi
 
   if batch.find_where(has_bad_prefix) is some(index) { fail BadPrefix { index } }
 
+  var states = Map<Interface, Bool>()
   for at, update in batch {
     invariant @selector.is_valid() and identical(@selector.winners, (old self).winners())
     invariant every _, route in @selector.routes() { route.prefix.is_well_formed() }
@@ -111,18 +112,19 @@ export fn Table.apply(edit self, batch: [Update]) -> List<Change> fails BadPrefi
     }
 
     invariant every interface: Interface {
-      @selector.live_interfaces.has(interface)
+      (states.get(interface) else @selector.live_interfaces.has(interface))
         == is_live_after(batch[..at], interface, (old self).live_interfaces().has(interface))
     }
 
     match update {
       :add(route) => @selector.add(route)
       :withdraw(key) => @selector.withdraw(key)
-      :interface_up(interface) => @selector.set_interface(interface, is_live: true)
-      :interface_down(interface) => @selector.set_interface(interface, is_live: false)
+      :interface_up(interface) => states[interface] = true
+      :interface_down(interface) => states[interface] = false
     }
   }
 
+  @selector.set_interfaces(states)
   @forwarding.update(@selector.settle())
 }
 

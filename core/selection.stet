@@ -85,22 +85,34 @@ pub fn Selector.withdraw(edit self, key: RouteKey) {
   proof edit_stays_valid(old self, self, key)
 }
 
-pub fn Selector.set_interface(edit self, interface: Interface, is_live: Bool) {
+// `states` says whether each of those interfaces is live. Each that changes costs as much as it has
+// routes, so a batch gives just its last word on each.
+pub fn Selector.set_interfaces(edit self, states: Map<Interface, Bool>) {
   proved require @is_valid()
   claim never panics
   claim terminates
   claim @is_valid()
     and identical(@routes(), (old self).routes())
     and identical(@winners, old @winners)
-  claim every other: Interface {
-    @live_interfaces.has(other)
-      == if other == interface { is_live } else { (old @live_interfaces).has(other) }
+  claim every interface: Interface {
+    @live_interfaces.has(interface)
+      == (states.get(interface) else (old @live_interfaces).has(interface))
   }
 
-  if @live_interfaces.has(interface) == is_live { return }
-  if is_live { @live_interfaces.add(interface) } else { @live_interfaces.swap_remove(interface) }
-  if @hops.interface_users.get(interface) is some(users) { add_prefixes(edit @edited, users) }
-  proof interface_change_stays_valid(old self, self, interface)
+  for interface, is_live in states {
+    invariant @is_valid()
+    invariant every other: Interface {
+      is_done = states.has(other) and not _rest.has(other)
+      @live_interfaces.has(other)
+        == if is_done { states[other] } else { (old @live_interfaces).has(other) }
+    }
+
+    if @live_interfaces.has(interface) == is_live { continue }
+    spec before = self
+    if is_live { @live_interfaces.add(interface) } else { @live_interfaces.swap_remove(interface) }
+    if @hops.interface_users.get(interface) is some(users) { add_prefixes(edit @edited, users) }
+    proof interface_change_stays_valid(before, self, interface)
+  }
 }
 
 // Gives every prefix its best usable route, and returns the exit of each one that may have changed.
