@@ -15,5 +15,8 @@ diff -u hosts/c/demo.expected dist/demo.out
 compile boundary
 dist/boundary
 
+compile memory
+dist/memory
+
 compile scale
 dist/scale

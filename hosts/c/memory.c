@@ -1,0 +1,57 @@
+// Checks that a table's memory follows the routes that it has, and not all that it ever had. It also
+// shows how to keep a table in a heap: each call that makes, edits or frees a value is given that heap.
+#include "check.h"
+#include "rib.h"
+
+enum { CROWD = 1000, PLACES = 100 };
+
+static rib_Address address(uint8_t group, uint16_t n) {
+  return (rib_Address){.kind = rib_Address_v4, .v4 = {{group, 0, n >> 8, n}}};
+}
+
+static rib_Prefix host(uint8_t group, uint16_t n) { return (rib_Prefix){.first = address(group, n), .length = 32}; }
+static rib_Hop via(uint8_t group, uint16_t n) { return (rib_Hop){.kind = rib_Hop_indirect, .indirect = address(group, n)}; }
+
+static void apply(rib_Heap *heap, rib_Table *table, const rib_Update *batch, size_t size) {
+  static rib_ChangeListOrBadPrefix result;
+  CHECK(rib_TRY(heap, result = rib_Table_apply(table, (rib_UpdateSlice){batch, size})) == rib_RETURNED);
+  CHECK(result.kind == rib_ChangeListOrBadPrefix_ok);
+  CHECK(rib_TRY(heap, rib_drop_ChangeList(&result.ok)) == rib_RETURNED);
+}
+
+// Returns one of the routes that gather at a place, such as a next hop.
+typedef rib_Route Crowd(int place, int member);
+
+// A crowd gathers at each place in turn, and then all but one of its routes are withdrawn.
+static void stays_small(const char *title, Crowd *crowd) {
+  rib_Heap heap = {0};
+  rib_Table table;
+  CHECK(rib_TRY(&heap, rib_Table_new(&table)) == rib_RETURNED);
+
+  static rib_Update batch[CROWD];
+  static size_t first_size;
+  for (int place = 0; place < PLACES; place++) {
+    for (int n = 0; n < CROWD; n++) batch[n] = (rib_Update){.kind = rib_Update_add, .add = crowd(place, n)};
+    apply(&heap, &table, batch, CROWD);
+    if (place == 0) first_size = heap.size;
+
+    for (int n = 1; n < CROWD; n++) {
+      rib_Route route = crowd(place, n);
+      batch[n] = (rib_Update){.kind = rib_Update_withdraw, .withdraw = {.prefix = route.prefix, .source = route.source}};
+    }
+    apply(&heap, &table, batch + 1, CROWD - 1);
+  }
+
+  printf("%9zu KB  %s, against %zu KB with the first crowd\n", heap.size >> 10, title, first_size >> 10);
+  CHECK(heap.size < 3 * first_size);
+  CHECK(rib_TRY(&heap, rib_drop_Table(&table)) == rib_RETURNED);
+  rib_free_heap(&heap);
+}
+
+static rib_Route at_a_next_hop(int place, int member) {
+  return (rib_Route){.prefix = host(1, member), .source = place, .hop = via(2, place)};
+}
+
+int main(void) {
+  stays_small("next hops that once had many routes", at_a_next_hop);
+}
