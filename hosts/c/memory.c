@@ -3,7 +3,7 @@
 #include "check.h"
 #include "rib.h"
 
-enum { CROWD = 1000, PLACES = 100 };
+enum { CROWD = 1000, PLACES = 200 };
 
 static rib_Address address(uint8_t group, uint16_t n) {
   return (rib_Address){.kind = rib_Address_v4, .v4 = {{group, 0, n >> 8, n}}};
@@ -52,6 +52,24 @@ static rib_Route at_a_next_hop(int place, int member) {
   return (rib_Route){.prefix = host(1, member), .source = place, .hop = via(2, place)};
 }
 
+static rib_Route at_an_interface(int place, int member) {
+  return (rib_Route){.prefix = host(1, member), .source = place, .hop = {.kind = rib_Hop_direct, .direct = {.interface = place}}};
+}
+
+static rib_Route at_a_prefix(int place, int member) {
+  return (rib_Route){.prefix = host(1, place), .source = member, .hop = via(2, 0)};
+}
+
+// Every other route has its next hop in the one before.
+static rib_Route at_the_end_of_chains(int place, int member) {
+  rib_Route route = at_a_next_hop(place, member);
+  if (member % 2 == 1) route.hop = via(1, member - 1);
+  return route;
+}
+
 int main(void) {
   stays_small("next hops that once had many routes", at_a_next_hop);
+  stays_small("interfaces that did", at_an_interface);
+  stays_small("prefixes that did", at_a_prefix);
+  stays_small("next hops that once ended many chains", at_the_end_of_chains);
 }
