@@ -3,12 +3,13 @@
 import sorted
 import ./address_set { AddressSet }
 import ./forwarding { Exit, Interface }
+import ./key_set { KeySet }
 import ./prefixes { Address, Prefix }
 import ./routes { Hop, Route, RouteKey }
 
 pub type Hops {
   // The direct routes that name each interface, whether or not they win.
-  pub readonly interface_users: Map<Interface, Set<RouteKey>>,
+  pub readonly interface_users: Map<Interface, KeySet>,
 
   // The targets in use. A *target* is an indirect hop's address.
   pub readonly targets: Map<Address, Target>,
@@ -24,10 +25,10 @@ pub data Target {
   exit: Exit? = none,
 
   // The routes that have this target, whether or not they win.
-  users: Set<RouteKey> = Set(),
+  users: KeySet = KeySet.new(),
 
   // The users that have been in a region. They include all that a target's path could go through.
-  relays: Set<RouteKey> = Set(),
+  relays: KeySet = KeySet.new(),
 
   // A prefix that's shorter than this can't affect the target, since the one of this length has a
   // direct route on a live interface, and so is sure to have a winner.
@@ -43,15 +44,15 @@ pub spec fn Hops.has_user(self, hop: Hop, key: RouteKey) -> Bool {
 
 pub spec fn Hops.has_interface_user(self, interface: Interface, key: RouteKey) -> Bool {
   opaque
-  @interface_users.get(interface) is some(users) and users.has(key)
+  @interface_users.get(interface) is some(users) and users.keys.has(key)
 }
 
 pub spec fn Hops.has_target_user(self, address: Address, key: RouteKey) -> Bool {
-  @targets.get(address) is some(target) and target.users.has(key)
+  @targets.get(address) is some(target) and target.users.keys.has(key)
 }
 
 pub spec fn Hops.has_relay(self, address: Address, key: RouteKey) -> Bool {
-  @targets.get(address) is some(target) and target.relays.has(key)
+  @targets.get(address) is some(target) and target.relays.keys.has(key)
 }
 
 pub spec fn Hops.is_resolved(self, address: Address) -> Bool {
@@ -115,10 +116,10 @@ pub fn Hops.link(edit self, route: Route) {
   }
 
   match route.hop {
-    :direct(exit) => @interface_users.get_or_insert(exit.interface, Set()).add(route.key())
+    :direct(exit) => @interface_users.get_or_insert(exit.interface, KeySet.new()).add(route.key())
     :indirect(address) => {
       edit target = @targets.get_or_insert(address, Target {})
-      if target.users.is_empty() {
+      if target.users.keys.is_empty() {
         @addresses.add(address)
         @new_targets.add(address)
       }
@@ -142,14 +143,14 @@ pub fn Hops.unlink(edit self, route: Route) {
   match route.hop {
     :direct(exit) => {
       edit users = @interface_users[exit.interface]
-      users.swap_remove(route.key())
-      if users.is_empty() { @interface_users.swap_remove(exit.interface) }
+      users.remove(route.key())
+      if users.keys.is_empty() { @interface_users.swap_remove(exit.interface) }
     }
     :indirect(address) => {
       edit target = @targets[address]
-      target.users.swap_remove(route.key())
-      target.relays.swap_remove(route.key())
-      if target.users.is_empty() {
+      target.users.remove(route.key())
+      target.relays.remove(route.key())
+      if target.users.keys.is_empty() {
         @targets.swap_remove(address)
         @addresses.remove(address)
         @new_targets.swap_remove(address)

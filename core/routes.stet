@@ -76,5 +76,9 @@ pub fn Candidates.remove(edit self, source: Source) -> Route? {
     @get(other) == if other == source { none } else { (old self).get(other) }
   }
 
-  @ranked.remove(try @ranked.find_where(route => route.source == source))
+  removed = @ranked.remove(try @ranked.find_where(route => route.source == source))
+
+  // Or each prefix would keep room for the most routes that it ever had.
+  @ranked.shrink_to_fit()
+  removed
 }

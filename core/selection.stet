@@ -110,7 +110,10 @@ pub fn Selector.set_interfaces(edit self, states: Map<Interface, Bool>) {
     if @live_interfaces.has(interface) == is_live { continue }
     spec before = self
     if is_live { @live_interfaces.add(interface) } else { @live_interfaces.swap_remove(interface) }
-    if @hops.interface_users.get(interface) is some(users) { add_prefixes(edit @edited, users) }
+    if @hops.interface_users.get(interface) is some(users) {
+      add_prefixes(edit @edited, users.keys)
+    }
+
     proof interface_change_stays_valid(before, self, interface)
   }
 }
@@ -228,7 +231,7 @@ fn Selector.spread(self, edit affected: Set<Prefix>, edit stale: Set<Address>) {
 
       target = @hops.targets[address]
       if prefix.length < target.min_length or not stale.add(address) { continue }
-      queue_prefixes(edit affected, edit pending, target.relays)
+      queue_prefixes(edit affected, edit pending, target.relays.keys)
     }
 
     proof fits_among_targets(@hops, stale.keys())
@@ -408,7 +411,7 @@ fn record_targets(edit hops: Hops, plan: Plan, edit affected: Set<Prefix>) {
 
     exit = plan.region.exit_of(address, plan.solution)
     if hops.record(address, exit, plan.region.matches[address].min_length) {
-      add_prefixes(edit affected, hops.targets[address].users)
+      add_prefixes(edit affected, hops.targets[address].users.keys)
     }
   }
 }

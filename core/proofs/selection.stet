@@ -146,7 +146,7 @@ spec fn Selector.has_relays_of(self, stale: Set<Address>, affected: Set<Prefix>)
   (every address in @hops.new_targets { stale.has(address) }) and every address in stale {
     @hops.targets.get(address) is some(target)
       and (@hops.new_targets.has(address)
-        or every key in target.relays { affected.has(key.prefix) })
+        or every key in target.relays.keys { affected.has(key.prefix) })
   }
 }
 
