@@ -12,6 +12,12 @@ compile demo
 dist/demo < hosts/c/demo.txt > dist/demo.out
 diff -u hosts/c/demo.expected dist/demo.out
 
+# The demo has to say so if its changes can't be written.
+status=0
+dist/demo < hosts/c/demo.txt >&- 2> dist/demo.errors || status=$?
+grep "can't write the output" dist/demo.errors
+test $status = 1
+
 compile boundary
 dist/boundary
 
