@@ -160,6 +160,7 @@ int main(void) {
       batch[size++] = read_update(command);
     }
     if (strtok(NULL, SPACES)) give_up("the line has too many words");
+    if (fflush(stdout) != 0 || ferror(stdout)) give_up("can't write the output");
   }
   if (ferror(stdin)) give_up("can't read the input");
   if (size > 0) give_up("the last batch has no commit");
