@@ -393,7 +393,8 @@ fn Search.node_ahead(self, graph: Graph, node: Size) -> Size? {
 
   if @choices[node] is none {
     matches = graph.targets[try graph.held[node].first()].matches
-    return matches.get((try matches.find(node)) + 1)
+    length = graph.nodes[node].prefix.length
+    return matches.first_where(other => graph.nodes[other].prefix.length < length)
   }
 
   :target(target) = @chosen_link(graph, node) else return none
