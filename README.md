@@ -62,8 +62,11 @@ int main(void) {
   forwards the same way isn't a change.
 - **Refusals.** A prefix such as 10.0.0.0/33 or 10.0.0.1/8 gets its whole batch refused.
 - **Threads.** Several may read a table at once, but `apply` needs it to itself.
-- **Aborts.** Running out of memory, or passing a `kind` that isn't in rib.h, aborts the process. With
-  `rib_TRY` you lose the table instead, as [boundary.c](hosts/c/boundary.c) shows.
+- **Aborts.** Running out of memory, or passing a `kind` that isn't in rib.h, aborts the process. So
+  does a sandbox that denies `getentropy`, which seeds the hash tables.
+- **Surviving those.** Inside `rib_TRY`, you lose the table instead. But then every call that makes,
+  edits or frees the table or one of its lists has to be inside it, with the same heap, or the
+  process's memory is corrupted. [memory.c](hosts/c/memory.c) shows how.
 
 ## What's proved
 These hold for every table that any series of batches can make. [rib.stet](rib.stet) has the claims,
@@ -81,7 +84,7 @@ hops would lead through the other winners to a live interface, with no loop.
   prefix gets two, and removals come last.
 - **Refusals.** A batch is refused exactly when it has a prefix that's longer than its address, or
   has a bit set past its length. The index is that of the first one, and nothing changes.
-- **Every call ends, and none panics,** unless memory runs out or a table has 2^48 next hops.
+- **Every call ends, and none panics,** apart from the aborts above, or a table of 2^48 next hops.
 
 In case "usable" is itself defined wrongly, [proved.stet](proved.stet) has laws that don't mention it:
 - No lookup gives an interface that's down.
@@ -100,11 +103,14 @@ many random batches, [a plain model](tests/model.tests) checks that:
 - a new table that's given the same routes in another order has the same winners and entries;
 - those are the winners that a plain search of the whole table finds.
 
-Its worlds have crowded host routes, addresses and lengths of every kind, and a tangle of loops among
-32 subnets. It checks the proved rules about winners, lookups and changes too, in its own words.
+Its worlds have crowded host routes, addresses and lengths of every kind, a tangle of loops among 32
+subnets, and rivals that are freed from their loops together. It checks the proved rules about
+winners, lookups and changes too, in its own words.
 
-The C programs test the calls themselves, readers on several threads, leaks and full-size tables, and
-that a small batch stays fast in a large table.
+**Time and memory.** Random knots of loops are settled in two sweeps. The C programs check that a
+batch of one ordinary route stays fast in a large table, that repeating an update within a batch is
+cheap, and that a hop or a prefix gives memory back as it loses routes. They also test the calls
+themselves, readers on several threads, leaks and full-size tables.
 
 ## Speed
 [scale.c](hosts/c/scale.c) has a million prefixes, two routes for each, and 1,000 next hops. On one
@@ -118,9 +124,18 @@ core it took about this long, and 700 MB at its peak, counting its own batch.
 | A next hop moves, and 1,000 entries change | 2 ms |
 | An interface dies, and a million entries change | 1 s |
 
-A batch that touches a chain of hops resolves the whole chain again, which takes 0.4 s if it's
-100,000 hops long. It does that twice if it changes the winner of a prefix that has just come to
-hold a next hop. Adding a route takes time in proportion to the routes that its prefix has.
+Some shapes of table cost more, even in a batch that changes no entry:
+- **Long chains.** A batch that touches a chain of hops resolves the whole chain again, which takes
+  0.5 s if it's 100,000 hops long. It does that twice if it changes the winner of a prefix that has
+  just come to hold a next hop.
+- **A prefix that holds many next hops,** as a default route does. Editing it, or the route to one
+  of its own next hops, visits them all. For 100,000 that takes 6 ms if longer prefixes with live
+  direct routes hold them, and otherwise 0.4 s. Prefixes with no usable route add to that: 110 of
+  them, nested around those hops, took 8 s.
+- **Many sources for one prefix.** Adding a route takes time in proportion to the routes that its
+  prefix has, so 4,000 take 30 ms in all, and 32,000 take 2 s.
+
+A table keeps room for the most prefixes and next hops that it has had at one time.
 
 ## The code
 rib.stet has the exports. In core/, destinations.stet holds the routes, hops.stet tracks who uses each
