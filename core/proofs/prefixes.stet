@@ -70,8 +70,6 @@ proof fn prefix_masks_key(address: Address, length: u8) {
   }
 
   if address is :v4(a) and kept is :v4(b) {
-    prove every at in 0..4 { a[at] == address.byte(at) and b[at] == kept.byte(at) }
-
     // An IPv4 key is a word whose first four bytes are zero.
     masks_word(
       [0, 0, 0, 0, a[0], a[1], a[2], a[3]],

@@ -248,6 +248,7 @@ pub proof fn own_is_not_found(
   require every _, route in winners { stays_in(targets, route.hop) }
   claim finds_alike(winners, none, winners, own, targets, address)
 
+  // The two lookups only differ at `own`, which neither reaches.
   lookups_agree(winners, none, winners, own, address, floor)
 }
 

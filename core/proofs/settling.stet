@@ -258,7 +258,6 @@ proof fn only_clean_see(step: Settling, route: Route) {
     }
   } by {
     if step.plan.stale.has(address) {
-      prove is_recorded(step.before.hops, step.after.hops, step.plan, step.affected, address)
       seen_by_region(step, address, route.prefix)
     } else {
       seen_by_clean(step, address, route.prefix)
@@ -284,8 +283,10 @@ proof fn unseen_has_no_loop(step: Settling, own: Prefix, start: Address) {
   prove every address: Address {
     if targets.has(address) { rules.finds_alike(now, none, now, own, targets, address) }
   } by {
+    // Every target has a floor, ...
     target_is_known(step, address)
-    prove not hops.sees(address, own)
+
+    // ... and `own` is below that or elsewhere, so installing it changes no lookup.
     rules.own_is_not_found(now, own, targets, address, hops.targets[address].min_length)
   }
 
