@@ -48,7 +48,7 @@ int main(void) {
 | Function | Returns | Free it with |
 |-|-|-|
 | `rib_Table_new` | An empty table | `rib_drop_Table` |
-| `rib_Table_apply` | A batch's changes to the forwarding table, with removals last | `rib_drop_ChangeList` |
+| `rib_Table_apply` | A batch's changes to the forwarding table, in the order to install them | `rib_drop_ChangeList` |
 | `rib_Table_lookup` | The forwarding entry for an address, if any | |
 | `rib_Table_winner` | The route that won a prefix, if any | |
 | `rib_Table_entries` | The whole forwarding table | `rib_drop_EntryList` |
@@ -60,6 +60,12 @@ int main(void) {
   until you say that it's up. [NOTES.md](NOTES.md) has the finer points about loops.
 - **Entries.** An entry has a prefix, an interface and perhaps a gateway. So a new winner that
   forwards the same way isn't a change.
+- **Order.** Some kernels refuse a gateway that they can't reach yet, so a batch's changes come in
+  three groups. Each spans both address families, and no order is promised within one.
+  1. Adds and replacements whose new entry has no gateway.
+  2. Those whose new entry has a gateway, whether the route named it or its hops led to it. A direct
+     route is usable even if no entry holds its gateway, so a kernel may still refuse that one.
+  3. Removals.
 - **Refusals.** A prefix such as 10.0.0.0/33 or 10.0.0.1/8 gets its whole batch refused.
 - **Threads.** Several may read a table at once, but `apply` needs it to itself.
 - **Aborts.** Running out of memory, or passing a `kind` that isn't in rib.h, aborts the process. So

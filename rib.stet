@@ -4,7 +4,9 @@
 pub module
 
 import sorted
-import ./core/forwarding { Forwarding, are_all_real, are_removals_last, is_longest_match, replayed }
+import ./core/forwarding {
+  Forwarding, are_all_real, are_links_first, are_removals_last, is_longest_match, replayed,
+}
 import ./core/prefixes
 import ./core/routes
 import ./core/rules { Routes, Winners, exit_by, exit_for, has_best }
@@ -59,7 +61,8 @@ export fn Table.new() -> Table {
 }
 
 // Makes the updates in order, and returns the difference between the forwarding tables before and
-// after the whole batch. Removals come last.
+// after the whole batch. New entries with no gateway come first, then those with one, and then
+// removals.
 export fn Table.apply(edit self, batch: [Update]) -> List<Change> fails BadPrefix {
   // The exception is std's count of the next hops, which would overflow at 2^48 of them.
   claim never panics except [sorted.SortedMap.count_one_more]
@@ -89,7 +92,7 @@ export fn Table.apply(edit self, batch: [Update]) -> List<Change> fails BadPrefi
   // Only entries that really changed are reported, each of them once.
   claim if succeeds { are_all_real(old @forwarding.exits, result) }
 
-  claim if succeeds { are_removals_last(result) }
+  claim if succeeds { are_links_first(result) and are_removals_last(result) }
 
   // A batch is only refused for a bad prefix. It's told of the first, and changes nothing.
   claim fails == any update in batch { not is_well_formed(update) }

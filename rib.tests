@@ -170,3 +170,102 @@ test "the winner can change while its forwarding entry stays" {
   _ = table.apply([:interface_down(1)])
   expect table.winner(prefix) is none
 }
+
+// No order is promised within a group, so this takes each group's changes in any order.
+fn are_in_groups(changes: [Change], groups: [List<Change>]) -> Bool {
+  var start = 0
+  for group in groups {
+    found = changes.slice(start, start + group.size) else return false
+    if not group.all(change => found.has(change)) { return false }
+    start += group.size
+  }
+
+  start == changes.size
+}
+
+test "a link's prefix is added before an indirect route that leads to it" {
+  var table = Table.new()
+  batch = [:interface_up(7), indirect("0.0.0.0/0", "192.0.2.1"), direct("192.0.2.0/24", link(7))]
+  expect table.apply(batch)
+    == [:add(entry("192.0.2.0/24", link(7))), :add(entry("0.0.0.0/0", neighbor(7, "192.0.2.1")))]
+}
+
+test "a link's prefix is added first when its interface comes back" {
+  router = neighbor(7, "192.0.2.1")
+  var table = table_of([
+    :interface_up(7),
+    direct("10.0.0.1/32", router),
+    indirect("203.0.113.0/24", "10.0.0.1"),
+    direct("192.0.2.0/24", link(7)),
+  ])
+
+  expect are_in_groups(table.apply([:interface_down(7)]), [
+    [:remove(net("10.0.0.1/32")), :remove(net("203.0.113.0/24")), :remove(net("192.0.2.0/24"))],
+  ])
+
+  expect are_in_groups(table.apply([:interface_up(7)]), [
+    [:add(entry("192.0.2.0/24", link(7)))],
+    [:add(entry("10.0.0.1/32", router)), :add(entry("203.0.113.0/24", router))],
+  ])
+}
+
+test "a link's prefix is added before a thousand host routes that came earlier" {
+  router = neighbor(7, "192.0.2.1")
+  hosts = List.filled_by(1000, n => "10.0.{n / 256}.{n % 256}/32")
+  var table = table_of(hosts.map(host => direct(host, router)))
+  _ = table.apply([:interface_up(7)])
+  _ = table.apply([direct("192.0.2.0/24", link(7))])
+  _ = table.apply([:interface_down(7)])
+  expect are_in_groups(table.apply([:interface_up(7)]), [
+    [:add(entry("192.0.2.0/24", link(7)))],
+    hosts.map(host => Change.add(entry(host, router))),
+  ])
+}
+
+test "replacements are ordered along with adds, and removals still come last" {
+  var table =
+    table_of([direct("0.0.0.0/0", neighbor(1, "192.0.2.1")), direct("192.0.2.0/24", link(1))])
+
+  moved = neighbor(2, "192.0.2.1")
+  expect table.apply([direct("0.0.0.0/0", moved), direct("192.0.2.0/24", link(2))])
+    == [:replace(entry("192.0.2.0/24", link(2))), :replace(entry("0.0.0.0/0", moved))]
+
+  changes = table.apply([
+    withdraw("192.0.2.0/24"),
+    indirect("0.0.0.0/0", "198.51.100.1"),
+    direct("198.51.100.0/24", link(2)),
+  ])
+
+  expect changes == [
+    :add(entry("198.51.100.0/24", link(2))),
+    :replace(entry("0.0.0.0/0", neighbor(2, "198.51.100.1"))),
+    :remove(net("192.0.2.0/24")),
+  ]
+}
+
+test "the order spans both address families" {
+  var table = Table.new()
+  changes = table.apply([
+    :interface_up(3),
+    indirect("203.0.113.0/24", "2001:db8::1"),
+    direct("10.0.0.0/8", neighbor(3, "fe80::2")),
+    direct("2001:db8::/64", link(3)),
+  ])
+
+  expect are_in_groups(changes, [
+    [:add(entry("2001:db8::/64", link(3)))],
+    [
+      :add(entry("203.0.113.0/24", neighbor(3, "2001:db8::1"))),
+      :add(entry("10.0.0.0/8", neighbor(3, "fe80::2"))),
+    ],
+  ])
+}
+
+test "only the new entry counts for a replacement's place" {
+  var table =
+    table_of([direct("10.0.0.0/8", link(1)), direct("10.1.0.0/16", neighbor(1, "192.0.2.1"))])
+
+  router = neighbor(1, "10.1.0.1")
+  expect table.apply([direct("10.0.0.0/8", router), direct("10.1.0.0/16", link(1))])
+    == [:replace(entry("10.1.0.0/16", link(1))), :replace(entry("10.0.0.0/8", router))]
+}

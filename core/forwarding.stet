@@ -19,15 +19,19 @@ pub spec fn Change.prefix(self) -> Prefix {
   }
 }
 
+// The exit that the change leaves its prefix with.
+pub spec fn Change.exit(self) -> Exit? {
+  match self {
+    :add(entry) | :replace(entry) => entry.exit
+    :remove(_) => none
+  }
+}
+
 // What a prefix's exit becomes when a caller applies the changes, in order, to its copy of `exits`.
 pub spec fn replayed(exits: Map<Prefix, Exit>, changes: [Change], prefix: Prefix) -> Exit? {
   last = changes.last() else return exits.get(prefix)
   if last.prefix() != prefix { return replayed(exits, changes[..changes.size - 1], prefix) }
-
-  match last {
-    :add(entry) | :replace(entry) => entry.exit
-    :remove(_) => none
-  }
+  last.exit()
 }
 
 // Each change makes a difference to `exits`, of the kind that it says, and no prefix has two.
@@ -42,6 +46,15 @@ pub spec fn is_real(exits: Map<Prefix, Exit>, change: Change) -> Bool {
     :add(entry) => not exits.has(entry.prefix)
     :replace(entry) => exits.has(entry.prefix) and exits.get(entry.prefix) != entry.exit
     :remove(prefix) => exits.has(prefix)
+  }
+}
+
+// A link's own entry is one that has no gateway.
+pub spec fn is_link(exit: Exit?) -> Bool { exit is some(Exit { gateway: none, .. }) }
+
+pub spec fn are_links_first(changes: [Change]) -> Bool {
+  every j in 0..changes.size {
+    every i in 0..j { is_link(changes[i].exit()) or not is_link(changes[j].exit()) }
   }
 }
 
@@ -71,8 +84,16 @@ pub fn Forwarding.new() -> Forwarding {
   Forwarding { exits: Map() }
 }
 
+// Changes are reported in groups, by the exit that they leave their prefix with. Entries with no
+// gateway come first, since a kernel may refuse a gateway that it can't reach yet. Removals come
+// last, so that traffic that moves to another prefix is never without an entry.
+table group_of(exit: Exit?) -> Int {
+  some(Exit { gateway: none, .. }) => 0
+  some(_)                          => 1
+  none                             => 2
+}
+
 // Gives each prefix in `wanted` its exit, or no entry if that's none, and returns what changed.
-// Removals come last, so that traffic that moves to another prefix is never without an entry.
 pub fn Forwarding.update(edit self, wanted: Map<Prefix, Exit?>) -> List<Change> {
   claim every prefix: Prefix {
     @exits.get(prefix) == if wanted.has(prefix) { wanted[prefix] } else { (old @exits).get(prefix) }
@@ -80,43 +101,46 @@ pub fn Forwarding.update(edit self, wanted: Map<Prefix, Exit?>) -> List<Change> 
 
   claim every prefix: Prefix { replayed(old @exits, result, prefix) == @exits.get(prefix) }
   claim are_all_real(old @exits, result)
-  claim are_removals_last(result)
+  claim are_links_first(result) and are_removals_last(result)
 
   var changes = List<Change>()
-  for prefix, wanted_exit in wanted {
+  for group in 0..3 {
     invariant every other: Prefix {
-      is_done = wanted.has(other) and wanted[other] is not none and not _rest.has(other)
+      is_done = wanted.has(other) and group_of(wanted[other]) < group
       @exits.get(other) == if is_done { wanted[other] } else { (old @exits).get(other) }
     }
 
     invariant every change in changes {
-      not _rest.has(change.prefix()) and wanted.get(change.prefix()) is some(some(_))
+      wanted.get(change.prefix()) == some(change.exit()) and group_of(change.exit()) < group
     }
 
     invariant are_all_real(old @exits, changes)
-    invariant every change in changes { change is not :remove(_) }
+    invariant are_links_first(changes) and are_removals_last(changes)
 
-    exit = wanted_exit else continue
-    match @exits.put(prefix, exit) {
-      none => changes.push(:add(Entry { prefix, exit }))
-      some(previous) => if previous != exit { changes.push(:replace(Entry { prefix, exit })) }
-    }
-  }
+    for prefix, wanted_exit in wanted {
+      invariant every other: Prefix {
+        is_done = wanted.has(other)
+          and group_of(wanted[other]) < if _rest.has(other) { group } else { group + 1 }
+        @exits.get(other) == if is_done { wanted[other] } else { (old @exits).get(other) }
+      }
 
-  for prefix, wanted_exit in wanted {
-    invariant every other: Prefix {
-      is_done = wanted.has(other) and (wanted[other] is not none or not _rest.has(other))
-      @exits.get(other) == if is_done { wanted[other] } else { (old @exits).get(other) }
-    }
+      invariant every change in changes {
+        wanted.get(change.prefix()) == some(change.exit())
+          and group_of(change.exit()) < if _rest.has(change.prefix()) { group } else { group + 1 }
+      }
 
-    invariant every change in changes {
-      not _rest.has(change.prefix()) or wanted.get(change.prefix()) is some(some(_))
-    }
+      invariant are_all_real(old @exits, changes)
+      invariant are_links_first(changes) and are_removals_last(changes)
 
-    invariant are_all_real(old @exits, changes) and are_removals_last(changes)
-
-    if wanted_exit is none and @exits.swap_remove(prefix) is not none {
-      changes.push(:remove(prefix))
+      if group_of(wanted_exit) != group { continue }
+      if wanted_exit is some(exit) {
+        match @exits.put(prefix, exit) {
+          none => changes.push(:add(Entry { prefix, exit }))
+          some(previous) => if previous != exit { changes.push(:replace(Entry { prefix, exit })) }
+        }
+      } else if @exits.swap_remove(prefix) is not none {
+        changes.push(:remove(prefix))
+      }
     }
   }
 

@@ -63,8 +63,23 @@ fn Daemon.send(edit self, batch: [Update]) {
   }
 
   changes = @table.apply(batch)
-  expect changes.map(change => change is :remove(_)).is_sorted()
-  for change in changes { @install(change) }
+  expect changes.map(group).is_sorted()
+  links = @table.entries().filter(entry => entry.exit.gateway is none)
+  for change in changes {
+    if group(change) == 2 {
+      expect links.all(link => @kernel.get(link.prefix) == link.exit)
+    }
+
+    @install(change)
+  }
+}
+
+// A batch's changes come in three groups.
+fn group(change: Change) -> Int {
+  match change {
+    :add(entry) | :replace(entry) => if entry.exit.gateway is none { 1 } else { 2 }
+    :remove(_) => 3
+  }
 }
 
 fn Daemon.install(edit self, change: Change) {
