@@ -51,7 +51,7 @@ int main(void) {
 | `rib_Table_apply` | A batch's changes to the forwarding table, in the order to install them | `rib_drop_ChangeList` |
 | `rib_Table_lookup` | The forwarding entry for an address, if any | |
 | `rib_Table_winner` | The route that won a prefix, if any | |
-| `rib_Table_entries` | The whole forwarding table | `rib_drop_EntryList` |
+| `rib_Table_entries` | The whole forwarding table, with the entries that have no gateway first | `rib_drop_EntryList` |
 
 - **Winners.** Of a prefix's usable routes, the lowest preference wins, and then the lowest source.
   A source has one route for each prefix, so its new one replaces its old one.

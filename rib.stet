@@ -165,15 +165,32 @@ export fn Table.winner(self, prefix: Prefix) -> Route? {
   @selector.winner(prefix)
 }
 
-// Returns the whole forwarding table, in no particular order.
+// Returns the whole forwarding table. Entries with no gateway come before any that has one.
 export fn Table.entries(self) -> List<Entry> {
   claim never panics
   claim terminates
   claim result.size == @forwarding.exits.size
   claim every entry in result { @forwarding.exits.get(entry.prefix) == entry.exit }
   claim every prefix, exit in @forwarding.exits { result.has(Entry { prefix, exit }) }
+  claim every j in 0..result.size {
+    every i in 0..j {
+      result[i].exit.gateway is none or result[j].exit.gateway is not none
+    }
+  }
 
-  @forwarding.exits.map((prefix, exit) => Entry { prefix, exit })
+  var entries = @forwarding.exits.map((prefix, exit) => Entry { prefix, exit }), links = 0
+  spec unordered = entries
+  for at in 0..entries.size {
+    invariant is_permutation(entries, unordered) and 0 <= links <= at
+    invariant every i in 0..at { (entries[i].exit.gateway is none) == (i < links) }
+
+    if entries[at].exit.gateway is none {
+      entries.swap(links, at)
+      links += 1
+    }
+  }
+
+  entries
 }
 
 // The route that a prefix and source have after a batch, if they had `before`.

@@ -207,6 +207,8 @@ test "a link's prefix is added first when its interface comes back" {
     [:add(entry("192.0.2.0/24", link(7)))],
     [:add(entry("10.0.0.1/32", router)), :add(entry("203.0.113.0/24", router))],
   ])
+
+  expect table.entries().size == 3 and table.entries()[0] == entry("192.0.2.0/24", link(7))
 }
 
 test "a link's prefix is added before a thousand host routes that came earlier" {
@@ -268,4 +270,5 @@ test "only the new entry counts for a replacement's place" {
   router = neighbor(1, "10.1.0.1")
   expect table.apply([direct("10.0.0.0/8", router), direct("10.1.0.0/16", link(1))])
     == [:replace(entry("10.1.0.0/16", link(1))), :replace(entry("10.0.0.0/8", router))]
+  expect table.entries() == [entry("10.1.0.0/16", link(1)), entry("10.0.0.0/8", router)]
 }

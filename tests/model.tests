@@ -94,6 +94,7 @@ fn Daemon.install(edit self, change: Change) {
 
 fn Daemon.check_rules(self, probes: [Address]) {
   expect Map.of(@table.entries(), entry => (entry.prefix, entry.exit)) == @kernel
+  expect @table.entries().map(entry => entry.exit.gateway is not none).is_sorted()
 
   // Each entry is where its winner's hops lead.
   winners = @kernel.keys().map(prefix => @table.winner(prefix) else panic("an entry has no winner"))
