@@ -86,8 +86,11 @@ hops would lead through the other winners to a live interface, with no loop.
 - **Entries match winners.** A prefix has an entry exactly when `winner` returns a route, and that
   entry is where the route's hops lead. `entries` lists exactly those.
 - **A lookup** finds the longest prefix that holds the address and has a usable route.
-- **Changes.** Applying them to the old forwarding table gives exactly the new one. Each is real, no
-  prefix gets two, and removals come last.
+- **Changes.** Applying them to the old forwarding table gives exactly the new one. Each is real, and
+  no prefix gets two.
+- **Order.** Changes come in the three groups above. So when the daemon comes to a change whose new
+  entry has a gateway, it already has every entry with no gateway that the new table has. And
+  `entries` never lists an entry with a gateway before one without.
 - **Refusals.** A batch is refused exactly when it has a prefix that's longer than its address, or
   has a bit set past its length. The index is that of the first one, and nothing changes.
 - **Every call ends, and none panics,** apart from the aborts above, or a table of 2^48 next hops.
@@ -111,7 +114,7 @@ many random batches, [a plain model](tests/model.tests) checks that:
 
 Its worlds have crowded host routes, addresses and lengths of every kind, a tangle of loops among 32
 subnets, and rivals that are freed from their loops together. It checks the proved rules about
-winners, lookups and changes too, in its own words.
+winners, lookups, changes and their order too, in its own words.
 
 **Time and memory.** Random knots of loops are settled in two sweeps. The C programs check that a
 batch of one ordinary route stays fast in a large table, that repeating an update within a batch is

@@ -5,7 +5,8 @@ pub module
 
 import sorted
 import ./core/forwarding {
-  Forwarding, are_all_real, are_links_first, are_removals_last, is_longest_match, replayed,
+  Forwarding, are_all_real, are_links_first, are_links_ready, are_removals_last, is_longest_match,
+  replayed,
 }
 import ./core/prefixes
 import ./core/routes
@@ -93,6 +94,12 @@ export fn Table.apply(edit self, batch: [Update]) -> List<Change> fails BadPrefi
   claim if succeeds { are_all_real(old @forwarding.exits, result) }
 
   claim if succeeds { are_links_first(result) and are_removals_last(result) }
+
+  // When the daemon comes to an entry with a gateway, it already has all of the new table's entries
+  // that have none.
+  claim if succeeds {
+    are_links_ready(old @forwarding.exits, result, @forwarding.exits)
+  }
 
   // A batch is only refused for a bad prefix. It's told of the first, and changes nothing.
   claim fails == any update in batch { not is_well_formed(update) }

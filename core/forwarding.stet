@@ -1,5 +1,7 @@
 // The forwarding table, and the changes that keep a copy of it up to date.
 
+part proofs/forwarding
+
 import ./prefixes { Address, Prefix }
 
 // The daemon's number for an interface, such as its ifindex.
@@ -64,6 +66,22 @@ pub spec fn are_removals_last(changes: [Change]) -> Bool {
   }
 }
 
+// A caller that applies the changes to its copy of `before` has each of `after`'s entries with no
+// gateway, by the time that it comes to any change whose new entry has one.
+pub spec fn are_links_ready(
+  before: Map<Prefix, Exit>,
+  changes: [Change],
+  after: Map<Prefix, Exit>,
+) -> Bool {
+  every at, change in changes {
+    every prefix, exit in after {
+      if change.exit()?.gateway is not none and exit.gateway is none {
+        replayed(before, changes[..at], prefix) == exit
+      }
+    }
+  }
+}
+
 // `found` is the entry with the longest prefix that holds the address, or none if no prefix does.
 pub spec fn is_longest_match(exits: Map<Prefix, Exit>, address: Address, found: Entry?) -> Bool {
   (if found is some(entry) {
@@ -102,6 +120,7 @@ pub fn Forwarding.update(edit self, wanted: Map<Prefix, Exit?>) -> List<Change> 
   claim every prefix: Prefix { replayed(old @exits, result, prefix) == @exits.get(prefix) }
   claim are_all_real(old @exits, result)
   claim are_links_first(result) and are_removals_last(result)
+  claim are_links_ready(old @exits, result, @exits)
 
   var changes = List<Change>()
   for group in 0..3 {
@@ -144,6 +163,7 @@ pub fn Forwarding.update(edit self, wanted: Map<Prefix, Exit?>) -> List<Change> 
     }
   }
 
+  proof links_are_ready(old @exits, changes, @exits)
   changes
 }
 
