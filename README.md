@@ -119,7 +119,8 @@ winners, lookups, changes and their order too, in its own words.
 **Time and memory.** Random knots of loops are settled in two sweeps. The C programs check that a
 batch of one ordinary route stays fast in a large table, that repeating an update within a batch is
 cheap, and that a hop or a prefix gives memory back as it loses routes. They also test the calls
-themselves, readers on several threads, leaks and full-size tables.
+themselves, readers on several threads, leaks and full-size tables, with the order of a million
+changes.
 
 ## Speed
 [scale.c](hosts/c/scale.c) has a million prefixes, two routes for each, and 1,000 next hops. On one

@@ -123,6 +123,41 @@ static void full_table(uint32_t size) {
   rib_drop_Table(&table);
 }
 
+// One batch adds or replaces `size` entries, every other one with a gateway, and removes a few.
+static void mixed_changes(uint32_t size) {
+  rib_Table_new(&table);
+  up(1), up(2);
+  for (uint32_t n = 0; n < PEERS; n++) add(host(n + 1), 1, dev(1));
+  for (uint32_t n = 0; n < size / 2; n++) add(internet(n), 1, dev(1));
+  commit(NULL, PEERS + size / 2, rib_Change_add, 1);
+
+  for (uint32_t n = 0; n < PEERS; n++) withdraw(host(n + 1), 1);
+  for (uint32_t n = 0; n < size; n++) add(internet(n), 1, n % 2 ? dev(2) : via(0));
+  add(host(0), 1, dev(2));
+  size_t links = size / 2 + 1, count = size + 1;
+
+  double start = seconds();
+  rib_ChangeListOrBadPrefix result = rib_Table_apply(&table, (rib_UpdateSlice){.data = batch, .size = batch_size});
+  printf("%9.1f ms  changes in all three groups\n", (seconds() - start) * 1e3);
+  batch_size = 0;
+  CHECK(result.kind == rib_ChangeListOrBadPrefix_ok && result.ok.size == count + PEERS);
+  for (size_t i = 0; i < result.ok.size; i++) {
+    const rib_Change *change = &result.ok.data[i];
+    CHECK((change->kind == rib_Change_remove) == (i >= count));
+    if (change->kind == rib_Change_add) CHECK(change->add.exit.gateway.is_some == (i >= links));
+    if (change->kind == rib_Change_replace) CHECK(change->replace.exit.gateway.is_some == (i >= links));
+  }
+  rib_drop_ChangeList(&result.ok);
+
+  start = seconds();
+  rib_EntryList entries = rib_Table_entries(&table);
+  printf("%9.1f ms  list all entries\n", (seconds() - start) * 1e3);
+  CHECK(entries.size == count);
+  for (size_t i = 0; i < count; i++) CHECK(entries.data[i].exit.gateway.is_some == (i >= links));
+  rib_drop_EntryList(&entries);
+  rib_drop_Table(&table);
+}
+
 // Each host is reached through the one that's `step` further round a ring.
 static void ring(uint32_t size, uint32_t step) {
   rib_Table_new(&table);
@@ -231,6 +266,7 @@ int main(int count, char **arguments) {
   int divisor = count > 1 ? atoi(arguments[1]) : 1;
   CHECK(divisor > 0 && 1000 % divisor == 0);
   full_table(1000000 / divisor);
+  mixed_changes(1000000 / divisor);
   ring(100000 / divisor, 1);
   ring(100000 / divisor, 100000 / divisor - 1);
   cascade(10000 / divisor);
