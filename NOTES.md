@@ -16,13 +16,24 @@ None.
 10. Every call ends, and no routes can make one crash the daemon.
 11. Memory is bounded by the largest table that was held at one time, however long routes come and go.
 12. When the daemon comes to a change whose new entry has a gateway, it already has every entry with
-    no gateway that the new forwarding table has, of either address family.
-13. The list of all entries never has an entry with a gateway before one without.
+    an interface and no gateway that the new forwarding table has, of either address family.
+13. When it comes to a change whose new entry discards, it already has every entry of the new table
+    that forwards.
+14. The list of all entries has those with an interface and no gateway, then those with a gateway,
+    and then those that discard.
+15. No entry's hops use a prefix that's shorter than the floor of the route that looked it up.
+16. An entry discards exactly when its winner's hops end at a discard route, and it has that route's
+    kind.
 
 ## Other rules
 - The lowest preference wins, as with administrative distance.
 - A next hop is looked up like any other address, so it may fall back on a shorter prefix. When a
-  gateway's own subnet goes down, its indirect routes move to the default route, if there is one.
+  gateway's own subnet goes down, its indirect routes move to an aggregate or the default route, if
+  there is one and their floors allow it. If that one discards, so do they, even if they have a worse
+  route that forwards.
+- A floor is only compared with what the lookup finds. So a longer prefix whose routes are all
+  unusable doesn't meet it, and one that discards does.
+- A route with a bad floor gets its batch refused, even if a later update replaces or withdraws it.
 - There's no limit on the depth of hops, or on the number of next hops, so a peer can build one of
   the slow shapes that README.md lists.
 - When routes are usable alone but loop together, a fixed search decides, whatever their preferences
