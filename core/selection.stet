@@ -14,7 +14,9 @@ import ./hops { Hops }
 import ./prefixes { Address, Prefix }
 import ./resolution { Matches, Region, Solution, Winner, describes, is_longest_first }
 import ./routes { Hop, Route, RouteKey, is_ranked }
-import ./rules { Routes, Winners, exit_by, exit_for, has_best, holds, is_dead, is_floor, outcome }
+import ./rules {
+  Routes, Winners, exit_by, exit_for, has_best, holds, is_dead, has_min_length, outcome,
+}
 
 pub type Selector {
   destinations: Destinations,

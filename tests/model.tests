@@ -193,8 +193,8 @@ fn Daemon.reach(self, prefixes: [Prefix]) -> Reach {
   var reach = Reach()
   for route in @routes {
     :indirect(target) = route.hop else continue
-    floor = longest(attached, target)?.prefix.length else 0
-    reach[target] = prefixes.filter(prefix => holds(prefix, target) and prefix.length >= floor)
+    min_length = longest(attached, target)?.prefix.length else 0
+    reach[target] = prefixes.filter(prefix => holds(prefix, target) and prefix.length >= min_length)
   }
 
   reach

@@ -213,7 +213,7 @@ proof fn limited_paths_agree(
 }
 
 // No lookup of the address gets below this length.
-pub spec fn is_floor(winners: Winners, address: Address, length: u8) -> Bool {
+pub spec fn has_min_length(winners: Winners, address: Address, length: u8) -> Bool {
   length <= address.width() and (length == 0 or winners.has(address.cover(length)))
 }
 
@@ -223,17 +223,17 @@ pub proof fn lookups_agree(
   b: Winners,
   own_b: Prefix?,
   address: Address,
-  floor: u8,
+  min_length: u8,
 ) {
-  require is_floor(a, address, floor)
+  require has_min_length(a, address, min_length)
   require every prefix: Prefix {
-    if prefix.covers(address) and prefix.length >= floor {
+    if prefix.covers(address) and prefix.length >= min_length {
       a.get(prefix) == b.get(prefix) and (own_a == prefix) == (own_b == prefix)
     }
   }
 
   claim found(a, own_a, address) == found(b, own_b, address)
-  claim if found(a, own_a, address) is some(prefix) { prefix.length >= floor }
+  claim if found(a, own_a, address) is some(prefix) { prefix.length >= min_length }
 }
 
 // A lookup that can't reach a prefix is the same whether or not that prefix is installed.
@@ -242,14 +242,15 @@ pub proof fn own_is_not_found(
   own: Prefix,
   targets: SpecSet<Address>,
   address: Address,
-  floor: u8,
+  min_length: u8,
 ) {
-  require is_floor(winners, address, floor), not (own.covers(address) and own.length >= floor)
+  require has_min_length(winners, address, min_length),
+    not (own.covers(address) and own.length >= min_length)
   require every _, route in winners { stays_in(targets, route.hop) }
   claim finds_alike(winners, none, winners, own, targets, address)
 
   // The two lookups only differ at `own`, which neither reaches.
-  lookups_agree(winners, none, winners, own, address, floor)
+  lookups_agree(winners, none, winners, own, address, min_length)
 }
 
 // If no winner's own interface is down, nor is the one at the end of any path.

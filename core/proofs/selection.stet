@@ -28,7 +28,7 @@ spec fn Selector.has_right_winner(self, prefix: Prefix) -> Bool {
 spec fn Selector.knows(self, address: Address) -> Bool {
   @hops.targets.get(address) is some(target)
     and target.exit == outcome(@winners, none, :indirect(address))
-    and is_floor(@winners, address, target.min_length)
+    and has_min_length(@winners, address, target.min_length)
 }
 
 // An indirect route is a relay, unless no path can reach its prefix, and so it leads where its

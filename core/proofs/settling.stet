@@ -174,14 +174,16 @@ proof fn clean_paths_stay(step: Settling, own: Prefix?, start: Address) {
   prove every address: Address {
     if clean.has(address) { rules.finds_alike(was, own, now, own, clean, address) }
   } by {
-    floor = step.before.hops.targets[address].min_length
+    min_length = step.before.hops.targets[address].min_length
     prove every prefix: Prefix {
-      if prefix.covers(address) and prefix.length >= floor { was.get(prefix) == now.get(prefix) }
+      if prefix.covers(address) and prefix.length >= min_length {
+        was.get(prefix) == now.get(prefix)
+      }
     } by {
       seen_by_clean(step, address, prefix)
     }
 
-    rules.lookups_agree(was, own, now, own, address, floor)
+    rules.lookups_agree(was, own, now, own, address, min_length)
     if rules.found(was, own, address) is some(next) {
       seen_by_clean(step, address, next)
       new_winner(step, next)
@@ -204,14 +206,16 @@ proof fn region_paths_hold(step: Settling, own: Prefix?, hop: Hop) {
   prove every address: Address {
     if targets.has(address) { rules.finds_alike(solved, own, now, own, targets, address) }
   } by {
-    floor = region.matches[address].min_length
+    min_length = region.matches[address].min_length
     prove every prefix: Prefix {
-      if prefix.covers(address) and prefix.length >= floor { solved.get(prefix) == now.get(prefix) }
+      if prefix.covers(address) and prefix.length >= min_length {
+        solved.get(prefix) == now.get(prefix)
+      }
     } by {
       seen_by_region(step, address, prefix)
     }
 
-    rules.lookups_agree(solved, own, now, own, address, floor)
+    rules.lookups_agree(solved, own, now, own, address, min_length)
     if rules.found(solved, own, address) is some(next) and solved.get(next) is some(route) {
       prove region.routes[next].has(route)
       prove if route.hop is :indirect(further) { region.matches.has(further) }
@@ -225,16 +229,16 @@ proof fn target_is_known(step: Settling, address: Address) {
   require step.is_faithful(), step.after.hops.targets.has(address)
   claim step.after.hops.is_resolved(address) and step.after.knows(address)
 
-  floor = step.after.hops.targets[address].min_length
+  min_length = step.after.hops.targets[address].min_length
   if step.plan.stale.has(address) {
     prove is_recorded(step.before.hops, step.after.hops, step.plan, step.affected, address)
     prove step.plan.region.are_all_matches(address, step.plan.region.matches[address])
     region_paths_hold(step, none, :indirect(address))
-    seen_by_region(step, address, address.cover(floor))
+    seen_by_region(step, address, address.cover(min_length))
   } else {
     prove is_left_alone(step.before.hops, step.after.hops, address)
     clean_paths_stay(step, none, address)
-    seen_by_clean(step, address, address.cover(floor))
+    seen_by_clean(step, address, address.cover(min_length))
   }
 }
 
@@ -283,7 +287,7 @@ proof fn unseen_has_no_loop(step: Settling, own: Prefix, start: Address) {
   prove every address: Address {
     if targets.has(address) { rules.finds_alike(now, none, now, own, targets, address) }
   } by {
-    // Every target has a floor, ...
+    // No lookup gets below its min_length, ...
     target_is_known(step, address)
 
     // ... and `own` is below that or elsewhere, so installing it changes no lookup.
