@@ -6,8 +6,8 @@ import ./rib { Address, Prefix, Route, Table }
 
 // No packet is sent to an interface that's down.
 pub proof fn never_forwards_to_a_dead_interface(table: Table, address: Address) {
-  claim if table.lookup(address) is some(entry) {
-    table.live_interfaces().has(entry.exit.interface)
+  claim if table.lookup(address)?.exit is some(:forward(egress)) {
+    table.live_interfaces().has(egress.interface)
   }
 
   if table.lookup(address) is some(entry) {
@@ -46,10 +46,13 @@ pub proof fn winners_never_loop(table: Table, group: [Prefix]) {
 pub proof fn entries_follow_their_hops(table: Table, prefix: Prefix) {
   claim if table.winner(prefix) is some(winner) {
     table.exits().get(prefix) is some(exit) and match winner.hop {
-      :direct(direct) => exit == direct
-      :indirect(target) => table.lookup(target) is some(next)
-        and exit.interface == next.exit.interface
-        and exit.gateway == (next.exit.gateway else target)
+      :direct(egress) => exit == :forward(egress)
+      :indirect(target) => table.lookup(target) is some(next) and match next.exit {
+        :forward(ahead) => exit is :forward(egress)
+          and egress.interface == ahead.interface
+          and egress.gateway == (ahead.gateway else target)
+        :discard(kind) => exit == :discard(kind)
+      }
     }
   }
 
@@ -64,7 +67,7 @@ pub proof fn entries_follow_their_hops(table: Table, prefix: Prefix) {
 pub proof fn a_way_out_is_never_missed(table: Table, route: Route, address: Address) {
   require table.routes().get(route.key()) == route, route.prefix.holds(address)
   require match route.hop {
-    :direct(exit) => table.live_interfaces().has(exit.interface)
+    :direct(egress) => table.live_interfaces().has(egress.interface)
     :indirect(target) => table.lookup(target) is some(next)
       and table.winner(next.prefix)?.hop is some(:direct(_))
       and (next.prefix.length > route.prefix.length or not route.prefix.holds(target))

@@ -5,8 +5,8 @@ pub module
 
 import sorted
 import ./core/forwarding {
-  Forwarding, are_all_real, are_links_first, are_links_ready, are_removals_last, is_longest_match,
-  replayed,
+  Forwarding, are_all_real, are_forwards_first, are_forwards_ready, are_links_first,
+  are_links_ready, are_removals_last, forwards, group_of, is_link, is_longest_match, replayed,
 }
 import ./core/prefixes
 import ./core/routes
@@ -16,6 +16,8 @@ import ./core/selection { Selector }
 pub type Address = prefixes.Address
 pub type Prefix = prefixes.Prefix
 pub type Interface = forwarding.Interface
+pub type Egress = forwarding.Egress
+pub type Discard = forwarding.Discard
 pub type Exit = forwarding.Exit
 pub type Entry = forwarding.Entry
 pub type Change = forwarding.Change
@@ -62,8 +64,8 @@ export fn Table.new() -> Table {
 }
 
 // Makes the updates in order, and returns the difference between the forwarding tables before and
-// after the whole batch. New entries with no gateway come first, then those with one, and then
-// removals.
+// after the whole batch. New entries with an interface and no gateway come first, then those with a
+// gateway, then those that discard, and then removals.
 export fn Table.apply(edit self, batch: [Update]) -> List<Change> fails BadPrefix {
   // The exception is std's count of the next hops, which would overflow at 2^48 of them.
   claim never panics except [sorted.SortedMap.count_one_more]
@@ -93,12 +95,19 @@ export fn Table.apply(edit self, batch: [Update]) -> List<Change> fails BadPrefi
   // Only entries that really changed are reported, each of them once.
   claim if succeeds { are_all_real(old @forwarding.exits, result) }
 
-  claim if succeeds { are_links_first(result) and are_removals_last(result) }
+  claim if succeeds {
+    are_links_first(result) and are_forwards_first(result) and are_removals_last(result)
+  }
 
   // When the daemon comes to an entry with a gateway, it already has all of the new table's entries
-  // that have none.
+  // that have an interface and no gateway.
   claim if succeeds {
     are_links_ready(old @forwarding.exits, result, @forwarding.exits)
+  }
+
+  // When it comes to an entry that discards, it already has all of those that forward.
+  claim if succeeds {
+    are_forwards_ready(old @forwarding.exits, result, @forwarding.exits)
   }
 
   // A batch is only refused for a bad prefix. It's told of the first, and changes nothing.
@@ -172,7 +181,8 @@ export fn Table.winner(self, prefix: Prefix) -> Route? {
   @selector.winner(prefix)
 }
 
-// Returns the whole forwarding table. Entries with no gateway come before any that has one.
+// Returns the whole forwarding table. Entries with an interface and no gateway come first, then
+// those with a gateway, and then those that discard.
 export fn Table.entries(self) -> List<Entry> {
   claim never panics
   claim terminates
@@ -181,23 +191,44 @@ export fn Table.entries(self) -> List<Entry> {
   claim every prefix, exit in @forwarding.exits { result.has(Entry { prefix, exit }) }
   claim every j in 0..result.size {
     every i in 0..j {
-      result[i].exit.gateway is none or result[j].exit.gateway is not none
+      (is_link(result[i].exit) or not is_link(result[j].exit))
+        and (forwards(result[i].exit) or not forwards(result[j].exit))
     }
   }
 
-  var entries = @forwarding.exits.map((prefix, exit) => Entry { prefix, exit }), links = 0
-  spec unordered = entries
-  for at in 0..entries.size {
-    invariant is_permutation(entries, unordered) and 0 <= links <= at
-    invariant every i in 0..at { (entries[i].exit.gateway is none) == (i < links) }
-
-    if entries[at].exit.gateway is none {
-      entries.swap(links, at)
-      links += 1
-    }
-  }
-
+  var entries = @forwarding.exits.map((prefix, exit) => Entry { prefix, exit })
+  links = move_group(edit entries, 0, 0)
+  _ = move_group(edit entries, 1, links)
   entries
+}
+
+// Moves a group's entries to just after the `start` entries of earlier groups, and returns where
+// they end.
+fn move_group(edit entries: [Entry], group: Int, start: Size) -> Size {
+  proved require start <= entries.size
+  proved require every i, entry in entries { (group_of(entry.exit) < group) == (i < start) }
+  claim never panics
+  claim terminates
+  claim is_permutation(entries, old entries) and start <= result <= entries.size
+  claim every i in 0..start { entries[i] == (old entries)[i] }
+  claim every i in start..entries.size {
+    if i < result { group_of(entries[i].exit) == group } else { group_of(entries[i].exit) > group }
+  }
+
+  var end = start
+  for at in start..entries.size {
+    invariant is_permutation(entries, old entries) and start <= end <= at
+    invariant every i in 0..start { entries[i] == (old entries)[i] }
+    invariant every i in start..entries.size { group_of(entries[i].exit) >= group }
+    invariant every i in start..at { (group_of(entries[i].exit) == group) == (i < end) }
+
+    if group_of(entries[at].exit) == group {
+      entries.swap(end, at)
+      end += 1
+    }
+  }
+
+  end
 }
 
 // The route that a prefix and source have after a batch, if they had `before`.

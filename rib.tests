@@ -1,11 +1,17 @@
 import ./core/notation { ip, net }
 
-fn link(interface: Interface) -> Exit { Exit { interface, gateway: none } }
-fn neighbor(interface: Interface, gateway: Str) -> Exit { Exit { interface, gateway: ip(gateway) } }
-fn entry(prefix: Str, exit: Exit) -> Entry { Entry { prefix: net(prefix), exit } }
+fn link(interface: Interface) -> Egress { Egress { interface, gateway: none } }
 
-fn direct(prefix: Str, exit: Exit, source: Source = 1, preference: u32 = 10) -> Update {
-  :add(Route { prefix: net(prefix), source, preference, hop: :direct(exit) })
+fn neighbor(interface: Interface, gateway: Str) -> Egress {
+  Egress { interface, gateway: ip(gateway) }
+}
+
+fn entry(prefix: Str, egress: Egress) -> Entry {
+  Entry { prefix: net(prefix), exit: :forward(egress) }
+}
+
+fn direct(prefix: Str, egress: Egress, source: Source = 1, preference: u32 = 10) -> Update {
+  :add(Route { prefix: net(prefix), source, preference, hop: :direct(egress) })
 }
 
 fn indirect(prefix: Str, target: Str, source: Source = 1, preference: u32 = 10) -> Update {
@@ -60,7 +66,7 @@ test "a dead interface gives way to a worse route, and then to a shorter prefix"
   ])
 
   for interface in [u32(1), 2, 3] {
-    expect table.exit_for("10.1.2.3") == link(interface)
+    expect table.exit_for("10.1.2.3") == :forward(link(interface))
     _ = table.apply([:interface_down(interface)])
   }
 
@@ -98,13 +104,13 @@ test "an indirect route waits for its next hop, and follows it" {
   expect table.entries() == []
 
   _ = table.apply([direct("3.0.0.0/8", link(1))])
-  expect table.exit_for("1.1.1.1") == neighbor(1, "3.0.0.1")
+  expect table.exit_for("1.1.1.1") == :forward(neighbor(1, "3.0.0.1"))
 
   _ = table.apply([direct("3.0.0.0/24", neighbor(2, "fe80::1"))])
-  expect table.exit_for("1.1.1.1") == neighbor(2, "fe80::1")
+  expect table.exit_for("1.1.1.1") == :forward(neighbor(2, "fe80::1"))
 
   _ = table.apply([:interface_down(2)])
-  expect table.exit_for("1.1.1.1") == neighbor(1, "3.0.0.1")
+  expect table.exit_for("1.1.1.1") == :forward(neighbor(1, "3.0.0.1"))
 
   expect table.apply([:interface_down(1)]).size == 3 and table.entries() == []
 }
@@ -134,7 +140,7 @@ test "a peer that announces its own address doesn't displace the route to it" {
 
 test "a default route can be indirect, but can't lead through itself" {
   var table = table_of([indirect("::/0", "2001:db8::1"), direct("2001:db8::/64", link(1))])
-  expect table.exit_for("ffff::1") == neighbor(1, "2001:db8::1")
+  expect table.exit_for("ffff::1") == :forward(neighbor(1, "2001:db8::1"))
   _ = table.apply([:interface_down(1)])
   expect table.entries() == []
 }

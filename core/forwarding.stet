@@ -7,8 +7,14 @@ import ./prefixes { Address, Prefix }
 // The daemon's number for an interface, such as its ifindex.
 pub type Interface = u32
 
-// How a packet leaves. With no gateway, its destination is on the interface's own link.
-pub data Exit { interface: Interface, gateway: Address? }
+// Where a packet is sent. With no gateway, its destination is on the interface's own link.
+pub data Egress { interface: Interface, gateway: Address? }
+
+// `drop` is silent, and `reject` has the kernel tell the sender.
+pub type Discard = drop | reject
+
+// What becomes of a packet.
+pub type Exit = forward(Egress) | discard(Discard)
 
 pub data Entry { prefix: Prefix, exit: Exit }
 
@@ -51,12 +57,22 @@ pub spec fn is_real(exits: Map<Prefix, Exit>, change: Change) -> Bool {
   }
 }
 
-// A link's own entry is one that has no gateway.
-pub spec fn is_link(exit: Exit?) -> Bool { exit is some(Exit { gateway: none, .. }) }
+// A link's own entry is one that has an interface and no gateway.
+pub spec fn is_link(exit: Exit?) -> Bool { exit is some(:forward(Egress { gateway: none, .. })) }
+
+pub spec fn forwards(exit: Exit?) -> Bool { exit is some(:forward(_)) }
 
 pub spec fn are_links_first(changes: [Change]) -> Bool {
   every j in 0..changes.size {
     every i in 0..j { is_link(changes[i].exit()) or not is_link(changes[j].exit()) }
+  }
+}
+
+pub spec fn are_forwards_first(changes: [Change]) -> Bool {
+  every j in 0..changes.size {
+    every i in 0..j {
+      forwards(changes[i].exit()) or not forwards(changes[j].exit())
+    }
   }
 }
 
@@ -66,8 +82,8 @@ pub spec fn are_removals_last(changes: [Change]) -> Bool {
   }
 }
 
-// A caller that applies the changes to its copy of `before` has each of `after`'s entries with no
-// gateway, by the time that it comes to any change whose new entry has one.
+// A caller that applies the changes to its copy of `before` has each of `after`'s links, by the
+// time that it comes to any change whose new entry has a gateway.
 pub spec fn are_links_ready(
   before: Map<Prefix, Exit>,
   changes: [Change],
@@ -75,7 +91,23 @@ pub spec fn are_links_ready(
 ) -> Bool {
   every at, change in changes {
     every prefix, exit in after {
-      if change.exit()?.gateway is not none and exit.gateway is none {
+      if forwards(change.exit()) and not is_link(change.exit()) and is_link(exit) {
+        replayed(before, changes[..at], prefix) == exit
+      }
+    }
+  }
+}
+
+// And it has each of `after`'s entries that forward, by the time that it comes to any that
+// discards.
+pub spec fn are_forwards_ready(
+  before: Map<Prefix, Exit>,
+  changes: [Change],
+  after: Map<Prefix, Exit>,
+) -> Bool {
+  every at, change in changes {
+    every prefix, exit in after {
+      if change.exit() is some(:discard(_)) and forwards(exit) {
         replayed(before, changes[..at], prefix) == exit
       }
     }
@@ -102,13 +134,15 @@ pub fn Forwarding.new() -> Forwarding {
   Forwarding { exits: Map() }
 }
 
-// Changes are reported in groups, by the exit that they leave their prefix with. Entries with no
-// gateway come first, since a kernel may refuse a gateway that it can't reach yet. Removals come
-// last, so that traffic that moves to another prefix is never without an entry.
-table group_of(exit: Exit?) -> Int {
-  some(Exit { gateway: none, .. }) => 0
-  some(_)                          => 1
-  none                             => 2
+// Changes are reported in groups, by the exit that they leave their prefix with. Links come first,
+// since a kernel may refuse a gateway that it can't reach yet. Discards wait for all that forward,
+// or an aggregate would swallow the traffic of the prefixes under it. Removals come last, so that
+// traffic that moves to another prefix is never without an entry.
+pub table group_of(exit: Exit?) -> Int {
+  some(:forward(Egress { gateway: none, .. })) => 0
+  some(:forward(_))                            => 1
+  some(:discard(_))                            => 2
+  none                                         => 3
 }
 
 // Gives each prefix in `wanted` its exit, or no entry if that's none, and returns what changed.
@@ -119,11 +153,12 @@ pub fn Forwarding.update(edit self, wanted: Map<Prefix, Exit?>) -> List<Change> 
 
   claim every prefix: Prefix { replayed(old @exits, result, prefix) == @exits.get(prefix) }
   claim are_all_real(old @exits, result)
-  claim are_links_first(result) and are_removals_last(result)
+  claim are_links_first(result) and are_forwards_first(result) and are_removals_last(result)
   claim are_links_ready(old @exits, result, @exits)
+  claim are_forwards_ready(old @exits, result, @exits)
 
   var changes = List<Change>()
-  for group in 0..3 {
+  for group in 0..4 {
     invariant every other: Prefix {
       is_done = wanted.has(other) and group_of(wanted[other]) < group
       @exits.get(other) == if is_done { wanted[other] } else { (old @exits).get(other) }
@@ -134,7 +169,9 @@ pub fn Forwarding.update(edit self, wanted: Map<Prefix, Exit?>) -> List<Change> 
     }
 
     invariant are_all_real(old @exits, changes)
-    invariant are_links_first(changes) and are_removals_last(changes)
+    invariant are_links_first(changes)
+      and are_forwards_first(changes)
+      and are_removals_last(changes)
 
     for prefix, wanted_exit in wanted {
       invariant every other: Prefix {
@@ -149,7 +186,9 @@ pub fn Forwarding.update(edit self, wanted: Map<Prefix, Exit?>) -> List<Change> 
       }
 
       invariant are_all_real(old @exits, changes)
-      invariant are_links_first(changes) and are_removals_last(changes)
+      invariant are_links_first(changes)
+        and are_forwards_first(changes)
+        and are_removals_last(changes)
 
       if group_of(wanted_exit) != group { continue }
       if wanted_exit is some(exit) {
@@ -164,6 +203,7 @@ pub fn Forwarding.update(edit self, wanted: Map<Prefix, Exit?>) -> List<Change> 
   }
 
   proof links_are_ready(old @exits, changes, @exits)
+  proof forwards_are_ready(old @exits, changes, @exits)
   changes
 }
 

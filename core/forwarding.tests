@@ -1,12 +1,12 @@
 import ./notation { ip, net }
 
 fn entry(prefix: Str, interface: Interface) -> Entry {
-  Entry { prefix: net(prefix), exit: Exit { interface, gateway: none } }
+  Entry { prefix: net(prefix), exit: :forward(Egress { interface, gateway: none }) }
 }
 
 fn Forwarding.set(edit self, wanted: [(Str, Interface?)]) -> List<Change> {
   @update(Map.of(wanted, ((prefix, number)) => {
-    (net(prefix), number.map(interface => Exit { interface, gateway: none }))
+    (net(prefix), number.map(interface => Exit.forward(Egress { interface, gateway: none })))
   }))
 }
 
@@ -33,4 +33,23 @@ test "a lookup finds the longest prefix of the address's family" {
   expect table.lookup(ip("10.0.0.1")) == entry("10.0.0.1/32", 3)
   expect table.lookup(ip("::1")) == entry("::1/128", 4)
   expect table.lookup(ip("::2")) is none
+}
+
+test "a discard comes after the entries that forward, and before removals" {
+  var table = Forwarding.new()
+  _ = table.set([("1.0.0.0/8", 1), ("2.0.0.0/8", 2)])
+  aggregate = Entry { prefix: net("2.0.0.0/8"), exit: :discard(each(Discard.all)) }
+  remote = Entry {
+    prefix: net("2.1.0.0/16"),
+    exit: :forward(Egress { interface: 2, gateway: ip("2.2.0.1") }),
+  }
+
+  link = entry("2.2.0.0/16", 2)
+  var wanted = Map<Prefix, Exit?>()
+  wanted[net("1.0.0.0/8")] = none
+  for new in [aggregate, remote, link] { wanted[new.prefix] = new.exit }
+
+  expect table.update(wanted)
+    == [:add(link), :add(remote), :replace(aggregate), :remove(net("1.0.0.0/8"))]
+  expect table.lookup(ip("2.3.0.1")) == aggregate
 }

@@ -37,7 +37,7 @@ pub data Target {
 
 pub spec fn Hops.has_user(self, hop: Hop, key: RouteKey) -> Bool {
   match hop {
-    :direct(exit) => @has_interface_user(exit.interface, key)
+    :direct(egress) => @has_interface_user(egress.interface, key)
     :indirect(address) => @has_target_user(address, key)
   }
 }
@@ -116,7 +116,8 @@ pub fn Hops.link(edit self, route: Route) {
   }
 
   match route.hop {
-    :direct(exit) => @interface_users.get_or_insert(exit.interface, KeySet.new()).add(route.key())
+    :direct(egress) =>
+      @interface_users.get_or_insert(egress.interface, KeySet.new()).add(route.key())
     :indirect(address) => {
       edit target = @targets.get_or_insert(address, Target {})
       if target.users.keys.is_empty() {
@@ -141,10 +142,10 @@ pub fn Hops.unlink(edit self, route: Route) {
   }
 
   match route.hop {
-    :direct(exit) => {
-      edit users = @interface_users[exit.interface]
+    :direct(egress) => {
+      edit users = @interface_users[egress.interface]
       users.remove(route.key())
-      if users.keys.is_empty() { @interface_users.swap_remove(exit.interface) }
+      if users.keys.is_empty() { @interface_users.swap_remove(egress.interface) }
     }
     :indirect(address) => {
       edit target = @targets[address]

@@ -14,7 +14,7 @@
 part proofs/resolution
 
 import ./forest { Forest, Shape }
-import ./forwarding { Exit }
+import ./forwarding { Egress, Exit }
 import ./prefixes { Address, Prefix }
 import ./routes { Hop, Route, Source, is_ranked }
 import ./rules {
@@ -140,7 +140,8 @@ pub fn Region.exit_of(self, target: Address, solution: Solution) -> Exit? {
 // Returns the exit of a hop to `target`, whose lookup found `exit`. A target that's on the
 // interface's own link becomes the gateway.
 fn toward(target: Address, exit: Exit) -> Exit {
-  Exit { ..exit, gateway: exit.gateway else target }
+  :forward(egress) = exit else return exit
+  :forward(Egress { ..egress, gateway: egress.gateway else target })
 }
 
 // A Region with positions in place of its prefixes and targets.
@@ -213,7 +214,7 @@ fn Region.nodes(self) -> (List<Node>, Map<Prefix, Size>) {
 
 fn Region.link_for(self, hop: Hop) -> Link {
   match hop {
-    :direct(exit) => :out(exit)
+    :direct(egress) => :out(:forward(egress))
     :indirect(target) => :target(@matches.position(target) else panic("a region has its targets"))
   }
 }

@@ -1,7 +1,7 @@
 import random
 import ./notation { ip, net }
 
-fn out(interface: u32) -> Hop { :direct(Exit { interface, gateway: none }) }
+fn out(interface: u32) -> Hop { :direct(Egress { interface, gateway: none }) }
 fn via(target: Str) -> Hop { :indirect(ip(target)) }
 
 // Each prefix has its hops, best first.
@@ -27,7 +27,10 @@ fn winners(prefixes: [(Str, List<Hop>)]) -> List<Winner?> {
 }
 
 fn interfaces(prefixes: [(Str, List<Hop>)]) -> List<u32?> {
-  winners(prefixes).map(winner => winner?.exit.interface)
+  winners(prefixes).map(winner => {
+    :forward(egress) = (try winner).exit else panic("no route here discards")
+    egress.interface
+  })
 }
 
 test "a chain's gateway is its last target" {
@@ -37,7 +40,7 @@ test "a chain's gateway is its last target" {
     ("3.0.0.0/8", [out(1)]),
   ])
 
-  exit = Exit { interface: 1, gateway: ip("3.0.0.1") }
+  exit = Exit.forward(Egress { interface: 1, gateway: ip("3.0.0.1") })
   expect found[0] == Winner { source: 1, exit } and found[1] == Winner { source: 0, exit }
 }
 

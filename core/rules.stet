@@ -3,7 +3,7 @@
 
 part proofs/rules
 
-import ./forwarding { Exit, Interface }
+import ./forwarding { Egress, Exit, Interface }
 import ./prefixes { Address, Prefix }
 import ./routes { Hop, Route, RouteKey }
 
@@ -53,7 +53,8 @@ spec fn found_within(winners: Winners, own: Prefix?, address: Address, length: u
 
 // A target that's on the interface's own link becomes the gateway.
 pub spec fn onward(target: Address, exit: Exit) -> Exit {
-  Exit { interface: exit.interface, gateway: exit.gateway else target }
+  :forward(egress) = exit else return exit
+  :forward(Egress { interface: egress.interface, gateway: egress.gateway else target })
 }
 
 // Follows a hop through the winners to a direct one. That's none if a lookup finds nothing, comes
@@ -62,7 +63,7 @@ pub spec fn follow(winners: Winners, own: Prefix?, hop: Hop, lookups: Int) -> Ex
   decreases max(lookups, 0)
 
   match hop {
-    :direct(exit) => exit
+    :direct(egress) => :forward(egress)
     :indirect(target) => {
       next = try found(winners, own, target)
       if own == next or lookups <= 0 { return none }
@@ -79,7 +80,7 @@ pub spec fn outcome(winners: Winners, own: Prefix?, hop: Hop) -> Exit? {
 }
 
 pub spec fn is_dead(live: Set<Interface>, hop: Hop) -> Bool {
-  hop is :direct(exit) and not live.has(exit.interface)
+  hop is :direct(egress) and not live.has(egress.interface)
 }
 
 // The exit that a route would give its prefix, or none if it isn't usable. The winners that its

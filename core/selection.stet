@@ -356,7 +356,7 @@ fn Selector.possible_matches(self, address: Address) -> Matches {
 }
 
 fn Selector.is_dead(self, hop: Hop) -> Bool {
-  hop is :direct(exit) and not @live_interfaces.has(exit.interface)
+  hop is :direct(egress) and not @live_interfaces.has(egress.interface)
 }
 
 // Returns the prefixes that the solution gives a new winner, though they seemed unaffected.
@@ -507,7 +507,7 @@ fn Selector.first_with_exit(self, prefix: Prefix) -> Winner? {
 
 fn Selector.exit_of(self, hop: Hop) -> Exit? {
   match hop {
-    :direct(exit) => if @live_interfaces.has(exit.interface) { exit } else { none }
+    :direct(egress) => if @live_interfaces.has(egress.interface) { :forward(egress) } else { none }
     :indirect(address) => @hops.targets[address].exit
   }
 }

@@ -2,7 +2,9 @@
 // none of the library's logic.
 
 import random
-import rib { Address, Change, Entry, Exit, Hop, Interface, Prefix, Route, RouteKey, Table, Update }
+import rib {
+  Address, Change, Egress, Entry, Exit, Hop, Interface, Prefix, Route, RouteKey, Table, Update,
+}
 
 // What the daemon has said, and its own copy of the forwarding table.
 type Daemon {
@@ -34,9 +36,9 @@ fn Daemon.follow(self, winners: [Route], route: Route) -> Exit? {
   var hop = route.hop, last_address: Address? = none
   for _ in 0..=winners.size {
     match hop {
-      :direct(exit) => {
-        if not @live.has(exit.interface) { return none }
-        return Exit { interface: exit.interface, gateway: exit.gateway else last_address }
+      :direct(Egress { interface, gateway }) => {
+        if not @live.has(interface) { return none }
+        return :forward(Egress { interface, gateway: gateway else last_address })
       }
       :indirect(address) => {
         last_address = address
@@ -64,21 +66,26 @@ fn Daemon.send(edit self, batch: [Update]) {
 
   changes = @table.apply(batch)
   expect changes.map(group).is_sorted()
-  links = @table.entries().filter(entry => entry.exit.gateway is none)
+  entries = @table.entries()
   for change in changes {
-    if group(change) == 2 {
-      expect links.all(link => @kernel.get(link.prefix) == link.exit)
-    }
-
+    earlier = entries.filter(entry => entry_group(entry) < group(change))
+    expect earlier.all(entry => @kernel.get(entry.prefix) == entry.exit)
     @install(change)
   }
 }
 
-// A batch's changes come in three groups.
+// A batch's changes come in four groups.
 fn group(change: Change) -> Int {
   match change {
-    :add(entry) | :replace(entry) => if entry.exit.gateway is none { 1 } else { 2 }
-    :remove(_) => 3
+    :add(entry) | :replace(entry) => entry_group(entry)
+    :remove(_) => 4
+  }
+}
+
+fn entry_group(entry: Entry) -> Int {
+  match entry.exit {
+    :forward(egress) => if egress.gateway is none { 1 } else { 2 }
+    :discard(_) => 3
   }
 }
 
@@ -94,7 +101,7 @@ fn Daemon.install(edit self, change: Change) {
 
 fn Daemon.check_rules(self, probes: [Address]) {
   expect Map.of(@table.entries(), entry => (entry.prefix, entry.exit)) == @kernel
-  expect @table.entries().map(entry => entry.exit.gateway is not none).is_sorted()
+  expect @table.entries().map(entry_group).is_sorted()
 
   // Each entry is where its winner's hops lead.
   winners = @kernel.keys().map(prefix => @table.winner(prefix) else panic("an entry has no winner"))
@@ -189,7 +196,7 @@ fn sort_order(prefix: Prefix) -> (Int, List<u8>, u8) {
 type Reach = Map<Address, List<Prefix>>
 
 fn Daemon.reach(self, prefixes: [Prefix]) -> Reach {
-  attached = @routes.filter(route => route.hop is :direct(exit) and @live.has(exit.interface))
+  attached = @routes.filter(route => route.hop is :direct(egress) and @live.has(egress.interface))
   var reach = Reach()
   for route in @routes {
     :indirect(target) = route.hop else continue
@@ -220,7 +227,7 @@ fn Daemon.leads_out(self, winners: [Route], reach: Reach, route: Route) -> Bool 
     hop = next.hop
   }
 
-  hop is :direct(exit) and @live.has(exit.interface)
+  hop is :direct(egress) and @live.has(egress.interface)
 }
 
 fn Daemon.check_search(self) {
@@ -312,8 +319,8 @@ fn World.draw_update(self, edit rng: random.Rng) -> Update {
     0 | 1 => return :interface_up(interface)
     2 => return :interface_down(interface)
     3..=5 => return :withdraw(RouteKey { prefix, source })
-    6 | 7 => :direct(Exit { interface, gateway: none })
-    8 => :direct(Exit { interface, gateway: address })
+    6 | 7 => :direct(Egress { interface, gateway: none })
+    8 => :direct(Egress { interface, gateway: address })
     else => :indirect(address)
   }
 
@@ -380,11 +387,11 @@ test "a large tangle of loops is broken in the same places, whatever its history
   var rng = random.new(seed), daemon = Daemon {}
   covering = Prefix { first: :v4([10, 0, 0, 0]), length: 8 }
   uplink = Prefix { first: :v4([11, 0, 0, 0]), length: 8 }
-  exit = Exit { interface: 1, gateway: none }
+  egress = Egress { interface: 1, gateway: none }
   daemon.send([
     :interface_up(1),
     :add(Route { prefix: covering, source: 0, preference: 1, hop: :indirect(:v4([11, 0, 0, 1])) }),
-    :add(Route { prefix: uplink, source: 0, preference: 1, hop: :direct(exit) }),
+    :add(Route { prefix: uplink, source: 0, preference: 1, hop: :direct(egress) }),
   ])
 
   for size in [50, 1, 1, 1, 1, 2, 2, 10] {
@@ -400,7 +407,7 @@ test "a large tangle of loops is broken in the same places, whatever its history
 fn draw_rivals(edit rng: random.Rng) -> List<Update> {
   var subnets = List.filled_by(9, subnet => u8(subnet)), batch: List<Update> = [:interface_up(1)]
   rng.shuffle(edit subnets)
-  link: Hop = :direct(Exit { interface: 1, gateway: none })
+  link: Hop = :direct(Egress { interface: 1, gateway: none })
   batch.push(route_to(subnets[8], link))
   for side in [0, 4] {
     (own, relay, near, far) =

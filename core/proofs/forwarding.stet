@@ -8,3 +8,13 @@ proof fn links_are_ready(before: Map<Prefix, Exit>, changes: [Change], after: Ma
   require every prefix: Prefix { replayed(before, changes, prefix) == after.get(prefix) }
   claim are_links_ready(before, changes, after)
 }
+
+proof fn forwards_are_ready(
+  before: Map<Prefix, Exit>,
+  changes: [Change],
+  after: Map<Prefix, Exit>,
+) {
+  require are_forwards_first(changes)
+  require every prefix: Prefix { replayed(before, changes, prefix) == after.get(prefix) }
+  claim are_forwards_ready(before, changes, after)
+}

@@ -18,7 +18,7 @@ spec fn is_node_of(region: Region, node: Node) -> Bool {
     and node.links.size == routes.size
     and every i in 0..routes.size {
       match node.links[i] {
-        :out(exit) => routes[i].hop == :direct(exit)
+        :out(exit) => routes[i].hop is :direct(egress) and exit == :forward(egress)
         :target(target) => target < region.matches.size
           and routes[i].hop == :indirect(region.matches.entry_list()[target].key)
       }

@@ -65,7 +65,7 @@ proof fn needs_as_many_winners(
 
 // A hop leads where the winner that it finds does.
 pub proof fn one_hop(winners: Winners, own: Prefix?, hop: Hop) {
-  claim if hop is :direct(exit) { outcome(winners, own, hop) == exit }
+  claim if hop is :direct(egress) { outcome(winners, own, hop) == :forward(egress) }
   claim if hop is :indirect(target) {
     outcome(winners, own, hop)
       == if found(winners, own, target) is some(next)
@@ -256,7 +256,7 @@ pub proof fn own_is_not_found(
 // If no winner's own interface is down, nor is the one at the end of any path.
 pub proof fn stays_live(live: Set<Interface>, winners: Winners, own: Prefix?, hop: Hop) {
   require not is_dead(live, hop), every _, route in winners { not is_dead(live, route.hop) }
-  claim if outcome(winners, own, hop) is some(exit) { live.has(exit.interface) }
+  claim if outcome(winners, own, hop) is some(:forward(egress)) { live.has(egress.interface) }
 
   limited_path_stays_live(live, winners, own, hop, winners.size())
 }
@@ -270,7 +270,9 @@ proof fn limited_path_stays_live(
 ) {
   require not is_dead(live, hop), every _, route in winners { not is_dead(live, route.hop) }
   decreases max(lookups, 0)
-  claim if follow(winners, own, hop, lookups) is some(exit) { live.has(exit.interface) }
+  claim if follow(winners, own, hop, lookups) is some(:forward(egress)) {
+    live.has(egress.interface)
+  }
 
   if lookups > 0
       and hop is :indirect(target)

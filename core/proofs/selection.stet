@@ -343,7 +343,7 @@ spec fn are_relays(hops: Hops, routes: [Route]) -> Bool {
 
 spec fn known_exit(live: Set<Interface>, hops: Hops, hop: Hop) -> Exit? {
   match hop {
-    :direct(exit) => if live.has(exit.interface) { exit } else { none }
+    :direct(egress) => if live.has(egress.interface) { :forward(egress) } else { none }
     :indirect(address) => (try hops.targets.get(address)).exit
   }
 }

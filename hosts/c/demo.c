@@ -93,15 +93,24 @@ static void print_address(const rib_Address *address) {
   fputs(text, stdout);
 }
 
+static void print_exit(const rib_Exit *exit) {
+  if (exit->kind == rib_Exit_discard) {
+    fputs(exit->discard == rib_Discard_drop ? " drop" : " reject", stdout);
+    return;
+  }
+
+  printf(" dev %" PRIu32, exit->forward.interface);
+  if (exit->forward.gateway.is_some) {
+    putchar(' ');
+    print_address(&exit->forward.gateway.value);
+  }
+}
+
 static void print_entry(const char *label, const rib_Prefix *prefix, const rib_Exit *exit) {
   printf("%s ", label);
   print_address(&prefix->first);
   printf("/%d", prefix->length);
-  if (exit) printf(" dev %" PRIu32, exit->interface);
-  if (exit && exit->gateway.is_some) {
-    putchar(' ');
-    print_address(&exit->gateway.value);
-  }
+  if (exit) print_exit(exit);
   putchar('\n');
 }
 

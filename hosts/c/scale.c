@@ -64,8 +64,8 @@ static double commit(const char *title, size_t count, int kind, uint32_t interfa
   for (size_t i = 0; i < count; i++) {
     const rib_Change *change = &result.ok.data[i];
     CHECK(change->kind == kind);
-    if (kind == rib_Change_add) CHECK(change->add.exit.interface == interface);
-    if (kind == rib_Change_replace) CHECK(change->replace.exit.interface == interface);
+    if (kind == rib_Change_add) CHECK(change->add.exit.forward.interface == interface);
+    if (kind == rib_Change_replace) CHECK(change->replace.exit.forward.interface == interface);
   }
   rib_drop_ChangeList(&result.ok);
   return time;
@@ -144,8 +144,8 @@ static void mixed_changes(uint32_t size) {
   for (size_t i = 0; i < result.ok.size; i++) {
     const rib_Change *change = &result.ok.data[i];
     CHECK((change->kind == rib_Change_remove) == (i >= count));
-    if (change->kind == rib_Change_add) CHECK(change->add.exit.gateway.is_some == (i >= links));
-    if (change->kind == rib_Change_replace) CHECK(change->replace.exit.gateway.is_some == (i >= links));
+    if (change->kind == rib_Change_add) CHECK(change->add.exit.forward.gateway.is_some == (i >= links));
+    if (change->kind == rib_Change_replace) CHECK(change->replace.exit.forward.gateway.is_some == (i >= links));
   }
   rib_drop_ChangeList(&result.ok);
 
@@ -153,7 +153,7 @@ static void mixed_changes(uint32_t size) {
   rib_EntryList entries = rib_Table_entries(&table);
   printf("%9.1f ms  list all entries\n", (seconds() - start) * 1e3);
   CHECK(entries.size == count);
-  for (size_t i = 0; i < count; i++) CHECK(entries.data[i].exit.gateway.is_some == (i >= links));
+  for (size_t i = 0; i < count; i++) CHECK(entries.data[i].exit.forward.gateway.is_some == (i >= links));
   rib_drop_EntryList(&entries);
   rib_drop_Table(&table);
 }
