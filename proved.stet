@@ -47,6 +47,7 @@ pub proof fn entries_follow_their_hops(table: Table, prefix: Prefix) {
   claim if table.winner(prefix) is some(winner) {
     table.exits().get(prefix) is some(exit) and match winner.hop {
       :direct(egress) => exit == :forward(egress)
+      :discard(kind) => exit == :discard(kind)
       :indirect(target) => table.lookup(target) is some(next) and match next.exit {
         :forward(ahead) => exit is :forward(egress)
           and egress.interface == ahead.interface
@@ -62,14 +63,16 @@ pub proof fn entries_follow_their_hops(table: Table, prefix: Prefix) {
   }
 }
 
-// A packet is never dropped, nor given to a shorter prefix, while a route for it has a plain way
-// out: a live interface, or a next hop on a longer prefix whose own winner is direct.
+// A packet never lacks an entry, nor is given to a shorter prefix, while a route for it has a plain
+// way out: a live interface, a discard, or a next hop on a longer prefix whose winner is one of
+// those.
 pub proof fn a_way_out_is_never_missed(table: Table, route: Route, address: Address) {
   require table.routes().get(route.key()) == route, route.prefix.holds(address)
   require match route.hop {
     :direct(egress) => table.live_interfaces().has(egress.interface)
+    :discard(_) => true
     :indirect(target) => table.lookup(target) is some(next)
-      and table.winner(next.prefix)?.hop is some(:direct(_))
+      and table.winner(next.prefix)?.hop is some(:direct(_) | :discard(_))
       and (next.prefix.length > route.prefix.length or not route.prefix.holds(target))
   }
 

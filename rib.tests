@@ -278,3 +278,81 @@ test "only the new entry counts for a replacement's place" {
     == [:replace(entry("10.1.0.0/16", link(1))), :replace(entry("10.0.0.0/8", router))]
   expect table.entries() == [entry("10.1.0.0/16", link(1)), entry("10.0.0.0/8", router)]
 }
+
+// The source is also the preference.
+fn ranked(prefix: Str, hop: Hop, rank: u32 = 1) -> Update {
+  :add(Route { prefix: net(prefix), source: rank, preference: rank, hop })
+}
+
+fn via(target: Str) -> Hop { :indirect(ip(target)) }
+fn dropped(prefix: Str) -> Entry { Entry { prefix: net(prefix), exit: :discard(:drop) } }
+fn rejected(prefix: Str) -> Entry { Entry { prefix: net(prefix), exit: :discard(:reject) } }
+
+test "an aggregate is added after the prefixes under it, and takes their traffic when they go" {
+  var table = Table.new()
+  changes = table.apply([
+    :interface_up(1),
+    ranked("10.0.0.0/8", :discard(:reject)),
+    ranked("10.1.0.0/16", via("192.0.2.1")),
+    ranked("192.0.2.0/24", :direct(link(1))),
+  ])
+
+  entries = [
+    entry("192.0.2.0/24", link(1)),
+    entry("10.1.0.0/16", neighbor(1, "192.0.2.1")),
+    rejected("10.0.0.0/8"),
+  ]
+
+  expect changes == entries.map(added => Change.add(added)) and table.entries() == entries
+  expect table.lookup(ip("10.2.0.1")) == rejected("10.0.0.0/8")
+  expect table.lookup(ip("11.0.0.1")) is none
+
+  expect are_in_groups(table.apply([:interface_down(1)]), [
+    [:remove(net("192.0.2.0/24")), :remove(net("10.1.0.0/16"))],
+  ])
+
+  expect table.lookup(ip("10.1.0.1")) == rejected("10.0.0.0/8")
+}
+
+test "a route that leads to a discard beats a worse one that forwards, and only its kind counts" {
+  var table = Table.new()
+  changes = table.apply([
+    :interface_up(1),
+    ranked("192.0.2.1/32", :discard(:drop)),
+    ranked("192.0.2.2/32", :discard(:drop)),
+    ranked("2001:db8::/32", via("192.0.2.1")),
+    ranked("2001:db8::/32", :direct(link(1)), 2),
+  ])
+
+  expect are_in_groups(changes, [
+    [:add(dropped("192.0.2.1/32")), :add(dropped("192.0.2.2/32")), :add(dropped("2001:db8::/32"))],
+  ])
+
+  expect table.apply([ranked("2001:db8::/32", via("192.0.2.2"))]) == []
+  expect are_in_groups(table.apply([ranked("192.0.2.2/32", :discard(:reject))]), [
+    [:replace(rejected("192.0.2.2/32")), :replace(rejected("2001:db8::/32"))],
+  ])
+}
+
+test "a discard wins while a better route loops, with no interface up" {
+  var table = Table.new()
+  changes = table.apply([
+    ranked("10.0.0.0/8", via("172.16.0.1")),
+    ranked("10.0.0.0/8", :discard(:drop), 250),
+    ranked("172.16.0.0/12", via("10.0.0.1")),
+  ])
+
+  expect are_in_groups(changes, [[:add(dropped("10.0.0.0/8")), :add(dropped("172.16.0.0/12"))]])
+  expect table.winner(net("10.0.0.0/8"))?.source == 250
+
+  router = neighbor(0, "172.16.0.1")
+  expect are_in_groups(table.apply([:interface_up(0), ranked("172.16.0.1/32", :direct(link(0)))]), [
+    [:add(entry("172.16.0.1/32", link(0)))],
+    [:replace(entry("10.0.0.0/8", router)), :replace(entry("172.16.0.0/12", router))],
+  ])
+}
+
+test "a direct route's gateway isn't looked up, even if a discard holds it" {
+  var table = table_of([direct("10.0.0.0/8", neighbor(1, "192.0.2.1"))])
+  expect table.apply([ranked("192.0.2.1/32", :discard(:drop))]) == [:add(dropped("192.0.2.1/32"))]
+}

@@ -31,14 +31,16 @@ pub data Target {
   relays: KeySet = KeySet.new(),
 
   // A prefix that's shorter than this can't affect the target, since the one of this length has a
-  // direct route on a live interface, and so is sure to have a winner.
+  // discard route or a direct one on a live interface, and so is sure to have a winner.
   min_length: u8 = 0,
 }
 
+// A discard depends on nothing, so its routes needn't be listed.
 pub spec fn Hops.has_user(self, hop: Hop, key: RouteKey) -> Bool {
   match hop {
     :direct(egress) => @has_interface_user(egress.interface, key)
     :indirect(address) => @has_target_user(address, key)
+    :discard(_) => true
   }
 }
 
@@ -127,6 +129,7 @@ pub fn Hops.link(edit self, route: Route) {
 
       target.users.add(route.key())
     }
+    :discard(_) => {}
   }
 }
 
@@ -157,6 +160,7 @@ pub fn Hops.unlink(edit self, route: Route) {
         @new_targets.swap_remove(address)
       }
     }
+    :discard(_) => {}
   }
 }
 

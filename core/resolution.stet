@@ -2,13 +2,13 @@
 //
 // The rule is circular. A hop goes through the longest prefix that has a winner, and whether a
 // prefix has one depends on its hops. So every prefix starts with no winner, and moves to a better
-// hop whenever that hop, once it was chosen, would lead to an interface.
+// hop whenever that hop, once it was chosen, would lead out, to an interface or a discard.
 // - No move breaks another winner. That one's path either stays as it was or now reaches the prefix
 //   that moved, and from there it leads out. So there's never a loop.
 // - Every move is to a better hop, so the moves run out, and then no usable hop has been passed
 //   over.
 // - That takes two sweeps. The first gets every prefix some way out, if it has one. The second
-//   starts farthest from the interfaces, so a hop that loops in its turn will loop for good: the
+//   starts farthest from the ways out, so a hop that loops in its turn will loop for good: the
 //   prefixes on that loop have all had theirs.
 
 part proofs/resolution
@@ -29,8 +29,8 @@ pub data Region {
 }
 
 // The prefixes that a lookup of a target could find, longest first. It can't get below
-// `min_length`, since the prefix of that length has a direct route, and so is sure to have a
-// winner.
+// `min_length`, since the prefix of that length has a direct route or a discard, and so is sure to
+// have a winner.
 pub data Matches { prefixes: List<Prefix>, min_length: u8 }
 
 pub data Winner { source: Source, exit: Exit }
@@ -52,7 +52,7 @@ pub spec fn Region.are_all_matches(self, target: Address, matches: Matches) -> B
         == (prefix.covers(target) and prefix.length >= matches.min_length and @routes.has(prefix))
     })
     and matches.min_length <= target.width()
-    and (matches.min_length == 0 or @has_direct_route(target.cover(matches.min_length)))
+    and (matches.min_length == 0 or @has_sure_route(target.cover(matches.min_length)))
 }
 
 pub spec fn is_longest_first(prefixes: [Prefix]) -> Bool {
@@ -61,8 +61,9 @@ pub spec fn is_longest_first(prefixes: [Prefix]) -> Bool {
   }
 }
 
-pub spec fn Region.has_direct_route(self, prefix: Prefix) -> Bool {
-  @routes.get(prefix) is some(routes) and any route in routes { route.hop is :direct(_) }
+// A route is *sure* to be usable if it needs no lookup.
+pub spec fn Region.has_sure_route(self, prefix: Prefix) -> Bool {
+  @routes.get(prefix) is some(routes) and any route in routes { route.hop is not :indirect(_) }
 }
 
 // Each prefix's winner leads out, by the exit that's given for it, and no better route would.
@@ -74,11 +75,11 @@ pub spec fn Region.is_solved_by(self, solution: Solution) -> Bool {
     and every prefix, winner in solution.winners { describes(winner, winners, prefix) }
 }
 
-// The winners are the region's own routes, and each prefix that has a direct route has one.
+// The winners are the region's own routes, and each prefix that has a sure route has one.
 pub spec fn Region.is_anchored(self, winners: Winners) -> Bool {
   (every prefix, route in winners { @routes.get(prefix) is some(routes) and routes.has(route) })
     and every prefix: Prefix {
-      if @has_direct_route(prefix) { winners.has(prefix) }
+      if @has_sure_route(prefix) { winners.has(prefix) }
     }
 }
 
@@ -215,6 +216,7 @@ fn Region.nodes(self) -> (List<Node>, Map<Prefix, Size>) {
 fn Region.link_for(self, hop: Hop) -> Link {
   match hop {
     :direct(egress) => :out(:forward(egress))
+    :discard(kind) => :out(:discard(kind))
     :indirect(target) => :target(@matches.position(target) else panic("a region has its targets"))
   }
 }

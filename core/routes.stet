@@ -1,13 +1,14 @@
 // Routes, and how those for one prefix are ranked.
 
-import ./forwarding { Egress }
+import ./forwarding { Discard, Egress }
 import ./prefixes { Address, Prefix }
 
 // The daemon's number for whatever announced a route, such as a protocol or a peer.
 pub type Source = u32
 
-// A `direct` hop names the interface to leave by. An `indirect` one is an address to look up.
-pub type Hop = direct(Egress) | indirect(Address)
+// A `direct` hop names the interface to leave by. An `indirect` one is an address to look up. A
+// `discard` needs no interface, and so is always usable.
+pub type Hop = direct(Egress) | indirect(Address) | discard(Discard)
 
 // Of a prefix's usable routes, the lowest preference wins, and then the lowest source.
 pub data Route { prefix: Prefix, source: Source, preference: u32, hop: Hop }

@@ -51,19 +51,20 @@ spec fn found_within(winners: Winners, own: Prefix?, address: Address, length: u
   if length == 0 { none } else { found_within(winners, own, address, length - 1) }
 }
 
-// A target that's on the interface's own link becomes the gateway.
+// A target that's on the interface's own link becomes the gateway. A discard stays as it is.
 pub spec fn onward(target: Address, exit: Exit) -> Exit {
   :forward(egress) = exit else return exit
   :forward(Egress { interface: egress.interface, gateway: egress.gateway else target })
 }
 
-// Follows a hop through the winners to a direct one. That's none if a lookup finds nothing, comes
-// back to the `own` prefix, or would be one more than `lookups`.
+// Follows a hop through the winners to a direct one or a discard. That's none if a lookup finds
+// nothing, comes back to the `own` prefix, or would be one more than `lookups`.
 pub spec fn follow(winners: Winners, own: Prefix?, hop: Hop, lookups: Int) -> Exit? {
   decreases max(lookups, 0)
 
   match hop {
     :direct(egress) => :forward(egress)
+    :discard(kind) => :discard(kind)
     :indirect(target) => {
       next = try found(winners, own, target)
       if own == next or lookups <= 0 { return none }

@@ -347,7 +347,7 @@ fn Selector.possible_matches(self, address: Address) -> Matches {
     routes = @destinations.ranked(prefix)
     if routes.is_empty() { continue }
     prefixes.push(prefix)
-    if routes.any(route => route.hop is :direct(_) and not @is_dead(route.hop)) {
+    if routes.any(route => route.hop is not :indirect(_) and not @is_dead(route.hop)) {
       return Matches { prefixes, min_length: length }
     }
   }
@@ -509,5 +509,6 @@ fn Selector.exit_of(self, hop: Hop) -> Exit? {
   match hop {
     :direct(egress) => if @live_interfaces.has(egress.interface) { :forward(egress) } else { none }
     :indirect(address) => @hops.targets[address].exit
+    :discard(kind) => :discard(kind)
   }
 }

@@ -3,7 +3,8 @@
 
 import random
 import rib {
-  Address, Change, Egress, Entry, Exit, Hop, Interface, Prefix, Route, RouteKey, Table, Update,
+  Address, Change, Discard, Egress, Entry, Exit, Hop, Interface, Prefix, Route, RouteKey, Table,
+  Update,
 }
 
 // What the daemon has said, and its own copy of the forwarding table.
@@ -40,6 +41,7 @@ fn Daemon.follow(self, winners: [Route], route: Route) -> Exit? {
         if not @live.has(interface) { return none }
         return :forward(Egress { interface, gateway: gateway else last_address })
       }
+      :discard(kind) => return :discard(kind)
       :indirect(address) => {
         last_address = address
         hop = (try longest(winners, address)).hop
@@ -168,13 +170,13 @@ fn Daemon.search(self) -> List<Route> {
   winners
 }
 
-// Counts the prefixes on the way to an interface, with those that a lookup passes over for lack of
+// Counts the prefixes on the way out, with those that a lookup passes over for lack of
 // a winner. It's 0 if there's no way out.
 fn distance(prefixes: [Prefix], winners: [Route], start: Prefix) -> Int {
   var prefix = start
   for count in 1..=prefixes.size {
     next = match winners.first_where(winner => winner.prefix == prefix)?.hop {
-      some(:direct(_)) => return count
+      some(:direct(_) | :discard(_)) => return count
       some(:indirect(target)) => prefixes.filter(other => holds(other, target))
       none => prefixes.filter(other => other.length < prefix.length and holds(other, prefix.first))
     }
@@ -192,11 +194,11 @@ fn sort_order(prefix: Prefix) -> (Int, List<u8>, u8) {
   }
 }
 
-// For each next hop, the prefixes that hold it, down to the longest with a live direct route.
+// For each next hop, the prefixes that hold it, down to the longest with a route that ends there.
 type Reach = Map<Address, List<Prefix>>
 
 fn Daemon.reach(self, prefixes: [Prefix]) -> Reach {
-  attached = @routes.filter(route => route.hop is :direct(egress) and @live.has(egress.interface))
+  attached = @routes.filter(route => @is_way_out(route.hop))
   var reach = Reach()
   for route in @routes {
     :indirect(target) = route.hop else continue
@@ -227,7 +229,11 @@ fn Daemon.leads_out(self, winners: [Route], reach: Reach, route: Route) -> Bool 
     hop = next.hop
   }
 
-  hop is :direct(egress) and @live.has(egress.interface)
+  @is_way_out(hop)
+}
+
+fn Daemon.is_way_out(self, hop: Hop) -> Bool {
+  hop is :discard(_) or (hop is :direct(egress) and @live.has(egress.interface))
 }
 
 fn Daemon.check_search(self) {
@@ -315,12 +321,13 @@ fn World.draw_update(self, edit rng: random.Rng) -> Update {
   prefix = @prefixes[rng.below(@prefixes.size)]
   address = @addresses[rng.below(@addresses.size)]
   (source, preference, interface) = (u32(rng.below(3)), u32(rng.below(3)), u32(rng.below(3)))
-  hop: Hop = match rng.below(16) {
+  hop: Hop = match rng.below(17) {
     0 | 1 => return :interface_up(interface)
     2 => return :interface_down(interface)
     3..=5 => return :withdraw(RouteKey { prefix, source })
     6 | 7 => :direct(Egress { interface, gateway: none })
     8 => :direct(Egress { interface, gateway: address })
+    9 => :discard(Discard.all[rng.below(2)])
     else => :indirect(address)
   }
 

@@ -18,7 +18,8 @@ spec fn is_node_of(region: Region, node: Node) -> Bool {
     and node.links.size == routes.size
     and every i in 0..routes.size {
       match node.links[i] {
-        :out(exit) => routes[i].hop is :direct(egress) and exit == :forward(egress)
+        :out(:forward(egress)) => routes[i].hop == :direct(egress)
+        :out(:discard(kind)) => routes[i].hop == :discard(kind)
         :target(target) => target < region.matches.size
           and routes[i].hop == :indirect(region.matches.entry_list()[target].key)
       }
@@ -157,7 +158,7 @@ spec fn Graph.leads_out(self, shape: Shape, node: Int, link: Link) -> Bool {
   vertex < shape.parents.size and shape.root(vertex) != node and shape.root(vertex) < @nodes.size
 }
 
-// A Graph's lookups are only the real ones once every direct route's prefix has a winner.
+// A Graph's lookups are only the real ones once every sure route's prefix has a winner.
 spec fn Graph.is_dead_end(self, winners: Winners, route: Route) -> Bool {
   route.hop is :indirect(_)
     and if @region.is_anchored(winners) { outcome(winners, route.prefix, route.hop) is none }

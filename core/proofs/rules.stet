@@ -66,6 +66,7 @@ proof fn needs_as_many_winners(
 // A hop leads where the winner that it finds does.
 pub proof fn one_hop(winners: Winners, own: Prefix?, hop: Hop) {
   claim if hop is :direct(egress) { outcome(winners, own, hop) == :forward(egress) }
+  claim if hop is :discard(kind) { outcome(winners, own, hop) == :discard(kind) }
   claim if hop is :indirect(target) {
     outcome(winners, own, hop)
       == if found(winners, own, target) is some(next)

@@ -192,7 +192,7 @@ spec fn Selector.are_matches(self, address: Address, matches: Matches) -> Bool {
     and matches.min_length <= address.width()
     and (matches.min_length == 0 or any _, route in @routes() {
       route.prefix == address.cover(matches.min_length)
-        and route.hop is :direct(_)
+        and route.hop is not :indirect(_)
         and not is_dead(@live_interfaces, route.hop)
     })
 }
@@ -248,7 +248,7 @@ proof fn whole_part_is_closed(selector: Selector, region: Region) {
   prove every address, matches in region.matches { region.are_all_matches(address, matches) } by {
     if matches.min_length != 0 {
       prove matches.prefixes.has(address.cover(matches.min_length))
-      prove region.has_direct_route(address.cover(matches.min_length))
+      prove region.has_sure_route(address.cover(matches.min_length))
     }
   }
 }
@@ -345,6 +345,7 @@ spec fn known_exit(live: Set<Interface>, hops: Hops, hop: Hop) -> Exit? {
   match hop {
     :direct(egress) => if live.has(egress.interface) { :forward(egress) } else { none }
     :indirect(address) => (try hops.targets.get(address)).exit
+    :discard(kind) => :discard(kind)
   }
 }
 

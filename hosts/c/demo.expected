@@ -14,3 +14,8 @@ changes: 4
   remove 192.0.2.0/24
 192.0.2.9 is unreachable
 refused: update 1 has a bad prefix
+changes: 3
+  add 10.0.0.0/8 reject
+  add 192.0.2.66/32 drop
+  add 203.0.113.9/32 drop
+10.2.0.1 matches 10.0.0.0/8 reject

@@ -1,6 +1,7 @@
 # up INTERFACE, down INTERFACE
 # add PREFIX SOURCE PREFERENCE dev INTERFACE [GATEWAY]
 # add PREFIX SOURCE PREFERENCE via ADDRESS
+# add PREFIX SOURCE PREFERENCE drop, or reject
 # withdraw PREFIX SOURCE
 # commit, which ends a batch
 # lookup ADDRESS
@@ -35,3 +36,10 @@ lookup 192.0.2.9
 # This prefix has a bit set past its length.
 add 10.0.0.1/8 1 110 dev 2
 commit
+
+# An aggregate, and an attacked prefix that's pointed at an agreed next hop.
+add 10.0.0.0/8 0 250 reject
+add 192.0.2.66/32 0 0 drop
+add 203.0.113.9/32 3 200 via 192.0.2.66
+commit
+lookup 10.2.0.1
