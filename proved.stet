@@ -24,7 +24,7 @@ pub proof fn never_forwards_to_a_dead_interface(table: Table, address: Address) 
 pub proof fn winners_never_loop(table: Table, group: [Prefix]) {
   require every prefix in group {
     table.winner(prefix)?.hop is some(:indirect(target))
-      and table.lookup(target) is some(entry)
+      and table.lookup(target.address) is some(entry)
       and group.has(entry.prefix)
   }
 
@@ -33,7 +33,7 @@ pub proof fn winners_never_loop(table: Table, group: [Prefix]) {
   if group.first() is some(first) {
     prove every prefix in group {
       table.winners().get(prefix)?.hop is some(:indirect(target))
-        and found(table.winners(), none, target) is some(next)
+        and found(table.winners(), none, target.address) is some(next)
         and group.has(next)
     }
 
@@ -48,10 +48,10 @@ pub proof fn entries_follow_their_hops(table: Table, prefix: Prefix) {
     table.exits().get(prefix) is some(exit) and match winner.hop {
       :direct(egress) => exit == :forward(egress)
       :discard(kind) => exit == :discard(kind)
-      :indirect(target) => table.lookup(target) is some(next) and match next.exit {
+      :indirect(target) => table.lookup(target.address) is some(next) and match next.exit {
         :forward(ahead) => exit is :forward(egress)
           and egress.interface == ahead.interface
-          and egress.gateway == (ahead.gateway else target)
+          and egress.gateway == (ahead.gateway else target.address)
         :discard(kind) => exit == :discard(kind)
       }
     }
@@ -71,9 +71,10 @@ pub proof fn a_way_out_is_never_missed(table: Table, route: Route, address: Addr
   require match route.hop {
     :direct(egress) => table.live_interfaces().has(egress.interface)
     :discard(_) => true
-    :indirect(target) => table.lookup(target) is some(next)
+    :indirect(target) => table.lookup(target.address) is some(next)
       and table.winner(next.prefix)?.hop is some(:direct(_) | :discard(_))
-      and (next.prefix.length > route.prefix.length or not route.prefix.holds(target))
+      and (next.prefix.length > route.prefix.length or not route.prefix.holds(target.address))
+      and next.prefix.length >= target.floor
   }
 
   claim table.lookup(address) is some(entry) and entry.prefix.length >= route.prefix.length

@@ -22,6 +22,7 @@ pub type Exit = forwarding.Exit
 pub type Entry = forwarding.Entry
 pub type Change = forwarding.Change
 pub type Source = routes.Source
+pub type NextHop = routes.NextHop
 pub type Hop = routes.Hop
 pub type Route = routes.Route
 pub type RouteKey = routes.RouteKey

@@ -10,12 +10,14 @@ fn entry(prefix: Str, egress: Egress) -> Entry {
   Entry { prefix: net(prefix), exit: :forward(egress) }
 }
 
+fn via(target: Str, floor: u8 = 0) -> Hop { :indirect(NextHop { address: ip(target), floor }) }
+
 fn direct(prefix: Str, egress: Egress, source: Source = 1, preference: u32 = 10) -> Update {
   :add(Route { prefix: net(prefix), source, preference, hop: :direct(egress) })
 }
 
 fn indirect(prefix: Str, target: Str, source: Source = 1, preference: u32 = 10) -> Update {
-  :add(Route { prefix: net(prefix), source, preference, hop: :indirect(ip(target)) })
+  :add(Route { prefix: net(prefix), source, preference, hop: via(target) })
 }
 
 fn withdraw(prefix: Str, source: Source = 1) -> Update {
@@ -170,8 +172,7 @@ test "the winner can change while its forwarding entry stays" {
   expect table.winner(prefix)?.source == 1 and table.winner(net("1.0.0.0/9")) is none
 
   expect table.apply([indirect("1.0.0.0/8", "2.0.0.1", source: 2, preference: 5)]) == []
-  expect table.winner(prefix)
-    == Route { prefix, source: 2, preference: 5, hop: :indirect(ip("2.0.0.1")) }
+  expect table.winner(prefix) == Route { prefix, source: 2, preference: 5, hop: via("2.0.0.1") }
 
   _ = table.apply([:interface_down(1)])
   expect table.winner(prefix) is none
@@ -284,7 +285,6 @@ fn ranked(prefix: Str, hop: Hop, rank: u32 = 1) -> Update {
   :add(Route { prefix: net(prefix), source: rank, preference: rank, hop })
 }
 
-fn via(target: Str) -> Hop { :indirect(ip(target)) }
 fn dropped(prefix: Str) -> Entry { Entry { prefix: net(prefix), exit: :discard(:drop) } }
 fn rejected(prefix: Str) -> Entry { Entry { prefix: net(prefix), exit: :discard(:reject) } }
 
@@ -355,4 +355,87 @@ test "a discard wins while a better route loops, with no interface up" {
 test "a direct route's gateway isn't looked up, even if a discard holds it" {
   var table = table_of([direct("10.0.0.0/8", neighbor(1, "192.0.2.1"))])
   expect table.apply([ranked("192.0.2.1/32", :discard(:drop))]) == [:add(dropped("192.0.2.1/32"))]
+}
+
+test "a floor sends a dead router's traffic to its backup, and not to the default route" {
+  (uplink, backup) = (neighbor(1, "192.0.2.1"), neighbor(2, "198.51.100.7"))
+  var table = table_of([
+    ranked("0.0.0.0/0", :direct(uplink)),
+    ranked("10.0.0.1/32", :direct(neighbor(1, "192.0.2.7"))),
+    ranked("10.0.0.2/32", :direct(backup)),
+    ranked("203.0.113.0/24", via("10.0.0.1", floor: 32)),
+    ranked("203.0.113.0/24", via("10.0.0.2", floor: 32), 2),
+    ranked("198.18.0.0/15", via("10.0.0.1")),
+  ])
+
+  expect are_in_groups(table.apply([withdraw("10.0.0.1/32")]), [
+    [:replace(entry("203.0.113.0/24", backup)), :replace(entry("198.18.0.0/15", uplink))],
+    [:remove(net("10.0.0.1/32"))],
+  ])
+
+  // A /24 is only long enough once the floor is 24.
+  nearer = neighbor(1, "192.0.2.9")
+  expect are_in_groups(table.apply([ranked("10.0.0.0/24", :direct(nearer))]), [
+    [:add(entry("10.0.0.0/24", nearer)), :replace(entry("198.18.0.0/15", nearer))],
+  ])
+
+  expect table.apply([ranked("203.0.113.0/24", via("10.0.0.1", floor: 25))]) == []
+  expect table.apply([ranked("203.0.113.0/24", via("10.0.0.1", floor: 24))])
+    == [:replace(entry("203.0.113.0/24", nearer))]
+
+  prefix = net("203.0.113.0/24")
+  expect table.winner(prefix)
+    == Route { prefix, source: 1, preference: 1, hop: via("10.0.0.1", floor: 24) }
+}
+
+test "a floor binds only its own route's lookup, in the next hop's family" {
+  var table = Table.new()
+  uplink = neighbor(1, "fe80::1")
+  changes = table.apply([
+    :interface_up(1),
+    ranked("::/0", :direct(uplink)),
+    ranked("2001:db8::1/128", via("2001:db8:1::1")),
+    ranked("203.0.113.0/24", via("2001:db8::1", floor: 128)),
+  ])
+
+  prefixes = ["::/0", "2001:db8::1/128", "203.0.113.0/24"]
+  expect are_in_groups(changes, [prefixes.map(prefix => Change.add(entry(prefix, uplink)))])
+  expect are_in_groups(table.apply([ranked("2001:db8::1/128", via("2001:db8:1::1", floor: 1))]), [
+    [:remove(net("2001:db8::1/128")), :remove(net("203.0.113.0/24"))],
+  ])
+}
+
+test "a floor keeps a route from following its next hop into an aggregate" {
+  backup = neighbor(2, "198.51.100.7")
+  var table = table_of([
+    ranked("10.0.0.0/8", :discard(:drop)),
+    ranked("10.0.0.1/32", :direct(link(1))),
+    ranked("203.0.113.0/24", via("10.0.0.1", floor: 9)),
+    ranked("203.0.113.0/24", :direct(backup), 2),
+    ranked("198.18.0.0/15", via("10.0.0.1")),
+  ])
+
+  expect table.apply([:interface_down(1)]) == [
+    :replace(entry("203.0.113.0/24", backup)),
+    :replace(dropped("198.18.0.0/15")),
+    :remove(net("10.0.0.1/32")),
+  ]
+}
+
+test "a floor is met or missed when only the length of what its next hop finds changes" {
+  uplink = neighbor(1, "192.0.2.1")
+  var table = table_of([
+    direct("0.0.0.0/0", uplink),
+    ranked("1.0.0.0/8", via("10.0.0.1")),
+    ranked("2.0.0.0/8", via("10.0.0.1", floor: 24)),
+    ranked("3.0.0.0/8", via("10.0.0.1", floor: 25)),
+  ])
+
+  expect are_in_groups(table.apply([direct("10.0.0.0/24", uplink)]), [
+    [:add(entry("10.0.0.0/24", uplink)), :add(entry("2.0.0.0/8", uplink))],
+  ])
+
+  expect are_in_groups(table.apply([withdraw("10.0.0.0/24")]), [
+    [:remove(net("10.0.0.0/24")), :remove(net("2.0.0.0/8"))],
+  ])
 }

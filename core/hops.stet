@@ -2,10 +2,10 @@
 
 import sorted
 import ./address_set { AddressSet }
-import ./forwarding { Exit, Interface }
+import ./forwarding { Interface }
 import ./key_set { KeySet }
 import ./prefixes { Address, Prefix }
-import ./routes { Hop, Route, RouteKey }
+import ./routes { Hop, Landing, NextHop, Route, RouteKey }
 
 pub type Hops {
   // The direct routes that name each interface, whether or not they win.
@@ -22,7 +22,7 @@ pub type Hops {
   claim every address in @new_targets { @targets.has(address) }
 
 pub data Target {
-  exit: Exit? = none,
+  landing: Landing? = none,
 
   // The routes that have this target, whether or not they win.
   users: KeySet = KeySet.new(),
@@ -39,7 +39,7 @@ pub data Target {
 pub spec fn Hops.has_user(self, hop: Hop, key: RouteKey) -> Bool {
   match hop {
     :direct(egress) => @has_interface_user(egress.interface, key)
-    :indirect(address) => @has_target_user(address, key)
+    :indirect(NextHop { address, .. }) => @has_target_user(address, key)
     :discard(_) => true
   }
 }
@@ -71,7 +71,7 @@ pub spec fn Hops.sees(self, address: Address, prefix: Prefix) -> Bool {
 pub spec fn Hops.knows_the_same(self, before: Hops, address: Address) -> Bool {
   @targets.get(address) is some(now)
     and before.targets.get(address) is some(was)
-    and now.exit == was.exit
+    and now.landing == was.landing
     and now.min_length == was.min_length
 }
 
@@ -113,14 +113,14 @@ pub fn Hops.link(edit self, route: Route) {
   claim terminates
   claim @only_edits(old self, route.key()) and @has_user(route.hop, route.key())
   claim every address: Address {
-    route.hop == :indirect(address)
+    route.hop.target() == address
       or @has_target_user(address, route.key()) == (old self).has_target_user(address, route.key())
   }
 
   match route.hop {
     :direct(egress) =>
       @interface_users.get_or_insert(egress.interface, KeySet.new()).add(route.key())
-    :indirect(address) => {
+    :indirect(NextHop { address, .. }) => {
       edit target = @targets.get_or_insert(address, Target {})
       if target.users.keys.is_empty() {
         @addresses.add(address)
@@ -141,7 +141,7 @@ pub fn Hops.unlink(edit self, route: Route) {
   claim @only_edits(old self, route.key())
   claim every address: Address {
     @has_target_user(address, route.key())
-      == (route.hop != :indirect(address) and (old self).has_target_user(address, route.key()))
+      == (route.hop.target() != address and (old self).has_target_user(address, route.key()))
   }
 
   match route.hop {
@@ -150,7 +150,7 @@ pub fn Hops.unlink(edit self, route: Route) {
       users.remove(route.key())
       if users.keys.is_empty() { @interface_users.swap_remove(egress.interface) }
     }
-    :indirect(address) => {
+    :indirect(NextHop { address, .. }) => {
       edit target = @targets[address]
       target.users.remove(route.key())
       target.relays.remove(route.key())
@@ -201,13 +201,13 @@ pub fn Hops.add_relay(edit self, address: Address, relay: RouteKey) {
   @targets[address].relays.add(relay)
 }
 
-// Records what resolving a target found, and returns whether its exit changed.
-pub fn Hops.record(edit self, address: Address, exit: Exit?, min_length: u8) -> Bool {
+// Records what resolving a target found, and returns whether that changed.
+pub fn Hops.record(edit self, address: Address, landing: Landing?, min_length: u8) -> Bool {
   proved require @targets.has(address)
   claim never panics
   claim terminates
-  claim @has_same_users(old self) and result == ((old @targets)[address].exit != exit)
-  claim @targets[address].exit == exit and @targets[address].min_length == min_length
+  claim @has_same_users(old self) and result == ((old @targets)[address].landing != landing)
+  claim @targets[address].landing == landing and @targets[address].min_length == min_length
   claim every other, _ in @targets { other == address or @knows_the_same(old self, other) }
   claim every other: Address {
     @new_targets.has(other) == (other != address and (old @new_targets).has(other))
@@ -220,5 +220,5 @@ pub fn Hops.record(edit self, address: Address, exit: Exit?, min_length: u8) -> 
   @new_targets.swap_remove(address)
   edit target = @targets[address]
   target.min_length = min_length
-  replace(edit target.exit, exit) != exit
+  replace(edit target.landing, landing) != landing
 }

@@ -4,7 +4,8 @@
 // prefix has one depends on its hops. So every prefix starts with no winner, and moves to a better
 // hop whenever that hop, once it was chosen, would lead out, to an interface or a discard.
 // - No move breaks another winner. That one's path either stays as it was or now reaches the prefix
-//   that moved, and from there it leads out. So there's never a loop.
+//   that moved, and from there it leads out. So there's never a loop. And no prefix loses its
+//   winner, so a floor that's been met stays met.
 // - Every move is to a better hop, so the moves run out, and then no usable hop has been passed
 //   over.
 // - That takes two sweeps. The first gets every prefix some way out, if it has one. The second
@@ -16,9 +17,10 @@ part proofs/resolution
 import ./forest { Forest, Shape }
 import ./forwarding { Egress, Exit }
 import ./prefixes { Address, Prefix }
-import ./routes { Hop, Route, Source, is_ranked }
+import ./routes { Hop, Landing, NextHop, Route, Source, is_ranked }
 import ./rules {
-  Winners, found, never_comes_back, one_hop, onward, outcome, own_prefix_can_be_left_out,
+  Winners, any_way_to, found, landing, never_comes_back, one_hop, onward, outcome,
+  own_prefix_can_be_left_out,
 }
 
 // A part of the table that depends on nothing outside it. A *target* is an indirect hop's address.
@@ -40,7 +42,7 @@ pub data Solution { winners: Map<Prefix, Winner?>, routes: ProofOnly<Winners> }
 pub spec fn Region.is_closed(self) -> Bool {
   (every prefix, routes in @routes {
     is_ranked(routes) and every route in routes {
-      route.prefix == prefix and if route.hop is :indirect(target) { @matches.has(target) }
+      route.prefix == prefix and if route.hop.target() is some(target) { @matches.has(target) }
     }
   }) and every target, matches in @matches { @are_all_matches(target, matches) }
 }
@@ -117,21 +119,21 @@ pub fn Region.resolve(self) -> Solution {
   }
 }
 
-// Returns where a hop to one of the region's targets leads.
-pub fn Region.exit_of(self, target: Address, solution: Solution) -> Exit? {
+// Returns what a lookup of one of the region's targets finds.
+pub fn Region.landing_of(self, target: Address, solution: Solution) -> Landing? {
   proved require @is_closed() and @is_solved_by(solution) and @matches.has(target)
   claim never panics
   claim terminates
-  claim result == outcome(solution.routes, none, :indirect(target))
+  claim result == landing(solution.routes, target) by { unfold landing(solution.routes, target) }
 
-  proof one_hop(solution.routes, none, :indirect(target))
+  proof one_hop(solution.routes, none, any_way_to(target))
   for at, prefix in @matches[target].prefixes {
     invariant every i in 0..at { not solution.routes.has(@matches[target].prefixes[i]) }
 
     winner = solution.winners[prefix] else continue
     proof finds_first_match(self, solution.routes, none, target, at)
     proof own_prefix_can_be_left_out(solution.routes, prefix)
-    return toward(target, winner.exit)
+    return Landing { length: prefix.length, exit: toward(target, winner.exit) }
   }
 
   proof finds_first_match(self, solution.routes, none, target, @matches[target].prefixes.size)
@@ -161,7 +163,8 @@ type Graph {
   claim are_lists_of(@held, @nodes.size, @targets.size) and are_all_held(@held, @targets)
   claim are_lists_of(@dependents, @nodes.size, @nodes.size)
 
-type Link = out(Exit) | target(Size)
+// A link to a target has its position, and the route's floor.
+type Link = out(Exit) | target(Size, u8)
 type Node { prefix: Prefix, links: List<Link> }
 type Target { address: Address, matches: List<Size> }
 
@@ -217,7 +220,8 @@ fn Region.link_for(self, hop: Hop) -> Link {
   match hop {
     :direct(egress) => :out(:forward(egress))
     :discard(kind) => :out(:discard(kind))
-    :indirect(target) => :target(@matches.position(target) else panic("a region has its targets"))
+    :indirect(NextHop { address, floor }) =>
+      :target(@matches.position(address) else panic("a region has its targets"), floor)
   }
 }
 
@@ -263,7 +267,7 @@ fn dependents_of(nodes: [Node], targets: [Target]) -> List<List<Size>> {
   var dependents = List<List<Size>>.filled(nodes.size, [])
   for position, node in nodes {
     for link in node.links {
-      :target(target) = link else continue
+      :target(target, _) = link else continue
       for matched in targets[target].matches { dependents[matched].push(position) }
     }
   }
@@ -280,6 +284,17 @@ fn Graph.lookup(self, choices: [Size?], target: Size, assumed: Size? = none) -> 
   claim result == first_chosen(@targets[target].matches, choices, assumed)
 
   @targets[target].matches.first_where(node => node == assumed or choices[node] is not none)
+}
+
+// Returns whether the target's lookup finds a prefix that's at least this long.
+fn Graph.meets_floor(self, choices: [Size?], target: Size, floor: u8) -> Bool {
+  proved require choices.size == @nodes.size and target < @targets.size
+  claim never panics
+  claim result == @finds_a_winner(choices, target, floor)
+
+  @targets[target].matches.any(
+    node => choices[node] is not none and @nodes[node].prefix.length >= floor
+  )
 }
 
 // The choices made so far.
@@ -400,7 +415,7 @@ fn Search.node_ahead(self, graph: Graph, node: Size) -> Size? {
     return matches.first_where(other => graph.nodes[other].prefix.length < length)
   }
 
-  :target(target) = @chosen_link(graph, node) else return none
+  :target(target, _) = @chosen_link(graph, node) else return none
   graph.targets[target].matches.first()
 }
 
@@ -433,7 +448,7 @@ fn Search.improve(edit self, graph: Graph, node: Size) -> Bool {
     return false
   }
 
-  if @chosen_link(graph, node) is :target(target) {
+  if @chosen_link(graph, node) is :target(target, _) {
     proof if better is none {
       forest.stays_above(@paths.shape(), before.depths, graph.vertex_of(target), node)
     }
@@ -474,19 +489,25 @@ fn Search.first_way_out(edit self, graph: Graph, node: Size) -> Size? {
   claim if result is some(choice) {
     choice < (@choices[node] else links.size)
       and graph.leads_out(@paths.shape(), node, links[choice])
+      and graph.can_follow(@choices, links[choice])
   }
 
   for better in 0..(@choices[node] else graph.nodes[node].links.size) {
     invariant @paths.shape() == (old @paths).shape()
     invariant every i in 0..better { graph.is_dead_end(@winners, graph.route(node, i)) }
 
-    :target(target) = graph.nodes[node].links[better] else return better
+    :target(target, floor) = graph.nodes[node].links[better] else return better
 
     // A path that ends at `node` is a loop, and one that ends at a target is a lookup that found
     // nothing.
     end = @paths.root(graph.vertex_of(target))
-    if end != node and end < graph.nodes.size { return better }
-    proof if graph.region.is_anchored(@winners) { root_tells_outcome(graph, self, node, target) }
+    if end != node and end < graph.nodes.size and graph.meets_floor(@choices, target, floor) {
+      return better
+    }
+
+    proof if graph.region.is_anchored(@winners) {
+      root_tells_outcome(graph, self, node, target, floor)
+    }
   }
 
   none
@@ -580,7 +601,7 @@ fn Search.winner(self, graph: Graph, region: Region, node: Size, edit known: [Ex
   choice = try @choices[node]
   exit = match graph.nodes[node].links[choice] {
     :out(direct) => direct
-    :target(target) => @follow(graph, target, edit known)
+    :target(target, _) => @follow(graph, target, edit known)
   }
 
   proof never_comes_back(@winners, prefix)
@@ -590,14 +611,14 @@ fn Search.winner(self, graph: Graph, region: Region, node: Size, edit known: [Ex
 // Returns the exit of a target that a winner uses, and records it for every target on the way.
 fn Search.follow(self, graph: Graph, start: Size, edit known: [Exit?]) -> Exit {
   proved require @is_valid(graph) and graph.region.is_anchored(@winners)
-  proved require graph.are_exits(@winners, known) and graph.finds_a_winner(@choices, start)
+  proved require graph.are_exits(@winners, known) and graph.finds_a_winner(@choices, start, 0)
   claim never panics
   claim terminates
   claim graph.are_exits(@winners, known) and graph.exit(@winners, start) == result
 
   var path = List<Size>(), target = start
   loop {
-    invariant graph.are_exits(@winners, known) and graph.finds_a_winner(@choices, target)
+    invariant graph.are_exits(@winners, known) and graph.finds_a_winner(@choices, target, 0)
     invariant graph.exit(@winners, start) == graph.exit(@winners, target)
     invariant every passed in path {
       passed < graph.targets.size and graph.exit(@winners, passed) == graph.exit(@winners, target)
@@ -615,10 +636,10 @@ fn Search.follow(self, graph: Graph, start: Size, edit known: [Exit?]) -> Exit {
     }
 
     node = graph.lookup(@choices, target) else panic("a winner's hops lead out")
-    proof one_link(graph, self, none, target)
+    proof one_link(graph, self, none, target, 0)
     match @chosen_link(graph, node) {
       :out(exit) => known[target] = toward(graph.targets[target].address, exit)
-      :target(next) => {
+      :target(next, _) => {
         path.push(target)
         target = next
       }

@@ -2,7 +2,7 @@ import random
 import ./notation { ip, net }
 
 fn out(interface: u32) -> Hop { :direct(Egress { interface, gateway: none }) }
-fn via(target: Str) -> Hop { :indirect(ip(target)) }
+fn via(target: Str) -> Hop { :indirect(NextHop { address: ip(target), floor: 0 }) }
 
 // Each prefix has its hops, best first.
 fn region_of(prefixes: [(Prefix, List<Hop>)]) -> Region {
@@ -12,7 +12,7 @@ fn region_of(prefixes: [(Prefix, List<Hop>)]) -> Region {
     for rank, hop in hops {
       route = Route { prefix, source: u32(rank), preference: 0, hop }
       region.routes.get_or_insert(prefix, []).push(route)
-      :indirect(target) = hop else continue
+      target = hop.target() else continue
       matches = longest_first.filter(other => other.holds(target))
       region.matches[target] = Matches { prefixes: matches, min_length: 0 }
     }
@@ -93,7 +93,8 @@ fn draw_region(edit rng: random.Rng) -> Region {
   var prefixes = Map<Prefix, List<Hop>>()
   for _ in 0..2 + rng.below(200) {
     prefix = draw_address(edit rng).prefix(u8(26 + rng.below(7)))
-    prefixes.get_or_insert(prefix, []).push(:indirect(draw_address(edit rng)))
+    prefixes.get_or_insert(prefix, [])
+      .push(:indirect(NextHop { address: draw_address(edit rng), floor: 0 }))
   }
 
   for _ in 0..=rng.below(3) { prefixes.value_at(rng.below(prefixes.size)).push(out(1)) }

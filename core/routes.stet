@@ -1,20 +1,39 @@
 // Routes, and how those for one prefix are ranked.
 
-import ./forwarding { Discard, Egress }
+import ./forwarding { Discard, Egress, Exit }
 import ./prefixes { Address, Prefix }
 
 // The daemon's number for whatever announced a route, such as a protocol or a peer.
 pub type Source = u32
 
+// An address to look up. The route isn't usable if that finds a prefix that's shorter than `floor`,
+// so 0 allows any, and 1 forbids the default route.
+pub data NextHop { address: Address, floor: u8 }
+
 // A `direct` hop names the interface to leave by. An `indirect` one is an address to look up. A
 // `discard` needs no interface, and so is always usable.
-pub type Hop = direct(Egress) | indirect(Address) | discard(Discard)
+pub type Hop = direct(Egress) | indirect(NextHop) | discard(Discard)
 
 // Of a prefix's usable routes, the lowest preference wins, and then the lowest source.
 pub data Route { prefix: Prefix, source: Source, preference: u32, hop: Hop }
 
 // A source has at most one route for each prefix, so this tells a route from all the others.
 pub data RouteKey { prefix: Prefix, source: Source }
+
+// The length of the prefix that a next hop's lookup finds, and where the hop leads from there.
+pub data Landing { length: u8, exit: Exit }
+
+// Returns where a next hop leads, for a route that has this floor.
+pub fn exit_within(landing: Landing?, floor: u8) -> Exit? {
+  found = try landing
+  if found.length >= floor { found.exit } else { none }
+}
+
+// Returns the address that a hop looks up, if it's indirect.
+pub fn Hop.target(self) -> Address? {
+  :indirect(next_hop) = self else return none
+  next_hop.address
+}
 
 pub fn Route.key(self) -> RouteKey {
   claim result.prefix == @prefix and result.source == @source

@@ -5,7 +5,7 @@ part proofs/rules
 
 import ./forwarding { Egress, Exit, Interface }
 import ./prefixes { Address, Prefix }
-import ./routes { Hop, Route, RouteKey }
+import ./routes { Hop, Landing, NextHop, Route, RouteKey, exit_within }
 
 // The routes that the daemon has added, and hasn't since replaced or withdrawn.
 pub type Routes = SpecMap<RouteKey, Route>
@@ -58,17 +58,18 @@ pub spec fn onward(target: Address, exit: Exit) -> Exit {
 }
 
 // Follows a hop through the winners to a direct one or a discard. That's none if a lookup finds
-// nothing, comes back to the `own` prefix, or would be one more than `lookups`.
+// nothing, finds a prefix that's shorter than its own hop's floor, comes back to the `own` prefix,
+// or would be one more than `lookups`.
 pub spec fn follow(winners: Winners, own: Prefix?, hop: Hop, lookups: Int) -> Exit? {
   decreases max(lookups, 0)
 
   match hop {
     :direct(egress) => :forward(egress)
     :discard(kind) => :discard(kind)
-    :indirect(target) => {
-      next = try found(winners, own, target)
-      if own == next or lookups <= 0 { return none }
-      onward(target, try follow(winners, own, winners[next].hop, lookups - 1))
+    :indirect(NextHop { address, floor }) => {
+      next = try found(winners, own, address)
+      if next.length < floor or own == next or lookups <= 0 { return none }
+      onward(address, try follow(winners, own, winners[next].hop, lookups - 1))
     }
   }
 }
@@ -79,6 +80,15 @@ pub spec fn outcome(winners: Winners, own: Prefix?, hop: Hop) -> Exit? {
   opaque
   follow(winners, own, hop, winners.size())
 }
+
+// What the routes that have this target share, whatever their floors.
+pub spec fn landing(winners: Winners, target: Address) -> Landing? {
+  opaque
+  length = (try found(winners, none, target)).length
+  Landing { length, exit: try outcome(winners, none, any_way_to(target)) }
+}
+
+pub spec fn any_way_to(address: Address) -> Hop { :indirect(NextHop { address, floor: 0 }) }
 
 pub spec fn is_dead(live: Set<Interface>, hop: Hop) -> Bool {
   hop is :direct(egress) and not live.has(egress.interface)

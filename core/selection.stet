@@ -13,9 +13,9 @@ import ./forwarding { Exit, Interface }
 import ./hops { Hops }
 import ./prefixes { Address, Prefix }
 import ./resolution { Matches, Region, Solution, Winner, describes, is_longest_first }
-import ./routes { Hop, Route, RouteKey, is_ranked }
+import ./routes { Hop, NextHop, Route, RouteKey, exit_within, is_ranked }
 import ./rules {
-  Routes, Winners, exit_by, exit_for, has_best, holds, is_dead, has_min_length, outcome,
+  Routes, Winners, exit_by, exit_for, has_best, holds, is_dead, has_min_length, landing, outcome,
 }
 
 pub type Selector {
@@ -321,15 +321,15 @@ fn queue_targets(edit pending: List<Address>, routes: [Route]) {
   claim terminates
   claim every address in old pending { pending.has(address) }
   claim every route in routes {
-    if route.hop is :indirect(address) { pending.has(address) }
+    if route.hop.target() is some(address) { pending.has(address) }
   }
 
   claim every address in pending {
-    (old pending).has(address) or any route in routes { route.hop == :indirect(address) }
+    (old pending).has(address) or any route in routes { route.hop.target() == address }
   }
 
   for route in routes {
-    if route.hop is :indirect(address) { pending.push(address) }
+    if route.hop.target() is some(address) { pending.push(address) }
   }
 }
 
@@ -376,7 +376,7 @@ fn Selector.displaced(self, solution: Solution, affected: Set<Prefix>) -> List<P
   displaced
 }
 
-// Records each stale target's exit, and adds the prefixes of its users if that changed.
+// Records each stale target's landing, and adds the prefixes of its users if that changed.
 fn record_targets(edit hops: Hops, plan: Plan, edit affected: Set<Prefix>) {
   spec hops_before = old hops
   spec affected_before = old affected
@@ -411,8 +411,8 @@ fn record_targets(edit hops: Hops, plan: Plan, edit affected: Set<Prefix>) {
 
     invariant only_adds_users(hops_before, plan, affected_before, affected)
 
-    exit = plan.region.exit_of(address, plan.solution)
-    if hops.record(address, exit, plan.region.matches[address].min_length) {
+    found = plan.region.landing_of(address, plan.solution)
+    if hops.record(address, found, plan.region.matches[address].min_length) {
       add_prefixes(edit affected, hops.targets[address].users.keys)
     }
   }
@@ -436,7 +436,7 @@ fn record_relays(edit hops: Hops, region: Region) {
         and keeps_relays(start, hops)
         and are_relays(hops, routes[..at])
 
-      if route.hop is :indirect(address) { hops.add_relay(address, route.key()) }
+      if route.hop.target() is some(address) { hops.add_relay(address, route.key()) }
     }
   }
 }
@@ -508,7 +508,7 @@ fn Selector.first_with_exit(self, prefix: Prefix) -> Winner? {
 fn Selector.exit_of(self, hop: Hop) -> Exit? {
   match hop {
     :direct(egress) => if @live_interfaces.has(egress.interface) { :forward(egress) } else { none }
-    :indirect(address) => @hops.targets[address].exit
+    :indirect(NextHop { address, floor }) => exit_within(@hops.targets[address].landing, floor)
     :discard(kind) => :discard(kind)
   }
 }

@@ -3,8 +3,8 @@
 
 import random
 import rib {
-  Address, Change, Discard, Egress, Entry, Exit, Hop, Interface, Prefix, Route, RouteKey, Table,
-  Update,
+  Address, Change, Discard, Egress, Entry, Exit, Hop, Interface, NextHop, Prefix, Route, RouteKey,
+  Table, Update,
 }
 
 // What the daemon has said, and its own copy of the forwarding table.
@@ -42,9 +42,11 @@ fn Daemon.follow(self, winners: [Route], route: Route) -> Exit? {
         return :forward(Egress { interface, gateway: gateway else last_address })
       }
       :discard(kind) => return :discard(kind)
-      :indirect(address) => {
+      :indirect(NextHop { address, floor }) => {
+        next = try longest(winners, address)
+        if next.prefix.length < floor { return none }
         last_address = address
-        hop = (try longest(winners, address)).hop
+        hop = next.hop
       }
     }
   }
@@ -160,7 +162,7 @@ fn Daemon.search(self) -> List<Route> {
 
       has_moved = has_moved or not moved.is_empty()
       waiting = @routes.filter(route => {
-        route.hop is :indirect(target) and reach[target].any(prefix => moved.has(prefix))
+        route.hop is :indirect(target) and reach[target.address].any(prefix => moved.has(prefix))
       })
 
       round = prefixes.filter(prefix => waiting.any(route => route.prefix == prefix))
@@ -177,7 +179,7 @@ fn distance(prefixes: [Prefix], winners: [Route], start: Prefix) -> Int {
   for count in 1..=prefixes.size {
     next = match winners.first_where(winner => winner.prefix == prefix)?.hop {
       some(:direct(_) | :discard(_)) => return count
-      some(:indirect(target)) => prefixes.filter(other => holds(other, target))
+      some(:indirect(target)) => prefixes.filter(other => holds(other, target.address))
       none => prefixes.filter(other => other.length < prefix.length and holds(other, prefix.first))
     }
 
@@ -201,7 +203,7 @@ fn Daemon.reach(self, prefixes: [Prefix]) -> Reach {
   attached = @routes.filter(route => @is_way_out(route.hop))
   var reach = Reach()
   for route in @routes {
-    :indirect(target) = route.hop else continue
+    :indirect(NextHop { address: target, .. }) = route.hop else continue
     min_length = longest(attached, target)?.prefix.length else 0
     reach[target] = prefixes.filter(prefix => holds(prefix, target) and prefix.length >= min_length)
   }
@@ -223,9 +225,9 @@ fn Daemon.improve(self, edit winners: List<Route>, reach: Reach, prefix: Prefix)
 fn Daemon.leads_out(self, winners: [Route], reach: Reach, route: Route) -> Bool {
   var hop = route.hop
   while hop is :indirect(target) {
-    found = winners.filter(winner => reach[target].has(winner.prefix))
+    found = winners.filter(winner => reach[target.address].has(winner.prefix))
     next = found.max_by(winner => winner.prefix.length) else return false
-    if next == route { return false }
+    if next == route or next.prefix.length < target.floor { return false }
     hop = next.hop
   }
 
@@ -321,17 +323,25 @@ fn World.draw_update(self, edit rng: random.Rng) -> Update {
   prefix = @prefixes[rng.below(@prefixes.size)]
   address = @addresses[rng.below(@addresses.size)]
   (source, preference, interface) = (u32(rng.below(3)), u32(rng.below(3)), u32(rng.below(3)))
-  hop: Hop = match rng.below(17) {
+  hop: Hop = match rng.below(20) {
     0 | 1 => return :interface_up(interface)
     2 => return :interface_down(interface)
     3..=5 => return :withdraw(RouteKey { prefix, source })
     6 | 7 => :direct(Egress { interface, gateway: none })
     8 => :direct(Egress { interface, gateway: address })
     9 => :discard(Discard.all[rng.below(2)])
-    else => :indirect(address)
+    10..=12 => :indirect(NextHop { address, floor: @draw_floor(address, edit rng) })
+    else => :indirect(NextHop { address, floor: 0 })
   }
 
   :add(Route { prefix, source, preference, hop })
+}
+
+// One of the prefixes that hold the address just meets the floor, or just misses it.
+fn World.draw_floor(self, address: Address, edit rng: random.Rng) -> u8 {
+  holders = @prefixes.filter(prefix => holds(prefix, address))
+  length = rng.choice(holders)?.length else 0
+  min(length + u8(rng.below(2)), if address is :v4(_) { 32 } else { 128 })
 }
 
 // Returns the daemon as it is after the last batch.
@@ -367,7 +377,7 @@ test "branching worlds have winners whose hops go through prefixes of every size
     daemon = World.branching(edit rng).run(edit rng)
     winners = daemon.kernel.keys().filter_map(prefix => daemon.table.winner(prefix))
     for winner in winners {
-      :indirect(address) = winner.hop else continue
+      :indirect(NextHop { address, .. }) = winner.hop else continue
       found = longest(winners, address) else panic("a winner's hop leads somewhere")
       is_v6 = address is :v6(_)
       seen.add((is_v6, Int(found.prefix.length) / if is_v6 { 16 } else { 8 }))
@@ -385,7 +395,7 @@ fn draw_tangle(edit rng: random.Rng) -> Update {
   prefix = Prefix { first: :v4([10, subnet, 0, 0]), length: 16 }
   source = u32(rng.below(2))
   if rng.below(4) == 0 { return :withdraw(RouteKey { prefix, source }) }
-  :add(Route { prefix, source, preference: 1, hop: :indirect(:v4([10, next, 0, 1])) })
+  :add(Route { prefix, source, preference: 1, hop: by_way_of(next, 1) })
 }
 
 // The small worlds seldom have routes that loop only together, and so don't try the search's order.
@@ -395,9 +405,10 @@ test "a large tangle of loops is broken in the same places, whatever its history
   covering = Prefix { first: :v4([10, 0, 0, 0]), length: 8 }
   uplink = Prefix { first: :v4([11, 0, 0, 0]), length: 8 }
   egress = Egress { interface: 1, gateway: none }
+  router = NextHop { address: :v4([11, 0, 0, 1]), floor: 0 }
   daemon.send([
     :interface_up(1),
-    :add(Route { prefix: covering, source: 0, preference: 1, hop: :indirect(:v4([11, 0, 0, 1])) }),
+    :add(Route { prefix: covering, source: 0, preference: 1, hop: :indirect(router) }),
     :add(Route { prefix: uplink, source: 0, preference: 1, hop: :direct(egress) }),
   ])
 
@@ -438,7 +449,9 @@ fn route_to(subnet: u8, hop: Hop, source: u32 = 0, length: u8 = 16) -> Update {
   :add(Route { prefix, source, preference: 1, hop })
 }
 
-fn by_way_of(subnet: u8, host: u8) -> Hop { :indirect(:v4([10, subnet, 0, host])) }
+fn by_way_of(subnet: u8, host: u8, floor: u8 = 0) -> Hop {
+  :indirect(NextHop { address: :v4([10, subnet, 0, host]), floor })
+}
 
 // No other world is likely to have two moves that exclude each other in the second sweep.
 test "the same rival wins once both are free of their loops, whatever its history" (seed: u64) {

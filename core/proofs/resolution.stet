@@ -20,8 +20,9 @@ spec fn is_node_of(region: Region, node: Node) -> Bool {
       match node.links[i] {
         :out(:forward(egress)) => routes[i].hop == :direct(egress)
         :out(:discard(kind)) => routes[i].hop == :discard(kind)
-        :target(target) => target < region.matches.size
-          and routes[i].hop == :indirect(region.matches.entry_list()[target].key)
+        :target(target, floor) => target < region.matches.size
+          and routes[i].hop
+            == :indirect(NextHop { address: region.matches.entry_list()[target].key, floor })
       }
     }
 }
@@ -46,7 +47,7 @@ spec fn are_targets_of(region: Region, nodes: [Node], targets: [Target]) -> Bool
 spec fn are_in_range(nodes: [Node], targets: [Target]) -> Bool {
   (every node in nodes {
     every link in node.links {
-      if link is :target(target) { target < targets.size }
+      if link is :target(target, _) { target < targets.size }
     }
   })
     and every target in targets {
@@ -77,7 +78,7 @@ spec fn Graph.route(self, node: Int, choice: Int) -> Route {
 spec fn Graph.own(self, assumed: Size?) -> Prefix? { (try @nodes.get(try assumed)).prefix }
 
 spec fn Graph.exit(self, winners: Winners, target: Int) -> Exit? {
-  outcome(winners, none, :indirect((try @targets.get(target)).address))
+  outcome(winners, none, any_way_to((try @targets.get(target)).address))
 }
 
 spec fn Graph.are_exits(self, winners: Winners, known: [Exit?]) -> Bool {
@@ -95,17 +96,21 @@ spec fn is_chosen(node: Size, choices: [Size?], assumed: Size?) -> Bool {
   node == assumed or choices.get(node) is some(some(_))
 }
 
-spec fn Graph.finds_a_winner(self, choices: [Size?], target: Int) -> Bool {
-  0 <= target < @targets.size
-    and any node in @targets[target].matches { is_chosen(node, choices, none) }
+spec fn Graph.finds_a_winner(self, choices: [Size?], target: Int, floor: u8) -> Bool {
+  0 <= target < @targets.size and any node in @targets[target].matches {
+    is_chosen(node, choices, none) and @nodes[node].prefix.length >= floor
+  }
 }
 
-// Each choice is of a link, whose lookup finds a node that has a choice too.
+spec fn Graph.can_follow(self, choices: [Size?], link: Link) -> Bool {
+  if link is :target(target, floor) { @finds_a_winner(choices, target, floor) }
+}
+
+// Each choice is of a link, whose lookup finds a node that has a choice too, and meets the floor.
 spec fn Graph.are_choices(self, choices: [Size?]) -> Bool {
   choices.size == @nodes.size and every node in 0..@nodes.size {
     if choices[node] is some(choice) {
-      choice < @nodes[node].links.size
-        and if @nodes[node].links[choice] is :target(target) { @finds_a_winner(choices, target) }
+      choice < @nodes[node].links.size and @can_follow(choices, @nodes[node].links[choice])
     }
   }
 }
@@ -131,7 +136,7 @@ spec fn Graph.parent(self, choices: [Size?], vertex: Int, assumed: Size?) -> Int
   }
 
   if assumed == vertex { return none }
-  :target(target) =
+  :target(target, _) =
     try (try @nodes.get(vertex)).links.get(try try choices.get(vertex)) else return none
   @nodes.size + target
 }
@@ -153,7 +158,7 @@ spec fn Search.is_valid(self, graph: Graph) -> Bool {
 }
 
 spec fn Graph.leads_out(self, shape: Shape, node: Int, link: Link) -> Bool {
-  :target(target) = link else return true
+  :target(target, _) = link else return true
   vertex = @nodes.size + target
   vertex < shape.parents.size and shape.root(vertex) != node and shape.root(vertex) < @nodes.size
 }
@@ -213,6 +218,7 @@ proof fn choosing_keeps_paths(graph: Graph, search: Search, node: Size, choice: 
   require graph.has_winners(search.choices, search.winners)
   require graph.has_paths(search.choices, search.paths.shape(), node)
   require graph.leads_out(search.paths.shape(), node, graph.nodes[node].links[choice])
+  require graph.can_follow(search.choices, graph.nodes[node].links[choice])
 
   claim graph.has_winners(
     choices,
@@ -223,23 +229,29 @@ proof fn choosing_keeps_paths(graph: Graph, search: Search, node: Size, choice: 
   }
 }
 
-// A target leads where the link of the node that it finds does.
-proof fn one_link(graph: Graph, search: Search, assumed: Size?, target: Size) {
+// A target leads where the link of the node that it finds does, if that's long enough for the
+// floor.
+proof fn one_link(graph: Graph, search: Search, assumed: Size?, target: Size, floor: u8) {
   spec address = graph.targets[target].address
   spec own = graph.own(assumed)
-  spec exit = outcome(search.winners, own, :indirect(address))
+  spec hop = Hop.indirect(NextHop { address, floor })
+  spec exit = outcome(search.winners, own, hop)
   spec next = first_chosen(graph.targets[target].matches, search.choices, assumed)
+  spec is_met = graph.finds_a_winner(search.choices, target, floor)
 
   require target < graph.targets.size, assumed is none or (assumed else 0) < graph.nodes.size
   require graph.has_winners(search.choices, search.winners),
     graph.region.is_anchored(search.winners)
 
-  claim if next is none or next == assumed { exit is none }
-  claim if next is some(node) and next != assumed and search.choices[node] is some(choice) {
+  claim if next is none or next == assumed or not is_met { exit is none }
+  claim if is_met
+      and next is some(node)
+      and next != assumed
+      and search.choices[node] is some(choice) {
     match graph.nodes[node].links[choice] {
-      :out(direct) => exit == onward(address, direct)
-      :target(further) =>
-        exit == outcome(search.winners, own, :indirect(graph.targets[further].address))
+      :out(last) => exit == onward(address, last)
+      :target(further, _) =>
+        exit == outcome(search.winners, own, any_way_to(graph.targets[further].address))
     }
   }
 
@@ -251,33 +263,38 @@ proof fn one_link(graph: Graph, search: Search, assumed: Size?, target: Size) {
   )
   finds_first_match(graph.region, search.winners, own, address, at)
   prove found(search.winners, own, address) == graph.own(next)
-  one_hop(search.winners, own, :indirect(address))
+  one_hop(search.winners, own, hop)
   if next is some(node) and search.choices[node] is some(choice) {
     one_hop(search.winners, own, graph.route(node, choice).hop)
+    if graph.nodes[node].links[choice] is :target(further, _) {
+      one_hop(search.winners, own, any_way_to(graph.targets[further].address))
+    }
   }
 }
 
-// A path that doesn't end at another node leads nowhere.
-proof fn root_tells_outcome(graph: Graph, search: Search, node: Size, target: Size) {
+// A path that doesn't end at another node leads nowhere, and nor does one that misses its floor.
+proof fn root_tells_outcome(graph: Graph, search: Search, node: Size, target: Size, floor: u8) {
+  spec hop = Hop.indirect(NextHop { address: graph.targets[target].address, floor })
   spec shape = search.paths.shape()
 
   require node < graph.nodes.size, target < graph.targets.size
   require graph.has_winners(search.choices, search.winners),
     graph.region.is_anchored(search.winners)
   require graph.has_paths(search.choices, shape, node)
-  require not graph.leads_out(shape, node, :target(target))
+  require not graph.leads_out(shape, node, :target(target, floor))
+    or not graph.finds_a_winner(search.choices, target, floor)
   decreases shape.depths[graph.nodes.size + target]
 
-  claim outcome(search.winners, graph.nodes[node].prefix, :indirect(graph.targets[target].address))
-    is none
+  claim outcome(search.winners, graph.nodes[node].prefix, hop) is none
 
-  one_link(graph, search, node, target)
+  one_link(graph, search, node, target, floor)
   if first_chosen(graph.targets[target].matches, search.choices, node) is some(next)
-      and next != node {
+      and next != node
+      and graph.finds_a_winner(search.choices, target, floor) {
     prove shape.root(graph.nodes.size + target) == shape.root(next)
     if search.choices[next] is some(choice)
-        and graph.nodes[next].links[choice] is :target(further) {
-      root_tells_outcome(graph, search, node, further)
+        and graph.nodes[next].links[choice] is :target(further, _) {
+      root_tells_outcome(graph, search, node, further, 0)
     }
   }
 }

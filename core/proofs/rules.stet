@@ -25,7 +25,7 @@ proof fn more_lookups_agree(winners: Winners, own: Prefix?, hop: Hop, few: Int, 
 
   if few > 0
       and hop is :indirect(target)
-      and found(winners, own, target) is some(next)
+      and found(winners, own, target.address) is some(next)
       and own != next {
     more_lookups_agree(winners, own, winners[next].hop, few - 1, many - 1)
   }
@@ -50,7 +50,9 @@ proof fn needs_as_many_winners(
   decreases max(lookups, 0)
   claim lookups <= nearer.size()
 
-  if lookups > 0 and hop is :indirect(target) and found(winners, own, target) is some(next) {
+  if lookups > 0
+      and hop is :indirect(target)
+      and found(winners, own, target.address) is some(next) {
     prove every prefix, route in winners {
       if lookups > 1 and follow(winners, own, route.hop, lookups - 2) is not none {
         nearer.without(next).has(prefix)
@@ -63,26 +65,39 @@ proof fn needs_as_many_winners(
   }
 }
 
-// A hop leads where the winner that it finds does.
+// A hop leads where the winner that it finds does, if its floor allows that.
 pub proof fn one_hop(winners: Winners, own: Prefix?, hop: Hop) {
   claim if hop is :direct(egress) { outcome(winners, own, hop) == :forward(egress) }
   claim if hop is :discard(kind) { outcome(winners, own, hop) == :discard(kind) }
   claim if hop is :indirect(target) {
     outcome(winners, own, hop)
-      == if found(winners, own, target) is some(next)
+      == if found(winners, own, target.address) is some(next)
+          and next.length >= target.floor
           and own != next
           and outcome(winners, own, winners[next].hop) is some(exit) {
-            some(onward(target, exit))
+            some(onward(target.address, exit))
           } else {
             none
           }
   }
 
-  if hop is :indirect(target) and found(winners, own, target) is some(next) and own != next {
+  if hop is :indirect(target)
+      and found(winners, own, target.address) is some(next)
+      and own != next {
     if outcome(winners, own, winners[next].hop) is not none {
       limit_is_enough(winners, own, hop, winners.size() + 1)
     }
   }
+}
+
+// A floor only decides whether its hop leads anywhere, and never where.
+pub proof fn lands(winners: Winners, target: NextHop) {
+  claim outcome(winners, none, :indirect(target))
+    == exit_within(landing(winners, target.address), target.floor)
+
+  unfold landing(winners, target.address)
+  one_hop(winners, none, :indirect(target))
+  one_hop(winners, none, any_way_to(target.address))
 }
 
 // A winner's path that ends can't come back to its own prefix on the way.
@@ -106,7 +121,7 @@ proof fn ending_path_agrees(winners: Winners, own: Prefix, hop: Hop, lookups: In
   decreases max(lookups, 0)
   claim follow(winners, none, hop, lookups) == follow(winners, own, hop, lookups)
 
-  if hop is :indirect(target) and found(winners, own, target) is some(next) {
+  if hop is :indirect(target) and found(winners, own, target.address) is some(next) {
     ending_path_agrees(winners, own, winners[next].hop, lookups - 1)
   }
 }
@@ -134,7 +149,7 @@ proof fn shorter_path_agrees(winners: Winners, own: Prefix, hop: Hop, lookups: I
   decreases max(lookups, 0)
   claim follow(winners, own, hop, lookups) == follow(winners, none, hop, lookups)
 
-  if hop is :indirect(target) and found(winners, none, target) is some(next) {
+  if hop is :indirect(target) and found(winners, none, target.address) is some(next) {
     more_lookups_agree(winners, none, winners[own].hop, lookups - 2, lookups - 1)
     shorter_path_agrees(winners, own, winners[next].hop, lookups - 1)
   }
@@ -169,7 +184,7 @@ pub spec fn finds_alike(
 }
 
 pub spec fn stays_in(targets: SpecSet<Address>, hop: Hop) -> Bool {
-  if hop is :indirect(target) { targets.has(target) }
+  if hop is :indirect(target) { targets.has(target.address) }
 }
 
 // A path depends on nothing but what its own lookups find.
@@ -192,6 +207,15 @@ pub proof fn paths_agree(
   if follow(a, own_a, hop, lookups) is not none { limit_is_enough(b, own_b, hop, lookups) }
 }
 
+pub proof fn landings_agree(a: Winners, b: Winners, targets: SpecSet<Address>, target: Address) {
+  require look_alike(a, none, b, none, targets), targets.has(target)
+  claim landing(a, target) == landing(b, target)
+
+  unfold landing(a, target)
+  unfold landing(b, target)
+  paths_agree(a, none, b, none, targets, any_way_to(target))
+}
+
 proof fn limited_paths_agree(
   a: Winners,
   own_a: Prefix?,
@@ -207,7 +231,7 @@ proof fn limited_paths_agree(
 
   if lookups > 0
       and hop is :indirect(target)
-      and found(a, own_a, target) is some(next)
+      and found(a, own_a, target.address) is some(next)
       and own_a != next {
     limited_paths_agree(a, own_a, b, own_b, targets, a[next].hop, lookups - 1)
   }
@@ -277,7 +301,7 @@ proof fn limited_path_stays_live(
 
   if lookups > 0
       and hop is :indirect(target)
-      and found(winners, own, target) is some(next)
+      and found(winners, own, target.address) is some(next)
       and own != next {
     limited_path_stays_live(live, winners, own, winners[next].hop, lookups - 1)
   }
@@ -286,7 +310,7 @@ proof fn limited_path_stays_live(
 pub spec fn is_trap(winners: Winners, group: [Prefix]) -> Bool {
   every prefix in group {
     winners.get(prefix)?.hop is some(:indirect(target))
-      and found(winners, none, target) is some(next)
+      and found(winners, none, target.address) is some(next)
       and group.has(next)
   }
 }
@@ -305,7 +329,7 @@ proof fn limited_path_never_ends(winners: Winners, group: [Prefix], start: Prefi
 
   if lookups > 0
       and winners[start].hop is :indirect(target)
-      and found(winners, none, target) is some(next) {
+      and found(winners, none, target.address) is some(next) {
     limited_path_never_ends(winners, group, next, lookups - 1)
   }
 }

@@ -15,7 +15,7 @@ spec fn Selector.is_valid_but_for(self, edited: Set<Prefix>) -> Bool {
 spec fn Selector.is_indexed(self) -> Bool {
   (every key, route in @routes() { @hops.has_user(route.hop, key) }) and every address: Address {
     every key: RouteKey {
-      if @hops.has_target_user(address, key) { @routes().get(key)?.hop == :indirect(address) }
+      if @hops.has_target_user(address, key) { @routes().get(key)?.hop.target() == address }
     }
   }
 }
@@ -27,18 +27,19 @@ spec fn Selector.has_right_winner(self, prefix: Prefix) -> Bool {
 
 spec fn Selector.knows(self, address: Address) -> Bool {
   @hops.targets.get(address) is some(target)
-    and target.exit == outcome(@winners, none, :indirect(address))
+    and target.landing == landing(@winners, address)
     and has_min_length(@winners, address, target.min_length)
 }
 
 // An indirect route is a relay, unless no path can reach its prefix, and so it leads where its
 // target does.
 spec fn Selector.tracks(self, route: Route) -> Bool {
-  :indirect(address) = route.hop else return true
+  :indirect(NextHop { address, floor }) = route.hop else return true
   @hops.is_resolved(address)
     and (@hops.has_relay(address, route.key())
       or (@is_unseen(route.prefix)
-        and outcome(@winners, route.prefix, route.hop) == @hops.targets[address].exit))
+        and outcome(@winners, route.prefix, route.hop)
+          == exit_within(@hops.targets[address].landing, floor)))
 }
 
 spec fn Selector.is_unseen(self, prefix: Prefix) -> Bool {
@@ -83,9 +84,7 @@ proof fn edit_stays_valid(before: Selector, after: Selector, key: RouteKey) {
 
   require if after.routes().get(key) is some(route) { after.hops.has_user(route.hop, key) }
   require every address: Address {
-    if after.hops.has_target_user(address, key) {
-      after.routes().get(key)?.hop == :indirect(address)
-    }
+    if after.hops.has_target_user(address, key) { after.routes().get(key)?.hop.target() == address }
   }
 
   claim after.is_valid()
@@ -214,7 +213,9 @@ spec fn Selector.is_part(self, region: Region, pending: [Address]) -> Bool {
     })
     and every prefix, routes in region.routes {
       routes == @contenders(prefix) and @has_routes(prefix) and every route in routes {
-        if route.hop is :indirect(address) { region.matches.has(address) or pending.has(address) }
+        if route.hop.target() is some(address) {
+          region.matches.has(address) or pending.has(address)
+        }
       }
     }
 }
@@ -236,7 +237,7 @@ spec fn Selector.has_gathered(
         or (prefixes.has(prefix)
           and contenders == @contenders(prefix)
           and every route in contenders {
-            if route.hop is :indirect(address) { pending.has(address) }
+            if route.hop.target() is some(address) { pending.has(address) }
           })
     }
 }
@@ -298,9 +299,9 @@ spec fn is_recorded(
   after.is_resolved(address)
     and before.targets.has(address)
     and plan.region.matches.has(address)
-    and after.targets[address].exit == outcome(plan.solution.routes, none, :indirect(address))
+    and after.targets[address].landing == landing(plan.solution.routes, address)
     and after.targets[address].min_length == plan.region.matches[address].min_length
-    and (after.targets[address].exit == before.targets[address].exit or every key: RouteKey {
+    and (after.targets[address].landing == before.targets[address].landing or every key: RouteKey {
       if before.has_target_user(address, key) { affected.has(key.prefix) }
     })
 }
@@ -337,14 +338,15 @@ spec fn only_adds_relays(before: Hops, after: Hops) -> Bool {
 
 spec fn are_relays(hops: Hops, routes: [Route]) -> Bool {
   every route in routes {
-    if route.hop is :indirect(address) { hops.has_relay(address, route.key()) }
+    if route.hop.target() is some(address) { hops.has_relay(address, route.key()) }
   }
 }
 
 spec fn known_exit(live: Set<Interface>, hops: Hops, hop: Hop) -> Exit? {
   match hop {
     :direct(egress) => if live.has(egress.interface) { :forward(egress) } else { none }
-    :indirect(address) => (try hops.targets.get(address)).exit
+    :indirect(NextHop { address, floor }) =>
+      exit_within((try hops.targets.get(address)).landing, floor)
     :discard(kind) => :discard(kind)
   }
 }

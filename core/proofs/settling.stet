@@ -121,7 +121,7 @@ proof fn seen_by_clean(step: Settling, address: Address, prefix: Prefix) {
     and (plan.region.routes.has(prefix) or not step.affected.has(prefix))
   claim step.after.winners.get(prefix) == before.winners.get(prefix)
   claim every key, route in before.routes() {
-    if route.prefix == prefix and route.hop is :indirect(next) {
+    if route.prefix == prefix and route.hop.target() is some(next) {
       step.is_clean(next) and before.hops.has_relay(next, key)
     }
   }
@@ -129,7 +129,7 @@ proof fn seen_by_clean(step: Settling, address: Address, prefix: Prefix) {
   prove not step.planned.has(prefix)
   prove before.hops.is_resolved(address) and not before.is_unseen(prefix)
   prove every key, route in before.routes() {
-    if route.prefix == prefix and route.hop is :indirect(next) {
+    if route.prefix == prefix and route.hop.target() is some(next) {
       step.is_clean(next) and before.hops.has_relay(next, key)
     }
   } by {
@@ -160,13 +160,14 @@ proof fn seen_by_region(step: Settling, address: Address, prefix: Prefix) {
   new_winner(step, prefix)
 }
 
-proof fn clean_paths_stay(step: Settling, own: Prefix?, start: Address) {
+proof fn clean_paths_stay(step: Settling, own: Prefix?, start: NextHop) {
   spec was = step.before.winners
   spec now = step.after.winners
 
-  require step.is_faithful(), step.is_clean(start)
+  require step.is_faithful(), step.is_clean(start.address)
 
   claim outcome(now, own, :indirect(start)) == outcome(was, own, :indirect(start))
+  claim if own is none { landing(now, start.address) == landing(was, start.address) }
 
   clean =
     SpecSet.of(step.before.hops.targets.keys()).filter(address => not step.plan.stale.has(address))
@@ -191,6 +192,7 @@ proof fn clean_paths_stay(step: Settling, own: Prefix?, start: Address) {
   }
 
   rules.paths_agree(was, own, now, own, clean, :indirect(start))
+  if own is none { rules.landings_agree(was, now, clean, start.address) }
 }
 
 proof fn region_paths_hold(step: Settling, own: Prefix?, hop: Hop) {
@@ -198,9 +200,12 @@ proof fn region_paths_hold(step: Settling, own: Prefix?, hop: Hop) {
   spec solved = step.plan.solution.routes
   spec now = step.after.winners
 
-  require step.is_faithful(), if hop is :indirect(start) { region.matches.has(start) }
+  require step.is_faithful(), if hop.target() is some(start) { region.matches.has(start) }
 
   claim outcome(now, own, hop) == outcome(solved, own, hop)
+  claim if own is none and hop.target() is some(start) {
+    landing(now, start) == landing(solved, start)
+  }
 
   targets = SpecSet.of(region.matches.keys())
   prove every address: Address {
@@ -218,11 +223,14 @@ proof fn region_paths_hold(step: Settling, own: Prefix?, hop: Hop) {
     rules.lookups_agree(solved, own, now, own, address, min_length)
     if rules.found(solved, own, address) is some(next) and solved.get(next) is some(route) {
       prove region.routes[next].has(route)
-      prove if route.hop is :indirect(further) { region.matches.has(further) }
+      prove if route.hop.target() is some(further) { region.matches.has(further) }
     }
   }
 
   rules.paths_agree(solved, own, now, own, targets, hop)
+  if own is none and hop.target() is some(start) {
+    rules.landings_agree(solved, now, targets, start)
+  }
 }
 
 proof fn target_is_known(step: Settling, address: Address) {
@@ -233,11 +241,11 @@ proof fn target_is_known(step: Settling, address: Address) {
   if step.plan.stale.has(address) {
     prove is_recorded(step.before.hops, step.after.hops, step.plan, step.affected, address)
     prove step.plan.region.are_all_matches(address, step.plan.region.matches[address])
-    region_paths_hold(step, none, :indirect(address))
+    region_paths_hold(step, none, rules.any_way_to(address))
     seen_by_region(step, address, address.cover(min_length))
   } else {
     prove is_left_alone(step.before.hops, step.after.hops, address)
-    clean_paths_stay(step, none, address)
+    clean_paths_stay(step, none, NextHop { address, floor: 0 })
     seen_by_clean(step, address, address.cover(min_length))
   }
 }
@@ -249,14 +257,14 @@ proof fn only_clean_see(step: Settling, route: Route) {
     not step.plan.region.routes.has(route.prefix)
   claim step.after.is_unseen(route.prefix)
     or (not step.affected.has(route.prefix)
-      and if route.hop is :indirect(next) {
+      and if route.hop.target() is some(next) {
         step.is_clean(next) and step.before.hops.has_relay(next, route.key())
       })
 
   prove every address: Address {
     if step.after.hops.sees(address, route.prefix) {
       not step.affected.has(route.prefix)
-        and if route.hop is :indirect(next) {
+        and if route.hop.target() is some(next) {
           step.is_clean(next) and step.before.hops.has_relay(next, route.key())
         }
     }
@@ -270,13 +278,14 @@ proof fn only_clean_see(step: Settling, route: Route) {
 }
 
 // A route of a prefix that no target sees leads where its target does.
-proof fn unseen_has_no_loop(step: Settling, own: Prefix, start: Address) {
+proof fn unseen_has_no_loop(step: Settling, own: Prefix, start: NextHop) {
   spec hops = step.after.hops
   spec now = step.after.winners
 
-  require step.is_faithful(), step.after.is_unseen(own), hops.targets.has(start)
+  require step.is_faithful(), step.after.is_unseen(own), hops.targets.has(start.address)
 
-  claim outcome(now, own, :indirect(start)) == hops.targets[start].exit
+  claim outcome(now, own, :indirect(start))
+    == exit_within(hops.targets[start.address].landing, start.floor)
 
   targets = SpecSet.of(hops.targets.keys())
   prove every prefix, route in now { rules.stays_in(targets, route.hop) } by {
@@ -295,21 +304,23 @@ proof fn unseen_has_no_loop(step: Settling, own: Prefix, start: Address) {
   }
 
   rules.paths_agree(now, none, now, own, targets, :indirect(start))
-  target_is_known(step, start)
+  target_is_known(step, start.address)
+  rules.lands(now, start)
 }
 
 proof fn route_is_tracked(step: Settling, route: Route) {
   require step.is_faithful(), holds(step.before.routes(), route)
   claim step.after.tracks(route)
 
-  if route.hop is :indirect(address) {
+  if route.hop is :indirect(next_hop) {
+    address = next_hop.address
     prove step.before.hops.has_user(route.hop, route.key())
     target_is_known(step, address)
     if step.plan.region.routes.get(route.prefix) is some(routes) {
       prove routes.has(route) and are_relays(step.after.hops, routes)
     } else {
       only_clean_see(step, route)
-      if step.after.is_unseen(route.prefix) { unseen_has_no_loop(step, route.prefix, address) }
+      if step.after.is_unseen(route.prefix) { unseen_has_no_loop(step, route.prefix, next_hop) }
     }
   }
 }
@@ -330,20 +341,21 @@ proof fn route_is_judged_rightly(step: Settling, route: Route) {
       exit_by(live, before.winners, route)
     }
 
-  if route.hop is :indirect(address) {
+  if route.hop is :indirect(next_hop) {
+    address = next_hop.address
     prove before.hops.has_target_user(address, route.key())
     if step.plan.region.routes.get(route.prefix) is some(routes) {
       prove routes.has(route)
       region_paths_hold(step, route.prefix, route.hop)
     } else if step.affected.has(route.prefix) or not step.is_clean(address) {
       only_clean_see(step, route)
-      unseen_has_no_loop(step, route.prefix, address)
+      unseen_has_no_loop(step, route.prefix, next_hop)
       if not step.affected.has(route.prefix) {
         prove before.tracks(route) and not before.hops.has_relay(address, route.key())
         prove is_recorded(before.hops, step.after.hops, step.plan, step.affected, address)
       }
     } else {
-      clean_paths_stay(step, route.prefix, address)
+      clean_paths_stay(step, route.prefix, next_hop)
     }
   } else {
     rules.one_hop(step.after.winners, route.prefix, route.hop)

@@ -37,7 +37,8 @@ static rib_UpdateSlice chain(int junk) {
       route->hop.direct.gateway.is_some = false;
     } else {
       route->hop.kind = rib_Hop_indirect;
-      set_v4(&route->hop.indirect, n - 1);
+      set_v4(&route->hop.indirect.address, n - 1);
+      route->hop.indirect.floor = 8;
     }
   }
   updates[CHAIN].kind = rib_Update_interface_up;

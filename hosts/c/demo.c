@@ -51,7 +51,7 @@ static uint32_t read_number(void) { return parse_number(next_word(), UINT32_MAX)
 
 static rib_Hop read_hop(void) {
   const char *kind = next_word();
-  if (is(kind, "via")) return (rib_Hop){.kind = rib_Hop_indirect, .indirect = parse_address(next_word())};
+  if (is(kind, "via")) return (rib_Hop){.kind = rib_Hop_indirect, .indirect = {.address = parse_address(next_word())}};
   if (is(kind, "drop")) return (rib_Hop){.kind = rib_Hop_discard, .discard = rib_Discard_drop};
   if (is(kind, "reject")) return (rib_Hop){.kind = rib_Hop_discard, .discard = rib_Discard_reject};
   if (!is(kind, "dev")) give_up("expected a next hop");

@@ -10,7 +10,7 @@ static rib_Address address(uint8_t group, uint16_t n) {
 }
 
 static rib_Prefix host(uint8_t group, uint16_t n) { return (rib_Prefix){.first = address(group, n), .length = 32}; }
-static rib_Hop via(uint8_t group, uint16_t n) { return (rib_Hop){.kind = rib_Hop_indirect, .indirect = address(group, n)}; }
+static rib_Hop via(uint8_t group, uint16_t n) { return (rib_Hop){.kind = rib_Hop_indirect, .indirect = {.address = address(group, n)}}; }
 
 static void apply(rib_Heap *heap, rib_Table *table, const rib_Update *batch, size_t size) {
   static rib_ChangeListOrBadPrefix result;

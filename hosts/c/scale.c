@@ -29,7 +29,7 @@ static rib_Prefix internet(uint32_t n) {
 }
 
 static rib_Hop dev(uint32_t interface) { return (rib_Hop){.kind = rib_Hop_direct, .direct = {.interface = interface}}; }
-static rib_Hop via(uint32_t n) { return (rib_Hop){.kind = rib_Hop_indirect, .indirect = host(n).first}; }
+static rib_Hop via(uint32_t n) { return (rib_Hop){.kind = rib_Hop_indirect, .indirect = {.address = host(n).first}}; }
 
 static void queue(rib_Update update) {
   if (batch_size == batch_capacity) {
