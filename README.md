@@ -33,8 +33,8 @@ int main(void) {
       .hop = {.kind = rib_Hop_indirect, .indirect = router}}},
   };
 
-  rib_ChangeListOrBadPrefix result = rib_Table_apply(&table, (rib_UpdateSlice){batch, 3});
-  if (result.kind == rib_ChangeListOrBadPrefix_ok) {
+  rib_ChangeListOrBadUpdate result = rib_Table_apply(&table, (rib_UpdateSlice){batch, 3});
+  if (result.kind == rib_ChangeListOrBadUpdate_ok) {
     printf("%zu changes\n", result.ok.size);  // 2 changes
     rib_drop_ChangeList(&result.ok);
   } else {

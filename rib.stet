@@ -36,8 +36,8 @@ pub type Update =
   | interface_down(Interface)
 
 // The update at `index` has a prefix that's longer than its address, or has a bit set past its
-// length.
-pub data BadPrefix { index: Size }
+// length. Or it has a floor that's longer than its next hop's address.
+pub data BadUpdate { index: Size }
 
 pub type Table { selector: Selector, forwarding: Forwarding }
   claim @selector.is_settled()
@@ -67,7 +67,7 @@ export fn Table.new() -> Table {
 // Makes the updates in order, and returns the difference between the forwarding tables before and
 // after the whole batch. New entries with an interface and no gateway come first, then those with a
 // gateway, then those that discard, and then removals.
-export fn Table.apply(edit self, batch: [Update]) -> List<Change> fails BadPrefix {
+export fn Table.apply(edit self, batch: [Update]) -> List<Change> fails BadUpdate {
   // The exception is std's count of the next hops, which would overflow at 2^48 of them.
   claim never panics except [sorted.SortedMap.count_one_more]
   claim terminates
@@ -111,9 +111,9 @@ export fn Table.apply(edit self, batch: [Update]) -> List<Change> fails BadPrefi
     are_forwards_ready(old @forwarding.exits, result, @forwarding.exits)
   }
 
-  // A batch is only refused for a bad prefix. It's told of the first, and changes nothing.
+  // A batch is only refused for a bad prefix or floor. It's told of the first, and changes nothing.
   claim fails == any update in batch { not is_well_formed(update) }
-  claim if fails BadPrefix { index } {
+  claim if fails BadUpdate { index } {
     index < batch.size
       and not is_well_formed(batch[index])
       and every earlier in 0..index { is_well_formed(batch[earlier]) }
@@ -121,7 +121,7 @@ export fn Table.apply(edit self, batch: [Update]) -> List<Change> fails BadPrefi
 
   claim if fails { identical(self, old self) }
 
-  if batch.find_where(has_bad_prefix) is some(index) { fail BadPrefix { index } }
+  if batch.find_where(is_bad) is some(index) { fail BadUpdate { index } }
 
   var states = Map<Interface, Bool>()
   for at, update in batch {
@@ -252,16 +252,20 @@ spec fn is_live_after(batch: [Update], interface: Interface, was_live: Bool) -> 
 spec fn is_well_formed(update: Update) -> Bool {
   match update {
     :add(route) => route.prefix.is_well_formed()
+      and if route.hop is :indirect(next_hop) {
+        next_hop.floor <= if next_hop.address is :v4(_) { 32 } else { 128 }
+      }
     :withdraw(key) => key.prefix.is_well_formed()
     :interface_up(_) | :interface_down(_) => true
   }
 }
 
-fn has_bad_prefix(update: Update) -> Bool {
+fn is_bad(update: Update) -> Bool {
   claim result == not is_well_formed(update)
 
   match update {
     :add(route) => not route.prefix.is_valid()
+      or (route.hop is :indirect(next_hop) and next_hop.floor > next_hop.address.width())
     :withdraw(key) => not key.prefix.is_valid()
     :interface_up(_) | :interface_down(_) => false
   }

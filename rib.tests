@@ -97,7 +97,7 @@ test "a batch that leaves forwarding as it was reports nothing" {
 test "a batch with a bad prefix is refused whole" {
   var table = table_of([])
   bad = each(direct("10.0.0.1/8", link(1)), direct("::/129", link(1)), withdraw("10.0.0.0/33"))
-  expect table.apply([direct("11.0.0.0/8", link(1)), bad, bad]) fails BadPrefix { index: 1 }
+  expect table.apply([direct("11.0.0.0/8", link(1)), bad, bad]) fails BadUpdate { index: 1 }
   expect table.apply([]) == [] and table.entries() == []
 }
 
@@ -438,4 +438,18 @@ test "a floor is met or missed when only the length of what its next hop finds c
   expect are_in_groups(table.apply([withdraw("10.0.0.0/24")]), [
     [:remove(net("10.0.0.0/24")), :remove(net("2.0.0.0/8"))],
   ])
+}
+
+test "a batch with a bad floor is refused whole, at its first bad floor or prefix" {
+  var table = Table.new()
+  start = [:interface_up(1), ranked("10.0.0.0/8", :discard(:drop))]
+  bad_floor = each(
+    ranked("2001:db8::/32", via("10.0.0.1", floor: 33)),
+    ranked("11.0.0.0/8", via("::1", floor: 129)),
+  )
+
+  bad_prefix = ranked("10.0.0.1/8", :direct(link(1)))
+  rest = each([bad_floor, bad_prefix], [bad_prefix, bad_floor], [bad_floor, withdraw("11.0.0.0/8")])
+  expect table.apply(start[..] + rest[..]) fails BadUpdate { index: 2 }
+  expect table.apply([]) == [] and table.entries() == []
 }

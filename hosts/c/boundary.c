@@ -47,8 +47,8 @@ static rib_UpdateSlice chain(int junk) {
 }
 
 static size_t count_changes(rib_Table *table, rib_UpdateSlice batch) {
-  rib_ChangeListOrBadPrefix result = rib_Table_apply(table, batch);
-  CHECK(result.kind == rib_ChangeListOrBadPrefix_ok);
+  rib_ChangeListOrBadUpdate result = rib_Table_apply(table, batch);
+  CHECK(result.kind == rib_ChangeListOrBadUpdate_ok);
   size_t count = result.ok.size;
   rib_drop_ChangeList(&result.ok);
   return count;

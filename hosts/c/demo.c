@@ -49,9 +49,18 @@ static rib_Prefix parse_prefix(char *word) {
 
 static uint32_t read_number(void) { return parse_number(next_word(), UINT32_MAX); }
 
+static rib_NextHop read_next_hop(void) {
+  rib_NextHop next_hop = {.address = parse_address(next_word())};
+  const char *option = strtok(NULL, SPACES);
+  if (!option) return next_hop;
+  if (!is(option, "floor")) give_up("expected a floor");
+  next_hop.floor = parse_number(next_word(), UINT8_MAX);
+  return next_hop;
+}
+
 static rib_Hop read_hop(void) {
   const char *kind = next_word();
-  if (is(kind, "via")) return (rib_Hop){.kind = rib_Hop_indirect, .indirect = {.address = parse_address(next_word())}};
+  if (is(kind, "via")) return (rib_Hop){.kind = rib_Hop_indirect, .indirect = read_next_hop()};
   if (is(kind, "drop")) return (rib_Hop){.kind = rib_Hop_discard, .discard = rib_Discard_drop};
   if (is(kind, "reject")) return (rib_Hop){.kind = rib_Hop_discard, .discard = rib_Discard_reject};
   if (!is(kind, "dev")) give_up("expected a next hop");
@@ -118,10 +127,17 @@ static void print_entry(const char *label, const rib_Prefix *prefix, const rib_E
 
 // ---- Calling the library ----
 
+static bool has_bad_floor(const rib_Update *update) {
+  if (update->kind != rib_Update_add || update->add.hop.kind != rib_Hop_indirect) return false;
+  const rib_NextHop *next_hop = &update->add.hop.indirect;
+  return next_hop->floor > (next_hop->address.kind == rib_Address_v4 ? 32 : 128);
+}
+
 static void commit(rib_Table *table, rib_UpdateSlice batch) {
-  rib_ChangeListOrBadPrefix result = rib_Table_apply(table, batch);
-  if (result.kind == rib_ChangeListOrBadPrefix_failed) {
-    printf("refused: update %" PRId64 " has a bad prefix\n", result.failed.index + 1);
+  rib_ChangeListOrBadUpdate result = rib_Table_apply(table, batch);
+  if (result.kind == rib_ChangeListOrBadUpdate_failed) {
+    const char *fault = has_bad_floor(&batch.data[result.failed.index]) ? "floor" : "prefix";
+    printf("refused: update %" PRId64 " has a bad %s\n", result.failed.index + 1, fault);
     return;
   }
 

@@ -19,3 +19,8 @@ changes: 3
   add 192.0.2.66/32 drop
   add 203.0.113.9/32 drop
 10.2.0.1 matches 10.0.0.0/8 reject
+changes: 3
+  replace 203.0.113.0/24 dev 2 fe80::3
+  replace 2001:db8::/32 reject
+  remove 10.0.0.1/32
+refused: update 1 has a bad floor

@@ -1,6 +1,6 @@
 # up INTERFACE, down INTERFACE
 # add PREFIX SOURCE PREFERENCE dev INTERFACE [GATEWAY]
-# add PREFIX SOURCE PREFERENCE via ADDRESS
+# add PREFIX SOURCE PREFERENCE via ADDRESS [floor LENGTH]
 # add PREFIX SOURCE PREFERENCE drop, or reject
 # withdraw PREFIX SOURCE
 # commit, which ends a batch
@@ -43,3 +43,14 @@ add 192.0.2.66/32 0 0 drop
 add 203.0.113.9/32 3 200 via 192.0.2.66
 commit
 lookup 10.2.0.1
+
+# The distant router dies. Without a floor, its traffic follows the aggregate, and with one it moves
+# to a backup.
+add 203.0.113.0/24 3 200 via 10.0.0.1 floor 9
+add 203.0.113.0/24 4 210 dev 2 fe80::3
+withdraw 10.0.0.1/32 2
+commit
+
+# An IPv4 next hop has no prefix this long.
+add 2001:db8::/32 3 200 via 10.0.0.1 floor 33
+commit

@@ -13,9 +13,9 @@ static rib_Prefix host(uint8_t group, uint16_t n) { return (rib_Prefix){.first =
 static rib_Hop via(uint8_t group, uint16_t n) { return (rib_Hop){.kind = rib_Hop_indirect, .indirect = {.address = address(group, n)}}; }
 
 static void apply(rib_Heap *heap, rib_Table *table, const rib_Update *batch, size_t size) {
-  static rib_ChangeListOrBadPrefix result;
+  static rib_ChangeListOrBadUpdate result;
   CHECK(rib_TRY(heap, result = rib_Table_apply(table, (rib_UpdateSlice){batch, size})) == rib_RETURNED);
-  CHECK(result.kind == rib_ChangeListOrBadPrefix_ok);
+  CHECK(result.kind == rib_ChangeListOrBadUpdate_ok);
   CHECK(rib_TRY(heap, rib_drop_ChangeList(&result.ok)) == rib_RETURNED);
 }
 

@@ -55,12 +55,12 @@ static void withdraw(rib_Prefix prefix, uint32_t source) {
 // that has a title is timed, and the time is returned.
 static double commit(const char *title, size_t count, int kind, uint32_t interface) {
   double start = title ? seconds() : 0;
-  rib_ChangeListOrBadPrefix result = rib_Table_apply(&table, (rib_UpdateSlice){.data = batch, .size = batch_size});
+  rib_ChangeListOrBadUpdate result = rib_Table_apply(&table, (rib_UpdateSlice){.data = batch, .size = batch_size});
   double time = title ? seconds() - start : 0;
   if (title) printf("%9.1f ms  %s\n", time * 1e3, title);
   batch_size = 0;
 
-  CHECK(result.kind == rib_ChangeListOrBadPrefix_ok && result.ok.size == count);
+  CHECK(result.kind == rib_ChangeListOrBadUpdate_ok && result.ok.size == count);
   for (size_t i = 0; i < count; i++) {
     const rib_Change *change = &result.ok.data[i];
     CHECK(change->kind == kind);
@@ -137,10 +137,10 @@ static void mixed_changes(uint32_t size) {
   size_t links = size / 2 + 1, count = size + 1;
 
   double start = seconds();
-  rib_ChangeListOrBadPrefix result = rib_Table_apply(&table, (rib_UpdateSlice){.data = batch, .size = batch_size});
+  rib_ChangeListOrBadUpdate result = rib_Table_apply(&table, (rib_UpdateSlice){.data = batch, .size = batch_size});
   printf("%9.1f ms  changes in all three groups\n", (seconds() - start) * 1e3);
   batch_size = 0;
-  CHECK(result.kind == rib_ChangeListOrBadPrefix_ok && result.ok.size == count + PEERS);
+  CHECK(result.kind == rib_ChangeListOrBadUpdate_ok && result.ok.size == count + PEERS);
   for (size_t i = 0; i < result.ok.size; i++) {
     const rib_Change *change = &result.ok.data[i];
     CHECK((change->kind == rib_Change_remove) == (i >= count));
