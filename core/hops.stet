@@ -6,6 +6,7 @@ import ./forwarding { Interface }
 import ./key_set { KeySet }
 import ./prefixes { Address, Prefix }
 import ./routes { Hop, Landing, NextHop, Route, RouteKey }
+import ./users { Users }
 
 pub type Hops {
   // The direct routes that name each interface, whether or not they win.
@@ -25,7 +26,7 @@ pub data Target {
   landing: Landing? = none,
 
   // The routes that have this target, whether or not they win.
-  users: KeySet = KeySet.new(),
+  users: Users = Users.new(),
 
   // The users that have been in a region. They include all that a target's path could go through.
   relays: KeySet = KeySet.new(),
@@ -39,7 +40,7 @@ pub data Target {
 pub spec fn Hops.has_user(self, hop: Hop, key: RouteKey) -> Bool {
   match hop {
     :direct(egress) => @has_interface_user(egress.interface, key)
-    :indirect(NextHop { address, .. }) => @has_target_user(address, key)
+    :indirect(next_hop) => @has_target_user(next_hop, key)
     :discard(_) => true
   }
 }
@@ -49,8 +50,8 @@ pub spec fn Hops.has_interface_user(self, interface: Interface, key: RouteKey) -
   @interface_users.get(interface) is some(users) and users.keys.has(key)
 }
 
-pub spec fn Hops.has_target_user(self, address: Address, key: RouteKey) -> Bool {
-  @targets.get(address) is some(target) and target.users.keys.has(key)
+pub spec fn Hops.has_target_user(self, next_hop: NextHop, key: RouteKey) -> Bool {
+  @targets.get(next_hop.address) is some(target) and target.users.has(next_hop.floor, key)
 }
 
 pub spec fn Hops.has_relay(self, address: Address, key: RouteKey) -> Bool {
@@ -89,11 +90,12 @@ pub spec fn Hops.only_edits(self, before: Hops, edited: RouteKey) -> Bool {
         before.is_resolved(address) and @knows_the_same(before, address)
       }
     })
-    and every address: Address {
+    and every next_hop: NextHop {
       every key: RouteKey {
+        address = next_hop.address
         if key != edited {
-          @has_target_user(address, key) == before.has_target_user(address, key)
-            and if before.has_target_user(address, key) and before.is_resolved(address) {
+          @has_target_user(next_hop, key) == before.has_target_user(next_hop, key)
+            and if before.has_target_user(next_hop, key) and before.is_resolved(address) {
               @is_resolved(address) and @has_relay(address, key) == before.has_relay(address, key)
             }
         }
@@ -112,22 +114,23 @@ pub fn Hops.link(edit self, route: Route) {
   claim never panics except [sorted.SortedMap.count_one_more]
   claim terminates
   claim @only_edits(old self, route.key()) and @has_user(route.hop, route.key())
-  claim every address: Address {
-    route.hop.target() == address
-      or @has_target_user(address, route.key()) == (old self).has_target_user(address, route.key())
+  claim every next_hop: NextHop {
+    route.hop == :indirect(next_hop)
+      or @has_target_user(next_hop, route.key())
+        == (old self).has_target_user(next_hop, route.key())
   }
 
   match route.hop {
     :direct(egress) =>
       @interface_users.get_or_insert(egress.interface, KeySet.new()).add(route.key())
-    :indirect(NextHop { address, .. }) => {
+    :indirect(NextHop { address, floor }) => {
       edit target = @targets.get_or_insert(address, Target {})
-      if target.users.keys.is_empty() {
+      if target.users.by_floor.is_empty() {
         @addresses.add(address)
         @new_targets.add(address)
       }
 
-      target.users.add(route.key())
+      target.users.add(floor, route.key())
     }
     :discard(_) => {}
   }
@@ -139,9 +142,9 @@ pub fn Hops.unlink(edit self, route: Route) {
   claim never panics
   claim terminates
   claim @only_edits(old self, route.key())
-  claim every address: Address {
-    @has_target_user(address, route.key())
-      == (route.hop.target() != address and (old self).has_target_user(address, route.key()))
+  claim every next_hop: NextHop {
+    @has_target_user(next_hop, route.key())
+      == (route.hop != :indirect(next_hop) and (old self).has_target_user(next_hop, route.key()))
   }
 
   match route.hop {
@@ -150,11 +153,11 @@ pub fn Hops.unlink(edit self, route: Route) {
       users.remove(route.key())
       if users.keys.is_empty() { @interface_users.swap_remove(egress.interface) }
     }
-    :indirect(NextHop { address, .. }) => {
+    :indirect(NextHop { address, floor }) => {
       edit target = @targets[address]
-      target.users.remove(route.key())
+      target.users.remove(floor, route.key())
       target.relays.remove(route.key())
-      if target.users.keys.is_empty() {
+      if target.users.by_floor.is_empty() {
         @targets.swap_remove(address)
         @addresses.remove(address)
         @new_targets.swap_remove(address)
@@ -178,9 +181,9 @@ pub fn Hops.targets_within(self, prefix: Prefix) -> List<Address> {
 pub spec fn Hops.has_same_users(self, before: Hops) -> Bool {
   identical(@interface_users, before.interface_users)
     and (every address: Address { @targets.has(address) == before.targets.has(address) })
-    and every address: Address {
+    and every next_hop: NextHop {
       every key: RouteKey {
-        @has_target_user(address, key) == before.has_target_user(address, key)
+        @has_target_user(next_hop, key) == before.has_target_user(next_hop, key)
       }
     }
 }
@@ -201,12 +204,12 @@ pub fn Hops.add_relay(edit self, address: Address, relay: RouteKey) {
   @targets[address].relays.add(relay)
 }
 
-// Records what resolving a target found, and returns whether that changed.
-pub fn Hops.record(edit self, address: Address, landing: Landing?, min_length: u8) -> Bool {
+// Records what resolving a target found, and returns what it found before.
+pub fn Hops.record(edit self, address: Address, landing: Landing?, min_length: u8) -> Landing? {
   proved require @targets.has(address)
   claim never panics
   claim terminates
-  claim @has_same_users(old self) and result == ((old @targets)[address].landing != landing)
+  claim @has_same_users(old self) and result == (old @targets)[address].landing
   claim @targets[address].landing == landing and @targets[address].min_length == min_length
   claim every other, _ in @targets { other == address or @knows_the_same(old self, other) }
   claim every other: Address {
@@ -220,5 +223,5 @@ pub fn Hops.record(edit self, address: Address, landing: Landing?, min_length: u
   @new_targets.swap_remove(address)
   edit target = @targets[address]
   target.min_length = min_length
-  replace(edit target.landing, landing) != landing
+  replace(edit target.landing, landing)
 }

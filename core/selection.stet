@@ -13,10 +13,11 @@ import ./forwarding { Exit, Interface }
 import ./hops { Hops }
 import ./prefixes { Address, Prefix }
 import ./resolution { Matches, Region, Solution, Winner, describes, is_longest_first }
-import ./routes { Hop, NextHop, Route, RouteKey, exit_within, is_ranked }
+import ./routes { Hop, Landing, NextHop, Route, RouteKey, exit_within, is_ranked }
 import ./rules {
   Routes, Winners, exit_by, exit_for, has_best, holds, is_dead, has_min_length, landing, outcome,
 }
+import ./users { Users }
 
 pub type Selector {
   destinations: Destinations,
@@ -376,7 +377,7 @@ fn Selector.displaced(self, solution: Solution, affected: Set<Prefix>) -> List<P
   displaced
 }
 
-// Records each stale target's landing, and adds the prefixes of its users if that changed.
+// Records each stale target's landing, and adds the prefixes of the users whose exits that changes.
 fn record_targets(edit hops: Hops, plan: Plan, edit affected: Set<Prefix>) {
   spec hops_before = old hops
   spec affected_before = old affected
@@ -412,8 +413,32 @@ fn record_targets(edit hops: Hops, plan: Plan, edit affected: Set<Prefix>) {
     invariant only_adds_users(hops_before, plan, affected_before, affected)
 
     found = plan.region.landing_of(address, plan.solution)
-    if hops.record(address, found, plan.region.matches[address].min_length) {
-      add_prefixes(edit affected, hops.targets[address].users.keys)
+    previous = hops.record(address, found, plan.region.matches[address].min_length)
+    add_changed_users(edit affected, hops.targets[address].users, previous, found)
+  }
+}
+
+fn add_changed_users(edit prefixes: Set<Prefix>, users: Users, was: Landing?, now: Landing?) {
+  claim never panics
+  claim terminates
+  claim is_subset(old prefixes, prefixes)
+  claim every floor: u8 {
+    every key: RouteKey {
+      if users.has(floor, key) and exit_within(was, floor) != exit_within(now, floor) {
+        prefixes.has(key.prefix)
+      }
+    }
+  }
+
+  claim every prefix in prefixes {
+    (old prefixes).has(prefix) or any floor: u8 {
+      any key: RouteKey { users.has(floor, key) and key.prefix == prefix }
+    }
+  }
+
+  for floor, routes in users.by_floor {
+    if exit_within(was, floor) != exit_within(now, floor) {
+      add_prefixes(edit prefixes, routes.keys)
     }
   }
 }

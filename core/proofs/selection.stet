@@ -13,9 +13,9 @@ spec fn Selector.is_valid_but_for(self, edited: Set<Prefix>) -> Bool {
 
 // Each route is among its hop's users, and a target has no other users.
 spec fn Selector.is_indexed(self) -> Bool {
-  (every key, route in @routes() { @hops.has_user(route.hop, key) }) and every address: Address {
+  (every key, route in @routes() { @hops.has_user(route.hop, key) }) and every next_hop: NextHop {
     every key: RouteKey {
-      if @hops.has_target_user(address, key) { @routes().get(key)?.hop.target() == address }
+      if @hops.has_target_user(next_hop, key) { @routes().get(key)?.hop == :indirect(next_hop) }
     }
   }
 }
@@ -83,8 +83,10 @@ proof fn edit_stays_valid(before: Selector, after: Selector, key: RouteKey) {
   }
 
   require if after.routes().get(key) is some(route) { after.hops.has_user(route.hop, key) }
-  require every address: Address {
-    if after.hops.has_target_user(address, key) { after.routes().get(key)?.hop.target() == address }
+  require every next_hop: NextHop {
+    if after.hops.has_target_user(next_hop, key) {
+      after.routes().get(key)?.hop == :indirect(next_hop)
+    }
   }
 
   claim after.is_valid()
@@ -301,9 +303,13 @@ spec fn is_recorded(
     and plan.region.matches.has(address)
     and after.targets[address].landing == landing(plan.solution.routes, address)
     and after.targets[address].min_length == plan.region.matches[address].min_length
-    and (after.targets[address].landing == before.targets[address].landing or every key: RouteKey {
-      if before.has_target_user(address, key) { affected.has(key.prefix) }
-    })
+    and every floor: u8 {
+      exit_within(after.targets[address].landing, floor)
+          == exit_within(before.targets[address].landing, floor)
+        or every key: RouteKey {
+          if before.has_target_user(NextHop { address, floor }, key) { affected.has(key.prefix) }
+        }
+    }
 }
 
 spec fn is_left_alone(before: Hops, after: Hops, address: Address) -> Bool {
@@ -317,8 +323,9 @@ spec fn only_adds_users(hops: Hops, plan: Plan, before: Set<Prefix>, after: Set<
 }
 
 spec fn uses_stale(hops: Hops, plan: Plan, prefix: Prefix) -> Bool {
-  any address in plan.stale {
-    any key: RouteKey { hops.has_target_user(address, key) and key.prefix == prefix }
+  any next_hop: NextHop {
+    plan.stale.has(next_hop.address)
+      and any key: RouteKey { hops.has_target_user(next_hop, key) and key.prefix == prefix }
   }
 }
 

@@ -343,7 +343,7 @@ proof fn route_is_judged_rightly(step: Settling, route: Route) {
 
   if route.hop is :indirect(next_hop) {
     address = next_hop.address
-    prove before.hops.has_target_user(address, route.key())
+    prove before.hops.has_target_user(next_hop, route.key())
     if step.plan.region.routes.get(route.prefix) is some(routes) {
       prove routes.has(route)
       region_paths_hold(step, route.prefix, route.hop)

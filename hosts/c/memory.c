@@ -67,9 +67,17 @@ static rib_Route at_the_end_of_chains(int place, int member) {
   return route;
 }
 
+static rib_Route at_every_floor(int place, int member) {
+  rib_Address router = {.kind = rib_Address_v6, .v6 = {{0x20, 0x01, place}}};
+  rib_Route route = at_a_next_hop(place, member);
+  route.hop.indirect = (rib_NextHop){.address = router, .floor = member % 129};
+  return route;
+}
+
 int main(void) {
   stays_small("next hops that once had many routes", at_a_next_hop);
   stays_small("interfaces that did", at_an_interface);
   stays_small("prefixes that did", at_a_prefix);
   stays_small("next hops that once ended many chains", at_the_end_of_chains);
+  stays_small("next hops that once had many floors", at_every_floor);
 }

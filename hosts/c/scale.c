@@ -29,7 +29,8 @@ static rib_Prefix internet(uint32_t n) {
 }
 
 static rib_Hop dev(uint32_t interface) { return (rib_Hop){.kind = rib_Hop_direct, .direct = {.interface = interface}}; }
-static rib_Hop via(uint32_t n) { return (rib_Hop){.kind = rib_Hop_indirect, .indirect = {.address = host(n).first}}; }
+static rib_Hop floored(uint32_t n, uint8_t floor) { return (rib_Hop){.kind = rib_Hop_indirect, .indirect = {host(n).first, floor}}; }
+static rib_Hop via(uint32_t n) { return floored(n, 0); }
 
 static void queue(rib_Update update) {
   if (batch_size == batch_capacity) {
@@ -226,6 +227,29 @@ static void small_batches(uint32_t size) {
   rib_drop_Table(&table);
 }
 
+// A next hop's lookup moves between a /8 and a /32 with the same exit. That mustn't visit the routes
+// whose floors both meet, though one beside them needs the /32.
+static void shared_floors(uint32_t size) {
+  rib_Table_new(&table);
+  up(1);
+  add(subnet(0, 8), 1, dev(1));
+  for (uint32_t n = 0; n < size; n++) add(internet(n), 1, floored(0, n % 9));
+  add(internet(size), 1, floored(0, 32));
+  double load = commit("many routes with one next hop, and several floors", size + 1, rib_Change_add, 1);
+
+  double start = seconds();
+  for (int n = 0; n < 100; n++) {
+    add(host(0), 1, dev(1));
+    commit(NULL, 2, rib_Change_add, 1);
+    withdraw(host(0), 1);
+    commit(NULL, 2, rib_Change_remove, 0);
+  }
+  double time = seconds() - start;
+  printf("%9.1f us  its host route comes or goes\n", time * 1e6 / 200);
+  CHECK(time < load);
+  rib_drop_Table(&table);
+}
+
 // Sends the queued updates 1,000 times over, in one batch that should change nothing.
 static double storm(const char *title) {
   for (size_t n = 0, count = 999 * batch_size; n < count; n++) queue(batch[n]);
@@ -271,5 +295,6 @@ int main(int count, char **arguments) {
   ring(100000 / divisor, 100000 / divisor - 1);
   cascade(10000 / divisor);
   small_batches(300000 / divisor);
+  shared_floors(300000 / divisor);
   storms(100000 / divisor);
 }
