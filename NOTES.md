@@ -39,10 +39,11 @@ None.
 - When routes are usable alone but loop together, a fixed search decides, whatever their preferences
   and whichever was installed, since rule 6 matters more. Say that A's next hop is in B, B's is in A,
   and a default route covers both. The one that's found usable first wins, and the other counts as
-  looping. The search goes outward from the interfaces and discards, and takes lower prefixes first. It then tries
-  the routes that looped again, farthest from one of those first. So a new route can displace an
-  installed one that it loops with. Even a backup route that never wins can swap the two, by letting
-  the search reach one sooner.
+  looping. The search goes outward from the interfaces and discards, and takes lower prefixes first.
+  It then tries the routes that looped again, farthest from one of those first. If that meets a floor,
+  and so undoes more loops, lower prefixes go first again. So a new route can displace an installed
+  one that it loops with. Even a backup route that never wins can swap the two, by letting the search
+  reach one sooner.
 - A route is judged as if it were installed. So 10.0.0.0/8 via 10.0.0.1 loops, even beside a default
   route, unless a longer usable prefix holds 10.0.0.1.
 - An IPv4-mapped IPv6 address is an IPv6 address, and matches no IPv4 prefix.

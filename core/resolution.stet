@@ -11,6 +11,9 @@
 // - That takes two sweeps. The first gets every prefix some way out, if it has one. The second
 //   starts farthest from the ways out, so a hop that loops in its turn will loop for good: the
 //   prefixes on that loop have all had theirs.
+// - Floors spoil that, since a prefix that gets its first winner in the second sweep can meet one,
+//   and so free a hop whose turn is over. So that sweep's moves are followed up, where they changed
+//   a path.
 
 part proofs/resolution
 
@@ -110,12 +113,16 @@ pub fn Region.resolve(self) -> Solution {
 
   graph = Graph.new(self)
   var search = Search.new(graph)
+  _ = search.sweep(graph)
 
   // The proof relies on a last sweep that finds no move. That the third is one is only tested.
   loop {
+    invariant search.is_valid(graph)
     decreases room_to_improve(search.choices)
 
-    if not search.improve_all(graph) { return search.solution(graph, self) }
+    moved = search.sweep(graph)
+    if moved.is_empty() { return search.solution(graph, self) }
+    search.follow_up(graph, moved)
   }
 }
 
@@ -321,25 +328,55 @@ fn Search.new(graph: Graph) -> Search {
   }
 }
 
-// One sweep. Offers a move to every node, and then to the dependents of those that move, until none
-// does. Returns whether any moved. The first sweep may not be enough, since a move can also undo a
-// loop that held back a node many hops away.
-fn Search.improve_all(edit self, graph: Graph) -> Bool {
+// Offers a move to every node, and returns those that moved. The first sweep may not be enough,
+// since a move can also undo a loop that held back a node many hops away.
+fn Search.sweep(edit self, graph: Graph) -> List<Size> {
   proved require @is_valid(graph)
   claim never panics
   claim terminates
-  claim @is_valid(graph)
-  claim if result { room_to_improve(@choices) < room_to_improve(old @choices) }
-  claim if not result {
+  claim @is_valid(graph) and @has_moved(old self, graph, result)
+  claim if result.is_empty() {
     every node in 0..graph.nodes.size { graph.is_stuck(@winners, node) }
   }
 
-  var round = @farthest_first(graph), has_moved = false
+  @improve_each(graph, @farthest_first(graph))
+}
+
+// Offers a move to the nodes whose loops these moves may have undone, and so on until none moves.
+// Floors can make each such move wait for the one before, so a whole sweep for each would be too
+// slow.
+fn Search.follow_up(edit self, graph: Graph, take moved: List<Size>) {
+  proved require @is_valid(graph) and every node in moved { node < graph.nodes.size }
+  claim never panics
+  claim terminates
+  claim @is_valid(graph) and room_to_improve(@choices) <= room_to_improve(old @choices)
+
+  while not moved.is_empty() {
+    invariant @is_valid(graph) and every node in moved { node < graph.nodes.size }
+    invariant room_to_improve(@choices) <= room_to_improve(old @choices)
+    decreases (room_to_improve(@choices), moved.size)
+
+    moved = @improve_each(graph, @linked_through(graph, moved))
+  }
+}
+
+// Offers a move to each of these nodes, and then to the dependents of those that move, until none
+// does. Returns those that moved.
+fn Search.improve_each(edit self, graph: Graph, take round: List<Size>) -> List<Size> {
+  proved require @is_valid(graph) and every node in round { node < graph.nodes.size }
+  claim never panics
+  claim terminates
+  claim @is_valid(graph) and @has_moved(old self, graph, result)
+  claim if result.is_empty() {
+    every node in old round { graph.is_stuck(@winners, node) }
+  }
+
+  var moved = List<Size>()
   while not round.is_empty() {
     invariant @is_valid(graph) and every node in round { node < graph.nodes.size }
-    invariant if not has_moved {
-      room_to_improve(@choices) == room_to_improve(old @choices)
-        and every node in 0..graph.nodes.size { round.has(node) or graph.is_stuck(@winners, node) }
+    invariant @has_moved(old self, graph, moved)
+    invariant if moved.is_empty() {
+      every node in old round { round.has(node) or graph.is_stuck(@winners, node) }
     }
 
     decreases (room_to_improve(@choices), round.size)
@@ -350,16 +387,13 @@ fn Search.improve_all(edit self, graph: Graph) -> Bool {
       invariant @is_valid(graph) and every other in next { other < graph.nodes.size }
       invariant room_to_improve(@choices) < room
         or (room_to_improve(@choices) == room and next.is_empty())
-      invariant if has_moved { room_to_improve(@choices) < room_to_improve(old @choices) }
-      invariant if not has_moved {
-        room_to_improve(@choices) == room_to_improve(old @choices)
-          and every other in 0..graph.nodes.size {
-            round[at..].has(other) or graph.is_stuck(@winners, other)
-          }
+      invariant @has_moved(old self, graph, moved)
+      invariant if moved.is_empty() {
+        every other in old round { round[at..].has(other) or graph.is_stuck(@winners, other) }
       }
 
       if not @improve(graph, node) { continue }
-      has_moved = true
+      moved.push(node)
       next.extend(graph.dependents[node])
     }
 
@@ -368,7 +402,39 @@ fn Search.improve_all(edit self, graph: Graph) -> Bool {
     round = next
   }
 
-  has_moved
+  moved
+}
+
+// Returns the nodes that have a link to one of these, or to a node whose path comes to one, in
+// order.
+fn Search.linked_through(self, graph: Graph, moved: [Size]) -> List<Size> {
+  proved require graph.are_choices(@choices) and every node in moved { node < graph.nodes.size }
+  claim never panics
+  claim terminates
+  claim every node in result { node < graph.nodes.size }
+
+  var seen = Set.of(moved), pending = seen.keys(), linked = List<Size>()
+  for _ in 0..graph.nodes.size {
+    invariant every node in pending { node < graph.nodes.size }
+    invariant every node in linked { node < graph.nodes.size }
+
+    node = pending.pop() else break
+    linked.extend(graph.dependents[node])
+    for dependent in graph.dependents[node] {
+      invariant every other in pending { other < graph.nodes.size }
+
+      if @choices[dependent] is not none
+          and @chosen_link(graph, dependent) is :target(target, _)
+          and graph.lookup(@choices, target) == node
+          and seen.add(dependent) {
+        pending.push(dependent)
+      }
+    }
+  }
+
+  linked.sort()
+  linked.dedup()
+  linked
 }
 
 // Returns every node, each before all those that its path comes to. Those with no way out are last,

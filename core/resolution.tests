@@ -2,7 +2,7 @@ import random
 import ./notation { ip, net }
 
 fn out(interface: u32) -> Hop { :direct(Egress { interface, gateway: none }) }
-fn via(target: Str) -> Hop { :indirect(NextHop { address: ip(target), floor: 0 }) }
+fn via(target: Str, floor: u8 = 0) -> Hop { :indirect(NextHop { address: ip(target), floor }) }
 
 // Each prefix has its hops, best first.
 fn region_of(prefixes: [(Prefix, List<Hop>)]) -> Region {
@@ -89,12 +89,13 @@ test "a hop that looped is tried again after a distant move" {
 fn draw_address(edit rng: random.Rng) -> Address { :v4([10, 0, 0, u8(rng.below(64))]) }
 
 // Prefixes that nest among 64 addresses, with so few ways out that most hops are in some loop.
-fn draw_region(edit rng: random.Rng) -> Region {
+fn draw_region(edit rng: random.Rng, has_floors: Bool) -> Region {
   var prefixes = Map<Prefix, List<Hop>>()
   for _ in 0..2 + rng.below(200) {
     prefix = draw_address(edit rng).prefix(u8(26 + rng.below(7)))
-    prefixes.get_or_insert(prefix, [])
-      .push(:indirect(NextHop { address: draw_address(edit rng), floor: 0 }))
+    floor = if has_floors and rng.below(2) == 0 { u8(26 + rng.below(7)) } else { 0 }
+    hop = Hop.indirect(NextHop { address: draw_address(edit rng), floor })
+    prefixes.get_or_insert(prefix, []).push(hop)
   }
 
   for _ in 0..=rng.below(3) { prefixes.value_at(rng.below(prefixes.size)).push(out(1)) }
@@ -103,12 +104,50 @@ fn draw_region(edit rng: random.Rng) -> Region {
 
 // A sweep visits every prefix, so if their number could grow with a region, its time would be
 // quadratic.
-test "two sweeps settle any region" (seed: u64) {
+test "two sweeps settle any region that has no floors" (seed: u64) {
   var rng = random.new(seed)
   for _ in 0..10 {
-    graph = Graph.new(draw_region(edit rng))
+    graph = Graph.new(draw_region(edit rng, has_floors: false))
     var search = Search.new(graph)
-    for _ in 0..2 { _ = search.improve_all(graph) }
-    expect not search.improve_all(graph)
+    for _ in 0..2 { _ = search.sweep(graph) }
+    expect search.sweep(graph).is_empty()
   }
+}
+
+test "with floors, they do once the second has been followed up" (seed: u64) {
+  var rng = random.new(seed)
+  for _ in 0..10 {
+    graph = Graph.new(draw_region(edit rng, has_floors: true))
+    var search = Search.new(graph)
+    _ = search.sweep(graph)
+    search.follow_up(graph, search.sweep(graph))
+    expect search.sweep(graph).is_empty()
+  }
+}
+
+// Random regions seldom need that. Here each /24 loops by way of a chain of hosts, until the host
+// inside it has a winner, and that host's floor isn't met until the /24 before has one.
+test "following up undoes a row of loops that floors hold shut, however long each is" {
+  hosts = each(1..5)
+  var prefixes: List<(Prefix, List<Hop>)> = [(net("10.0.0.0/8"), [out(1)])]
+  for n in 1..8 {
+    for host in 1..hosts {
+      prefixes.push((net("10.{n}.0.{host}/32"), [via("10.{n}.0.{host + 1}")]))
+    }
+
+    prefixes.push((net("10.{n}.0.{hosts}/32"), [via("10.{n}.1.1")]))
+    prefixes.push((net("10.{n}.1.0/24"), [via("10.{n}.0.1")]))
+    prefixes.push(
+      (net("10.{n}.1.1/32"), [via("10.{n - 1}.1.2", floor: if n == 1 { 0 } else { 24 })])
+    )
+  }
+
+  graph = Graph.new(region_of(prefixes))
+  var search = Search.new(graph)
+  _ = search.sweep(graph)
+  moved = search.sweep(graph)
+  expect search.choices.has(none)
+
+  search.follow_up(graph, moved)
+  expect not search.choices.has(none)
 }

@@ -150,26 +150,50 @@ fn Daemon.check_restart(self, edit rng: random.Rng) {
 fn Daemon.search(self) -> List<Route> {
   prefixes = Set.of(@routes.map(route => route.prefix)).keys().sorted_by(sort_order)
   reach = @reach(prefixes)
-  var winners = List<Route>(), has_moved = true
-  while has_moved {
-    has_moved = false
-    var round = prefixes.sorted_by(prefix => -distance(prefixes, winners, prefix))
-    while not round.is_empty() {
-      var moved = List<Prefix>()
-      for prefix in round {
-        if @improve(edit winners, reach, prefix) { moved.push(prefix) }
-      }
-
-      has_moved = has_moved or not moved.is_empty()
-      waiting = @routes.filter(route => {
-        route.hop is :indirect(target) and reach[target.address].any(prefix => moved.has(prefix))
-      })
-
-      round = prefixes.filter(prefix => waiting.any(route => route.prefix == prefix))
+  var winners = List<Route>()
+  _ = @improve_each(edit winners, reach, prefixes, prefixes)
+  loop {
+    farthest_first = prefixes.sorted_by(prefix => -distance(prefixes, winners, prefix))
+    var moved = @improve_each(edit winners, reach, prefixes, farthest_first)
+    if moved.is_empty() { return winners }
+    while not moved.is_empty() {
+      rerouted = prefixes.filter(prefix => comes_to(winners, prefix, moved))
+      moved = @improve_each(edit winners, reach, prefixes, @waiting_on(rerouted, reach, prefixes))
     }
   }
+}
 
-  winners
+// Tries these prefixes, and then those that wait on the ones that moved. Returns all that moved.
+fn Daemon.improve_each(
+  self,
+  edit winners: List<Route>,
+  reach: Reach,
+  prefixes: [Prefix],
+  round: [Prefix],
+) -> List<Prefix> {
+  var moved = List<Prefix>()
+  for prefix in round {
+    if @improve(edit winners, reach, prefix) { moved.push(prefix) }
+  }
+
+  if moved.is_empty() { return [] }
+  moved + @improve_each(edit winners, reach, prefixes, @waiting_on(moved, reach, prefixes))
+}
+
+fn Daemon.waiting_on(self, changed: [Prefix], reach: Reach, prefixes: [Prefix]) -> List<Prefix> {
+  waiting = @routes.filter(route => {
+    route.hop is :indirect(target) and reach[target.address].any(prefix => changed.has(prefix))
+  })
+
+  prefixes.filter(prefix => waiting.any(route => route.prefix == prefix))
+}
+
+// Whether the way out from `start` passes one of the `marked` prefixes.
+fn comes_to(winners: [Route], start: Prefix, marked: [Prefix]) -> Bool {
+  if marked.has(start) { return true }
+  winners.first_where(winner => winner.prefix == start)?.hop is some(:indirect(target))
+    and longest(winners, target.address) is some(next)
+    and comes_to(winners, next.prefix, marked)
 }
 
 // Counts the prefixes on the way out, with those that a lookup passes over for lack of
@@ -453,13 +477,58 @@ fn by_way_of(subnet: u8, host: u8, floor: u8 = 0) -> Hop {
   :indirect(NextHop { address: :v4([10, subnet, 0, host]), floor })
 }
 
-// No other world is likely to have two moves that exclude each other in the second sweep.
-test "the same rival wins once both are free of their loops, whatever its history" (seed: u64) {
-  var rng = random.new(seed), daemon = Daemon {}
-  for update in draw_rivals(edit rng) {
+fn check_each_arrival(updates: [Update], edit rng: random.Rng) {
+  var daemon = Daemon {}
+  for update in updates {
     daemon.send([update])
     daemon.check_rules([])
     daemon.check_restart(edit rng)
     daemon.check_search()
   }
+}
+
+// No other world is likely to have two moves that exclude each other in the second sweep.
+test "the same rival wins once both are free of their loops, whatever its history" (seed: u64) {
+  var rng = random.new(seed)
+  check_each_arrival(draw_rivals(edit rng), edit rng)
+}
+
+// These rivals are freed later still. Each host route has a floor that only `near` meets, and that
+// is in a loop of its own until the second sweep.
+fn draw_late_rivals(edit rng: random.Rng) -> List<Update> {
+  var subnets = List.filled_by(8, subnet => u8(subnet))
+  rng.shuffle(edit subnets)
+  link: Hop = :direct(Egress { interface: 1, gateway: none })
+  var batch: List<Update> = [:interface_up(1), route_to(0, link, length: 8)]
+
+  // The backups go through this chain, which takes the first sweep several rounds.
+  for subnet in u8(8)..11 {
+    batch.push(route_to(subnet, by_way_of(subnet + 1, 1, floor: 16)))
+  }
+
+  batch.push(route_to(11, if rng.below(2) == 0 { link } else { :discard(:drop) }))
+  for side in [0, 4] {
+    // Of two subnets that loop together, the lower one wins at first.
+    (relay, own) = (min(subnets[side], subnets[side + 1]), max(subnets[side], subnets[side + 1]))
+    (far, near) =
+      (min(subnets[side + 2], subnets[side + 3]), max(subnets[side + 2], subnets[side + 3]))
+    rival = max(subnets[4 - side], subnets[5 - side])
+    batch.extend([
+      route_to(own, by_way_of(8, 1, floor: 16), source: 1),
+      route_to(own, by_way_of(relay, 1)),
+      route_to(relay, by_way_of(own, 0)),
+      route_to(own, by_way_of(near, 1, floor: 16), length: 32),
+      route_to(near, by_way_of(far, 1)),
+      route_to(far, by_way_of(near, 0)),
+      route_to(near, by_way_of(rival, 1, floor: 16), length: 32),
+    ])
+  }
+
+  rng.shuffle(edit batch)
+  batch
+}
+
+test "the same rival wins once floors free them both, whatever its history" (seed: u64) {
+  var rng = random.new(seed)
+  check_each_arrival(draw_late_rivals(edit rng), edit rng)
 }

@@ -182,6 +182,15 @@ spec fn room_to_improve(choices: [Size?]) -> Int {
   choices.sum(choice => choice else Size.max_items())
 }
 
+spec fn Search.has_moved(self, before: Search, graph: Graph, moved: [Size]) -> Bool {
+  (every node in moved { node < graph.nodes.size })
+    and if moved.is_empty() {
+      room_to_improve(@choices) == room_to_improve(before.choices)
+    } else {
+      room_to_improve(@choices) < room_to_improve(before.choices)
+    }
+}
+
 // `at` is the position of the first match that has a winner, or else the number of matches.
 proof fn finds_first_match(
   region: Region,

@@ -199,6 +199,25 @@ static void cascade(uint32_t size) {
   rib_drop_Table(&table);
 }
 
+// Each /30's route comes back to it, until the host inside it has a winner. And that host's floor isn't
+// met until the /30 before has one. So the loops can only be undone one at a time.
+static void cascade_of_floors(uint32_t size) {
+  rib_Table_new(&table);
+  up(1);
+  rib_Hop uplink = dev(1);
+  uplink.direct.gateway = (rib_AddressOrNone){.is_some = true, .value = v4(1)};
+  add(subnet(0, 8), 1, uplink);
+  for (uint32_t n = 0; n < 8 * size; n += 8) {
+    add(host(n), 1, via(n + 6));
+    add(subnet(n + 4, 30), 1, via(n));
+    if (n > 0) add(host(n + 6), 1, floored(n - 4, 30));
+  }
+  double load = commit("a row of loops, each held shut by a floor", size + 1, rib_Change_add, 1);
+  add(host(6), 1, via(1));
+  CHECK(commit("one route undoes them in turn", 2 * size, rib_Change_add, 1) < 8 * load);
+  rib_drop_Table(&table);
+}
+
 // Returns the time that it takes to add and withdraw a route with a new next hop, 20,000 times.
 static double flap(uint32_t target) {
   double start = seconds();
@@ -294,6 +313,7 @@ int main(int count, char **arguments) {
   ring(100000 / divisor, 1);
   ring(100000 / divisor, 100000 / divisor - 1);
   cascade(10000 / divisor);
+  cascade_of_floors(10000 / divisor);
   small_batches(300000 / divisor);
   shared_floors(300000 / divisor);
   storms(100000 / divisor);
