@@ -29,6 +29,7 @@ static rib_Prefix internet(uint32_t n) {
 }
 
 static rib_Hop dev(uint32_t interface) { return (rib_Hop){.kind = rib_Hop_direct, .direct = {.interface = interface}}; }
+static rib_Hop discard(rib_Discard kind) { return (rib_Hop){.kind = rib_Hop_discard, .discard = kind}; }
 static rib_Hop floored(uint32_t n, uint8_t floor) { return (rib_Hop){.kind = rib_Hop_indirect, .indirect = {host(n).first, floor}}; }
 static rib_Hop via(uint32_t n) { return floored(n, 0); }
 
@@ -52,9 +53,17 @@ static void withdraw(rib_Prefix prefix, uint32_t source) {
   queue((rib_Update){.kind = rib_Update_withdraw, .withdraw = {.prefix = prefix, .source = source}});
 }
 
-// Expects `count` changes, all of one kind, and any entries among them to be on `interface`. A batch
-// that has a title is timed, and the time is returned.
-static double commit(const char *title, size_t count, int kind, uint32_t interface) {
+// A discard is given as a negative number, and an interface as itself.
+enum { DROPS = -1, REJECTS = -2 };
+
+static int64_t way_out(const rib_Exit *exit) {
+  if (exit->kind == rib_Exit_forward) return exit->forward.interface;
+  return exit->discard == rib_Discard_drop ? DROPS : REJECTS;
+}
+
+// Expects `count` changes, all of one kind, and any entries among them to have the same way out. A
+// batch that has a title is timed, and the time is returned.
+static double commit(const char *title, size_t count, int kind, int64_t way) {
   double start = title ? seconds() : 0;
   rib_ChangeListOrBadUpdate result = rib_Table_apply(&table, (rib_UpdateSlice){.data = batch, .size = batch_size});
   double time = title ? seconds() - start : 0;
@@ -65,8 +74,8 @@ static double commit(const char *title, size_t count, int kind, uint32_t interfa
   for (size_t i = 0; i < count; i++) {
     const rib_Change *change = &result.ok.data[i];
     CHECK(change->kind == kind);
-    if (kind == rib_Change_add) CHECK(change->add.exit.forward.interface == interface);
-    if (kind == rib_Change_replace) CHECK(change->replace.exit.forward.interface == interface);
+    if (kind == rib_Change_add) CHECK(way_out(&change->add.exit) == way);
+    if (kind == rib_Change_replace) CHECK(way_out(&change->replace.exit) == way);
   }
   rib_drop_ChangeList(&result.ok);
   return time;
@@ -124,7 +133,35 @@ static void full_table(uint32_t size) {
   rib_drop_Table(&table);
 }
 
-// One batch adds or replaces `size` entries, every other one with a gateway, and removes a few.
+// The same table, but each peer's routes have every floor from 1 to 32, and there's a default route.
+static void floors_and_discards(uint32_t size) {
+  rib_Table_new(&table);
+  up(1);
+  add((rib_Prefix){.first = v4(0), .length = 0}, 1, dev(1));
+  for (uint32_t peer = 0; peer < PEERS; peer++) add(host(peer), 1, dev(1));
+  for (uint32_t n = 0; n < size; n++) {
+    add(internet(n), 1, floored(n % PEERS, 1 + n / PEERS % 32));
+    add(internet(n), 2, floored((n + 1) % PEERS, 32));
+  }
+  double limit = 3 * commit("load the full table with floors", size + PEERS + 1, rib_Change_add, 1);
+
+  for (uint32_t peer = 0; peer < PEERS; peer++) add(host(peer), 0, discard(rib_Discard_drop));
+  CHECK(commit("it all turns to drops", size + PEERS, rib_Change_replace, DROPS) < limit);
+  for (uint32_t peer = 0; peer < PEERS; peer++) add(host(peer), 0, discard(rib_Discard_reject));
+  CHECK(commit("and then to rejects", size + PEERS, rib_Change_replace, REJECTS) < limit);
+  for (uint32_t peer = 0; peer < PEERS; peer++) withdraw(host(peer), 0), withdraw(host(peer), 1);
+  CHECK(commit("the peers die, and no floor allows the default route", size + PEERS, rib_Change_remove, 0) < limit);
+  for (uint32_t n = 0; n < size; n++) add(internet(n), 3, discard(rib_Discard_drop));
+  CHECK(commit("each prefix gets a discard route", size, rib_Change_add, DROPS) < limit);
+  rib_drop_Table(&table);
+}
+
+static int group_of(const rib_Exit *exit) {
+  if (exit->kind == rib_Exit_discard) return 3;
+  return exit->forward.gateway.is_some ? 2 : 1;
+}
+
+// One batch adds or replaces `size` entries, of each of the three groups in turn, and removes a few.
 static void mixed_changes(uint32_t size) {
   rib_Table_new(&table);
   up(1), up(2);
@@ -132,21 +169,23 @@ static void mixed_changes(uint32_t size) {
   for (uint32_t n = 0; n < size / 2; n++) add(internet(n), 1, dev(1));
   commit(NULL, PEERS + size / 2, rib_Change_add, 1);
 
+  rib_Hop hops[] = {discard(rib_Discard_drop), via(0), dev(2)};
   for (uint32_t n = 0; n < PEERS; n++) withdraw(host(n + 1), 1);
-  for (uint32_t n = 0; n < size; n++) add(internet(n), 1, n % 2 ? dev(2) : via(0));
+  for (uint32_t n = 0; n < size; n++) add(internet(n), 1, hops[n % 3]);
   add(host(0), 1, dev(2));
-  size_t links = size / 2 + 1, count = size + 1;
+  size_t links = size / 3 + 1, forwards = links + (size + 1) / 3, count = size + 1;
 
   double start = seconds();
   rib_ChangeListOrBadUpdate result = rib_Table_apply(&table, (rib_UpdateSlice){.data = batch, .size = batch_size});
-  printf("%9.1f ms  changes in all three groups\n", (seconds() - start) * 1e3);
+  printf("%9.1f ms  changes in all four groups\n", (seconds() - start) * 1e3);
   batch_size = 0;
   CHECK(result.kind == rib_ChangeListOrBadUpdate_ok && result.ok.size == count + PEERS);
   for (size_t i = 0; i < result.ok.size; i++) {
     const rib_Change *change = &result.ok.data[i];
+    int group = 1 + (i >= links) + (i >= forwards);
     CHECK((change->kind == rib_Change_remove) == (i >= count));
-    if (change->kind == rib_Change_add) CHECK(change->add.exit.forward.gateway.is_some == (i >= links));
-    if (change->kind == rib_Change_replace) CHECK(change->replace.exit.forward.gateway.is_some == (i >= links));
+    if (change->kind == rib_Change_add) CHECK(group_of(&change->add.exit) == group);
+    if (change->kind == rib_Change_replace) CHECK(group_of(&change->replace.exit) == group);
   }
   rib_drop_ChangeList(&result.ok);
 
@@ -154,7 +193,7 @@ static void mixed_changes(uint32_t size) {
   rib_EntryList entries = rib_Table_entries(&table);
   printf("%9.1f ms  list all entries\n", (seconds() - start) * 1e3);
   CHECK(entries.size == count);
-  for (size_t i = 0; i < count; i++) CHECK(entries.data[i].exit.forward.gateway.is_some == (i >= links));
+  for (size_t i = 0; i < count; i++) CHECK(group_of(&entries.data[i].exit) == 1 + (i >= links) + (i >= forwards));
   rib_drop_EntryList(&entries);
   rib_drop_Table(&table);
 }
@@ -309,6 +348,7 @@ int main(int count, char **arguments) {
   int divisor = count > 1 ? atoi(arguments[1]) : 1;
   CHECK(divisor > 0 && 1000 % divisor == 0);
   full_table(1000000 / divisor);
+  floors_and_discards(1000000 / divisor);
   mixed_changes(1000000 / divisor);
   ring(100000 / divisor, 1);
   ring(100000 / divisor, 100000 / divisor - 1);
