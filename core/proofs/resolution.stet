@@ -275,10 +275,27 @@ proof fn one_link(graph: Graph, search: Search, assumed: Size?, target: Size, fl
   one_hop(search.winners, own, hop)
   if next is some(node) and search.choices[node] is some(choice) {
     one_hop(search.winners, own, graph.route(node, choice).hop)
-    if graph.nodes[node].links[choice] is :target(further, _) {
+    if graph.nodes[node].links[choice] is :target(further, further_floor) {
+      floor_stays_met(graph, search, own, further, further_floor)
       one_hop(search.winners, own, any_way_to(graph.targets[further].address))
     }
   }
+}
+
+// A lookup finds nothing shorter than a match that has a winner, whichever prefix is its own.
+proof fn floor_stays_met(graph: Graph, search: Search, own: Prefix?, target: Size, floor: u8) {
+  spec address = graph.targets[target].address
+
+  require graph.has_winners(search.choices, search.winners)
+  require graph.finds_a_winner(search.choices, target, floor)
+
+  claim found(search.winners, own, address) is some(prefix) and prefix.length >= floor
+
+  prove identical(
+    graph.region.matches.get(address),
+    some(graph.region.matches.entry_list()[target].value),
+  )
+  prove every node in graph.targets[target].matches { graph.nodes[node].prefix.covers(address) }
 }
 
 // A path that doesn't end at another node leads nowhere, and nor does one that misses its floor.

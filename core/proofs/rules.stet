@@ -84,7 +84,7 @@ pub proof fn one_hop(winners: Winners, own: Prefix?, hop: Hop) {
   if hop is :indirect(target)
       and found(winners, own, target.address) is some(next)
       and own != next {
-    if outcome(winners, own, winners[next].hop) is not none {
+    if next.length >= target.floor and outcome(winners, own, winners[next].hop) is not none {
       limit_is_enough(winners, own, hop, winners.size() + 1)
     }
   }

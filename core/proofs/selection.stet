@@ -323,9 +323,12 @@ spec fn only_adds_users(hops: Hops, plan: Plan, before: Set<Prefix>, after: Set<
 }
 
 spec fn uses_stale(hops: Hops, plan: Plan, prefix: Prefix) -> Bool {
-  any next_hop: NextHop {
-    plan.stale.has(next_hop.address)
-      and any key: RouteKey { hops.has_target_user(next_hop, key) and key.prefix == prefix }
+  any address in plan.stale {
+    any floor: u8 {
+      any key: RouteKey {
+        hops.has_target_user(NextHop { address, floor }, key) and key.prefix == prefix
+      }
+    }
   }
 }
 
