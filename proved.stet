@@ -2,7 +2,7 @@
 // the definitions in core/rules.stet, so that a mistake in those would show up here.
 
 import ./core/rules { found, never_ends, one_hop, own_prefix_can_be_left_out, stays_live }
-import ./rib { Address, Prefix, Route, Table }
+import ./rib { Address, Discard, Prefix, Route, Table }
 
 // No packet is sent to an interface that's down.
 pub proof fn never_forwards_to_a_dead_interface(table: Table, address: Address) {
@@ -61,6 +61,38 @@ pub proof fn entries_follow_their_hops(table: Table, prefix: Prefix) {
     own_prefix_can_be_left_out(table.winners(), prefix)
     one_hop(table.winners(), none, winner.hop)
   }
+}
+
+// No winner's next hop is found in a prefix that's shorter than its floor. Each step of an entry's
+// path is made by a winner, so this covers them all.
+pub proof fn floors_are_never_broken(table: Table, prefix: Prefix) {
+  claim if table.winner(prefix)?.hop is some(:indirect(target)) {
+    table.lookup(target.address) is some(next) and next.prefix.length >= target.floor
+  }
+
+  if table.winner(prefix) is some(winner) {
+    own_prefix_can_be_left_out(table.winners(), prefix)
+    one_hop(table.winners(), none, winner.hop)
+  }
+}
+
+// An entry discards exactly when its winner's hops end at a discard route, and has that route's
+// kind. `path` has the entry's prefix, and then each that a lookup finds on the way.
+pub proof fn only_discard_routes_discard(table: Table, path: [Prefix], kind: Discard) {
+  spec end = table.winner(path[path.size - 1])?.hop
+
+  require not path.is_empty(), end is some(:direct(_) | :discard(_))
+  require every at in 1..path.size {
+    table.winner(path[at - 1])?.hop is some(:indirect(target))
+      and table.lookup(target.address)?.prefix == path[at]
+  }
+
+  decreases path.size
+
+  claim (table.exits().get(path[0]) == :discard(kind)) == (end == :discard(kind))
+
+  entries_follow_their_hops(table, path[0])
+  if path.size > 1 { only_discard_routes_discard(table, path[1..], kind) }
 }
 
 // A packet never lacks an entry, nor is given to a shorter prefix, while a route for it has a plain
