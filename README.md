@@ -1,7 +1,8 @@
 # rib
 A route table for a routing daemon in C, written in Stet. The daemon hands it batches of IPv4 and
-IPv6 routes, withdrawals and interface changes. It follows each next hop to a live interface, picks a
-winner for each prefix, and returns just the forwarding entries to add, replace or remove.
+IPv6 routes, withdrawals and interface changes. It follows each next hop to a live interface or a
+discard, picks a winner for each prefix, and returns just the forwarding entries to add, replace or
+remove.
 
 ## Try it
 ```sh
@@ -30,7 +31,7 @@ int main(void) {
     {.kind = rib_Update_add, .add = {.prefix = {subnet, 24}, .source = 1, .preference = 0,
       .hop = {.kind = rib_Hop_direct, .direct = {.interface = 7}}}},
     {.kind = rib_Update_add, .add = {.prefix = {anywhere, 0}, .source = 2, .preference = 20,
-      .hop = {.kind = rib_Hop_indirect, .indirect = router}}},
+      .hop = {.kind = rib_Hop_indirect, .indirect = {.address = router}}}},
   };
 
   rib_ChangeListOrBadUpdate result = rib_Table_apply(&table, (rib_UpdateSlice){batch, 3});
@@ -38,7 +39,7 @@ int main(void) {
     printf("%zu changes\n", result.ok.size);  // 2 changes
     rib_drop_ChangeList(&result.ok);
   } else {
-    printf("batch[%d] has a bad prefix\n", (int)result.failed.index);
+    printf("batch[%d] has a bad prefix or floor\n", (int)result.failed.index);
   }
 
   rib_drop_Table(&table);
@@ -51,22 +52,33 @@ int main(void) {
 | `rib_Table_apply` | A batch's changes to the forwarding table, in the order to install them | `rib_drop_ChangeList` |
 | `rib_Table_lookup` | The forwarding entry for an address, if any | |
 | `rib_Table_winner` | The route that won a prefix, if any | |
-| `rib_Table_entries` | The whole forwarding table, with the entries that have no gateway first | `rib_drop_EntryList` |
+| `rib_Table_entries` | The whole forwarding table, in the order to install it | `rib_drop_EntryList` |
 
 - **Winners.** Of a prefix's usable routes, the lowest preference wins, and then the lowest source.
   A source has one route for each prefix, so its new one replaces its old one.
 - **Hops.** A direct hop names an interface, and perhaps a gateway on it. An indirect hop is an
   address of either family, which is looked up in the same table, to any depth. An interface is down
   until you say that it's up. [NOTES.md](NOTES.md) has the finer points about loops.
-- **Entries.** An entry has a prefix, an interface and perhaps a gateway. So a new winner that
-  forwards the same way isn't a change.
-- **Order.** Some kernels refuse a gateway that they can't reach yet, so a batch's changes come in
-  three groups. Each spans both address families, and no order is promised within one.
-  1. Adds and replacements whose new entry has no gateway.
+- **Floors.** An indirect hop's `floor` is the shortest prefix that its lookup may find, in the next
+  hop's family. If it finds a shorter one, the route isn't usable. 0 allows any. It binds only that
+  one lookup, and each later step obeys the floor of the route that makes it.
+- **Discards.** A hop may also be a `drop`, which is silent, or a `reject`, which has the kernel tell
+  the sender. Such a route is always usable, and competes like any other. An indirect route whose hops
+  end at one discards in the same way, and beats a worse route that forwards.
+- **Entries.** An entry has a prefix and an `exit`. If `exit.kind` is `rib_Exit_forward`, then
+  `exit.forward` has an interface and perhaps a gateway. If it's `rib_Exit_discard`, then
+  `exit.discard` has the kind. So a new winner that forwards or discards the same way isn't a change.
+- **Order.** Some kernels refuse a gateway that they can't reach yet, and a new aggregate mustn't
+  swallow the traffic of the prefixes under it. So a batch's changes come in four groups, and
+  `entries` follows the first three. Each spans both address families, and no order is promised
+  within one.
+  1. Adds and replacements whose new entry has an interface and no gateway.
   2. Those whose new entry has a gateway, whether the route named it or its hops led to it. A direct
      route is usable even if no entry holds its gateway, so a kernel may still refuse that one.
-  3. Removals.
-- **Refusals.** A prefix such as 10.0.0.0/33 or 10.0.0.1/8 gets its whole batch refused.
+  3. Those whose new entry discards.
+  4. Removals.
+- **Refusals.** A prefix such as 10.0.0.0/33 or 10.0.0.1/8 gets its whole batch refused. So does a
+  floor above 32 for an IPv4 next hop, or above 128 for an IPv6 one.
 - **Threads.** Several may read a table at once, but `apply` needs it to itself.
 - **Aborts.** Running out of memory, or passing a `kind` that isn't in rib.h, aborts the process. So
   does a sandbox that denies `getentropy`, which seeds the hash tables.
@@ -74,33 +86,59 @@ int main(void) {
   edits or frees the table or one of its lists has to be inside it, with the same heap, or the
   process's memory is corrupted. [memory.c](hosts/c/memory.c) shows how.
 
+## Protect a route from the default route and an aggregate
+When a router's own route goes, a lookup of its address finds the next shorter prefix. So its traffic
+would follow the default route, or be discarded by an aggregate, though it has a backup. A floor of 1
+only forbids the default route. To forbid both, make it longer than the aggregate, or demand a host
+route with 32 or 128. In the demo's words:
+```
+up 1
+up 2
+add 0.0.0.0/0 1 1 dev 1 192.0.2.1
+add 10.0.0.0/8 1 1 drop                         # The aggregate.
+add 10.0.0.1/32 1 1 dev 1 192.0.2.7             # The router.
+add 203.0.113.0/24 1 1 via 10.0.0.1 floor 9     # Neither the /0 nor the /8 will do.
+add 203.0.113.0/24 2 2 dev 2 198.51.100.7       # The backup.
+commit
+withdraw 10.0.0.1/32 1
+commit                                          # replace 203.0.113.0/24 dev 2 198.51.100.7
+```
+In C, that hop is `{.kind = rib_Hop_indirect, .indirect = {.address = router, .floor = 9}}`, and the
+aggregate's is `{.kind = rib_Hop_discard, .discard = rib_Discard_drop}`. If the route to the router is
+itself indirect, give it a floor too, or it may stay usable by way of the default route.
+
 ## What's proved
 These hold for every table that any series of batches can make. [rib.stet](rib.stet) has the claims,
 and [rules.stet](core/rules.stet) says exactly when a route is *usable*: if it were installed, its
-hops would lead through the other winners to a live interface, with no loop.
+hops would lead through the other winners to a live interface or a discard, with no loop, and with
+each lookup meeting the floor of the route that makes it.
 
 - **Batches count.** The routes and the interfaces' states are just what the accepted batches said,
   in order.
-- **The best usable route wins.** So a route that loops or ends at a dead interface never does, and a
-  prefix only lacks a winner if none of its routes is usable.
+- **The best usable route wins.** So a route that loops, misses a floor or ends at a dead interface
+  never does, and a prefix only lacks a winner if none of its routes is usable.
 - **Entries match winners.** A prefix has an entry exactly when `winner` returns a route, and that
   entry is where the route's hops lead. `entries` lists exactly those.
 - **A lookup** finds the longest prefix that holds the address and has a usable route.
 - **Changes.** Applying them to the old forwarding table gives exactly the new one. Each is real, and
   no prefix gets two.
-- **Order.** Changes come in the three groups above. So when the daemon comes to a change whose new
-  entry has a gateway, it already has every entry with no gateway that the new table has. And
-  `entries` never lists an entry with a gateway before one without.
-- **Refusals.** A batch is refused exactly when it has a prefix that's longer than its address, or
-  has a bit set past its length. The index is that of the first one, and nothing changes.
+- **Order.** Changes come in the four groups above. So when the daemon comes to a change whose new
+  entry has a gateway, it already has all of the new table's entries of the first group. When it comes
+  to one that discards, it has all that forward. And `entries` follows the first three groups.
+- **Refusals.** A batch is refused exactly when it has a prefix that's longer than its address or
+  has a bit set past its length, or a floor that's longer than its next hop's address. The index is
+  that of the first such update, and nothing changes.
 - **Every call ends, and none panics,** apart from the aborts above, or a table of 2^48 next hops.
 
 In case "usable" is itself defined wrongly, [proved.stet](proved.stet) has laws that don't mention it:
 - No lookup gives an interface that's down.
 - No group of winners has next hops that all lead back into the group.
 - An indirect winner's entry leaves the way that a lookup of its next hop does.
-- A direct route on a live interface always gets its prefix an entry. So does a route whose next
-  hop's lookup finds a direct winner, unless the route's own prefix would take over that lookup.
+- No winner's next hop is found in a prefix that's shorter than its floor.
+- An entry discards exactly when its winner's hops end at a discard route, and it has that kind.
+- A discard route, or a direct one on a live interface, always gets its prefix an entry. So does a
+  route whose next hop's lookup finds such a winner within its floor, unless the route's own prefix
+  would take over that lookup.
 
 The proofs stop at the Stet code, and take std's claims as given. They don't say how long a call
 takes. Many indexes are still checked at run time, though those checks are proved never to fail.
@@ -112,27 +150,30 @@ many random batches, [a plain model](tests/model.tests) checks that:
 - a new table that's given the same routes in another order has the same winners and entries;
 - those are the winners that a plain search of the whole table finds.
 
-Its worlds have crowded host routes, addresses and lengths of every kind, a tangle of loops among 32
-subnets, and rivals that are freed from their loops together. It checks the proved rules about
-winners, lookups, changes and their order too, in its own words.
+Two of its worlds have floors and discards, among crowded host routes or addresses and lengths of
+every kind. The others have a tangle of loops among 32 subnets, and rivals that are freed from their
+loops together, with floors and without. It checks the proved rules about winners, lookups, changes
+and their order too, in its own words.
 
-**Time and memory.** Random knots of loops are settled in two sweeps. The C programs check that a
-batch of one ordinary route stays fast in a large table, that repeating an update within a batch is
-cheap, and that a hop or a prefix gives memory back as it loses routes. They also test the calls
+**Time and memory.** Random knots of loops are settled in two sweeps, and with floors, a follow-up of
+the second. The C programs check that a batch of one ordinary route stays fast in a large table, even
+if it changes which floors a busy next hop meets. They check that repeating an update within a batch
+is cheap, and that a hop or a prefix gives memory back as it loses routes. They also test the calls
 themselves, readers on several threads, leaks and full-size tables, with the order of a million
 changes.
 
 ## Speed
 [scale.c](hosts/c/scale.c) has a million prefixes, two routes for each, and 1,000 next hops. On one
-core it took about this long, and 700 MB at its peak, counting its own batch.
+core it took about this long, and 750 MB at its peak, counting its own batch.
 
 | Job | Time |
 |-|-|
-| Load it all in one batch | 2 s |
+| Load it all in one batch, with floors or without | 2 s |
 | A batch of one direct route | 1 µs |
 | A lookup | 2 µs |
 | A next hop moves, and 1,000 entries change | 2 ms |
 | An interface dies, and a million entries change | 1 s |
+| A million entries turn into discards | 1 s |
 
 Some shapes of table cost more, even in a batch that changes no entry:
 - **Long chains.** A batch that touches a chain of hops resolves the whole chain again, which takes
@@ -144,11 +185,14 @@ Some shapes of table cost more, even in a batch that changes no entry:
   them, nested around those hops, took 8 s.
 - **Many sources for one prefix.** Adding a route takes time in proportion to the routes that its
   prefix has, so 4,000 take 30 ms in all, and 32,000 take 2 s.
+- **Loops that floors hold shut,** so that each is only undone by the one before. A row of 10,000
+  takes 0.2 s. But each step visits the next hops whose paths it changes, so that row took 16 s when
+  each step also moved what was left of a chain of 10,000 hops.
 
 A table keeps room for the most prefixes and next hops that it has had at one time.
 
 ## The code
-rib.stet has the exports. In core/, destinations.stet holds the routes, hops.stet tracks who uses each
-next hop, selection.stet finds what a batch affects, resolution.stet follows hops and breaks loops,
-and forwarding.stet works out the changes. The lemmas are in core/proofs/, where settling.stet shows
-why a batch can leave the rest of the table alone.
+rib.stet has the exports. In core/, destinations.stet holds the routes, hops.stet and users.stet track
+who uses each next hop, selection.stet finds what a batch affects, resolution.stet follows hops and
+breaks loops, and forwarding.stet works out the changes. The lemmas are in core/proofs/, where
+settling.stet shows why a batch can leave the rest of the table alone.
