@@ -219,8 +219,8 @@ fn move_group(edit entries: [Entry], group: Int, start: Size) -> Size {
   var end = start
   for at in start..entries.size {
     invariant is_permutation(entries, old entries) and start <= end <= at
-    invariant every i in 0..start { entries[i] == (old entries)[i] }
-    invariant every i in start..entries.size { group_of(entries[i].exit) >= group }
+
+    // Of the entries seen so far, the group's are just those before `end`.
     invariant every i in start..at { (group_of(entries[i].exit) == group) == (i < end) }
 
     if group_of(entries[at].exit) == group {

@@ -117,7 +117,6 @@ pub fn Region.resolve(self) -> Solution {
 
   // The proof relies on a last sweep that finds no move. That the third is one is only tested.
   loop {
-    invariant search.is_valid(graph)
     decreases room_to_improve(search.choices)
 
     moved = search.sweep(graph)
@@ -352,8 +351,6 @@ fn Search.follow_up(edit self, graph: Graph, take moved: List<Size>) {
   claim @is_valid(graph) and room_to_improve(@choices) <= room_to_improve(old @choices)
 
   while not moved.is_empty() {
-    invariant @is_valid(graph) and every node in moved { node < graph.nodes.size }
-    invariant room_to_improve(@choices) <= room_to_improve(old @choices)
     decreases (room_to_improve(@choices), moved.size)
 
     moved = @improve_each(graph, @linked_through(graph, moved))
@@ -387,7 +384,6 @@ fn Search.improve_each(edit self, graph: Graph, take round: List<Size>) -> List<
       invariant @is_valid(graph) and every other in next { other < graph.nodes.size }
       invariant room_to_improve(@choices) < room
         or (room_to_improve(@choices) == room and next.is_empty())
-      invariant @has_moved(old self, graph, moved)
       invariant if moved.is_empty() {
         every other in old round { round[at..].has(other) or graph.is_stuck(@winners, other) }
       }
@@ -421,8 +417,6 @@ fn Search.linked_through(self, graph: Graph, moved: [Size]) -> List<Size> {
     node = pending.pop() else break
     linked.extend(graph.dependents[node])
     for dependent in graph.dependents[node] {
-      invariant every other in pending { other < graph.nodes.size }
-
       if @choices[dependent] is not none
           and @chosen_link(graph, dependent) is :target(target, _)
           and graph.lookup(@choices, target) == node
@@ -685,6 +679,8 @@ fn Search.follow(self, graph: Graph, start: Size, edit known: [Exit?]) -> Exit {
   var path = List<Size>(), target = start
   loop {
     invariant graph.are_exits(@winners, known) and graph.finds_a_winner(@choices, target, 0)
+
+    // The last target on a path gives the gateway, so every target on it has the same exit.
     invariant graph.exit(@winners, start) == graph.exit(@winners, target)
     invariant every passed in path {
       passed < graph.targets.size and graph.exit(@winners, passed) == graph.exit(@winners, target)

@@ -266,10 +266,6 @@ proof fn one_link(graph: Graph, search: Search, assumed: Size?, target: Size, fl
 
   matches = graph.targets[target].matches
   at = matches.find_where(node => is_chosen(node, search.choices, assumed)) else matches.size
-  prove identical(
-    graph.region.matches.get(address),
-    some(graph.region.matches.entry_list()[target].value),
-  )
   finds_first_match(graph.region, search.winners, own, address, at)
   prove found(search.winners, own, address) == graph.own(next)
   one_hop(search.winners, own, hop)
@@ -290,12 +286,6 @@ proof fn floor_stays_met(graph: Graph, search: Search, own: Prefix?, target: Siz
   require graph.finds_a_winner(search.choices, target, floor)
 
   claim found(search.winners, own, address) is some(prefix) and prefix.length >= floor
-
-  prove identical(
-    graph.region.matches.get(address),
-    some(graph.region.matches.entry_list()[target].value),
-  )
-  prove every node in graph.targets[target].matches { graph.nodes[node].prefix.covers(address) }
 }
 
 // A path that doesn't end at another node leads nowhere, and nor does one that misses its floor.

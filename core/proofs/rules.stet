@@ -94,10 +94,6 @@ pub proof fn one_hop(winners: Winners, own: Prefix?, hop: Hop) {
 pub proof fn lands(winners: Winners, target: NextHop) {
   claim outcome(winners, none, :indirect(target))
     == exit_within(landing(winners, target.address), target.floor)
-
-  unfold landing(winners, target.address)
-  one_hop(winners, none, :indirect(target))
-  one_hop(winners, none, any_way_to(target.address))
 }
 
 // A winner's path that ends can't come back to its own prefix on the way.
@@ -211,8 +207,6 @@ pub proof fn landings_agree(a: Winners, b: Winners, targets: SpecSet<Address>, t
   require look_alike(a, none, b, none, targets), targets.has(target)
   claim landing(a, target) == landing(b, target)
 
-  unfold landing(a, target)
-  unfold landing(b, target)
   paths_agree(a, none, b, none, targets, any_way_to(target))
 }
 

@@ -57,8 +57,6 @@ proof fn settles(step: Settling) {
       } else {
         exit_for(step.before.winners, prefix)
       }
-  } by {
-    winner_is_right(step, prefix)
   }
 
   prove step.after.is_indexed()
