@@ -24,6 +24,9 @@ None.
 15. No entry's hops use a prefix that's shorter than the floor of the route that looked it up.
 16. An entry discards exactly when its winner's hops end at a discard route, and it has that route's
     kind.
+17. No add ever raises a source's count above its limit.
+18. A batch with no bad prefix or floor is accepted if each of its adds is within the limit.
+19. Setting or lifting a limit never takes a route away, or changes an entry.
 
 ## Other rules
 - The lowest preference wins, as with administrative distance.
@@ -34,6 +37,12 @@ None.
 - A floor is only compared with what the lookup finds. So a longer prefix whose routes are all
   unusable doesn't meet it, and one that discards does.
 - A route with a bad floor gets its batch refused, even if a later update replaces or withdraws it.
+- So does an add that's over its source's limit, even if a later update withdraws it or raises the
+  limit. The limits that a refused batch sets or lifts are dropped with the rest of it.
+- A limit lasts until it's lifted or replaced, even while its source has no routes. Until then it's
+  part of the table, for rule 11. Lifting a limit that isn't there does nothing.
+- A source that's above its limit can replace a route, but can't withdraw it and add it back, even in
+  one batch, since that add gives it a new route.
 - There's no limit on the depth of hops, or on the number of next hops, so a peer can build one of
   the slow shapes that README.md lists.
 - When routes are usable alone but loop together, a fixed search decides, whatever their preferences
