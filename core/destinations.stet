@@ -1,12 +1,16 @@
-// The routes that the daemon has given, by prefix, and the source of each prefix's winner.
+// The routes that the daemon has given, by prefix, with the source of each prefix's winner, and how
+// many routes each source has.
 
 import ./prefixes { Prefix }
 import ./routes { Candidates, Route, RouteKey, Source, is_ranked }
-import ./rules { Routes, holds }
+import ./rules { Routes, count_for, holds }
 
 pub type Destinations {
   // A prefix with no routes is left out.
   by_prefix: Map<Prefix, Destination>,
+
+  // So is a source with none.
+  counts: Map<Source, Size>,
   pub readonly routes: ProofOnly<Routes>,
 }
   claim every key, route in @routes { route.key() == key }
@@ -19,12 +23,14 @@ pub type Destinations {
       }
   }
 
+  claim every source: Source { (@counts.get(source) else 0) == count_for(@routes, source) }
+
 type Destination { candidates: Candidates = Candidates.new(), winner: Source? = none }
 
 pub fn Destinations.new() -> Destinations {
   claim result.routes.is_empty() and every prefix: Prefix { result.winner(prefix) is none }
 
-  Destinations { by_prefix: Map(), routes: proof_only(SpecMap<RouteKey, Route>()) }
+  Destinations { by_prefix: Map(), counts: Map(), routes: proof_only(SpecMap<RouteKey, Route>()) }
 }
 
 // Adds a route, and returns the one that it replaces.
@@ -36,7 +42,9 @@ pub fn Destinations.put(edit self, route: Route) -> Route? {
   claim every prefix: Prefix { @winner(prefix) == (old self).winner(prefix) }
 
   @routes = proof_only(@routes.with_entry(route.key(), route))
-  @by_prefix.get_or_insert(route.prefix, Destination {}).candidates.put(route)
+  replaced = @by_prefix.get_or_insert(route.prefix, Destination {}).candidates.put(route)
+  if replaced is none { @counts.get_or_insert(route.source, 0) += 1 }
+  replaced
 }
 
 pub fn Destinations.remove(edit self, key: RouteKey) -> Route? {
@@ -52,7 +60,23 @@ pub fn Destinations.remove(edit self, key: RouteKey) -> Route? {
   edit destination = try @by_prefix.get(key.prefix)
   route = try destination.candidates.remove(key.source)
   if destination.candidates.ranked.is_empty() { @by_prefix.swap_remove(key.prefix) }
+  @counts[key.source] -= 1
+  if @counts[key.source] == 0 { @counts.swap_remove(key.source) }
   route
+}
+
+pub fn Destinations.has(self, key: RouteKey) -> Bool {
+  claim never panics
+  claim terminates
+  claim result == @routes.has(key)
+
+  @ranked(key.prefix).any(route => route.source == key.source)
+}
+
+pub fn Destinations.count(self, source: Source) -> Size {
+  claim result == count_for(@routes, source)
+
+  @counts.get(source) else 0
 }
 
 // Returns a prefix's routes, best first.

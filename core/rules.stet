@@ -5,12 +5,17 @@ part proofs/rules
 
 import ./forwarding { Egress, Exit, Interface }
 import ./prefixes { Address, Prefix }
-import ./routes { Hop, Landing, NextHop, Route, RouteKey, exit_within }
+import ./routes { Hop, Landing, NextHop, Route, RouteKey, Source, exit_within }
 
 // The routes that the daemon has added, and hasn't since replaced or withdrawn.
 pub type Routes = SpecMap<RouteKey, Route>
 
 pub spec fn holds(routes: Routes, route: Route) -> Bool { routes.get(route.key()) == route }
+
+// A source's count is all of its routes, whether they win, lose or aren't usable.
+pub spec fn count_for(routes: Routes, source: Source) -> Int {
+  routes.keys().count(key => key.source == source)
+}
 
 // The route that won each prefix that has a winner.
 pub type Winners = SpecMap<Prefix, Route>
