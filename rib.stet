@@ -8,9 +8,10 @@ import ./core/forwarding {
   Forwarding, are_all_real, are_forwards_first, are_forwards_ready, are_links_first,
   are_links_ready, are_removals_last, forwards, group_of, is_link, is_longest_match, replayed,
 }
+import ./core/limits { DryRun, Limits }
 import ./core/prefixes
 import ./core/routes
-import ./core/rules { Routes, Winners, exit_by, exit_for, has_best }
+import ./core/rules { Routes, Winners, count_for, exit_by, exit_for, has_best }
 import ./core/selection { Selector }
 
 pub type Address = prefixes.Address
@@ -26,20 +27,28 @@ pub type NextHop = routes.NextHop
 pub type Hop = routes.Hop
 pub type Route = routes.Route
 pub type RouteKey = routes.RouteKey
+pub type Limit = limits.Limit
 
 // `add` replaces any route that has the same prefix and source, and withdrawing a route that isn't
-// there does nothing. An interface is down until it's reported up.
+// there does nothing. An interface is down until it's reported up. A source has no limit until one
+// is set, and that binds only the adds after it.
 pub type Update =
   | add(Route)
   | withdraw(RouteKey)
   | interface_up(Interface)
   | interface_down(Interface)
+  | set_limit(Limit)
+  | lift_limit(Source)
 
-// The update at `index` has a prefix that's longer than its address, or has a bit set past its
-// length. Or it has a floor that's longer than its next hop's address.
-pub data BadUpdate { index: Size }
+// A `malformed` update has a prefix that's longer than its address, or has a bit set past its
+// length. Or it has a floor that's longer than its next hop's address. Any other is `over_limit` if
+// it would give a new route to a source that already has as many as its limit, or more.
+pub type Reason = malformed | over_limit
 
-pub type Table { selector: Selector, forwarding: Forwarding }
+// The first update that a batch is refused for.
+pub data BadUpdate { index: Size, reason: Reason }
+
+pub type Table { selector: Selector, forwarding: Forwarding, limits: Limits }
   claim @selector.is_settled()
 
   // Each prefix's winner is the best of its usable routes. core/rules.stet says what's usable.
@@ -53,15 +62,16 @@ pub spec fn Table.routes(self) -> Routes { @selector.routes() }
 pub spec fn Table.live_interfaces(self) -> Set<Interface> { @selector.live_interfaces }
 pub spec fn Table.winners(self) -> Winners { @selector.winners }
 pub spec fn Table.exits(self) -> Map<Prefix, Exit> { @forwarding.exits }
+pub spec fn Table.limit(self, source: Source) -> u32? { @limits.get(source) }
 
-// Returns a table with no routes, and with every interface down.
+// Returns a table with no routes or limits, and with every interface down.
 export fn Table.new() -> Table {
   claim never panics
   claim terminates
   claim result.routes().is_empty() and result.live_interfaces().is_empty()
-  claim result.forwarding.exits.is_empty()
+  claim result.forwarding.exits.is_empty() and result.limits.is_empty()
 
-  Table { selector: Selector.new(), forwarding: Forwarding.new() }
+  Table { selector: Selector.new(), forwarding: Forwarding.new(), limits: Limits() }
 }
 
 // Makes the updates in order, and returns the difference between the forwarding tables before and
@@ -72,7 +82,7 @@ export fn Table.apply(edit self, batch: [Update]) -> List<Change> fails BadUpdat
   claim never panics except [sorted.SortedMap.count_one_more]
   claim terminates
 
-  // Each route and each interface is as the batch last left it.
+  // Each route, each interface and each limit is as the batch last left it.
   claim if succeeds {
     every key: RouteKey {
       @routes().get(key) == route_after(batch, key, (old self).routes().get(key))
@@ -83,6 +93,12 @@ export fn Table.apply(edit self, batch: [Update]) -> List<Change> fails BadUpdat
     every interface: Interface {
       @live_interfaces().has(interface)
         == is_live_after(batch, interface, (old self).live_interfaces().has(interface))
+    }
+  }
+
+  claim if succeeds {
+    every source: Source {
+      @limit(source) == limit_after(batch, source, (old self).limit(source))
     }
   }
 
@@ -111,17 +127,18 @@ export fn Table.apply(edit self, batch: [Update]) -> List<Change> fails BadUpdat
     are_forwards_ready(old @forwarding.exits, result, @forwarding.exits)
   }
 
-  // A batch is only refused for a bad prefix or floor. It's told of the first, and changes nothing.
-  claim fails == any update in batch { not is_well_formed(update) }
-  claim if fails BadUpdate { index } {
+  // A batch is only refused for a bad prefix or floor, or an add that's over its limit. It's told
+  // of the first, and changes nothing.
+  claim fails == any at in 0..batch.size { (old self).objection(batch, at) is not none }
+  claim if fails BadUpdate { index, reason } {
     index < batch.size
-      and not is_well_formed(batch[index])
-      and every earlier in 0..index { is_well_formed(batch[earlier]) }
+      and (old self).objection(batch, index) == reason
+      and every earlier in 0..index { (old self).objection(batch, earlier) is none }
   }
 
   claim if fails { identical(self, old self) }
 
-  if batch.find_where(is_bad) is some(index) { fail BadUpdate { index } }
+  if @first_bad_update(batch) is some(bad) { fail bad }
 
   var states = Map<Interface, Bool>()
   for at, update in batch {
@@ -141,11 +158,48 @@ export fn Table.apply(edit self, batch: [Update]) -> List<Change> fails BadUpdat
       :withdraw(key) => @selector.withdraw(key)
       :interface_up(interface) => states[interface] = true
       :interface_down(interface) => states[interface] = false
+      :set_limit(limit) => @limits[limit.source] = limit.max_routes
+      :lift_limit(source) => _ = @limits.swap_remove(source)
     }
   }
 
   @selector.set_interfaces(states)
   @forwarding.update(@selector.settle())
+}
+
+fn Table.first_bad_update(self, batch: [Update]) -> BadUpdate? {
+  var dry_run = @start_dry_run(batch)
+  for index, update in batch {
+    if is_malformed(update) { return BadUpdate { index, reason: :malformed } }
+    match update {
+      :add(route) => {
+        is_allowed = dry_run.add(route.key(), @selector.destinations)
+        if not is_allowed { return BadUpdate { index, reason: :over_limit } }
+      }
+      :withdraw(key) => dry_run.withdraw(key, @selector.destinations)
+      :set_limit(limit) => dry_run.set_limit(limit.source, limit.max_routes)
+      :lift_limit(source) => dry_run.set_limit(source, none)
+      :interface_up(_) | :interface_down(_) => {}
+    }
+  }
+
+  none
+}
+
+// Watches each source that a limit could bind in this batch.
+fn Table.start_dry_run(self, batch: [Update]) -> DryRun {
+  var dry_run = DryRun.new()
+  for update in batch {
+    source = match update {
+      :add(route) if @limits.has(route.source) => route.source
+      :set_limit(limit) => limit.source
+      else => continue
+    }
+
+    dry_run.watch(source, @limits, @selector.destinations)
+  }
+
+  dry_run
 }
 
 // Returns the forwarding entry with the longest prefix that holds the address.
@@ -249,6 +303,39 @@ spec fn is_live_after(batch: [Update], interface: Interface, was_live: Bool) -> 
   is_live_after(batch[..batch.size - 1], interface, was_live)
 }
 
+spec fn limit_after(batch: [Update], source: Source, before: u32?) -> u32? {
+  last = batch.last() else return before
+  match last {
+    :set_limit(limit) if limit.source == source => limit.max_routes
+    :lift_limit(lifted) if lifted == source => none
+    else => limit_after(batch[..batch.size - 1], source, before)
+  }
+}
+
+// All the routes after a batch, so that they can be counted.
+spec fn routes_after(batch: [Update], before: Routes) -> Routes {
+  claim every key: RouteKey { result.get(key) == route_after(batch, key, before.get(key)) }
+
+  last = batch.last() else return before
+  earlier = routes_after(batch[..batch.size - 1], before)
+  match last {
+    :add(route) => earlier.with_entry(route.key(), route)
+    :withdraw(key) => earlier.without(key)
+    else => earlier
+  }
+}
+
+// What's wrong with one of a batch's updates, once those before it have been made.
+spec fn Table.objection(self, batch: [Update], at: Int) -> Reason? {
+  require 0 <= at < batch.size
+
+  if not is_well_formed(batch[at]) { return :malformed }
+  :add(route) = batch[at] else return none
+  limit = try limit_after(batch[..at], route.source, @limit(route.source))
+  held = routes_after(batch[..at], @routes())
+  if held.has(route.key()) or count_for(held, route.source) < limit { none } else { :over_limit }
+}
+
 spec fn is_well_formed(update: Update) -> Bool {
   match update {
     :add(route) => route.prefix.is_well_formed()
@@ -256,17 +343,17 @@ spec fn is_well_formed(update: Update) -> Bool {
         next_hop.floor <= if next_hop.address is :v4(_) { 32 } else { 128 }
       }
     :withdraw(key) => key.prefix.is_well_formed()
-    :interface_up(_) | :interface_down(_) => true
+    :interface_up(_) | :interface_down(_) | :set_limit(_) | :lift_limit(_) => true
   }
 }
 
-fn is_bad(update: Update) -> Bool {
+fn is_malformed(update: Update) -> Bool {
   claim result == not is_well_formed(update)
 
   match update {
     :add(route) => not route.prefix.is_valid()
       or (route.hop is :indirect(next_hop) and next_hop.floor > next_hop.address.width())
     :withdraw(key) => not key.prefix.is_valid()
-    :interface_up(_) | :interface_down(_) => false
+    :interface_up(_) | :interface_down(_) | :set_limit(_) | :lift_limit(_) => false
   }
 }

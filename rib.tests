@@ -97,7 +97,11 @@ test "a batch that leaves forwarding as it was reports nothing" {
 test "a batch with a bad prefix is refused whole" {
   var table = table_of([])
   bad = each(direct("10.0.0.1/8", link(1)), direct("::/129", link(1)), withdraw("10.0.0.0/33"))
-  expect table.apply([direct("11.0.0.0/8", link(1)), bad, bad]) fails BadUpdate { index: 1 }
+  expect table.apply([direct("11.0.0.0/8", link(1)), bad, bad]) fails BadUpdate {
+    index: 1,
+    reason: :malformed,
+  }
+
   expect table.apply([]) == [] and table.entries() == []
 }
 
@@ -450,6 +454,114 @@ test "a batch with a bad floor is refused whole, at its first bad floor or prefi
 
   bad_prefix = ranked("10.0.0.1/8", :direct(link(1)))
   rest = each([bad_floor, bad_prefix], [bad_prefix, bad_floor], [bad_floor, withdraw("11.0.0.0/8")])
-  expect table.apply(start[..] + rest[..]) fails BadUpdate { index: 2 }
+  expect table.apply(start[..] + rest[..]) fails BadUpdate { index: 2, reason: :malformed }
   expect table.apply([]) == [] and table.entries() == []
+}
+
+fn limit(source: Source, max_routes: u32) -> Update { :set_limit(Limit { source, max_routes }) }
+fn dropping(prefix: Str, rank: u32 = 1) -> Update { ranked(prefix, :discard(:drop), rank) }
+fn on_link(prefix: Str, rank: u32 = 1) -> Update { ranked(prefix, :direct(link(1)), rank) }
+
+test "a limit counts both families, binds one source, and lets it replace or swap a route" {
+  var table = Table.new()
+  changes =
+    table.apply([:interface_up(1), limit(1, 2), on_link("10.0.0.0/8"), on_link("2001:db8::/32")])
+  expect are_in_groups(changes, [
+    [:add(entry("10.0.0.0/8", link(1))), :add(entry("2001:db8::/32", link(1)))],
+  ])
+
+  expect table.apply([on_link("192.0.2.0/24")]) fails BadUpdate { index: 0, reason: :over_limit }
+  expect table.apply([on_link("192.0.2.0/24", 2)]) == [:add(entry("192.0.2.0/24", link(1)))]
+
+  expect table.apply([dropping("10.0.0.0/8")]) == [:replace(dropped("10.0.0.0/8"))]
+  expect table.apply([withdraw("2001:db8::/32"), on_link("198.18.0.0/15")])
+    == [:add(entry("198.18.0.0/15", link(1))), :remove(net("2001:db8::/32"))]
+
+  // A withdrawal that finds nothing makes no room.
+  (extra, bad) = (on_link("203.0.113.0/24"), on_link("203.0.113.1/24"))
+  expect table.apply([withdraw("172.16.0.0/12"), extra]) fails BadUpdate {
+    index: 1,
+    reason: :over_limit,
+  }
+
+  // The first bad update gives the reason, which is its prefix if it's over the limit too.
+  expect table.apply([bad]) fails BadUpdate { index: 0, reason: :malformed }
+  expect table.apply([extra, bad]) fails BadUpdate { index: 0, reason: :over_limit }
+}
+
+test "routes that lose or aren't usable count toward a limit" {
+  var table = Table.new()
+  changes = table.apply([
+    limit(2, 2),
+    dropping("10.0.0.0/8"),
+    ranked("10.0.0.0/8", :discard(:reject), 2),
+    on_link("172.16.0.0/12", 2),
+  ])
+
+  expect changes == [:add(dropped("10.0.0.0/8"))]
+  expect table.apply([dropping("192.0.2.0/24", 2)]) fails BadUpdate {
+    index: 0,
+    reason: :over_limit,
+  }
+}
+
+test "a limit below the count takes no route away, and binds until it's lifted" {
+  var table = Table.new()
+  expect are_in_groups(table.apply([dropping("10.0.0.0/8"), dropping("11.0.0.0/8"), limit(1, 1)]), [
+    [:add(dropped("10.0.0.0/8")), :add(dropped("11.0.0.0/8"))],
+  ])
+
+  expect table.apply([ranked("11.0.0.0/8", :discard(:reject))])
+    == [:replace(rejected("11.0.0.0/8"))]
+  expect table.apply([withdraw("10.0.0.0/8")]) == [:remove(net("10.0.0.0/8"))]
+  expect table.apply([dropping("12.0.0.0/8")]) fails BadUpdate { index: 0, reason: :over_limit }
+  expect table.apply([:lift_limit(1), dropping("12.0.0.0/8")]) == [:add(dropped("12.0.0.0/8"))]
+}
+
+test "a limit of 0 allows no routes, until a later limit replaces it" {
+  var table = Table.new()
+  route = dropping("0.0.0.0/0", 0)
+  expect table.apply([limit(0, 0)]) == []
+  expect table.apply([route]) fails BadUpdate { index: 0, reason: :over_limit }
+
+  raised = limit(0, each(1, 4_294_967_295))
+  expect table.apply([raised, route, ranked("0.0.0.0/0", :discard(:reject), 0)])
+    == [:add(rejected("0.0.0.0/0"))]
+}
+
+test "a limit counts its batch's earlier adds, and no later update excuses an add that's over it" {
+  var table = Table.new()
+  later = each(withdraw("10.0.0.0/8"), withdraw("11.0.0.0/8"), limit(1, 2), :lift_limit(1))
+  expect table.apply([
+    dropping("10.0.0.0/8"),
+    limit(1, 1),
+    dropping("11.0.0.0/8"),
+    later,
+  ]) fails BadUpdate { index: 2, reason: :over_limit }
+}
+
+test "a source that's above its limit can't take back a route that it withdrew" {
+  route = dropping("10.0.0.0/8")
+  var table = table_of([route, limit(1, 0)])
+  expect table.apply([withdraw("10.0.0.0/8"), route]) fails BadUpdate {
+    index: 1,
+    reason: :over_limit,
+  }
+
+  // The limit outlasts the source's last route.
+  expect table.apply([withdraw("10.0.0.0/8")]) == [:remove(net("10.0.0.0/8"))]
+  expect table.apply([route]) fails BadUpdate { index: 0, reason: :over_limit }
+}
+
+test "a refused batch leaves every limit and count as it was" {
+  var table = table_of([limit(1, 1), limit(3, 0)])
+  bad = each(dropping("10.0.0.1/8"), dropping("10.0.0.0/8", 3))
+  expect table.apply([dropping("10.0.0.0/8"), :lift_limit(1), limit(2, 0), bad]) fails BadUpdate {
+    index: 3,
+    ..,
+  }
+
+  expect table.apply([dropping("11.0.0.0/8"), dropping("11.0.0.0/8", 2)])
+    == [:add(dropped("11.0.0.0/8"))]
+  expect table.apply([dropping("10.0.0.0/8")]) fails BadUpdate { index: 0, reason: :over_limit }
 }

@@ -20,7 +20,7 @@ import ./rules {
 import ./users { Users }
 
 pub type Selector {
-  destinations: Destinations,
+  pub readonly destinations: Destinations,
   pub readonly live_interfaces: Set<Interface>,
   hops: Hops,
 

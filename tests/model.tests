@@ -4,7 +4,7 @@
 import random
 import rib {
   Address, Change, Discard, Egress, Entry, Exit, Hop, Interface, NextHop, Prefix, Route, RouteKey,
-  Table, Update,
+  Source, Table, Update,
 }
 
 // What the daemon has said, and its own copy of the forwarding table.
@@ -12,6 +12,7 @@ type Daemon {
   table: Table = Table.new(),
   routes: List<Route> = [],
   live: Set<Interface> = Set(),
+  limits: Map<Source, u32> = Map(),
   kernel: Map<Prefix, Exit> = Map(),
 }
 
@@ -65,6 +66,8 @@ fn Daemon.send(edit self, batch: [Update]) {
         @routes.retain(route => route.prefix != key.prefix or route.source != key.source)
       :interface_up(interface) => _ = @live.add(interface)
       :interface_down(interface) => _ = @live.swap_remove(interface)
+      :set_limit(limit) => @limits[limit.source] = limit.max_routes
+      :lift_limit(source) => _ = @limits.swap_remove(source)
     }
   }
 
