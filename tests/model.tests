@@ -3,8 +3,8 @@
 
 import random
 import rib {
-  Address, Change, Discard, Egress, Entry, Exit, Hop, Interface, NextHop, Prefix, Route, RouteKey,
-  Source, Table, Update,
+  Address, BadUpdate, Change, Discard, Egress, Entry, Exit, Hop, Interface, Limit, NextHop, Prefix,
+  Reason, Route, RouteKey, Source, Table, Update,
 }
 
 // What the daemon has said, and its own copy of the forwarding table.
@@ -55,21 +55,23 @@ fn Daemon.follow(self, winners: [Route], route: Route) -> Exit? {
   none
 }
 
-fn Daemon.send(edit self, batch: [Update]) {
-  for update in batch {
-    match update {
-      :add(added) => {
-        @routes.retain(route => route.prefix != added.prefix or route.source != added.source)
-        @routes.push(added)
-      }
-      :withdraw(key) =>
-        @routes.retain(route => route.prefix != key.prefix or route.source != key.source)
-      :interface_up(interface) => _ = @live.add(interface)
-      :interface_down(interface) => _ = @live.swap_remove(interface)
-      :set_limit(limit) => @limits[limit.source] = limit.max_routes
-      :lift_limit(source) => _ = @limits.swap_remove(source)
+fn Daemon.note(edit self, update: Update) {
+  match update {
+    :add(added) => {
+      @routes.retain(route => route.prefix != added.prefix or route.source != added.source)
+      @routes.push(added)
     }
+    :withdraw(key) =>
+      @routes.retain(route => route.prefix != key.prefix or route.source != key.source)
+    :interface_up(interface) => _ = @live.add(interface)
+    :interface_down(interface) => _ = @live.swap_remove(interface)
+    :set_limit(limit) => @limits[limit.source] = limit.max_routes
+    :lift_limit(source) => _ = @limits.swap_remove(source)
   }
+}
+
+fn Daemon.send(edit self, batch: [Update]) {
+  for update in batch { @note(update) }
 
   changes = @table.apply(batch)
   expect changes.map(group).is_sorted()
@@ -534,4 +536,81 @@ fn draw_late_rivals(edit rng: random.Rng) -> List<Update> {
 test "the same rival wins once floors free them both, whatever its history" (seed: u64) {
   var rng = random.new(seed)
   check_each_arrival(draw_late_rivals(edit rng), edit rng)
+}
+
+// The only update with a bad prefix that's drawn. It's often over its source's limit too.
+const malformed = route_to(1, :discard(:drop), length: 8)
+
+fn Daemon.refusal(self, batch: [Update]) -> BadUpdate? {
+  var trial = Daemon { routes: @routes, limits: @limits }
+  for index, update in batch {
+    if update == malformed { return BadUpdate { index, reason: :malformed } }
+    if update is :add(added) and trial.limits.get(added.source) is some(limit) {
+      own = trial.routes.filter(route => route.source == added.source)
+      if own.size >= limit and own.all(route => route.prefix != added.prefix) {
+        return BadUpdate { index, reason: :over_limit }
+      }
+    }
+
+    trial.note(update)
+  }
+
+  none
+}
+
+fn World.draw_limited_update(self, edit rng: random.Rng) -> Update {
+  source = u32(rng.below(3))
+  match rng.below(30) {
+    0 => malformed
+    1 => :lift_limit(source)
+    2..=5 => :set_limit(Limit { source, max_routes: u32(rng.below(5)) })
+    6..=10 => :withdraw(RouteKey { prefix: @prefixes[rng.below(@prefixes.size)], source })
+    else => @draw_update(edit rng)
+  }
+}
+
+// Returns the reason for each batch's refusal, or none if it was accepted.
+fn World.run_with_limits(self, edit rng: random.Rng) -> List<Reason?> {
+  var daemon = Daemon {}, outcomes = List<Reason?>()
+  for _ in 0..60 {
+    size = 1 + rng.below(10)
+    batch = List.filled_by(size, _ => @draw_limited_update(edit rng))
+    refusal = daemon.refusal(batch)
+    outcomes.push(refusal?.reason)
+    if refusal is none {
+      daemon.send(batch)
+    } else {
+      expect offer(edit daemon.table, batch) == refusal
+    }
+
+    daemon.check_rules(@addresses)
+
+    // The new daemon sets no limits, so this also shows that they change no entry.
+    daemon.check_restart(edit rng)
+  }
+
+  outcomes
+}
+
+fn offer(edit table: Table, batch: [Update]) -> BadUpdate? {
+  _ = table.apply(batch) catch refusal { return refusal }
+  none
+}
+
+test "a batch is refused just where a plain count of its sources' routes says" (seed: u64) {
+  var rng = random.new(seed)
+  _ = World.crowded(edit rng).run_with_limits(edit rng)
+}
+
+// The test above would pass, and show little, if nearly all of its batches ended the same way.
+test "worlds with limits often accept a batch, and often refuse one for each reason" {
+  var rng = random.new(1), outcomes = List<Reason?>()
+  for _ in 0..20 {
+    outcomes += World.crowded(edit rng).run_with_limits(edit rng)
+  }
+
+  kinds: List<Reason?> = [none, :malformed, :over_limit]
+  for kind in kinds {
+    expect outcomes.count(outcome => outcome == kind) > outcomes.size / 10
+  }
 }
