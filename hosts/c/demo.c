@@ -89,6 +89,13 @@ static rib_Update read_update(const char *command) {
   } else if (is(command, "down")) {
     update.kind = rib_Update_interface_down;
     update.interface_down = read_number();
+  } else if (is(command, "limit")) {
+    update.kind = rib_Update_set_limit;
+    update.set_limit.source = read_number();
+    update.set_limit.max_routes = read_number();
+  } else if (is(command, "lift")) {
+    update.kind = rib_Update_lift_limit;
+    update.lift_limit = read_number();
   } else {
     give_up("unknown command");
   }
@@ -133,11 +140,16 @@ static bool has_bad_floor(const rib_Update *update) {
   return next_hop->floor > (next_hop->address.kind == rib_Address_v4 ? 32 : 128);
 }
 
+static const char *describe_fault(rib_Reason reason, const rib_Update *update) {
+  if (reason == rib_Reason_over_limit) return "is over its source's limit";
+  return has_bad_floor(update) ? "has a bad floor" : "has a bad prefix";
+}
+
 static void commit(rib_Table *table, rib_UpdateSlice batch) {
   rib_ChangeListOrBadUpdate result = rib_Table_apply(table, batch);
   if (result.kind == rib_ChangeListOrBadUpdate_failed) {
-    const char *fault = has_bad_floor(&batch.data[result.failed.index]) ? "floor" : "prefix";
-    printf("refused: update %" PRId64 " has a bad %s\n", result.failed.index + 1, fault);
+    const char *fault = describe_fault(result.failed.reason, &batch.data[result.failed.index]);
+    printf("refused: update %" PRId64 " %s\n", result.failed.index + 1, fault);
     return;
   }
 

@@ -24,3 +24,10 @@ changes: 3
   replace 2001:db8::/32 reject
   remove 10.0.0.1/32
 refused: update 1 has a bad floor
+changes: 0
+refused: update 2 is over its source's limit
+changes: 1
+  add 198.19.0.0/16 dev 2
+changes: 2
+  add 198.18.0.0/16 dev 2
+  add 198.18.0.0/15 drop

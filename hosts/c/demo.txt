@@ -3,6 +3,7 @@
 # add PREFIX SOURCE PREFERENCE via ADDRESS [floor LENGTH]
 # add PREFIX SOURCE PREFERENCE drop, or reject
 # withdraw PREFIX SOURCE
+# limit SOURCE ROUTES, lift SOURCE
 # commit, which ends a batch
 # lookup ADDRESS
 
@@ -53,4 +54,25 @@ commit
 
 # An IPv4 next hop has no prefix this long.
 add 2001:db8::/32 3 200 via 10.0.0.1 floor 33
+commit
+
+# A peer may have one route, and sends two.
+limit 5 1
+commit
+add 198.18.0.0/16 5 200 dev 2
+add 198.19.0.0/16 5 200 dev 2
+commit
+
+# A withdrawal makes room.
+add 198.18.0.0/16 5 200 dev 2
+withdraw 198.18.0.0/16 5
+add 198.19.0.0/16 5 200 dev 2
+commit
+
+# So does raising a limit, or lifting it.
+limit 5 4294967295
+add 198.18.0.0/16 5 200 dev 2
+limit 5 0
+lift 5
+add 198.18.0.0/15 5 200 drop
 commit
