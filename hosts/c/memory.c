@@ -74,10 +74,37 @@ static rib_Route at_every_floor(int place, int member) {
   return route;
 }
 
+// Each batch has new sources, which get a limit and a route, and then lose both.
+static void sources_are_forgotten(void) {
+  rib_Heap heap = {0};
+  rib_Table table;
+  CHECK(rib_TRY(&heap, rib_Table_new(&table)) == rib_RETURNED);
+
+  static rib_Update batch[4 * CROWD];
+  static size_t first_size;
+  for (int round = 0; round < PLACES; round++) {
+    for (int n = 0; n < CROWD; n++) {
+      rib_Route route = {.prefix = host(1, n), .source = round * CROWD + n, .hop = via(2, 0)};
+      batch[n] = (rib_Update){.kind = rib_Update_set_limit, .set_limit = {.source = route.source, .max_routes = 1}};
+      batch[CROWD + n] = (rib_Update){.kind = rib_Update_add, .add = route};
+      batch[2 * CROWD + n] = (rib_Update){.kind = rib_Update_withdraw, .withdraw = {.prefix = route.prefix, .source = route.source}};
+      batch[3 * CROWD + n] = (rib_Update){.kind = rib_Update_lift_limit, .lift_limit = route.source};
+    }
+    apply(&heap, &table, batch, 4 * CROWD);
+    if (round == 0) first_size = heap.size;
+  }
+
+  printf("%9zu KB  sources that came and went, against %zu KB after the first crowd\n", heap.size >> 10, first_size >> 10);
+  CHECK(heap.size < 3 * first_size);
+  CHECK(rib_TRY(&heap, rib_drop_Table(&table)) == rib_RETURNED);
+  rib_free_heap(&heap);
+}
+
 int main(void) {
   stays_small("next hops that once had many routes", at_a_next_hop);
   stays_small("interfaces that did", at_an_interface);
   stays_small("prefixes that did", at_a_prefix);
   stays_small("next hops that once ended many chains", at_the_end_of_chains);
   stays_small("next hops that once had many floors", at_every_floor);
+  sources_are_forgotten();
 }

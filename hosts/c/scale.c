@@ -53,6 +53,10 @@ static void withdraw(rib_Prefix prefix, uint32_t source) {
   queue((rib_Update){.kind = rib_Update_withdraw, .withdraw = {.prefix = prefix, .source = source}});
 }
 
+static void set_limit(uint32_t source, uint32_t max_routes) {
+  queue((rib_Update){.kind = rib_Update_set_limit, .set_limit = {.source = source, .max_routes = max_routes}});
+}
+
 // A discard is given as a negative number, and an interface as itself.
 enum { DROPS = -1, REJECTS = -2 };
 
@@ -285,6 +289,50 @@ static void small_batches(uint32_t size) {
   rib_drop_Table(&table);
 }
 
+// Expects the queued batch to be refused for a limit, at `index`.
+static void over_limit(const char *title, int64_t index) {
+  double start = seconds();
+  rib_ChangeListOrBadUpdate result = rib_Table_apply(&table, (rib_UpdateSlice){.data = batch, .size = batch_size});
+  printf("%9.1f ms  %s\n", (seconds() - start) * 1e3, title);
+  batch_size = 0;
+  CHECK(result.kind == rib_ChangeListOrBadUpdate_failed);
+  CHECK(result.failed.reason == rib_Reason_over_limit && result.failed.index == index);
+}
+
+// Two sources each send a full table, and then have room for one more route. Neither a small batch nor
+// a new limit may pay for the routes that a source has, or for the other sources' limits.
+static void limited_sources(uint32_t size) {
+  rib_Table_new(&table);
+  up(1);
+  add(subnet(0, 8), 0, dev(1));
+  set_limit(1, 100);
+  commit(NULL, 1, rib_Change_add, 1);
+  double alone = flap(PEERS);
+
+  for (uint32_t n = 0; n < size; n++) add(internet(n), 1, via(0));
+  over_limit("a source that may have 100 routes leaks the full table", 100);
+
+  set_limit(1, size + 1), set_limit(2, size + 1);
+  for (uint32_t n = 0; n < size; n++) {
+    add(internet(n + 2), 1, via(n % PEERS));
+    add(internet(n + 2), 2, via((n + 1) % PEERS));
+  }
+  double load = commit("load the full table with limits", size, rib_Change_add, 1);
+  for (uint32_t n = 0; n < size + 2; n++) add(internet(n + 2), 2, dev(1));
+  over_limit("a source replaces all of its routes, and adds one too many", size + 1);
+
+  for (uint32_t n = 0; n < size / 10; n++) {
+    queue((rib_Update){.kind = rib_Update_lift_limit, .lift_limit = 1});
+    set_limit(1, size + 1), set_limit(n + 3, 0);
+  }
+  CHECK(commit("one limit flaps, and many more are set", 0, rib_Change_add, 0) < load);
+
+  double among_many = flap(PEERS);
+  printf("%9.1f us  a batch of one route at its limit, against %.1f us before\n", among_many * 25, alone * 25);
+  CHECK(among_many < 8 * alone);
+  rib_drop_Table(&table);
+}
+
 // A next hop's lookup moves between a /8 and a /32 with the same exit. That mustn't visit the routes
 // whose floors both meet, though one beside them needs the /32.
 static void shared_floors(uint32_t size) {
@@ -355,6 +403,7 @@ int main(int count, char **arguments) {
   cascade(10000 / divisor);
   cascade_of_floors(10000 / divisor);
   small_batches(300000 / divisor);
+  limited_sources(1000000 / divisor);
   shared_floors(300000 / divisor);
   storms(100000 / divisor);
 }
