@@ -11,7 +11,10 @@ import ./core/forwarding {
 import ./core/limits { DryRun, Limits }
 import ./core/prefixes
 import ./core/routes
-import ./core/rules { Routes, Winners, count_for, exit_by, exit_for, has_best }
+import ./core/rules {
+  Routes, Winners, count_after_add, count_after_withdrawal, count_for, exit_by, exit_for, has_best,
+  is_within_limit,
+}
 import ./core/selection { Selector }
 
 pub type Address = prefixes.Address
@@ -102,6 +105,19 @@ export fn Table.apply(edit self, batch: [Update]) -> List<Change> fails BadUpdat
     }
   }
 
+  // No update raises a source's count above the limit that it has at that point.
+  claim if succeeds {
+    identical(@routes(), routes_after(batch, (old self).routes()))
+      and every at in 0..batch.size { (old self).keeps_limits(batch, at) }
+  }
+
+  // So a source never grows past its limit, whatever it sends, unless the batch sets or lifts that.
+  claim every source: Source {
+    if (old self).limit(source) is some(limit) and leaves_limit(batch, source) {
+      count_for(@routes(), source) <= max(Int(limit), count_for((old self).routes(), source))
+    }
+  }
+
   // Applying the changes to the old forwarding table gives exactly the new one.
   claim if succeeds {
     every prefix: Prefix {
@@ -139,18 +155,20 @@ export fn Table.apply(edit self, batch: [Update]) -> List<Change> fails BadUpdat
   claim if fails { identical(self, old self) }
 
   if @first_bad_update(batch) is some(bad) { fail bad }
+  proof limits_are_kept(self, batch)
 
   var states = Map<Interface, Bool>()
   for at, update in batch {
     invariant @selector.is_valid() and identical(@selector.winners, (old self).winners())
     invariant every _, route in @selector.routes() { route.prefix.is_well_formed() }
-    invariant every key: RouteKey {
-      @selector.routes().get(key) == route_after(batch[..at], key, (old self).routes().get(key))
-    }
-
+    invariant identical(@selector.routes(), routes_after(batch[..at], (old self).routes()))
     invariant every interface: Interface {
       (states.get(interface) else @selector.live_interfaces.has(interface))
         == is_live_after(batch[..at], interface, (old self).live_interfaces().has(interface))
+    }
+
+    invariant every source: Source {
+      @limits.get(source) == limit_after(batch[..at], source, (old self).limit(source))
     }
 
     match update {
@@ -168,12 +186,35 @@ export fn Table.apply(edit self, batch: [Update]) -> List<Change> fails BadUpdat
 }
 
 fn Table.first_bad_update(self, batch: [Update]) -> BadUpdate? {
+  claim never panics
+  claim terminates
+  claim if result is some(bad) {
+    bad.index < batch.size and @objection(batch, bad.index) == bad.reason
+  }
+
+  claim every at in 0..(result?.index else batch.size) { @objection(batch, at) is none }
+
   var dry_run = @start_dry_run(batch)
   for index, update in batch {
+    invariant every earlier in 0..index { @objection(batch, earlier) is none }
+    invariant identical(dry_run.start, @routes())
+    invariant identical(dry_run.routes, routes_after(batch[..index], @routes()))
+    invariant @is_watched(batch, dry_run)
+    invariant every source: Source {
+      limit = limit_after(batch[..index], source, @limit(source))
+      if dry_run.watches(source) {
+        dry_run.limit(source) == limit
+      } else {
+        limit is none or @limits.has(source)
+      }
+    }
+
     if is_malformed(update) { return BadUpdate { index, reason: :malformed } }
     match update {
       :add(route) => {
-        is_allowed = dry_run.add(route.key(), @selector.destinations)
+        proof count_rises_slowly(batch[..index], @routes(), route.source)
+        prove count_for(@routes(), route.source) == @selector.destinations.count(route.source)
+        is_allowed = dry_run.add(route, @selector.destinations)
         if not is_allowed { return BadUpdate { index, reason: :over_limit } }
       }
       :withdraw(key) => dry_run.withdraw(key, @selector.destinations)
@@ -188,8 +229,22 @@ fn Table.first_bad_update(self, batch: [Update]) -> BadUpdate? {
 
 // Watches each source that a limit could bind in this batch.
 fn Table.start_dry_run(self, batch: [Update]) -> DryRun {
-  var dry_run = DryRun.new()
-  for update in batch {
+  claim never panics
+  claim terminates
+  claim identical(result.start, @routes()) and identical(result.routes, @routes())
+  claim @is_watched(batch, result)
+  claim every source: Source {
+    not result.watches(source) or result.limit(source) == @limit(source)
+  }
+
+  var dry_run = DryRun.new(@selector.destinations)
+  for at, update in batch {
+    invariant identical(dry_run.start, @routes()) and identical(dry_run.routes, @routes())
+    invariant @is_watched(batch[..at], dry_run)
+    invariant every other: Source {
+      not dry_run.watches(other) or dry_run.limit(other) == @limit(other)
+    }
+
     source = match update {
       :add(route) if @limits.has(route.source) => route.source
       :set_limit(limit) => limit.source
@@ -331,9 +386,38 @@ spec fn Table.objection(self, batch: [Update], at: Int) -> Reason? {
 
   if not is_well_formed(batch[at]) { return :malformed }
   :add(route) = batch[at] else return none
-  limit = try limit_after(batch[..at], route.source, @limit(route.source))
+  limit = limit_after(batch[..at], route.source, @limit(route.source))
   held = routes_after(batch[..at], @routes())
-  if held.has(route.key()) or count_for(held, route.source) < limit { none } else { :over_limit }
+  if is_within_limit(held, route, limit) { none } else { :over_limit }
+}
+
+// If this update raises a source's count, the new count is within any limit that the source has.
+spec fn Table.keeps_limits(self, batch: [Update], at: Int) -> Bool {
+  require 0 <= at < batch.size
+
+  every source: Source {
+    before = count_for(routes_after(batch[..at], @routes()), source)
+    after = count_for(routes_after(batch[..at + 1], @routes()), source)
+    if limit_after(batch[..at], source, @limit(source)) is some(limit) {
+      after <= before or after <= limit
+    }
+  }
+}
+
+spec fn leaves_limit(batch: [Update], source: Source) -> Bool {
+  every update in batch {
+    update != :lift_limit(source) and if update is :set_limit(limit) { limit.source != source }
+  }
+}
+
+spec fn Table.is_watched(self, batch: [Update], dry_run: DryRun) -> Bool {
+  every update in batch {
+    match update {
+      :add(route) => dry_run.watches(route.source) or not @limits.has(route.source)
+      :set_limit(limit) => dry_run.watches(limit.source)
+      else => true
+    }
+  }
 }
 
 spec fn is_well_formed(update: Update) -> Bool {
@@ -355,5 +439,60 @@ fn is_malformed(update: Update) -> Bool {
       or (route.hop is :indirect(next_hop) and next_hop.floor > next_hop.address.width())
     :withdraw(key) => not key.prefix.is_valid()
     :interface_up(_) | :interface_down(_) | :set_limit(_) | :lift_limit(_) => false
+  }
+}
+
+proof fn count_rises_slowly(batch: [Update], before: Routes, source: Source) {
+  claim count_for(routes_after(batch, before), source) <= count_for(before, source) + batch.size
+
+  if batch.last() is some(last) {
+    earlier = batch[..batch.size - 1]
+    count_rises_slowly(earlier, before, source)
+    if last is :add(route) { count_after_add(routes_after(earlier, before), route) }
+    if last is :withdraw(key) { count_after_withdrawal(routes_after(earlier, before), key) }
+  }
+}
+
+proof fn limits_are_kept(table: Table, batch: [Update]) {
+  require every at in 0..batch.size { table.objection(batch, at) is none }
+
+  claim every at in 0..batch.size { table.keeps_limits(batch, at) }
+  claim every source: Source {
+    if table.limit(source) is some(limit) and leaves_limit(batch, source) {
+      count_for(routes_after(batch, table.routes()), source)
+        <= max(Int(limit), count_for(table.routes(), source))
+    }
+  } by {
+    stays_within(table, batch, source, batch.size)
+  }
+
+  prove every at in 0..batch.size { table.keeps_limits(batch, at) } by {
+    update_keeps_limits(table, batch, at)
+  }
+}
+
+proof fn update_keeps_limits(table: Table, batch: [Update], at: Int) {
+  require 0 <= at < batch.size, table.objection(batch, at) is none
+
+  claim table.keeps_limits(batch, at)
+
+  held = routes_after(batch[..at], table.routes())
+  if batch[at] is :add(route) { count_after_add(held, route) }
+  if batch[at] is :withdraw(key) { count_after_withdrawal(held, key) }
+}
+
+proof fn stays_within(table: Table, batch: [Update], source: Source, end: Int) {
+  require 0 <= end <= batch.size, every at in 0..batch.size { table.keeps_limits(batch, at) }
+  decreases end
+
+  claim if table.limit(source) is some(limit) and leaves_limit(batch, source) {
+    limit_after(batch[..end], source, table.limit(source)) == limit
+      and count_for(routes_after(batch[..end], table.routes()), source)
+        <= max(Int(limit), count_for(table.routes(), source))
+  }
+
+  if end > 0 {
+    stays_within(table, batch, source, end - 1)
+    prove table.keeps_limits(batch, end - 1)
   }
 }

@@ -3,7 +3,7 @@
 
 import ./prefixes { Prefix }
 import ./routes { Candidates, Route, RouteKey, Source, is_ranked }
-import ./rules { Routes, count_for, holds }
+import ./rules { Routes, count_after_add, count_after_withdrawal, count_for, holds }
 
 pub type Destinations {
   // A prefix with no routes is left out.
@@ -41,6 +41,8 @@ pub fn Destinations.put(edit self, route: Route) -> Route? {
   claim identical(@routes, (old @routes).with_entry(route.key(), route))
   claim every prefix: Prefix { @winner(prefix) == (old self).winner(prefix) }
 
+  proof count_fits(self, route.source)
+  proof count_after_add(@routes, route)
   @routes = proof_only(@routes.with_entry(route.key(), route))
   replaced = @by_prefix.get_or_insert(route.prefix, Destination {}).candidates.put(route)
   if replaced is none { @counts.get_or_insert(route.source, 0) += 1 }
@@ -56,6 +58,7 @@ pub fn Destinations.remove(edit self, key: RouteKey) -> Route? {
     (prefix == key.prefix and result is not none) or @winner(prefix) == (old self).winner(prefix)
   }
 
+  proof count_after_withdrawal(@routes, key)
   @routes = proof_only(@routes.without(key))
   edit destination = try @by_prefix.get(key.prefix)
   route = try destination.candidates.remove(key.source)
@@ -106,4 +109,14 @@ pub fn Destinations.set_winner(edit self, prefix: Prefix, winner: Source?) {
   }
 
   if edit @by_prefix.get(prefix) is some(destination) { destination.winner = winner }
+}
+
+// A source has at most one route for each prefix, so its count can't overflow.
+proof fn count_fits(destinations: Destinations, source: Source) {
+  claim count_for(destinations.routes, source) <= destinations.by_prefix.size
+
+  own = destinations.routes.keys().filter(key => key.source == source)
+  prove every key in own { key.source == source and destinations.routes.has(key) }
+  prove own.all_distinct(key => key)
+  pigeonhole(own, key => key.prefix, destinations.by_prefix.keys())
 }

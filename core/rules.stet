@@ -14,7 +14,17 @@ pub spec fn holds(routes: Routes, route: Route) -> Bool { routes.get(route.key()
 
 // A source's count is all of its routes, whether they win, lose or aren't usable.
 pub spec fn count_for(routes: Routes, source: Source) -> Int {
+  opaque
+
+  claim result >= 0
+
   routes.keys().count(key => key.source == source)
+}
+
+// An add is within its source's limit if it replaces a route, or the source has room for one more.
+pub spec fn is_within_limit(routes: Routes, added: Route, limit: u32?) -> Bool {
+  max_routes = limit else return true
+  routes.has(added.key()) or count_for(routes, added.source) < max_routes
 }
 
 // The route that won each prefix that has a winner.

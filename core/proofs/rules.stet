@@ -327,3 +327,23 @@ proof fn limited_path_never_ends(winners: Winners, group: [Prefix], start: Prefi
     limited_path_never_ends(winners, group, next, lookups - 1)
   }
 }
+
+pub proof fn count_after_add(routes: Routes, added: Route) {
+  claim every source: Source {
+    count_for(routes.with_entry(added.key(), added), source)
+      == count_for(routes, source) + Int(source == added.source and not routes.has(added.key()))
+  } by {
+    unfold count_for(routes, source)
+    unfold count_for(routes.with_entry(added.key(), added), source)
+  }
+}
+
+pub proof fn count_after_withdrawal(routes: Routes, key: RouteKey) {
+  claim every source: Source {
+    count_for(routes.without(key), source)
+      == count_for(routes, source) - Int(source == key.source and routes.has(key))
+  } by {
+    unfold count_for(routes, source)
+    unfold count_for(routes.without(key), source)
+  }
+}
