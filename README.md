@@ -38,6 +38,8 @@ int main(void) {
   if (result.kind == rib_ChangeListOrBadUpdate_ok) {
     printf("%zu changes\n", result.ok.size);  // 2 changes
     rib_drop_ChangeList(&result.ok);
+  } else if (result.failed.reason == rib_Reason_over_limit) {
+    printf("batch[%d] is over its source's limit\n", (int)result.failed.index);
   } else {
     printf("batch[%d] has a bad prefix or floor\n", (int)result.failed.index);
   }
@@ -78,7 +80,9 @@ int main(void) {
   3. Those whose new entry discards.
   4. Removals.
 - **Refusals.** A prefix such as 10.0.0.0/33 or 10.0.0.1/8 gets its whole batch refused. So does a
-  floor above 32 for an IPv4 next hop, or above 128 for an IPv6 one.
+  floor above 32 for an IPv4 next hop, or above 128 for an IPv6 one. The `reason` for those is
+  `rib_Reason_malformed`. For any other add that's over its source's limit, it's
+  `rib_Reason_over_limit`. The `index` is that of the first update with either fault.
 - **Threads.** Several may read a table at once, but `apply` needs it to itself.
 - **Aborts.** Running out of memory, or passing a `kind` that isn't in rib.h, aborts the process. So
   does a sandbox that denies `getentropy`, which seeds the hash tables.
@@ -107,14 +111,31 @@ In C, that hop is `{.kind = rib_Hop_indirect, .indirect = {.address = router, .f
 aggregate's is `{.kind = rib_Hop_discard, .discard = rib_Discard_drop}`. If the route to the router is
 itself indirect, give it a floor too, or it may stay usable by way of the default route.
 
+## Limit a source's routes
+A peer that should send a hundred prefixes can leak a million. To stop that, put a limit in a batch.
+It may be from 0 to 4,294,967,295, and lasts until it's replaced or lifted. A source starts with none.
+```c
+rib_Update limit = {.kind = rib_Update_set_limit, .set_limit = {.source = 2, .max_routes = 100}};
+rib_Update lift = {.kind = rib_Update_lift_limit, .lift_limit = 2};
+```
+In the demo's words, those are `limit 2 100` and `lift 2`.
+
+- A source's count is all of its routes, in both families, whether they win, lose or aren't usable.
+- An add gets its whole batch refused if it would give a new route to a source that already has as
+  many as its limit, or more. An add that replaces a route is always within the limit.
+- Updates count in order. A limit binds the updates after it, and a withdrawal makes room for a later
+  add. So put a batch's withdrawals first.
+- A limit below the count is accepted, and takes no route away. Setting or lifting a limit never
+  changes an entry.
+
 ## What's proved
 These hold for every table that any series of batches can make. [rib.stet](rib.stet) has the claims,
 and [rules.stet](core/rules.stet) says exactly when a route is *usable*: if it were installed, its
 hops would lead through the other winners to a live interface or a discard, with no loop, and with
 each lookup meeting the floor of the route that makes it.
 
-- **Batches count.** The routes and the interfaces' states are just what the accepted batches said,
-  in order.
+- **Batches count.** The routes, the limits and the interfaces' states are just what the accepted
+  batches said, in order. So a limit never takes a route away.
 - **The best usable route wins.** So a route that loops, misses a floor or ends at a dead interface
   never does, and a prefix only lacks a winner if none of its routes is usable.
 - **Entries match winners.** A prefix has an entry exactly when `winner` returns a route, and that
@@ -125,9 +146,11 @@ each lookup meeting the floor of the route that makes it.
 - **Order.** Changes come in the four groups above. So when the daemon comes to a change whose new
   entry has a gateway, it already has all of the new table's entries of the first group. When it comes
   to one that discards, it has all that forward. And `entries` follows the first three groups.
+- **Limits.** No update raises a source's count above the limit that it has at that point.
 - **Refusals.** A batch is refused exactly when it has a prefix that's longer than its address or
-  has a bit set past its length, or a floor that's longer than its next hop's address. The index is
-  that of the first such update, and nothing changes.
+  has a bit set past its length, a floor that's longer than its next hop's address, or an add that's
+  over its limit. The index is that of the first such update, and nothing changes. The reason is the
+  limit exactly when that update has no bad prefix or floor.
 - **Every call ends, and none panics,** apart from the aborts above, or a table of 2^48 next hops.
 
 In case "usable" is itself defined wrongly, [proved.stet](proved.stet) has laws that don't mention it:
@@ -155,12 +178,16 @@ every kind. The others have a tangle of loops among 32 subnets, and rivals that 
 loops together, with floors and without. It checks the proved rules about winners, lookups, changes
 and their order too, in its own words.
 
+**That setting or lifting a limit changes no entry.** It's proved to change no route or interface,
+but the rest depends on which route gives way. So the model has a world with limits too, where it
+counts the routes for itself, and the new table that it compares has no limits.
+
 **Time and memory.** Random knots of loops are settled in two sweeps, and with floors, a follow-up of
 the second. The C programs check that a batch of one ordinary route stays fast in a large table, even
-if it changes which floors a busy next hop meets. They check that repeating an update within a batch
-is cheap, and that a hop or a prefix gives memory back as it loses routes. They also test the calls
-themselves, readers on several threads, leaks and full-size tables, with the order of a million
-changes.
+if its source has a limit, or it changes which floors a busy next hop meets. They check that repeating
+an update within a batch is cheap, that a hop or a prefix gives memory back as it loses routes, and
+that a source with no routes and no limit is forgotten. They also test the calls themselves, readers
+on several threads, leaks and full-size tables, with the order of a million changes.
 
 ## Speed
 [scale.c](hosts/c/scale.c) has a million prefixes, two routes for each, and 1,000 next hops. On one
@@ -168,8 +195,10 @@ core it took about this long, and 750 MB at its peak, counting its own batch.
 
 | Job | Time |
 |-|-|
-| Load it all in one batch, with floors or without | 2 s |
+| Load it all in one batch, with floors, limits or neither | 2 s |
 | A batch of one direct route | 1 µs |
+| The same, if its source has a limit | 2 µs |
+| Refuse a leak of a million routes, at a limit of 100 | 20 ms |
 | A lookup | 2 µs |
 | A next hop moves, and 1,000 entries change | 2 ms |
 | An interface dies, and a million entries change | 1 s |
@@ -189,10 +218,11 @@ Some shapes of table cost more, even in a batch that changes no entry:
   takes 0.2 s. But each step visits the next hops whose paths it changes, so that row took 16 s when
   each step also moved what was left of a chain of 10,000 hops.
 
-A table keeps room for the most prefixes and next hops that it has had at one time.
+A table keeps room for the most prefixes, next hops, sources and limits that it has had at one time.
 
 ## The code
-rib.stet has the exports. In core/, destinations.stet holds the routes, hops.stet and users.stet track
-who uses each next hop, selection.stet finds what a batch affects, resolution.stet follows hops and
-breaks loops, and forwarding.stet works out the changes. The lemmas are in core/proofs/, where
-settling.stet shows why a batch can leave the rest of the table alone.
+rib.stet has the exports. In core/, limits.stet checks a batch against the limits, destinations.stet
+holds and counts the routes, hops.stet and users.stet track who uses each next hop, selection.stet finds
+what a batch affects, resolution.stet follows hops and breaks loops, and forwarding.stet works out the
+changes. Most of the lemmas are in core/proofs/, where settling.stet shows why a batch can leave the
+rest of the table alone.
