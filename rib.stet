@@ -196,8 +196,8 @@ fn Table.first_bad_update(self, batch: [Update]) -> BadUpdate? {
 
   var dry_run = @start_dry_run(batch)
   for index, update in batch {
+    // The loop stops at the first objection.
     invariant every earlier in 0..index { @objection(batch, earlier) is none }
-    invariant identical(dry_run.start, @routes())
     invariant identical(dry_run.routes, routes_after(batch[..index], @routes()))
     invariant @is_watched(batch, dry_run)
     invariant every source: Source {
@@ -213,7 +213,6 @@ fn Table.first_bad_update(self, batch: [Update]) -> BadUpdate? {
     match update {
       :add(route) => {
         proof count_rises_slowly(batch[..index], @routes(), route.source)
-        prove count_for(@routes(), route.source) == @selector.destinations.count(route.source)
         is_allowed = dry_run.add(route, @selector.destinations)
         if not is_allowed { return BadUpdate { index, reason: :over_limit } }
       }
@@ -238,13 +237,7 @@ fn Table.start_dry_run(self, batch: [Update]) -> DryRun {
   }
 
   var dry_run = DryRun.new(@selector.destinations)
-  for at, update in batch {
-    invariant identical(dry_run.start, @routes()) and identical(dry_run.routes, @routes())
-    invariant @is_watched(batch[..at], dry_run)
-    invariant every other: Source {
-      not dry_run.watches(other) or dry_run.limit(other) == @limit(other)
-    }
-
+  for update in batch {
     source = match update {
       :add(route) if @limits.has(route.source) => route.source
       :set_limit(limit) => limit.source
@@ -327,6 +320,7 @@ fn move_group(edit entries: [Entry], group: Int, start: Size) -> Size {
 
   var end = start
   for at in start..entries.size {
+    // Swaps neither lose an entry nor repeat one.
     invariant is_permutation(entries, old entries) and start <= end <= at
 
     // Of the entries seen so far, the group's are just those before `end`.

@@ -116,7 +116,5 @@ proof fn count_fits(destinations: Destinations, source: Source) {
   claim count_for(destinations.routes, source) <= destinations.by_prefix.size
 
   own = destinations.routes.keys().filter(key => key.source == source)
-  prove every key in own { key.source == source and destinations.routes.has(key) }
-  prove own.all_distinct(key => key)
   pigeonhole(own, key => key.prefix, destinations.by_prefix.keys())
 }

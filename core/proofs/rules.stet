@@ -333,7 +333,6 @@ pub proof fn count_after_add(routes: Routes, added: Route) {
     count_for(routes.with_entry(added.key(), added), source)
       == count_for(routes, source) + Int(source == added.source and not routes.has(added.key()))
   } by {
-    unfold count_for(routes, source)
     unfold count_for(routes.with_entry(added.key(), added), source)
   }
 }
@@ -342,8 +341,5 @@ pub proof fn count_after_withdrawal(routes: Routes, key: RouteKey) {
   claim every source: Source {
     count_for(routes.without(key), source)
       == count_for(routes, source) - Int(source == key.source and routes.has(key))
-  } by {
-    unfold count_for(routes, source)
-    unfold count_for(routes.without(key), source)
   }
 }
