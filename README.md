@@ -129,33 +129,34 @@ In the demo's words, those are `limit 2 100` and `lift 2`.
   changes an entry.
 
 ## What's proved
-These hold for every table that any series of batches can make. [rib.stet](rib.stet) has the claims,
-and [rules.stet](core/rules.stet) says exactly when a route is *usable*: if it were installed, its
-hops would lead through the other winners to a live interface or a discard, with no loop, and with
-each lookup meeting the floor of the route that makes it.
+These hold after any series of batches. [rib.stet](rib.stet) has the claims.
 
-- **Batches count.** The routes, the limits and the interfaces' states are just what the accepted
-  batches said, in order. So a limit never takes a route away.
+A route is *usable* if, once installed, its hops would lead through the other winners to a live
+interface or a discard, without looping or missing a floor. [rules.stet](core/rules.stet) has the exact
+rule. So when routes for different prefixes loop together, one can make another unusable, whatever
+their preferences. Which of them gives way is [only tested](#whats-only-tested).
+
+- **No update is lost.** The routes, the limits and the interfaces' states are just what the
+  accepted batches said, in order. So a limit never takes a route away.
 - **The best usable route wins.** So a route that loops, misses a floor or ends at a dead interface
   never does, and a prefix only lacks a winner if none of its routes is usable.
 - **Entries match winners.** A prefix has an entry exactly when `winner` returns a route, and that
   entry is where the route's hops lead. `entries` lists exactly those.
 - **A lookup** finds the longest prefix that holds the address and has a usable route.
-- **Changes.** Applying them to the old forwarding table gives exactly the new one. Each is real, and
-  no prefix gets two.
+- **Changes.** Applying them to the old forwarding table gives exactly the new one. Only entries that
+  differ are reported, each of them once.
 - **Order.** Changes come in the four groups above. So when the daemon comes to a change whose new
-  entry has a gateway, it already has all of the new table's entries of the first group. When it comes
-  to one that discards, it has all that forward. And `entries` follows the first three groups.
-- **Limits.** No update raises a source's count above the limit that it has at that point.
-- **Refusals.** A batch is refused exactly when it has a prefix that's longer than its address or
-  has a bit set past its length, a floor that's longer than its next hop's address, or an add that's
-  over its limit. The index is that of the first such update, and nothing changes. The reason is the
-  limit exactly when that update has no bad prefix or floor.
+  entry has a gateway, it already has every entry with an interface and no gateway. When it comes to
+  one that discards, it has every entry that forwards. `entries` follows the first three groups.
+- **Limits.** No add raises a source's count above its limit, even partway through a batch.
+- **Refusals.** A batch is refused exactly when it has a bad prefix or floor, or an add that's over its
+  source's limit, and then nothing changes. The index and the reason are those of the first such
+  update. If it has both faults, the reason is the bad prefix or floor.
 - **Every call ends, and none panics,** apart from the aborts above, or a table of 2^48 next hops.
 
 In case "usable" is itself defined wrongly, [proved.stet](proved.stet) has laws that don't mention it:
 - No lookup gives an interface that's down.
-- No group of winners has next hops that all lead back into the group.
+- Following the winners' next hops never goes round a loop.
 - An indirect winner's entry leaves the way that a lookup of its next hop does.
 - No winner's next hop is found in a prefix that's shorter than its floor.
 - An entry discards exactly when its winner's hops end at a discard route, and it has that kind.
@@ -163,8 +164,10 @@ In case "usable" is itself defined wrongly, [proved.stet](proved.stet) has laws 
   route whose next hop's lookup finds such a winner within its floor, unless the route's own prefix
   would take over that lookup.
 
-The proofs stop at the Stet code, and take std's claims as given. They don't say how long a call
-takes. Many indexes are still checked at run time, though those checks are proved never to fail.
+The proofs cover the Stet code, and trust Stet's standard library and the C interface that it
+generates. They don't say how much memory a call needs, or how long it takes, which for
+[some tables](REVIEWS.md) is minutes. Many indexes are still checked at run time, though those checks
+are proved never to fail.
 
 ## What's only tested
 **Which route gives way, when several are usable alone but loop together.** The table is proved to
