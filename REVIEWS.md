@@ -64,3 +64,117 @@ These follow README.md and NOTES.md, but could hurt a user.
    and 203.0.113.0/24 via 10.0.0.1 with a backup on interface 2. `down 1` turns 203.0.113.0/24 into a
    drop. A floor is the remedy, but even `floor 32` doesn't help if the router's own host route is
    indirect, has no floor, and falls back on a discard.
+
+## 2027-01-07, at 7dc268a
+This review looked where the one above didn't. It found no wrong route or change, but one crash and
+two more bugs about time. Times are for a release build, on a machine that was running other trials.
+
+### What was tried
+- `rib_TRY` with reader threads, with lists that outlive a stop, and with `getentropy` denied. Failing
+  each of a large batch's 812 requests for memory in turn gave the right status, and leaked nothing.
+- 116,000 batches, in histories of 300, on tables of up to 1,920 routes with loops and floors. After
+  each, the winners and lookups matched those of a new table with the same routes.
+- The time for the same table after different histories, and for routes sent together or one by one.
+- 1,000 peers that each announce all the others' networks. That loads in 7 s.
+- README.md's first program and its floor example, the header from C++, and odd text in the demo.
+
+### Bug 1: two threads that list the entries inside `rib_TRY` corrupt the process's memory
+**Input.** Build this as README.md builds the demo.
+```c
+#include <pthread.h>
+#include "rib.h"
+
+static rib_Heap heap;
+static rib_Table table;
+#define TRY(call) while (rib_TRY(&heap, call) == rib_HEAP_BUSY) {}
+
+static void *reader(void *unused) {
+  for (int i = 0; i < 200000; i++) {
+    rib_EntryList list;
+    TRY(list = rib_Table_entries(&table));
+    TRY(rib_drop_EntryList(&list));
+  }
+  return unused;
+}
+
+int main(void) {
+  rib_Update batch[100];
+  for (int i = 0; i < 100; i++) batch[i] = (rib_Update){.kind = rib_Update_add,
+    .add = {.prefix = {{.v4 = {{i}}}, 8}, .hop.kind = rib_Hop_discard}};
+  TRY(rib_Table_new(&table));
+  TRY(rib_Table_apply(&table, (rib_UpdateSlice){batch, 100}));
+
+  pthread_t other;
+  pthread_create(&other, NULL, reader, NULL);
+  reader(NULL);
+  pthread_join(other, NULL);
+  rib_free_heap(&heap);
+}
+```
+**The right answer** is to exit with 0. README.md says that several threads may read a table at once,
+and that each call that makes or frees one of its lists has to be inside `rib_TRY`, with the same
+heap. This does just that, and also tries again if the heap is busy, which README.md doesn't mention.
+
+**What it did.** It aborted in 20 runs of 20, mostly with `malloc(): unsorted double linked list
+corrupted`. It passed 20 of 20 with one thread, with a lock around each call, or with no `rib_TRY`.
+So it did with a heap for each reader, which README.md forbids.
+
+### Bug 2: one route, long withdrawn, leaves later batches taking 0.8 s each
+**Input.** `python3 roam.py 1000000 200 | out/demo`. Source 3 has a limit of one route.
+```python
+import sys
+moves, edits = int(sys.argv[1]), int(sys.argv[2])
+nets = [f"{16 + (i >> 16)}.{i >> 8 & 255}.{i & 255}" for i in range(1000000)]
+print("up 1\nlimit 3 1\nadd 192.0.2.0/24 1 0 dev 1")
+for net in nets: print(f"add {net}.0/24 2 20 via 192.0.2.1")
+print("commit")
+for net in nets[:moves]:  # One route's next hop moves from network to network.
+    print(f"add 203.0.113.0/24 3 200 via {net}.1\ncommit")
+print("withdraw 203.0.113.0/24 3\ncommit")
+for i in range(edits):  # A backup that never wins.
+    print(f"add 192.0.2.0/24 3 {200 + i} via 9.9.9.9\ncommit")
+```
+**The right answer** is that the last 200 batches change nothing, and take well under a second in all,
+as they do with 0 moves. By then the table is the same either way. It has two next hops, and none of
+README.md's slow shapes.
+
+**What it did.** They changed nothing, but took 168 s. A new preference for the link's own route is as
+slow: 0.8 s, against 49 µs before the moves. Sending all the routes again doesn't help. The cost
+grows with the networks that have ever held a next hop, and is about 4 ms a batch after 10,000. So it
+can build up in a daemon that runs for long, and a peer can bring it about in 9 s.
+
+### Bug 3: default routes that lose slow down one-route batches that can't use them
+**Input.** `python3 defaults.py 1000 | out/demo`.
+```python
+import sys
+print("up 1\nadd 10.0.0.0/16 0 0 dev 1\nadd 0.0.0.0/0 0 0 dev 1 10.0.255.1")
+for i in range(1, int(sys.argv[1]) + 1):  # Each peer sends a default route, which loses.
+    print(f"add 0.0.0.0/0 {i} 20 via 10.0.{i >> 8}.{i & 255}")
+hosts = [f"{i >> 16}.{i >> 8 & 255}.{i & 255}" for i in range(100000)]
+for host in hosts: print(f"add 16.{host}/32 1 1 via 10.0.0.1")
+print("commit")
+for host in hosts: print(f"add 64.{host}/32 1 1 via 16.{host} floor 32\ncommit")
+```
+**The right answer** is one add for each small batch, in a second or two in all. TICKET.md says that a
+batch of one ordinary route stays fast in a large table. These don't edit the default route, or a
+route to its next hops, and their floors forbid it. README.md only charges a route for its own
+prefix's sources.
+
+**What it did.** The changes were right, but took 1.3 s with no such peers, 13 s with 100, and 116 s
+with 1,000. In one batch, the same routes take 1.3 s with 1,000.
+
+### For the owner to decide
+These don't contradict README.md or NOTES.md, but could hurt a user.
+1. **A stop inside `rib_TRY` also frees earlier lists.** README.md says only that you lose the table.
+   With a heap of 64 MB, a caller kept a batch's 10,000 changes, and the next batch ran out of memory.
+   Reading those changes then gave a segmentation fault. rib_rt.h warns of this. Should README.md?
+2. **A flap within one batch is invisible.** `down 1`, `up 1`, `commit` gives no changes. A kernel that
+   drops an interface's routes when it goes down, as Linux does, would be left without them. Should
+   README.md tell a daemon to commit between the two?
+3. **One host route can capture another source's traffic, whatever its preference.** Take two links,
+   192.0.2.0/24 on interface 1 and 198.51.100.0/24 on 2, and `0.0.0.0/0 1 1 via 192.0.2.1 floor 24`.
+   `add 192.0.2.1/32 2 250 via 198.51.100.9` sends the default route to that peer. Neither a floor
+   nor a limit above 0 stops it, and README.md's section on protecting a route doesn't mention it.
+4. **A link-local next hop can go out on the wrong link.** With fe80::/64 on interfaces 1 and 2, a route
+   `via fe80::2` uses 1, and moves to 2 when 1 goes down, where that address is another machine or none.
+   Should README.md say to use a direct hop for those?
