@@ -24,5 +24,8 @@ dist/boundary
 compile memory
 dist/memory
 
+compile survival
+dist/survival
+
 compile scale
 dist/scale
