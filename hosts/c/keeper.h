@@ -58,3 +58,12 @@ static rib_TryStatus keeper_list(Keeper *keeper, Listing *listing) {
 static void keeper_free_listing(Keeper *keeper, Listing *listing) {
   while (rib_TRY(&keeper->heap, rib_drop_EntryList(&listing->list)) == rib_HEAP_BUSY) {}
 }
+
+static rib_TryStatus keeper_lookup(Keeper *keeper, const rib_Address *address, rib_EntryOrNone *found) {
+  CHECK(pthread_rwlock_rdlock(&keeper->lock) == 0);
+  rib_TryStatus status;
+  do status = rib_TRY(&keeper->heap, *found = rib_Table_lookup(&keeper->table, address));
+  while (status == rib_HEAP_BUSY);
+  CHECK(pthread_rwlock_unlock(&keeper->lock) == 0);
+  return status;
+}

@@ -1,7 +1,54 @@
 // Tests what README.md allows a daemon that wants to survive running out of memory.
+#include <stdatomic.h>
+#include <stddef.h>
+#include <string.h>
+
 #include "keeper.h"
 
 static Keeper keeper = KEEPER_INITIALIZER;
+
+// ---- An allocator that counts its blocks, spoils those that are freed, and can be made to fail ----
+
+typedef union { size_t size; max_align_t alignment; } Header;
+
+static atomic_long live_blocks;
+static _Thread_local long requests_left = -1;  // The request that finds this at 0 fails.
+
+static void *allocate(size_t size) {
+  if (requests_left >= 0 && requests_left-- == 0) return NULL;
+  Header *header = malloc(sizeof *header + size);
+  CHECK(header);
+  header->size = size;
+  live_blocks++;
+  return header + 1;
+}
+
+static void *allocate_zeros(size_t size) {
+  void *block = allocate(size);
+  return block ? memset(block, 0, size) : NULL;
+}
+
+static void release(void *block) {
+  static void *(*volatile spoil)(void *, int, size_t) = memset;  // Or the compiler would leave it out.
+  if (!block) return;
+  Header *header = (Header *)block - 1;
+  spoil(block, 0xdd, header->size);
+  live_blocks--;
+  free(header);
+}
+
+static void *resize(void *block, size_t size) {
+  void *moved = allocate(size);
+  if (!moved || !block) return moved;
+  size_t old_size = ((Header *)block - 1)->size;
+  memcpy(moved, block, old_size < size ? old_size : size);
+  release(block);
+  return moved;
+}
+
+static const rib_Allocator WATCHFUL = {allocate, allocate_zeros, resize, release};
+
+// ---- Tests ----
 
 static rib_Prefix v4(uint32_t n, uint8_t length) {
   return (rib_Prefix){.first = {.kind = rib_Address_v4, .v4 = {{n >> 24, n >> 16, n >> 8, n}}}, .length = length};
@@ -10,6 +57,34 @@ static rib_Prefix v4(uint32_t n, uint8_t length) {
 static rib_Update drop(rib_Prefix prefix) {
   rib_Hop hop = {.kind = rib_Hop_discard, .discard = rib_Discard_drop};
   return (rib_Update){.kind = rib_Update_add, .add = {.prefix = prefix, .source = 1, .preference = 1, .hop = hop}};
+}
+
+static bool is_drop(const rib_Entry *entry) {
+  return entry->prefix.first.kind == rib_Address_v4 && entry->exit.kind == rib_Exit_discard && entry->exit.discard == rib_Discard_drop;
+}
+
+// The table gets 0.0.0.0/8 to 99.0.0.0/8.
+static void start_with_100_routes(void) {
+  rib_Update batch[100];
+  for (uint32_t n = 0; n < 100; n++) batch[n] = drop(v4(n << 24, 8));
+  Changes changes;
+  CHECK(keeper_start(&keeper, 0) == rib_RETURNED);
+  CHECK(keeper_apply(&keeper, (rib_UpdateSlice){batch, 100}, &changes) == rib_RETURNED);
+  keeper_free_changes(&keeper, &changes);
+}
+
+static void finish(void) {
+  keeper_finish(&keeper);
+  CHECK(live_blocks == 0);
+}
+
+enum { MOST_THREADS = 4 };
+
+// Each thread is given its number.
+static void on_threads(uintptr_t count, void *work(void *)) {
+  pthread_t threads[MOST_THREADS];
+  for (uintptr_t n = 0; n < count; n++) CHECK(pthread_create(&threads[n], NULL, work, (void *)n) == 0);
+  for (uintptr_t n = 0; n < count; n++) CHECK(pthread_join(threads[n], NULL) == 0);
 }
 
 static void *list_often(void *unused) {
@@ -22,20 +97,65 @@ static void *list_often(void *unused) {
 }
 
 static void two_threads_list_the_entries(void) {
-  rib_Update batch[100];
-  for (uint32_t n = 0; n < 100; n++) batch[n] = drop(v4(n << 24, 8));
-  Changes changes;
-  CHECK(keeper_start(&keeper, 0) == rib_RETURNED);
-  CHECK(keeper_apply(&keeper, (rib_UpdateSlice){batch, 100}, &changes) == rib_RETURNED);
-  keeper_free_changes(&keeper, &changes);
+  start_with_100_routes();
+  on_threads(2, list_often);
+  finish();
+}
 
-  pthread_t other;
-  CHECK(pthread_create(&other, NULL, list_often, NULL) == 0);
-  list_often(NULL);
-  CHECK(pthread_join(other, NULL) == 0);
-  keeper_finish(&keeper);
+// Makes calls of every kind in a drawn order, and keeps its last list of each kind across them.
+static void *make_any_calls(void *number) {
+  unsigned seed = (uintptr_t)number;
+  rib_Prefix own = v4((200u + seed) << 24, 8);
+  Changes changes;
+  Listing listing, failed;
+  bool has_changes = false, has_route = false;
+  CHECK(keeper_list(&keeper, &listing) == rib_RETURNED);
+
+  for (int step = 0; step < 20000; step++) {
+    rib_Update update = drop(own);
+    rib_EntryOrNone found;
+    switch (rand_r(&seed) % 5) {
+      case 0:
+        if (has_changes) keeper_free_changes(&keeper, &changes);
+        if (has_route) update = (rib_Update){.kind = rib_Update_withdraw, .withdraw = {.prefix = own, .source = 1}};
+        CHECK(keeper_apply(&keeper, (rib_UpdateSlice){&update, 1}, &changes) == rib_RETURNED);
+        has_changes = true, has_route = !has_route;
+        break;
+      case 1:
+        keeper_free_listing(&keeper, &listing);
+        CHECK(keeper_list(&keeper, &listing) == rib_RETURNED);
+        break;
+      case 2:
+        CHECK(keeper_lookup(&keeper, &own.first, &found) == rib_RETURNED && found.is_some == has_route);
+        break;
+      case 3:
+        CHECK(keeper_lookup(&keeper, &(rib_Address){.kind = 99}, &found) == rib_PANICKED);
+        break;
+      case 4:
+        requests_left = 0;
+        CHECK(keeper_list(&keeper, &failed) == rib_OUT_OF_MEMORY);
+        break;
+    }
+
+    if (has_changes) CHECK(changes.list.size == 1 && changes.list.data[0].kind == (has_route ? rib_Change_add : rib_Change_remove));
+    CHECK(listing.list.size >= 100 && listing.list.size <= 100 + MOST_THREADS);
+    for (size_t i = 0; i < listing.list.size; i++) CHECK(is_drop(&listing.list.data[i]));
+  }
+
+  if (has_changes) keeper_free_changes(&keeper, &changes);
+  keeper_free_listing(&keeper, &listing);
+  return NULL;
+}
+
+// No thread's calls spoil the table or anyone's lists, even if a read stops.
+static void threads_make_any_calls(void) {
+  start_with_100_routes();
+  on_threads(MOST_THREADS, make_any_calls);
+  finish();
 }
 
 int main(void) {
+  rib_use_allocator(&WATCHFUL);
+  threads_make_any_calls();
   two_threads_list_the_entries();
 }
