@@ -27,6 +27,8 @@ None.
 17. No add ever raises a source's count above its limit.
 18. A batch with no bad prefix or floor is accepted if each of its adds is within the limit.
 19. Setting or lifting a limit never takes a route away, or changes an entry.
+20. A daemon that does just what README.md says never corrupts its memory, or reads any that's been
+    freed.
 
 ## Other rules
 - The lowest preference wins, as with administrative distance.

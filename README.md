@@ -83,12 +83,26 @@ int main(void) {
   floor above 32 for an IPv4 next hop, or above 128 for an IPv6 one. The `reason` for those is
   `rib_Reason_malformed`. For any other add that's over its source's limit, it's
   `rib_Reason_over_limit`. The `index` is that of the first update with either fault.
-- **Threads.** Several may read a table at once, but `apply` needs it to itself.
+- **Threads.** Several may read a table at once, but `apply` and `rib_drop_Table` need it to
+  themselves. Inside `rib_TRY`, there's [a rule about heaps](#survive-running-out-of-memory) too.
 - **Aborts.** Running out of memory, or passing a `kind` that isn't in rib.h, aborts the process. So
-  does a sandbox that denies `getentropy`, which seeds the hash tables.
-- **Surviving those.** Inside `rib_TRY`, you lose the table instead. But then every call that makes,
-  edits or frees the table or one of its lists has to be inside it, with the same heap, or the
-  process's memory is corrupted. [memory.c](hosts/c/memory.c) shows how.
+  does a sandbox that denies `getentropy`, which seeds the hash tables. To carry on instead, see below.
+
+## Survive running out of memory
+Make each call inside `rib_TRY`, with a `rib_Heap` that started zeroed, and that you never move. A
+call that would have aborted then *stops*, and gives a status. [keeper.h](hosts/c/keeper.h) follows
+these rules, with a read-write lock.
+
+**Only use the table's heap while you have the table to yourself. Give each read a heap of its own.**
+A heap has no lock, so two threads that use one at once corrupt the process's memory, and
+`rib_HEAP_BUSY` doesn't prevent that.
+- The table's heap is for `new`, `apply`, and freeing the table or a list of changes. Any of those
+  with another heap, or none, corrupts memory too.
+- The reads are `lookup`, `winner` and `entries`, and several threads may make them at once. Free a
+  read's heap with `rib_free_heap` when you're done, which frees its list of entries too. A read that
+  stops loses nothing else.
+
+A stop with the table's heap loses the table.
 
 ## Protect a route from the default route and an aggregate
 When a router's own route goes, a lookup of its address finds the next shorter prefix. So its traffic

@@ -7,14 +7,16 @@
 
 typedef struct {
   pthread_rwlock_t lock;
-  rib_Heap heap;
+  rib_Heap heap;  // Only for the thread that holds the lock for writing.
   rib_Table table;
 } Keeper;
 
 #define KEEPER_INITIALIZER {.lock = PTHREAD_RWLOCK_INITIALIZER}
 
 typedef struct { rib_ChangeList list; } Changes;
-typedef struct { rib_EntryList list; } Listing;
+
+// It mustn't be moved while it has a list.
+typedef struct { rib_Heap heap; rib_EntryList list; } Listing;
 
 // Starts an empty table. A limit of 0 is none.
 static rib_TryStatus keeper_start(Keeper *keeper, size_t memory_limit) {
@@ -43,27 +45,29 @@ static rib_TryStatus keeper_apply(Keeper *keeper, rib_UpdateSlice batch, Changes
 }
 
 static void keeper_free_changes(Keeper *keeper, Changes *changes) {
-  while (rib_TRY(&keeper->heap, rib_drop_ChangeList(&changes->list)) == rib_HEAP_BUSY) {}
+  CHECK(pthread_rwlock_wrlock(&keeper->lock) == 0);
+  rib_TRY(&keeper->heap, rib_drop_ChangeList(&changes->list));
+  CHECK(pthread_rwlock_unlock(&keeper->lock) == 0);
 }
 
+// Each read has a heap of its own, so it touches nothing of another thread's, even if it stops.
+
 static rib_TryStatus keeper_list(Keeper *keeper, Listing *listing) {
+  listing->heap = (rib_Heap){0};
   CHECK(pthread_rwlock_rdlock(&keeper->lock) == 0);
-  rib_TryStatus status;
-  do status = rib_TRY(&keeper->heap, listing->list = rib_Table_entries(&keeper->table));
-  while (status == rib_HEAP_BUSY);
+  rib_TryStatus status = rib_TRY(&listing->heap, listing->list = rib_Table_entries(&keeper->table));
   CHECK(pthread_rwlock_unlock(&keeper->lock) == 0);
+  if (status != rib_RETURNED) rib_free_heap(&listing->heap);
   return status;
 }
 
-static void keeper_free_listing(Keeper *keeper, Listing *listing) {
-  while (rib_TRY(&keeper->heap, rib_drop_EntryList(&listing->list)) == rib_HEAP_BUSY) {}
-}
+static void free_listing(Listing *listing) { rib_free_heap(&listing->heap); }
 
 static rib_TryStatus keeper_lookup(Keeper *keeper, const rib_Address *address, rib_EntryOrNone *found) {
+  rib_Heap heap = {0};
   CHECK(pthread_rwlock_rdlock(&keeper->lock) == 0);
-  rib_TryStatus status;
-  do status = rib_TRY(&keeper->heap, *found = rib_Table_lookup(&keeper->table, address));
-  while (status == rib_HEAP_BUSY);
+  rib_TryStatus status = rib_TRY(&heap, *found = rib_Table_lookup(&keeper->table, address));
   CHECK(pthread_rwlock_unlock(&keeper->lock) == 0);
+  rib_free_heap(&heap);
   return status;
 }

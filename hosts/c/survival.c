@@ -91,7 +91,7 @@ static void *list_often(void *unused) {
   for (int i = 0; i < 200000; i++) {
     Listing listing;
     CHECK(keeper_list(&keeper, &listing) == rib_RETURNED && listing.list.size == 100);
-    keeper_free_listing(&keeper, &listing);
+    free_listing(&listing);
   }
   return unused;
 }
@@ -122,7 +122,7 @@ static void *make_any_calls(void *number) {
         has_changes = true, has_route = !has_route;
         break;
       case 1:
-        keeper_free_listing(&keeper, &listing);
+        free_listing(&listing);
         CHECK(keeper_list(&keeper, &listing) == rib_RETURNED);
         break;
       case 2:
@@ -143,7 +143,7 @@ static void *make_any_calls(void *number) {
   }
 
   if (has_changes) keeper_free_changes(&keeper, &changes);
-  keeper_free_listing(&keeper, &listing);
+  free_listing(&listing);
   return NULL;
 }
 
