@@ -154,8 +154,50 @@ static void threads_make_any_calls(void) {
   finish();
 }
 
+// The changes add 16.0.0.0/24 and the /24s after it, each of them once.
+static void check_adds(const Changes *changes, size_t count) {
+  CHECK(changes->list.size == count);
+  bool *seen = calloc(count, sizeof *seen);
+  CHECK(seen);
+  for (size_t i = 0; i < count; i++) {
+    const rib_Change *change = &changes->list.data[i];
+    CHECK(change->kind == rib_Change_add && is_drop(&change->add) && change->add.prefix.length == 24);
+    const uint8_t *bytes = change->add.prefix.first.v4.data;
+    size_t n = (size_t)(bytes[0] - 16) << 16 | bytes[1] << 8 | bytes[2];
+    CHECK(n < count && !seen[n]);
+    seen[n] = true;
+  }
+  free(seen);
+}
+
+enum { MOST_DROPS = 1000000 };
+
+// Returns drop routes for `count` of those /24s, after the first `skipped`. It lasts until the next call.
+static rib_UpdateSlice drops(uint32_t skipped, uint32_t count) {
+  static rib_Update batch[MOST_DROPS];
+  for (uint32_t n = 0; n < count; n++) batch[n] = drop(v4((16 << 24) + ((skipped + n) << 8), 24));
+  return (rib_UpdateSlice){batch, count};
+}
+
+static void changes_wait_while_memory_runs_out(void) {
+  Changes waiting, later;
+  CHECK(keeper_start(&keeper, 64 << 20) == rib_RETURNED);
+  CHECK(keeper_apply(&keeper, drops(0, 10000), &waiting) == rib_RETURNED);
+  CHECK(keeper_apply(&keeper, drops(10000, 1000000), &later) == rib_OUT_OF_MEMORY);
+  check_adds(&waiting, 10000);
+  keeper_free_changes(&keeper, &waiting);
+  CHECK(live_blocks == 0);
+
+  CHECK(keeper_start(&keeper, 64 << 20) == rib_RETURNED);
+  CHECK(keeper_apply(&keeper, drops(0, 10000), &later) == rib_RETURNED);
+  check_adds(&later, 10000);
+  keeper_free_changes(&keeper, &later);
+  finish();
+}
+
 int main(void) {
   rib_use_allocator(&WATCHFUL);
   threads_make_any_calls();
   two_threads_list_the_entries();
+  changes_wait_while_memory_runs_out();
 }
