@@ -195,9 +195,66 @@ static void changes_wait_while_memory_runs_out(void) {
   finish();
 }
 
+// Each route of the batch has its next hop in the one before, so it needs memory in every part of the library.
+static rib_UpdateSlice chain(uint32_t count) {
+  rib_UpdateSlice batch = drops(0, count);
+  rib_Update *updates = (rib_Update *)batch.data;
+  for (uint32_t n = 1; n < count; n++) {
+    updates[n].add.hop = (rib_Hop){.kind = rib_Hop_indirect, .indirect = {.address = updates[n - 1].add.prefix.first}};
+  }
+  return batch;
+}
+
+// The daemon holds a list of each kind when this batch stops. Returns false if it doesn't stop.
+static bool survives(rib_UpdateSlice batch, long requests, rib_TryStatus expected) {
+  Changes waiting, later;
+  Listing listing, missing;
+  CHECK(keeper_start(&keeper, 0) == rib_RETURNED);
+  rib_Update first = drop(v4(16 << 24, 24));
+  CHECK(keeper_apply(&keeper, (rib_UpdateSlice){&first, 1}, &waiting) == rib_RETURNED);
+  CHECK(keeper_list(&keeper, &listing) == rib_RETURNED);
+
+  requests_left = requests;
+  rib_TryStatus status = keeper_apply(&keeper, batch, &later);
+  requests_left = -1;
+  if (status == rib_RETURNED) {
+    keeper_free_changes(&keeper, &later);
+  } else {
+    // Another thread may make any call before the daemon has started again.
+    rib_EntryOrNone found;
+    CHECK(status == expected);
+    CHECK(keeper_lookup(&keeper, &first.add.prefix.first, &found) == rib_HEAP_LOST);
+    CHECK(keeper_list(&keeper, &missing) == rib_HEAP_LOST);
+    CHECK(keeper_apply(&keeper, batch, &later) == rib_HEAP_LOST);
+  }
+
+  // Both lists outlast the table, and can be freed beside the new one.
+  CHECK(keeper_start(&keeper, 0) == rib_RETURNED);
+  check_adds(&waiting, 1);
+  CHECK(listing.list.size == 1 && is_drop(&listing.list.data[0]));
+  keeper_free_changes(&keeper, &waiting);
+  free_listing(&listing);
+
+  CHECK(keeper_apply(&keeper, chain(50), &later) == rib_RETURNED);
+  check_adds(&later, 50);
+  keeper_free_changes(&keeper, &later);
+  finish();
+  return status != rib_RETURNED;
+}
+
+// A batch stops at each of its requests for memory in turn, and at a bad kind.
+static void any_stop_is_survived(void) {
+  long requests = 0;
+  while (survives(chain(1000), requests, rib_OUT_OF_MEMORY)) requests++;
+  printf("%9ld     stops, each at another request for memory\n", requests);
+  CHECK(requests > 20);
+  CHECK(survives((rib_UpdateSlice){&(rib_Update){.kind = 99}, 1}, -1, rib_PANICKED));
+}
+
 int main(void) {
   rib_use_allocator(&WATCHFUL);
   threads_make_any_calls();
   two_threads_list_the_entries();
+  any_stop_is_survived();
   changes_wait_while_memory_runs_out();
 }
