@@ -102,7 +102,20 @@ A heap has no lock, so two threads that use one at once corrupt the process's me
   read's heap with `rib_free_heap` when you're done, which frees its list of entries too. A read that
   stops loses nothing else.
 
-A stop with the table's heap loses the table.
+**A stop with the table's heap frees the table, and every list of changes that it has returned,** even
+those of earlier batches. Never read or free any of them again. The batch that stopped has no result.
+Your own memory, and lists of entries in other heaps, are safe. A refusal isn't a stop.
+- Send or copy a batch's changes, and free the list, while you still have the table to yourself. Only
+  a copy may wait for the kernel, or go to another thread.
+- After a stop, mark the table as lost before any other thread can get at it, and have each call check
+  that first. A read with its own heap can't tell, and would use freed memory.
+
+To start again, with the table to yourself:
+1. Call `rib_free_heap`, zero the heap, and set its `limit` again if it had one.
+2. Call `rib_Table_new` with it, which may stop too.
+3. Send all of your interfaces' states, limits and routes again, since they were lost with the table.
+4. The new table knows nothing of the kernel, so it adds entries that are already there, and never
+   removes the old table's. Drop any copies that still wait, and make the kernel match `entries`.
 
 ## Protect a route from the default route and an aggregate
 When a router's own route goes, a lookup of its address finds the next shorter prefix. So its traffic

@@ -3,9 +3,8 @@
 #include <stddef.h>
 #include <string.h>
 
-#include "keeper.h"
-
-static Keeper keeper = KEEPER_INITIALIZER;
+#include "check.h"
+#include "rib.h"
 
 // ---- An allocator that counts its blocks, spoils those that are freed, and can be made to fail ----
 
@@ -48,7 +47,16 @@ static void *resize(void *block, size_t size) {
 
 static const rib_Allocator WATCHFUL = {allocate, allocate_zeros, resize, release};
 
+// The daemon's own copies come from there too.
+#define malloc allocate
+#define free release
+#include "keeper.h"
+#undef malloc
+#undef free
+
 // ---- Tests ----
+
+static Keeper keeper = KEEPER_INITIALIZER;
 
 static rib_Prefix v4(uint32_t n, uint8_t length) {
   return (rib_Prefix){.first = {.kind = rib_Address_v4, .v4 = {{n >> 24, n >> 16, n >> 8, n}}}, .length = length};
@@ -70,11 +78,11 @@ static void start_with_100_routes(void) {
   Changes changes;
   CHECK(keeper_start(&keeper, 0) == rib_RETURNED);
   CHECK(keeper_apply(&keeper, (rib_UpdateSlice){batch, 100}, &changes) == rib_RETURNED);
-  keeper_free_changes(&keeper, &changes);
+  free_changes(&changes);
 }
 
 static void finish(void) {
-  keeper_finish(&keeper);
+  keeper_forget(&keeper);
   CHECK(live_blocks == 0);
 }
 
@@ -114,9 +122,10 @@ static void *make_any_calls(void *number) {
   for (int step = 0; step < 20000; step++) {
     rib_Update update = drop(own);
     rib_EntryOrNone found;
+    rib_RouteOrNone winner;
     switch (rand_r(&seed) % 5) {
       case 0:
-        if (has_changes) keeper_free_changes(&keeper, &changes);
+        if (has_changes) free_changes(&changes);
         if (has_route) update = (rib_Update){.kind = rib_Update_withdraw, .withdraw = {.prefix = own, .source = 1}};
         CHECK(keeper_apply(&keeper, (rib_UpdateSlice){&update, 1}, &changes) == rib_RETURNED);
         has_changes = true, has_route = !has_route;
@@ -127,6 +136,7 @@ static void *make_any_calls(void *number) {
         break;
       case 2:
         CHECK(keeper_lookup(&keeper, &own.first, &found) == rib_RETURNED && found.is_some == has_route);
+        CHECK(keeper_winner(&keeper, &own, &winner) == rib_RETURNED && winner.is_some == has_route);
         break;
       case 3:
         CHECK(keeper_lookup(&keeper, &(rib_Address){.kind = 99}, &found) == rib_PANICKED);
@@ -137,12 +147,12 @@ static void *make_any_calls(void *number) {
         break;
     }
 
-    if (has_changes) CHECK(changes.list.size == 1 && changes.list.data[0].kind == (has_route ? rib_Change_add : rib_Change_remove));
+    if (has_changes) CHECK(changes.size == 1 && changes.data[0].kind == (has_route ? rib_Change_add : rib_Change_remove));
     CHECK(listing.list.size >= 100 && listing.list.size <= 100 + MOST_THREADS);
     for (size_t i = 0; i < listing.list.size; i++) CHECK(is_drop(&listing.list.data[i]));
   }
 
-  if (has_changes) keeper_free_changes(&keeper, &changes);
+  if (has_changes) free_changes(&changes);
   free_listing(&listing);
   return NULL;
 }
@@ -156,11 +166,11 @@ static void threads_make_any_calls(void) {
 
 // The changes add 16.0.0.0/24 and the /24s after it, each of them once.
 static void check_adds(const Changes *changes, size_t count) {
-  CHECK(changes->list.size == count);
+  CHECK(changes->size == count);
   bool *seen = calloc(count, sizeof *seen);
   CHECK(seen);
   for (size_t i = 0; i < count; i++) {
-    const rib_Change *change = &changes->list.data[i];
+    const rib_Change *change = &changes->data[i];
     CHECK(change->kind == rib_Change_add && is_drop(&change->add) && change->add.prefix.length == 24);
     const uint8_t *bytes = change->add.prefix.first.v4.data;
     size_t n = (size_t)(bytes[0] - 16) << 16 | bytes[1] << 8 | bytes[2];
@@ -185,13 +195,13 @@ static void changes_wait_while_memory_runs_out(void) {
   CHECK(keeper_apply(&keeper, drops(0, 10000), &waiting) == rib_RETURNED);
   CHECK(keeper_apply(&keeper, drops(10000, 1000000), &later) == rib_OUT_OF_MEMORY);
   check_adds(&waiting, 10000);
-  keeper_free_changes(&keeper, &waiting);
+  free_changes(&waiting);
   CHECK(live_blocks == 0);
 
   CHECK(keeper_start(&keeper, 64 << 20) == rib_RETURNED);
   CHECK(keeper_apply(&keeper, drops(0, 10000), &later) == rib_RETURNED);
   check_adds(&later, 10000);
-  keeper_free_changes(&keeper, &later);
+  free_changes(&later);
   finish();
 }
 
@@ -218,12 +228,13 @@ static bool survives(rib_UpdateSlice batch, long requests, rib_TryStatus expecte
   rib_TryStatus status = keeper_apply(&keeper, batch, &later);
   requests_left = -1;
   if (status == rib_RETURNED) {
-    keeper_free_changes(&keeper, &later);
+    free_changes(&later);
   } else {
     // Another thread may make any call before the daemon has started again.
     rib_EntryOrNone found;
     CHECK(status == expected);
     CHECK(keeper_lookup(&keeper, &first.add.prefix.first, &found) == rib_HEAP_LOST);
+    CHECK(keeper_winner(&keeper, &first.add.prefix, &(rib_RouteOrNone){0}) == rib_HEAP_LOST);
     CHECK(keeper_list(&keeper, &missing) == rib_HEAP_LOST);
     CHECK(keeper_apply(&keeper, batch, &later) == rib_HEAP_LOST);
   }
@@ -232,12 +243,12 @@ static bool survives(rib_UpdateSlice batch, long requests, rib_TryStatus expecte
   CHECK(keeper_start(&keeper, 0) == rib_RETURNED);
   check_adds(&waiting, 1);
   CHECK(listing.list.size == 1 && is_drop(&listing.list.data[0]));
-  keeper_free_changes(&keeper, &waiting);
+  free_changes(&waiting);
   free_listing(&listing);
 
   CHECK(keeper_apply(&keeper, chain(50), &later) == rib_RETURNED);
   check_adds(&later, 50);
-  keeper_free_changes(&keeper, &later);
+  free_changes(&later);
   finish();
   return status != rib_RETURNED;
 }
@@ -251,10 +262,24 @@ static void any_stop_is_survived(void) {
   CHECK(survives((rib_UpdateSlice){&(rib_Update){.kind = 99}, 1}, -1, rib_PANICKED));
 }
 
+static void a_refusal_is_no_stop(void) {
+  start_with_100_routes();
+  Changes changes;
+  Listing listing;
+  rib_Update batch[] = {drop(v4(200u << 24, 8)), drop(v4(1, 8))};
+  CHECK(keeper_apply(&keeper, (rib_UpdateSlice){batch, 2}, &changes) == rib_RETURNED);
+  CHECK(changes.is_refused && changes.refusal.index == 1 && changes.size == 0);
+  free_changes(&changes);
+  CHECK(keeper_list(&keeper, &listing) == rib_RETURNED && listing.list.size == 100);
+  free_listing(&listing);
+  finish();
+}
+
 int main(void) {
   rib_use_allocator(&WATCHFUL);
   threads_make_any_calls();
   two_threads_list_the_entries();
   any_stop_is_survived();
   changes_wait_while_memory_runs_out();
+  a_refusal_is_no_stop();
 }
