@@ -1,23 +1,8 @@
 // Runs tables of real size, and of awkward shapes, through the built library. It checks each batch's
 // changes, and prints how long the batch took. An argument divides the sizes, for slow tools.
-#include <stdio.h>
-#include <stdlib.h>
-#include <time.h>
-
-#include "check.h"
-#include "rib.h"
+#include "batches.h"
 
 enum { PEERS = 1000, LOOPBACKS = 10 << 24, INTERNET = 16 << 24 };
-
-static rib_Table table;
-static rib_Update *batch;
-static size_t batch_size, batch_capacity;
-
-static double seconds(void) { return (double)clock() / CLOCKS_PER_SEC; }
-
-static rib_Address v4(uint32_t n) {
-  return (rib_Address){.kind = rib_Address_v4, .v4 = {{n >> 24, n >> 16, n >> 8, n}}};
-}
 
 static rib_Prefix host(uint32_t n) { return (rib_Prefix){.first = v4(LOOPBACKS + n), .length = 32}; }
 
@@ -28,61 +13,12 @@ static rib_Prefix internet(uint32_t n) {
   return (rib_Prefix){.first = first, .length = 48};
 }
 
-static rib_Hop dev(uint32_t interface) { return (rib_Hop){.kind = rib_Hop_direct, .direct = {.interface = interface}}; }
-static rib_Hop discard(rib_Discard kind) { return (rib_Hop){.kind = rib_Hop_discard, .discard = kind}; }
 static rib_Hop floored(uint32_t n, uint8_t floor) { return (rib_Hop){.kind = rib_Hop_indirect, .indirect = {host(n).first, floor}}; }
 static rib_Hop via(uint32_t n) { return floored(n, 0); }
-
-static void queue(rib_Update update) {
-  if (batch_size == batch_capacity) {
-    batch_capacity = 2 * batch_capacity + 16;
-    CHECK(batch = realloc(batch, batch_capacity * sizeof *batch));
-  }
-  batch[batch_size++] = update;
-}
-
-static void up(uint32_t interface) { queue((rib_Update){.kind = rib_Update_interface_up, .interface_up = interface}); }
-static void down(uint32_t interface) { queue((rib_Update){.kind = rib_Update_interface_down, .interface_down = interface}); }
 
 // The source is also the preference.
 static void add(rib_Prefix prefix, uint32_t source, rib_Hop hop) {
   queue((rib_Update){.kind = rib_Update_add, .add = {.prefix = prefix, .source = source, .preference = source, .hop = hop}});
-}
-
-static void withdraw(rib_Prefix prefix, uint32_t source) {
-  queue((rib_Update){.kind = rib_Update_withdraw, .withdraw = {.prefix = prefix, .source = source}});
-}
-
-static void set_limit(uint32_t source, uint32_t max_routes) {
-  queue((rib_Update){.kind = rib_Update_set_limit, .set_limit = {.source = source, .max_routes = max_routes}});
-}
-
-// A discard is given as a negative number, and an interface as itself.
-enum { DROPS = -1, REJECTS = -2 };
-
-static int64_t way_out(const rib_Exit *exit) {
-  if (exit->kind == rib_Exit_forward) return exit->forward.interface;
-  return exit->discard == rib_Discard_drop ? DROPS : REJECTS;
-}
-
-// Expects `count` changes, all of one kind, and any entries among them to have the same way out. A
-// batch that has a title is timed, and the time is returned.
-static double commit(const char *title, size_t count, int kind, int64_t way) {
-  double start = title ? seconds() : 0;
-  rib_ChangeListOrBadUpdate result = rib_Table_apply(&table, (rib_UpdateSlice){.data = batch, .size = batch_size});
-  double time = title ? seconds() - start : 0;
-  if (title) printf("%9.1f ms  %s\n", time * 1e3, title);
-  batch_size = 0;
-
-  CHECK(result.kind == rib_ChangeListOrBadUpdate_ok && result.ok.size == count);
-  for (size_t i = 0; i < count; i++) {
-    const rib_Change *change = &result.ok.data[i];
-    CHECK(change->kind == kind);
-    if (kind == rib_Change_add) CHECK(way_out(&change->add.exit) == way);
-    if (kind == rib_Change_replace) CHECK(way_out(&change->replace.exit) == way);
-  }
-  rib_drop_ChangeList(&result.ok);
-  return time;
 }
 
 // Each prefix has routes from two of the peers, and each peer has a host route.
