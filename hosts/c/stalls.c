@@ -1,0 +1,73 @@
+// Checks that a batch isn't slowed by routes that make no difference to it.
+#include <arpa/inet.h>
+#include <string.h>
+
+#include "batches.h"
+
+static rib_Address ip(const char *text) {
+  rib_Address address = {.kind = strchr(text, ':') ? rib_Address_v6 : rib_Address_v4};
+  CHECK(inet_pton(address.kind == rib_Address_v6 ? AF_INET6 : AF_INET, text, address.v6.data) == 1);
+  return address;
+}
+
+static rib_Address after(rib_Address address, uint32_t count) {
+  uint8_t *last = address.kind == rib_Address_v6 ? address.v6.data + 12 : address.v4.data;
+  uint32_t number;
+  memcpy(&number, last, 4);
+  number = htonl(ntohl(number) + count);
+  memcpy(last, &number, 4);
+  return address;
+}
+
+static bool is_same(const rib_Address *a, const rib_Address *b) {
+  return a->kind == b->kind && memcmp(a->v6.data, b->v6.data, a->kind == rib_Address_v6 ? 16 : 4) == 0;
+}
+
+static rib_Prefix net(const char *first, uint8_t length) { return (rib_Prefix){ip(first), length}; }
+static rib_Hop via(rib_Address address, uint8_t floor) { return (rib_Hop){.kind = rib_Hop_indirect, .indirect = {address, floor}}; }
+
+static void add(rib_Prefix prefix, uint32_t source, uint32_t preference, rib_Hop hop) {
+  queue((rib_Update){.kind = rib_Update_add, .add = {.prefix = prefix, .source = source, .preference = preference, .hop = hop}});
+}
+
+// The prefix has an entry on interface 1, with this gateway.
+static void check_entry(rib_Prefix prefix, rib_Address gateway) {
+  rib_EntryOrNone found = rib_Table_lookup(&table, &prefix.first);
+  CHECK(found.is_some && found.value.prefix.length == prefix.length && way_out(&found.value.exit) == 1);
+  CHECK(found.value.exit.forward.gateway.is_some && is_same(&found.value.exit.forward.gateway.value, &gateway));
+}
+
+// One route's next hop moves through each prefix of a full table, and then the route is withdrawn.
+static void roaming_route(uint32_t size) {
+  rib_Prefix link = net("192.0.2.0", 24), roamer = net("203.0.113.0", 24);
+  rib_Address router = ip("192.0.2.1"), first = ip("16.0.0.0");
+  rib_Table_new(&table);
+  up(1);
+  set_limit(3, 1);
+  add(link, 1, 0, dev(1));
+  for (uint32_t n = 0; n < size; n++) add((rib_Prefix){after(first, n << 8), 24}, 2, 20, via(router, 0));
+  commit(NULL, size + 1, rib_Change_add, 1);
+
+  double start = seconds();
+  for (uint32_t n = 0; n < size; n++) {
+    add(roamer, 3, 200, via(after(first, (n << 8) + 1), 0));
+    commit(NULL, n == 0, rib_Change_add, 1);
+    if (n == 0) check_entry(roamer, router);
+  }
+  printf("%9.1f us  a next hop moves to another prefix\n", (seconds() - start) * 1e6 / size);
+  withdraw(roamer, 3);
+  commit(NULL, 1, rib_Change_remove, 0);
+
+  start = seconds();
+  for (uint32_t preference = 200; preference < 400; preference++) {
+    add(link, 3, preference, via(ip("9.9.9.9"), 0));
+    commit(NULL, 0, rib_Change_add, 0);
+    CHECK(seconds() - start < 3);
+  }
+  printf("%9.1f ms  200 backups for the link, once that route has gone\n", (seconds() - start) * 1e3);
+  rib_drop_Table(&table);
+}
+
+int main(void) {
+  roaming_route(1000000);
+}
