@@ -1,0 +1,69 @@
+// A batch's time goes by how much of the table it visits, so these tests count that.
+
+import random
+import ./forwarding { Egress }
+
+fn draw_address(edit rng: random.Rng) -> Address { :v4([10, 0, 0, u8(rng.below(32))]) }
+
+fn on_interface(interface: Interface) -> Hop { :direct(Egress { interface, gateway: none }) }
+
+// Routes nest among 32 addresses. Interfaces 0 and 1 come and go, and 2 is always down.
+fn draw_route(edit rng: random.Rng) -> Route {
+  prefix = draw_address(edit rng).prefix(u8(27 + rng.below(6)))
+  hop: Hop = match rng.below(8) {
+    0 | 1 => on_interface(u32(rng.below(3)))
+    2 => :discard(:drop)
+    3 => :indirect(NextHop { address: draw_address(edit rng), floor: u8(27 + rng.below(6)) })
+    else => :indirect(NextHop { address: draw_address(edit rng), floor: 0 })
+  }
+
+  Route { prefix, source: u32(rng.below(3)), preference: u32(rng.below(3)), hop }
+}
+
+// Returns a selector that has had many batches, and the routes that it's left with.
+fn draw_history(edit rng: random.Rng) -> (Selector, List<Route>) {
+  var selector = Selector.new(), routes = List<Route>()
+  for _ in 0..60 {
+    if routes.size > rng.below(30) {
+      selector.withdraw(routes.swap_remove(rng.below(routes.size)).key())
+    } else if rng.below(6) == 0 {
+      selector.set_interfaces(Map.of_pairs([(Interface(rng.below(2)), rng.below(3) > 0)]))
+    } else {
+      added = draw_route(edit rng)
+      routes.retain(route => route.key() != added.key())
+      routes.push(added)
+      selector.add(added)
+    }
+
+    if rng.below(3) > 0 { _ = selector.settle() }
+  }
+
+  _ = selector.settle()
+  (selector, routes)
+}
+
+fn selector_of(routes: [Route], live: Set<Interface>) -> Selector {
+  var selector = Selector.new()
+  for route in routes { selector.add(route) }
+  selector.set_interfaces(Map.of(live.keys(), interface => (interface, true)))
+  _ = selector.settle()
+  selector
+}
+
+// Edits a prefix in a way that changes no winner, and returns the prefixes that are visited.
+fn Selector.touch(edit self, prefix: Prefix, preference: u32) -> Set<Prefix> {
+  @add(Route { prefix, source: 3, preference, hop: on_interface(2) })
+  Set.of(@settle().keys())
+}
+
+test "only one batch pays for a table's history, and the next visits what a new table's does" (
+  seed: u64,
+) {
+  var rng = random.new(seed)
+  (used, routes) = draw_history(edit rng)
+  for route in routes {
+    var aged = copy used, fresh = selector_of(routes, used.live_interfaces)
+    _ = aged.touch(route.prefix, 0)
+    expect aged.touch(route.prefix, 1) == fresh.touch(route.prefix, 1)
+  }
+}
