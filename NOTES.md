@@ -29,6 +29,7 @@ None.
 19. Setting or lifting a limit never takes a route away, or changes an entry.
 20. A daemon that does just what README.md says never corrupts its memory, or reads any that's been
     freed.
+21. A route that's been withdrawn doesn't go on slowing later batches.
 
 ## Other rules
 - The lowest preference wins, as with administrative distance.

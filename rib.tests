@@ -126,6 +126,28 @@ test "a next hop that moves to another prefix with the same exit changes no othe
   expect table.apply([direct("2.0.0.0/24", link(1))]) == [:add(entry("2.0.0.0/24", link(1)))]
 }
 
+test "a prefix that loses its last next hop, and gets one again, passes its changes on" {
+  (subnet, between, last) = ("192.0.2.0/24", "16.0.0.0/24", "203.0.113.0/24")
+  var table = table_of([])
+  first = [direct(subnet, link(1)), indirect(between, "192.0.2.1"), indirect(last, "16.0.0.1")]
+  expect are_in_groups(table.apply(first), [
+    [:add(entry(subnet, link(1)))],
+    [:add(entry(between, neighbor(1, "192.0.2.1"))), :add(entry(last, neighbor(1, "192.0.2.1")))],
+  ])
+
+  expect table.apply([withdraw(last)]) == [:remove(net(last))]
+  expect table.apply([direct(subnet, link(2))])
+    == [:replace(entry(subnet, link(2))), :replace(entry(between, neighbor(2, "192.0.2.1")))]
+  expect table.apply([indirect(last, "16.0.0.1")]) == [:add(entry(last, neighbor(2, "192.0.2.1")))]
+  expect are_in_groups(table.apply([direct(subnet, link(1))]), [
+    [:replace(entry(subnet, link(1)))],
+    [
+      :replace(entry(between, neighbor(1, "192.0.2.1"))),
+      :replace(entry(last, neighbor(1, "192.0.2.1"))),
+    ],
+  ])
+}
+
 test "routes don't keep each other alive once their way out is gone" {
   var table = table_of([
     indirect("1.0.0.0/8", "2.0.0.1"),

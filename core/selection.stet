@@ -389,7 +389,7 @@ fn record_targets(edit hops: Hops, plan: Plan, edit affected: Set<Prefix>) {
 
   claim never panics
   claim terminates
-  claim hops.has_same_users(hops_before) and keeps_relays(hops_before, hops)
+  claim hops.has_same_users(hops_before) and keeps_relays_but_for(plan.stale, hops_before, hops)
   claim every address, _ in hops.targets {
     if plan.stale.has(address) {
       is_recorded(hops_before, hops, plan, affected, address)
@@ -401,7 +401,8 @@ fn record_targets(edit hops: Hops, plan: Plan, edit affected: Set<Prefix>) {
   claim only_adds_users(hops_before, plan, affected_before, affected)
 
   for address in plan.stale {
-    invariant hops.has_same_users(hops_before) and keeps_relays(hops_before, hops)
+    invariant hops.has_same_users(hops_before)
+    invariant keeps_relays_but_for(plan.stale, hops_before, hops)
     invariant every other, _ in hops.targets {
       if plan.stale.has(other) and not _rest.has(other) {
         is_recorded(hops_before, hops, plan, affected, other)

@@ -340,6 +340,14 @@ spec fn keeps_relays(before: Hops, after: Hops) -> Bool {
   }
 }
 
+spec fn keeps_relays_but_for(stale: Set<Address>, before: Hops, after: Hops) -> Bool {
+  every address: Address {
+    every key: RouteKey {
+      if before.has_relay(address, key) and not stale.has(address) { after.has_relay(address, key) }
+    }
+  }
+}
+
 spec fn only_adds_relays(before: Hops, after: Hops) -> Bool {
   after.has_same_users(before)
     and keeps_relays(before, after)
