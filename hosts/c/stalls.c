@@ -68,6 +68,47 @@ static void roaming_route(uint32_t size) {
   rib_drop_Table(&table);
 }
 
+static rib_Hop to_gateway(uint32_t interface, rib_Address gateway) {
+  rib_Hop hop = dev(interface);
+  hop.direct.gateway = (rib_AddressOrNone){.is_some = true, .value = gateway};
+  return hop;
+}
+
+// Each peer sends a default route that loses. Returns the time for the whole run.
+static double losing_defaults(uint32_t peers, uint8_t floor) {
+  enum { HOSTS = 100000 };
+  rib_Prefix anywhere = net("0.0.0.0", 0), link = net("10.0.0.0", 16);
+  rib_Address router = ip("10.0.0.1"), near = ip("16.0.0.0"), far = ip("64.0.0.0");
+  double start = seconds();
+  rib_Table_new(&table);
+  up(1);
+  add(link, 0, 0, dev(1));
+  add(anywhere, 0, 0, to_gateway(1, ip("10.0.255.1")));
+  for (uint32_t n = 1; n <= peers; n++) add(anywhere, n, 20, via(after(link.first, n), 0));
+  for (uint32_t n = 0; n < HOSTS; n++) add((rib_Prefix){after(near, n), 32}, 1, 1, via(router, 0));
+  commit(NULL, HOSTS + 2, rib_Change_add, 1);
+
+  for (uint32_t n = 0; n < HOSTS; n++) {
+    add((rib_Prefix){after(far, n), 32}, 1, 1, via(after(near, n), floor));
+    commit(NULL, 1, rib_Change_add, 1);
+    check_entry((rib_Prefix){after(far, n), 32}, router);
+  }
+  double time = seconds() - start;
+  printf("%9.1f ms  small batches with a floor of %d, beside %d default routes that lose\n", time * 1e3, floor, (int)peers);
+
+  if (peers > 0) {
+    withdraw(anywhere, 0);
+    commit(NULL, 1, rib_Change_replace, 1);
+    check_entry(anywhere, router);
+  }
+  rib_drop_Table(&table);
+  return time;
+}
+
 int main(void) {
   roaming_route(1000000);
+  for (uint8_t floor = 0; floor <= 32; floor += 32) {
+    double alone = losing_defaults(0, floor);
+    CHECK(losing_defaults(1000, floor) < 2 * alone);
+  }
 }
