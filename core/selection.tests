@@ -67,3 +67,35 @@ test "only one batch pays for a table's history, and the next visits what a new 
     expect aged.touch(route.prefix, 1) == fresh.touch(route.prefix, 1)
   }
 }
+
+// Makes the same edit as `touch`, and returns the part of the table that would be resolved.
+fn Selector.region_for(self, prefix: Prefix) -> Region {
+  var edited = copy self
+  edited.add(Route { prefix, source: 3, preference: 0, hop: on_interface(2) })
+  var affected = copy edited.edited
+  edited.plan(edit affected).region
+}
+
+test "routes that lose to a best route with no lookup add nothing to any batch" (seed: u64) {
+  var rng = random.new(seed)
+  (history, routes) = draw_history(edit rng)
+  var plain = copy history
+  prefix = draw_address(edit rng).prefix(u8(rng.below(33)))
+  hop = each(on_interface(3), :discard(:reject))
+  plain.set_interfaces(Map.of_pairs([(Interface(3), true)]))
+  plain.add(Route { prefix, source: 0, preference: 0, hop })
+  _ = plain.settle()
+
+  var crowded = copy plain
+  for source in u32(4)..8 {
+    elsewhere = NextHop { address: :v4([200, 0, 0, u8(source)]), floor: u8(rng.below(33)) }
+    loser: Hop = if rng.below(4) == 0 { on_interface(3) } else { :indirect(elsewhere) }
+    crowded.add(Route { prefix, source, preference: u32(rng.below(3)), hop: loser })
+  }
+
+  _ = crowded.settle()
+
+  for route in routes {
+    expect crowded.region_for(route.prefix) == plain.region_for(route.prefix)
+  }
+}
