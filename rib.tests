@@ -180,6 +180,22 @@ test "a new route that loops with an installed one can take its place" {
     == [:add(entry("1.0.0.0/8", uplink)), :remove(net("2.0.0.0/8"))]
 }
 
+test "a route that loses to a direct backup can still decide a loop" {
+  (subnet, host) = ("10.4.0.0/16", "10.0.0.1/32")
+  var table = table_of([
+    direct("10.2.0.0/16", link(2)),
+    indirect("10.1.0.0/16", "10.4.0.2"),
+    indirect(host, "10.1.0.1"),
+    indirect(host, "10.2.0.2", source: 2),
+    indirect(subnet, "10.0.0.1"),
+    direct(subnet, link(1), source: 2),
+  ])
+
+  expect table.winner(net(subnet))?.source == 2 and table.winner(net(host))?.source == 1
+  _ = table.apply([indirect(subnet, "10.2.0.2", source: 3)])
+  expect table.winner(net(subnet))?.source == 1 and table.winner(net(host))?.source == 2
+}
+
 test "a route wins once the route that it looped with is withdrawn" {
   uplink = neighbor(1, "9.9.9.9")
   var table = table_of([

@@ -28,7 +28,8 @@ import ./rules {
 
 // A part of the table that depends on nothing outside it. A *target* is an indirect hop's address.
 pub data Region {
-  // Each prefix's routes, best first, without the direct ones whose interface is down.
+  // Each prefix's routes, best first, without the direct ones whose interface is down. If the best
+  // needs no lookup, the rest may be left out too.
   routes: Map<Prefix, List<Route>> = Map(),
   matches: Map<Address, Matches> = Map(),
 }

@@ -310,11 +310,25 @@ fn Selector.gather_routes(
     invariant @has_gathered(routes_before, pending_before, routes, pending, prefixes[..at])
 
     if routes.has(prefix) { continue }
-    contenders = @destinations.ranked(prefix).filter(route => not @is_dead(route.hop))
-    prove contenders == @contenders(prefix)
+    contenders = @contenders(prefix)
     queue_targets(edit pending, contenders)
     routes[prefix] = contenders
   }
+}
+
+// Returns the routes of a prefix that can make a difference to a search, best first.
+fn Selector.contenders(self, prefix: Prefix) -> List<Route> {
+  claim never panics
+  claim terminates
+  claim @are_contenders(prefix, result)
+
+  // A best route that needs no lookup wins in the search's first round, and for good. Behind any
+  // other, even a route that can never win decides when the better ones are tried, and so may
+  // decide a loop.
+  ranked = @destinations.ranked(prefix)
+  best = ranked.first_where(route => not @is_dead(route.hop)) else return []
+  if best.hop is not :indirect(_) { return [best] }
+  ranked.filter(route => not @is_dead(route.hop))
 }
 
 fn queue_targets(edit pending: List<Address>, routes: [Route]) {

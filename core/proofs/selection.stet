@@ -31,15 +31,38 @@ spec fn Selector.knows(self, address: Address) -> Bool {
     and has_min_length(@winners, address, target.min_length)
 }
 
-// An indirect route is a relay, unless no path can reach its prefix, and so it leads where its
-// target does.
+// An indirect route is a relay, unless another is sure to win, or no path can reach its prefix, and
+// so it leads where its target does.
 spec fn Selector.tracks(self, route: Route) -> Bool {
   :indirect(NextHop { address, floor }) = route.hop else return true
   @hops.is_resolved(address)
     and (@hops.has_relay(address, route.key())
+      or @sure_winner(route.prefix) is not none
       or (@is_unseen(route.prefix)
         and outcome(@winners, route.prefix, route.hop)
           == exit_within(@hops.targets[address].landing, floor)))
+}
+
+// A prefix's best route that isn't on a dead interface, if that needs no lookup.
+spec fn Selector.sure_winner(self, prefix: Prefix) -> Route? {
+  opaque
+
+  claim if result is some(best) { best.prefix == prefix and @is_sure_to_win(best) }
+  claim every _, route in @routes() {
+    if route.prefix == prefix and @is_sure_to_win(route) { result == route }
+  }
+
+  best = try @destinations.ranked(prefix).first_where(route => not @is_dead(route.hop))
+  if best.hop is :indirect(_) { none } else { best }
+}
+
+spec fn Selector.is_sure_to_win(self, best: Route) -> Bool {
+  holds(@routes(), best)
+    and best.hop is not :indirect(_)
+    and not is_dead(@live_interfaces, best.hop)
+    and every _, route in @routes() {
+      route.prefix != best.prefix or is_dead(@live_interfaces, route.hop) or not route.beats(best)
+    }
 }
 
 spec fn Selector.is_unseen(self, prefix: Prefix) -> Bool {
@@ -54,6 +77,22 @@ spec fn is_subset(some_of: Set<Prefix>, all: Set<Prefix>) -> Bool {
 
 // Edits.
 
+// The prefix has the same routes on both sides, and the same ones are dead.
+proof fn sure_winner_stays(before: Selector, after: Selector, prefix: Prefix) {
+  require every key: RouteKey {
+    if key.prefix == prefix {
+      after.routes().get(key) == before.routes().get(key)
+        and if before.routes().get(key) is some(route) {
+          is_dead(after.live_interfaces, route.hop) == is_dead(before.live_interfaces, route.hop)
+        }
+    }
+  }
+
+  claim before.sure_winner(prefix) is none or after.sure_winner(prefix) is not none
+
+  if before.sure_winner(prefix) is some(best) { prove after.is_sure_to_win(best) }
+}
+
 proof fn same_routes_stay_valid(before: Selector, after: Selector) {
   require before.is_valid(),
     identical(after, Selector { ..before, destinations: after.destinations })
@@ -66,6 +105,12 @@ proof fn same_routes_stay_valid(before: Selector, after: Selector) {
 
   prove every prefix: Prefix { after.edited.has(prefix) or after.has_right_winner(prefix) } by {
     if not after.edited.has(prefix) { prove before.has_right_winner(prefix) }
+  }
+
+  prove every _, route in after.routes() {
+    after.edited.has(route.prefix) or after.tracks(route)
+  } by {
+    sure_winner_stays(before, after, route.prefix)
   }
 }
 
@@ -100,6 +145,7 @@ proof fn edit_stays_valid(before: Selector, after: Selector, key: RouteKey) {
     after.edited.has(route.prefix) or after.tracks(route)
   } by {
     if not after.edited.has(route.prefix) {
+      sure_winner_stays(before, after, route.prefix)
       prove before.routes().get(other) == route
       prove before.tracks(route) and before.hops.has_user(route.hop, other)
     }
@@ -127,6 +173,12 @@ proof fn interface_change_stays_valid(before: Selector, after: Selector, interfa
 
   prove every prefix: Prefix { after.edited.has(prefix) or after.has_right_winner(prefix) } by {
     if not after.edited.has(prefix) { prove before.has_right_winner(prefix) }
+  }
+
+  prove every _, route in after.routes() {
+    after.edited.has(route.prefix) or after.tracks(route)
+  } by {
+    if not after.edited.has(route.prefix) { sure_winner_stays(before, after, route.prefix) }
   }
 }
 
@@ -172,19 +224,21 @@ spec fn Selector.has_routes(self, prefix: Prefix) -> Bool {
   @destinations.ranked(prefix).first() is not none
 }
 
-spec fn Selector.contenders(self, prefix: Prefix) -> [Route] {
-  opaque
-
-  claim is_ranked(result)
-  claim every route in result {
-    route.prefix == prefix and holds(@routes(), route) and not is_dead(@live_interfaces, route.hop)
-  }
-
-  claim every _, route in @routes() {
-    route.prefix != prefix or is_dead(@live_interfaces, route.hop) or result.has(route)
-  }
-
-  @destinations.ranked(prefix).filter(route => not @is_dead(route.hop))
+// They're all the routes that aren't on a dead interface, or just the one that's sure to win.
+spec fn Selector.are_contenders(self, prefix: Prefix, contenders: [Route]) -> Bool {
+  is_ranked(contenders)
+    and (every route in contenders {
+      route.prefix == prefix
+        and holds(@routes(), route)
+        and not is_dead(@live_interfaces, route.hop)
+    })
+    and if @sure_winner(prefix) is some(best) {
+      contenders == [best]
+    } else {
+      every _, route in @routes() {
+        route.prefix != prefix or is_dead(@live_interfaces, route.hop) or contenders.has(route)
+      }
+    }
 }
 
 spec fn Selector.are_matches(self, address: Address, matches: Matches) -> Bool {
@@ -214,7 +268,7 @@ spec fn Selector.is_part(self, region: Region, pending: [Address]) -> Bool {
         and every prefix in matches.prefixes { region.routes.has(prefix) }
     })
     and every prefix, routes in region.routes {
-      routes == @contenders(prefix) and @has_routes(prefix) and every route in routes {
+      @are_contenders(prefix, routes) and @has_routes(prefix) and every route in routes {
         if route.hop.target() is some(address) {
           region.matches.has(address) or pending.has(address)
         }
@@ -237,7 +291,7 @@ spec fn Selector.has_gathered(
     and every prefix, contenders in routes {
       routes_before.has(prefix)
         or (prefixes.has(prefix)
-          and contenders == @contenders(prefix)
+          and @are_contenders(prefix, contenders)
           and every route in contenders {
             if route.hop.target() is some(address) { pending.has(address) }
           })

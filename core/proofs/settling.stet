@@ -3,6 +3,7 @@
 // The targets that aren't stale are *clean*. Their paths only reach prefixes that keep their
 // winners, so they stay as they were. The stale ones' paths stay in the region, and so go as the
 // solution says. No path reaches any other prefix that's affected, so none of those is in a loop.
+// A prefix that has a sure winner gets it whichever of those it is, whatever its other routes do.
 
 part of selection
 
@@ -108,7 +109,27 @@ proof fn new_winner(step: Settling, prefix: Prefix) {
   }
 }
 
-// A prefix that a clean target sees keeps its winner, and has only clean targets.
+proof fn sure_winner_wins(step: Settling, prefix: Prefix, best: Route) {
+  spec before = step.before
+  spec plan = step.plan
+
+  require step.is_faithful(), before.sure_winner(prefix) == best
+
+  claim step.after.winners.get(prefix) == best
+  claim step.planned.has(prefix) or before.winners.get(prefix) == best
+
+  new_winner(step, prefix)
+  rules.one_hop(before.winners, prefix, best.hop)
+  rules.one_hop(plan.solution.routes, prefix, best.hop)
+  if not step.planned.has(prefix) { prove before.has_right_winner(prefix) }
+  if plan.region.routes.get(prefix) is some(routes) {
+    prove before.are_contenders(prefix, routes)
+    prove plan.region.has_sure_route(prefix)
+  }
+}
+
+// A prefix that a clean target sees keeps its winner, and has only clean targets, unless that
+// winner is sure.
 proof fn seen_by_clean(step: Settling, address: Address, prefix: Prefix) {
   spec before = step.before
   spec plan = step.plan
@@ -116,15 +137,24 @@ proof fn seen_by_clean(step: Settling, address: Address, prefix: Prefix) {
   require step.is_faithful(), step.is_clean(address), before.hops.sees(address, prefix)
 
   claim not step.planned.has(prefix)
-    and (plan.region.routes.has(prefix) or not step.affected.has(prefix))
   claim step.after.winners.get(prefix) == before.winners.get(prefix)
-  claim every key, route in before.routes() {
-    if route.prefix == prefix and route.hop.target() is some(next) {
-      step.is_clean(next) and before.hops.has_relay(next, key)
-    }
+  claim if before.sure_winner(prefix) is some(best) {
+    before.winners.get(prefix) == best
+  } else {
+    (plan.region.routes.has(prefix) or not step.affected.has(prefix))
+      and every key, route in before.routes() {
+        if route.prefix == prefix and route.hop.target() is some(next) {
+          step.is_clean(next) and before.hops.has_relay(next, key)
+        }
+      }
   }
 
   prove not step.planned.has(prefix)
+  if before.sure_winner(prefix) is some(best) {
+    sure_winner_wins(step, prefix, best)
+    return
+  }
+
   prove before.hops.is_resolved(address) and not before.is_unseen(prefix)
   prove every key, route in before.routes() {
     if route.prefix == prefix and route.hop.target() is some(next) {
@@ -253,6 +283,7 @@ proof fn only_clean_see(step: Settling, route: Route) {
   require step.is_faithful(),
     holds(step.before.routes(), route),
     not step.plan.region.routes.has(route.prefix)
+  require step.before.sure_winner(route.prefix) is none
   claim step.after.is_unseen(route.prefix)
     or (not step.affected.has(route.prefix)
       and if route.hop.target() is some(next) {
@@ -314,7 +345,9 @@ proof fn route_is_tracked(step: Settling, route: Route) {
     address = next_hop.address
     prove step.before.hops.has_user(route.hop, route.key())
     target_is_known(step, address)
-    if step.plan.region.routes.get(route.prefix) is some(routes) {
+    if step.before.sure_winner(route.prefix) is not none {
+      sure_winner_stays(step.before, step.after, route.prefix)
+    } else if step.plan.region.routes.get(route.prefix) is some(routes) {
       prove routes.has(route) and are_relays(step.after.hops, routes)
     } else {
       only_clean_see(step, route)
@@ -329,6 +362,7 @@ proof fn route_is_judged_rightly(step: Settling, route: Route) {
   spec live = step.before.live_interfaces
 
   require step.is_faithful(), holds(before.routes(), route)
+  require route.hop is not :indirect(_) or before.sure_winner(route.prefix) is none
 
   claim exit_by(live, step.after.winners, route)
     == if step.plan.region.routes.has(route.prefix) {
@@ -377,6 +411,7 @@ proof fn winner_is_right(step: Settling, prefix: Prefix) {
     }
 
   new_winner(step, prefix)
+  if step.before.sure_winner(prefix) is some(best) { sure_winner_wins(step, prefix, best) }
   if step.plan.region.routes.has(prefix) {
     prove describes(step.plan.solution.winners[prefix], step.plan.solution.routes, prefix)
   }
@@ -387,7 +422,9 @@ proof fn winner_is_right(step: Settling, prefix: Prefix) {
       now.get(prefix) is some(best) and not route.beats(best)
     }
   } by {
-    route_is_judged_rightly(step, route)
-    if step.plan.region.routes.get(prefix) is some(routes) { prove routes.has(route) }
+    if step.before.sure_winner(prefix) is none {
+      route_is_judged_rightly(step, route)
+      if step.plan.region.routes.get(prefix) is some(routes) { prove routes.has(route) }
+    }
   }
 }
