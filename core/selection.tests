@@ -2,6 +2,7 @@
 
 import random
 import ./forwarding { Egress }
+import ./notation { ip, net }
 
 fn draw_address(edit rng: random.Rng) -> Address { :v4([10, 0, 0, u8(rng.below(32))]) }
 
@@ -66,6 +67,36 @@ test "only one batch pays for a table's history, and the next visits what a new 
     _ = aged.touch(route.prefix, 0)
     expect aged.touch(route.prefix, 1) == fresh.touch(route.prefix, 1)
   }
+}
+
+fn route_for(prefix: Prefix, source: u32, hop: Hop) -> Route {
+  Route { prefix, source, preference: source, hop }
+}
+
+fn via(address: Address) -> Hop { :indirect(NextHop { address, floor: 0 }) }
+
+// While the withdrawn route was there, a path could go through any of the subnet's indirect routes.
+test "a prefix with many next hops isn't paid for once by each of them" {
+  subnet = net("16.0.0.0/8")
+  routers = List.filled_by(5, n => Address.v4([10, 0, 0, u8(n)]).prefix(32))
+  var routes = List<Route>()
+  for n, router in routers {
+    routes.push(route_for(router, 0, :discard(:drop)))
+    routes.push(route_for(subnet, u32(10 + n), via(router.first)))
+  }
+
+  // It's either the only route that looks in the subnet, or the only one that beats its discard.
+  user = route_for(net("64.0.0.0/8"), 0, via(ip("16.0.0.1")))
+  withdrawn = each(user, route_for(subnet, 0, via(ip("10.0.0.0"))))
+  if withdrawn != user { routes.extend([user, route_for(subnet, 1, :discard(:drop))]) }
+
+  var selector = selector_of(routes + [withdrawn], Set())
+  selector.withdraw(withdrawn.key())
+  _ = selector.settle()
+
+  var visits = 0
+  for router in routers { visits += Int(selector.touch(router, 9).has(subnet)) }
+  expect visits <= 1
 }
 
 // Makes the same edit as `touch`, and returns the part of the table that would be resolved.
