@@ -248,7 +248,7 @@ Some shapes of table cost more, even in a batch that changes no entry:
   takes 0.2 s. But each step visits the next hops whose paths it changes, so that row took 16 s when
   each step also moved what was left of a chain of 10,000 hops.
 - **Prefixes that used to hold next hops.** The next batch that reaches their own next hop visits them
-  one last time, which takes 0.4 s for a million.
+  one last time, which takes 0.6 s for a million.
 
 A table keeps room for the most prefixes, next hops, sources and limits that it has had at one time.
 

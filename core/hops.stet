@@ -28,8 +28,8 @@ pub data Target {
   // The routes that have this target, whether or not they win.
   users: Users = Users.new(),
 
-  // The users that have been in a region since this target was last resolved. They include all that
-  // a target's path could go through.
+  // The users that have been in a region since a batch last spread to their prefixes. They
+  // include all that a target's path could go through.
   relays: KeySet = KeySet.new(),
 
   // A prefix that's shorter than this can't affect the target, since the one of this length has a
@@ -205,9 +205,22 @@ pub fn Hops.add_relay(edit self, address: Address, relay: RouteKey) {
   @targets[address].relays.add(relay)
 }
 
-// Records what resolving a target found, and returns what it found before. It also forgets the
-// target's relays, since the region that resolved it has those that still matter. Any other would
-// be visited for ever, on behalf of a target that's gone.
+pub fn Hops.remove_relay(edit self, address: Address, relay: RouteKey) {
+  proved require @targets.has(address)
+  claim never panics
+  claim terminates
+  claim @has_same_users(old self) and identical(@new_targets, old @new_targets)
+  claim every other, _ in @targets { @knows_the_same(old self, other) }
+  claim every other: Address {
+    every key: RouteKey {
+      if key != relay and (old self).has_relay(other, key) { @has_relay(other, key) }
+    }
+  }
+
+  @targets[address].relays.remove(relay)
+}
+
+// Records what resolving a target found, and returns what it found before.
 pub fn Hops.record(edit self, address: Address, landing: Landing?, min_length: u8) -> Landing? {
   proved require @targets.has(address)
   claim never panics
@@ -220,14 +233,11 @@ pub fn Hops.record(edit self, address: Address, landing: Landing?, min_length: u
   }
 
   claim every other: Address {
-    every key: RouteKey {
-      @has_relay(other, key) == (other != address and (old self).has_relay(other, key))
-    }
+    every key: RouteKey { @has_relay(other, key) == (old self).has_relay(other, key) }
   }
 
   @new_targets.swap_remove(address)
   edit target = @targets[address]
   target.min_length = min_length
-  target.relays = KeySet.new()
   replace(edit target.landing, landing)
 }

@@ -135,6 +135,7 @@ pub fn Selector.settle(edit self) -> Map<Prefix, Exit?> {
   }
 
   var affected = replace(edit @edited, Set())
+  edited_count = affected.size
   spec before = self
   plan = @plan(edit affected)
   spec planned = affected
@@ -142,7 +143,10 @@ pub fn Selector.settle(edit self) -> Map<Prefix, Exit?> {
     route.prefix == prefix and holds(@routes(), route)
   }
 
+  forget_relays(edit @hops, @destinations, affected, edited_count)
+  spec trimmed = @hops
   record_targets(edit @hops, plan, edit affected)
+  proof same_users_use_the_same(before.hops, trimmed, plan)
   record_relays(edit @hops, plan.region)
   spec recorded = affected
   for prefix, _ in plan.solution.winners {
@@ -391,6 +395,34 @@ fn Selector.displaced(self, solution: Solution, affected: Set<Prefix>) -> List<P
   displaced
 }
 
+// Forgets the relays of the prefixes that a batch spread to, which come after those that it edited.
+// Its region has the ones that a path can still go through. If the rest stayed, later batches would
+// keep spreading to them, on behalf of a route that's gone.
+fn forget_relays(
+  edit hops: Hops,
+  destinations: Destinations,
+  affected: Set<Prefix>,
+  edited_count: Size,
+) {
+  proved require every _, route in destinations.routes {
+    if route.hop.target() is some(address) { hops.targets.has(address) }
+  }
+
+  claim never panics
+  claim terminates
+  claim only_removes_relays(old hops, hops, affected)
+
+  for at in reverse edited_count..affected.size {
+    invariant only_removes_relays(old hops, hops, affected)
+
+    for route in destinations.ranked(affected.key_at(at)) {
+      invariant only_removes_relays(old hops, hops, affected)
+
+      if route.hop.target() is some(address) { hops.remove_relay(address, route.key()) }
+    }
+  }
+}
+
 // Records each stale target's landing, and adds the prefixes of the users whose exits that changes.
 fn record_targets(edit hops: Hops, plan: Plan, edit affected: Set<Prefix>) {
   spec hops_before = old hops
@@ -403,7 +435,7 @@ fn record_targets(edit hops: Hops, plan: Plan, edit affected: Set<Prefix>) {
 
   claim never panics
   claim terminates
-  claim hops.has_same_users(hops_before) and keeps_relays_but_for(plan.stale, hops_before, hops)
+  claim hops.has_same_users(hops_before) and keeps_relays(hops_before, hops)
   claim every address, _ in hops.targets {
     if plan.stale.has(address) {
       is_recorded(hops_before, hops, plan, affected, address)
@@ -415,8 +447,7 @@ fn record_targets(edit hops: Hops, plan: Plan, edit affected: Set<Prefix>) {
   claim only_adds_users(hops_before, plan, affected_before, affected)
 
   for address in plan.stale {
-    invariant hops.has_same_users(hops_before)
-    invariant keeps_relays_but_for(plan.stale, hops_before, hops)
+    invariant hops.has_same_users(hops_before) and keeps_relays(hops_before, hops)
     invariant every other, _ in hops.targets {
       if plan.stale.has(other) and not _rest.has(other) {
         is_recorded(hops_before, hops, plan, affected, other)

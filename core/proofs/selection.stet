@@ -386,6 +386,13 @@ spec fn uses_stale(hops: Hops, plan: Plan, prefix: Prefix) -> Bool {
   }
 }
 
+proof fn same_users_use_the_same(before: Hops, after: Hops, plan: Plan) {
+  require after.has_same_users(before)
+  claim every prefix: Prefix {
+    if uses_stale(after, plan, prefix) { uses_stale(before, plan, prefix) }
+  }
+}
+
 spec fn keeps_relays(before: Hops, after: Hops) -> Bool {
   every address: Address {
     every key: RouteKey {
@@ -394,12 +401,20 @@ spec fn keeps_relays(before: Hops, after: Hops) -> Bool {
   }
 }
 
-spec fn keeps_relays_but_for(stale: Set<Address>, before: Hops, after: Hops) -> Bool {
+spec fn keeps_relays_but_for(before: Hops, after: Hops, prefixes: Set<Prefix>) -> Bool {
   every address: Address {
     every key: RouteKey {
-      if before.has_relay(address, key) and not stale.has(address) { after.has_relay(address, key) }
+      if before.has_relay(address, key) and not prefixes.has(key.prefix) {
+        after.has_relay(address, key)
+      }
     }
   }
+}
+
+spec fn only_removes_relays(before: Hops, after: Hops, prefixes: Set<Prefix>) -> Bool {
+  after.has_same_users(before)
+    and keeps_relays_but_for(before, after, prefixes)
+    and every address, _ in after.targets { is_left_alone(before, after, address) }
 }
 
 spec fn only_adds_relays(before: Hops, after: Hops) -> Bool {

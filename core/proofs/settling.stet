@@ -26,7 +26,7 @@ spec fn Settling.is_faithful(self) -> Bool {
     and identical(@after.live_interfaces, @before.live_interfaces)
     and @after.edited.is_empty()
     and now.has_same_users(was)
-    and keeps_relays_but_for(@plan.stale, was, now)
+    and keeps_relays_but_for(was, now, @planned)
     and (every _, routes in @plan.region.routes { are_relays(now, routes) })
     and (every address, _ in now.targets {
       if @plan.stale.has(address) {
