@@ -105,7 +105,58 @@ static double losing_defaults(uint32_t peers, uint8_t floor) {
   return time;
 }
 
+enum { NESTED = 107, STEPS = 120 };
+
+// The search takes lower prefixes first, so a chain that counts down takes it a round for each step.
+static rib_Address step(uint32_t n) { return after(ip("fd00::"), 0x999 - n); }
+
+// The time for the batch that loads a table, and for a later one that changes nothing.
+typedef struct { double load, edit; } Times;
+
+// Next hops lie in nested prefixes, whose floors aren't met. Each step of a chain gives a winner to
+// another prefix around the next hop of those.
+static Times nested_prefixes(uint32_t hops, uint32_t steps) {
+  rib_Address outside = ip("8000::"), zero = ip("::"), hosts = ip("2001:db8::");
+  rib_Table_new(&table);
+  up(1);
+  add((rib_Prefix){step(0), 128}, 1, 1, dev(1));
+  for (uint32_t n = 0; n < hops; n++) add((rib_Prefix){after(hosts, n), 128}, 1, 1, via(after(zero, n), 0));
+  for (uint8_t n = 0; n < NESTED; n++) add((rib_Prefix){zero, 4 + n}, 1, 1, via(outside, 128));
+  for (uint32_t n = 1; n <= steps; n++) {
+    add((rib_Prefix){step(n), 128}, 1, 1, via(step(n - 1), 0));
+    add((rib_Prefix){outside, 3 + n}, 1, 1, via(step(n), 0));
+  }
+
+  printf("%d next hops in nested prefixes, and %d more routes:\n", (int)hops, 2 * (int)steps);
+  Times times = {.load = commit("load them", 1 + 2 * steps, rib_Change_add, 1)};
+  add(net("::", 4), 2, 9, via(ip("9.9.9.9"), 0));
+  times.edit = commit("one gets a backup", 0, rib_Change_add, 0);
+
+  add((rib_Prefix){outside, 128}, 1, 1, dev(1));
+  rib_ChangeListOrBadUpdate result = rib_Table_apply(&table, (rib_UpdateSlice){batch, batch_size});
+  batch_size = 0;
+  CHECK(result.kind == rib_ChangeListOrBadUpdate_ok && result.ok.size == 1 + NESTED + hops);
+  for (size_t i = 0; i < result.ok.size; i++) {
+    const rib_Entry *entry = &result.ok.data[i].add;
+    CHECK(result.ok.data[i].kind == rib_Change_add && way_out(&entry->exit) == 1);
+    CHECK(is_same(&entry->prefix.first, &outside) == (i == 0) && entry->exit.forward.gateway.is_some == (i > 0));
+    CHECK(i == 0 || is_same(&entry->exit.forward.gateway.value, &outside));
+  }
+  rib_drop_ChangeList(&result.ok);
+  rib_drop_Table(&table);
+  return times;
+}
+
+static void check_at_most_twice(Times with, Times without) {
+  CHECK(with.load < 2 * without.load && with.edit < 2 * without.edit);
+}
+
 int main(void) {
+  for (uint32_t hops = 10000; hops <= 100000; hops *= 10) {
+    Times without = nested_prefixes(hops, 0);
+    check_at_most_twice(nested_prefixes(hops, STEPS), without);
+  }
+
   roaming_route(1000000);
   for (uint8_t floor = 0; floor <= 32; floor += 32) {
     double alone = losing_defaults(0, floor);
