@@ -147,11 +147,51 @@ static Times nested_prefixes(uint32_t hops, uint32_t steps) {
   return times;
 }
 
+// Why the nested prefixes are unusable, what has them tried again, and whether a lookup that passes over
+// them finds anything.
+typedef struct { bool loops, has_one_mover, has_cover; } Shape;
+
+static Times retried_prefixes(Shape shape, uint32_t steps) {
+  enum { HOPS = 20000 };
+  rib_Address outside = ip("8000::"), zero = ip("::"), hosts = ip("2001:db8::");
+  rib_Table_new(&table);
+  up(1);
+  if (shape.has_cover) add((rib_Prefix){zero, 3}, 1, 1, dev(1));
+  add((rib_Prefix){step(0), 128}, 1, 1, shape.loops ? via(zero, 0) : dev(1));
+  for (uint32_t n = 0; n < HOPS; n++) add((rib_Prefix){after(hosts, n), 128}, 1, 1, via(after(zero, n), 0));
+  for (uint8_t n = 0; n < NESTED; n++) add((rib_Prefix){zero, 4 + n}, 1, 1, via(outside, shape.loops ? 0 : 128));
+  for (uint32_t n = 1; n <= steps; n++) {
+    add((rib_Prefix){step(n), 128}, 1, 1, via(step(n - 1), 0));
+    add((rib_Prefix){outside, shape.has_one_mover ? 4 : 3 + n}, n, steps - n, via(step(n), 0));
+  }
+
+  size_t movers = shape.has_one_mover ? steps > 0 : steps;
+  Times times = {.load = commit("load them", 1 + steps + movers + (shape.has_cover ? 1 + HOPS : 0), rib_Change_add, 1)};
+  add(net("::", 4), 2, 9, via(ip("9.9.9.9"), 0));
+  times.edit = commit("one gets a backup", 0, rib_Change_add, 0);
+  rib_drop_Table(&table);
+  return times;
+}
+
 static void check_at_most_twice(Times with, Times without) {
   CHECK(with.load < 2 * without.load && with.edit < 2 * without.edit);
 }
 
+// Trying a prefix again costs little, however many next hops it holds, and whatever keeps it unusable.
+static void retries_are_cheap(void) {
+  for (int bits = 0; bits < 8; bits++) {
+    Shape shape = {.loops = !(bits & 1), .has_one_mover = bits & 2, .has_cover = !(bits & 4)};
+    if (shape.loops && !shape.has_cover) continue;  // The chain would have no way out, so nothing would move.
+    printf("nested prefixes that %s, beside %s, %s a cover, without those and then with:\n",
+           shape.loops ? "loop" : "miss a floor", shape.has_one_mover ? "a prefix of many routes" : "many prefixes",
+           shape.has_cover ? "under" : "without");
+    Times without = retried_prefixes(shape, 0);
+    check_at_most_twice(retried_prefixes(shape, STEPS), without);
+  }
+}
+
 int main(void) {
+  retries_are_cheap();
   for (uint32_t hops = 10000; hops <= 100000; hops *= 10) {
     Times without = nested_prefixes(hops, 0);
     check_at_most_twice(nested_prefixes(hops, STEPS), without);
