@@ -67,6 +67,19 @@ pub spec fn is_longest_first(prefixes: [Prefix]) -> Bool {
   }
 }
 
+// Lookups that pass over the same prefix go on to the same one.
+pub spec fn Region.falls_back_alike(self) -> Bool {
+  every _, a in @matches {
+    every _, b in @matches { go_on_alike(a.prefixes, b.prefixes) }
+  }
+}
+
+pub spec fn go_on_alike<T: Equal + Copy>(a: [T], b: [T]) -> Bool {
+  every i in 0..a.size {
+    every j in 0..b.size { a[i] != b[j] or a.get(i + 1) == b.get(j + 1) }
+  }
+}
+
 // A route is *sure* to be usable if it needs no lookup.
 pub spec fn Region.has_sure_route(self, prefix: Prefix) -> Bool {
   @routes.get(prefix) is some(routes) and any route in routes { route.hop is not :indirect(_) }
@@ -107,7 +120,7 @@ pub spec fn describes(winner: Winner?, winners: Winners, prefix: Prefix) -> Bool
 // Returns the winner of each prefix in the region. A prefix gets the same one in any region that
 // has it, which is what lets a batch resolve only a part of the table. That much is only tested.
 pub fn Region.resolve(self) -> Solution {
-  proved require @is_closed()
+  proved require @is_closed() and @falls_back_alike()
   claim never panics
   claim terminates
   claim @is_solved_by(result)
@@ -159,15 +172,17 @@ type Graph {
   nodes: List<Node>,
   targets: List<Target>,
 
-  // For each node, the targets that it matches, and the nodes that have a link to one of those.
-  held: List<List<Size>>,
+  // For each node, the one that a lookup tries next if it has no winner.
+  fallbacks: List<Size?>,
+
+  // For each node, the nodes that have a link to a target that it matches.
   dependents: List<List<Size>>,
   region: ProofOnly<Region>,
 }
   claim @region.is_closed()
   claim are_nodes_of(@region, @nodes) and are_targets_of(@region, @nodes, @targets)
   claim are_in_range(@nodes, @targets)
-  claim are_lists_of(@held, @nodes.size, @targets.size) and are_all_held(@held, @targets)
+  claim are_shorter(@nodes, @fallbacks) and are_fallbacks_of(@targets, @fallbacks)
   claim are_lists_of(@dependents, @nodes.size, @nodes.size)
 
 // A link to a target has its position, and the route's floor.
@@ -176,15 +191,16 @@ type Node { prefix: Prefix, links: List<Link> }
 type Target { address: Address, matches: List<Size> }
 
 fn Graph.new(region: Region) -> Graph {
-  proved require region.is_closed()
+  proved require region.is_closed() and region.falls_back_alike()
   claim never panics
   claim terminates
   claim identical(result.region, region)
 
   (nodes, positions) = region.nodes()
   targets = region.targets(proof_only(nodes), positions)
+  proof matches_are_chains(region, nodes, targets)
   Graph {
-    held: held_by(nodes.size, targets),
+    fallbacks: fallbacks_of(nodes, targets),
     dependents: dependents_of(nodes, targets),
     nodes,
     targets,
@@ -247,22 +263,25 @@ fn Region.targets(
   })
 }
 
-fn held_by(node_count: Size, targets: [Target]) -> List<List<Size>> {
-  proved require node_count <= Size.max_items()
-  proved require every target in targets {
-    every node in target.matches { node < node_count }
-  }
-
+fn fallbacks_of(nodes: [Node], targets: [Target]) -> List<Size?> {
+  proved require are_in_range(nodes, targets) and are_chains(nodes, targets)
   claim never panics
   claim terminates
-  claim are_lists_of(result, node_count, targets.size) and are_all_held(result, targets)
+  claim are_shorter(nodes, result) and are_fallbacks_of(targets, result)
 
-  var held = List<List<Size>>.filled(node_count, [])
+  var fallbacks = List<Size?>.filled(nodes.size, none)
   for position, target in targets {
-    for node in target.matches { held[node].push(position) }
+    invariant are_shorter(nodes, fallbacks) and are_fallbacks_of(targets[..position], fallbacks)
+
+    for at, node in target.matches {
+      invariant are_shorter(nodes, fallbacks) and are_fallbacks_of(targets[..position], fallbacks)
+      invariant every i in 0..at { fallbacks[target.matches[i]] == target.matches.get(i + 1) }
+
+      fallbacks[node] = target.matches.get(at + 1)
+    }
   }
 
-  held
+  fallbacks
 }
 
 fn dependents_of(nodes: [Node], targets: [Target]) -> List<List<Size>> {
@@ -284,13 +303,13 @@ fn dependents_of(nodes: [Node], targets: [Target]) -> List<List<Size>> {
 
 fn Graph.vertex_of(self, target: Size) -> Size { @nodes.size + target }
 
-// Returns the target's longest match that has a winner, or is assumed to.
-fn Graph.lookup(self, choices: [Size?], target: Size, assumed: Size? = none) -> Size? {
+// Returns the target's longest match that has a winner.
+fn Graph.lookup(self, choices: [Size?], target: Size) -> Size? {
   proved require choices.size == @nodes.size and target < @targets.size
   claim never panics
-  claim result == first_chosen(@targets[target].matches, choices, assumed)
+  claim result == first_chosen(@targets[target].matches, choices, none)
 
-  @targets[target].matches.first_where(node => node == assumed or choices[node] is not none)
+  @targets[target].matches.first_where(node => choices[node] is not none)
 }
 
 // Returns whether the target's lookup finds a prefix that's at least this long.
@@ -309,9 +328,10 @@ type Search {
   // The position of each node's chosen link.
   choices: List<Size?>,
 
-  // This has a vertex for each node, and then one for each target. A node's parent is the target
-  // that it chose, and a target's is the node that its lookup finds. Walking those paths a hop at a
-  // time would take n * n steps for a chain of n routes.
+  // This has a vertex for each node, and then one for each target. A target's parent is its longest
+  // match. A node's is the target that it chose, or else its fallback. So a move changes one edge,
+  // however many targets the node holds. Walking those paths a hop at a time would take n * n steps
+  // for a chain of n routes.
   paths: Forest,
   winners: ProofOnly<Winners>,
 }
@@ -321,11 +341,30 @@ fn Search.new(graph: Graph) -> Search {
   claim terminates
   claim result.is_valid(graph)
 
-  Search {
-    choices: List.filled(graph.nodes.size, none),
-    paths: Forest.new(graph.nodes.size + graph.targets.size),
-    winners: proof_only(SpecMap<Prefix, Route>()),
+  count = graph.nodes.size + graph.targets.size
+  choices = List<Size?>.filled(graph.nodes.size, none)
+  var paths = Forest.new(count)
+  for vertex in 0..count {
+    invariant paths.shape().parents.size == count
+    invariant every other in 0..count {
+      paths.shape().parents[other]
+        == if other < vertex { graph.parent(choices, other, none) } else { none }
+    }
+
+    parent = if vertex < graph.nodes.size {
+      graph.fallbacks[vertex]
+    } else {
+      graph.targets[vertex - graph.nodes.size].matches.first()
+    }
+
+    proof if parent is some(above) {
+      lookups_make_no_cycle(graph, choices, paths.shape(), vertex, above)
+    }
+
+    paths.set_parent(vertex, parent)
   }
+
+  Search { choices, paths, winners: proof_only(SpecMap<Prefix, Route>()) }
 }
 
 // Offers a move to every node, and returns those that moved. The first sweep may not be enough,
@@ -470,12 +509,7 @@ fn Search.node_ahead(self, graph: Graph, node: Size) -> Size? {
   claim terminates
   claim if result is some(ahead) { ahead < graph.nodes.size }
 
-  if @choices[node] is none {
-    matches = graph.targets[try graph.held[node].first()].matches
-    length = graph.nodes[node].prefix.length
-    return matches.first_where(other => graph.nodes[other].prefix.length < length)
-  }
-
+  if @choices[node] is none { return graph.fallbacks[node] }
   :target(target, _) = @chosen_link(graph, node) else return none
   graph.targets[target].matches.first()
 }
@@ -498,41 +532,29 @@ fn Search.improve(edit self, graph: Graph, node: Size) -> Bool {
 
   // Links are tried as if the node had a winner, and every path that reached it ended there.
   spec before = @paths.shape()
-  @detach(graph, node)
+  @paths.set_parent(node, none)
   better = @first_way_out(graph, node)
   if better is some(choice) {
     proof choosing_keeps_paths(graph, self, node, choice)
     @choices[node] = choice
     @winners = proof_only(@winners.with_entry(graph.nodes[node].prefix, graph.route(node, choice)))
-  } else if previous is none {
-    @look_up_held(graph, node, none, proof_only(before))
-    return false
   }
 
-  if @chosen_link(graph, node) is :target(target, _) {
+  if @parent_of(graph, node) is some(parent) {
     proof if better is none {
-      forest.stays_above(@paths.shape(), before.depths, graph.vertex_of(target), node)
+      forest.stays_above(@paths.shape(), before.depths, parent, node)
     }
 
-    @paths.set_parent(node, graph.vertex_of(target))
+    @paths.set_parent(node, parent)
   }
 
   better is not none
 }
 
-// Makes the node a root, which the lookups of its targets can find.
-fn Search.detach(edit self, graph: Graph, node: Size) {
-  proved require @is_valid(graph) and node < graph.nodes.size
-  claim never panics
-  claim terminates
-  claim @choices == old @choices and identical(@winners, old @winners)
-  claim graph.has_paths(@choices, @paths.shape(), node)
-  claim only_adds_edges_to(node, (old @paths).shape(), @paths.shape())
-
-  spec before = @paths.shape()
-  proof assuming_adds_one_match(graph, @choices, node)
-  @paths.set_parent(node, none)
-  if @choices[node] is none { @look_up_held(graph, node, node, proof_only(before)) }
+fn Search.parent_of(self, graph: Graph, node: Size) -> Size? {
+  if @choices[node] is none { return graph.fallbacks[node] }
+  :target(target, _) = @chosen_link(graph, node) else return none
+  graph.vertex_of(target)
 }
 
 // Returns the first link that leads out, of those that are better than a detached node's choice.
@@ -549,7 +571,7 @@ fn Search.first_way_out(edit self, graph: Graph, node: Size) -> Size? {
   claim if result is none { graph.is_stuck(@winners, node) }
   claim if result is some(choice) {
     choice < (@choices[node] else links.size)
-      and graph.leads_out(@paths.shape(), node, links[choice])
+      and graph.avoids(@paths.shape(), node, links[choice])
       and graph.can_follow(@choices, links[choice])
   }
 
@@ -559,12 +581,9 @@ fn Search.first_way_out(edit self, graph: Graph, node: Size) -> Size? {
 
     :target(target, floor) = graph.nodes[node].links[better] else return better
 
-    // A path that ends at `node` is a loop, and one that ends at a target is a lookup that found
-    // nothing.
+    // A path that ends at `node` is a loop. Any other leads out if its first lookup finds a winner.
     end = @paths.root(graph.vertex_of(target))
-    if end != node and end < graph.nodes.size and graph.meets_floor(@choices, target, floor) {
-      return better
-    }
+    if end != node and graph.meets_floor(@choices, target, floor) { return better }
 
     proof if graph.region.is_anchored(@winners) {
       root_tells_outcome(graph, self, node, target, floor)
@@ -572,56 +591,6 @@ fn Search.first_way_out(edit self, graph: Graph, node: Size) -> Size? {
   }
 
   none
-}
-
-// Brings the paths of the targets in a node's prefix up to date. Each gets the node as its parent,
-// or the one that it had `_before`, so there's no cycle.
-fn Search.look_up_held(
-  edit self,
-  graph: Graph,
-  node: Size,
-  assumed: Size?,
-  _before: ProofOnly<Shape>,
-) {
-  proved require node < graph.nodes.size and (assumed is none or assumed == node)
-  proved require graph.are_choices(@choices) and @choices[node] is none
-  proved require graph.has_paths(@choices, _before, none)
-  proved require graph.has_paths(
-    @choices,
-    @paths.shape(),
-    if assumed is none { node } else { none },
-  )
-  claim never panics
-  claim terminates
-  claim @choices == old @choices and identical(@winners, old @winners)
-  claim graph.has_paths(@choices, @paths.shape(), assumed)
-
-  proof assuming_adds_one_match(graph, @choices, node)
-  for at, target in graph.held[node] {
-    invariant @paths.shape().parents.size == _before.parents.size
-    invariant every vertex in 0.._before.parents.size {
-      parent = @paths.shape().parents[vertex]
-      parent == graph.parent(@choices, vertex, assumed)
-        or parent == (old @paths).shape().parents[vertex]
-    }
-
-    invariant every i in 0..at {
-      vertex = graph.nodes.size + graph.held[node][i]
-      @paths.shape().parents[vertex] == graph.parent(@choices, vertex, assumed)
-    }
-
-    parent = graph.lookup(@choices, target, assumed)
-    proof if parent is some(above) {
-      forest.stays_above(
-        @paths.shape(),
-        _before.depths.with_item_at(node, -1),
-        above,
-        graph.vertex_of(target),
-      )
-    }
-
-    @paths.set_parent(graph.vertex_of(target), parent)
-  }
 }
 
 fn Search.chosen_link(self, graph: Graph, node: Size) -> Link {
@@ -700,6 +669,7 @@ fn Search.follow(self, graph: Graph, start: Size, edit known: [Exit?]) -> Exit {
 
     node = graph.lookup(@choices, target) else panic("a winner's hops lead out")
     proof one_link(graph, self, none, target, 0)
+    proof path_comes_to_match(graph, @choices, @paths.shape(), none, target)
     match @chosen_link(graph, node) {
       :out(exit) => known[target] = toward(graph.targets[target].address, exit)
       :target(next, _) => {

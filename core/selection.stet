@@ -11,8 +11,8 @@ import sorted
 import ./destinations { Destinations }
 import ./forwarding { Exit, Interface }
 import ./hops { Hops }
-import ./prefixes { Address, Prefix }
-import ./resolution { Matches, Region, Solution, Winner, describes, is_longest_first }
+import ./prefixes { Address, Prefix, shorter_covers_too }
+import ./resolution { Matches, Region, Solution, Winner, describes, go_on_alike, is_longest_first }
 import ./routes { Hop, Landing, NextHop, Route, RouteKey, exit_within, is_ranked }
 import ./rules {
   Routes, Winners, exit_by, exit_for, has_best, holds, is_dead, has_min_length, landing, outcome,
@@ -275,6 +275,7 @@ fn Selector.gather_region(self, take pending: List<Address>) -> Region {
   claim never panics
   claim terminates
   claim result.is_closed()
+    and result.falls_back_alike()
     and @is_part(result, [])
     and every address in pending { result.matches.has(address) }
 
@@ -292,6 +293,7 @@ fn Selector.gather_region(self, take pending: List<Address>) -> Region {
   }
 
   proof whole_part_is_closed(self, region)
+  proof whole_part_falls_back_alike(self, region)
   region
 }
 
@@ -360,6 +362,7 @@ fn Selector.possible_matches(self, address: Address) -> Matches {
   var prefixes = List<Prefix>()
   for length in reverse 0..address.width() + 1 {
     invariant is_longest_first(prefixes) and @are_matches_from(address, prefixes, length)
+    invariant every prefix in prefixes { not @has_sure_route(prefix) }
 
     prefix = address.prefix(length)
     prove prefix == address.cover(length) by { unfold address.cover(length) }

@@ -7,6 +7,15 @@ pub proof fn one_cover_of_each_length(a: Prefix, b: Prefix, address: Address) {
   claim if a.covers(address) and b.covers(address) and a.length == b.length { a == b }
 }
 
+// Addresses that share a prefix share all of their shorter ones.
+pub proof fn shorter_covers_too(long: Prefix, short: Prefix, a: Address, b: Address) {
+  require long.covers(a), long.covers(b), short.covers(a), short.length <= long.length
+  claim short.covers(b)
+
+  prove long.holds(a) and long.holds(b) and short.holds(a)
+  prove short.holds(b)
+}
+
 proof fn bits_tell_addresses_apart(a: Address, b: Address) {
   claim if a.width() == b.width() and every bit in 0..128 { a.has_bit(bit) == b.has_bit(bit) } {
     a == b

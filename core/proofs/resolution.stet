@@ -61,10 +61,27 @@ spec fn are_lists_of(lists: [List<Size>], count: Int, limit: Int) -> Bool {
   }
 }
 
-spec fn are_all_held(held: [List<Size>], targets: [Target]) -> Bool {
-  every at, target in targets {
-    every node in target.matches {
-      node < held.size and any each in held[node] { each == at }
+// Each target's matches get shorter, and those that share one share all that follow it.
+spec fn are_chains(nodes: [Node], targets: [Target]) -> Bool {
+  every a in targets {
+    (every b in targets { go_on_alike(a.matches, b.matches) }) and every i in 1..a.matches.size {
+      nodes[a.matches[i]].prefix.length < nodes[a.matches[i - 1]].prefix.length
+    }
+  }
+}
+
+spec fn are_shorter(nodes: [Node], fallbacks: [Size?]) -> Bool {
+  fallbacks.size == nodes.size and every node in 0..nodes.size {
+    if fallbacks[node] is some(next) {
+      next < nodes.size and nodes[next].prefix.length < nodes[node].prefix.length
+    }
+  }
+}
+
+spec fn are_fallbacks_of(targets: [Target], fallbacks: [Size?]) -> Bool {
+  every target in targets {
+    every at, node in target.matches {
+      node < fallbacks.size and fallbacks[node] == target.matches.get(at + 1)
     }
   }
 }
@@ -129,15 +146,15 @@ spec fn Graph.has_winners(self, choices: [Size?], winners: Winners) -> Bool {
     }
 }
 
-// A vertex's parent, where the `assumed` node is a root that lookups can find.
+// A vertex's parent, where the `assumed` node is a root.
 spec fn Graph.parent(self, choices: [Size?], vertex: Int, assumed: Size?) -> Int? {
   if vertex >= @nodes.size {
-    return try first_chosen((try @targets.get(vertex - @nodes.size)).matches, choices, assumed)
+    return try (try @targets.get(vertex - @nodes.size)).matches.first()
   }
 
   if assumed == vertex { return none }
-  :target(target, _) =
-    try (try @nodes.get(vertex)).links.get(try try choices.get(vertex)) else return none
+  choice = (try choices.get(vertex)) else return try try @fallbacks.get(vertex)
+  :target(target, _) = try (try @nodes.get(vertex)).links.get(choice) else return none
   @nodes.size + target
 }
 
@@ -147,20 +164,14 @@ spec fn Graph.has_paths(self, choices: [Size?], shape: Shape, assumed: Size?) ->
   }
 }
 
-spec fn only_adds_edges_to(node: Int, before: Shape, after: Shape) -> Bool {
-  after.parents.size == before.parents.size and every vertex in 0..after.parents.size {
-    if after.parents[vertex] is some(parent) { parent == node or before.parents[vertex] == parent }
-  }
-}
-
 spec fn Search.is_valid(self, graph: Graph) -> Bool {
   graph.has_winners(@choices, @winners) and graph.has_paths(@choices, @paths.shape(), none)
 }
 
-spec fn Graph.leads_out(self, shape: Shape, node: Int, link: Link) -> Bool {
+spec fn Graph.avoids(self, shape: Shape, node: Int, link: Link) -> Bool {
   :target(target, _) = link else return true
   vertex = @nodes.size + target
-  vertex < shape.parents.size and shape.root(vertex) != node and shape.root(vertex) < @nodes.size
+  vertex < shape.parents.size and shape.root(vertex) != node
 }
 
 // A Graph's lookups are only the real ones once every sure route's prefix has a winner.
@@ -210,12 +221,90 @@ proof fn finds_first_match(
   claim found(winners, own, target) == prefixes.get(at)
 }
 
-proof fn assuming_adds_one_match(graph: Graph, choices: [Size?], node: Size) {
-  require node < graph.nodes.size, choices.size == graph.nodes.size
-  claim every at, target in graph.targets {
-    assumed = first_chosen(target.matches, choices, node)
-    assumed == first_chosen(target.matches, choices, none)
-      or (assumed == node and choices[node] is none and any each in graph.held[node] { each == at })
+proof fn matches_are_chains(region: Region, nodes: [Node], targets: [Target]) {
+  require region.is_closed(), region.falls_back_alike()
+  require are_nodes_of(region, nodes), are_targets_of(region, nodes, targets)
+  claim are_chains(nodes, targets)
+
+  entries = region.matches.entry_list()
+  prove every a in 0..targets.size {
+    every b in 0..targets.size { go_on_alike(targets[a].matches, targets[b].matches) }
+  } by {
+    prove go_on_alike(entries[a].value.prefixes, entries[b].value.prefixes)
+  }
+}
+
+// Before any move, each edge goes to a shorter prefix, or from a target to a prefix.
+proof fn lookups_make_no_cycle(
+  graph: Graph,
+  choices: [Size?],
+  shape: Shape,
+  vertex: Int,
+  above: Int,
+) {
+  spec count = graph.nodes.size + graph.targets.size
+
+  require choices.size == graph.nodes.size, every choice in choices { choice is none }
+  require 0 <= vertex < count, graph.parent(choices, vertex, none) == above
+  require shape.parents.size == count,
+    every other in 0..count {
+      shape.parents[other] is none or shape.parents[other] == graph.parent(choices, other, none)
+    }
+
+  claim 0 <= above < count and shape.cut(vertex).root(above) != vertex
+
+  ranks = range_list(0, count).map(other => {
+    if graph.nodes.get(other) is some(node) { Int(node.prefix.length) } else { 256 }
+  })
+
+  forest.stays_above(shape, ranks, above, vertex)
+}
+
+// A target's path passes over its matches that have no winner, and comes to the first that has.
+proof fn path_comes_to_match(
+  graph: Graph,
+  choices: [Size?],
+  shape: Shape,
+  assumed: Size?,
+  target: Size,
+) {
+  spec matches = graph.targets[target].matches
+  spec vertex = graph.nodes.size + target
+
+  require target < graph.targets.size, choices.size == graph.nodes.size
+  require graph.has_paths(choices, shape, assumed)
+
+  claim if first_chosen(matches, choices, assumed) is some(node) {
+    shape.root(vertex) == shape.root(node) and shape.depths[node] < shape.depths[vertex]
+  }
+
+  if matches.find_where(node => is_chosen(node, choices, assumed)) is some(at) {
+    path_passes_over(graph, choices, shape, assumed, target, at)
+  }
+}
+
+proof fn path_passes_over(
+  graph: Graph,
+  choices: [Size?],
+  shape: Shape,
+  assumed: Size?,
+  target: Size,
+  at: Int,
+) {
+  spec matches = graph.targets[target].matches
+  spec vertex = graph.nodes.size + target
+
+  require target < graph.targets.size, choices.size == graph.nodes.size
+  require graph.has_paths(choices, shape, assumed)
+  require 0 <= at < matches.size, every i in 0..at { not is_chosen(matches[i], choices, assumed) }
+  decreases at
+
+  claim shape.root(vertex) == shape.root(matches[at])
+    and shape.depths[matches[at]] < shape.depths[vertex]
+
+  if at > 0 {
+    path_passes_over(graph, choices, shape, assumed, target, at - 1)
+    prove shape.parents[matches[at - 1]] == matches[at]
   }
 }
 
@@ -226,7 +315,6 @@ proof fn choosing_keeps_paths(graph: Graph, search: Search, node: Size, choice: 
   require node < graph.nodes.size, choice < graph.nodes[node].links.size
   require graph.has_winners(search.choices, search.winners)
   require graph.has_paths(search.choices, search.paths.shape(), node)
-  require graph.leads_out(search.paths.shape(), node, graph.nodes[node].links[choice])
   require graph.can_follow(search.choices, graph.nodes[node].links[choice])
 
   claim graph.has_winners(
@@ -288,7 +376,7 @@ proof fn floor_stays_met(graph: Graph, search: Search, own: Prefix?, target: Siz
   claim found(search.winners, own, address) is some(prefix) and prefix.length >= floor
 }
 
-// A path that doesn't end at another node leads nowhere, and nor does one that misses its floor.
+// A path that ends at the detached node leads nowhere, and nor does one that misses its floor.
 proof fn root_tells_outcome(graph: Graph, search: Search, node: Size, target: Size, floor: u8) {
   spec hop = Hop.indirect(NextHop { address: graph.targets[target].address, floor })
   spec shape = search.paths.shape()
@@ -297,7 +385,7 @@ proof fn root_tells_outcome(graph: Graph, search: Search, node: Size, target: Si
   require graph.has_winners(search.choices, search.winners),
     graph.region.is_anchored(search.winners)
   require graph.has_paths(search.choices, shape, node)
-  require not graph.leads_out(shape, node, :target(target, floor))
+  require not graph.avoids(shape, node, :target(target, floor))
     or not graph.finds_a_winner(search.choices, target, floor)
   decreases shape.depths[graph.nodes.size + target]
 
@@ -307,7 +395,7 @@ proof fn root_tells_outcome(graph: Graph, search: Search, node: Size, target: Si
   if first_chosen(graph.targets[target].matches, search.choices, node) is some(next)
       and next != node
       and graph.finds_a_winner(search.choices, target, floor) {
-    prove shape.root(graph.nodes.size + target) == shape.root(next)
+    path_comes_to_match(graph, search.choices, shape, node, target)
     if search.choices[next] is some(choice)
         and graph.nodes[next].links[choice] is :target(further, _) {
       root_tells_outcome(graph, search, node, further, 0)

@@ -245,11 +245,18 @@ spec fn Selector.are_matches(self, address: Address, matches: Matches) -> Bool {
   is_longest_first(matches.prefixes)
     and @are_matches_from(address, matches.prefixes, matches.min_length)
     and matches.min_length <= address.width()
-    and (matches.min_length == 0 or any _, route in @routes() {
-      route.prefix == address.cover(matches.min_length)
-        and route.hop is not :indirect(_)
-        and not is_dead(@live_interfaces, route.hop)
-    })
+    and (matches.min_length == 0 or @has_sure_route(address.cover(matches.min_length)))
+    and every prefix in matches.prefixes {
+      prefix.length == matches.min_length or not @has_sure_route(prefix)
+    }
+}
+
+spec fn Selector.has_sure_route(self, prefix: Prefix) -> Bool {
+  any _, route in @routes() {
+    route.prefix == prefix
+      and route.hop is not :indirect(_)
+      and not is_dead(@live_interfaces, route.hop)
+  }
 }
 
 spec fn Selector.are_matches_from(self, address: Address, prefixes: [Prefix], length: Int) -> Bool {
@@ -306,6 +313,50 @@ proof fn whole_part_is_closed(selector: Selector, region: Region) {
     if matches.min_length != 0 {
       prove matches.prefixes.has(address.cover(matches.min_length))
       prove region.has_sure_route(address.cover(matches.min_length))
+    }
+  }
+}
+
+proof fn whole_part_falls_back_alike(selector: Selector, region: Region) {
+  require every address, matches in region.matches { selector.are_matches(address, matches) }
+  claim region.falls_back_alike()
+
+  prove every a, ours in region.matches {
+    every b, theirs in region.matches { go_on_alike(ours.prefixes, theirs.prefixes) }
+  } by {
+    prove every i in 0..ours.prefixes.size {
+      every j in 0..theirs.prefixes.size {
+        if ours.prefixes[i] == theirs.prefixes[j] {
+          ours.prefixes.get(i + 1) == theirs.prefixes.get(j + 1)
+        }
+      }
+    } by {
+      next_match_is_shared(selector, a, ours, i, b, theirs)
+      next_match_is_shared(selector, b, theirs, j, a, ours)
+    }
+  }
+}
+
+// If the other lookup stopped short of it, that would be at a sure route, which stops this one too.
+proof fn next_match_is_shared(
+  selector: Selector,
+  address: Address,
+  matches: Matches,
+  at: Int,
+  other: Address,
+  others: Matches,
+) {
+  require selector.are_matches(address, matches), selector.are_matches(other, others)
+  require 0 <= at < matches.prefixes.size, others.prefixes.has(matches.prefixes[at])
+  claim if matches.prefixes.get(at + 1) is some(next) { others.prefixes.has(next) }
+
+  if matches.prefixes.get(at + 1) is some(next) {
+    shared = matches.prefixes[at]
+    prove matches.prefixes.has(shared) and matches.prefixes.has(next)
+    shorter_covers_too(shared, next, address, other)
+    shorter_covers_too(shared, other.cover(others.min_length), other, address)
+    if others.min_length > next.length {
+      prove matches.prefixes.has(other.cover(others.min_length))
     }
   }
 }
