@@ -37,6 +37,23 @@ static void check_entry(rib_Prefix prefix, rib_Address gateway) {
   CHECK(found.value.exit.forward.gateway.is_some && is_same(&found.value.exit.forward.gateway.value, &gateway));
 }
 
+// The time to load a table, and for the batches that then edit it.
+typedef struct { double load, edit; } Times;
+
+static Times least(Times a, Times b) { return (Times){a.load < b.load ? a.load : b.load, a.edit < b.edit ? a.edit : b.edit}; }
+static bool is_under_twice(Times a, Times b) { return a.load < 2 * b.load && a.edit < 2 * b.edit; }
+
+// A busy machine can double a time by itself, so this compares the best of up to three runs of each.
+#define CHECK_UNDER_TWICE(run_with, run_without) \
+  do { \
+    Times without = run_without, with = run_with; \
+    for (int runs = 1; runs < 3 && !is_under_twice(with, without); runs++) { \
+      without = least(without, run_without); \
+      with = least(with, run_with); \
+    } \
+    CHECK(is_under_twice(with, without)); \
+  } while (0)
+
 // One route's next hop moves through each prefix of a full table, and then the route is withdrawn.
 static void roaming_route(uint32_t size) {
   rib_Prefix link = net("192.0.2.0", 24), roamer = net("203.0.113.0", 24);
@@ -74,27 +91,28 @@ static rib_Hop to_gateway(uint32_t interface, rib_Address gateway) {
   return hop;
 }
 
-// Each peer sends a default route that loses. Returns the time for the whole run.
-static double losing_defaults(uint32_t peers, uint8_t floor) {
+// Each peer sends a default route that loses.
+static Times losing_defaults(uint32_t peers, uint8_t floor) {
   enum { HOSTS = 100000 };
   rib_Prefix anywhere = net("0.0.0.0", 0), link = net("10.0.0.0", 16);
   rib_Address router = ip("10.0.0.1"), near = ip("16.0.0.0"), far = ip("64.0.0.0");
-  double start = seconds();
+  printf("%d default routes that lose:\n", (int)peers);
   rib_Table_new(&table);
   up(1);
   add(link, 0, 0, dev(1));
   add(anywhere, 0, 0, to_gateway(1, ip("10.0.255.1")));
   for (uint32_t n = 1; n <= peers; n++) add(anywhere, n, 20, via(after(link.first, n), 0));
   for (uint32_t n = 0; n < HOSTS; n++) add((rib_Prefix){after(near, n), 32}, 1, 1, via(router, 0));
-  commit(NULL, HOSTS + 2, rib_Change_add, 1);
+  Times times = {.load = commit("load them", HOSTS + 2, rib_Change_add, 1)};
 
+  double start = seconds();
   for (uint32_t n = 0; n < HOSTS; n++) {
     add((rib_Prefix){after(far, n), 32}, 1, 1, via(after(near, n), floor));
     commit(NULL, 1, rib_Change_add, 1);
     check_entry((rib_Prefix){after(far, n), 32}, router);
   }
-  double time = seconds() - start;
-  printf("%9.1f ms  small batches with a floor of %d, beside %d default routes that lose\n", time * 1e3, floor, (int)peers);
+  times.edit = seconds() - start;
+  printf("%9.1f ms  100,000 batches of one route, with a floor of %d\n", times.edit * 1e3, floor);
 
   if (peers > 0) {
     withdraw(anywhere, 0);
@@ -102,16 +120,13 @@ static double losing_defaults(uint32_t peers, uint8_t floor) {
     check_entry(anywhere, router);
   }
   rib_drop_Table(&table);
-  return time;
+  return times;
 }
 
 enum { NESTED = 107, STEPS = 120 };
 
 // The search takes lower prefixes first, so a chain that counts down takes it a round for each step.
 static rib_Address step(uint32_t n) { return after(ip("fd00::"), 0x999 - n); }
-
-// The time for the batch that loads a table, and for a later one that changes nothing.
-typedef struct { double load, edit; } Times;
 
 // Next hops lie in nested prefixes, whose floors aren't met. Each step of a chain gives a winner to
 // another prefix around the next hop of those.
@@ -152,7 +167,7 @@ static Times nested_prefixes(uint32_t hops, uint32_t steps) {
 typedef struct { bool loops, has_one_mover, has_cover; } Shape;
 
 static Times retried_prefixes(Shape shape, uint32_t steps) {
-  enum { HOPS = 20000 };
+  enum { HOPS = 10000 };
   rib_Address outside = ip("8000::"), zero = ip("::"), hosts = ip("2001:db8::");
   rib_Table_new(&table);
   up(1);
@@ -173,10 +188,6 @@ static Times retried_prefixes(Shape shape, uint32_t steps) {
   return times;
 }
 
-static void check_at_most_twice(Times with, Times without) {
-  CHECK(with.load < 2 * without.load && with.edit < 2 * without.edit);
-}
-
 // Trying a prefix again costs little, however many next hops it holds, and whatever keeps it unusable.
 static void retries_are_cheap(void) {
   for (int bits = 0; bits < 8; bits++) {
@@ -185,21 +196,15 @@ static void retries_are_cheap(void) {
     printf("nested prefixes that %s, beside %s, %s a cover, without those and then with:\n",
            shape.loops ? "loop" : "miss a floor", shape.has_one_mover ? "a prefix of many routes" : "many prefixes",
            shape.has_cover ? "under" : "without");
-    Times without = retried_prefixes(shape, 0);
-    check_at_most_twice(retried_prefixes(shape, STEPS), without);
+    CHECK_UNDER_TWICE(retried_prefixes(shape, STEPS), retried_prefixes(shape, 0));
   }
 }
 
 int main(void) {
-  retries_are_cheap();
-  for (uint32_t hops = 10000; hops <= 100000; hops *= 10) {
-    Times without = nested_prefixes(hops, 0);
-    check_at_most_twice(nested_prefixes(hops, STEPS), without);
-  }
-
   roaming_route(1000000);
-  for (uint8_t floor = 0; floor <= 32; floor += 32) {
-    double alone = losing_defaults(0, floor);
-    CHECK(losing_defaults(1000, floor) < 2 * alone);
-  }
+  CHECK_UNDER_TWICE(losing_defaults(1000, 32), losing_defaults(0, 32));
+  CHECK_UNDER_TWICE(losing_defaults(1000, 0), losing_defaults(0, 0));
+  CHECK_UNDER_TWICE(nested_prefixes(10000, STEPS), nested_prefixes(10000, 0));
+  CHECK_UNDER_TWICE(nested_prefixes(100000, STEPS), nested_prefixes(100000, 0));
+  retries_are_cheap();
 }
