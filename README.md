@@ -208,6 +208,11 @@ every kind. The others have a tangle of loops among 32 subnets, and rivals that 
 loops together, with floors and without. It checks the proved rules about winners, lookups, changes
 and their order too, in its own words.
 
+**The rules for surviving a stop.** [survival.c](hosts/c/survival.c) makes every kind of call through
+keeper.h on four threads at once. It also stops a batch at each of its requests for memory while lists
+are held, starts again, and checks that nothing was spoiled or leaked. It has no kernel to bring back
+in line.
+
 **That setting or lifting a limit changes no entry.** It's proved to change no route or interface,
 but the rest depends on which route gives way. So the model has a world with limits too, where it
 counts the routes for itself, and the new table that it compares has no limits.
@@ -218,6 +223,11 @@ if its source has a limit, or it changes which floors a busy next hop meets. The
 an update within a batch is cheap, that a hop or a prefix gives memory back as it loses routes, and
 that a source with no routes and no limit is forgotten. They also test the calls themselves, readers
 on several threads, leaks and full-size tables, with the order of a million changes.
+
+On random tables, a repeated edit visits just what it would in a new table with the same routes, and
+routes behind a best one that's direct or discards add nothing to what it resolves.
+[stalls.c](hosts/c/stalls.c) times those at full size, and checks that trying an unusable prefix again
+is cheap, however many next hops it holds.
 
 ## Speed
 [scale.c](hosts/c/scale.c) has a million prefixes, two routes for each, and 1,000 next hops. On one
@@ -238,17 +248,24 @@ Some shapes of table cost more, even in a batch that changes no entry:
 - **Long chains.** A batch that touches a chain of hops resolves the whole chain again, which takes
   0.5 s if it's 100,000 hops long. It does that twice if it changes the winner of a prefix that has
   just come to hold a next hop.
-- **A prefix that holds many next hops,** as a default route does. Editing it, or the route to one
-  of its own next hops, visits them all. For 100,000 that takes 6 ms if longer prefixes with live
-  direct routes hold them, and otherwise 0.4 s. Prefixes with no usable route add to that: 110 of
-  them, nested around those hops, took 8 s.
+- **A prefix that holds many next hops,** as a default route does. Editing it visits them all. So does
+  editing the route to one of its own next hops, unless its best route is direct or discards. For
+  100,000 that takes 6 ms if longer prefixes with live direct routes hold them, and otherwise 0.4 s.
+  Prefixes with no usable route add to that: 107 of them, nested around those hops, took 2 s.
+- **Many routes behind an indirect best one.** Even those that lose can decide a loop. So a batch that
+  resolves a next hop in their prefix visits them all, whatever its floor, unless a longer prefix with
+  a live direct route or a discard holds that hop. With 1,000 default routes that's 0.7 ms a batch.
+  They cost nothing while the best, apart from any on a dead interface, is direct or discards.
+- **Many prefixes that hold next hops, and wait for the same one.** Each is tried again whenever the
+  search gives a new winner to a prefix around that hop. For 100,000 host routes whose floors aren't
+  met, a batch took 0.9 s, and 3 s with a chain that gave 120 such winners in turn.
 - **Many sources for one prefix.** Adding a route takes time in proportion to the routes that its
   prefix has, so 4,000 take 30 ms in all, and 32,000 take 2 s.
 - **Loops that floors hold shut,** so that each is only undone by the one before. A row of 10,000
   takes 0.2 s. But each step visits the next hops whose paths it changes, so that row took 16 s when
   each step also moved what was left of a chain of 10,000 hops.
-- **Prefixes that used to hold next hops.** The next batch that reaches their own next hop visits them
-  one last time, which takes 0.6 s for a million.
+- **Prefixes that used to hold next hops.** The next batch that edits the route to their own next hop
+  visits them one last time, which takes 0.7 s for a million.
 
 A table keeps room for the most prefixes, next hops, sources and limits that it has had at one time.
 
