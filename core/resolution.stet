@@ -634,6 +634,7 @@ fn Search.winner(self, graph: Graph, region: Region, node: Size, edit known: [Ex
     :target(target, _) => @follow(graph, target, edit known)
   }
 
+  proof choice_leads_on(graph, self, node, choice)
   proof never_comes_back(@winners, prefix)
   Winner { source: region.routes[prefix][choice].source, exit }
 }

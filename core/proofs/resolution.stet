@@ -376,6 +376,26 @@ proof fn floor_stays_met(graph: Graph, search: Search, own: Prefix?, target: Siz
   claim found(search.winners, own, address) is some(prefix) and prefix.length >= floor
 }
 
+// A chosen link's floor is met, so it leads where its target does.
+proof fn choice_leads_on(graph: Graph, search: Search, node: Size, choice: Size) {
+  spec winners = search.winners
+
+  require graph.has_winners(search.choices, winners)
+  require node < graph.nodes.size, search.choices[node] == choice
+
+  claim outcome(winners, none, graph.route(node, choice).hop)
+    == match graph.nodes[node].links[choice] {
+      :out(exit) => some(exit)
+      :target(target, _) => graph.exit(winners, target)
+    }
+
+  one_hop(winners, none, graph.route(node, choice).hop)
+  if graph.nodes[node].links[choice] is :target(target, floor) {
+    floor_stays_met(graph, search, none, target, floor)
+    one_hop(winners, none, any_way_to(graph.targets[target].address))
+  }
+}
+
 // A path that ends at the detached node leads nowhere, and nor does one that misses its floor.
 proof fn root_tells_outcome(graph: Graph, search: Search, node: Size, target: Size, floor: u8) {
   spec hop = Hop.indirect(NextHop { address: graph.targets[target].address, floor })
