@@ -270,11 +270,8 @@ fn fallbacks_of(nodes: [Node], targets: [Target]) -> List<Size?> {
   claim are_shorter(nodes, result) and are_fallbacks_of(targets, result)
 
   var fallbacks = List<Size?>.filled(nodes.size, none)
-  for position, target in targets {
-    invariant are_shorter(nodes, fallbacks) and are_fallbacks_of(targets[..position], fallbacks)
-
+  for target in targets {
     for at, node in target.matches {
-      invariant are_shorter(nodes, fallbacks) and are_fallbacks_of(targets[..position], fallbacks)
       invariant every i in 0..at { fallbacks[target.matches[i]] == target.matches.get(i + 1) }
 
       fallbacks[node] = target.matches.get(at + 1)
@@ -345,7 +342,6 @@ fn Search.new(graph: Graph) -> Search {
   choices = List<Size?>.filled(graph.nodes.size, none)
   var paths = Forest.new(count)
   for vertex in 0..count {
-    invariant paths.shape().parents.size == count
     invariant every other in 0..count {
       paths.shape().parents[other]
         == if other < vertex { graph.parent(choices, other, none) } else { none }
@@ -576,7 +572,6 @@ fn Search.first_way_out(edit self, graph: Graph, node: Size) -> Size? {
   }
 
   for better in 0..(@choices[node] else graph.nodes[node].links.size) {
-    invariant @paths.shape() == (old @paths).shape()
     invariant every i in 0..better { graph.is_dead_end(@winners, graph.route(node, i)) }
 
     :target(target, floor) = graph.nodes[node].links[better] else return better

@@ -12,7 +12,6 @@ pub proof fn shorter_covers_too(long: Prefix, short: Prefix, a: Address, b: Addr
   require long.covers(a), long.covers(b), short.covers(a), short.length <= long.length
   claim short.covers(b)
 
-  prove long.holds(a) and long.holds(b) and short.holds(a)
   prove short.holds(b)
 }
 

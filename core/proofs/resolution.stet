@@ -225,13 +225,6 @@ proof fn matches_are_chains(region: Region, nodes: [Node], targets: [Target]) {
   require region.is_closed(), region.falls_back_alike()
   require are_nodes_of(region, nodes), are_targets_of(region, nodes, targets)
   claim are_chains(nodes, targets)
-
-  entries = region.matches.entry_list()
-  prove every a in 0..targets.size {
-    every b in 0..targets.size { go_on_alike(targets[a].matches, targets[b].matches) }
-  } by {
-    prove go_on_alike(entries[a].value.prefixes, entries[b].value.prefixes)
-  }
 }
 
 // Before any move, each edge goes to a shorter prefix, or from a target to a prefix.
@@ -304,7 +297,6 @@ proof fn path_passes_over(
 
   if at > 0 {
     path_passes_over(graph, choices, shape, assumed, target, at - 1)
-    prove shape.parents[matches[at - 1]] == matches[at]
   }
 }
 
@@ -389,10 +381,8 @@ proof fn choice_leads_on(graph: Graph, search: Search, node: Size, choice: Size)
       :target(target, _) => graph.exit(winners, target)
     }
 
-  one_hop(winners, none, graph.route(node, choice).hop)
   if graph.nodes[node].links[choice] is :target(target, floor) {
     floor_stays_met(graph, search, none, target, floor)
-    one_hop(winners, none, any_way_to(graph.targets[target].address))
   }
 }
 

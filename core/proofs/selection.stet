@@ -353,11 +353,11 @@ proof fn next_match_is_shared(
   if matches.prefixes.get(at + 1) is some(next) {
     shared = matches.prefixes[at]
     prove matches.prefixes.has(shared) and matches.prefixes.has(next)
+
+    // The next match holds the other address too, and the prefix that stops its lookup holds this
+    // one.
     shorter_covers_too(shared, next, address, other)
     shorter_covers_too(shared, other.cover(others.min_length), other, address)
-    if others.min_length > next.length {
-      prove matches.prefixes.has(other.cover(others.min_length))
-    }
   }
 }
 

@@ -384,15 +384,10 @@ proof fn route_is_judged_rightly(step: Settling, route: Route) {
       unseen_has_no_loop(step, route.prefix, next_hop)
       if not step.affected.has(route.prefix) {
         prove before.tracks(route) and not before.hops.has_relay(address, route.key())
-        prove is_recorded(before.hops, step.after.hops, step.plan, step.affected, address)
       }
     } else {
       clean_paths_stay(step, route.prefix, next_hop)
     }
-  } else {
-    rules.one_hop(step.after.winners, route.prefix, route.hop)
-    rules.one_hop(step.plan.solution.routes, route.prefix, route.hop)
-    rules.one_hop(before.winners, route.prefix, route.hop)
   }
 }
 
