@@ -99,8 +99,8 @@ A heap has no lock, so two threads that use one at once corrupt the process's me
 - The table's heap is for `new`, `apply`, and freeing the table or a list of changes. Any of those
   with another heap, or none, corrupts memory too.
 - The reads are `lookup`, `winner` and `entries`, and several threads may make them at once. Free a
-  read's heap with `rib_free_heap` when you're done, which frees its list of entries too. A read that
-  stops loses nothing else.
+  read's heap with `rib_free_heap` when you're done. That frees its list of entries, so don't call
+  `rib_drop_EntryList`. A read that stops loses nothing but its own heap.
 
 **A stop with the table's heap frees the table, and every list of changes that it has returned,** even
 those of earlier batches. Never read or free any of them again. The batch that stopped has no result.
