@@ -1,51 +1,39 @@
 # Notes
 
-## Open questions about the spec
-None.
-
 ## Rules that must always hold
 1. A lookup uses the longest prefix that has a usable route.
-2. A route whose hops loop, or end at a dead interface, never wins.
-3. No usable route loses to a worse one, and no prefix that has a usable route goes without an entry.
-4. Applying the reported changes to the old forwarding table gives exactly the new one.
-5. Only entries that really changed are reported, each of them once.
+2. A prefix's winner is the best of its usable routes, and it only lacks one if none is usable. A
+   route never wins if its hops loop, end at a dead interface, or use a prefix that's shorter than the
+   floor of the route that looked it up.
+3. A prefix has an entry exactly when it has a winner. The entry discards exactly when the winner's
+   hops end at a discard route, and it has that route's kind.
+4. Applying the reported changes to the old forwarding table gives exactly the new one. Only entries
+   that really changed are reported, each of them once.
+5. Entries with an interface and no gateway come first, then those with a gateway, and then those
+   that discard, across both address families. That's the order of the list of all entries, and of a
+   batch's changes, whose removals come last. So when the daemon comes to a change, it already has all
+   of the new table's entries in the earlier groups.
 6. The same routes and interfaces give the same forwarding table, however they arrived.
 7. A batch that's refused changes nothing.
-8. A prefix has a winner exactly when it has an entry.
-9. A batch's removals come after its other changes.
-10. Every call ends, and no routes can make one crash the daemon.
-11. Memory is bounded by the largest table that was held at one time, however long routes come and go.
-12. When the daemon comes to a change whose new entry has a gateway, it already has every entry with
-    an interface and no gateway that the new forwarding table has, of either address family.
-13. When it comes to a change whose new entry discards, it already has every entry of the new table
-    that forwards.
-14. The list of all entries has those with an interface and no gateway, then those with a gateway,
-    and then those that discard.
-15. No entry's hops use a prefix that's shorter than the floor of the route that looked it up.
-16. An entry discards exactly when its winner's hops end at a discard route, and it has that route's
-    kind.
-17. No add ever raises a source's count above its limit.
-18. A batch with no bad prefix or floor is accepted if each of its adds is within the limit.
-19. Setting or lifting a limit never takes a route away, or changes an entry.
-20. A daemon that does just what README.md says never corrupts its memory, or reads any that's been
-    freed.
-21. A route that's been withdrawn doesn't go on slowing later batches.
+8. A limit does nothing but refuse adds. No add raises a source's count above its limit, and a batch
+   with no bad prefix or floor is accepted if each of its adds is within the limit. Setting or lifting
+   one never takes a route away, or changes an entry.
+9. Every call ends, and no routes can make one crash the daemon. A daemon that does just what
+   README.md says never corrupts its memory, or reads any that's been freed.
+10. Memory is bounded by the largest table that was held at one time, counting its limits, however
+    long routes come and go.
+11. A route that's been withdrawn doesn't go on slowing later batches. One later batch may pay for it,
+    once.
 
 ## Other rules
-- The lowest preference wins, as with administrative distance.
-- A next hop is looked up like any other address, so it may fall back on a shorter prefix. When a
-  gateway's own subnet goes down, its indirect routes move to an aggregate or the default route, if
-  there is one and their floors allow it. If that one discards, so do they, even if they have a worse
-  route that forwards.
 - A floor is only compared with what the lookup finds. So a longer prefix whose routes are all
   unusable doesn't meet it, and one that discards does.
 - A route with a bad floor gets its batch refused, even if a later update replaces or withdraws it.
-- So does an add that's over its source's limit, even if a later update withdraws it or raises the
-  limit. The limits that a refused batch sets or lifts are dropped with the rest of it.
-- A limit lasts until it's lifted or replaced, even while its source has no routes. Until then it's
-  part of the table, for rule 11. Lifting a limit that isn't there does nothing.
-- A source that's above its limit can replace a route, but can't withdraw it and add it back, even in
-  one batch, since that add gives it a new route.
+  So does an add that's over its source's limit, even if a later update withdraws it or raises the
+  limit.
+- A limit lasts even while its source has no routes. Lifting a limit that isn't there does nothing.
+- A source that's above its limit can't withdraw a route and add it back, even in one batch, since
+  that add gives it a new route.
 - There's no limit on the depth of hops, or on the number of next hops, so a peer can build one of
   the slow shapes that README.md lists.
 - When routes are usable alone but loop together, a fixed search decides, whatever their preferences
