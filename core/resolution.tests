@@ -1,8 +1,5 @@
 import random
-import ./notation { ip, net }
-
-fn out(interface: u32) -> Hop { :direct(Egress { interface, gateway: none }) }
-fn via(target: Str, floor: u8 = 0) -> Hop { :indirect(NextHop { address: ip(target), floor }) }
+import ./notation { dev, exit_of, net, via }
 
 // Each prefix has its hops, best first.
 fn region_of(prefixes: [(Prefix, List<Hop>)]) -> Region {
@@ -37,10 +34,10 @@ test "a chain's gateway is its last target" {
   found = winners([
     ("1.0.0.0/8", [via("9.9.9.9"), via("2.0.0.1")]),
     ("2.0.0.0/8", [via("3.0.0.1")]),
-    ("3.0.0.0/8", [out(1)]),
+    ("3.0.0.0/8", [dev(1)]),
   ])
 
-  exit = Exit.forward(Egress { interface: 1, gateway: ip("3.0.0.1") })
+  exit = exit_of(dev(1, "3.0.0.1"))
   expect found[0] == Winner { source: 1, exit } and found[1] == Winner { source: 0, exit }
 }
 
@@ -50,39 +47,39 @@ test "a loop with no way out has no winners" {
 }
 
 test "a worse hop wins where the better one would close a loop" {
-  expect interfaces([("1.0.0.0/8", [via("2.0.0.1"), out(1)]), ("2.0.0.0/8", [via("1.0.0.1")])])
+  expect interfaces([("1.0.0.0/8", [via("2.0.0.1"), dev(1)]), ("2.0.0.0/8", [via("1.0.0.1")])])
     == [1, 1]
 }
 
 test "a hop into its own prefix needs a longer prefix, and a shorter one won't do" {
-  expect interfaces([("1.0.0.0/8", [via("1.0.0.1")]), ("1.0.0.0/24", [out(1)])]) == [1, 1]
-  expect interfaces([("1.0.0.0/8", [via("1.0.0.1")]), ("0.0.0.0/0", [out(1)])]) == [none, 1]
+  expect interfaces([("1.0.0.0/8", [via("1.0.0.1")]), ("1.0.0.0/24", [dev(1)])]) == [1, 1]
+  expect interfaces([("1.0.0.0/8", [via("1.0.0.1")]), ("0.0.0.0/0", [dev(1)])]) == [none, 1]
 }
 
 test "a hop passes over a longer prefix that has no winner" {
   expect interfaces([
     ("1.0.0.0/8", [via("2.0.0.1")]),
     ("2.0.0.0/24", [via("9.9.9.9")]),
-    ("2.0.0.0/8", [out(1)]),
+    ("2.0.0.0/8", [dev(1)]),
   ]) == [1, none, 1]
 }
 
 test "of two hops that only loop together, the lower prefix's wins, in either order" {
   low: (Str, List<Hop>) = ("1.0.0.0/8", [via("2.0.0.1")])
   high: (Str, List<Hop>) = ("2.0.0.0/8", [via("1.0.0.1")])
-  expect interfaces([low, high, ("0.0.0.0/0", [out(1)])]) == [1, none, 1]
-  expect interfaces([high, low, ("0.0.0.0/0", [out(1)])]) == [none, 1, 1]
+  expect interfaces([low, high, ("0.0.0.0/0", [dev(1)])]) == [1, none, 1]
+  expect interfaces([high, low, ("0.0.0.0/0", [dev(1)])]) == [none, 1, 1]
 }
 
 test "a hop that looped is tried again after a distant move" {
   // 1/8's first hop comes back to it by way of 2/8, until 1.0.0.1/32 gets its winner.
   expect interfaces([
-    ("1.0.0.0/8", [via("2.0.0.1"), out(1)]),
+    ("1.0.0.0/8", [via("2.0.0.1"), dev(1)]),
     ("2.0.0.0/8", [via("1.0.0.1")]),
     ("1.0.0.1/32", [via("3.0.0.1")]),
     ("3.0.0.0/8", [via("4.0.0.1")]),
     ("4.0.0.0/8", [via("5.0.0.1")]),
-    ("5.0.0.0/8", [out(2)]),
+    ("5.0.0.0/8", [dev(2)]),
   ]) == [2, 2, 2, 2, 2, 2]
 }
 
@@ -98,7 +95,7 @@ fn draw_region(edit rng: random.Rng, has_floors: Bool) -> Region {
     prefixes.get_or_insert(prefix, []).push(hop)
   }
 
-  for _ in 0..=rng.below(3) { prefixes.value_at(rng.below(prefixes.size)).push(out(1)) }
+  for _ in 0..=rng.below(3) { prefixes.value_at(rng.below(prefixes.size)).push(dev(1)) }
   region_of(prefixes.map((prefix, hops) => (prefix, hops)))
 }
 
@@ -129,7 +126,7 @@ test "with floors, they do once the second has been followed up" (seed: u64) {
 // inside it has a winner, and that host's floor isn't met until the /24 before has one.
 test "following up undoes a row of loops that floors hold shut, however long each is" {
   hosts = each(1..5)
-  var prefixes: List<(Prefix, List<Hop>)> = [(net("10.0.0.0/8"), [out(1)])]
+  var prefixes: List<(Prefix, List<Hop>)> = [(net("10.0.0.0/8"), [dev(1)])]
   for n in 1..8 {
     for host in 1..hosts {
       prefixes.push((net("10.{n}.0.{host}/32"), [via("10.{n}.0.{host + 1}")]))

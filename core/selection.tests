@@ -1,19 +1,16 @@
 // A batch's time goes by how much of the table it visits, so these tests count that.
 
 import random
-import ./forwarding { Egress }
-import ./notation { ip, net }
+import ./notation { dev, drop, net, reject, route_for, via }
 
 fn draw_address(edit rng: random.Rng) -> Address { :v4([10, 0, 0, u8(rng.below(32))]) }
-
-fn on_interface(interface: Interface) -> Hop { :direct(Egress { interface, gateway: none }) }
 
 // Routes nest among 32 addresses. Interfaces 0 and 1 come and go, and 2 is always down.
 fn draw_route(edit rng: random.Rng) -> Route {
   prefix = draw_address(edit rng).prefix(u8(27 + rng.below(6)))
   hop: Hop = match rng.below(8) {
-    0 | 1 => on_interface(u32(rng.below(3)))
-    2 => :discard(:drop)
+    0 | 1 => dev(u32(rng.below(3)))
+    2 => drop
     3 => :indirect(NextHop { address: draw_address(edit rng), floor: u8(27 + rng.below(6)) })
     else => :indirect(NextHop { address: draw_address(edit rng), floor: 0 })
   }
@@ -53,7 +50,7 @@ fn selector_of(routes: [Route], live: Set<Interface>) -> Selector {
 
 // Edits a prefix in a way that changes no winner, and returns the prefixes that are visited.
 fn Selector.touch(edit self, prefix: Prefix, preference: u32) -> Set<Prefix> {
-  @add(Route { prefix, source: 3, preference, hop: on_interface(2) })
+  @add(Route { prefix, source: 3, preference, hop: dev(2) })
   Set.of(@settle().keys())
 }
 
@@ -69,40 +66,37 @@ test "only one batch pays for a table's history, and the next visits what a new 
   }
 }
 
-fn route_for(prefix: Prefix, source: u32, hop: Hop) -> Route {
-  Route { prefix, source, preference: source, hop }
-}
-
-fn via(address: Address) -> Hop { :indirect(NextHop { address, floor: 0 }) }
-
 // While the withdrawn route was there, a path could go through any of the subnet's indirect routes.
 test "a prefix with many next hops isn't paid for once by each of them" {
-  subnet = net("16.0.0.0/8")
-  routers = List.filled_by(5, n => Address.v4([10, 0, 0, u8(n)]).prefix(32))
+  subnet = "16.0.0.0/8"
+  routers = List.filled_by(5, n => "10.0.0.{n}")
   var routes = List<Route>()
   for n, router in routers {
-    routes.push(route_for(router, 0, :discard(:drop)))
-    routes.push(route_for(subnet, u32(10 + n), via(router.first)))
+    routes.push(route_for("{router}/32", drop))
+    routes.push(route_for(subnet, via(router), source: u32(10 + n)))
   }
 
   // It's either the only route that looks in the subnet, or the only one that beats its discard.
-  user = route_for(net("64.0.0.0/8"), 0, via(ip("16.0.0.1")))
-  withdrawn = each(user, route_for(subnet, 0, via(ip("10.0.0.0"))))
-  if withdrawn != user { routes.extend([user, route_for(subnet, 1, :discard(:drop))]) }
+  user = route_for("64.0.0.0/8", via("16.0.0.1"))
+  withdrawn = each(user, route_for(subnet, via("10.0.0.0"), source: 0))
+  if withdrawn != user { routes.extend([user, route_for(subnet, drop, source: 1)]) }
 
   var selector = selector_of(routes + [withdrawn], Set())
   selector.withdraw(withdrawn.key())
   _ = selector.settle()
 
   var visits = 0
-  for router in routers { visits += Int(selector.touch(router, 9).has(subnet)) }
+  for router in routers {
+    visits += Int(selector.touch(net("{router}/32"), 9).has(net(subnet)))
+  }
+
   expect visits <= 1
 }
 
 // Makes the same edit as `touch`, and returns the part of the table that would be resolved.
 fn Selector.region_for(self, prefix: Prefix) -> Region {
   var edited = copy self
-  edited.add(Route { prefix, source: 3, preference: 0, hop: on_interface(2) })
+  edited.add(Route { prefix, source: 3, preference: 0, hop: dev(2) })
   var affected = copy edited.edited
   edited.plan(edit affected).region
 }
@@ -112,7 +106,7 @@ test "routes that lose to a best route with no lookup add nothing to any batch" 
   (history, routes) = draw_history(edit rng)
   var plain = copy history
   prefix = draw_address(edit rng).prefix(u8(rng.below(33)))
-  hop = each(on_interface(3), :discard(:reject))
+  hop = each(dev(3), reject)
   plain.set_interfaces(Map.of_pairs([(Interface(3), true)]))
   plain.add(Route { prefix, source: 0, preference: 0, hop })
   _ = plain.settle()
@@ -120,7 +114,7 @@ test "routes that lose to a best route with no lookup add nothing to any batch" 
   var crowded = copy plain
   for source in u32(4)..8 {
     elsewhere = NextHop { address: :v4([200, 0, 0, u8(source)]), floor: u8(rng.below(33)) }
-    loser: Hop = if rng.below(4) == 0 { on_interface(3) } else { :indirect(elsewhere) }
+    loser: Hop = if rng.below(4) == 0 { dev(3) } else { :indirect(elsewhere) }
     crowded.add(Route { prefix, source, preference: u32(rng.below(3)), hop: loser })
   }
 
