@@ -32,6 +32,8 @@ fn are_in_groups(changes: [Change], groups: [List<Change>]) -> Bool {
   start == changes.size
 }
 
+// Winners and interfaces.
+
 test "the lowest preference wins, and then the lowest source" {
   var table = table_of([
     add("10.0.0.0/8", dev(1), source: 1, preference: 4_294_967_295),
@@ -73,6 +75,8 @@ test "a dead interface gives way to a worse route, and then to a shorter prefix"
   expect table.exit_for("10.1.2.3") is none
 }
 
+// Only real changes are reported.
+
 test "a batch that leaves forwarding as it was reports nothing" {
   route = add("10.0.0.0/8", dev(1))
   batches: List<List<Update>> = [
@@ -92,16 +96,25 @@ test "a batch that leaves forwarding as it was reports nothing" {
   }
 }
 
-test "a batch with a bad prefix is refused whole" {
-  var table = table_of([])
-  bad = each(add("10.0.0.1/8", dev(1)), add("::/129", dev(1)), withdraw("10.0.0.0/33"))
-  expect table.apply([add("11.0.0.0/8", dev(1)), bad, bad]) fails BadUpdate {
-    index: 1,
-    reason: :malformed,
-  }
-
-  expect table.apply([]) == [] and table.entries() == []
+test "a next hop that moves to another prefix with the same exit changes no other entry" {
+  var table = table_of([add("1.0.0.0/8", via("2.0.0.1")), add("2.0.0.0/8", dev(1))])
+  expect table.apply([add("2.0.0.0/24", dev(1))]) == [:add(entry("2.0.0.0/24", dev(1)))]
 }
+
+test "the winner can change while its forwarding entry stays" {
+  prefix = net("1.0.0.0/8")
+  var table =
+    table_of([add("2.0.0.0/8", dev(1)), add("1.0.0.0/8", dev(1, "2.0.0.1"), preference: 10)])
+  expect table.winner(prefix)?.source == 1 and table.winner(net("1.0.0.0/9")) is none
+
+  expect table.apply([add("1.0.0.0/8", via("2.0.0.1"), source: 2, preference: 5)]) == []
+  expect table.winner(prefix) == Route { prefix, source: 2, preference: 5, hop: via("2.0.0.1") }
+
+  _ = table.apply([:interface_down(1)])
+  expect table.winner(prefix) is none
+}
+
+// Indirect hops.
 
 test "an indirect route waits for its next hop, and follows it" {
   var table = table_of([add("1.0.0.0/8", via("2.0.0.1")), add("2.0.0.0/8", via("3.0.0.1"))])
@@ -117,11 +130,6 @@ test "an indirect route waits for its next hop, and follows it" {
   expect table.exit_for("1.1.1.1") == exit_of(dev(1, "3.0.0.1"))
 
   expect table.apply([:interface_down(1)]).size == 3 and table.entries() == []
-}
-
-test "a next hop that moves to another prefix with the same exit changes no other entry" {
-  var table = table_of([add("1.0.0.0/8", via("2.0.0.1")), add("2.0.0.0/8", dev(1))])
-  expect table.apply([add("2.0.0.0/24", dev(1))]) == [:add(entry("2.0.0.0/24", dev(1)))]
 }
 
 test "a prefix that loses its last next hop, and gets one again, passes its changes on" {
@@ -142,6 +150,8 @@ test "a prefix that loses its last next hop, and gets one again, passes its chan
     [:replace(entry(between, dev(1, "192.0.2.1"))), :replace(entry(last, dev(1, "192.0.2.1")))],
   ])
 }
+
+// Loops.
 
 test "routes don't keep each other alive once their way out is gone" {
   var table = table_of([
@@ -175,6 +185,18 @@ test "a new route that loops with an installed one can take its place" {
     == [:add(entry("1.0.0.0/8", uplink)), :remove(net("2.0.0.0/8"))]
 }
 
+test "a route wins once the route that it looped with is withdrawn" {
+  uplink = dev(1, "9.9.9.9")
+  var table = table_of([
+    add("0.0.0.0/0", uplink),
+    add("1.0.0.0/8", via("2.0.0.1")),
+    add("2.0.0.0/8", via("1.0.0.1")),
+  ])
+
+  expect table.apply([withdraw("1.0.0.0/8")])
+    == [:add(entry("2.0.0.0/8", uplink)), :remove(net("1.0.0.0/8"))]
+}
+
 test "a route that loses to a direct backup can still decide a loop" {
   (subnet, host) = ("10.4.0.0/16", "10.0.0.1/32")
   var table = table_of([
@@ -191,30 +213,170 @@ test "a route that loses to a direct backup can still decide a loop" {
   expect table.winner(net(subnet))?.source == 1 and table.winner(net(host))?.source == 2
 }
 
-test "a route wins once the route that it looped with is withdrawn" {
-  uplink = dev(1, "9.9.9.9")
-  var table = table_of([
-    add("0.0.0.0/0", uplink),
-    add("1.0.0.0/8", via("2.0.0.1")),
-    add("2.0.0.0/8", via("1.0.0.1")),
+test "a discard wins while a better route loops, with no interface up" {
+  var table = Table.new()
+  changes = table.apply([
+    add("10.0.0.0/8", via("172.16.0.1")),
+    add("10.0.0.0/8", drop, source: 250, preference: 250),
+    add("172.16.0.0/12", via("10.0.0.1")),
   ])
 
-  expect table.apply([withdraw("1.0.0.0/8")])
-    == [:add(entry("2.0.0.0/8", uplink)), :remove(net("1.0.0.0/8"))]
+  expect are_in_groups(changes, [
+    [:add(entry("10.0.0.0/8", drop)), :add(entry("172.16.0.0/12", drop))],
+  ])
+
+  expect table.winner(net("10.0.0.0/8"))?.source == 250
+
+  router = dev(0, "172.16.0.1")
+  expect are_in_groups(table.apply([:interface_up(0), add("172.16.0.1/32", dev(0))]), [
+    [:add(entry("172.16.0.1/32", dev(0)))],
+    [:replace(entry("10.0.0.0/8", router)), :replace(entry("172.16.0.0/12", router))],
+  ])
 }
 
-test "the winner can change while its forwarding entry stays" {
-  prefix = net("1.0.0.0/8")
-  var table =
-    table_of([add("2.0.0.0/8", dev(1)), add("1.0.0.0/8", dev(1, "2.0.0.1"), preference: 10)])
-  expect table.winner(prefix)?.source == 1 and table.winner(net("1.0.0.0/9")) is none
+// Discards.
 
-  expect table.apply([add("1.0.0.0/8", via("2.0.0.1"), source: 2, preference: 5)]) == []
-  expect table.winner(prefix) == Route { prefix, source: 2, preference: 5, hop: via("2.0.0.1") }
+test "an aggregate is added after the prefixes under it, and takes their traffic when they go" {
+  var table = Table.new()
+  changes = table.apply([
+    :interface_up(1),
+    add("10.0.0.0/8", reject),
+    add("10.1.0.0/16", via("192.0.2.1")),
+    add("192.0.2.0/24", dev(1)),
+  ])
 
-  _ = table.apply([:interface_down(1)])
-  expect table.winner(prefix) is none
+  entries = [
+    entry("192.0.2.0/24", dev(1)),
+    entry("10.1.0.0/16", dev(1, "192.0.2.1")),
+    entry("10.0.0.0/8", reject),
+  ]
+
+  expect changes == entries.map(added => Change.add(added)) and table.entries() == entries
+  expect table.lookup(ip("10.2.0.1")) == entry("10.0.0.0/8", reject)
+  expect table.lookup(ip("11.0.0.1")) is none
+
+  expect are_in_groups(table.apply([:interface_down(1)]), [
+    [:remove(net("192.0.2.0/24")), :remove(net("10.1.0.0/16"))],
+  ])
+
+  expect table.lookup(ip("10.1.0.1")) == entry("10.0.0.0/8", reject)
 }
+
+test "a route that leads to a discard beats a worse one that forwards, and only its kind counts" {
+  var table = Table.new()
+  changes = table.apply([
+    :interface_up(1),
+    add("192.0.2.1/32", drop),
+    add("192.0.2.2/32", drop),
+    add("2001:db8::/32", via("192.0.2.1")),
+    add("2001:db8::/32", dev(1), source: 2, preference: 2),
+  ])
+
+  expect are_in_groups(changes, [
+    [
+      :add(entry("192.0.2.1/32", drop)),
+      :add(entry("192.0.2.2/32", drop)),
+      :add(entry("2001:db8::/32", drop)),
+    ],
+  ])
+
+  expect table.apply([add("2001:db8::/32", via("192.0.2.2"))]) == []
+  expect are_in_groups(table.apply([add("192.0.2.2/32", reject)]), [
+    [:replace(entry("192.0.2.2/32", reject)), :replace(entry("2001:db8::/32", reject))],
+  ])
+}
+
+test "a direct route's gateway isn't looked up, even if a discard holds it" {
+  var table = table_of([add("10.0.0.0/8", dev(1, "192.0.2.1"))])
+  expect table.apply([add("192.0.2.1/32", drop)]) == [:add(entry("192.0.2.1/32", drop))]
+}
+
+// Floors.
+
+test "a floor sends a dead router's traffic to its backup, and not to the default route" {
+  (uplink, backup) = (dev(1, "192.0.2.1"), dev(2, "198.51.100.7"))
+  var table = table_of([
+    add("0.0.0.0/0", uplink),
+    add("10.0.0.1/32", dev(1, "192.0.2.7")),
+    add("10.0.0.2/32", backup),
+    add("203.0.113.0/24", via("10.0.0.1", floor: 32)),
+    add("203.0.113.0/24", via("10.0.0.2", floor: 32), source: 2, preference: 2),
+    add("198.18.0.0/15", via("10.0.0.1")),
+  ])
+
+  expect are_in_groups(table.apply([withdraw("10.0.0.1/32")]), [
+    [:replace(entry("203.0.113.0/24", backup)), :replace(entry("198.18.0.0/15", uplink))],
+    [:remove(net("10.0.0.1/32"))],
+  ])
+
+  // A /24 is only long enough once the floor is 24.
+  nearer = dev(1, "192.0.2.9")
+  expect are_in_groups(table.apply([add("10.0.0.0/24", nearer)]), [
+    [:add(entry("10.0.0.0/24", nearer)), :replace(entry("198.18.0.0/15", nearer))],
+  ])
+
+  expect table.apply([add("203.0.113.0/24", via("10.0.0.1", floor: 25))]) == []
+  expect table.apply([add("203.0.113.0/24", via("10.0.0.1", floor: 24))])
+    == [:replace(entry("203.0.113.0/24", nearer))]
+
+  prefix = net("203.0.113.0/24")
+  expect table.winner(prefix)
+    == Route { prefix, source: 1, preference: 1, hop: via("10.0.0.1", floor: 24) }
+}
+
+test "a floor keeps a route from following its next hop into an aggregate" {
+  backup = dev(2, "198.51.100.7")
+  var table = table_of([
+    add("10.0.0.0/8", drop),
+    add("10.0.0.1/32", dev(1)),
+    add("203.0.113.0/24", via("10.0.0.1", floor: 9)),
+    add("203.0.113.0/24", backup, source: 2, preference: 2),
+    add("198.18.0.0/15", via("10.0.0.1")),
+  ])
+
+  expect table.apply([:interface_down(1)]) == [
+    :replace(entry("203.0.113.0/24", backup)),
+    :replace(entry("198.18.0.0/15", drop)),
+    :remove(net("10.0.0.1/32")),
+  ]
+}
+
+test "a floor binds only its own route's lookup, in the next hop's family" {
+  var table = Table.new()
+  uplink = dev(1, "fe80::1")
+  changes = table.apply([
+    :interface_up(1),
+    add("::/0", uplink),
+    add("2001:db8::1/128", via("2001:db8:1::1")),
+    add("203.0.113.0/24", via("2001:db8::1", floor: 128)),
+  ])
+
+  prefixes = ["::/0", "2001:db8::1/128", "203.0.113.0/24"]
+  expect are_in_groups(changes, [prefixes.map(prefix => Change.add(entry(prefix, uplink)))])
+  expect are_in_groups(table.apply([add("2001:db8::1/128", via("2001:db8:1::1", floor: 1))]), [
+    [:remove(net("2001:db8::1/128")), :remove(net("203.0.113.0/24"))],
+  ])
+}
+
+test "a floor is met or missed when only the length of what its next hop finds changes" {
+  uplink = dev(1, "192.0.2.1")
+  var table = table_of([
+    add("0.0.0.0/0", uplink),
+    add("1.0.0.0/8", via("10.0.0.1")),
+    add("2.0.0.0/8", via("10.0.0.1", floor: 24)),
+    add("3.0.0.0/8", via("10.0.0.1", floor: 25)),
+  ])
+
+  expect are_in_groups(table.apply([add("10.0.0.0/24", uplink)]), [
+    [:add(entry("10.0.0.0/24", uplink)), :add(entry("2.0.0.0/8", uplink))],
+  ])
+
+  expect are_in_groups(table.apply([withdraw("10.0.0.0/24")]), [
+    [:remove(net("10.0.0.0/24")), :remove(net("2.0.0.0/8"))],
+  ])
+}
+
+// The order of changes.
 
 test "a link's prefix is added before an indirect route that leads to it" {
   var table = Table.new()
@@ -277,6 +439,15 @@ test "replacements are ordered along with adds, and removals still come last" {
   ]
 }
 
+test "only the new entry counts for a replacement's place" {
+  var table = table_of([add("10.0.0.0/8", dev(1)), add("10.1.0.0/16", dev(1, "192.0.2.1"))])
+
+  router = dev(1, "10.1.0.1")
+  expect table.apply([add("10.0.0.0/8", router), add("10.1.0.0/16", dev(1))])
+    == [:replace(entry("10.1.0.0/16", dev(1))), :replace(entry("10.0.0.0/8", router))]
+  expect table.entries() == [entry("10.1.0.0/16", dev(1)), entry("10.0.0.0/8", router)]
+}
+
 test "the order spans both address families" {
   var table = Table.new()
   changes = table.apply([
@@ -295,187 +466,7 @@ test "the order spans both address families" {
   ])
 }
 
-test "only the new entry counts for a replacement's place" {
-  var table = table_of([add("10.0.0.0/8", dev(1)), add("10.1.0.0/16", dev(1, "192.0.2.1"))])
-
-  router = dev(1, "10.1.0.1")
-  expect table.apply([add("10.0.0.0/8", router), add("10.1.0.0/16", dev(1))])
-    == [:replace(entry("10.1.0.0/16", dev(1))), :replace(entry("10.0.0.0/8", router))]
-  expect table.entries() == [entry("10.1.0.0/16", dev(1)), entry("10.0.0.0/8", router)]
-}
-
-test "an aggregate is added after the prefixes under it, and takes their traffic when they go" {
-  var table = Table.new()
-  changes = table.apply([
-    :interface_up(1),
-    add("10.0.0.0/8", reject),
-    add("10.1.0.0/16", via("192.0.2.1")),
-    add("192.0.2.0/24", dev(1)),
-  ])
-
-  entries = [
-    entry("192.0.2.0/24", dev(1)),
-    entry("10.1.0.0/16", dev(1, "192.0.2.1")),
-    entry("10.0.0.0/8", reject),
-  ]
-
-  expect changes == entries.map(added => Change.add(added)) and table.entries() == entries
-  expect table.lookup(ip("10.2.0.1")) == entry("10.0.0.0/8", reject)
-  expect table.lookup(ip("11.0.0.1")) is none
-
-  expect are_in_groups(table.apply([:interface_down(1)]), [
-    [:remove(net("192.0.2.0/24")), :remove(net("10.1.0.0/16"))],
-  ])
-
-  expect table.lookup(ip("10.1.0.1")) == entry("10.0.0.0/8", reject)
-}
-
-test "a route that leads to a discard beats a worse one that forwards, and only its kind counts" {
-  var table = Table.new()
-  changes = table.apply([
-    :interface_up(1),
-    add("192.0.2.1/32", drop),
-    add("192.0.2.2/32", drop),
-    add("2001:db8::/32", via("192.0.2.1")),
-    add("2001:db8::/32", dev(1), source: 2, preference: 2),
-  ])
-
-  expect are_in_groups(changes, [
-    [
-      :add(entry("192.0.2.1/32", drop)),
-      :add(entry("192.0.2.2/32", drop)),
-      :add(entry("2001:db8::/32", drop)),
-    ],
-  ])
-
-  expect table.apply([add("2001:db8::/32", via("192.0.2.2"))]) == []
-  expect are_in_groups(table.apply([add("192.0.2.2/32", reject)]), [
-    [:replace(entry("192.0.2.2/32", reject)), :replace(entry("2001:db8::/32", reject))],
-  ])
-}
-
-test "a discard wins while a better route loops, with no interface up" {
-  var table = Table.new()
-  changes = table.apply([
-    add("10.0.0.0/8", via("172.16.0.1")),
-    add("10.0.0.0/8", drop, source: 250, preference: 250),
-    add("172.16.0.0/12", via("10.0.0.1")),
-  ])
-
-  expect are_in_groups(changes, [
-    [:add(entry("10.0.0.0/8", drop)), :add(entry("172.16.0.0/12", drop))],
-  ])
-
-  expect table.winner(net("10.0.0.0/8"))?.source == 250
-
-  router = dev(0, "172.16.0.1")
-  expect are_in_groups(table.apply([:interface_up(0), add("172.16.0.1/32", dev(0))]), [
-    [:add(entry("172.16.0.1/32", dev(0)))],
-    [:replace(entry("10.0.0.0/8", router)), :replace(entry("172.16.0.0/12", router))],
-  ])
-}
-
-test "a direct route's gateway isn't looked up, even if a discard holds it" {
-  var table = table_of([add("10.0.0.0/8", dev(1, "192.0.2.1"))])
-  expect table.apply([add("192.0.2.1/32", drop)]) == [:add(entry("192.0.2.1/32", drop))]
-}
-
-test "a floor sends a dead router's traffic to its backup, and not to the default route" {
-  (uplink, backup) = (dev(1, "192.0.2.1"), dev(2, "198.51.100.7"))
-  var table = table_of([
-    add("0.0.0.0/0", uplink),
-    add("10.0.0.1/32", dev(1, "192.0.2.7")),
-    add("10.0.0.2/32", backup),
-    add("203.0.113.0/24", via("10.0.0.1", floor: 32)),
-    add("203.0.113.0/24", via("10.0.0.2", floor: 32), source: 2, preference: 2),
-    add("198.18.0.0/15", via("10.0.0.1")),
-  ])
-
-  expect are_in_groups(table.apply([withdraw("10.0.0.1/32")]), [
-    [:replace(entry("203.0.113.0/24", backup)), :replace(entry("198.18.0.0/15", uplink))],
-    [:remove(net("10.0.0.1/32"))],
-  ])
-
-  // A /24 is only long enough once the floor is 24.
-  nearer = dev(1, "192.0.2.9")
-  expect are_in_groups(table.apply([add("10.0.0.0/24", nearer)]), [
-    [:add(entry("10.0.0.0/24", nearer)), :replace(entry("198.18.0.0/15", nearer))],
-  ])
-
-  expect table.apply([add("203.0.113.0/24", via("10.0.0.1", floor: 25))]) == []
-  expect table.apply([add("203.0.113.0/24", via("10.0.0.1", floor: 24))])
-    == [:replace(entry("203.0.113.0/24", nearer))]
-
-  prefix = net("203.0.113.0/24")
-  expect table.winner(prefix)
-    == Route { prefix, source: 1, preference: 1, hop: via("10.0.0.1", floor: 24) }
-}
-
-test "a floor binds only its own route's lookup, in the next hop's family" {
-  var table = Table.new()
-  uplink = dev(1, "fe80::1")
-  changes = table.apply([
-    :interface_up(1),
-    add("::/0", uplink),
-    add("2001:db8::1/128", via("2001:db8:1::1")),
-    add("203.0.113.0/24", via("2001:db8::1", floor: 128)),
-  ])
-
-  prefixes = ["::/0", "2001:db8::1/128", "203.0.113.0/24"]
-  expect are_in_groups(changes, [prefixes.map(prefix => Change.add(entry(prefix, uplink)))])
-  expect are_in_groups(table.apply([add("2001:db8::1/128", via("2001:db8:1::1", floor: 1))]), [
-    [:remove(net("2001:db8::1/128")), :remove(net("203.0.113.0/24"))],
-  ])
-}
-
-test "a floor keeps a route from following its next hop into an aggregate" {
-  backup = dev(2, "198.51.100.7")
-  var table = table_of([
-    add("10.0.0.0/8", drop),
-    add("10.0.0.1/32", dev(1)),
-    add("203.0.113.0/24", via("10.0.0.1", floor: 9)),
-    add("203.0.113.0/24", backup, source: 2, preference: 2),
-    add("198.18.0.0/15", via("10.0.0.1")),
-  ])
-
-  expect table.apply([:interface_down(1)]) == [
-    :replace(entry("203.0.113.0/24", backup)),
-    :replace(entry("198.18.0.0/15", drop)),
-    :remove(net("10.0.0.1/32")),
-  ]
-}
-
-test "a floor is met or missed when only the length of what its next hop finds changes" {
-  uplink = dev(1, "192.0.2.1")
-  var table = table_of([
-    add("0.0.0.0/0", uplink),
-    add("1.0.0.0/8", via("10.0.0.1")),
-    add("2.0.0.0/8", via("10.0.0.1", floor: 24)),
-    add("3.0.0.0/8", via("10.0.0.1", floor: 25)),
-  ])
-
-  expect are_in_groups(table.apply([add("10.0.0.0/24", uplink)]), [
-    [:add(entry("10.0.0.0/24", uplink)), :add(entry("2.0.0.0/8", uplink))],
-  ])
-
-  expect are_in_groups(table.apply([withdraw("10.0.0.0/24")]), [
-    [:remove(net("10.0.0.0/24")), :remove(net("2.0.0.0/8"))],
-  ])
-}
-
-test "a batch with a bad floor is refused whole, at its first bad floor or prefix" {
-  var table = Table.new()
-  start = [:interface_up(1), add("10.0.0.0/8", drop)]
-  bad_floor = each(
-    add("2001:db8::/32", via("10.0.0.1", floor: 33)),
-    add("11.0.0.0/8", via("::1", floor: 129)),
-  )
-
-  bad_prefix = add("10.0.0.1/8", dev(1))
-  rest = each([bad_floor, bad_prefix], [bad_prefix, bad_floor], [bad_floor, withdraw("11.0.0.0/8")])
-  expect table.apply(start[..] + rest[..]) fails BadUpdate { index: 2, reason: :malformed }
-  expect table.apply([]) == [] and table.entries() == []
-}
+// Limits.
 
 test "a limit counts both families, binds one source, and lets it replace or swap a route" {
   var table = Table.new()
@@ -576,6 +567,33 @@ test "a source that's above its limit can't take back a route that it withdrew" 
   // The limit outlasts the source's last route.
   expect table.apply([withdraw("10.0.0.0/8")]) == [:remove(net("10.0.0.0/8"))]
   expect table.apply([route]) fails BadUpdate { index: 0, reason: :over_limit }
+}
+
+// Refusals.
+
+test "a batch with a bad prefix is refused whole" {
+  var table = table_of([])
+  bad = each(add("10.0.0.1/8", dev(1)), add("::/129", dev(1)), withdraw("10.0.0.0/33"))
+  expect table.apply([add("11.0.0.0/8", dev(1)), bad, bad]) fails BadUpdate {
+    index: 1,
+    reason: :malformed,
+  }
+
+  expect table.apply([]) == [] and table.entries() == []
+}
+
+test "a batch with a bad floor is refused whole, at its first bad floor or prefix" {
+  var table = Table.new()
+  start = [:interface_up(1), add("10.0.0.0/8", drop)]
+  bad_floor = each(
+    add("2001:db8::/32", via("10.0.0.1", floor: 33)),
+    add("11.0.0.0/8", via("::1", floor: 129)),
+  )
+
+  bad_prefix = add("10.0.0.1/8", dev(1))
+  rest = each([bad_floor, bad_prefix], [bad_prefix, bad_floor], [bad_floor, withdraw("11.0.0.0/8")])
+  expect table.apply(start[..] + rest[..]) fails BadUpdate { index: 2, reason: :malformed }
+  expect table.apply([]) == [] and table.entries() == []
 }
 
 test "a refused batch leaves every limit and count as it was" {
