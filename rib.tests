@@ -151,6 +151,89 @@ test "a prefix that loses its last next hop, and gets one again, passes its chan
   ])
 }
 
+test "a peer's host route captures another source's next hop, despite its preference and floor" {
+  var table = Table.new()
+  changes = table.apply([
+    :interface_up(1),
+    :interface_up(2),
+    add("192.0.2.0/24", dev(1)),
+    add("198.51.100.0/24", dev(2)),
+    add("0.0.0.0/0", via("192.0.2.1", floor: 24)),
+  ])
+
+  expect are_in_groups(changes, [
+    [:add(entry("192.0.2.0/24", dev(1))), :add(entry("198.51.100.0/24", dev(2)))],
+    [:add(entry("0.0.0.0/0", dev(1, "192.0.2.1")))],
+  ])
+
+  peer = dev(2, "198.51.100.9")
+  host_route = add("192.0.2.1/32", via("198.51.100.9"), source: 2, preference: 250)
+  expect are_in_groups(table.apply([host_route]), [
+    [:add(entry("192.0.2.1/32", peer)), :replace(entry("0.0.0.0/0", peer))],
+  ])
+}
+
+test "a link-local next hop moves to another link, unless its hop is direct" {
+  var table = Table.new()
+  changes = table.apply([
+    :interface_up(1),
+    :interface_up(2),
+    add("fe80::/64", dev(1)),
+    add("fe80::/64", dev(2), source: 2),
+    add("2001:db8:1::/48", via("fe80::2")),
+    add("2001:db8:2::/48", dev(1, "fe80::2")),
+  ])
+
+  router = dev(1, "fe80::2")
+  expect are_in_groups(changes, [
+    [:add(entry("fe80::/64", dev(1)))],
+    [:add(entry("2001:db8:1::/48", router)), :add(entry("2001:db8:2::/48", router))],
+  ])
+
+  expect table.apply([:interface_down(1)]) == [
+    :replace(entry("fe80::/64", dev(2))),
+    :replace(entry("2001:db8:1::/48", dev(2, "fe80::2"))),
+    :remove(net("2001:db8:2::/48")),
+  ]
+}
+
+test "an IPv4-mapped next hop is only looked up among IPv6 prefixes" {
+  var table = Table.new()
+  changes = table.apply([
+    :interface_up(1),
+    add("10.0.0.0/8", dev(1)),
+    add("203.0.113.0/24", via("::ffff:10.0.0.1", floor: 104)),
+  ])
+
+  expect changes == [:add(entry("10.0.0.0/8", dev(1)))]
+  expect table.apply([add("::ffff:10.0.0.0/104", dev(1))]) == [
+    :add(entry("::ffff:10.0.0.0/104", dev(1))),
+    :add(entry("203.0.113.0/24", dev(1, "::ffff:10.0.0.1"))),
+  ]
+}
+
+test "a backup follows its next hop while it loses, and passes that on when it wins" {
+  var table = Table.new()
+  changes = table.apply([
+    :interface_up(1),
+    :interface_up(2),
+    add("192.0.2.0/24", dev(2)),
+    add("10.0.0.0/8", dev(1)),
+    add("10.0.0.0/8", via("192.0.2.1"), source: 2, preference: 2),
+    add("203.0.113.0/24", via("10.0.0.1")),
+  ])
+
+  expect are_in_groups(changes, [
+    [:add(entry("192.0.2.0/24", dev(2))), :add(entry("10.0.0.0/8", dev(1)))],
+    [:add(entry("203.0.113.0/24", dev(1, "10.0.0.1")))],
+  ])
+
+  expect table.apply([add("192.0.2.0/24", reject)]) == [:replace(entry("192.0.2.0/24", reject))]
+  expect are_in_groups(table.apply([:interface_down(1)]), [
+    [:replace(entry("10.0.0.0/8", reject)), :replace(entry("203.0.113.0/24", reject))],
+  ])
+}
+
 // Loops.
 
 test "routes don't keep each other alive once their way out is gone" {
@@ -211,6 +294,25 @@ test "a route that loses to a direct backup can still decide a loop" {
   expect table.winner(net(subnet))?.source == 2 and table.winner(net(host))?.source == 1
   _ = table.apply([add(subnet, via("10.2.0.2"), source: 3)])
   expect table.winner(net(subnet))?.source == 1 and table.winner(net(host))?.source == 2
+}
+
+test "a backup that never wins can swap two routes that loop together" {
+  var table = Table.new()
+  uplink = dev(1, "192.0.2.1")
+  changes = table.apply([
+    :interface_up(1),
+    add("0.0.0.0/0", uplink),
+    add("10.0.0.0/8", via("40.0.0.1")),
+    add("40.0.0.0/8", via("10.0.0.1")),
+  ])
+
+  expect are_in_groups(changes, [
+    [:add(entry("0.0.0.0/0", uplink)), :add(entry("10.0.0.0/8", uplink))],
+  ])
+
+  expect table.apply([add("40.0.0.0/8", dev(1), source: 2, preference: 250)])
+    == [:add(entry("40.0.0.0/8", uplink)), :remove(net("10.0.0.0/8"))]
+  expect table.winner(net("40.0.0.0/8")) == route_for("40.0.0.0/8", via("10.0.0.1"))
 }
 
 test "a discard wins while a better route loops, with no interface up" {
@@ -339,6 +441,34 @@ test "a floor keeps a route from following its next hop into an aggregate" {
     :replace(entry("198.18.0.0/15", drop)),
     :remove(net("10.0.0.1/32")),
   ]
+}
+
+test "a route still falls into an aggregate until the route to its router has a floor too" {
+  var table = Table.new()
+  changes = table.apply([
+    :interface_up(1),
+    :interface_up(2),
+    add("10.0.0.0/8", drop),
+    add("10.1.0.0/24", dev(1)),
+    add("10.0.0.1/32", via("10.1.0.1")),
+    add("203.0.113.0/24", via("10.0.0.1", floor: 32)),
+    add("203.0.113.0/24", dev(2), source: 2, preference: 2),
+  ])
+
+  router = dev(1, "10.1.0.1")
+  expect are_in_groups(changes, [
+    [:add(entry("10.1.0.0/24", dev(1)))],
+    [:add(entry("10.0.0.1/32", router)), :add(entry("203.0.113.0/24", router))],
+    [:add(entry("10.0.0.0/8", drop))],
+  ])
+
+  expect are_in_groups(table.apply([:interface_down(1)]), [
+    [:replace(entry("10.0.0.1/32", drop)), :replace(entry("203.0.113.0/24", drop))],
+    [:remove(net("10.1.0.0/24"))],
+  ])
+
+  expect table.apply([add("10.0.0.1/32", via("10.1.0.1", floor: 9))])
+    == [:replace(entry("203.0.113.0/24", dev(2))), :remove(net("10.0.0.1/32"))]
 }
 
 test "a floor binds only its own route's lookup, in the next hop's family" {
@@ -607,4 +737,15 @@ test "a refused batch leaves every limit and count as it was" {
   expect table.apply([add("11.0.0.0/8", drop), add("11.0.0.0/8", drop, source: 2, preference: 2)])
     == [:add(entry("11.0.0.0/8", drop))]
   expect table.apply([add("10.0.0.0/8", drop)]) fails BadUpdate { index: 0, reason: :over_limit }
+}
+
+test "a refused batch also drops its interface changes, and other sources' routes" {
+  var table = Table.new()
+  expect table.apply([:interface_up(1), limit(2, 0), add("192.0.2.0/24", dev(1))])
+    == [:add(entry("192.0.2.0/24", dev(1)))]
+
+  batch = [:interface_down(1), add("10.0.0.0/8", drop), add("11.0.0.0/8", drop, source: 2)]
+  expect table.apply(batch) fails BadUpdate { index: 2, reason: :over_limit }
+  expect table.exit_for("192.0.2.9") == exit_of(dev(1)) and table.exit_for("10.0.0.1") is none
+  expect table.apply([:interface_down(1)]) == [:remove(net("192.0.2.0/24"))]
 }
