@@ -273,6 +273,14 @@ fn Daemon.check_search(self) {
   for winner in winners { expect @table.winner(winner.prefix) == winner }
 }
 
+// `probes` are the addresses to look up.
+fn Daemon.send_and_check(edit self, batch: [Update], probes: [Address], edit rng: random.Rng) {
+  @send(batch)
+  @check_rules(probes)
+  @check_restart(edit rng)
+  @check_search()
+}
+
 // A few addresses and prefixes around them, so that routes often nest, compete and loop.
 data World { addresses: List<Address>, prefixes: List<Prefix> }
 
@@ -380,10 +388,7 @@ fn World.run(self, edit rng: random.Rng) -> Daemon {
   for _ in 0..40 {
     var batch = List<Update>()
     for _ in 0..=rng.below(4) { batch.push(@draw_update(edit rng)) }
-    daemon.send(batch)
-    daemon.check_rules(probes)
-    daemon.check_restart(edit rng)
-    daemon.check_search()
+    daemon.send_and_check(batch, probes, edit rng)
   }
 
   daemon
@@ -442,10 +447,7 @@ test "a large tangle of loops is broken in the same places, whatever its history
   ])
 
   for size in [50, 1, 1, 1, 1, 2, 2, 10] {
-    daemon.send(List.filled_by(size, _ => draw_tangle(edit rng)))
-    daemon.check_rules([])
-    daemon.check_restart(edit rng)
-    daemon.check_search()
+    daemon.send_and_check(List.filled_by(size, _ => draw_tangle(edit rng)), [], edit rng)
   }
 }
 
@@ -484,12 +486,7 @@ fn by_way_of(subnet: u8, host: u8, floor: u8 = 0) -> Hop {
 
 fn check_each_arrival(updates: [Update], edit rng: random.Rng) {
   var daemon = Daemon {}
-  for update in updates {
-    daemon.send([update])
-    daemon.check_rules([])
-    daemon.check_restart(edit rng)
-    daemon.check_search()
-  }
+  for update in updates { daemon.send_and_check([update], [], edit rng) }
 }
 
 // No other world is likely to have two moves that exclude each other in the second sweep.
