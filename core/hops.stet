@@ -28,8 +28,9 @@ pub data Target {
   // The routes that have this target, whether or not they win.
   users: Users = Users.new(),
 
-  // The users that have been in a region since a batch last spread to their prefixes. They
-  // include all that a target's path could go through.
+  // The users that another target's path may go through. A change to this target's path has to be
+  // passed on to the targets in their prefixes. One that no path needs any more may stay for a
+  // while, which only costs time.
   relays: KeySet = KeySet.new(),
 
   // A prefix that's shorter than this can't affect the target, since the one of this length has a

@@ -4,6 +4,10 @@
 // targets, and few prefixes hold one. Only those prefixes can be in a loop, so only they go through
 // resolution. Any other takes its best route whose hop has an exit, and is left alone until it's
 // edited or one of those exits changes.
+//
+// A *relay* is an indirect route that a target's path may go through. An edit spreads from a prefix
+// to the targets in it, from those to their relays' prefixes, and so on. A target's other users
+// are only visited if their exits change, and the edit goes no further from them.
 
 part proofs/selection, proofs/settling
 
@@ -135,7 +139,6 @@ pub fn Selector.settle(edit self) -> Map<Prefix, Exit?> {
   }
 
   var affected = replace(edit @edited, Set())
-  edited_count = affected.size
   spec before = self
   plan = @plan(edit affected)
   spec planned = affected
@@ -143,8 +146,9 @@ pub fn Selector.settle(edit self) -> Map<Prefix, Exit?> {
     route.prefix == prefix and holds(@routes(), route)
   }
 
-  forget_relays(edit @hops, @destinations, affected, edited_count)
+  forget_relays(edit @hops, @destinations, plan.reached)
   spec trimmed = @hops
+  prove keeps_relays_but_for(before.hops, trimmed, planned)
   record_targets(edit @hops, plan, edit affected)
   proof same_users_use_the_same(before.hops, trimmed, plan)
   record_relays(edit @hops, plan.region)
@@ -173,24 +177,34 @@ pub fn Selector.winner(self, prefix: Prefix) -> Route? {
   @destinations.ranked(prefix).first_where(route => route.source == source)
 }
 
-// The targets whose paths may have changed, and the winners of the region that they depend on.
-type Plan { stale: Set<Address>, region: Region, solution: Solution }
+type Plan {
+  // The targets whose paths may have changed.
+  stale: Set<Address>,
 
-// Also adds the prefixes that those paths could go through.
+  // The prefixes that the edits spread to, which weren't edited themselves.
+  reached: List<Prefix>,
+
+  // The part of the table that the stale targets depend on, and its winners.
+  region: Region,
+  solution: Solution,
+}
+
+// `affected` starts as the edited prefixes, and gains those that the edits spread to.
 fn Selector.plan(self, edit affected: Set<Prefix>) -> Plan {
   proved require @is_valid_but_for(affected)
   claim never panics
   claim terminates
-  claim @is_plan(result, affected) and is_subset(old affected, affected)
+  claim @is_plan(result, affected) and has_gained(old affected, affected, result.reached)
 
   // A plain copy would take as long as the most new targets that any batch has had.
   var stale = Set.of(@hops.new_targets.keys())
+  var reached = List<Prefix>()
   loop {
-    invariant @has_relays_of(stale, affected) and is_subset(old affected, affected)
+    invariant @has_relays_of(stale, affected) and has_gained(old affected, affected, reached)
     decreases @unaffected_count(affected)
 
     spec start = affected
-    @spread(edit affected, edit stale)
+    reached.append(@spread(edit affected, edit stale))
     region = @gather_region(stale.keys())
     solution = region.resolve()
 
@@ -198,25 +212,27 @@ fn Selector.plan(self, edit affected: Set<Prefix>) -> Plan {
     // loop. Other targets rely on the winners that it didn't find, so if one changes, it spreads
     // too.
     displaced = @displaced(solution, affected)
-    if displaced.is_empty() { return Plan { stale, region, solution } }
+    if displaced.is_empty() { return Plan { stale, reached, region, solution } }
 
     prove region.routes.has(displaced[0]) and not start.has(displaced[0])
     affected.extend(displaced)
+    reached.extend(displaced)
     proof fewer_are_unaffected(self, start, affected, displaced[0])
   }
 }
 
 // Adds each target whose path could go through an affected prefix, and its relays' prefixes.
-fn Selector.spread(self, edit affected: Set<Prefix>, edit stale: Set<Address>) {
+// Returns the prefixes that it added.
+fn Selector.spread(self, edit affected: Set<Prefix>, edit stale: Set<Address>) -> List<Prefix> {
   proved require @has_relays_of(stale, affected)
   claim never panics
   claim terminates
-  claim @has_relays_of(stale, affected) and is_subset(old affected, affected)
+  claim @has_relays_of(stale, affected) and has_gained(old affected, affected, result)
   claim every prefix in affected { @has_targets_of(prefix, stale) }
 
-  var pending = affected.keys()
+  var pending = affected.keys(), reached = List<Prefix>()
   while pending.pop() is some(prefix) {
-    invariant @has_relays_of(stale, affected) and is_subset(old affected, affected)
+    invariant @has_relays_of(stale, affected) and has_gained(old affected, affected, reached)
     invariant every other in affected { pending.has(other) or @has_targets_of(other, stale) }
     decreases (@hops.targets.size - stale.size, pending.size)
 
@@ -224,7 +240,7 @@ fn Selector.spread(self, edit affected: Set<Prefix>, edit stale: Set<Address>) {
     spec pending_before = pending
     addresses = @hops.targets_within(prefix)
     for at, address in addresses {
-      invariant @has_relays_of(stale, affected) and is_subset(old affected, affected)
+      invariant @has_relays_of(stale, affected) and has_gained(old affected, affected, reached)
       invariant every other in affected {
         other == prefix or pending.has(other) or @has_targets_of(other, stale)
       }
@@ -238,11 +254,13 @@ fn Selector.spread(self, edit affected: Set<Prefix>, edit stale: Set<Address>) {
 
       target = @hops.targets[address]
       if prefix.length < target.min_length or not stale.add(address) { continue }
-      queue_prefixes(edit affected, edit pending, target.relays.keys)
+      queue_prefixes(edit affected, edit pending, edit reached, target.relays.keys)
     }
 
     proof fits_among_targets(@hops, stale.keys())
   }
+
+  reached
 }
 
 fn add_prefixes(edit prefixes: Set<Prefix>, keys: Set<RouteKey>) {
@@ -256,16 +274,27 @@ fn add_prefixes(edit prefixes: Set<Prefix>, keys: Set<RouteKey>) {
   for key in keys { prefixes.add(key.prefix) }
 }
 
-// The prefixes that are new to the set become `pending` too.
-fn queue_prefixes(edit prefixes: Set<Prefix>, edit pending: List<Prefix>, keys: Set<RouteKey>) {
+// The prefixes that are new to the set become `pending` and `reached` too.
+fn queue_prefixes(
+  edit prefixes: Set<Prefix>,
+  edit pending: List<Prefix>,
+  edit reached: List<Prefix>,
+  keys: Set<RouteKey>,
+) {
   claim never panics
   claim terminates
   claim is_subset(old prefixes, prefixes) and every key in keys { prefixes.has(key.prefix) }
   claim every prefix in old pending { pending.has(prefix) }
   claim every prefix in prefixes { (old prefixes).has(prefix) or pending.has(prefix) }
+  claim every prefix: Prefix {
+    reached.has(prefix)
+      == ((old reached).has(prefix) or (prefixes.has(prefix) and not (old prefixes).has(prefix)))
+  }
 
   for key in keys {
-    if prefixes.add(key.prefix) { pending.push(key.prefix) }
+    if not prefixes.add(key.prefix) { continue }
+    pending.push(key.prefix)
+    reached.push(key.prefix)
   }
 }
 
@@ -328,9 +357,9 @@ fn Selector.contenders(self, prefix: Prefix) -> List<Route> {
   claim terminates
   claim @are_contenders(prefix, result)
 
-  // A best route that needs no lookup wins in the search's first round, and for good. Behind any
-  // other, even a route that can never win decides when the better ones are tried, and so may
-  // decide a loop.
+  // A best route that needs no lookup is a *sure winner*, which wins in the search's first round,
+  // and for good. Behind any other, even a route that can never win decides when the better ones
+  // are tried, and so may decide a loop.
   ranked = @destinations.ranked(prefix)
   best = ranked.first_where(route => not @is_dead(route.hop)) else return []
   if best.hop is not :indirect(_) { return [best] }
@@ -398,28 +427,26 @@ fn Selector.displaced(self, solution: Solution, affected: Set<Prefix>) -> List<P
   displaced
 }
 
-// Forgets the relays of the prefixes that a batch spread to, which come after those that it edited.
-// Its region has the ones that a path can still go through. If the rest stayed, later batches would
-// keep spreading to them, on behalf of a route that's gone.
-fn forget_relays(
-  edit hops: Hops,
-  destinations: Destinations,
-  affected: Set<Prefix>,
-  edited_count: Size,
-) {
+// Forgets the relays of the prefixes that a batch spread to. `record_relays` then lists again those
+// that a path can still go through. If the rest stayed, later batches would keep spreading to them,
+// on behalf of a route that's gone.
+//
+// Edited prefixes are spared, so that loads and one-route batches don't pay for this. A needless
+// relay in one only costs time, and goes with the first batch that spreads to it.
+fn forget_relays(edit hops: Hops, destinations: Destinations, reached: [Prefix]) {
   proved require every _, route in destinations.routes {
     if route.hop.target() is some(address) { hops.targets.has(address) }
   }
 
   claim never panics
   claim terminates
-  claim only_removes_relays(old hops, hops, affected)
+  claim only_removes_relays(old hops, hops, reached)
 
-  for at in reverse edited_count..affected.size {
-    invariant only_removes_relays(old hops, hops, affected)
+  for prefix in reverse reached {
+    invariant only_removes_relays(old hops, hops, reached)
 
-    for route in destinations.ranked(affected.key_at(at)) {
-      invariant only_removes_relays(old hops, hops, affected)
+    for route in destinations.ranked(prefix) {
+      invariant only_removes_relays(old hops, hops, reached)
 
       if route.hop.target() is some(address) { hops.remove_relay(address, route.key()) }
     }
@@ -558,7 +585,9 @@ fn Selector.choose_winners(edit self, affected: Set<Prefix>, plan: Plan) -> Map<
   exits
 }
 
-// This doesn't look for loops, so it's only for a prefix that no target's lookup could find.
+// Chooses for a prefix outside the region. This doesn't look for loops, and needn't. Either no
+// target's lookup could find the prefix, so no path comes back to it, or it has a sure winner,
+// which comes before all of its indirect routes.
 fn Selector.first_with_exit(self, prefix: Prefix) -> Winner? {
   spec route = if result is some(best) {
     @routes().get(RouteKey { prefix, source: best.source })

@@ -75,6 +75,13 @@ spec fn is_subset(some_of: Set<Prefix>, all: Set<Prefix>) -> Bool {
   every prefix in some_of { all.has(prefix) }
 }
 
+// `gained` has just the prefixes that were added.
+spec fn has_gained(before: Set<Prefix>, after: Set<Prefix>, gained: [Prefix]) -> Bool {
+  is_subset(before, after) and every prefix: Prefix {
+    gained.has(prefix) == (after.has(prefix) and not before.has(prefix))
+  }
+}
+
 // Edits.
 
 // The prefix has the same routes on both sides, and the same ones are dead.
@@ -462,9 +469,15 @@ spec fn keeps_relays_but_for(before: Hops, after: Hops, prefixes: Set<Prefix>) -
   }
 }
 
-spec fn only_removes_relays(before: Hops, after: Hops, prefixes: Set<Prefix>) -> Bool {
+spec fn only_removes_relays(before: Hops, after: Hops, prefixes: [Prefix]) -> Bool {
   after.has_same_users(before)
-    and keeps_relays_but_for(before, after, prefixes)
+    and (every address: Address {
+      every key: RouteKey {
+        if before.has_relay(address, key) and not prefixes.has(key.prefix) {
+          after.has_relay(address, key)
+        }
+      }
+    })
     and every address, _ in after.targets { is_left_alone(before, after, address) }
 }
 
