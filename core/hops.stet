@@ -34,7 +34,7 @@ pub data Target {
   relays: KeySet = KeySet.new(),
 
   // A prefix that's shorter than this can't affect the target, since the one of this length has a
-  // discard route or a direct one on a live interface, and so is sure to have a winner.
+  // discard route or a direct one on a live interface, and so always has a winner.
   min_length: u8 = 0,
 }
 

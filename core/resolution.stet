@@ -29,14 +29,13 @@ import ./rules {
 // A part of the table that depends on nothing outside it. A *target* is an indirect hop's address.
 pub data Region {
   // Each prefix's routes, best first, without the direct ones whose interface is down. If the best
-  // needs no lookup, the rest may be left out too.
+  // is terminal, the rest may be left out too.
   routes: Map<Prefix, List<Route>> = Map(),
   matches: Map<Address, Matches> = Map(),
 }
 
 // The prefixes that a lookup of a target could find, longest first. It can't get below
-// `min_length`, since the prefix of that length has a direct route or a discard, and so is sure to
-// have a winner.
+// `min_length`, since the prefix of that length has a terminal route, and so always has a winner.
 pub data Matches { prefixes: List<Prefix>, min_length: u8 }
 
 pub data Winner { source: Source, exit: Exit }
@@ -58,7 +57,7 @@ pub spec fn Region.are_all_matches(self, target: Address, matches: Matches) -> B
         == (prefix.covers(target) and prefix.length >= matches.min_length and @routes.has(prefix))
     })
     and matches.min_length <= target.width()
-    and (matches.min_length == 0 or @has_sure_route(target.cover(matches.min_length)))
+    and (matches.min_length == 0 or @has_terminal_route(target.cover(matches.min_length)))
 }
 
 pub spec fn is_longest_first(prefixes: [Prefix]) -> Bool {
@@ -80,8 +79,9 @@ pub spec fn go_on_alike<T: Equal + Copy>(a: [T], b: [T]) -> Bool {
   }
 }
 
-// A route is *sure* to be usable if it needs no lookup.
-pub spec fn Region.has_sure_route(self, prefix: Prefix) -> Bool {
+// A *terminal* route is a discard, or a direct one on a live interface. It's always usable, though
+// a better route may beat it.
+pub spec fn Region.has_terminal_route(self, prefix: Prefix) -> Bool {
   @routes.get(prefix) is some(routes) and any route in routes { route.hop is not :indirect(_) }
 }
 
@@ -94,11 +94,11 @@ pub spec fn Region.is_solved_by(self, solution: Solution) -> Bool {
     and every prefix, winner in solution.winners { describes(winner, winners, prefix) }
 }
 
-// The winners are the region's own routes, and each prefix that has a sure route has one.
+// The winners are the region's own routes, and each prefix that has a terminal route has one.
 pub spec fn Region.is_anchored(self, winners: Winners) -> Bool {
   (every prefix, route in winners { @routes.get(prefix) is some(routes) and routes.has(route) })
     and every prefix: Prefix {
-      if @has_sure_route(prefix) { winners.has(prefix) }
+      if @has_terminal_route(prefix) { winners.has(prefix) }
     }
 }
 

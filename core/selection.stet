@@ -357,9 +357,9 @@ fn Selector.contenders(self, prefix: Prefix) -> List<Route> {
   claim terminates
   claim @are_contenders(prefix, result)
 
-  // A best route that needs no lookup is a *sure winner*, which wins in the search's first round,
-  // and for good. Behind any other, even a route that can never win decides when the better ones
-  // are tried, and so may decide a loop.
+  // A best route that's terminal is a *sure winner*, which wins in the search's first round, and
+  // for good. Behind any other, even a route that can never win decides when the better ones are
+  // tried, and so may decide a loop.
   ranked = @destinations.ranked(prefix)
   best = ranked.first_where(route => not @is_dead(route.hop)) else return []
   if best.hop is not :indirect(_) { return [best] }
@@ -391,7 +391,7 @@ fn Selector.possible_matches(self, address: Address) -> Matches {
   var prefixes = List<Prefix>()
   for length in reverse 0..address.width() + 1 {
     invariant is_longest_first(prefixes) and @are_matches_from(address, prefixes, length)
-    invariant every prefix in prefixes { not @has_sure_route(prefix) }
+    invariant every prefix in prefixes { not @has_terminal_route(prefix) }
 
     prefix = address.prefix(length)
     prove prefix == address.cover(length) by { unfold address.cover(length) }

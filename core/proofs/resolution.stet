@@ -174,7 +174,7 @@ spec fn Graph.avoids(self, shape: Shape, node: Int, link: Link) -> Bool {
   vertex < shape.parents.size and shape.root(vertex) != node
 }
 
-// A Graph's lookups are only the real ones once every sure route's prefix has a winner.
+// A Graph's lookups are only the real ones once every terminal route's prefix has a winner.
 spec fn Graph.is_dead_end(self, winners: Winners, route: Route) -> Bool {
   route.hop is :indirect(_)
     and if @region.is_anchored(winners) { outcome(winners, route.prefix, route.hop) is none }

@@ -43,7 +43,7 @@ spec fn Selector.tracks(self, route: Route) -> Bool {
           == exit_within(@hops.targets[address].landing, floor)))
 }
 
-// A prefix's best route that isn't on a dead interface, if that needs no lookup.
+// A prefix's best route that isn't on a dead interface, if that's terminal.
 spec fn Selector.sure_winner(self, prefix: Prefix) -> Route? {
   opaque
 
@@ -252,13 +252,13 @@ spec fn Selector.are_matches(self, address: Address, matches: Matches) -> Bool {
   is_longest_first(matches.prefixes)
     and @are_matches_from(address, matches.prefixes, matches.min_length)
     and matches.min_length <= address.width()
-    and (matches.min_length == 0 or @has_sure_route(address.cover(matches.min_length)))
+    and (matches.min_length == 0 or @has_terminal_route(address.cover(matches.min_length)))
     and every prefix in matches.prefixes {
-      prefix.length == matches.min_length or not @has_sure_route(prefix)
+      prefix.length == matches.min_length or not @has_terminal_route(prefix)
     }
 }
 
-spec fn Selector.has_sure_route(self, prefix: Prefix) -> Bool {
+spec fn Selector.has_terminal_route(self, prefix: Prefix) -> Bool {
   any _, route in @routes() {
     route.prefix == prefix
       and route.hop is not :indirect(_)
@@ -319,7 +319,7 @@ proof fn whole_part_is_closed(selector: Selector, region: Region) {
   prove every address, matches in region.matches { region.are_all_matches(address, matches) } by {
     if matches.min_length != 0 {
       prove matches.prefixes.has(address.cover(matches.min_length))
-      prove region.has_sure_route(address.cover(matches.min_length))
+      prove region.has_terminal_route(address.cover(matches.min_length))
     }
   }
 }
@@ -344,7 +344,8 @@ proof fn whole_part_falls_back_alike(selector: Selector, region: Region) {
   }
 }
 
-// If the other lookup stopped short of it, that would be at a sure route, which stops this one too.
+// If the other lookup stopped short of it, that would be at a terminal route, which stops this one
+// too.
 proof fn next_match_is_shared(
   selector: Selector,
   address: Address,

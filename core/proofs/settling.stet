@@ -124,7 +124,7 @@ proof fn sure_winner_wins(step: Settling, prefix: Prefix, best: Route) {
   if not step.planned.has(prefix) { prove before.has_right_winner(prefix) }
   if plan.region.routes.get(prefix) is some(routes) {
     prove before.are_contenders(prefix, routes)
-    prove plan.region.has_sure_route(prefix)
+    prove plan.region.has_terminal_route(prefix)
   }
 }
 
