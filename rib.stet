@@ -6,7 +6,7 @@ pub module
 import sorted
 import ./core/forwarding {
   Forwarding, are_all_real, are_forwards_first, are_forwards_ready, are_links_first,
-  are_links_ready, are_removals_last, forwards, group_of, is_link, is_longest_match, replayed,
+  are_links_ready, are_removals_last, forwards, is_link, is_longest_match, replayed,
 }
 import ./core/limits { DryRun, Limits }
 import ./core/prefixes
@@ -299,40 +299,7 @@ export fn Table.entries(self) -> List<Entry> {
     }
   }
 
-  var entries = @forwarding.exits.map((prefix, exit) => Entry { prefix, exit })
-  links = move_group(edit entries, 0, 0)
-  _ = move_group(edit entries, 1, links)
-  entries
-}
-
-// Moves a group's entries to just after the `start` entries of earlier groups, and returns where
-// they end.
-fn move_group(edit entries: [Entry], group: Int, start: Size) -> Size {
-  proved require start <= entries.size
-  proved require every i, entry in entries { (group_of(entry.exit) < group) == (i < start) }
-  claim never panics
-  claim terminates
-  claim is_permutation(entries, old entries) and start <= result <= entries.size
-  claim every i in 0..start { entries[i] == (old entries)[i] }
-  claim every i in start..entries.size {
-    if i < result { group_of(entries[i].exit) == group } else { group_of(entries[i].exit) > group }
-  }
-
-  var end = start
-  for at in start..entries.size {
-    // Swaps neither lose an entry nor repeat one.
-    invariant is_permutation(entries, old entries) and start <= end <= at
-
-    // Of the entries seen so far, the group's are just those before `end`.
-    invariant every i in start..at { (group_of(entries[i].exit) == group) == (i < end) }
-
-    if group_of(entries[at].exit) == group {
-      entries.swap(end, at)
-      end += 1
-    }
-  }
-
-  end
+  @forwarding.entries()
 }
 
 // The route that a prefix and source have after a batch, if they had `before`.

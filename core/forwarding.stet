@@ -138,11 +138,15 @@ pub fn Forwarding.new() -> Forwarding {
 // since a kernel may refuse a gateway that it can't reach yet. Discards wait for all that forward,
 // or an aggregate would swallow the traffic of the prefixes under it. Removals come last, so that
 // traffic that moves to another prefix is never without an entry.
-pub table group_of(exit: Exit?) -> Int {
-  some(:forward(Egress { gateway: none, .. })) => 0
-  some(:forward(_))                            => 1
-  some(:discard(_))                            => 2
-  none                                         => 3
+type Group = links | gateways | discards | removals
+
+spec fn is_before(a: Group, b: Group) -> Bool { Int(a) < Int(b) }
+
+table group_of(exit: Exit?) -> Group {
+  some(:forward(Egress { gateway: none, .. })) => :links
+  some(:forward(_))                            => :gateways
+  some(:discard(_))                            => :discards
+  none                                         => :removals
 }
 
 // Gives each prefix in `wanted` its exit, or no entry if that's none, and returns what changed.
@@ -158,14 +162,14 @@ pub fn Forwarding.update(edit self, wanted: Map<Prefix, Exit?>) -> List<Change> 
   claim are_forwards_ready(old @exits, result, @exits)
 
   var changes = List<Change>()
-  for group in 0..4 {
+  for done, group in Group.all {
     invariant every other: Prefix {
-      is_done = wanted.has(other) and group_of(wanted[other]) < group
+      is_done = wanted.has(other) and Int(group_of(wanted[other])) < done
       @exits.get(other) == if is_done { wanted[other] } else { (old @exits).get(other) }
     }
 
     invariant every change in changes {
-      wanted.get(change.prefix()) == some(change.exit()) and group_of(change.exit()) < group
+      wanted.get(change.prefix()) == some(change.exit()) and Int(group_of(change.exit())) < done
     }
 
     invariant are_all_real(old @exits, changes)
@@ -176,13 +180,14 @@ pub fn Forwarding.update(edit self, wanted: Map<Prefix, Exit?>) -> List<Change> 
     for prefix, wanted_exit in wanted {
       invariant every other: Prefix {
         is_done = wanted.has(other)
-          and group_of(wanted[other]) < if _rest.has(other) { group } else { group + 1 }
+          and Int(group_of(wanted[other])) < if _rest.has(other) { done } else { done + 1 }
         @exits.get(other) == if is_done { wanted[other] } else { (old @exits).get(other) }
       }
 
       invariant every change in changes {
         wanted.get(change.prefix()) == some(change.exit())
-          and group_of(change.exit()) < if _rest.has(change.prefix()) { group } else { group + 1 }
+          and Int(group_of(change.exit()))
+            < if _rest.has(change.prefix()) { done } else { done + 1 }
       }
 
       invariant are_all_real(old @exits, changes)
@@ -216,4 +221,57 @@ pub fn Forwarding.lookup(self, address: Address) -> Entry? {
   }
 
   none
+}
+
+// Returns every entry, in the order of their groups.
+pub fn Forwarding.entries(self) -> List<Entry> {
+  claim never panics
+  claim terminates
+  claim result.size == @exits.size
+  claim every entry in result { @exits.get(entry.prefix) == entry.exit }
+  claim every prefix, exit in @exits { result.has(Entry { prefix, exit }) }
+  claim every j in 0..result.size {
+    every i in 0..j {
+      not is_before(group_of(result[j].exit), group_of(result[i].exit))
+    }
+  }
+
+  var entries = @exits.map((prefix, exit) => Entry { prefix, exit })
+  links_end = move_group(edit entries, :links, start: 0)
+  _ = move_group(edit entries, :gateways, start: links_end)
+  entries
+}
+
+// Moves a group's entries to just after the `start` entries of earlier groups, and returns where
+// they end.
+fn move_group(edit entries: [Entry], group: Group, start: Size) -> Size {
+  proved require start <= entries.size
+  proved require every i, entry in entries { is_before(group_of(entry.exit), group) == (i < start) }
+  claim never panics
+  claim terminates
+  claim is_permutation(entries, old entries) and start <= result <= entries.size
+  claim every i in 0..start { entries[i] == (old entries)[i] }
+  claim every i in start..entries.size {
+    if i < result {
+      group_of(entries[i].exit) == group
+    } else {
+      is_before(group, group_of(entries[i].exit))
+    }
+  }
+
+  var end = start
+  for at in start..entries.size {
+    // Swaps neither lose an entry nor repeat one.
+    invariant is_permutation(entries, old entries) and start <= end <= at
+
+    // Of the entries seen so far, the group's are just those before `end`.
+    invariant every i in start..at { (group_of(entries[i].exit) == group) == (i < end) }
+
+    if group_of(entries[at].exit) == group {
+      entries.swap(end, at)
+      end += 1
+    }
+  }
+
+  end
 }
