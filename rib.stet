@@ -16,6 +16,9 @@ import ./core/rules {
   is_within_limit,
 }
 import ./core/selection { Selector }
+import ./core/updates {
+  is_live_after, is_malformed, is_well_formed, leaves_limit, limit_after, route_after, routes_after,
+}
 
 pub type Address = prefixes.Address
 pub type Prefix = prefixes.Prefix
@@ -31,17 +34,7 @@ pub type Hop = routes.Hop
 pub type Route = routes.Route
 pub type RouteKey = routes.RouteKey
 pub type Limit = limits.Limit
-
-// `add` replaces any route that has the same prefix and source, and withdrawing a route that isn't
-// there does nothing. An interface is down until it's reported up. A source has no limit until one
-// is set, and that binds only the adds after it.
-pub type Update =
-  | add(Route)
-  | withdraw(RouteKey)
-  | interface_up(Interface)
-  | interface_down(Interface)
-  | set_limit(Limit)
-  | lift_limit(Source)
+pub type Update = updates.Update
 
 // A `malformed` update has a prefix that's longer than its address, or has a bit set past its
 // length. Or it has a floor that's longer than its next hop's address. Any other is `over_limit` if
@@ -302,45 +295,6 @@ export fn Table.entries(self) -> List<Entry> {
   @forwarding.entries()
 }
 
-// The route that a prefix and source have after a batch, if they had `before`.
-spec fn route_after(batch: [Update], key: RouteKey, before: Route?) -> Route? {
-  last = batch.last() else return before
-  match last {
-    :add(route) if route.prefix == key.prefix and route.source == key.source => route
-    :withdraw(withdrawn) if withdrawn == key => none
-    else => route_after(batch[..batch.size - 1], key, before)
-  }
-}
-
-spec fn is_live_after(batch: [Update], interface: Interface, was_live: Bool) -> Bool {
-  last = batch.last() else return was_live
-  if last == :interface_up(interface) { return true }
-  if last == :interface_down(interface) { return false }
-  is_live_after(batch[..batch.size - 1], interface, was_live)
-}
-
-spec fn limit_after(batch: [Update], source: Source, before: u32?) -> u32? {
-  last = batch.last() else return before
-  match last {
-    :set_limit(limit) if limit.source == source => limit.max_routes
-    :lift_limit(lifted) if lifted == source => none
-    else => limit_after(batch[..batch.size - 1], source, before)
-  }
-}
-
-// All the routes after a batch, so that they can be counted.
-spec fn routes_after(batch: [Update], before: Routes) -> Routes {
-  claim every key: RouteKey { result.get(key) == route_after(batch, key, before.get(key)) }
-
-  last = batch.last() else return before
-  earlier = routes_after(batch[..batch.size - 1], before)
-  match last {
-    :add(route) => earlier.with_entry(route.key(), route)
-    :withdraw(key) => earlier.without(key)
-    else => earlier
-  }
-}
-
 // What's wrong with one of a batch's updates, once those before it have been made.
 spec fn Table.objection(self, batch: [Update], at: Int) -> Reason? {
   require 0 <= at < batch.size
@@ -365,12 +319,6 @@ spec fn Table.keeps_limits(self, batch: [Update], at: Int) -> Bool {
   }
 }
 
-spec fn leaves_limit(batch: [Update], source: Source) -> Bool {
-  every update in batch {
-    update != :lift_limit(source) and if update is :set_limit(limit) { limit.source != source }
-  }
-}
-
 spec fn Table.is_watched(self, batch: [Update], dry_run: DryRun) -> Bool {
   every update in batch {
     match update {
@@ -378,28 +326,6 @@ spec fn Table.is_watched(self, batch: [Update], dry_run: DryRun) -> Bool {
       :set_limit(limit) => dry_run.watches(limit.source)
       else => true
     }
-  }
-}
-
-spec fn is_well_formed(update: Update) -> Bool {
-  match update {
-    :add(route) => route.prefix.is_well_formed()
-      and if route.hop is :indirect(next_hop) {
-        next_hop.floor <= if next_hop.address is :v4(_) { 32 } else { 128 }
-      }
-    :withdraw(key) => key.prefix.is_well_formed()
-    :interface_up(_) | :interface_down(_) | :set_limit(_) | :lift_limit(_) => true
-  }
-}
-
-fn is_malformed(update: Update) -> Bool {
-  claim result == not is_well_formed(update)
-
-  match update {
-    :add(route) => not route.prefix.is_valid()
-      or (route.hop is :indirect(next_hop) and next_hop.floor > next_hop.address.width())
-    :withdraw(key) => not key.prefix.is_valid()
-    :interface_up(_) | :interface_down(_) | :set_limit(_) | :lift_limit(_) => false
   }
 }
 
