@@ -8,17 +8,13 @@ import ./core/forwarding {
   Forwarding, are_all_real, are_forwards_first, are_forwards_ready, are_links_first,
   are_links_ready, are_removals_last, forwards, is_link, is_longest_match, replayed,
 }
-import ./core/limits { DryRun, Limits }
+import ./core/limits { Limits }
 import ./core/prefixes
+import ./core/refusals { first_bad_update, keeps_limits, limits_are_kept, objection }
 import ./core/routes
-import ./core/rules {
-  Routes, Winners, count_after_add, count_after_withdrawal, count_for, exit_by, exit_for, has_best,
-  is_within_limit,
-}
+import ./core/rules { Routes, Winners, count_for, exit_by, exit_for, has_best }
 import ./core/selection { Selector }
-import ./core/updates {
-  is_live_after, is_malformed, is_well_formed, leaves_limit, limit_after, route_after, routes_after,
-}
+import ./core/updates { is_live_after, leaves_limit, limit_after, route_after, routes_after }
 
 pub type Address = prefixes.Address
 pub type Prefix = prefixes.Prefix
@@ -35,14 +31,8 @@ pub type Route = routes.Route
 pub type RouteKey = routes.RouteKey
 pub type Limit = limits.Limit
 pub type Update = updates.Update
-
-// A `malformed` update has a prefix that's longer than its address, or has a bit set past its
-// length. Or it has a floor that's longer than its next hop's address. Any other is `over_limit` if
-// it would give a new route to a source that already has as many as its limit, or more.
-pub type Reason = malformed | over_limit
-
-// The first update that a batch is refused for.
-pub data BadUpdate { index: Size, reason: Reason }
+pub type Reason = refusals.Reason
+pub type BadUpdate = refusals.BadUpdate
 
 pub type Table { selector: Selector, forwarding: Forwarding, limits: Limits }
   claim @selector.is_settled()
@@ -101,7 +91,7 @@ export fn Table.apply(edit self, batch: [Update]) -> List<Change> fails BadUpdat
   // No update raises a source's count above the limit that it has at that point.
   claim if succeeds {
     identical(@routes(), routes_after(batch, (old self).routes()))
-      and every at in 0..batch.size { (old self).keeps_limits(batch, at) }
+      and every at in 0..batch.size { keeps_limits((old self).routes(), old @limits, batch, at) }
   }
 
   // So a source never grows past its limit, whatever it sends, unless the batch sets or lifts that.
@@ -138,17 +128,22 @@ export fn Table.apply(edit self, batch: [Update]) -> List<Change> fails BadUpdat
 
   // A batch is only refused for a bad prefix or floor, or an add that's over its limit. It's told
   // of the first, and changes nothing.
-  claim fails == any at in 0..batch.size { (old self).objection(batch, at) is not none }
+  claim fails == any at in 0..batch.size {
+    objection((old self).routes(), old @limits, batch, at) is not none
+  }
+
   claim if fails BadUpdate { index, reason } {
     index < batch.size
-      and (old self).objection(batch, index) == reason
-      and every earlier in 0..index { (old self).objection(batch, earlier) is none }
+      and objection((old self).routes(), old @limits, batch, index) == reason
+      and every earlier in 0..index {
+        objection((old self).routes(), old @limits, batch, earlier) is none
+      }
   }
 
   claim if fails { identical(self, old self) }
 
-  if @first_bad_update(batch) is some(bad) { fail bad }
-  proof limits_are_kept(self, batch)
+  if first_bad_update(@selector.destinations, @limits, batch) is some(bad) { fail bad }
+  proof limits_are_kept(@routes(), @limits, batch)
 
   var states = Map<Interface, Bool>()
   for at, update in batch {
@@ -176,71 +171,6 @@ export fn Table.apply(edit self, batch: [Update]) -> List<Change> fails BadUpdat
 
   @selector.set_interfaces(states)
   @forwarding.update(@selector.settle())
-}
-
-fn Table.first_bad_update(self, batch: [Update]) -> BadUpdate? {
-  claim never panics
-  claim terminates
-  claim if result is some(bad) {
-    bad.index < batch.size and @objection(batch, bad.index) == bad.reason
-  }
-
-  claim every at in 0..(result?.index else batch.size) { @objection(batch, at) is none }
-
-  var dry_run = @start_dry_run(batch)
-  for index, update in batch {
-    // The loop stops at the first objection.
-    invariant every earlier in 0..index { @objection(batch, earlier) is none }
-    invariant identical(dry_run.routes, routes_after(batch[..index], @routes()))
-    invariant @is_watched(batch, dry_run)
-    invariant every source: Source {
-      limit = limit_after(batch[..index], source, @limit(source))
-      if dry_run.watches(source) {
-        dry_run.limit(source) == limit
-      } else {
-        limit is none or @limits.has(source)
-      }
-    }
-
-    if is_malformed(update) { return BadUpdate { index, reason: :malformed } }
-    match update {
-      :add(route) => {
-        proof count_rises_slowly(batch[..index], @routes(), route.source)
-        is_allowed = dry_run.add(route, @selector.destinations)
-        if not is_allowed { return BadUpdate { index, reason: :over_limit } }
-      }
-      :withdraw(key) => dry_run.withdraw(key, @selector.destinations)
-      :set_limit(limit) => dry_run.set_limit(limit.source, limit.max_routes)
-      :lift_limit(source) => dry_run.set_limit(source, none)
-      :interface_up(_) | :interface_down(_) => {}
-    }
-  }
-
-  none
-}
-
-// Watches each source that a limit could bind in this batch.
-fn Table.start_dry_run(self, batch: [Update]) -> DryRun {
-  claim never panics
-  claim terminates
-  claim identical(result.start, @routes()) and identical(result.routes, @routes())
-  claim @is_watched(batch, result)
-  claim every source: Source {
-    not result.watches(source) or result.limit(source) == @limit(source)
-  }
-
-  var dry_run = DryRun.new(@selector.destinations)
-  for update in batch {
-    source = match update {
-      :add(route) if @limits.has(route.source) => route.source
-      :set_limit(limit) => limit.source
-      else => continue
-    }
-
-    dry_run.watch(source, @limits, @selector.destinations)
-  }
-
-  dry_run
 }
 
 // Returns the forwarding entry with the longest prefix that holds the address.
@@ -293,93 +223,4 @@ export fn Table.entries(self) -> List<Entry> {
   }
 
   @forwarding.entries()
-}
-
-// What's wrong with one of a batch's updates, once those before it have been made.
-spec fn Table.objection(self, batch: [Update], at: Int) -> Reason? {
-  require 0 <= at < batch.size
-
-  if not is_well_formed(batch[at]) { return :malformed }
-  :add(route) = batch[at] else return none
-  limit = limit_after(batch[..at], route.source, @limit(route.source))
-  held = routes_after(batch[..at], @routes())
-  if is_within_limit(held, route, limit) { none } else { :over_limit }
-}
-
-// If this update raises a source's count, the new count is within any limit that the source has.
-spec fn Table.keeps_limits(self, batch: [Update], at: Int) -> Bool {
-  require 0 <= at < batch.size
-
-  every source: Source {
-    before = count_for(routes_after(batch[..at], @routes()), source)
-    after = count_for(routes_after(batch[..at + 1], @routes()), source)
-    if limit_after(batch[..at], source, @limit(source)) is some(limit) {
-      after <= before or after <= limit
-    }
-  }
-}
-
-spec fn Table.is_watched(self, batch: [Update], dry_run: DryRun) -> Bool {
-  every update in batch {
-    match update {
-      :add(route) => dry_run.watches(route.source) or not @limits.has(route.source)
-      :set_limit(limit) => dry_run.watches(limit.source)
-      else => true
-    }
-  }
-}
-
-proof fn count_rises_slowly(batch: [Update], before: Routes, source: Source) {
-  claim count_for(routes_after(batch, before), source) <= count_for(before, source) + batch.size
-
-  if batch.last() is some(last) {
-    earlier = batch[..batch.size - 1]
-    count_rises_slowly(earlier, before, source)
-    if last is :add(route) { count_after_add(routes_after(earlier, before), route) }
-    if last is :withdraw(key) { count_after_withdrawal(routes_after(earlier, before), key) }
-  }
-}
-
-proof fn limits_are_kept(table: Table, batch: [Update]) {
-  require every at in 0..batch.size { table.objection(batch, at) is none }
-
-  claim every at in 0..batch.size { table.keeps_limits(batch, at) }
-  claim every source: Source {
-    if table.limit(source) is some(limit) and leaves_limit(batch, source) {
-      count_for(routes_after(batch, table.routes()), source)
-        <= max(Int(limit), count_for(table.routes(), source))
-    }
-  } by {
-    stays_within(table, batch, source, batch.size)
-  }
-
-  prove every at in 0..batch.size { table.keeps_limits(batch, at) } by {
-    update_keeps_limits(table, batch, at)
-  }
-}
-
-proof fn update_keeps_limits(table: Table, batch: [Update], at: Int) {
-  require 0 <= at < batch.size, table.objection(batch, at) is none
-
-  claim table.keeps_limits(batch, at)
-
-  held = routes_after(batch[..at], table.routes())
-  if batch[at] is :add(route) { count_after_add(held, route) }
-  if batch[at] is :withdraw(key) { count_after_withdrawal(held, key) }
-}
-
-proof fn stays_within(table: Table, batch: [Update], source: Source, end: Int) {
-  require 0 <= end <= batch.size, every at in 0..batch.size { table.keeps_limits(batch, at) }
-  decreases end
-
-  claim if table.limit(source) is some(limit) and leaves_limit(batch, source) {
-    limit_after(batch[..end], source, table.limit(source)) == limit
-      and count_for(routes_after(batch[..end], table.routes()), source)
-        <= max(Int(limit), count_for(table.routes(), source))
-  }
-
-  if end > 0 {
-    stays_within(table, batch, source, end - 1)
-    prove table.keeps_limits(batch, end - 1)
-  }
 }
