@@ -298,7 +298,32 @@ fn dependents_of(nodes: [Node], targets: [Target]) -> List<List<Size>> {
   dependents
 }
 
+// A path's *vertices* are numbered with the nodes first, and then the targets.
 fn Graph.vertex_of(self, target: Size) -> Size { @nodes.size + target }
+
+// Returns a path's next step. From a target that's its longest match, whether or not that has a
+// winner. From a node it's the target that it chose, or its fallback if it has no winner.
+fn Graph.next_vertex(self, choices: [Size?], vertex: Size) -> Size? {
+  proved require @are_choices(choices) and vertex < @nodes.size + @targets.size
+  claim never panics
+  claim result == @parent(choices, vertex, none)
+
+  if vertex >= @nodes.size { return @targets[vertex - @nodes.size].matches.first() }
+  choice = choices[vertex] else return @fallbacks[vertex]
+  :target(target, _) = @nodes[vertex].links[choice] else return none
+  @vertex_of(target)
+}
+
+// Returns the next node on a node's path, which is two steps away if a target comes between.
+fn Graph.next_node(self, choices: [Size?], node: Size) -> Size? {
+  proved require @are_choices(choices) and node < @nodes.size
+  claim never panics
+  claim terminates
+  claim if result is some(next) { next < @nodes.size }
+
+  vertex = try @next_vertex(choices, node)
+  if vertex < @nodes.size { vertex } else { @next_vertex(choices, vertex) }
+}
 
 // Returns the target's longest match that has a winner.
 fn Graph.lookup(self, choices: [Size?], target: Size) -> Size? {
@@ -325,10 +350,8 @@ type Search {
   // The position of each node's chosen link.
   choices: List<Size?>,
 
-  // This has a vertex for each node, and then one for each target. A target's parent is its longest
-  // match. A node's is the target that it chose, or else its fallback. So a move changes one edge,
-  // however many targets the node holds. Walking those paths a hop at a time would take n * n steps
-  // for a chain of n routes.
+  // Each vertex's parent is its `next_vertex`. So a move changes one edge, however many targets the
+  // node holds. Walking those paths a hop at a time would take n * n steps for a chain of n routes.
   paths: Forest,
   winners: ProofOnly<Winners>,
 }
@@ -347,12 +370,7 @@ fn Search.new(graph: Graph) -> Search {
         == if other < vertex { graph.parent(choices, other, none) } else { none }
     }
 
-    parent = if vertex < graph.nodes.size {
-      graph.fallbacks[vertex]
-    } else {
-      graph.targets[vertex - graph.nodes.size].matches.first()
-    }
-
+    parent = graph.next_vertex(choices, vertex)
     proof if parent is some(above) {
       lookups_make_no_cycle(graph, choices, paths.shape(), vertex, above)
     }
@@ -482,7 +500,7 @@ fn Search.farthest_first(self, graph: Graph) -> List<Size> {
     invariant every other in layer { other < graph.nodes.size }
 
     if @choices[node] is not none and @chosen_link(graph, node) is :out(_) { layer.push(node) }
-    if @node_ahead(graph, node) is some(ahead) { behind[ahead].push(node) }
+    if graph.next_node(@choices, node) is some(ahead) { behind[ahead].push(node) }
   }
 
   var distances = List<Size>.filled(graph.nodes.size, 0)
@@ -495,19 +513,6 @@ fn Search.farthest_first(self, graph: Graph) -> List<Size> {
 
   ranked = List.filled_by(graph.nodes.size, node => (-distances[node], Size(node)))
   ranked.sorted().map(((_, node)) => node)
-}
-
-// Returns the next node on a node's path. That may have no winner, and then a lookup goes on from
-// it to the next shorter prefix.
-fn Search.node_ahead(self, graph: Graph, node: Size) -> Size? {
-  proved require graph.are_choices(@choices) and node < graph.nodes.size
-  claim never panics
-  claim terminates
-  claim if result is some(ahead) { ahead < graph.nodes.size }
-
-  if @choices[node] is none { return graph.fallbacks[node] }
-  :target(target, _) = @chosen_link(graph, node) else return none
-  graph.targets[target].matches.first()
 }
 
 // Moves a node to its best link that leads out, and returns false if it was there already.
@@ -536,7 +541,7 @@ fn Search.improve(edit self, graph: Graph, node: Size) -> Bool {
     @winners = proof_only(@winners.with_entry(graph.nodes[node].prefix, graph.route(node, choice)))
   }
 
-  if @parent_of(graph, node) is some(parent) {
+  if graph.next_vertex(@choices, node) is some(parent) {
     proof if better is none {
       forest.stays_above(@paths.shape(), before.depths, parent, node)
     }
@@ -545,12 +550,6 @@ fn Search.improve(edit self, graph: Graph, node: Size) -> Bool {
   }
 
   better is not none
-}
-
-fn Search.parent_of(self, graph: Graph, node: Size) -> Size? {
-  if @choices[node] is none { return graph.fallbacks[node] }
-  :target(target, _) = @chosen_link(graph, node) else return none
-  graph.vertex_of(target)
 }
 
 // Returns the first link that leads out, of those that are better than a detached node's choice.
