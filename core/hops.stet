@@ -112,7 +112,7 @@ pub fn Hops.new() -> Hops {
 }
 
 // Lists a route among the users of its hop.
-pub fn Hops.link(edit self, route: Route) {
+pub fn Hops.add_user(edit self, route: Route) {
   claim never panics except [sorted.SortedMap.count_one_more]
   claim terminates
   claim @only_edits(old self, route.key()) and @has_user(route.hop, route.key())
@@ -138,8 +138,8 @@ pub fn Hops.link(edit self, route: Route) {
   }
 }
 
-// Undoes `link`, and forgets a hop that has no users left.
-pub fn Hops.unlink(edit self, route: Route) {
+// Undoes `add_user`, and forgets a hop that has no users left.
+pub fn Hops.remove_user(edit self, route: Route) {
   proved require @has_user(route.hop, route.key())
   claim never panics
   claim terminates

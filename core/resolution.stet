@@ -175,7 +175,7 @@ type Graph {
   // For each node, the one that a lookup tries next if it has no winner.
   fallbacks: List<Size?>,
 
-  // For each node, the nodes that have a link to a target that it matches.
+  // For each node, the nodes that have a hop to a target that it matches.
   dependents: List<List<Size>>,
   region: ProofOnly<Region>,
 }
@@ -185,9 +185,9 @@ type Graph {
   claim are_shorter(@nodes, @fallbacks) and are_fallbacks_of(@targets, @fallbacks)
   claim are_lists_of(@dependents, @nodes.size, @nodes.size)
 
-// A link to a target has its position, and the route's floor.
-type Link = out(Exit) | target(Size, u8)
-type Node { prefix: Prefix, links: List<Link> }
+// A route's hop. One to a target has the target's position, and the route's floor.
+type GraphHop = out(Exit) | target(Size, u8)
+type Node { prefix: Prefix, hops: List<GraphHop> }
 type Target { address: Address, matches: List<Size> }
 
 fn Graph.new(region: Region) -> Graph {
@@ -233,13 +233,13 @@ fn Region.nodes(self) -> (List<Node>, Map<Prefix, Size>) {
     }
 
     positions[prefix] = position
-    nodes.push(Node { prefix, links: @routes[prefix].map(route => @link_for(route.hop)) })
+    nodes.push(Node { prefix, hops: @routes[prefix].map(route => @graph_hop(route.hop)) })
   }
 
   (nodes, positions)
 }
 
-fn Region.link_for(self, hop: Hop) -> Link {
+fn Region.graph_hop(self, hop: Hop) -> GraphHop {
   match hop {
     :direct(egress) => :out(:forward(egress))
     :discard(kind) => :out(:discard(kind))
@@ -289,8 +289,8 @@ fn dependents_of(nodes: [Node], targets: [Target]) -> List<List<Size>> {
 
   var dependents = List<List<Size>>.filled(nodes.size, [])
   for position, node in nodes {
-    for link in node.links {
-      :target(target, _) = link else continue
+    for hop in node.hops {
+      :target(target, _) = hop else continue
       for matched in targets[target].matches { dependents[matched].push(position) }
     }
   }
@@ -310,7 +310,7 @@ fn Graph.next_vertex(self, choices: [Size?], vertex: Size) -> Size? {
 
   if vertex >= @nodes.size { return @targets[vertex - @nodes.size].matches.first() }
   choice = choices[vertex] else return @fallbacks[vertex]
-  :target(target, _) = @nodes[vertex].links[choice] else return none
+  :target(target, _) = @nodes[vertex].hops[choice] else return none
   @vertex_of(target)
 }
 
@@ -347,7 +347,7 @@ fn Graph.meets_floor(self, choices: [Size?], target: Size, floor: u8) -> Bool {
 
 // The choices made so far.
 type Search {
-  // The position of each node's chosen link.
+  // The position of each node's chosen hop.
   choices: List<Size?>,
 
   // Each vertex's parent is its `next_vertex`. So a move changes one edge, however many targets the
@@ -407,7 +407,7 @@ fn Search.follow_up(edit self, graph: Graph, take moved: List<Size>) {
   while not moved.is_empty() {
     decreases (room_to_improve(@choices), moved.size)
 
-    moved = @improve_each(graph, @linked_through(graph, moved))
+    moved = @improve_each(graph, @dependents_through(graph, moved))
   }
 }
 
@@ -455,24 +455,24 @@ fn Search.improve_each(edit self, graph: Graph, take round: List<Size>) -> List<
   moved
 }
 
-// Returns the nodes that have a link to one of these, or to a node whose path comes to one, in
+// Returns the nodes that have a hop to one of these, or to a node whose path comes to one, in
 // order.
-fn Search.linked_through(self, graph: Graph, moved: [Size]) -> List<Size> {
+fn Search.dependents_through(self, graph: Graph, moved: [Size]) -> List<Size> {
   proved require graph.are_choices(@choices) and every node in moved { node < graph.nodes.size }
   claim never panics
   claim terminates
   claim every node in result { node < graph.nodes.size }
 
-  var seen = Set.of(moved), pending = seen.keys(), linked = List<Size>()
+  var seen = Set.of(moved), pending = seen.keys(), waiting = List<Size>()
   for _ in 0..graph.nodes.size {
     invariant every node in pending { node < graph.nodes.size }
-    invariant every node in linked { node < graph.nodes.size }
+    invariant every node in waiting { node < graph.nodes.size }
 
     node = pending.pop() else break
-    linked.extend(graph.dependents[node])
+    waiting.extend(graph.dependents[node])
     for dependent in graph.dependents[node] {
       if @choices[dependent] is not none
-          and @chosen_link(graph, dependent) is :target(target, _)
+          and @chosen_hop(graph, dependent) is :target(target, _)
           and graph.lookup(@choices, target) == node
           and seen.add(dependent) {
         pending.push(dependent)
@@ -480,9 +480,9 @@ fn Search.linked_through(self, graph: Graph, moved: [Size]) -> List<Size> {
     }
   }
 
-  linked.sort()
-  linked.dedup()
-  linked
+  waiting.sort()
+  waiting.dedup()
+  waiting
 }
 
 // Returns every node, each before all those that its path comes to. Those with no way out are last,
@@ -499,7 +499,7 @@ fn Search.farthest_first(self, graph: Graph) -> List<Size> {
     invariant are_lists_of(behind, graph.nodes.size, graph.nodes.size)
     invariant every other in layer { other < graph.nodes.size }
 
-    if @choices[node] is not none and @chosen_link(graph, node) is :out(_) { layer.push(node) }
+    if @choices[node] is not none and @chosen_hop(graph, node) is :out(_) { layer.push(node) }
     if graph.next_node(@choices, node) is some(ahead) { behind[ahead].push(node) }
   }
 
@@ -515,7 +515,7 @@ fn Search.farthest_first(self, graph: Graph) -> List<Size> {
   ranked.sorted().map(((_, node)) => node)
 }
 
-// Moves a node to its best link that leads out, and returns false if it was there already.
+// Moves a node to its best hop that leads out, and returns false if it was there already.
 fn Search.improve(edit self, graph: Graph, node: Size) -> Bool {
   proved require @is_valid(graph) and node < graph.nodes.size
   claim never panics
@@ -531,7 +531,7 @@ fn Search.improve(edit self, graph: Graph, node: Size) -> Bool {
   previous = @choices[node]
   if previous == 0 { return false }
 
-  // Links are tried as if the node had a winner, and every path that reached it ended there.
+  // Hops are tried as if the node had a winner, and every path that reached it ended there.
   spec before = @paths.shape()
   @paths.set_parent(node, none)
   better = @first_way_out(graph, node)
@@ -552,9 +552,9 @@ fn Search.improve(edit self, graph: Graph, node: Size) -> Bool {
   better is not none
 }
 
-// Returns the first link that leads out, of those that are better than a detached node's choice.
+// Returns the first hop that leads out, of those that are better than a detached node's choice.
 fn Search.first_way_out(edit self, graph: Graph, node: Size) -> Size? {
-  spec links = graph.nodes[node].links
+  spec hops = graph.nodes[node].hops
 
   proved require node < graph.nodes.size and graph.has_winners(@choices, @winners)
   proved require graph.has_paths(@choices, @paths.shape(), node)
@@ -565,15 +565,15 @@ fn Search.first_way_out(edit self, graph: Graph, node: Size) -> Size? {
     and @paths.shape() == (old @paths).shape()
   claim if result is none { graph.is_stuck(@winners, node) }
   claim if result is some(choice) {
-    choice < (@choices[node] else links.size)
-      and graph.avoids(@paths.shape(), node, links[choice])
-      and graph.can_follow(@choices, links[choice])
+    choice < (@choices[node] else hops.size)
+      and graph.avoids(@paths.shape(), node, hops[choice])
+      and graph.can_follow(@choices, hops[choice])
   }
 
-  for better in 0..(@choices[node] else graph.nodes[node].links.size) {
+  for better in 0..(@choices[node] else graph.nodes[node].hops.size) {
     invariant every i in 0..better { graph.is_dead_end(@winners, graph.route(node, i)) }
 
-    :target(target, floor) = graph.nodes[node].links[better] else return better
+    :target(target, floor) = graph.nodes[node].hops[better] else return better
 
     // A path that ends at `node` is a loop. Any other leads out if its first lookup finds a winner.
     end = @paths.root(graph.vertex_of(target))
@@ -587,8 +587,8 @@ fn Search.first_way_out(edit self, graph: Graph, node: Size) -> Size? {
   none
 }
 
-fn Search.chosen_link(self, graph: Graph, node: Size) -> Link {
-  graph.nodes[node].links[@choices[node] else panic("a lookup only finds a node with a winner")]
+fn Search.chosen_hop(self, graph: Graph, node: Size) -> GraphHop {
+  graph.nodes[node].hops[@choices[node] else panic("a lookup only finds a node with a winner")]
 }
 
 fn Search.solution(self, graph: Graph, region: Region) -> Solution {
@@ -623,7 +623,7 @@ fn Search.winner(self, graph: Graph, region: Region, node: Size, edit known: [Ex
 
   prefix = graph.nodes[node].prefix
   choice = try @choices[node]
-  exit = match graph.nodes[node].links[choice] {
+  exit = match graph.nodes[node].hops[choice] {
     :out(direct) => direct
     :target(target, _) => @follow(graph, target, edit known)
   }
@@ -663,9 +663,9 @@ fn Search.follow(self, graph: Graph, start: Size, edit known: [Exit?]) -> Exit {
     }
 
     node = graph.lookup(@choices, target) else panic("a winner's hops lead out")
-    proof one_link(graph, self, none, target, 0)
+    proof one_graph_hop(graph, self, none, target, 0)
     proof path_comes_to_match(graph, @choices, @paths.shape(), none, target)
-    match @chosen_link(graph, node) {
+    match @chosen_hop(graph, node) {
       :out(exit) => known[target] = toward(graph.targets[target].address, exit)
       :target(next, _) => {
         path.push(target)

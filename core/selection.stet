@@ -69,8 +69,8 @@ pub fn Selector.add(edit self, route: Route) {
     return
   }
 
-  if replaced is some(previous) { @hops.unlink(previous) }
-  @hops.link(route)
+  if replaced is some(previous) { @hops.remove_user(previous) }
+  @hops.add_user(route)
   @edited.add(route.prefix)
   proof edit_stays_valid(old self, self, route.key())
 }
@@ -87,7 +87,7 @@ pub fn Selector.withdraw(edit self, key: RouteKey) {
     return
   }
 
-  @hops.unlink(route)
+  @hops.remove_user(route)
   @edited.add(key.prefix)
   proof edit_stays_valid(old self, self, key)
 }

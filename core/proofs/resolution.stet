@@ -15,9 +15,9 @@ spec fn are_nodes_of(region: Region, nodes: [Node]) -> Bool {
 
 spec fn is_node_of(region: Region, node: Node) -> Bool {
   region.routes.get(node.prefix) is some(routes)
-    and node.links.size == routes.size
+    and node.hops.size == routes.size
     and every i in 0..routes.size {
-      match node.links[i] {
+      match node.hops[i] {
         :out(:forward(egress)) => routes[i].hop == :direct(egress)
         :out(:discard(kind)) => routes[i].hop == :discard(kind)
         :target(target, floor) => target < region.matches.size
@@ -46,8 +46,8 @@ spec fn are_targets_of(region: Region, nodes: [Node], targets: [Target]) -> Bool
 
 spec fn are_in_range(nodes: [Node], targets: [Target]) -> Bool {
   (every node in nodes {
-    every link in node.links {
-      if link is :target(target, _) { target < targets.size }
+    every hop in node.hops {
+      if hop is :target(target, _) { target < targets.size }
     }
   })
     and every target in targets {
@@ -87,7 +87,7 @@ spec fn are_fallbacks_of(targets: [Target], fallbacks: [Size?]) -> Bool {
 }
 
 spec fn Graph.route(self, node: Int, choice: Int) -> Route {
-  require 0 <= node < @nodes.size, 0 <= choice < @nodes[node].links.size
+  require 0 <= node < @nodes.size, 0 <= choice < @nodes[node].hops.size
 
   @region.routes[@nodes[node].prefix][choice]
 }
@@ -119,15 +119,15 @@ spec fn Graph.finds_a_winner(self, choices: [Size?], target: Int, floor: u8) -> 
   }
 }
 
-spec fn Graph.can_follow(self, choices: [Size?], link: Link) -> Bool {
-  if link is :target(target, floor) { @finds_a_winner(choices, target, floor) }
+spec fn Graph.can_follow(self, choices: [Size?], hop: GraphHop) -> Bool {
+  if hop is :target(target, floor) { @finds_a_winner(choices, target, floor) }
 }
 
-// Each choice is of a link, whose lookup finds a node that has a choice too, and meets the floor.
+// Each choice is of a hop, whose lookup finds a node that has a choice too, and meets the floor.
 spec fn Graph.are_choices(self, choices: [Size?]) -> Bool {
   choices.size == @nodes.size and every node in 0..@nodes.size {
     if choices[node] is some(choice) {
-      choice < @nodes[node].links.size and @can_follow(choices, @nodes[node].links[choice])
+      choice < @nodes[node].hops.size and @can_follow(choices, @nodes[node].hops[choice])
     }
   }
 }
@@ -154,7 +154,7 @@ spec fn Graph.parent(self, choices: [Size?], vertex: Int, assumed: Size?) -> Int
 
   if assumed == vertex { return none }
   choice = (try choices.get(vertex)) else return try try @fallbacks.get(vertex)
-  :target(target, _) = try (try @nodes.get(vertex)).links.get(choice) else return none
+  :target(target, _) = try (try @nodes.get(vertex)).hops.get(choice) else return none
   @nodes.size + target
 }
 
@@ -168,8 +168,8 @@ spec fn Search.is_valid(self, graph: Graph) -> Bool {
   graph.has_winners(@choices, @winners) and graph.has_paths(@choices, @paths.shape(), none)
 }
 
-spec fn Graph.avoids(self, shape: Shape, node: Int, link: Link) -> Bool {
-  :target(target, _) = link else return true
+spec fn Graph.avoids(self, shape: Shape, node: Int, hop: GraphHop) -> Bool {
+  :target(target, _) = hop else return true
   vertex = @nodes.size + target
   vertex < shape.parents.size and shape.root(vertex) != node
 }
@@ -304,10 +304,10 @@ proof fn path_passes_over(
 proof fn choosing_keeps_paths(graph: Graph, search: Search, node: Size, choice: Size) {
   spec choices = search.choices.with_item_at(node, choice)
 
-  require node < graph.nodes.size, choice < graph.nodes[node].links.size
+  require node < graph.nodes.size, choice < graph.nodes[node].hops.size
   require graph.has_winners(search.choices, search.winners)
   require graph.has_paths(search.choices, search.paths.shape(), node)
-  require graph.can_follow(search.choices, graph.nodes[node].links[choice])
+  require graph.can_follow(search.choices, graph.nodes[node].hops[choice])
 
   claim graph.has_winners(
     choices,
@@ -318,9 +318,9 @@ proof fn choosing_keeps_paths(graph: Graph, search: Search, node: Size, choice: 
   }
 }
 
-// A target leads where the link of the node that it finds does, if that's long enough for the
+// A target leads where the hop of the node that it finds does, if that's long enough for the
 // floor.
-proof fn one_link(graph: Graph, search: Search, assumed: Size?, target: Size, floor: u8) {
+proof fn one_graph_hop(graph: Graph, search: Search, assumed: Size?, target: Size, floor: u8) {
   spec address = graph.targets[target].address
   spec own = graph.own(assumed)
   spec hop = Hop.indirect(NextHop { address, floor })
@@ -337,7 +337,7 @@ proof fn one_link(graph: Graph, search: Search, assumed: Size?, target: Size, fl
       and next is some(node)
       and next != assumed
       and search.choices[node] is some(choice) {
-    match graph.nodes[node].links[choice] {
+    match graph.nodes[node].hops[choice] {
       :out(last) => exit == onward(address, last)
       :target(further, _) =>
         exit == outcome(search.winners, own, any_way_to(graph.targets[further].address))
@@ -351,7 +351,7 @@ proof fn one_link(graph: Graph, search: Search, assumed: Size?, target: Size, fl
   one_hop(search.winners, own, hop)
   if next is some(node) and search.choices[node] is some(choice) {
     one_hop(search.winners, own, graph.route(node, choice).hop)
-    if graph.nodes[node].links[choice] is :target(further, further_floor) {
+    if graph.nodes[node].hops[choice] is :target(further, further_floor) {
       floor_stays_met(graph, search, own, further, further_floor)
       one_hop(search.winners, own, any_way_to(graph.targets[further].address))
     }
@@ -368,7 +368,7 @@ proof fn floor_stays_met(graph: Graph, search: Search, own: Prefix?, target: Siz
   claim found(search.winners, own, address) is some(prefix) and prefix.length >= floor
 }
 
-// A chosen link's floor is met, so it leads where its target does.
+// A chosen hop's floor is met, so it leads where its target does.
 proof fn choice_leads_on(graph: Graph, search: Search, node: Size, choice: Size) {
   spec winners = search.winners
 
@@ -376,12 +376,12 @@ proof fn choice_leads_on(graph: Graph, search: Search, node: Size, choice: Size)
   require node < graph.nodes.size, search.choices[node] == choice
 
   claim outcome(winners, none, graph.route(node, choice).hop)
-    == match graph.nodes[node].links[choice] {
+    == match graph.nodes[node].hops[choice] {
       :out(exit) => some(exit)
       :target(target, _) => graph.exit(winners, target)
     }
 
-  if graph.nodes[node].links[choice] is :target(target, floor) {
+  if graph.nodes[node].hops[choice] is :target(target, floor) {
     floor_stays_met(graph, search, none, target, floor)
   }
 }
@@ -401,13 +401,13 @@ proof fn root_tells_outcome(graph: Graph, search: Search, node: Size, target: Si
 
   claim outcome(search.winners, graph.nodes[node].prefix, hop) is none
 
-  one_link(graph, search, node, target, floor)
+  one_graph_hop(graph, search, node, target, floor)
   if first_chosen(graph.targets[target].matches, search.choices, node) is some(next)
       and next != node
       and graph.finds_a_winner(search.choices, target, floor) {
     path_comes_to_match(graph, search.choices, shape, node, target)
     if search.choices[next] is some(choice)
-        and graph.nodes[next].links[choice] is :target(further, _) {
+        and graph.nodes[next].hops[choice] is :target(further, _) {
       root_tells_outcome(graph, search, node, further, 0)
     }
   }
