@@ -23,8 +23,8 @@ pub proof fn never_forwards_to_a_dead_interface(table: Table, address: Address) 
 // No group of winners has only next hops that are looked up within the group, as a loop would.
 pub proof fn winners_never_loop(table: Table, group: [Prefix]) {
   require every prefix in group {
-    table.winner(prefix)?.hop is some(:indirect(target))
-      and table.lookup(target.address) is some(entry)
+    table.winner(prefix)?.hop is some(:indirect(next_hop))
+      and table.lookup(next_hop.address) is some(entry)
       and group.has(entry.prefix)
   }
 
@@ -32,8 +32,8 @@ pub proof fn winners_never_loop(table: Table, group: [Prefix]) {
 
   if group.first() is some(first) {
     prove every prefix in group {
-      table.winners().get(prefix)?.hop is some(:indirect(target))
-        and found(table.winners(), none, target.address) is some(next)
+      table.winners().get(prefix)?.hop is some(:indirect(next_hop))
+        and found(table.winners(), none, next_hop.address) is some(next)
         and group.has(next)
     }
 
@@ -48,10 +48,10 @@ pub proof fn entries_follow_their_hops(table: Table, prefix: Prefix) {
     table.exits().get(prefix) is some(exit) and match winner.hop {
       :direct(egress) => exit == :forward(egress)
       :discard(kind) => exit == :discard(kind)
-      :indirect(target) => table.lookup(target.address) is some(next) and match next.exit {
+      :indirect(next_hop) => table.lookup(next_hop.address) is some(next) and match next.exit {
         :forward(ahead) => exit is :forward(egress)
           and egress.interface == ahead.interface
-          and egress.gateway == (ahead.gateway else target.address)
+          and egress.gateway == (ahead.gateway else next_hop.address)
         :discard(kind) => exit == :discard(kind)
       }
     }
@@ -66,8 +66,8 @@ pub proof fn entries_follow_their_hops(table: Table, prefix: Prefix) {
 // No winner's next hop is found in a prefix that's shorter than its floor. Each step of an entry's
 // path is made by a winner, so this covers them all.
 pub proof fn floors_are_never_broken(table: Table, prefix: Prefix) {
-  claim if table.winner(prefix)?.hop is some(:indirect(target)) {
-    table.lookup(target.address) is some(next) and next.prefix.length >= target.floor
+  claim if table.winner(prefix)?.hop is some(:indirect(next_hop)) {
+    table.lookup(next_hop.address) is some(next) and next.prefix.length >= next_hop.floor
   }
 
   if table.winner(prefix) is some(winner) {
@@ -83,8 +83,8 @@ pub proof fn only_discard_routes_discard(table: Table, path: [Prefix], kind: Dis
 
   require not path.is_empty(), end is some(:direct(_) | :discard(_))
   require every at in 1..path.size {
-    table.winner(path[at - 1])?.hop is some(:indirect(target))
-      and table.lookup(target.address)?.prefix == path[at]
+    table.winner(path[at - 1])?.hop is some(:indirect(next_hop))
+      and table.lookup(next_hop.address)?.prefix == path[at]
   }
 
   decreases path.size
@@ -103,10 +103,10 @@ pub proof fn a_way_out_is_never_missed(table: Table, route: Route, address: Addr
   require match route.hop {
     :direct(egress) => table.live_interfaces().has(egress.interface)
     :discard(_) => true
-    :indirect(target) => table.lookup(target.address) is some(next)
+    :indirect(next_hop) => table.lookup(next_hop.address) is some(next)
       and table.winner(next.prefix)?.hop is some(:direct(_) | :discard(_))
-      and (next.prefix.length > route.prefix.length or not route.prefix.holds(target.address))
-      and next.prefix.length >= target.floor
+      and (next.prefix.length > route.prefix.length or not route.prefix.holds(next_hop.address))
+      and next.prefix.length >= next_hop.floor
   }
 
   claim table.lookup(address) is some(entry) and entry.prefix.length >= route.prefix.length

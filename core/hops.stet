@@ -12,8 +12,8 @@ pub type Hops {
   // The direct routes that name each interface, whether or not they win.
   pub readonly interface_users: Map<Interface, KeySet>,
 
-  // The targets in use. A *target* is an indirect hop's address.
-  pub readonly targets: Map<Address, Target>,
+  // The targets in use.
+  pub readonly targets: Map<Address, TargetState>,
   addresses: AddressSet,
 
   // The targets that have come into use, and haven't been resolved since.
@@ -22,7 +22,8 @@ pub type Hops {
   claim every address: Address { @addresses.has(address) == @targets.has(address) }
   claim every address in @new_targets { @targets.has(address) }
 
-pub data Target {
+// What's known about a target, and who uses it.
+pub data TargetState {
   landing: Landing? = none,
 
   // The routes that have this target, whether or not they win.
@@ -53,11 +54,11 @@ pub spec fn Hops.has_interface_user(self, interface: Interface, key: RouteKey) -
 }
 
 pub spec fn Hops.has_target_user(self, next_hop: NextHop, key: RouteKey) -> Bool {
-  @targets.get(next_hop.address) is some(target) and target.users.has(next_hop.floor, key)
+  @targets.get(next_hop.address) is some(state) and state.users.has(next_hop.floor, key)
 }
 
 pub spec fn Hops.has_relay(self, address: Address, key: RouteKey) -> Bool {
-  @targets.get(address) is some(target) and target.relays.keys.has(key)
+  @targets.get(address) is some(state) and state.relays.keys.has(key)
 }
 
 pub spec fn Hops.is_resolved(self, address: Address) -> Bool {
@@ -67,8 +68,8 @@ pub spec fn Hops.is_resolved(self, address: Address) -> Bool {
 // A change to this prefix could change what a lookup of the target finds.
 pub spec fn Hops.sees(self, address: Address, prefix: Prefix) -> Bool {
   prefix.covers(address)
-    and @targets.get(address) is some(target)
-    and prefix.length >= target.min_length
+    and @targets.get(address) is some(state)
+    and prefix.length >= state.min_length
 }
 
 pub spec fn Hops.knows_the_same(self, before: Hops, address: Address) -> Bool {
@@ -126,13 +127,13 @@ pub fn Hops.add_user(edit self, route: Route) {
     :direct(egress) =>
       @interface_users.get_or_insert(egress.interface, KeySet.new()).add(route.key())
     :indirect(NextHop { address, floor }) => {
-      edit target = @targets.get_or_insert(address, Target {})
-      if target.users.by_floor.is_empty() {
+      edit state = @targets.get_or_insert(address, TargetState {})
+      if state.users.by_floor.is_empty() {
         @addresses.add(address)
         @new_targets.add(address)
       }
 
-      target.users.add(floor, route.key())
+      state.users.add(floor, route.key())
     }
     :discard(_) => {}
   }
@@ -156,10 +157,10 @@ pub fn Hops.remove_user(edit self, route: Route) {
       if users.keys.is_empty() { @interface_users.swap_remove(egress.interface) }
     }
     :indirect(NextHop { address, floor }) => {
-      edit target = @targets[address]
-      target.users.remove(floor, route.key())
-      target.relays.remove(route.key())
-      if target.users.by_floor.is_empty() {
+      edit state = @targets[address]
+      state.users.remove(floor, route.key())
+      state.relays.remove(route.key())
+      if state.users.by_floor.is_empty() {
         @targets.swap_remove(address)
         @addresses.remove(address)
         @new_targets.swap_remove(address)
@@ -238,7 +239,7 @@ pub fn Hops.record(edit self, address: Address, landing: Landing?, min_length: u
   }
 
   @new_targets.swap_remove(address)
-  edit target = @targets[address]
-  target.min_length = min_length
-  replace(edit target.landing, landing)
+  edit state = @targets[address]
+  state.min_length = min_length
+  replace(edit state.landing, landing)
 }

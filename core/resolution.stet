@@ -26,7 +26,7 @@ import ./rules {
   own_prefix_can_be_left_out,
 }
 
-// A part of the table that depends on nothing outside it. A *target* is an indirect hop's address.
+// A part of the table that depends on nothing outside it.
 pub data Region {
   // Each prefix's routes, best first, without the direct ones whose interface is down. If the best
   // is terminal, the rest may be left out too.
@@ -170,7 +170,7 @@ fn toward(target: Address, exit: Exit) -> Exit {
 // A Region with positions in place of its prefixes and targets.
 type Graph {
   nodes: List<Node>,
-  targets: List<Target>,
+  targets: List<GraphTarget>,
 
   // For each node, the one that a lookup tries next if it has no winner.
   fallbacks: List<Size?>,
@@ -188,7 +188,7 @@ type Graph {
 // A route's hop. One to a target has the target's position, and the route's floor.
 type GraphHop = out(Exit) | target(Size, u8)
 type Node { prefix: Prefix, hops: List<GraphHop> }
-type Target { address: Address, matches: List<Size> }
+type GraphTarget { address: Address, matches: List<Size> }
 
 fn Graph.new(region: Region) -> Graph {
   proved require region.is_closed() and region.falls_back_alike()
@@ -252,18 +252,18 @@ fn Region.targets(
   self,
   _nodes: ProofOnly<List<Node>>,
   positions: Map<Prefix, Size>,
-) -> List<Target> {
+) -> List<GraphTarget> {
   proved require @is_closed() and are_positions_of(self, _nodes, positions)
   claim never panics
   claim terminates
   claim are_targets_of(self, _nodes, result)
 
   @matches.map((address, matches) => {
-    Target { address, matches: matches.prefixes.map(prefix => positions[prefix]) }
+    GraphTarget { address, matches: matches.prefixes.map(prefix => positions[prefix]) }
   })
 }
 
-fn fallbacks_of(nodes: [Node], targets: [Target]) -> List<Size?> {
+fn fallbacks_of(nodes: [Node], targets: [GraphTarget]) -> List<Size?> {
   proved require are_in_range(nodes, targets) and are_chains(nodes, targets)
   claim never panics
   claim terminates
@@ -281,7 +281,7 @@ fn fallbacks_of(nodes: [Node], targets: [Target]) -> List<Size?> {
   fallbacks
 }
 
-fn dependents_of(nodes: [Node], targets: [Target]) -> List<List<Size>> {
+fn dependents_of(nodes: [Node], targets: [GraphTarget]) -> List<List<Size>> {
   proved require are_in_range(nodes, targets)
   claim never panics
   claim terminates

@@ -29,7 +29,7 @@ pub fn exit_within(landing: Landing?, floor: u8) -> Exit? {
   if found.length >= floor { found.exit } else { none }
 }
 
-// Returns the address that a hop looks up, if it's indirect.
+// A *target* is the address that an indirect hop looks up. Routes with different floors share one.
 pub fn Hop.target(self) -> Address? {
   :indirect(next_hop) = self else return none
   next_hop.address

@@ -1,9 +1,9 @@
 // Holds the routes and the interfaces' states, and works out which exits an edit may have changed.
 //
-// A *target* is an indirect hop's address. In a real table, a million routes share a few thousand
-// targets, and few prefixes hold one. Only those prefixes can be in a loop, so only they go through
-// resolution. Any other takes its best route whose hop has an exit, and is left alone until it's
-// edited or one of those exits changes.
+// In a real table, a million routes share a few thousand targets (see `Hop.target`), and few
+// prefixes hold one. Only those prefixes can be in a loop, so only they go through resolution. Any
+// other takes its best route whose hop has an exit, and is left alone until it's edited or one of
+// those exits changes.
 //
 // A *relay* is an indirect route that a target's path may go through. An edit spreads from a prefix
 // to the targets in it, from those to their relays' prefixes, and so on. A target's other users
@@ -252,9 +252,9 @@ fn Selector.spread(self, edit affected: Set<Prefix>, edit stale: Set<Address>) -
       invariant stale.size > stale_before.size
         or (stale.size == stale_before.size and pending.size == pending_before.size)
 
-      target = @hops.targets[address]
-      if prefix.length < target.min_length or not stale.add(address) { continue }
-      queue_prefixes(edit affected, edit pending, edit reached, target.relays.keys)
+      state = @hops.targets[address]
+      if prefix.length < state.min_length or not stale.add(address) { continue }
+      queue_prefixes(edit affected, edit pending, edit reached, state.relays.keys)
     }
 
     proof fits_among_targets(@hops, stale.keys())

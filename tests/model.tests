@@ -187,7 +187,7 @@ fn Daemon.improve_each(
 
 fn Daemon.waiting_on(self, changed: [Prefix], reach: Reach, prefixes: [Prefix]) -> List<Prefix> {
   waiting = @routes.filter(route => {
-    route.hop is :indirect(target) and reach[target.address].any(prefix => changed.has(prefix))
+    route.hop is :indirect(next_hop) and reach[next_hop.address].any(prefix => changed.has(prefix))
   })
 
   prefixes.filter(prefix => waiting.any(route => route.prefix == prefix))
@@ -196,8 +196,8 @@ fn Daemon.waiting_on(self, changed: [Prefix], reach: Reach, prefixes: [Prefix]) 
 // Whether the way out from `start` passes one of the `marked` prefixes.
 fn comes_to(winners: [Route], start: Prefix, marked: [Prefix]) -> Bool {
   if marked.has(start) { return true }
-  winners.first_where(winner => winner.prefix == start)?.hop is some(:indirect(target))
-    and longest(winners, target.address) is some(next)
+  winners.first_where(winner => winner.prefix == start)?.hop is some(:indirect(next_hop))
+    and longest(winners, next_hop.address) is some(next)
     and comes_to(winners, next.prefix, marked)
 }
 
@@ -208,7 +208,7 @@ fn distance(prefixes: [Prefix], winners: [Route], start: Prefix) -> Int {
   for count in 1..=prefixes.size {
     next = match winners.first_where(winner => winner.prefix == prefix)?.hop {
       some(:direct(_) | :discard(_)) => return count
-      some(:indirect(target)) => prefixes.filter(other => holds(other, target.address))
+      some(:indirect(next_hop)) => prefixes.filter(other => holds(other, next_hop.address))
       none => prefixes.filter(other => other.length < prefix.length and holds(other, prefix.first))
     }
 
@@ -253,10 +253,10 @@ fn Daemon.improve(self, edit winners: List<Route>, reach: Reach, prefix: Prefix)
 
 fn Daemon.leads_out(self, winners: [Route], reach: Reach, route: Route) -> Bool {
   var hop = route.hop
-  while hop is :indirect(target) {
-    found = winners.filter(winner => reach[target.address].has(winner.prefix))
+  while hop is :indirect(next_hop) {
+    found = winners.filter(winner => reach[next_hop.address].has(winner.prefix))
     next = found.max_by(winner => winner.prefix.length) else return false
-    if next == route or next.prefix.length < target.floor { return false }
+    if next == route or next.prefix.length < next_hop.floor { return false }
     hop = next.hop
   }
 

@@ -33,7 +33,7 @@ spec fn are_positions_of(region: Region, nodes: [Node], positions: Map<Prefix, S
   }
 }
 
-spec fn are_targets_of(region: Region, nodes: [Node], targets: [Target]) -> Bool {
+spec fn are_targets_of(region: Region, nodes: [Node], targets: [GraphTarget]) -> Bool {
   targets.size == region.matches.size and every at, target in targets {
     entry = region.matches.entry_list()[at]
     target.address == entry.key
@@ -44,7 +44,7 @@ spec fn are_targets_of(region: Region, nodes: [Node], targets: [Target]) -> Bool
   }
 }
 
-spec fn are_in_range(nodes: [Node], targets: [Target]) -> Bool {
+spec fn are_in_range(nodes: [Node], targets: [GraphTarget]) -> Bool {
   (every node in nodes {
     every hop in node.hops {
       if hop is :target(target, _) { target < targets.size }
@@ -62,7 +62,7 @@ spec fn are_lists_of(lists: [List<Size>], count: Int, limit: Int) -> Bool {
 }
 
 // Each target's matches get shorter, and those that share one share all that follow it.
-spec fn are_chains(nodes: [Node], targets: [Target]) -> Bool {
+spec fn are_chains(nodes: [Node], targets: [GraphTarget]) -> Bool {
   every a in targets {
     (every b in targets { go_on_alike(a.matches, b.matches) }) and every i in 1..a.matches.size {
       nodes[a.matches[i]].prefix.length < nodes[a.matches[i - 1]].prefix.length
@@ -78,7 +78,7 @@ spec fn are_shorter(nodes: [Node], fallbacks: [Size?]) -> Bool {
   }
 }
 
-spec fn are_fallbacks_of(targets: [Target], fallbacks: [Size?]) -> Bool {
+spec fn are_fallbacks_of(targets: [GraphTarget], fallbacks: [Size?]) -> Bool {
   every target in targets {
     every at, node in target.matches {
       node < fallbacks.size and fallbacks[node] == target.matches.get(at + 1)
@@ -221,7 +221,7 @@ proof fn finds_first_match(
   claim found(winners, own, target) == prefixes.get(at)
 }
 
-proof fn matches_are_chains(region: Region, nodes: [Node], targets: [Target]) {
+proof fn matches_are_chains(region: Region, nodes: [Node], targets: [GraphTarget]) {
   require region.is_closed(), region.falls_back_alike()
   require are_nodes_of(region, nodes), are_targets_of(region, nodes, targets)
   claim are_chains(nodes, targets)

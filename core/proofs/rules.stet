@@ -24,8 +24,8 @@ proof fn more_lookups_agree(winners: Winners, own: Prefix?, hop: Hop, few: Int, 
   claim if follow(winners, own, hop, few) is some(exit) { follow(winners, own, hop, many) == exit }
 
   if few > 0
-      and hop is :indirect(target)
-      and found(winners, own, target.address) is some(next)
+      and hop is :indirect(next_hop)
+      and found(winners, own, next_hop.address) is some(next)
       and own != next {
     more_lookups_agree(winners, own, winners[next].hop, few - 1, many - 1)
   }
@@ -51,8 +51,8 @@ proof fn needs_as_many_winners(
   claim lookups <= nearer.size()
 
   if lookups > 0
-      and hop is :indirect(target)
-      and found(winners, own, target.address) is some(next) {
+      and hop is :indirect(next_hop)
+      and found(winners, own, next_hop.address) is some(next) {
     prove every prefix, route in winners {
       if lookups > 1 and follow(winners, own, route.hop, lookups - 2) is not none {
         nearer.without(next).has(prefix)
@@ -69,31 +69,31 @@ proof fn needs_as_many_winners(
 pub proof fn one_hop(winners: Winners, own: Prefix?, hop: Hop) {
   claim if hop is :direct(egress) { outcome(winners, own, hop) == :forward(egress) }
   claim if hop is :discard(kind) { outcome(winners, own, hop) == :discard(kind) }
-  claim if hop is :indirect(target) {
+  claim if hop is :indirect(next_hop) {
     outcome(winners, own, hop)
-      == if found(winners, own, target.address) is some(next)
-          and next.length >= target.floor
+      == if found(winners, own, next_hop.address) is some(next)
+          and next.length >= next_hop.floor
           and own != next
           and outcome(winners, own, winners[next].hop) is some(exit) {
-            some(onward(target.address, exit))
+            some(onward(next_hop.address, exit))
           } else {
             none
           }
   }
 
-  if hop is :indirect(target)
-      and found(winners, own, target.address) is some(next)
+  if hop is :indirect(next_hop)
+      and found(winners, own, next_hop.address) is some(next)
       and own != next {
-    if next.length >= target.floor and outcome(winners, own, winners[next].hop) is not none {
+    if next.length >= next_hop.floor and outcome(winners, own, winners[next].hop) is not none {
       limit_is_enough(winners, own, hop, winners.size() + 1)
     }
   }
 }
 
 // A floor only decides whether its hop leads anywhere, and never where.
-pub proof fn lands(winners: Winners, target: NextHop) {
-  claim outcome(winners, none, :indirect(target))
-    == exit_within(landing(winners, target.address), target.floor)
+pub proof fn lands(winners: Winners, next_hop: NextHop) {
+  claim outcome(winners, none, :indirect(next_hop))
+    == exit_within(landing(winners, next_hop.address), next_hop.floor)
 }
 
 // A winner's path that ends can't come back to its own prefix on the way.
@@ -117,7 +117,7 @@ proof fn ending_path_agrees(winners: Winners, own: Prefix, hop: Hop, lookups: In
   decreases max(lookups, 0)
   claim follow(winners, none, hop, lookups) == follow(winners, own, hop, lookups)
 
-  if hop is :indirect(target) and found(winners, own, target.address) is some(next) {
+  if hop is :indirect(next_hop) and found(winners, own, next_hop.address) is some(next) {
     ending_path_agrees(winners, own, winners[next].hop, lookups - 1)
   }
 }
@@ -145,7 +145,7 @@ proof fn shorter_path_agrees(winners: Winners, own: Prefix, hop: Hop, lookups: I
   decreases max(lookups, 0)
   claim follow(winners, own, hop, lookups) == follow(winners, none, hop, lookups)
 
-  if hop is :indirect(target) and found(winners, none, target.address) is some(next) {
+  if hop is :indirect(next_hop) and found(winners, none, next_hop.address) is some(next) {
     more_lookups_agree(winners, none, winners[own].hop, lookups - 2, lookups - 1)
     shorter_path_agrees(winners, own, winners[next].hop, lookups - 1)
   }
@@ -180,7 +180,7 @@ pub spec fn finds_alike(
 }
 
 pub spec fn stays_in(targets: SpecSet<Address>, hop: Hop) -> Bool {
-  if hop is :indirect(target) { targets.has(target.address) }
+  if hop is :indirect(next_hop) { targets.has(next_hop.address) }
 }
 
 // A path depends on nothing but what its own lookups find.
@@ -224,8 +224,8 @@ proof fn limited_paths_agree(
   claim follow(a, own_a, hop, lookups) == follow(b, own_b, hop, lookups)
 
   if lookups > 0
-      and hop is :indirect(target)
-      and found(a, own_a, target.address) is some(next)
+      and hop is :indirect(next_hop)
+      and found(a, own_a, next_hop.address) is some(next)
       and own_a != next {
     limited_paths_agree(a, own_a, b, own_b, targets, a[next].hop, lookups - 1)
   }
@@ -294,8 +294,8 @@ proof fn limited_path_stays_live(
   }
 
   if lookups > 0
-      and hop is :indirect(target)
-      and found(winners, own, target.address) is some(next)
+      and hop is :indirect(next_hop)
+      and found(winners, own, next_hop.address) is some(next)
       and own != next {
     limited_path_stays_live(live, winners, own, winners[next].hop, lookups - 1)
   }
@@ -303,8 +303,8 @@ proof fn limited_path_stays_live(
 
 pub spec fn is_trap(winners: Winners, group: [Prefix]) -> Bool {
   every prefix in group {
-    winners.get(prefix)?.hop is some(:indirect(target))
-      and found(winners, none, target.address) is some(next)
+    winners.get(prefix)?.hop is some(:indirect(next_hop))
+      and found(winners, none, next_hop.address) is some(next)
       and group.has(next)
   }
 }
@@ -322,8 +322,8 @@ proof fn limited_path_never_ends(winners: Winners, group: [Prefix], start: Prefi
   claim follow(winners, none, winners[start].hop, lookups) is none
 
   if lookups > 0
-      and winners[start].hop is :indirect(target)
-      and found(winners, none, target.address) is some(next) {
+      and winners[start].hop is :indirect(next_hop)
+      and found(winners, none, next_hop.address) is some(next) {
     limited_path_never_ends(winners, group, next, lookups - 1)
   }
 }

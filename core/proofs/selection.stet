@@ -26,9 +26,9 @@ spec fn Selector.has_right_winner(self, prefix: Prefix) -> Bool {
 }
 
 spec fn Selector.knows(self, address: Address) -> Bool {
-  @hops.targets.get(address) is some(target)
-    and target.landing == landing(@winners, address)
-    and has_min_length(@winners, address, target.min_length)
+  @hops.targets.get(address) is some(state)
+    and state.landing == landing(@winners, address)
+    and has_min_length(@winners, address, state.min_length)
 }
 
 // An indirect route is a relay, unless another is sure to win, or no path can reach its prefix, and
@@ -204,9 +204,9 @@ spec fn Selector.is_plan(self, plan: Plan, affected: Set<Prefix>) -> Bool {
 // The stale targets include the new ones, and the relays of the rest are affected.
 spec fn Selector.has_relays_of(self, stale: Set<Address>, affected: Set<Prefix>) -> Bool {
   (every address in @hops.new_targets { stale.has(address) }) and every address in stale {
-    @hops.targets.get(address) is some(target)
+    @hops.targets.get(address) is some(state)
       and (@hops.new_targets.has(address)
-        or every key in target.relays.keys { affected.has(key.prefix) })
+        or every key in state.relays.keys { affected.has(key.prefix) })
   }
 }
 
