@@ -18,114 +18,21 @@
 part proofs/resolution
 
 import ./forest { Forest, Shape }
-import ./forwarding { Egress, Exit }
+import ./forwarding { Exit }
 import ./prefixes { Address, Prefix }
-import ./routes { Hop, Landing, NextHop, Route, Source, is_ranked }
-import ./rules {
-  Winners, any_way_to, found, landing, never_comes_back, one_hop, onward, outcome,
-  own_prefix_can_be_left_out,
-}
-
-// A part of the table that depends on nothing outside it.
-pub data Region {
-  // Each prefix's routes, best first, without the direct ones whose interface is down. If the best
-  // is terminal, the rest may be left out too.
-  routes: Map<Prefix, List<Route>> = Map(),
-  matches: Map<Address, Matches> = Map(),
-}
-
-// The prefixes that a lookup of a target could find, longest first. It can't get below
-// `min_length`, since the prefix of that length has a terminal route, and so always has a winner.
-pub data Matches { prefixes: List<Prefix>, min_length: u8 }
-
-pub data Winner { source: Source, exit: Exit }
-
-pub data Solution { winners: Map<Prefix, Winner?>, routes: ProofOnly<Winners> }
-
-pub spec fn Region.is_closed(self) -> Bool {
-  (every prefix, routes in @routes {
-    is_ranked(routes) and every route in routes {
-      route.prefix == prefix and if route.hop.target() is some(target) { @matches.has(target) }
-    }
-  }) and every target, matches in @matches { @are_all_matches(target, matches) }
-}
-
-pub spec fn Region.are_all_matches(self, target: Address, matches: Matches) -> Bool {
-  is_longest_first(matches.prefixes)
-    and (every prefix: Prefix {
-      matches.prefixes.has(prefix)
-        == (prefix.covers(target) and prefix.length >= matches.min_length and @routes.has(prefix))
-    })
-    and matches.min_length <= target.width()
-    and (matches.min_length == 0 or @has_terminal_route(target.cover(matches.min_length)))
-}
-
-pub spec fn is_longest_first(prefixes: [Prefix]) -> Bool {
-  every j in 0..prefixes.size {
-    every i in 0..j { prefixes[i].length > prefixes[j].length }
-  }
-}
-
-// Lookups that pass over the same prefix go on to the same one.
-pub spec fn Region.falls_back_alike(self) -> Bool {
-  every _, a in @matches {
-    every _, b in @matches { go_on_alike(a.prefixes, b.prefixes) }
-  }
-}
-
-pub spec fn go_on_alike<T: Equal + Copy>(a: [T], b: [T]) -> Bool {
-  every i in 0..a.size {
-    every j in 0..b.size { a[i] != b[j] or a.get(i + 1) == b.get(j + 1) }
-  }
-}
-
-// A *terminal* route is a discard, or a direct one on a live interface. It's always usable, though
-// a better route may beat it.
-pub spec fn Region.has_terminal_route(self, prefix: Prefix) -> Bool {
-  @routes.get(prefix) is some(routes) and any route in routes { route.hop is not :indirect(_) }
-}
-
-// Each prefix's winner leads out, by the exit that's given for it, and no better route would.
-pub spec fn Region.is_solved_by(self, solution: Solution) -> Bool {
-  winners = solution.routes
-  @is_anchored(winners)
-    and (every prefix: Prefix { solution.winners.has(prefix) == @routes.has(prefix) })
-    and (every prefix, _ in @routes { @has_no_better_route(winners, prefix) })
-    and every prefix, winner in solution.winners { describes(winner, winners, prefix) }
-}
-
-// The winners are the region's own routes, and each prefix that has a terminal route has one.
-pub spec fn Region.is_anchored(self, winners: Winners) -> Bool {
-  (every prefix, route in winners { @routes.get(prefix) is some(routes) and routes.has(route) })
-    and every prefix: Prefix {
-      if @has_terminal_route(prefix) { winners.has(prefix) }
-    }
-}
-
-pub spec fn Region.has_no_better_route(self, winners: Winners, prefix: Prefix) -> Bool {
-  @routes.get(prefix) is some(routes) and every route in routes {
-    if outcome(winners, prefix, route.hop) is not none {
-      winners.get(prefix) is some(best) and not route.beats(best)
-    }
-  }
-}
-
-pub spec fn describes(winner: Winner?, winners: Winners, prefix: Prefix) -> Bool {
-  given = winner else return not winners.has(prefix)
-  winners.get(prefix) is some(route)
-    and route.source == given.source
-    and outcome(winners, prefix, route.hop) == given.exit
-}
+import ./region { Region, Solution, Winner, describes, finds_first_match, go_on_alike, toward }
+import ./routes { Hop, NextHop, Route }
+import ./rules { Winners, any_way_to, found, never_comes_back, one_hop, onward, outcome }
 
 // Returns the winner of each prefix in the region. A prefix gets the same one in any region that
 // has it, which is what lets a batch resolve only a part of the table. That much is only tested.
-pub fn Region.resolve(self) -> Solution {
-  proved require @is_closed() and @falls_back_alike()
+pub fn resolve(region: Region) -> Solution {
+  proved require region.is_closed() and region.falls_back_alike()
   claim never panics
   claim terminates
-  claim @is_solved_by(result)
+  claim region.is_solved_by(result)
 
-  graph = Graph.new(self)
+  graph = Graph.new(region)
   var search = Search.new(graph)
   _ = search.sweep(graph)
 
@@ -134,37 +41,9 @@ pub fn Region.resolve(self) -> Solution {
     decreases room_to_improve(search.choices)
 
     moved = search.sweep(graph)
-    if moved.is_empty() { return search.solution(graph, self) }
+    if moved.is_empty() { return search.solution(graph, region) }
     search.follow_up(graph, moved)
   }
-}
-
-// Returns what a lookup of one of the region's targets finds.
-pub fn Region.landing_of(self, target: Address, solution: Solution) -> Landing? {
-  proved require @is_closed() and @is_solved_by(solution) and @matches.has(target)
-  claim never panics
-  claim terminates
-  claim result == landing(solution.routes, target) by { unfold landing(solution.routes, target) }
-
-  proof one_hop(solution.routes, none, any_way_to(target))
-  for at, prefix in @matches[target].prefixes {
-    invariant every i in 0..at { not solution.routes.has(@matches[target].prefixes[i]) }
-
-    winner = solution.winners[prefix] else continue
-    proof finds_first_match(self, solution.routes, none, target, at)
-    proof own_prefix_can_be_left_out(solution.routes, prefix)
-    return Landing { length: prefix.length, exit: toward(target, winner.exit) }
-  }
-
-  proof finds_first_match(self, solution.routes, none, target, @matches[target].prefixes.size)
-  none
-}
-
-// Returns the exit of a hop to `target`, whose lookup found `exit`. A target that's on the
-// interface's own link becomes the gateway.
-fn toward(target: Address, exit: Exit) -> Exit {
-  :forward(egress) = exit else return exit
-  :forward(Egress { ..egress, gateway: egress.gateway else target })
 }
 
 // A Region with positions in place of its prefixes and targets.
@@ -196,8 +75,8 @@ fn Graph.new(region: Region) -> Graph {
   claim terminates
   claim identical(result.region, region)
 
-  (nodes, positions) = region.nodes()
-  targets = region.targets(proof_only(nodes), positions)
+  (nodes, positions) = nodes_of(region)
+  targets = targets_of(region, proof_only(nodes), positions)
   proof matches_are_chains(region, nodes, targets)
   Graph {
     fallbacks: fallbacks_of(nodes, targets),
@@ -209,16 +88,16 @@ fn Graph.new(region: Region) -> Graph {
 }
 
 // Also returns each prefix's position among them.
-fn Region.nodes(self) -> (List<Node>, Map<Prefix, Size>) {
-  proved require @is_closed()
+fn nodes_of(region: Region) -> (List<Node>, Map<Prefix, Size>) {
+  proved require region.is_closed()
   claim never panics
   claim terminates
-  claim are_nodes_of(self, result.0) and are_positions_of(self, result.0, result.1)
+  claim are_nodes_of(region, result.0) and are_positions_of(region, result.0, result.1)
 
   // Where two moves exclude each other, the first one stands. So the nodes are sorted, or the order
   // in which the routes arrived would decide.
-  prefixes = @routes.keys().sorted_by(prefix => (prefix.first.sort_key(), prefix.length))
-  prove every prefix: Prefix { prefixes.has(prefix) == @routes.has(prefix) }
+  prefixes = region.routes.keys().sorted_by(prefix => (prefix.first.sort_key(), prefix.length))
+  prove every prefix: Prefix { prefixes.has(prefix) == region.routes.has(prefix) }
   prove every j in 0..prefixes.size {
     every i in 0..j { prefixes[i] != prefixes[j] }
   }
@@ -228,37 +107,40 @@ fn Region.nodes(self) -> (List<Node>, Map<Prefix, Size>) {
     invariant nodes.size == position and positions.size <= position
     invariant every i in 0..position {
       nodes[i].prefix == prefixes[i]
-        and is_node_of(self, nodes[i])
+        and is_node_of(region, nodes[i])
         and positions.get(prefixes[i]) == i
     }
 
     positions[prefix] = position
-    nodes.push(Node { prefix, hops: @routes[prefix].map(route => @graph_hop(route.hop)) })
+    nodes.push(Node {
+      prefix,
+      hops: region.routes[prefix].map(route => graph_hop(region, route.hop)),
+    })
   }
 
   (nodes, positions)
 }
 
-fn Region.graph_hop(self, hop: Hop) -> GraphHop {
+fn graph_hop(region: Region, hop: Hop) -> GraphHop {
   match hop {
     :direct(egress) => :out(:forward(egress))
     :discard(kind) => :out(:discard(kind))
     :indirect(NextHop { address, floor }) =>
-      :target(@matches.position(address) else panic("a region has its targets"), floor)
+      :target(region.matches.position(address) else panic("a region has its targets"), floor)
   }
 }
 
-fn Region.targets(
-  self,
+fn targets_of(
+  region: Region,
   _nodes: ProofOnly<List<Node>>,
   positions: Map<Prefix, Size>,
 ) -> List<GraphTarget> {
-  proved require @is_closed() and are_positions_of(self, _nodes, positions)
+  proved require region.is_closed() and are_positions_of(region, _nodes, positions)
   claim never panics
   claim terminates
-  claim are_targets_of(self, _nodes, result)
+  claim are_targets_of(region, _nodes, result)
 
-  @matches.map((address, matches) => {
+  region.matches.map((address, matches) => {
     GraphTarget { address, matches: matches.prefixes.map(prefix => positions[prefix]) }
   })
 }

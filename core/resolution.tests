@@ -1,5 +1,6 @@
 import random
 import ./notation { dev, exit_of, net, via }
+import ./region { Matches }
 
 // Each prefix has its hops, best first.
 fn region_of(prefixes: [(Prefix, List<Hop>)]) -> Region {
@@ -19,7 +20,7 @@ fn region_of(prefixes: [(Prefix, List<Hop>)]) -> Region {
 }
 
 fn winners(prefixes: [(Str, List<Hop>)]) -> List<Winner?> {
-  resolved = region_of(prefixes.map(((text, hops)) => (net(text), hops))).resolve().winners
+  resolved = resolve(region_of(prefixes.map(((text, hops)) => (net(text), hops)))).winners
   prefixes.map(((text, _)) => resolved[net(text)])
 }
 

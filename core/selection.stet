@@ -16,7 +16,8 @@ import ./destinations { Destinations }
 import ./forwarding { Exit, Interface }
 import ./hops { Hops }
 import ./prefixes { Address, Prefix, shorter_covers_too }
-import ./resolution { Matches, Region, Solution, Winner, describes, go_on_alike, is_longest_first }
+import ./region { Matches, Region, Solution, Winner, describes, go_on_alike, is_longest_first }
+import ./resolution { resolve }
 import ./routes { Hop, Landing, NextHop, Route, RouteKey, exit_within, is_ranked }
 import ./rules {
   Routes, Winners, exit_by, exit_for, has_best, holds, is_dead, has_min_length, landing, outcome,
@@ -206,7 +207,7 @@ fn Selector.plan(self, edit affected: Set<Prefix>) -> Plan {
     spec start = affected
     reached.append(@spread(edit affected, edit stale))
     region = @gather_region(stale.keys())
-    solution = region.resolve()
+    solution = resolve(region)
 
     // `spread` doesn't find a prefix that has just got its first target, which may put it in a
     // loop. Other targets rely on the winners that it didn't find, so if one changes, it spreads

@@ -202,25 +202,6 @@ spec fn Search.has_moved(self, before: Search, graph: Graph, moved: [Size]) -> B
     }
 }
 
-// `at` is the position of the first match that has a winner, or else the number of matches.
-proof fn finds_first_match(
-  region: Region,
-  winners: Winners,
-  own: Prefix?,
-  target: Address,
-  at: Int,
-) {
-  spec prefixes = region.matches[target].prefixes
-
-  require region.is_closed(), region.is_anchored(winners), region.matches.has(target)
-  require if own is some(prefix) { region.routes.has(prefix) }
-  require 0 <= at <= prefixes.size
-  require every i in 0..at { own != prefixes[i] and not winners.has(prefixes[i]) }
-  require at == prefixes.size or own == prefixes[at] or winners.has(prefixes[at])
-
-  claim found(winners, own, target) == prefixes.get(at)
-}
-
 proof fn matches_are_chains(region: Region, nodes: [Node], targets: [GraphTarget]) {
   require region.is_closed(), region.falls_back_alike()
   require are_nodes_of(region, nodes), are_targets_of(region, nodes, targets)
