@@ -1,5 +1,6 @@
 import random
 import ./notation { dev, exit_of, net, via }
+import ./prefixes { Address }
 import ./region { Matches }
 
 // Each prefix has its hops, best first.
