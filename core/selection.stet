@@ -195,17 +195,17 @@ fn Selector.plan(self, edit affected: Set<Prefix>) -> Plan {
   proved require @is_valid_but_for(affected)
   claim never panics
   claim terminates
-  claim @is_plan(result, affected) and has_gained(old affected, affected, result.reached)
+  claim @is_plan(result, affected) and gain_alike(old affected, affected, [], result.reached)
 
   // A plain copy would take as long as the most new targets that any batch has had.
   var stale = Set.of(@hops.new_targets.keys())
   var reached = List<Prefix>()
   loop {
-    invariant @has_relays_of(stale, affected) and has_gained(old affected, affected, reached)
+    invariant @has_relays_of(stale, affected) and gain_alike(old affected, affected, [], reached)
     decreases @unaffected_count(affected)
 
     spec start = affected
-    reached.append(@spread(edit affected, edit stale))
+    @spread(edit affected, edit stale, edit reached)
     region = @gather_region(stale.keys())
     solution = resolve(region)
 
@@ -223,17 +223,23 @@ fn Selector.plan(self, edit affected: Set<Prefix>) -> Plan {
 }
 
 // Adds each target whose path could go through an affected prefix, and its relays' prefixes.
-// Returns the prefixes that it added.
-fn Selector.spread(self, edit affected: Set<Prefix>, edit stale: Set<Address>) -> List<Prefix> {
+// The prefixes that it adds become `reached` too.
+fn Selector.spread(
+  self,
+  edit affected: Set<Prefix>,
+  edit stale: Set<Address>,
+  edit reached: List<Prefix>,
+) {
   proved require @has_relays_of(stale, affected)
   claim never panics
   claim terminates
-  claim @has_relays_of(stale, affected) and has_gained(old affected, affected, result)
+  claim @has_relays_of(stale, affected) and gain_alike(old affected, affected, old reached, reached)
   claim every prefix in affected { @has_targets_of(prefix, stale) }
 
-  var pending = affected.keys(), reached = List<Prefix>()
+  var pending = affected.keys()
   while pending.pop() is some(prefix) {
-    invariant @has_relays_of(stale, affected) and has_gained(old affected, affected, reached)
+    invariant @has_relays_of(stale, affected)
+      and gain_alike(old affected, affected, old reached, reached)
     invariant every other in affected { pending.has(other) or @has_targets_of(other, stale) }
     decreases (@hops.targets.size - stale.size, pending.size)
 
@@ -241,7 +247,8 @@ fn Selector.spread(self, edit affected: Set<Prefix>, edit stale: Set<Address>) -
     spec pending_before = pending
     addresses = @hops.targets_within(prefix)
     for at, address in addresses {
-      invariant @has_relays_of(stale, affected) and has_gained(old affected, affected, reached)
+      invariant @has_relays_of(stale, affected)
+        and gain_alike(old affected, affected, old reached, reached)
       invariant every other in affected {
         other == prefix or pending.has(other) or @has_targets_of(other, stale)
       }
@@ -260,8 +267,6 @@ fn Selector.spread(self, edit affected: Set<Prefix>, edit stale: Set<Address>) -
 
     proof fits_among_targets(@hops, stale.keys())
   }
-
-  reached
 }
 
 fn add_prefixes(edit prefixes: Set<Prefix>, keys: Set<RouteKey>) {
@@ -287,10 +292,7 @@ fn queue_prefixes(
   claim is_subset(old prefixes, prefixes) and every key in keys { prefixes.has(key.prefix) }
   claim every prefix in old pending { pending.has(prefix) }
   claim every prefix in prefixes { (old prefixes).has(prefix) or pending.has(prefix) }
-  claim every prefix: Prefix {
-    reached.has(prefix)
-      == ((old reached).has(prefix) or (prefixes.has(prefix) and not (old prefixes).has(prefix)))
-  }
+  claim gain_alike(old prefixes, prefixes, old reached, reached)
 
   for key in keys {
     if not prefixes.add(key.prefix) { continue }

@@ -75,10 +75,16 @@ spec fn is_subset(some_of: Set<Prefix>, all: Set<Prefix>) -> Bool {
   every prefix in some_of { all.has(prefix) }
 }
 
-// `gained` has just the prefixes that were added.
-spec fn has_gained(before: Set<Prefix>, after: Set<Prefix>, gained: [Prefix]) -> Bool {
+// A set has only grown, and a list has gained just the prefixes that it did.
+spec fn gain_alike(
+  before: Set<Prefix>,
+  after: Set<Prefix>,
+  list_before: [Prefix],
+  list_after: [Prefix],
+) -> Bool {
   is_subset(before, after) and every prefix: Prefix {
-    gained.has(prefix) == (after.has(prefix) and not before.has(prefix))
+    list_after.has(prefix)
+      == (list_before.has(prefix) or (after.has(prefix) and not before.has(prefix)))
   }
 }
 
