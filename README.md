@@ -208,7 +208,7 @@ every kind. The others have a tangle of loops among 32 subnets, and rivals that 
 loops together, with floors and without. It checks the proved rules about winners, lookups, changes
 and their order too, in its own words.
 
-**The rules for surviving a stop.** [survival.c](hosts/c/survival.c) makes every kind of call through
+**The rules for surviving a stop.** [survival.c](test/c/survival.c) makes every kind of call through
 keeper.h on four threads at once. It also stops a batch at each of its requests for memory while lists
 are held, starts again, and checks that nothing was spoiled or leaked. It has no kernel to bring back
 in line.
@@ -226,11 +226,11 @@ on several threads, leaks and full-size tables, with the order of a million chan
 
 On random tables, a repeated edit visits just what it would in a new table with the same routes, and
 routes behind a best one that's direct or discards add nothing to what it resolves.
-[stalls.c](hosts/c/stalls.c) times those at full size, and checks that trying an unusable prefix again
+[stalls.c](test/c/stalls.c) times those at full size, and checks that trying an unusable prefix again
 is cheap, however many next hops it holds.
 
 ## Speed
-[scale.c](hosts/c/scale.c) has a million prefixes, two routes for each, and 1,000 next hops. On one
+[scale.c](test/c/scale.c) has a million prefixes, two routes for each, and 1,000 next hops. On one
 core it took about this long, and 750 MB at its peak, counting its own batch.
 
 | Job | Time |

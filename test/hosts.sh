@@ -5,10 +5,10 @@ set -e
 stet build --lib c rib.stet -o dist/c
 
 compile() {
-  cc -O2 -Wall -Wextra -Werror -iquote dist/c "hosts/c/$1.c" dist/c/librib.a -pthread -o "dist/$1"
+  cc -O2 -Wall -Wextra -Werror -iquote dist/c -iquote hosts/c "$1/$2.c" dist/c/librib.a -pthread -o "dist/$2"
 }
 
-compile demo
+compile hosts/c demo
 dist/demo < hosts/c/demo.txt > dist/demo.out
 diff -u hosts/c/demo.expected dist/demo.out
 
@@ -18,14 +18,11 @@ dist/demo < hosts/c/demo.txt >&- 2> dist/demo.errors || status=$?
 grep "can't write the output" dist/demo.errors
 test $status = 1
 
-compile boundary
-dist/boundary
+# A daemon has to be able to copy keeper.h by itself.
+cp hosts/c/keeper.h dist/keeper.h
+cc -fsyntax-only -Wall -Wextra -Werror -iquote dist/c dist/keeper.h
 
-compile memory
-dist/memory
-
-compile survival
-dist/survival
-
-compile scale
-dist/scale
+for name in boundary memory survival scale; do
+  compile test/c $name
+  dist/$name
+done

@@ -1,10 +1,11 @@
 // Keeps a table for a daemon that has several threads, and wants to survive running out of memory.
-// It does just what README.md says. Each call gives rib_HEAP_LOST while there's no table.
+// It does just what README.md says, and is there to be copied. Each call gives rib_HEAP_LOST while
+// there's no table.
 #include <pthread.h>
+#include <stdio.h>
 #include <stdlib.h>
 #include <string.h>
 
-#include "check.h"
 #include "rib.h"
 
 typedef struct {
@@ -22,6 +23,13 @@ typedef struct { bool is_refused; rib_BadUpdate refusal; rib_Change *data; size_
 // It mustn't be moved while it has a list.
 typedef struct { rib_Heap heap; rib_EntryList list; } Listing;
 
+// Without its lock, no call on the table is safe.
+static inline void keeper_check_lock(int error) {
+  if (error == 0) return;
+  fprintf(stderr, "the table's lock failed: %s\n", strerror(error));
+  exit(1);
+}
+
 // The caller has the table to itself.
 static inline void keeper_forget(Keeper *keeper) {
   keeper->has_table = false;
@@ -30,12 +38,12 @@ static inline void keeper_forget(Keeper *keeper) {
 
 // Starts an empty table, at first or after a stop. A limit of 0 is none.
 static inline rib_TryStatus keeper_start(Keeper *keeper, size_t memory_limit) {
-  CHECK(pthread_rwlock_wrlock(&keeper->lock) == 0);
+  keeper_check_lock(pthread_rwlock_wrlock(&keeper->lock));
   keeper_forget(keeper);
   keeper->heap = (rib_Heap){.limit = memory_limit};
   rib_TryStatus status = rib_TRY(&keeper->heap, rib_Table_new(&keeper->table));
   keeper->has_table = status == rib_RETURNED;
-  CHECK(pthread_rwlock_unlock(&keeper->lock) == 0);
+  keeper_check_lock(pthread_rwlock_unlock(&keeper->lock));
   return status;
 }
 
@@ -59,11 +67,11 @@ static inline rib_TryStatus take_changes(rib_Heap *heap, rib_ChangeListOrBadUpda
 // With any status but rib_RETURNED, there are no changes to free, and the table is lost.
 static inline rib_TryStatus keeper_apply(Keeper *keeper, rib_UpdateSlice batch, Changes *changes) {
   rib_ChangeListOrBadUpdate result;
-  CHECK(pthread_rwlock_wrlock(&keeper->lock) == 0);
+  keeper_check_lock(pthread_rwlock_wrlock(&keeper->lock));
   rib_TryStatus status = keeper->has_table ? rib_TRY(&keeper->heap, result = rib_Table_apply(&keeper->table, batch)) : rib_HEAP_LOST;
   if (status == rib_RETURNED) status = take_changes(&keeper->heap, &result, changes);
   if (status != rib_RETURNED) keeper_forget(keeper);
-  CHECK(pthread_rwlock_unlock(&keeper->lock) == 0);
+  keeper_check_lock(pthread_rwlock_unlock(&keeper->lock));
   return status;
 }
 
@@ -73,9 +81,9 @@ static inline void free_changes(Changes *changes) { free(changes->data); }
 
 static inline rib_TryStatus keeper_list(Keeper *keeper, Listing *listing) {
   listing->heap = (rib_Heap){0};
-  CHECK(pthread_rwlock_rdlock(&keeper->lock) == 0);
+  keeper_check_lock(pthread_rwlock_rdlock(&keeper->lock));
   rib_TryStatus status = keeper->has_table ? rib_TRY(&listing->heap, listing->list = rib_Table_entries(&keeper->table)) : rib_HEAP_LOST;
-  CHECK(pthread_rwlock_unlock(&keeper->lock) == 0);
+  keeper_check_lock(pthread_rwlock_unlock(&keeper->lock));
   if (status != rib_RETURNED) rib_free_heap(&listing->heap);
   return status;
 }
@@ -84,18 +92,18 @@ static inline void free_listing(Listing *listing) { rib_free_heap(&listing->heap
 
 static inline rib_TryStatus keeper_lookup(Keeper *keeper, const rib_Address *address, rib_EntryOrNone *found) {
   rib_Heap heap = {0};
-  CHECK(pthread_rwlock_rdlock(&keeper->lock) == 0);
+  keeper_check_lock(pthread_rwlock_rdlock(&keeper->lock));
   rib_TryStatus status = keeper->has_table ? rib_TRY(&heap, *found = rib_Table_lookup(&keeper->table, address)) : rib_HEAP_LOST;
-  CHECK(pthread_rwlock_unlock(&keeper->lock) == 0);
+  keeper_check_lock(pthread_rwlock_unlock(&keeper->lock));
   rib_free_heap(&heap);
   return status;
 }
 
 static inline rib_TryStatus keeper_winner(Keeper *keeper, const rib_Prefix *prefix, rib_RouteOrNone *found) {
   rib_Heap heap = {0};
-  CHECK(pthread_rwlock_rdlock(&keeper->lock) == 0);
+  keeper_check_lock(pthread_rwlock_rdlock(&keeper->lock));
   rib_TryStatus status = keeper->has_table ? rib_TRY(&heap, *found = rib_Table_winner(&keeper->table, prefix)) : rib_HEAP_LOST;
-  CHECK(pthread_rwlock_unlock(&keeper->lock) == 0);
+  keeper_check_lock(pthread_rwlock_unlock(&keeper->lock));
   rib_free_heap(&heap);
   return status;
 }

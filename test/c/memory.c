@@ -1,5 +1,5 @@
-// Checks that a table's memory follows the routes that it has, and not all that it ever had. It also
-// shows how to keep a table in a heap: each call that makes, edits or frees a value is given that heap.
+// Checks that a table's memory follows the routes that it has, and not all that it ever had. Each
+// table is in a heap just so that its size can be read. hosts/c/keeper.h shows how a daemon uses heaps.
 #include "check.h"
 #include "rib.h"
 
