@@ -4,6 +4,7 @@
 #include <time.h>
 
 #include "check.h"
+#include "notation.h"
 #include "rib.h"
 
 static rib_Table table;
@@ -11,13 +12,6 @@ static rib_Update *batch;
 static size_t batch_size, batch_capacity;
 
 static inline double seconds(void) { return (double)clock() / CLOCKS_PER_SEC; }
-
-static inline rib_Address v4(uint32_t n) {
-  return (rib_Address){.kind = rib_Address_v4, .v4 = {{n >> 24, n >> 16, n >> 8, n}}};
-}
-
-static inline rib_Hop dev(uint32_t interface) { return (rib_Hop){.kind = rib_Hop_direct, .direct = {.interface = interface}}; }
-static inline rib_Hop discard(rib_Discard kind) { return (rib_Hop){.kind = rib_Hop_discard, .discard = kind}; }
 
 static inline void queue(rib_Update update) {
   if (batch_size == batch_capacity) {
@@ -30,9 +24,11 @@ static inline void queue(rib_Update update) {
 static inline void up(uint32_t interface) { queue((rib_Update){.kind = rib_Update_interface_up, .interface_up = interface}); }
 static inline void down(uint32_t interface) { queue((rib_Update){.kind = rib_Update_interface_down, .interface_down = interface}); }
 
-static inline void withdraw(rib_Prefix prefix, uint32_t source) {
-  queue((rib_Update){.kind = rib_Update_withdraw, .withdraw = {.prefix = prefix, .source = source}});
+static inline void add(rib_Prefix prefix, uint32_t source, uint32_t preference, rib_Hop hop) {
+  queue(addition((rib_Route){.prefix = prefix, .source = source, .preference = preference, .hop = hop}));
 }
+
+static inline void withdraw(rib_Prefix prefix, uint32_t source) { queue(withdrawal(prefix, source)); }
 
 static inline void set_limit(uint32_t source, uint32_t max_routes) {
   queue((rib_Update){.kind = rib_Update_set_limit, .set_limit = {.source = source, .max_routes = max_routes}});

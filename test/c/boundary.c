@@ -4,6 +4,7 @@
 #include <string.h>
 
 #include "check.h"
+#include "notation.h"
 #include "rib.h"
 
 static long live_blocks;
@@ -14,6 +15,7 @@ static void *resize(void *block, size_t size) { return live_blocks += !block, re
 static void release(void *block) { live_blocks -= !!block, free(block); }
 static const rib_Allocator COUNTING = {allocate, allocate_zeros, resize, release};
 
+// Unlike v4, this leaves the address's unused bytes as they are.
 static void set_v4(rib_Address *address, uint8_t first_byte) {
   address->kind = rib_Address_v4;
   memcpy(address->v4.data, (uint8_t[]){first_byte, 0, 0, 0}, 4);
@@ -77,8 +79,7 @@ static void threads_can_read_at_once(rib_Table *table) {
 
 static void withdrawn_routes_are_freed(rib_Table *table) {
   for (int n = CHAIN - 1; n >= 0; n--) {
-    rib_Update update = {.kind = rib_Update_withdraw, .withdraw = {.prefix.length = 8, .source = 1}};
-    set_v4(&update.withdraw.prefix.first, n);
+    rib_Update update = withdrawal(net(v4((uint32_t)n << 24), 8), 1);
     CHECK(count_changes(table, (rib_UpdateSlice){.data = &update, .size = 1}) == 1);
   }
   CHECK(live_blocks <= 16);  // The table's few maps keep their own blocks.

@@ -1,4 +1,5 @@
 // Like assert, but NDEBUG doesn't remove it.
+#pragma once
 #include <stdio.h>
 #include <stdlib.h>
 

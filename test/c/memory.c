@@ -1,16 +1,13 @@
 // Checks that a table's memory follows the routes that it has, and not all that it ever had. Each
 // table is in a heap just so that its size can be read. hosts/c/keeper.h shows how a daemon uses heaps.
 #include "check.h"
+#include "notation.h"
 #include "rib.h"
 
 enum { CROWD = 1000, PLACES = 200 };
 
-static rib_Address address(uint8_t group, uint16_t n) {
-  return (rib_Address){.kind = rib_Address_v4, .v4 = {{group, 0, n >> 8, n}}};
-}
-
-static rib_Prefix host(uint8_t group, uint16_t n) { return (rib_Prefix){.first = address(group, n), .length = 32}; }
-static rib_Hop via(uint8_t group, uint16_t n) { return (rib_Hop){.kind = rib_Hop_indirect, .indirect = {.address = address(group, n)}}; }
+static rib_Address destination(uint16_t n) { return v4((1 << 24) + n); }
+static rib_Address router(uint16_t n) { return v4((2 << 24) + n); }
 
 static void apply(rib_Heap *heap, rib_Table *table, const rib_Update *batch, size_t size) {
   static rib_ChangeListOrBadUpdate result;
@@ -31,13 +28,13 @@ static void stays_small(const char *title, Crowd *crowd) {
   static rib_Update batch[CROWD];
   static size_t first_size;
   for (int place = 0; place < PLACES; place++) {
-    for (int n = 0; n < CROWD; n++) batch[n] = (rib_Update){.kind = rib_Update_add, .add = crowd(place, n)};
+    for (int n = 0; n < CROWD; n++) batch[n] = addition(crowd(place, n));
     apply(&heap, &table, batch, CROWD);
     if (place == 0) first_size = heap.size;
 
     for (int n = 1; n < CROWD; n++) {
       rib_Route route = crowd(place, n);
-      batch[n] = (rib_Update){.kind = rib_Update_withdraw, .withdraw = {.prefix = route.prefix, .source = route.source}};
+      batch[n] = withdrawal(route.prefix, route.source);
     }
     apply(&heap, &table, batch + 1, CROWD - 1);
   }
@@ -49,28 +46,28 @@ static void stays_small(const char *title, Crowd *crowd) {
 }
 
 static rib_Route at_a_next_hop(int place, int member) {
-  return (rib_Route){.prefix = host(1, member), .source = place, .hop = via(2, place)};
+  return (rib_Route){.prefix = host(destination(member)), .source = place, .hop = via(router(place), 0)};
 }
 
 static rib_Route at_an_interface(int place, int member) {
-  return (rib_Route){.prefix = host(1, member), .source = place, .hop = {.kind = rib_Hop_direct, .direct = {.interface = place}}};
+  return (rib_Route){.prefix = host(destination(member)), .source = place, .hop = dev(place)};
 }
 
 static rib_Route at_a_prefix(int place, int member) {
-  return (rib_Route){.prefix = host(1, place), .source = member, .hop = via(2, 0)};
+  return (rib_Route){.prefix = host(destination(place)), .source = member, .hop = via(router(0), 0)};
 }
 
 // Every other route has its next hop in the one before.
 static rib_Route at_the_end_of_chains(int place, int member) {
   rib_Route route = at_a_next_hop(place, member);
-  if (member % 2 == 1) route.hop = via(1, member - 1);
+  if (member % 2 == 1) route.hop = via(destination(member - 1), 0);
   return route;
 }
 
 static rib_Route at_every_floor(int place, int member) {
-  rib_Address router = {.kind = rib_Address_v6, .v6 = {{0x20, 0x01, place}}};
+  rib_Address target = {.kind = rib_Address_v6, .v6 = {{0x20, 0x01, place}}};
   rib_Route route = at_a_next_hop(place, member);
-  route.hop.indirect = (rib_NextHop){.address = router, .floor = member % 129};
+  route.hop = via(target, member % 129);
   return route;
 }
 
@@ -84,10 +81,10 @@ static void sources_are_forgotten(void) {
   static size_t first_size;
   for (int round = 0; round < PLACES; round++) {
     for (int n = 0; n < CROWD; n++) {
-      rib_Route route = {.prefix = host(1, n), .source = round * CROWD + n, .hop = via(2, 0)};
+      rib_Route route = {.prefix = host(destination(n)), .source = round * CROWD + n, .hop = via(router(0), 0)};
       batch[n] = (rib_Update){.kind = rib_Update_set_limit, .set_limit = {.source = route.source, .max_routes = 1}};
-      batch[CROWD + n] = (rib_Update){.kind = rib_Update_add, .add = route};
-      batch[2 * CROWD + n] = (rib_Update){.kind = rib_Update_withdraw, .withdraw = {.prefix = route.prefix, .source = route.source}};
+      batch[CROWD + n] = addition(route);
+      batch[2 * CROWD + n] = withdrawal(route.prefix, route.source);
       batch[3 * CROWD + n] = (rib_Update){.kind = rib_Update_lift_limit, .lift_limit = route.source};
     }
     apply(&heap, &table, batch, 4 * CROWD);

@@ -4,21 +4,13 @@
 
 enum { PEERS = 1000, LOOPBACKS = 10 << 24, INTERNET = 16 << 24 };
 
-static rib_Prefix host(uint32_t n) { return (rib_Prefix){.first = v4(LOOPBACKS + n), .length = 32}; }
+static rib_Address router(uint32_t n) { return v4(LOOPBACKS + n); }
 
 // One prefix in five is IPv6, much as on the internet.
 static rib_Prefix internet(uint32_t n) {
-  if (n % 5 != 0) return (rib_Prefix){.first = v4(INTERNET + (n << 8)), .length = 24};
+  if (n % 5 != 0) return net(v4(INTERNET + (n << 8)), 24);
   rib_Address first = {.kind = rib_Address_v6, .v6 = {{0x20, 0x01, n >> 24, n >> 16, n >> 8, n}}};
-  return (rib_Prefix){.first = first, .length = 48};
-}
-
-static rib_Hop floored(uint32_t n, uint8_t floor) { return (rib_Hop){.kind = rib_Hop_indirect, .indirect = {host(n).first, floor}}; }
-static rib_Hop via(uint32_t n) { return floored(n, 0); }
-
-// The source is also the preference.
-static void add(rib_Prefix prefix, uint32_t source, rib_Hop hop) {
-  queue((rib_Update){.kind = rib_Update_add, .add = {.prefix = prefix, .source = source, .preference = source, .hop = hop}});
+  return net(first, 48);
 }
 
 // Each prefix has routes from two of the peers, and each peer has a host route.
@@ -26,12 +18,12 @@ static void full_table(uint32_t size) {
   rib_Table_new(&table);
   for (uint32_t interface = 1; interface <= 3; interface++) up(interface);
   for (uint32_t peer = 0; peer < PEERS; peer++) {
-    add(host(peer), 1, dev(1));
-    add(host(peer), 2, dev(2));
+    add(host(router(peer)), 1, 1, dev(1));
+    add(host(router(peer)), 2, 2, dev(2));
   }
   for (uint32_t n = 0; n < size; n++) {
-    add(internet(n), 1, via(n % PEERS));
-    add(internet(n), 2, via((n + 1) % PEERS));
+    add(internet(n), 1, 1, via(router(n % PEERS), 0));
+    add(internet(n), 2, 2, via(router((n + 1) % PEERS), 0));
   }
   commit("load the full table", size + PEERS, rib_Change_add, 1);
 
@@ -45,18 +37,18 @@ static void full_table(uint32_t size) {
 
   start = seconds();
   for (uint32_t n = 0; n < size / 10; n++) {
-    add(internet(n), 0, dev(3));
+    add(internet(n), 0, 0, dev(3));
     commit(NULL, 1, rib_Change_replace, 3);
     withdraw(internet(n), 0);
     commit(NULL, 1, rib_Change_replace, 1);
   }
   printf("%9.1f us  a batch of one route\n", (seconds() - start) * 1e6 / (size / 5));
 
-  for (uint32_t peer = 0; peer < PEERS; peer++) add(host(peer), 0, dev(1));
+  for (uint32_t peer = 0; peer < PEERS; peer++) add(host(router(peer)), 0, 0, dev(1));
   commit("every peer gets a new winner with the same exit", 0, rib_Change_replace, 1);
-  add((rib_Prefix){.first = v4(0), .length = 0}, 1, via(1));
+  add(net(v4(0), 0), 1, 1, via(router(1), 0));
   commit("add a default route", 1, rib_Change_add, 1);
-  add(host(0), 0, dev(2));
+  add(host(router(0)), 0, 0, dev(2));
   commit("one peer moves", size / PEERS + 1, rib_Change_replace, 2);
   down(1);
   commit("the other peers move", size - size / PEERS + PEERS, rib_Change_replace, 2);
@@ -77,21 +69,21 @@ static void full_table(uint32_t size) {
 static void floors_and_discards(uint32_t size) {
   rib_Table_new(&table);
   up(1);
-  add((rib_Prefix){.first = v4(0), .length = 0}, 1, dev(1));
-  for (uint32_t peer = 0; peer < PEERS; peer++) add(host(peer), 1, dev(1));
+  add(net(v4(0), 0), 1, 1, dev(1));
+  for (uint32_t peer = 0; peer < PEERS; peer++) add(host(router(peer)), 1, 1, dev(1));
   for (uint32_t n = 0; n < size; n++) {
-    add(internet(n), 1, floored(n % PEERS, 1 + n / PEERS % 32));
-    add(internet(n), 2, floored((n + 1) % PEERS, 32));
+    add(internet(n), 1, 1, via(router(n % PEERS), 1 + n / PEERS % 32));
+    add(internet(n), 2, 2, via(router((n + 1) % PEERS), 32));
   }
   double limit = 3 * commit("load the full table with floors", size + PEERS + 1, rib_Change_add, 1);
 
-  for (uint32_t peer = 0; peer < PEERS; peer++) add(host(peer), 0, discard(rib_Discard_drop));
+  for (uint32_t peer = 0; peer < PEERS; peer++) add(host(router(peer)), 0, 0, discard(rib_Discard_drop));
   CHECK(commit("it all turns to drops", size + PEERS, rib_Change_replace, DROPS) < limit);
-  for (uint32_t peer = 0; peer < PEERS; peer++) add(host(peer), 0, discard(rib_Discard_reject));
+  for (uint32_t peer = 0; peer < PEERS; peer++) add(host(router(peer)), 0, 0, discard(rib_Discard_reject));
   CHECK(commit("and then to rejects", size + PEERS, rib_Change_replace, REJECTS) < limit);
-  for (uint32_t peer = 0; peer < PEERS; peer++) withdraw(host(peer), 0), withdraw(host(peer), 1);
+  for (uint32_t peer = 0; peer < PEERS; peer++) withdraw(host(router(peer)), 0), withdraw(host(router(peer)), 1);
   CHECK(commit("the peers die, and no floor allows the default route", size + PEERS, rib_Change_remove, 0) < limit);
-  for (uint32_t n = 0; n < size; n++) add(internet(n), 3, discard(rib_Discard_drop));
+  for (uint32_t n = 0; n < size; n++) add(internet(n), 3, 3, discard(rib_Discard_drop));
   CHECK(commit("each prefix gets a discard route", size, rib_Change_add, DROPS) < limit);
   rib_drop_Table(&table);
 }
@@ -105,14 +97,14 @@ static int group_of(const rib_Exit *exit) {
 static void mixed_changes(uint32_t size) {
   rib_Table_new(&table);
   up(1), up(2);
-  for (uint32_t n = 0; n < PEERS; n++) add(host(n + 1), 1, dev(1));
-  for (uint32_t n = 0; n < size / 2; n++) add(internet(n), 1, dev(1));
+  for (uint32_t n = 0; n < PEERS; n++) add(host(router(n + 1)), 1, 1, dev(1));
+  for (uint32_t n = 0; n < size / 2; n++) add(internet(n), 1, 1, dev(1));
   commit(NULL, PEERS + size / 2, rib_Change_add, 1);
 
-  rib_Hop hops[] = {discard(rib_Discard_drop), via(0), dev(2)};
-  for (uint32_t n = 0; n < PEERS; n++) withdraw(host(n + 1), 1);
-  for (uint32_t n = 0; n < size; n++) add(internet(n), 1, hops[n % 3]);
-  add(host(0), 1, dev(2));
+  rib_Hop hops[] = {discard(rib_Discard_drop), via(router(0), 0), dev(2)};
+  for (uint32_t n = 0; n < PEERS; n++) withdraw(host(router(n + 1)), 1);
+  for (uint32_t n = 0; n < size; n++) add(internet(n), 1, 1, hops[n % 3]);
+  add(host(router(0)), 1, 1, dev(2));
   size_t links = size / 3 + 1, forwards = links + (size + 1) / 3, count = size + 1;
 
   double start = seconds();
@@ -141,23 +133,21 @@ static void mixed_changes(uint32_t size) {
 // Each host is reached through the one that's `step` further round a ring.
 static void ring(uint32_t size, uint32_t step) {
   rib_Table_new(&table);
-  for (uint32_t n = 0; n < size; n++) add(host(n), 1, via((n + step) % size));
-  add(host(0), 2, dev(1));
+  for (uint32_t n = 0; n < size; n++) add(host(router(n)), 1, 1, via(router((n + step) % size), 0));
+  add(host(router(0)), 2, 2, dev(1));
   commit("a ring with no way out", 0, rib_Change_add, 0);
   up(1);
   commit("the ring gets a way out", size, rib_Change_add, 1);
-  for (uint32_t n = 0; n < size; n++) add(host(n), 0, via(size));
+  for (uint32_t n = 0; n < size; n++) add(host(router(n)), 0, 0, via(router(size), 0));
   commit("each hop gets a better route that leads nowhere", 0, rib_Change_add, 0);
   down(1);
   commit("the ring loses its way out", size, rib_Change_remove, 0);
   up(2);
-  add((rib_Prefix){.first = v4(0), .length = 0}, 1, dev(2));
-  for (uint32_t n = 0; n < size; n++) withdraw(host(n), 0);
+  add(net(v4(0), 0), 1, 1, dev(2));
+  for (uint32_t n = 0; n < size; n++) withdraw(host(router(n)), 0);
   commit("the ring gets a default route", size, rib_Change_add, 2);
   rib_drop_Table(&table);
 }
-
-static rib_Prefix subnet(uint32_t n, uint8_t length) { return (rib_Prefix){.first = host(n).first, .length = length}; }
 
 // Each /30's best route comes back to it, until the /31 inside it has a winner. And that /31's route
 // comes back to it, until the /30 before has moved to its best route. So one route undoes every loop.
@@ -165,15 +155,15 @@ static void cascade(uint32_t size) {
   rib_Table_new(&table);
   uint32_t end = 8 * size;
   up(1);
-  add(subnet(end, 30), 1, dev(1));
+  add(net(router(end), 30), 1, 1, dev(1));
   for (uint32_t n = 0; n < end; n += 8) {
-    add(subnet(n, 30), 1, via(n + 4));
-    add(host(n + 4), 1, via(n + 2));
-    add(subnet(n, 30), 2, via(n + 8 + 3));
-    if (n > 0) add(subnet(n + 2, 31), 1, via(n - 8));
+    add(net(router(n), 30), 1, 1, via(router(n + 4), 0));
+    add(host(router(n + 4)), 1, 1, via(router(n + 2), 0));
+    add(net(router(n), 30), 2, 2, via(router(n + 8 + 3), 0));
+    if (n > 0) add(net(router(n + 2), 31), 1, 1, via(router(n - 8), 0));
   }
   double load = commit("a row of loops, each held shut by the one before", 2 * size + 1, rib_Change_add, 1);
-  add(subnet(2, 31), 1, via(end + 3));
+  add(net(router(2), 31), 1, 1, via(router(end + 3), 0));
   CHECK(commit("one route undoes them all", size, rib_Change_add, 1) < 8 * load);
   rib_drop_Table(&table);
 }
@@ -183,16 +173,14 @@ static void cascade(uint32_t size) {
 static void cascade_of_floors(uint32_t size) {
   rib_Table_new(&table);
   up(1);
-  rib_Hop uplink = dev(1);
-  uplink.direct.gateway = (rib_AddressOrNone){.is_some = true, .value = v4(1)};
-  add(subnet(0, 8), 1, uplink);
+  add(net(router(0), 8), 1, 1, to_gateway(1, v4(1)));
   for (uint32_t n = 0; n < 8 * size; n += 8) {
-    add(host(n), 1, via(n + 6));
-    add(subnet(n + 4, 30), 1, via(n));
-    if (n > 0) add(host(n + 6), 1, floored(n - 4, 30));
+    add(host(router(n)), 1, 1, via(router(n + 6), 0));
+    add(net(router(n + 4), 30), 1, 1, via(router(n), 0));
+    if (n > 0) add(host(router(n + 6)), 1, 1, via(router(n - 4), 30));
   }
   double load = commit("a row of loops, each held shut by a floor", size + 1, rib_Change_add, 1);
-  add(host(6), 1, via(1));
+  add(host(router(6)), 1, 1, via(router(1), 0));
   CHECK(commit("one route undoes them in turn", 2 * size, rib_Change_add, 1) < 8 * load);
   rib_drop_Table(&table);
 }
@@ -201,7 +189,7 @@ static void cascade_of_floors(uint32_t size) {
 static double flap(uint32_t target) {
   double start = seconds();
   for (int n = 0; n < 20000; n++) {
-    add(internet(1), 1, via(target));
+    add(internet(1), 1, 1, via(router(target), 0));
     commit(NULL, 1, rib_Change_add, 1);
     withdraw(internet(1), 1);
     commit(NULL, 1, rib_Change_remove, 0);
@@ -213,11 +201,11 @@ static double flap(uint32_t target) {
 static void small_batches(uint32_t size) {
   rib_Table_new(&table);
   up(1);
-  add((rib_Prefix){.first = v4(LOOPBACKS), .length = 8}, 1, dev(1));
+  add(net(router(0), 8), 1, 1, dev(1));
   commit(NULL, 1, rib_Change_add, 1);
   double alone = flap(size);
 
-  for (uint32_t n = 0; n < size; n++) add(internet(n + 2), 1, via(n));
+  for (uint32_t n = 0; n < size; n++) add(internet(n + 2), 1, 1, via(router(n), 0));
   commit("many routes, each with its own next hop", size, rib_Change_add, 1);
   double among_many = flap(size);
   printf("%9.1f us  a batch of one more, against %.1f us before\n", among_many * 25, alone * 25);
@@ -240,21 +228,21 @@ static void over_limit(const char *title, int64_t index) {
 static void limited_sources(uint32_t size) {
   rib_Table_new(&table);
   up(1);
-  add(subnet(0, 8), 0, dev(1));
+  add(net(router(0), 8), 0, 0, dev(1));
   set_limit(1, 100);
   commit(NULL, 1, rib_Change_add, 1);
   double alone = flap(PEERS);
 
-  for (uint32_t n = 0; n < size; n++) add(internet(n), 1, via(0));
+  for (uint32_t n = 0; n < size; n++) add(internet(n), 1, 1, via(router(0), 0));
   over_limit("a source that may have 100 routes leaks the full table", 100);
 
   set_limit(1, size + 1), set_limit(2, size + 1);
   for (uint32_t n = 0; n < size; n++) {
-    add(internet(n + 2), 1, via(n % PEERS));
-    add(internet(n + 2), 2, via((n + 1) % PEERS));
+    add(internet(n + 2), 1, 1, via(router(n % PEERS), 0));
+    add(internet(n + 2), 2, 2, via(router((n + 1) % PEERS), 0));
   }
   double load = commit("load the full table with limits", size, rib_Change_add, 1);
-  for (uint32_t n = 0; n < size + 2; n++) add(internet(n + 2), 2, dev(1));
+  for (uint32_t n = 0; n < size + 2; n++) add(internet(n + 2), 2, 2, dev(1));
   over_limit("a source replaces all of its routes, and adds one too many", size + 1);
 
   for (uint32_t n = 0; n < size / 10; n++) {
@@ -274,16 +262,16 @@ static void limited_sources(uint32_t size) {
 static void shared_floors(uint32_t size) {
   rib_Table_new(&table);
   up(1);
-  add(subnet(0, 8), 1, dev(1));
-  for (uint32_t n = 0; n < size; n++) add(internet(n), 1, floored(0, n % 9));
-  add(internet(size), 1, floored(0, 32));
+  add(net(router(0), 8), 1, 1, dev(1));
+  for (uint32_t n = 0; n < size; n++) add(internet(n), 1, 1, via(router(0), n % 9));
+  add(internet(size), 1, 1, via(router(0), 32));
   double load = commit("many routes with one next hop, and several floors", size + 1, rib_Change_add, 1);
 
   double start = seconds();
   for (int n = 0; n < 100; n++) {
-    add(host(0), 1, dev(1));
+    add(host(router(0)), 1, 1, dev(1));
     commit(NULL, 2, rib_Change_add, 1);
-    withdraw(host(0), 1);
+    withdraw(host(router(0)), 1);
     commit(NULL, 2, rib_Change_remove, 0);
   }
   double time = seconds() - start;
@@ -303,21 +291,21 @@ static double storm(const char *title) {
 static void storms(uint32_t size) {
   rib_Table_new(&table);
   up(1);
-  add(subnet(0, 8), 1, dev(1));
-  add(host(0), 1, dev(1));
+  add(net(router(0), 8), 1, 1, dev(1));
+  add(host(router(0)), 1, 1, dev(1));
   for (uint32_t n = 0; n < size; n++) {
-    add(internet(n), 1, dev(1));
-    add(internet(n), 2, via(0));
-    add(internet(n), 3, via(n + 1));
-    add(internet(n), 4, dev(2));
+    add(internet(n), 1, 1, dev(1));
+    add(internet(n), 2, 2, via(router(0), 0));
+    add(internet(n), 3, 3, via(router(n + 1), 0));
+    add(internet(n), 4, 4, dev(2));
   }
   double limit = 2 * commit("many routes that share hops", size + 2, rib_Change_add, 1);
 
-  withdraw(internet(0), 2), add(internet(0), 2, via(0));
+  withdraw(internet(0), 2), add(internet(0), 2, 2, via(router(0), 0));
   CHECK(storm("one of a next hop's routes flaps 1,000 times") < limit);
-  withdraw(host(0), 1), add(host(0), 1, dev(1));
+  withdraw(host(router(0)), 1), add(host(router(0)), 1, 1, dev(1));
   CHECK(storm("the route to that hop flaps") < limit);
-  add(subnet(0, 8), 1, dev(2)), add(subnet(0, 8), 1, dev(1));
+  add(net(router(0), 8), 1, 1, dev(2)), add(net(router(0), 8), 1, 1, dev(1));
   CHECK(storm("the route to many hops moves to and fro") < limit);
   up(1), down(2);
   CHECK(storm("the interfaces are reported as they were") < limit);

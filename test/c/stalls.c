@@ -4,12 +4,6 @@
 
 #include "batches.h"
 
-static rib_Address ip(const char *text) {
-  rib_Address address = {.kind = strchr(text, ':') ? rib_Address_v6 : rib_Address_v4};
-  CHECK(inet_pton(address.kind == rib_Address_v6 ? AF_INET6 : AF_INET, text, address.v6.data) == 1);
-  return address;
-}
-
 static rib_Address after(rib_Address address, uint32_t count) {
   uint8_t *last = address.kind == rib_Address_v6 ? address.v6.data + 12 : address.v4.data;
   uint32_t number;
@@ -21,13 +15,6 @@ static rib_Address after(rib_Address address, uint32_t count) {
 
 static bool is_same(const rib_Address *a, const rib_Address *b) {
   return a->kind == b->kind && memcmp(a->v6.data, b->v6.data, a->kind == rib_Address_v6 ? 16 : 4) == 0;
-}
-
-static rib_Prefix net(const char *first, uint8_t length) { return (rib_Prefix){ip(first), length}; }
-static rib_Hop via(rib_Address address, uint8_t floor) { return (rib_Hop){.kind = rib_Hop_indirect, .indirect = {address, floor}}; }
-
-static void add(rib_Prefix prefix, uint32_t source, uint32_t preference, rib_Hop hop) {
-  queue((rib_Update){.kind = rib_Update_add, .add = {.prefix = prefix, .source = source, .preference = preference, .hop = hop}});
 }
 
 // The prefix has an entry on interface 1, with this gateway.
@@ -56,13 +43,13 @@ static bool is_under_twice(Times a, Times b) { return a.load < 2 * b.load && a.e
 
 // One route's next hop moves through each prefix of a full table, and then the route is withdrawn.
 static void roaming_route(uint32_t size) {
-  rib_Prefix link = net("192.0.2.0", 24), roamer = net("203.0.113.0", 24);
+  rib_Prefix link = net(ip("192.0.2.0"), 24), roamer = net(ip("203.0.113.0"), 24);
   rib_Address router = ip("192.0.2.1"), first = ip("16.0.0.0");
   rib_Table_new(&table);
   up(1);
   set_limit(3, 1);
   add(link, 1, 0, dev(1));
-  for (uint32_t n = 0; n < size; n++) add((rib_Prefix){after(first, n << 8), 24}, 2, 20, via(router, 0));
+  for (uint32_t n = 0; n < size; n++) add(net(after(first, n << 8), 24), 2, 20, via(router, 0));
   commit(NULL, size + 1, rib_Change_add, 1);
 
   double start = seconds();
@@ -85,16 +72,10 @@ static void roaming_route(uint32_t size) {
   rib_drop_Table(&table);
 }
 
-static rib_Hop to_gateway(uint32_t interface, rib_Address gateway) {
-  rib_Hop hop = dev(interface);
-  hop.direct.gateway = (rib_AddressOrNone){.is_some = true, .value = gateway};
-  return hop;
-}
-
 // Each peer sends a default route that loses.
 static Times losing_defaults(uint32_t peers, uint8_t floor) {
   enum { HOSTS = 100000 };
-  rib_Prefix anywhere = net("0.0.0.0", 0), link = net("10.0.0.0", 16);
+  rib_Prefix anywhere = net(ip("0.0.0.0"), 0), link = net(ip("10.0.0.0"), 16);
   rib_Address router = ip("10.0.0.1"), near = ip("16.0.0.0"), far = ip("64.0.0.0");
   printf("%d default routes that lose:\n", (int)peers);
   rib_Table_new(&table);
@@ -102,14 +83,14 @@ static Times losing_defaults(uint32_t peers, uint8_t floor) {
   add(link, 0, 0, dev(1));
   add(anywhere, 0, 0, to_gateway(1, ip("10.0.255.1")));
   for (uint32_t n = 1; n <= peers; n++) add(anywhere, n, 20, via(after(link.first, n), 0));
-  for (uint32_t n = 0; n < HOSTS; n++) add((rib_Prefix){after(near, n), 32}, 1, 1, via(router, 0));
+  for (uint32_t n = 0; n < HOSTS; n++) add(host(after(near, n)), 1, 1, via(router, 0));
   Times times = {.load = commit("load them", HOSTS + 2, rib_Change_add, 1)};
 
   double start = seconds();
   for (uint32_t n = 0; n < HOSTS; n++) {
-    add((rib_Prefix){after(far, n), 32}, 1, 1, via(after(near, n), floor));
+    add(host(after(far, n)), 1, 1, via(after(near, n), floor));
     commit(NULL, 1, rib_Change_add, 1);
-    check_entry((rib_Prefix){after(far, n), 32}, router);
+    check_entry(host(after(far, n)), router);
   }
   times.edit = seconds() - start;
   printf("%9.1f ms  100,000 batches of one route, with a floor of %d\n", times.edit * 1e3, floor);
@@ -134,20 +115,20 @@ static Times nested_prefixes(uint32_t hops, uint32_t steps) {
   rib_Address outside = ip("8000::"), zero = ip("::"), hosts = ip("2001:db8::");
   rib_Table_new(&table);
   up(1);
-  add((rib_Prefix){step(0), 128}, 1, 1, dev(1));
-  for (uint32_t n = 0; n < hops; n++) add((rib_Prefix){after(hosts, n), 128}, 1, 1, via(after(zero, n), 0));
-  for (uint8_t n = 0; n < NESTED; n++) add((rib_Prefix){zero, 4 + n}, 1, 1, via(outside, 128));
+  add(host(step(0)), 1, 1, dev(1));
+  for (uint32_t n = 0; n < hops; n++) add(host(after(hosts, n)), 1, 1, via(after(zero, n), 0));
+  for (uint8_t n = 0; n < NESTED; n++) add(net(zero, 4 + n), 1, 1, via(outside, 128));
   for (uint32_t n = 1; n <= steps; n++) {
-    add((rib_Prefix){step(n), 128}, 1, 1, via(step(n - 1), 0));
-    add((rib_Prefix){outside, 3 + n}, 1, 1, via(step(n), 0));
+    add(host(step(n)), 1, 1, via(step(n - 1), 0));
+    add(net(outside, 3 + n), 1, 1, via(step(n), 0));
   }
 
   printf("%d next hops in nested prefixes, and %d more routes:\n", (int)hops, 2 * (int)steps);
   Times times = {.load = commit("load them", 1 + 2 * steps, rib_Change_add, 1)};
-  add(net("::", 4), 2, 9, via(ip("9.9.9.9"), 0));
+  add(net(ip("::"), 4), 2, 9, via(ip("9.9.9.9"), 0));
   times.edit = commit("one gets a backup", 0, rib_Change_add, 0);
 
-  add((rib_Prefix){outside, 128}, 1, 1, dev(1));
+  add(host(outside), 1, 1, dev(1));
   rib_ChangeListOrBadUpdate result = rib_Table_apply(&table, (rib_UpdateSlice){batch, batch_size});
   batch_size = 0;
   CHECK(result.kind == rib_ChangeListOrBadUpdate_ok && result.ok.size == 1 + NESTED + hops);
@@ -171,18 +152,18 @@ static Times retried_prefixes(Shape shape, uint32_t steps) {
   rib_Address outside = ip("8000::"), zero = ip("::"), hosts = ip("2001:db8::");
   rib_Table_new(&table);
   up(1);
-  if (shape.has_cover) add((rib_Prefix){zero, 3}, 1, 1, dev(1));
-  add((rib_Prefix){step(0), 128}, 1, 1, shape.loops ? via(zero, 0) : dev(1));
-  for (uint32_t n = 0; n < HOPS; n++) add((rib_Prefix){after(hosts, n), 128}, 1, 1, via(after(zero, n), 0));
-  for (uint8_t n = 0; n < NESTED; n++) add((rib_Prefix){zero, 4 + n}, 1, 1, via(outside, shape.loops ? 0 : 128));
+  if (shape.has_cover) add(net(zero, 3), 1, 1, dev(1));
+  add(host(step(0)), 1, 1, shape.loops ? via(zero, 0) : dev(1));
+  for (uint32_t n = 0; n < HOPS; n++) add(host(after(hosts, n)), 1, 1, via(after(zero, n), 0));
+  for (uint8_t n = 0; n < NESTED; n++) add(net(zero, 4 + n), 1, 1, via(outside, shape.loops ? 0 : 128));
   for (uint32_t n = 1; n <= steps; n++) {
-    add((rib_Prefix){step(n), 128}, 1, 1, via(step(n - 1), 0));
-    add((rib_Prefix){outside, shape.has_one_mover ? 4 : 3 + n}, n, steps - n, via(step(n), 0));
+    add(host(step(n)), 1, 1, via(step(n - 1), 0));
+    add(net(outside, shape.has_one_mover ? 4 : 3 + n), n, steps - n, via(step(n), 0));
   }
 
   size_t movers = shape.has_one_mover ? steps > 0 : steps;
   Times times = {.load = commit("load them", 1 + steps + movers + (shape.has_cover ? 1 + HOPS : 0), rib_Change_add, 1)};
-  add(net("::", 4), 2, 9, via(ip("9.9.9.9"), 0));
+  add(net(ip("::"), 4), 2, 9, via(ip("9.9.9.9"), 0));
   times.edit = commit("one gets a backup", 0, rib_Change_add, 0);
   rib_drop_Table(&table);
   return times;

@@ -4,6 +4,7 @@
 #include <string.h>
 
 #include "check.h"
+#include "notation.h"
 #include "rib.h"
 
 // ---- An allocator that counts its blocks, spoils those that are freed, and can be made to fail ----
@@ -58,13 +59,8 @@ static const rib_Allocator WATCHFUL = {allocate, allocate_zeros, resize, release
 
 static Keeper keeper = KEEPER_INITIALIZER;
 
-static rib_Prefix v4(uint32_t n, uint8_t length) {
-  return (rib_Prefix){.first = {.kind = rib_Address_v4, .v4 = {{n >> 24, n >> 16, n >> 8, n}}}, .length = length};
-}
-
 static rib_Update drop(rib_Prefix prefix) {
-  rib_Hop hop = {.kind = rib_Hop_discard, .discard = rib_Discard_drop};
-  return (rib_Update){.kind = rib_Update_add, .add = {.prefix = prefix, .source = 1, .preference = 1, .hop = hop}};
+  return addition((rib_Route){.prefix = prefix, .source = 1, .preference = 1, .hop = discard(rib_Discard_drop)});
 }
 
 static bool is_drop(const rib_Entry *entry) {
@@ -74,7 +70,7 @@ static bool is_drop(const rib_Entry *entry) {
 // The table gets 0.0.0.0/8 to 99.0.0.0/8.
 static void start_with_100_routes(void) {
   rib_Update batch[100];
-  for (uint32_t n = 0; n < 100; n++) batch[n] = drop(v4(n << 24, 8));
+  for (uint32_t n = 0; n < 100; n++) batch[n] = drop(net(v4(n << 24), 8));
   Changes changes;
   CHECK(keeper_start(&keeper, 0) == rib_RETURNED);
   CHECK(keeper_apply(&keeper, (rib_UpdateSlice){batch, 100}, &changes) == rib_RETURNED);
@@ -113,7 +109,7 @@ static void two_threads_list_the_entries(void) {
 // Makes calls of every kind in a drawn order, and keeps its last list of each kind across them.
 static void *make_any_calls(void *number) {
   unsigned seed = (uintptr_t)number;
-  rib_Prefix own = v4((200u + seed) << 24, 8);
+  rib_Prefix own = net(v4((200u + seed) << 24), 8);
   Changes changes;
   Listing listing, failed;
   bool has_changes = false, has_route = false;
@@ -126,7 +122,7 @@ static void *make_any_calls(void *number) {
     switch (rand_r(&seed) % 5) {
       case 0:
         if (has_changes) free_changes(&changes);
-        if (has_route) update = (rib_Update){.kind = rib_Update_withdraw, .withdraw = {.prefix = own, .source = 1}};
+        if (has_route) update = withdrawal(own, 1);
         CHECK(keeper_apply(&keeper, (rib_UpdateSlice){&update, 1}, &changes) == rib_RETURNED);
         has_changes = true, has_route = !has_route;
         break;
@@ -185,7 +181,7 @@ enum { MOST_DROPS = 1000000 };
 // Returns drop routes for `count` of those /24s, after the first `skipped`. It lasts until the next call.
 static rib_UpdateSlice drops(uint32_t skipped, uint32_t count) {
   static rib_Update batch[MOST_DROPS];
-  for (uint32_t n = 0; n < count; n++) batch[n] = drop(v4((16 << 24) + ((skipped + n) << 8), 24));
+  for (uint32_t n = 0; n < count; n++) batch[n] = drop(net(v4((16 << 24) + ((skipped + n) << 8)), 24));
   return (rib_UpdateSlice){batch, count};
 }
 
@@ -209,9 +205,7 @@ static void changes_wait_while_memory_runs_out(void) {
 static rib_UpdateSlice chain(uint32_t count) {
   rib_UpdateSlice batch = drops(0, count);
   rib_Update *updates = (rib_Update *)batch.data;
-  for (uint32_t n = 1; n < count; n++) {
-    updates[n].add.hop = (rib_Hop){.kind = rib_Hop_indirect, .indirect = {.address = updates[n - 1].add.prefix.first}};
-  }
+  for (uint32_t n = 1; n < count; n++) updates[n].add.hop = via(updates[n - 1].add.prefix.first, 0);
   return batch;
 }
 
@@ -220,7 +214,7 @@ static bool survives(rib_UpdateSlice batch, long requests, rib_TryStatus expecte
   Changes waiting, later;
   Listing listing, missing;
   CHECK(keeper_start(&keeper, 0) == rib_RETURNED);
-  rib_Update first = drop(v4(16 << 24, 24));
+  rib_Update first = drop(net(v4(16 << 24), 24));
   CHECK(keeper_apply(&keeper, (rib_UpdateSlice){&first, 1}, &waiting) == rib_RETURNED);
   CHECK(keeper_list(&keeper, &listing) == rib_RETURNED);
 
@@ -266,7 +260,7 @@ static void a_refusal_is_no_stop(void) {
   start_with_100_routes();
   Changes changes;
   Listing listing;
-  rib_Update batch[] = {drop(v4(200u << 24, 8)), drop(v4(1, 8))};
+  rib_Update batch[] = {drop(net(v4(200u << 24), 8)), drop(net(v4(1), 8))};
   CHECK(keeper_apply(&keeper, (rib_UpdateSlice){batch, 2}, &changes) == rib_RETURNED);
   CHECK(changes.is_refused && changes.refusal.index == 1 && changes.size == 0);
   free_changes(&changes);
