@@ -42,22 +42,37 @@ static inline int64_t way_out(const rib_Exit *exit) {
   return exit->discard == rib_Discard_drop ? DROPS : REJECTS;
 }
 
-// Expects `count` changes, all of one kind, and any entries among them to have the same way out. A
-// batch that has a title is timed, and the time is returned.
-static inline double commit(const char *title, size_t count, int kind, int64_t way) {
+typedef struct { rib_ChangeListOrBadUpdate result; double time; } Applied;
+
+// Applies the queued updates. Only a batch that has a title is timed, and its time is printed too.
+static inline Applied apply(const char *title) {
   double start = title ? seconds() : 0;
   rib_ChangeListOrBadUpdate result = rib_Table_apply(&table, (rib_UpdateSlice){.data = batch, .size = batch_size});
   double time = title ? seconds() - start : 0;
   if (title) printf("%9.1f ms  %s\n", time * 1e3, title);
   batch_size = 0;
+  return (Applied){result, time};
+}
 
-  CHECK(result.kind == rib_ChangeListOrBadUpdate_ok && result.ok.size == count);
-  for (size_t i = 0; i < count; i++) {
-    const rib_Change *change = &result.ok.data[i];
-    CHECK(change->kind == kind);
-    if (kind == rib_Change_add) CHECK(way_out(&change->add.exit) == way);
-    if (kind == rib_Change_replace) CHECK(way_out(&change->replace.exit) == way);
+// Some changes that are all of one kind, and whose entries, if any, have the same way out.
+typedef struct { size_t count; int kind; int64_t way; } Expected;
+
+static inline Expected adds(size_t count, int64_t way) { return (Expected){count, rib_Change_add, way}; }
+static inline Expected replaces(size_t count, int64_t way) { return (Expected){count, rib_Change_replace, way}; }
+static inline Expected removes(size_t count) { return (Expected){.count = count, .kind = rib_Change_remove}; }
+static inline Expected no_changes(void) { return (Expected){.count = 0}; }
+
+// Applies the queued updates, checks their changes, and returns the time.
+static inline double commit(const char *title, Expected expected) {
+  Applied applied = apply(title);
+  rib_ChangeList *changes = &applied.result.ok;
+  CHECK(applied.result.kind == rib_ChangeListOrBadUpdate_ok && changes->size == expected.count);
+  for (size_t i = 0; i < changes->size; i++) {
+    const rib_Change *change = &changes->data[i];
+    CHECK(change->kind == expected.kind);
+    if (change->kind == rib_Change_add) CHECK(way_out(&change->add.exit) == expected.way);
+    if (change->kind == rib_Change_replace) CHECK(way_out(&change->replace.exit) == expected.way);
   }
-  rib_drop_ChangeList(&result.ok);
-  return time;
+  rib_drop_ChangeList(changes);
+  return applied.time;
 }

@@ -9,7 +9,7 @@ enum { CROWD = 1000, PLACES = 200 };
 static rib_Address destination(uint16_t n) { return v4((1 << 24) + n); }
 static rib_Address router(uint16_t n) { return v4((2 << 24) + n); }
 
-static void apply(rib_Heap *heap, rib_Table *table, const rib_Update *batch, size_t size) {
+static void apply_in_heap(rib_Heap *heap, rib_Table *table, const rib_Update *batch, size_t size) {
   static rib_ChangeListOrBadUpdate result;
   CHECK(rib_TRY(heap, result = rib_Table_apply(table, (rib_UpdateSlice){batch, size})) == rib_RETURNED);
   CHECK(result.kind == rib_ChangeListOrBadUpdate_ok);
@@ -29,14 +29,14 @@ static void stays_small(const char *title, Crowd *crowd) {
   static size_t first_size;
   for (int place = 0; place < PLACES; place++) {
     for (int n = 0; n < CROWD; n++) batch[n] = addition(crowd(place, n));
-    apply(&heap, &table, batch, CROWD);
+    apply_in_heap(&heap, &table, batch, CROWD);
     if (place == 0) first_size = heap.size;
 
     for (int n = 1; n < CROWD; n++) {
       rib_Route route = crowd(place, n);
       batch[n] = withdrawal(route.prefix, route.source);
     }
-    apply(&heap, &table, batch + 1, CROWD - 1);
+    apply_in_heap(&heap, &table, batch + 1, CROWD - 1);
   }
 
   printf("%9zu KB  %s, against %zu KB with the first crowd\n", heap.size >> 10, title, first_size >> 10);
@@ -87,7 +87,7 @@ static void sources_are_forgotten(void) {
       batch[2 * CROWD + n] = withdrawal(route.prefix, route.source);
       batch[3 * CROWD + n] = (rib_Update){.kind = rib_Update_lift_limit, .lift_limit = route.source};
     }
-    apply(&heap, &table, batch, 4 * CROWD);
+    apply_in_heap(&heap, &table, batch, 4 * CROWD);
     if (round == 0) first_size = heap.size;
   }
 

@@ -25,7 +25,7 @@ static void full_table(uint32_t size) {
     add(internet(n), 1, 1, via(router(n % PEERS), 0));
     add(internet(n), 2, 2, via(router((n + 1) % PEERS), 0));
   }
-  commit("load the full table", size + PEERS, rib_Change_add, 1);
+  commit("load the full table", adds(size + PEERS, 1));
 
   double start = seconds();
   for (uint32_t n = 0; n < size; n++) {
@@ -38,26 +38,26 @@ static void full_table(uint32_t size) {
   start = seconds();
   for (uint32_t n = 0; n < size / 10; n++) {
     add(internet(n), 0, 0, dev(3));
-    commit(NULL, 1, rib_Change_replace, 3);
+    commit(NULL, replaces(1, 3));
     withdraw(internet(n), 0);
-    commit(NULL, 1, rib_Change_replace, 1);
+    commit(NULL, replaces(1, 1));
   }
   printf("%9.1f us  a batch of one route\n", (seconds() - start) * 1e6 / (size / 5));
 
   for (uint32_t peer = 0; peer < PEERS; peer++) add(host(router(peer)), 0, 0, dev(1));
-  commit("every peer gets a new winner with the same exit", 0, rib_Change_replace, 1);
+  commit("every peer gets a new winner with the same exit", no_changes());
   add(net(v4(0), 0), 1, 1, via(router(1), 0));
-  commit("add a default route", 1, rib_Change_add, 1);
+  commit("add a default route", adds(1, 1));
   add(host(router(0)), 0, 0, dev(2));
-  commit("one peer moves", size / PEERS + 1, rib_Change_replace, 2);
+  commit("one peer moves", replaces(size / PEERS + 1, 2));
   down(1);
-  commit("the other peers move", size - size / PEERS + PEERS, rib_Change_replace, 2);
+  commit("the other peers move", replaces(size - size / PEERS + PEERS, 2));
 
   for (uint32_t n = 0; n < size; n++) {
     withdraw(internet(n), 1);
     withdraw(internet(n), 2);
   }
-  commit("withdraw the full table", size, rib_Change_remove, 0);
+  commit("withdraw the full table", removes(size));
 
   rib_EntryList entries = rib_Table_entries(&table);
   CHECK(entries.size == PEERS + 1);
@@ -75,16 +75,16 @@ static void floors_and_discards(uint32_t size) {
     add(internet(n), 1, 1, via(router(n % PEERS), 1 + n / PEERS % 32));
     add(internet(n), 2, 2, via(router((n + 1) % PEERS), 32));
   }
-  double limit = 3 * commit("load the full table with floors", size + PEERS + 1, rib_Change_add, 1);
+  double limit = 3 * commit("load the full table with floors", adds(size + PEERS + 1, 1));
 
   for (uint32_t peer = 0; peer < PEERS; peer++) add(host(router(peer)), 0, 0, discard(rib_Discard_drop));
-  CHECK(commit("it all turns to drops", size + PEERS, rib_Change_replace, DROPS) < limit);
+  CHECK(commit("it all turns to drops", replaces(size + PEERS, DROPS)) < limit);
   for (uint32_t peer = 0; peer < PEERS; peer++) add(host(router(peer)), 0, 0, discard(rib_Discard_reject));
-  CHECK(commit("and then to rejects", size + PEERS, rib_Change_replace, REJECTS) < limit);
+  CHECK(commit("and then to rejects", replaces(size + PEERS, REJECTS)) < limit);
   for (uint32_t peer = 0; peer < PEERS; peer++) withdraw(host(router(peer)), 0), withdraw(host(router(peer)), 1);
-  CHECK(commit("the peers die, and no floor allows the default route", size + PEERS, rib_Change_remove, 0) < limit);
+  CHECK(commit("the peers die, and no floor allows the default route", removes(size + PEERS)) < limit);
   for (uint32_t n = 0; n < size; n++) add(internet(n), 3, 3, discard(rib_Discard_drop));
-  CHECK(commit("each prefix gets a discard route", size, rib_Change_add, DROPS) < limit);
+  CHECK(commit("each prefix gets a discard route", adds(size, DROPS)) < limit);
   rib_drop_Table(&table);
 }
 
@@ -99,7 +99,7 @@ static void mixed_changes(uint32_t size) {
   up(1), up(2);
   for (uint32_t n = 0; n < PEERS; n++) add(host(router(n + 1)), 1, 1, dev(1));
   for (uint32_t n = 0; n < size / 2; n++) add(internet(n), 1, 1, dev(1));
-  commit(NULL, PEERS + size / 2, rib_Change_add, 1);
+  commit(NULL, adds(PEERS + size / 2, 1));
 
   rib_Hop hops[] = {discard(rib_Discard_drop), via(router(0), 0), dev(2)};
   for (uint32_t n = 0; n < PEERS; n++) withdraw(host(router(n + 1)), 1);
@@ -107,10 +107,7 @@ static void mixed_changes(uint32_t size) {
   add(host(router(0)), 1, 1, dev(2));
   size_t links = size / 3 + 1, forwards = links + (size + 1) / 3, count = size + 1;
 
-  double start = seconds();
-  rib_ChangeListOrBadUpdate result = rib_Table_apply(&table, (rib_UpdateSlice){.data = batch, .size = batch_size});
-  printf("%9.1f ms  changes in all four groups\n", (seconds() - start) * 1e3);
-  batch_size = 0;
+  rib_ChangeListOrBadUpdate result = apply("changes in all four groups").result;
   CHECK(result.kind == rib_ChangeListOrBadUpdate_ok && result.ok.size == count + PEERS);
   for (size_t i = 0; i < result.ok.size; i++) {
     const rib_Change *change = &result.ok.data[i];
@@ -121,7 +118,7 @@ static void mixed_changes(uint32_t size) {
   }
   rib_drop_ChangeList(&result.ok);
 
-  start = seconds();
+  double start = seconds();
   rib_EntryList entries = rib_Table_entries(&table);
   printf("%9.1f ms  list all entries\n", (seconds() - start) * 1e3);
   CHECK(entries.size == count);
@@ -135,17 +132,17 @@ static void ring(uint32_t size, uint32_t step) {
   rib_Table_new(&table);
   for (uint32_t n = 0; n < size; n++) add(host(router(n)), 1, 1, via(router((n + step) % size), 0));
   add(host(router(0)), 2, 2, dev(1));
-  commit("a ring with no way out", 0, rib_Change_add, 0);
+  commit("a ring with no way out", no_changes());
   up(1);
-  commit("the ring gets a way out", size, rib_Change_add, 1);
+  commit("the ring gets a way out", adds(size, 1));
   for (uint32_t n = 0; n < size; n++) add(host(router(n)), 0, 0, via(router(size), 0));
-  commit("each hop gets a better route that leads nowhere", 0, rib_Change_add, 0);
+  commit("each hop gets a better route that leads nowhere", no_changes());
   down(1);
-  commit("the ring loses its way out", size, rib_Change_remove, 0);
+  commit("the ring loses its way out", removes(size));
   up(2);
   add(net(v4(0), 0), 1, 1, dev(2));
   for (uint32_t n = 0; n < size; n++) withdraw(host(router(n)), 0);
-  commit("the ring gets a default route", size, rib_Change_add, 2);
+  commit("the ring gets a default route", adds(size, 2));
   rib_drop_Table(&table);
 }
 
@@ -162,9 +159,9 @@ static void cascade(uint32_t size) {
     add(net(router(n), 30), 2, 2, via(router(n + 8 + 3), 0));
     if (n > 0) add(net(router(n + 2), 31), 1, 1, via(router(n - 8), 0));
   }
-  double load = commit("a row of loops, each held shut by the one before", 2 * size + 1, rib_Change_add, 1);
+  double load = commit("a row of loops, each held shut by the one before", adds(2 * size + 1, 1));
   add(net(router(2), 31), 1, 1, via(router(end + 3), 0));
-  CHECK(commit("one route undoes them all", size, rib_Change_add, 1) < 8 * load);
+  CHECK(commit("one route undoes them all", adds(size, 1)) < 8 * load);
   rib_drop_Table(&table);
 }
 
@@ -179,9 +176,9 @@ static void cascade_of_floors(uint32_t size) {
     add(net(router(n + 4), 30), 1, 1, via(router(n), 0));
     if (n > 0) add(host(router(n + 6)), 1, 1, via(router(n - 4), 30));
   }
-  double load = commit("a row of loops, each held shut by a floor", size + 1, rib_Change_add, 1);
+  double load = commit("a row of loops, each held shut by a floor", adds(size + 1, 1));
   add(host(router(6)), 1, 1, via(router(1), 0));
-  CHECK(commit("one route undoes them in turn", 2 * size, rib_Change_add, 1) < 8 * load);
+  CHECK(commit("one route undoes them in turn", adds(2 * size, 1)) < 8 * load);
   rib_drop_Table(&table);
 }
 
@@ -190,9 +187,9 @@ static double flap(uint32_t target) {
   double start = seconds();
   for (int n = 0; n < 20000; n++) {
     add(internet(1), 1, 1, via(router(target), 0));
-    commit(NULL, 1, rib_Change_add, 1);
+    commit(NULL, adds(1, 1));
     withdraw(internet(1), 1);
-    commit(NULL, 1, rib_Change_remove, 0);
+    commit(NULL, removes(1));
   }
   return seconds() - start;
 }
@@ -202,11 +199,11 @@ static void small_batches(uint32_t size) {
   rib_Table_new(&table);
   up(1);
   add(net(router(0), 8), 1, 1, dev(1));
-  commit(NULL, 1, rib_Change_add, 1);
+  commit(NULL, adds(1, 1));
   double alone = flap(size);
 
   for (uint32_t n = 0; n < size; n++) add(internet(n + 2), 1, 1, via(router(n), 0));
-  commit("many routes, each with its own next hop", size, rib_Change_add, 1);
+  commit("many routes, each with its own next hop", adds(size, 1));
   double among_many = flap(size);
   printf("%9.1f us  a batch of one more, against %.1f us before\n", among_many * 25, alone * 25);
   CHECK(among_many < 8 * alone);
@@ -215,10 +212,7 @@ static void small_batches(uint32_t size) {
 
 // Expects the queued batch to be refused for a limit, at `index`.
 static void over_limit(const char *title, int64_t index) {
-  double start = seconds();
-  rib_ChangeListOrBadUpdate result = rib_Table_apply(&table, (rib_UpdateSlice){.data = batch, .size = batch_size});
-  printf("%9.1f ms  %s\n", (seconds() - start) * 1e3, title);
-  batch_size = 0;
+  rib_ChangeListOrBadUpdate result = apply(title).result;
   CHECK(result.kind == rib_ChangeListOrBadUpdate_failed);
   CHECK(result.failed.reason == rib_Reason_over_limit && result.failed.index == index);
 }
@@ -230,7 +224,7 @@ static void limited_sources(uint32_t size) {
   up(1);
   add(net(router(0), 8), 0, 0, dev(1));
   set_limit(1, 100);
-  commit(NULL, 1, rib_Change_add, 1);
+  commit(NULL, adds(1, 1));
   double alone = flap(PEERS);
 
   for (uint32_t n = 0; n < size; n++) add(internet(n), 1, 1, via(router(0), 0));
@@ -241,7 +235,7 @@ static void limited_sources(uint32_t size) {
     add(internet(n + 2), 1, 1, via(router(n % PEERS), 0));
     add(internet(n + 2), 2, 2, via(router((n + 1) % PEERS), 0));
   }
-  double load = commit("load the full table with limits", size, rib_Change_add, 1);
+  double load = commit("load the full table with limits", adds(size, 1));
   for (uint32_t n = 0; n < size + 2; n++) add(internet(n + 2), 2, 2, dev(1));
   over_limit("a source replaces all of its routes, and adds one too many", size + 1);
 
@@ -249,7 +243,7 @@ static void limited_sources(uint32_t size) {
     queue((rib_Update){.kind = rib_Update_lift_limit, .lift_limit = 1});
     set_limit(1, size + 1), set_limit(n + 3, 0);
   }
-  CHECK(commit("one limit flaps, and many more are set", 0, rib_Change_add, 0) < load);
+  CHECK(commit("one limit flaps, and many more are set", no_changes()) < load);
 
   double among_many = flap(PEERS);
   printf("%9.1f us  a batch of one route at its limit, against %.1f us before\n", among_many * 25, alone * 25);
@@ -265,14 +259,14 @@ static void shared_floors(uint32_t size) {
   add(net(router(0), 8), 1, 1, dev(1));
   for (uint32_t n = 0; n < size; n++) add(internet(n), 1, 1, via(router(0), n % 9));
   add(internet(size), 1, 1, via(router(0), 32));
-  double load = commit("many routes with one next hop, and several floors", size + 1, rib_Change_add, 1);
+  double load = commit("many routes with one next hop, and several floors", adds(size + 1, 1));
 
   double start = seconds();
   for (int n = 0; n < 100; n++) {
     add(host(router(0)), 1, 1, dev(1));
-    commit(NULL, 2, rib_Change_add, 1);
+    commit(NULL, adds(2, 1));
     withdraw(host(router(0)), 1);
-    commit(NULL, 2, rib_Change_remove, 0);
+    commit(NULL, removes(2));
   }
   double time = seconds() - start;
   printf("%9.1f us  its host route comes or goes\n", time * 1e6 / 200);
@@ -283,7 +277,7 @@ static void shared_floors(uint32_t size) {
 // Sends the queued updates 1,000 times over, in one batch that should change nothing.
 static double storm(const char *title) {
   for (size_t n = 0, count = 999 * batch_size; n < count; n++) queue(batch[n]);
-  return commit(title, 0, rib_Change_add, 0);
+  return commit(title, no_changes());
 }
 
 // A batch may hold many updates of one thing, and mustn't pay for all that depends on it each time.
@@ -299,7 +293,7 @@ static void storms(uint32_t size) {
     add(internet(n), 3, 3, via(router(n + 1), 0));
     add(internet(n), 4, 4, dev(2));
   }
-  double limit = 2 * commit("many routes that share hops", size + 2, rib_Change_add, 1);
+  double limit = 2 * commit("many routes that share hops", adds(size + 2, 1));
 
   withdraw(internet(0), 2), add(internet(0), 2, 2, via(router(0), 0));
   CHECK(storm("one of a next hop's routes flaps 1,000 times") < limit);

@@ -50,22 +50,22 @@ static void roaming_route(uint32_t size) {
   set_limit(3, 1);
   add(link, 1, 0, dev(1));
   for (uint32_t n = 0; n < size; n++) add(net(after(first, n << 8), 24), 2, 20, via(router, 0));
-  commit(NULL, size + 1, rib_Change_add, 1);
+  commit(NULL, adds(size + 1, 1));
 
   double start = seconds();
   for (uint32_t n = 0; n < size; n++) {
     add(roamer, 3, 200, via(after(first, (n << 8) + 1), 0));
-    commit(NULL, n == 0, rib_Change_add, 1);
+    commit(NULL, adds(n == 0, 1));
     if (n == 0) check_entry(roamer, router);
   }
   printf("%9.1f us  a next hop moves to another prefix\n", (seconds() - start) * 1e6 / size);
   withdraw(roamer, 3);
-  commit(NULL, 1, rib_Change_remove, 0);
+  commit(NULL, removes(1));
 
   start = seconds();
   for (uint32_t preference = 200; preference < 400; preference++) {
     add(link, 3, preference, via(ip("9.9.9.9"), 0));
-    commit(NULL, 0, rib_Change_add, 0);
+    commit(NULL, no_changes());
     CHECK(seconds() - start < 3);
   }
   printf("%9.1f ms  200 backups for the link, once that route has gone\n", (seconds() - start) * 1e3);
@@ -84,12 +84,12 @@ static Times losing_defaults(uint32_t peers, uint8_t floor) {
   add(anywhere, 0, 0, to_gateway(1, ip("10.0.255.1")));
   for (uint32_t n = 1; n <= peers; n++) add(anywhere, n, 20, via(after(link.first, n), 0));
   for (uint32_t n = 0; n < HOSTS; n++) add(host(after(near, n)), 1, 1, via(router, 0));
-  Times times = {.load = commit("load them", HOSTS + 2, rib_Change_add, 1)};
+  Times times = {.load = commit("load them", adds(HOSTS + 2, 1))};
 
   double start = seconds();
   for (uint32_t n = 0; n < HOSTS; n++) {
     add(host(after(far, n)), 1, 1, via(after(near, n), floor));
-    commit(NULL, 1, rib_Change_add, 1);
+    commit(NULL, adds(1, 1));
     check_entry(host(after(far, n)), router);
   }
   times.edit = seconds() - start;
@@ -97,7 +97,7 @@ static Times losing_defaults(uint32_t peers, uint8_t floor) {
 
   if (peers > 0) {
     withdraw(anywhere, 0);
-    commit(NULL, 1, rib_Change_replace, 1);
+    commit(NULL, replaces(1, 1));
     check_entry(anywhere, router);
   }
   rib_drop_Table(&table);
@@ -124,13 +124,12 @@ static Times nested_prefixes(uint32_t hops, uint32_t steps) {
   }
 
   printf("%d next hops in nested prefixes, and %d more routes:\n", (int)hops, 2 * (int)steps);
-  Times times = {.load = commit("load them", 1 + 2 * steps, rib_Change_add, 1)};
+  Times times = {.load = commit("load them", adds(1 + 2 * steps, 1))};
   add(net(ip("::"), 4), 2, 9, via(ip("9.9.9.9"), 0));
-  times.edit = commit("one gets a backup", 0, rib_Change_add, 0);
+  times.edit = commit("one gets a backup", no_changes());
 
   add(host(outside), 1, 1, dev(1));
-  rib_ChangeListOrBadUpdate result = rib_Table_apply(&table, (rib_UpdateSlice){batch, batch_size});
-  batch_size = 0;
+  rib_ChangeListOrBadUpdate result = apply(NULL).result;
   CHECK(result.kind == rib_ChangeListOrBadUpdate_ok && result.ok.size == 1 + NESTED + hops);
   for (size_t i = 0; i < result.ok.size; i++) {
     const rib_Entry *entry = &result.ok.data[i].add;
@@ -162,9 +161,9 @@ static Times retried_prefixes(Shape shape, uint32_t steps) {
   }
 
   size_t movers = shape.has_one_mover ? steps > 0 : steps;
-  Times times = {.load = commit("load them", 1 + steps + movers + (shape.has_cover ? 1 + HOPS : 0), rib_Change_add, 1)};
+  Times times = {.load = commit("load them", adds(1 + steps + movers + (shape.has_cover ? 1 + HOPS : 0), 1))};
   add(net(ip("::"), 4), 2, 9, via(ip("9.9.9.9"), 0));
-  times.edit = commit("one gets a backup", 0, rib_Change_add, 0);
+  times.edit = commit("one gets a backup", no_changes());
   rib_drop_Table(&table);
   return times;
 }
