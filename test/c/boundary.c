@@ -1,19 +1,12 @@
-// Tests what only a caller in C can do: leave junk in unused bytes, read from several threads, pass a
-// bad tag, and run out of memory.
+// Tests what only a caller in C can do: leave junk in unused bytes, read from several threads, and
+// count the blocks that a table holds. survival.c has the calls that stop.
 #include <pthread.h>
 #include <string.h>
 
+#include "allocator.h"
 #include "check.h"
 #include "notation.h"
 #include "rib.h"
-
-static long live_blocks;
-
-static void *allocate(size_t size) { return live_blocks++, malloc(size); }
-static void *allocate_zeros(size_t size) { return live_blocks++, calloc(1, size); }
-static void *resize(void *block, size_t size) { return live_blocks += !block, realloc(block, size); }
-static void release(void *block) { live_blocks -= !!block, free(block); }
-static const rib_Allocator COUNTING = {allocate, allocate_zeros, resize, release};
 
 // Unlike v4, this leaves the address's unused bytes as they are.
 static void set_v4(rib_Address *address, uint8_t first_byte) {
@@ -85,23 +78,8 @@ static void withdrawn_routes_are_freed(rib_Table *table) {
   CHECK(live_blocks <= 16);  // The table's few maps keep their own blocks.
 }
 
-static rib_TryStatus try_batch(rib_UpdateSlice batch, size_t memory_limit) {
-  rib_Heap heap = {.limit = memory_limit};
-  rib_Table table;
-  CHECK(rib_TRY(&heap, rib_Table_new(&table)) == rib_RETURNED);
-  rib_TryStatus status = rib_TRY(&heap, rib_Table_apply(&table, batch));
-  rib_free_heap(&heap);
-  return status;
-}
-
-static void a_daemon_can_outlive_a_stopped_call(void) {
-  CHECK(try_batch(chain(0), 16 << 20) == rib_RETURNED);
-  CHECK(try_batch(chain(0), 16 << 10) == rib_OUT_OF_MEMORY);
-  CHECK(try_batch((rib_UpdateSlice){.data = &(rib_Update){.kind = 99}, .size = 1}, 16 << 20) == rib_PANICKED);
-}
-
 int main(void) {
-  rib_use_allocator(&COUNTING);
+  rib_use_allocator(&WATCHFUL);
   rib_Table table;
   rib_Table_new(&table);
   unused_bytes_are_ignored(&table);
@@ -110,6 +88,4 @@ int main(void) {
   withdrawn_routes_are_freed(&table);
   rib_drop_Table(&table);
   CHECK(live_blocks == 0);
-
-  a_daemon_can_outlive_a_stopped_call();
 }

@@ -1,61 +1,15 @@
 // Tests what README.md allows a daemon that wants to survive running out of memory.
-#include <stdatomic.h>
-#include <stddef.h>
-#include <string.h>
-
+#include "allocator.h"
 #include "check.h"
 #include "notation.h"
 #include "rib.h"
 
-// ---- An allocator that counts its blocks, spoils those that are freed, and can be made to fail ----
-
-typedef union { size_t size; max_align_t alignment; } Header;
-
-static atomic_long live_blocks;
-static _Thread_local long requests_left = -1;  // The request that finds this at 0 fails.
-
-static void *allocate(size_t size) {
-  if (requests_left >= 0 && requests_left-- == 0) return NULL;
-  Header *header = malloc(sizeof *header + size);
-  CHECK(header);
-  header->size = size;
-  live_blocks++;
-  return header + 1;
-}
-
-static void *allocate_zeros(size_t size) {
-  void *block = allocate(size);
-  return block ? memset(block, 0, size) : NULL;
-}
-
-static void release(void *block) {
-  static void *(*volatile spoil)(void *, int, size_t) = memset;  // Or the compiler would leave it out.
-  if (!block) return;
-  Header *header = (Header *)block - 1;
-  spoil(block, 0xdd, header->size);
-  live_blocks--;
-  free(header);
-}
-
-static void *resize(void *block, size_t size) {
-  void *moved = allocate(size);
-  if (!moved || !block) return moved;
-  size_t old_size = ((Header *)block - 1)->size;
-  memcpy(moved, block, old_size < size ? old_size : size);
-  release(block);
-  return moved;
-}
-
-static const rib_Allocator WATCHFUL = {allocate, allocate_zeros, resize, release};
-
-// The daemon's own copies come from there too.
+// The daemon's own copies come from that allocator too.
 #define malloc allocate
 #define free release
 #include "keeper.h"
 #undef malloc
 #undef free
-
-// ---- Tests ----
 
 static Keeper keeper = KEEPER_INITIALIZER;
 
@@ -209,6 +163,16 @@ static rib_UpdateSlice chain(uint32_t count) {
   return batch;
 }
 
+static void a_heap_limit_stops_only_a_batch_that_needs_more(void) {
+  Changes changes;
+  CHECK(keeper_start(&keeper, 16 << 20) == rib_RETURNED);
+  CHECK(keeper_apply(&keeper, chain(200), &changes) == rib_RETURNED);
+  free_changes(&changes);
+  CHECK(keeper_start(&keeper, 16 << 10) == rib_RETURNED);
+  CHECK(keeper_apply(&keeper, chain(200), &changes) == rib_OUT_OF_MEMORY);
+  finish();
+}
+
 // The daemon holds a list of each kind when this batch stops. Returns false if it doesn't stop.
 static bool survives(rib_UpdateSlice batch, long requests, rib_TryStatus expected) {
   Changes waiting, later;
@@ -275,5 +239,6 @@ int main(void) {
   two_threads_list_the_entries();
   any_stop_is_survived();
   changes_wait_while_memory_runs_out();
+  a_heap_limit_stops_only_a_batch_that_needs_more();
   a_refusal_is_no_stop();
 }
