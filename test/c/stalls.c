@@ -109,25 +109,38 @@ enum { NESTED = 107, STEPS = 120 };
 // The search takes lower prefixes first, so a chain that counts down takes it a round for each step.
 static rib_Address step(uint32_t n) { return after(ip("fd00::"), 0x999 - n); }
 
-// Next hops lie in nested prefixes, whose floors aren't met. Each step of a chain gives a winner to
-// another prefix around the next hop of those.
-static Times nested_prefixes(uint32_t hops, uint32_t steps) {
+// Why the nested prefixes are unusable, what has them tried again, and whether a lookup that passes over
+// them finds anything.
+typedef struct { bool loops, has_one_mover, has_cover; } Shape;
+
+// Makes a table whose next hops lie in nested prefixes that are unusable, and gives one of those a backup.
+// Each step of a chain gives a new winner to a prefix around their own next hop, so they're tried again.
+static Times load_nested_prefixes(Shape shape, uint32_t hops, uint32_t steps) {
   rib_Address outside = ip("8000::"), zero = ip("::"), hosts = ip("2001:db8::");
   rib_Table_new(&table);
   up(1);
-  add(host(step(0)), 1, 1, dev(1));
+  if (shape.has_cover) add(net(zero, 3), 1, 1, dev(1));
+  add(host(step(0)), 1, 1, shape.loops ? via(zero, 0) : dev(1));
   for (uint32_t n = 0; n < hops; n++) add(host(after(hosts, n)), 1, 1, via(after(zero, n), 0));
-  for (uint8_t n = 0; n < NESTED; n++) add(net(zero, 4 + n), 1, 1, via(outside, 128));
+  for (uint8_t n = 0; n < NESTED; n++) add(net(zero, 4 + n), 1, 1, via(outside, shape.loops ? 0 : 128));
   for (uint32_t n = 1; n <= steps; n++) {
     add(host(step(n)), 1, 1, via(step(n - 1), 0));
-    add(net(outside, 3 + n), 1, 1, via(step(n), 0));
+    add(net(outside, shape.has_one_mover ? 4 : 3 + n), n, steps - n, via(step(n), 0));
   }
 
-  printf("%d next hops in nested prefixes, and %d more routes:\n", (int)hops, 2 * (int)steps);
-  Times times = {.load = commit("load them", adds(1 + 2 * steps, 1))};
+  size_t movers = shape.has_one_mover ? steps > 0 : steps;
+  Times times = {.load = commit("load them", adds(1 + steps + movers + (shape.has_cover ? 1 + hops : 0), 1))};
   add(net(ip("::"), 4), 2, 9, via(ip("9.9.9.9"), 0));
   times.edit = commit("one gets a backup", no_changes());
+  return times;
+}
 
+// The nested prefixes miss their floors, until a host route meets them all.
+static Times unmet_floors(uint32_t hops, uint32_t steps) {
+  printf("%d next hops in nested prefixes, and %d more routes:\n", (int)hops, 2 * (int)steps);
+  Times times = load_nested_prefixes((Shape){.loops = false}, hops, steps);
+
+  rib_Address outside = ip("8000::");
   add(host(outside), 1, 1, dev(1));
   rib_ChangeListOrBadUpdate result = apply(NULL).result;
   CHECK(result.kind == rib_ChangeListOrBadUpdate_ok && result.ok.size == 1 + NESTED + hops);
@@ -142,28 +155,8 @@ static Times nested_prefixes(uint32_t hops, uint32_t steps) {
   return times;
 }
 
-// Why the nested prefixes are unusable, what has them tried again, and whether a lookup that passes over
-// them finds anything.
-typedef struct { bool loops, has_one_mover, has_cover; } Shape;
-
 static Times retried_prefixes(Shape shape, uint32_t steps) {
-  enum { HOPS = 10000 };
-  rib_Address outside = ip("8000::"), zero = ip("::"), hosts = ip("2001:db8::");
-  rib_Table_new(&table);
-  up(1);
-  if (shape.has_cover) add(net(zero, 3), 1, 1, dev(1));
-  add(host(step(0)), 1, 1, shape.loops ? via(zero, 0) : dev(1));
-  for (uint32_t n = 0; n < HOPS; n++) add(host(after(hosts, n)), 1, 1, via(after(zero, n), 0));
-  for (uint8_t n = 0; n < NESTED; n++) add(net(zero, 4 + n), 1, 1, via(outside, shape.loops ? 0 : 128));
-  for (uint32_t n = 1; n <= steps; n++) {
-    add(host(step(n)), 1, 1, via(step(n - 1), 0));
-    add(net(outside, shape.has_one_mover ? 4 : 3 + n), n, steps - n, via(step(n), 0));
-  }
-
-  size_t movers = shape.has_one_mover ? steps > 0 : steps;
-  Times times = {.load = commit("load them", adds(1 + steps + movers + (shape.has_cover ? 1 + HOPS : 0), 1))};
-  add(net(ip("::"), 4), 2, 9, via(ip("9.9.9.9"), 0));
-  times.edit = commit("one gets a backup", no_changes());
+  Times times = load_nested_prefixes(shape, 10000, steps);
   rib_drop_Table(&table);
   return times;
 }
@@ -184,7 +177,7 @@ int main(void) {
   roaming_route(1000000);
   CHECK_UNDER_TWICE(losing_defaults(1000, 32), losing_defaults(0, 32));
   CHECK_UNDER_TWICE(losing_defaults(1000, 0), losing_defaults(0, 0));
-  CHECK_UNDER_TWICE(nested_prefixes(10000, STEPS), nested_prefixes(10000, 0));
-  CHECK_UNDER_TWICE(nested_prefixes(100000, STEPS), nested_prefixes(100000, 0));
+  CHECK_UNDER_TWICE(unmet_floors(10000, STEPS), unmet_floors(10000, 0));
+  CHECK_UNDER_TWICE(unmet_floors(100000, STEPS), unmet_floors(100000, 0));
   retries_are_cheap();
 }
