@@ -34,8 +34,6 @@
 - A limit lasts even while its source has no routes. Lifting a limit that isn't there does nothing.
 - A source that's above its limit can't withdraw a route and add it back, even in one batch, since
   that add gives it a new route.
-- There's no limit on the depth of hops, or on the number of next hops, so a peer can build one of
-  the slow shapes that README.md lists.
 - When routes are usable alone but loop together, a fixed search decides, whatever their preferences
   and whichever was installed, since rule 6 matters more. Say that A's next hop is in B, B's is in A,
   and a default route covers both. The one that's found usable first wins, and the other counts as
