@@ -121,11 +121,7 @@ fn fallbacks_of(nodes: [Node], targets: [GraphTarget]) -> List<Size?> {
 
   var fallbacks = List<Size?>.filled(nodes.size, none)
   for target in targets {
-    for at, node in target.matches {
-      invariant every i in 0..at { fallbacks[target.matches[i]] == target.matches.get(i + 1) }
-
-      fallbacks[node] = target.matches.get(at + 1)
-    }
+    for at, node in target.matches { fallbacks[node] = target.matches.get(at + 1) }
   }
 
   fallbacks

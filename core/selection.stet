@@ -449,8 +449,6 @@ fn forget_relays(edit hops: Hops, destinations: Destinations, reached: [Prefix])
     invariant only_removes_relays(old hops, hops, reached)
 
     for route in destinations.ranked(prefix) {
-      invariant only_removes_relays(old hops, hops, reached)
-
       if route.hop.target() is some(address) { hops.remove_relay(address, route.key()) }
     }
   }

@@ -332,8 +332,6 @@ pub proof fn count_after_add(routes: Routes, added: Route) {
   claim every source: Source {
     count_for(routes.with_entry(added.key(), added), source)
       == count_for(routes, source) + Int(source == added.source and not routes.has(added.key()))
-  } by {
-    unfold count_for(routes.with_entry(added.key(), added), source)
   }
 }
 

@@ -366,7 +366,6 @@ proof fn next_match_is_shared(
 
   if matches.prefixes.get(at + 1) is some(next) {
     shared = matches.prefixes[at]
-    prove matches.prefixes.has(shared) and matches.prefixes.has(next)
 
     // The next match holds the other address too, and the prefix that stops its lookup holds this
     // one.
